@@ -1,0 +1,59 @@
+const header = "journal,title,continues,volume,year,issues\n"
+
+// Lists each journal's issues, each after its title's id.
+fn journals(rows: Str) -> List<Text> {
+  read_history(header + rows).journals.map(journal => {
+    journal.issues.map(issue => "{journal.titles[issue.title].id} {issue.label()}").join(", ")
+  })
+}
+
+test "issues are put in order, with a combined issue counted once" {
+  expect journals("A,Soil,,3/4,1952/53,1\nA,,,1,1950,\"suppl.1-2, 4, 2/3, 1\"\n")
+    == ["A v.1:no.1, A v.1:no.2/3, A v.1:no.4, A v.1:suppl.1, A v.1:suppl.2, A v.3/4:no.1"]
+}
+
+test "a title that carries on the numbering is the same journal, even in the middle of a volume" {
+  rows = "C,Land,B,2,1951,1\nA,Soil,,1,1950,1\nB,Earth,A,1,1950,2\n"
+  expect journals(rows) == ["A v.1:no.1, B v.1:no.2, C v.2:no.1"]
+  expect read_history(header + rows).find("B") == TitlePosition { journal: 0, title: 1 }
+  expect read_history(header + rows).find("D") is none
+}
+
+test "a title that starts its numbering again is another journal" {
+  expect journals("A,Soil,,1,1950,1\nB,Earth,A,1,1951,1\n") == ["A v.1:no.1", "B v.1:no.1"]
+}
+
+test "each half of a split is another journal" {
+  expect journals("A,Soil,,1,1950,1\nB,Clay,A,2,1951,1\nC,Sand,A,2,1951,1\n")
+    == ["A v.1:no.1", "B v.2:no.1", "C v.2:no.1"]
+}
+
+test "titles that continue each other lose no issues" {
+  expect journals("A,Soil,B,1,1950,1\nB,Earth,A,2,1951,1\nC,Land,C,1,1950,1\n")
+    == ["A v.1:no.1, B v.2:no.1", "C v.1:no.1"]
+}
+
+test "issues that share a number are refused" {
+  expect journals("A,Soil,,1,1950,1-3\nA,,,1,1950,3/4\n") fails BadInput {
+    line: 3,
+    message: "v.1:no.3/4 overlaps v.1:no.3 on line 2",
+  }
+
+  expect journals("A,Soil,,1/2,1950,1\nA,,,2,1951,2\n") fails BadInput { line: 3, .. }
+}
+
+test "a bad row is refused with its line" {
+  row = each(
+    ",Soil,,2,1951,1",
+    "B,,,2,1951,1",
+    "A,Earth,,2,1951,1",
+    "A,,A,2,1951,1",
+    "B,Earth,Z,2,1951,1",
+    "A,,,two,1951,1",
+    "A,,,2,51,1",
+    "A,,,2,1951,",
+    "A,,,2,1951,4-1",
+    "A,,,2,1951,1-1000000",
+  )
+  expect journals("A,Soil,,1,1950,1\n{row}\n") fails BadInput { line: 3, .. }
+}

@@ -1,7 +1,9 @@
 // How volumes and issues are numbered and dated.
 
 // The limit keeps a slip such as "1-1200000000" in a history from using up the memory.
-pub type Number = Int where 0 <= it <= 999_999
+pub const max_number = 999_999
+
+pub type Number = Int where 0 <= it <= max_number
 
 // The numbers that one volume or issue bears. A combined one, such as 2/3, has several.
 pub data Span { first: Number, last: Number } where first <= last
@@ -13,6 +15,8 @@ pub fn Span.between(first: Number, last: Number) -> Span? {
 }
 
 pub fn Span.is_combined(self) -> Bool { @first < @last }
+
+pub fn Span.has(self, number: Int) -> Bool { @first <= number <= @last }
 
 pub fn Span.overlaps(self, other: Span) -> Bool { @first <= other.last and other.first <= @last }
 

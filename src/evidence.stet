@@ -1,0 +1,61 @@
+// Weighs all that a library has said about an issue, and decides whether it's held.
+import ./numbering { Issue }
+import ./range { Range }
+
+pub type Status = held | uncertain | missing
+
+pub type Evidence =
+  | named       // claimed by its own number
+  | covered     // claimed as part of a volume or a longer run
+  | possible    // may have been claimed
+  | incomplete  // in a volume with unknown gaps, so only a claim by number shows that it's held
+  | doubted     // may be missing, however it was claimed
+  | missing
+
+pub data Mark { evidence: Evidence, range: Range }
+
+pub spec fn says(marks: [Mark], evidence: Evidence, issue: Issue) -> Bool {
+  any mark in marks { mark.evidence == evidence and mark.range.covers(issue) }
+}
+
+pub fn has_evidence(marks: [Mark], evidence: Evidence, issue: Issue) -> Bool {
+  claim result == says(marks, evidence, issue)
+
+  marks.any(mark => mark.evidence == evidence and mark.range.covers(issue))
+}
+
+// Returns none for an issue that the library has neither claimed nor listed as missing.
+pub fn status_of(issue: Issue, marks: [Mark]) -> Status? {
+  // Whatever else is said, and in whatever order, an issue that's listed as missing is missing.
+  claim (result == :missing) == says(marks, :missing, issue)
+
+  // Nothing is held without a firm claim, or while it's in doubt.
+  claim if result == :held { says(marks, :named, issue) or says(marks, :covered, issue) }
+  claim if says(marks, :doubted, issue) { result != :held }
+  claim if says(marks, :incomplete, issue) and not says(marks, :named, issue) { result != :held }
+
+  // No claim is dropped, and one that nothing contradicts is believed.
+  claim (result is none)
+    == not (says(marks, :named, issue)
+      or says(marks, :covered, issue)
+      or says(marks, :possible, issue)
+      or says(marks, :missing, issue))
+  claim if not says(marks, :missing, issue) and not says(marks, :doubted, issue) {
+    if says(marks, :named, issue)
+        or says(marks, :covered, issue) and not says(marks, :incomplete, issue) {
+      result == :held
+    }
+  }
+
+  if has_evidence(marks, :missing, issue) { return :missing }
+  if has_evidence(marks, :named, issue) {
+    return if has_evidence(marks, :doubted, issue) { :uncertain } else { :held }
+  }
+
+  if has_evidence(marks, :covered, issue) {
+    is_in_doubt = has_evidence(marks, :doubted, issue) or has_evidence(marks, :incomplete, issue)
+    return if is_in_doubt { :uncertain } else { :held }
+  }
+
+  if has_evidence(marks, :possible, issue) { :uncertain } else { none }
+}

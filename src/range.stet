@@ -1,0 +1,81 @@
+// A stretch of a journal's numbering, and the issues that fall in it.
+import ./numbering { Issue, Kind, Number, Span }
+
+// One end of a range. Without a number, it takes in the whole of its volume.
+pub data Bound { volume: Number, number: Number? = none }
+
+// Both ends are included. A range has regular issues or supplements, never both.
+pub data Range { kind: Kind, from: Bound, to: Bound }
+
+pub fn Range.everything(kind: Kind) -> Range {
+  Range { kind, from: Bound { volume: 0 }, to: Bound { volume: numbering.max_number } }
+}
+
+pub fn Range.volume(volume: Span) -> Range {
+  Range { kind: :regular, from: Bound { volume: volume.first }, to: Bound { volume: volume.last } }
+}
+
+pub fn Range.of_issues(first: Issue, last: Issue) -> Range {
+  Range {
+    kind: first.kind,
+    from: Bound { volume: first.volume.first, number: first.number.first },
+    to: Bound { volume: last.volume.last, number: last.number.last },
+  }
+}
+
+// Whether "v.volume:no.number" is between the two ends, in the order of a dictionary.
+spec fn includes(range: Range, volume: Int, number: Int) -> Bool {
+  (volume > range.from.volume
+      or volume == range.from.volume and number >= (range.from.number else 0))
+    and (volume < range.to.volume
+      or volume == range.to.volume and number <= (range.to.number else number))
+}
+
+// A combined issue or volume can't be taken apart, so any one of its numbers stands for all of it.
+pub fn Range.covers(self, issue: Issue) -> Bool {
+  claim if not issue.volume.is_combined() and not issue.number.is_combined() {
+    result == (issue.kind == @kind and includes(self, issue.volume.first, issue.number.first))
+  }
+
+  claim every number in issue.number.first..=issue.number.last {
+    if issue.kind == @kind
+        and not issue.volume.is_combined()
+        and includes(self, issue.volume.first, number) {
+      result
+    }
+  }
+
+  claim if issue.kind == @kind and @from.number is none and @to.number is none {
+    every volume in issue.volume.first..=issue.volume.last {
+      if @from.volume <= volume <= @to.volume { result }
+    }
+  }
+
+  issue.kind == @kind and not is_before(issue, @from) and not is_after(issue, @to)
+}
+
+fn is_before(issue: Issue, bound: Bound) -> Bool {
+  if not issue.volume.has(bound.volume) { return issue.volume.last < bound.volume }
+  bound.number is some(number) and issue.number.last < number
+}
+
+fn is_after(issue: Issue, bound: Bound) -> Bool {
+  if not issue.volume.has(bound.volume) { return issue.volume.first > bound.volume }
+  bound.number is some(number) and issue.number.first > number
+}
+
+test "a combined volume's issues answer to either of its numbers" {
+  issue = Issue {
+    title: 0,
+    volume: Span { first: 5, last: 6 },
+    kind: :regular,
+    number: Span.single(2),
+    years: Span.single(1944),
+  }
+
+  volume = each(4..=7)
+  number = each(1..=3)
+  bound = Bound { volume, number }
+  expect Range { kind: :regular, from: bound, to: bound }.covers(issue)
+    == (volume is 5..=6 and number == 2)
+}

@@ -1,0 +1,35 @@
+// One item of a holdings statement, such as "v.1(1950)-40", before it's compared with a history.
+import ./numbering { Kind, Span }
+import ./range { Bound, Range }
+
+// A volume or an issue as the library wrote it. Without a number, it's all of its kind in the
+// volume.
+pub data Citation { volume: Span, kind: Kind = :regular, number: Span? = none, years: Span? = none }
+
+pub data Entry {
+  text: Text,
+  from: Citation,
+  to: Citation,  // the same as `from`, unless the entry is a closed range
+  is_open: Bool = false,
+}
+
+pub fn Citation.range(self) -> Range { span_of(self, self) }
+
+pub fn span_of(from: Citation, to: Citation) -> Range {
+  Range {
+    kind: from.kind,
+    from: Bound { volume: from.volume.first, number: from.number?.first },
+    to: Bound { volume: to.volume.last, number: to.number?.last },
+  }
+}
+
+pub fn Entry.range(self) -> Range {
+  closed = span_of(@from, @to)
+  if @is_open {
+    Range { ..closed, to: Bound { volume: numbering.max_number } }
+  } else {
+    closed
+  }
+}
+
+pub fn Entry.is_in_one_volume(self) -> Bool { not @is_open and @from.volume == @to.volume }

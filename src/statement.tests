@@ -1,0 +1,69 @@
+fn describe(cited: Citation) -> Text {
+  var text = "v.{cited.volume.label()}"
+  if cited.number is not none or cited.kind == :supplement { text += ":{cited.kind.caption}" }
+  if cited.number is some(number) { text += number.label() }
+  if cited.years is some(years) { text += "({years.label()})" }
+  text
+}
+
+// Writes out in full what the parser understood.
+fn reading(text: Str) -> Text {
+  parse(text)
+    .map(it => {
+      end = if it.is_open { " on" } else if it.to == it.from { "" } else { " to {describe(it.to)}" }
+      "{describe(it.from)}{end}"
+    })
+    .join(" | ")
+}
+
+test "a range of volumes can be written in many ways" {
+  expect reading(each("volumes 1 to 40", "v.1-40", "1–40", "Vols. 1 through 40.", "v1 - v40;"))
+    == "v.1 to v.40"
+  expect reading("v.30-") == "v.30 on"
+}
+
+test "so can an issue" {
+  expect reading(each("12 number 3", "v.12:no.3", "12:3", "vol. 12, no. 3", "v12 #3", "v.12 n.3"))
+    == "v.12:no.3"
+}
+
+test "combined numbers and supplements" {
+  expect reading("v.5/6:no.1/2/3") == "v.5/6:no.1/3"
+  expect reading("v.12 and suppl.1-2") == "v.12 | v.12:suppl.1 to v.12:suppl.2"
+  expect reading("v.12 supplement") == "v.12:suppl."
+}
+
+test "a bare number is an issue after an issue, and otherwise a volume" {
+  expect reading("v.12:no.1-2, 4") == "v.12:no.1 to v.12:no.2 | v.12:no.4"
+  expect reading("12 no.3, 15 no.2, and 4") == "v.12:no.3 | v.15:no.2 | v.15:no.4"
+  expect reading("v.1:no.2-3:4; 7, 9") == "v.1:no.2 to v.3:no.4 | v.7 | v.9"
+  expect reading("v.1-12, no.3") == "v.1 to v.12:no.3"
+}
+
+test "years go in parentheses" {
+  expect reading("v.1(1950/51):no.2-v.3:no.4 (1953)") == "v.1:no.2(1950/1951) to v.3:no.4(1953)"
+  expect reading("v.1950-1960, 1962") == "v.1950 to v.1960 | v.1962"
+  expect reading("v.1-10, 1962") fails Unreadable { at: 8, .. }
+}
+
+test "what can't be read is refused, and not guessed at" {
+  text = each(
+    "",
+    "v.",
+    "v.40-1",
+    "v.2:no.4-1",
+    "v.1 v.2",
+    "no.3",
+    "v.1-40; no.3",
+    "v.1,",
+    "12.3",
+    "12(3)",
+    "v.3/2",
+    "v.1-v.2 suppl.1",
+    "v.1000000",
+    "v.1 (1950:Mar.)",
+    "v.1 water-damaged",
+    "v.1 é",
+  )
+  expect parse(text) fails Unreadable { .. }
+}

@@ -1,0 +1,73 @@
+// Splits a holdings statement into words.
+import scan
+import ./numbering { Kind, Number }
+
+pub type Word =
+  | number(Number)
+  | volume
+  | caption(Kind)
+  | dash
+  | slash
+  | colon
+  | comma
+  | also
+  | semicolon
+  | open
+  | close
+  | end
+
+// `start` and `end` are byte offsets in the statement.
+pub data Token { word: Word, start: Size, end: Size }
+
+pub data Unreadable { at: Size, message: Text }
+
+table word_for(spelling: Str) -> Word? {
+  "v" or "vol" or "vols" or "volume" or "volumes" => :volume
+  "n" or "no" or "nos" or "number" or "numbers" or "issue" or "issues" or "#" => :caption(:regular)
+  "supp" or "suppl" or "suppls" or "supplement" or "supplements" => :caption(:supplement)
+  "-" or "–" or "to" or "through" => :dash
+  "/"                             => :slash
+  ":"                             => :colon
+  ","                             => :comma
+  "and" or "&"                    => :also
+  ";" or "." or "\n"              => :semicolon
+  "("                             => :open
+  ")"                             => :close
+  else                            => none
+}
+
+const digits = ascii_set("0123456789")
+const letters = ascii_set_where(c => c is 'a'..='z')
+
+// The last token is always `end`. An unknown word is refused, since it could describe a gap.
+pub fn split(statement: Str) -> List<Token> {
+  text = statement.lower_ascii()
+  var scanner = scan.new(text), tokens = List<Token>()
+  loop {
+    _ = scanner.eat_chars_while(c => c.is_space() and c != '\n')
+    start = scanner.offset()
+    word = read_word(edit scanner)
+    tokens.push(Token { word, start, end: scanner.offset() })
+    if word == :end { return tokens }
+  }
+}
+
+fn read_word(edit scanner: scan.Scanner) -> Word {
+  at = scanner.offset()
+  first = scanner.peek() else return :end
+  if first is '0'..='9' {
+    return :number(numbering.read_number(scanner.eat_while(digits))
+      else fail Unreadable { at, message: "the number is too large" })
+  }
+
+  if scanner.eat_while(letters).is_empty() { _ = scanner.eat("{first}") }
+  word = word_for(scanner.text_since(at))
+    else fail Unreadable { at, message: "unknown word or sign" }
+  if first == '.' and scanner.peek() is some('0'..='9') {
+    fail Unreadable { at, message: "write a colon between a volume and its issue" }
+  }
+
+  // After a caption a period marks an abbreviation. Anywhere else it ends a sentence.
+  if word is :volume | :caption(_) { _ = scanner.eat(".") }
+  word
+}

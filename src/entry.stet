@@ -6,11 +6,22 @@ import ./range { Bound, Range }
 // volume.
 pub data Citation { volume: Span, kind: Kind = :regular, number: Span? = none, years: Span? = none }
 
+// What a statement says about an entry.
+pub table Stance | is_claim: Bool {
+  held           | true
+  confirmed      | true  // listed after "has", as in "v.12 incomplete (has no.1)"
+  incomplete     | false
+  uncertain      | false
+  missing        | false
+}
+
 pub data Entry {
+  stance: Stance,
   text: Text,
   from: Citation,
   to: Citation,  // the same as `from`, unless the entry is a closed range
   is_open: Bool = false,
+  has_supplements: Bool = false,
 }
 
 pub fn Citation.range(self) -> Range { span_of(self, self) }

@@ -1,7 +1,11 @@
 // Reads a holdings statement. README.md describes the notation.
-import ./entry { Citation, Entry }
+import ./entry { Citation, Entry, Stance }
 import ./numbering { Kind, Number, Span }
 import ./words { Token, Unreadable, Word }
+
+// An entry that makes sense only with a remark, like the last in "v.12; no.3". Its remark may come
+// several entries later, so this is settled at the end.
+data Unexplained { entry: Size, at: Size }
 
 type Parser {
   text: Str,
@@ -9,28 +13,149 @@ type Parser {
   at: Size = 0,
   entries: List<Entry> = [],
   largest_number: Int = 0,
+  unexplained: List<Unexplained> = [],
 }
 
 pub fn parse(text: Str) -> List<Entry> {
   var parser = Parser { text, tokens: words.split(text) }
-  parser.read_list()
+  parser.read_list(is_in_parentheses: false)
   if parser.peek() != :end { fail parser.problem("expected a comma or a semicolon") }
+  for it in parser.unexplained {
+    if parser.entries[it.entry].stance == :held {
+      fail Unreadable { at: it.at, message: "say whether the library has this or is lacking it" }
+    }
+  }
+
   parser.entries
 }
 
-fn Parser.read_list(edit self) {
-  var continues_list = false
+fn Parser.read_list(edit self, is_in_parentheses: Bool) {
+  var stance = Stance.held, group_start = @entries.size, joint = Joint.apart
   loop {
-    @read_entry(continues_list)
-    continues_list = @eat(:comma)
-    if @eat(:also) { continues_list = true }
-    if not continues_list and (not @eat(:semicolon) or @peek() == :end) { return }
+    if @read_leading_remark() is some(led) {
+      stance = led
+      joint = :apart
+    }
+
+    if @peek() is :remark(remark) {
+      @read_general_remark(remark)
+    } else {
+      if not @joins_group(joint) { group_start = @entries.size }
+      @read_entry(stance, joint != :apart, is_in_parentheses)
+      @read_trailing_remarks(group_start, is_in_parentheses)
+    }
+
+    joint = @read_joint()
+    if joint != :apart or @is_leading_remark() and @may_lead_unseparated() { continue }
+    if not @eat(:semicolon) or @peek() == :end { return }
+
+    // "v.1-10, lacking v.3; v.12-20" goes back to holdings, but "lacking v.3; v.7" never had any.
+    if not is_in_parentheses and @entries.any(it => it.stance.is_claim) { stance = :held }
   }
 }
 
-fn Parser.read_entry(edit self, continues_list: Bool) {
+// How an entry is joined to the one before it.
+type Joint = apart | comma | also
+
+fn Parser.read_joint(edit self) -> Joint {
+  has_comma = @eat(:comma)
+  if @eat(:also) { :also } else if has_comma { :comma } else { :apart }
+}
+
+// Whether a remark after the next entry would also cover the previous one. It does in
+// "v.3, 7 and v.9 incomplete", but not in "v.3, v.7 incomplete" or "v.1-40, 12 incomplete".
+fn Parser.joins_group(self, joint: Joint) -> Bool {
+  match joint {
+    :apart => false
+    :also => true
+    :comma => @peek() != :volume and @entries.last() is some(last) and last.is_in_one_volume()
+  }
+}
+
+fn Parser.is_leading_remark(self) -> Bool {
+  @peek() is :remark(_) | :has and @is_citation_at(if @peek(1) == :colon { 2 } else { 1 })
+}
+
+// "v.1-40 lacking v.12" is clear, but "v.12 incomplete v.13" could be about either volume.
+fn Parser.may_lead_unseparated(self) -> Bool { @peek() is :remark(:missing) | :has }
+
+// Reads a word such as "lacking" that sets the stance of the entries after it.
+fn Parser.read_leading_remark(edit self) -> Stance? {
+  if not @is_leading_remark() { return none }
+  previous = @entries.last()
+  stance: Stance = match @peek() {
+    :remark(remark) => remark
+    _ if previous?.stance == :incomplete => :confirmed
+    _ if previous?.stance.is_claim == true =>
+      fail @problem("\"has\" has to follow a gap or an incomplete volume")
+    else => :held
+  }
+
+  @at += 1
+  _ = @eat(:colon)
+  if previous is some(last) and last.is_in_one_volume() and @is_bare_number() {
+    fail @problem("write v. or no. before this number, since it could be either")
+  }
+
+  stance
+}
+
+fn Parser.is_bare_number(self) -> Bool {
+  @peek() is :number(_) and @peek(1) is not :colon | :caption(_)
+}
+
+// Reads a remark that stands alone, as in "v.1-10, v.15-20; incomplete", and covers every claim.
+fn Parser.read_general_remark(edit self, remark: Stance) {
+  if remark == :missing or not @entries.any(it => it.stance == :held) {
+    fail @problem("say which volumes this is about")
+  }
+
+  @at += 1
+  for edit it in @entries {
+    if it.stance == :held { it.stance = remark }
+  }
+}
+
+fn Parser.read_trailing_remarks(edit self, group_start: Size, is_in_parentheses: Bool) {
+  last = @entries.size - 1
+  loop {
+    if @eat(:with_supplements) {
+      if @entries[last].from.kind == :supplement { fail @problem("this is a supplement already") }
+      @entries[last].has_supplements = true
+    } else if @read_trailing_remark() is some(remark) {
+      for at in group_start..=last {
+        if at == last or @entries[at].stance.is_claim { @entries[at].stance = remark }
+      }
+    } else if not is_in_parentheses and @eat(:open) {
+      @read_list(is_in_parentheses: true)
+      if not @eat(:close) { fail @problem("expected a closing parenthesis") }
+    } else {
+      return
+    }
+  }
+}
+
+fn Parser.read_trailing_remark(edit self) -> Stance? {
+  if @peek() == :open and @peek(1) is :remark(enclosed) and @peek(2) == :close {
+    @at += 3
+    return enclosed
+  }
+
+  :remark(remark) = @peek() else return none
+  if @is_leading_remark() { return none }
+  if @tokens[@at - 1].word == :dash { fail @problem("expected the end of the range") }
+  @at += 1
+  remark
+}
+
+fn Parser.read_entry(edit self, stance: Stance, continues_list: Bool, is_in_parentheses: Bool) {
   start = @tokens[@at].start
-  var from = @read_citation(@context(continues_list))
+  context = @context(continues_list)
+  if is_in_parentheses or @peek() == :caption(:regular) and context?.number is none {
+    @unexplained.push(Unexplained { entry: @entries.size, at: start })
+  }
+
+  var from = @read_citation(context)
   var to = from, is_open = false
   if @eat(:dash) {
     is_open = not @is_citation_at(0)
@@ -49,7 +174,7 @@ fn Parser.read_entry(edit self, continues_list: Bool) {
   }
 
   text: Text = @text[start..@tokens[@at - 1].end]
-  @entries.push(Entry { text, from, to, is_open })
+  @entries.push(Entry { stance, text, from, to, is_open })
 }
 
 fn is_backward(from: Citation, to: Citation) -> Bool {

@@ -11,7 +11,8 @@ fn reading(text: Str) -> Text {
   parse(text)
     .map(it => {
       end = if it.is_open { " on" } else if it.to == it.from { "" } else { " to {describe(it.to)}" }
-      "{describe(it.from)}{end}"
+      stance = if it.stance == :held { "" } else { "{it.stance.name} " }
+      "{stance}{describe(it.from)}{end}{if it.has_supplements { " + suppl." } else { "" }}"
     })
     .join(" | ")
 }
@@ -64,6 +65,66 @@ test "what can't be read is refused, and not guessed at" {
     "v.1 (1950:Mar.)",
     "v.1 water-damaged",
     "v.1 é",
+  )
+  expect parse(text) fails Unreadable { .. }
+}
+
+test "a gap can be written in many ways" {
+  text = each(
+    "volumes 1 to 40, lacking 12 number 3",
+    "v.1-40 lacks v.12:no.3",
+    "v.1-40. Wanting: vol. 12, no. 3.",
+    "v.1-40 (except v.12 no.3)",
+    "v.1-40; v.12 no.3 missing",
+    "1-40, 12:3 (missing)",
+  )
+  expect reading(text) == "v.1 to v.40 | missing v.12:no.3"
+}
+
+test "a list of gaps ends at a semicolon or a closing parenthesis" {
+  expect reading(each("v.1-9, lacking 3, 5; 12", "v.1-9 (lacking 3; 5), 12"))
+    == "v.1 to v.9 | missing v.3 | missing v.5 | v.12"
+  expect reading("lacking v.3; v.7") == "missing v.3 | missing v.7"
+  expect reading("lacking v.3; has v.1-9") == "missing v.3 | v.1 to v.9"
+}
+
+test "an issue takes its volume from the entry before it" {
+  expect reading("v.12 lacking no.3, 4") == "v.12 | missing v.12:no.3 | missing v.12:no.4"
+  expect reading("v.12 incomplete (has no.1)") == "incomplete v.12 | confirmed v.12:no.1"
+  expect reading("v.12 incomplete, no.2, 3 missing")
+    == "incomplete v.12 | missing v.12:no.2 | missing v.12:no.3"
+}
+
+test "a remark after an entry covers its group" {
+  expect reading(each("v.1-9, 12 incomplete", "v.1-9, v.12 (with gaps)", "v.1-9; incomplete: 12"))
+    == "v.1 to v.9 | incomplete v.12"
+  expect reading("v.1, v.3, 7 and v.9 incomplete")
+    == "v.1 | incomplete v.3 | incomplete v.7 | incomplete v.9"
+  expect reading("lacking 3 and 7 incomplete") == "missing v.3 | incomplete v.7"
+  expect reading("v.1-9, lacking v.3?") == "v.1 to v.9 | uncertain v.3"
+  expect reading("v.1-9 with supplements") == "v.1 to v.9 + suppl."
+}
+
+test "a remark that stands alone covers every claim" {
+  expect reading("v.1-9, lacking v.3; v.12; some issues missing")
+    == "incomplete v.1 to v.9 | missing v.3 | incomplete v.12"
+}
+
+test "a remark whose subject is unclear is refused" {
+  text = each(
+    "incomplete",
+    "v.1-40, lacking",
+    "v.1-40 lacking no.3",
+    "v.12 lacking 3",
+    "v.12 incomplete v.13",
+    "v.12 (no.1-2)",
+    "v.12 (has no.1)",
+    "v.12 incomplete, no.1",
+    "v.12 - missing",
+    "v.1 (lacking v.1",
+    "v.1-9 (v.3, v.7 incomplete)",
+    "v.1-9 (lacking v.3 (lacking v.4))",
+    "v.1-9, lacking supplements",
   )
   expect parse(text) fails Unreadable { .. }
 }

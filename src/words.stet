@@ -1,11 +1,15 @@
 // Splits a holdings statement into words.
 import scan
+import ./entry { Stance }
 import ./numbering { Kind, Number }
 
 pub type Word =
   | number(Number)
   | volume
   | caption(Kind)
+  | remark(Stance)
+  | has
+  | with_supplements
   | dash
   | slash
   | colon
@@ -25,16 +29,28 @@ table word_for(spelling: Str) -> Word? {
   "v" or "vol" or "vols" or "volume" or "volumes" => :volume
   "n" or "no" or "nos" or "number" or "numbers" or "issue" or "issues" or "#" => :caption(:regular)
   "supp" or "suppl" or "suppls" or "supplement" or "supplements" => :caption(:supplement)
-  "-" or "–" or "to" or "through" => :dash
-  "/"                             => :slash
-  ":"                             => :colon
-  ","                             => :comma
-  "and" or "&"                    => :also
-  ";" or "." or "\n"              => :semicolon
-  "("                             => :open
-  ")"                             => :close
-  else                            => none
+  "-" or "–" or "to" or "through"    => :dash
+  "lacking" or "lacks" or "missing" or "wanting" or "wants" or "except" => :remark(:missing)
+  "incomplete" or "inc" or "partial" or "scattered" => :remark(:incomplete)
+  "uncertain" or "unverified" or "?" => :remark(:uncertain)
+  "has" or "holds"                   => :has
+  "/"                                => :slash
+  ":"                                => :colon
+  ","                                => :comma
+  "and" or "&"                       => :also
+  ";" or "." or "\n"                 => :semicolon
+  "("                                => :open
+  ")"                                => :close
+  else                               => none
 }
+
+const phrases: List<(Text, Word)> = [
+  ("with supplements", :with_supplements),
+  ("with gaps", :remark(:incomplete)),
+  ("some issues missing", :remark(:incomplete)),
+  ("lacking some issues", :remark(:incomplete)),
+  ("scattered issues", :remark(:incomplete)),
+]
 
 const digits = ascii_set("0123456789")
 const letters = ascii_set_where(c => c is 'a'..='z')
@@ -58,6 +74,10 @@ fn read_word(edit scanner: scan.Scanner) -> Word {
   if first is '0'..='9' {
     return :number(numbering.read_number(scanner.eat_while(digits))
       else fail Unreadable { at, message: "the number is too large" })
+  }
+
+  for (phrase, meaning) in phrases {
+    if scanner.eat(phrase) { return meaning }
   }
 
   if scanner.eat_while(letters).is_empty() { _ = scanner.eat("{first}") }

@@ -44,3 +44,7 @@ pub fn Entry.range(self) -> Range {
 }
 
 pub fn Entry.is_in_one_volume(self) -> Bool { not @is_open and @from.volume == @to.volume }
+
+pub fn Entry.names_issues(self) -> Bool {
+  @is_in_one_volume() and @from.number is not none and @to.number is not none
+}

@@ -11,8 +11,13 @@ pub fn Range.everything(kind: Kind) -> Range {
   Range { kind, from: Bound { volume: 0 }, to: Bound { volume: numbering.max_number } }
 }
 
-pub fn Range.volume(volume: Span) -> Range {
-  Range { kind: :regular, from: Bound { volume: volume.first }, to: Bound { volume: volume.last } }
+// Returns the supplements of every volume that the range touches.
+pub fn Range.supplements(self) -> Range {
+  Range {
+    kind: :supplement,
+    from: Bound { volume: @from.volume },
+    to: Bound { volume: @to.volume },
+  }
 }
 
 pub fn Range.of_issues(first: Issue, last: Issue) -> Range {

@@ -1,0 +1,61 @@
+// Turns the entries of one statement into evidence about a journal's issues.
+import ./entry { Entry }
+import ./evidence { Evidence, Mark }
+import ./history { Journal }
+import ./range { Bound, Range }
+
+// `title` is the title that the library filed the statement under.
+pub fn expand(journal: Journal, title: Size, entries: [Entry]) -> List<Mark> {
+  var marks = List<Mark>()
+  for it in entries {
+    marks.append(limiting_marks(it))
+    marks.append(claiming_marks(journal, title, it))
+  }
+
+  marks
+}
+
+// Returns the evidence that the entry's issues may not be held.
+fn limiting_marks(it: Entry) -> List<Mark> {
+  limit: Evidence = match it.stance {
+    :held | :confirmed => return []
+    :incomplete => if it.from.kind == :regular { :incomplete } else { :doubted }
+    :uncertain => :doubted
+    :missing => :missing
+  }
+
+  var marks: List<Mark> = [Mark { evidence: limit, range: it.range() }]
+  if it.has_supplements {
+    marks.push(Mark { evidence: limit, range: it.range().supplements() })
+  } else if it.from.kind == :regular and not it.names_issues() {
+    // In "v.1-40 with supplements, lacking v.12", nobody has vouched for v.12's supplement.
+    marks.push(Mark { evidence: :incomplete, range: it.range().supplements() })
+  }
+
+  marks
+}
+
+// Returns the evidence that the entry's issues are held, or may be.
+fn claiming_marks(journal: Journal, title: Size, it: Entry) -> List<Mark> {
+  if it.stance == :missing { return [] }
+  var marks: List<Mark> = [Mark { evidence: :possible, range: reach(journal, title, it) }]
+  if it.stance.is_claim {
+    // Nothing says when an open range's subscription stopped, so only its start is firm.
+    firm = entry.span_of(it.from, it.to)
+    marks.push(Mark { evidence: if it.names_issues() { :named } else { :covered }, range: firm })
+  }
+
+  if not it.has_supplements { return marks }
+  marks + marks.map(mark => Mark { ..mark, range: mark.range.supplements() })
+}
+
+// An open range ends with the statement's title, or with the one that it starts in if that's later.
+fn reach(journal: Journal, title: Size, it: Entry) -> Range {
+  stated = it.range()
+  if not it.is_open { return stated }
+  first = journal.issues.first_where(issue => stated.covers(issue)) else return stated
+  last = journal.issues.last_where(
+    issue => stated.covers(issue) and issue.title <= max(title, first.title)
+  ) else panic("the first issue passes this test")
+  Range { ..stated, to: Bound { volume: last.volume.last, number: last.number.last } }
+}

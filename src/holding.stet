@@ -1,0 +1,44 @@
+// Settles what one library holds of one journal, from all of its statements about it.
+import ./entry { Entry }
+import ./evidence { Mark, Status }
+import ./expansion
+import ./history { Journal }
+import ./numbering { Kind }
+import ./range { Range }
+import ./words { Unreadable }
+
+pub type Reading = entries(List<Entry>) | unreadable(Unreadable)
+
+pub data Statement { title: Size, reading: Reading }
+
+// Returns a status for each of the journal's issues.
+pub fn settle(journal: Journal, statements: [Statement]) -> List<Status?> {
+  var marks = List<Mark>()
+  for statement in statements { marks.append(marks_of(journal, statement)) }
+  marks.append(unexplained_gaps(journal, marks))
+  journal.issues.map(issue => evidence.status_of(issue, marks))
+}
+
+fn marks_of(journal: Journal, statement: Statement) -> List<Mark> {
+  match statement.reading {
+    :entries(entries) => expansion.expand(journal, statement.title, entries)
+    // It could list any issue as missing.
+    :unreadable(_) =>
+      Kind.all.map(kind => Mark { evidence: :doubted, range: Range.everything(kind) })
+  }
+}
+
+// If every issue of an incomplete volume is claimed by number, one of those claims is wrong.
+fn unexplained_gaps(journal: Journal, marks: [Mark]) -> List<Mark> {
+  incomplete = journal.issues.filter(issue => {
+    issue.kind == :regular and evidence.has_evidence(marks, :incomplete, issue)
+  })
+
+  incomplete
+    .chunks_by(issue => issue.volume)
+    .filter(volume => volume.all(issue => evidence.status_of(issue, marks) == :held))
+    .map(volume => Mark {
+      evidence: :doubted,
+      range: Range.of_issues(volume[0], volume[volume.size - 1]),
+    })
+}

@@ -1,0 +1,63 @@
+import ./samples { soil, stated }
+
+// Lists the recorded issues, as "2:1" or "2:s1", with ? if one is uncertain and ! if it's missing.
+fn issues(texts: [Str]) -> Text {
+  journal = soil()
+  var listed = List<Text>()
+  for at, recorded in settle(journal, texts.map(text => stated(text))) {
+    status = recorded else continue
+    issue = journal.issues[at]
+    kind = if issue.kind == :supplement { "s" } else { "" }
+    sign = match status {
+      :held => ""
+      :uncertain => "?"
+      :missing => "!"
+    }
+
+    listed.push("{issue.volume.label()}:{kind}{issue.number.label()}{sign}")
+  }
+
+  listed.join(" ")
+}
+
+test "a range holds what was published, across a title change" {
+  expect issues(["v.2:no.3-v.9"]) == "2:2/3 2:4 3:1 3:3 5/6:1 5/6:2 7:1 7:2 8:1 8:2"
+}
+
+test "a combined issue is recorded once, and is missing if any of its numbers is" {
+  expect issues(["v.2:no.2, 3"]) == "2:2/3"
+  expect issues(["v.2:no.1-2, lacking no.3"]) == "2:1 2:2/3!"
+  expect issues(["v.5, lacking v.6:no.2"]) == "5/6:1 5/6:2!"
+}
+
+test "a gap outweighs any claim, in any statement" {
+  expect issues(["v.1, lacking no.2", "v.1:no.2"]) == "1:1 1:2! 1:3"
+  expect issues(["lacking v.1:no.2", "v.1"]) == "1:1 1:2! 1:3"
+  expect issues(["v.7-8, lacking v.7:no.2-"]) == "7:1 7:2! 8:1! 8:2!"
+}
+
+test "an incomplete volume is uncertain, apart from the issues that are named" {
+  expect issues(["v.1 incomplete"]) == "1:1? 1:2? 1:3?"
+  expect issues(["v.7-8", "v.8 incomplete"]) == "7:1 7:2 8:1? 8:2?"
+  expect issues(["v.1 incomplete, has no.1, lacking no.3"]) == "1:1 1:2? 1:3!"
+  expect issues(["v.1 incomplete", "v.1:no.1-2, 3"]) == "1:1? 1:2? 1:3?"
+  expect issues(["v.1:no.1-2", "v.1:no.2?"]) == "1:1 1:2?"
+}
+
+test "supplements are held only if they're claimed" {
+  expect issues(["v.1"]) == "1:1 1:2 1:3"
+  expect issues(["v.1 with supplements, lacking no.2"]) == "1:1 1:2! 1:3 1:s1"
+  expect issues(["v.1 with supplements", "lacking v.1"]) == "1:1! 1:2! 1:3! 1:s1?"
+  expect issues(["v.1 suppl.1", "lacking v.1"]) == "1:1! 1:2! 1:3! 1:s1"
+  expect issues(["v.1 suppl.1", "lacking v.1 with supplements"]) == "1:1! 1:2! 1:3! 1:s1!"
+}
+
+test "an open range is uncertain after its start, and ends with its title" {
+  expect issues(["v.3-"]) == "3:1 3:3 5/6:1? 5/6:2? 7:1?"
+  expect issues(["v.7:no.2-"]) == "7:2 8:1? 8:2?"
+  expect issues(["v.9-"]) == ""
+}
+
+test "nothing is held beside a statement that can't be read" {
+  expect issues(["v.1, lacking no.1", "v.1 lacks the spring issue"]) == "1:1! 1:2? 1:3?"
+}

@@ -1,7 +1,7 @@
 // A small journal with a bit of everything, for other modules' tests.
 import ./history { Journal }
 import ./holding { Statement }
-import ./statement
+import ./report { Origin }
 
 // v.2 has a combined issue and two supplements, v.3 skips no.2, v.4 never appeared, v.5/6 is a
 // combined volume, and the title changes in the middle of v.7.
@@ -20,6 +20,5 @@ pub fn soil() -> Journal { history.read_history(soil_history).journals[0] }
 
 // Returns a statement that's filed under the journal's first title.
 pub fn stated(text: Str) -> Statement {
-  entries = statement.parse(text) catch e { return Statement { title: 0, reading: :unreadable(e) } }
-  Statement { title: 0, reading: :entries(entries) }
+  Statement(Origin { library: "Ash", journal: "A", line: 2 }, 0, text)
 }

@@ -1,0 +1,28 @@
+// What a person should look at before trusting the register.
+
+// A concern that `is_skipped` means that its row couldn't be used.
+pub table Concern | label: Str        | is_skipped: Bool {
+  unreadable      | "unreadable"      | true
+  unknown_journal | "unknown journal" | true
+}
+
+// `words` is the part of the statement that the finding is about.
+pub data Finding { concern: Concern, words: Text, detail: Text }
+
+// The input row that a finding came from.
+pub data Origin { library: Text, journal: Text, line: Int }
+
+pub data Note { origin: Origin, finding: Finding }
+
+pub const columns: List<Text> = ["library", "journal", "line", "concern", "words", "detail"]
+
+pub fn Note.cells(self) -> List<Text> {
+  [
+    @origin.library,
+    @origin.journal,
+    "{@origin.line}",
+    @finding.concern.label,
+    @finding.words,
+    @finding.detail,
+  ]
+}

@@ -48,3 +48,7 @@ pub fn Entry.is_in_one_volume(self) -> Bool { not @is_open and @from.volume == @
 pub fn Entry.names_issues(self) -> Bool {
   @is_in_one_volume() and @from.number is not none and @to.number is not none
 }
+
+pub fn Entry.citations(self) -> List<Citation> {
+  if @from == @to { [@from] } else { [@from, @to] }
+}

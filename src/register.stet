@@ -31,7 +31,9 @@ pub fn write<E>(known: History, members: Consortium, add: fn([u8]) fails E) -> O
     }
 
     add(writer.take_text())
-    for statement in held.statements { outcome.notes.append(review.review_statement(statement)) }
+    for statement in held.statements {
+      outcome.notes.append(review.review_statement(journal, statement))
+    }
   }
 
   outcome

@@ -1,9 +1,15 @@
 // What a person should look at before trusting the register.
 
 // A concern that `is_skipped` means that its row couldn't be used.
-pub table Concern | label: Str        | is_skipped: Bool {
-  unreadable      | "unreadable"      | true
-  unknown_journal | "unknown journal" | true
+pub table Concern  | label: Str                 | is_skipped: Bool {
+  unreadable       | "unreadable"               | true
+  unknown_journal  | "unknown journal"          | true
+  never_published  | "never published"          | false
+  incomplete       | "incomplete"               | false
+  uncertain        | "uncertain"                | false
+  open_range       | "open range"               | false
+  part_of_combined | "part of a combined issue" | false
+  other_title      | "other title"              | false
 }
 
 // `words` is the part of the statement that the finding is about.

@@ -1,15 +1,88 @@
 // Finds what's vague or doubtful in a library's statements about a journal.
+import ./entry { Citation, Entry }
+import ./history { Journal }
 import ./holding { Statement }
-import ./report { Finding, Note }
+import ./numbering { Issue }
+import ./report { Concern, Finding, Note }
+import ./unpublished
 import ./words { Unreadable }
 
-pub fn review_statement(statement: Statement) -> List<Note> {
+pub fn review_statement(journal: Journal, statement: Statement) -> List<Note> {
   findings: List<Finding> = match statement.reading {
-    :entries(_) => []
+    :entries(entries) => entries.flat_map(it => review_entry(journal, statement.title, it))
     :unreadable(problem) => [unreadable(statement.text, problem)]
   }
 
   findings.map(finding => Note { origin: statement.origin, finding })
+}
+
+fn review_entry(journal: Journal, title: Size, it: Entry) -> List<Finding> {
+  var found = List<(Concern, Text)>()
+  match it.stance {
+    :incomplete => found.push(
+      (:incomplete, "The gaps aren't given, so issues that aren't listed by number are uncertain.")
+    )
+    :uncertain => found.push((:uncertain, "The library isn't sure of these issues."))
+    :held | :confirmed => if it.is_open {
+      found.push((:open_range, "The range has no end, so what follows its start is uncertain."))
+    }
+    :missing => {}
+  }
+
+  absent = unpublished.never_published(journal, it)
+  if not absent.is_empty() {
+    found.push((:never_published, "The history has no {absent.join(", ")}."))
+  }
+
+  for whole in split_issues(journal, it) {
+    found.push((:part_of_combined, "This was taken to cover the whole of {whole}."))
+  }
+
+  for other in other_titles(journal, title, it) {
+    found.push((:other_title, "Some or all of this is recorded under {other}."))
+  }
+
+  found.map(((concern, detail)) => Finding { concern, words: it.text, detail })
+}
+
+// Returns the combined issues and volumes that the entry starts or ends in the middle of.
+fn split_issues(journal: Journal, it: Entry) -> List<Text> {
+  var split = List<Text>()
+  if first_issue(journal, it.from) is some(issue) {
+    if issue.volume.first < it.from.volume.first { split.push("v.{issue.volume.label()}") }
+    if it.from.number is some(number) and issue.number.first < number.first {
+      split.push(issue.label())
+    }
+  }
+
+  if not it.is_open and last_issue(journal, it.to) is some(issue) {
+    if issue.volume.last > it.to.volume.last { split.push_unique("v.{issue.volume.label()}") }
+    if it.to.number is some(number) and issue.number.last > number.last {
+      split.push_unique(issue.label())
+    }
+  }
+
+  split
+}
+
+fn first_issue(journal: Journal, cited: Citation) -> Issue? {
+  range = cited.range()
+  journal.issues.first_where(issue => range.covers(issue))
+}
+
+fn last_issue(journal: Journal, cited: Citation) -> Issue? {
+  range = cited.range()
+  journal.issues.last_where(issue => range.covers(issue))
+}
+
+fn other_titles(journal: Journal, title: Size, it: Entry) -> List<Text> {
+  range = entry.span_of(it.from, it.to)
+  var others = Set<Size>()
+  for issue in journal.issues {
+    if issue.title != title and range.covers(issue) { others.add(issue.title) }
+  }
+
+  others.map(other => "{journal.titles[other].id} ({journal.titles[other].name})")
 }
 
 fn unreadable(text: Str, problem: Unreadable) -> Finding {

@@ -1,0 +1,34 @@
+import ./samples { soil, stated }
+
+fn findings(text: Str) -> List<Text> {
+  review_statement(soil(), stated(text))
+    .map(note => "{note.finding.concern.label} | {note.finding.words} | {note.finding.detail}")
+}
+
+expect findings("v.1-3 with supplements, lacking v.2:no.2/3; v.5/6") == []
+
+test "vague claims are reported" {
+  expect findings("v.1 incomplete, v.2?") == [
+    "incomplete | v.1 | The gaps aren't given, so issues that aren't listed by number are uncertain.",
+    "uncertain | v.2 | The library isn't sure of these issues.",
+  ]
+  expect findings("v.7:no.1-")
+    == ["open range | v.7:no.1- | The range has no end, so what follows its start is uncertain."]
+}
+
+test "issues that were never published are reported, whether claimed or lacked" {
+  expect findings("v.1-4, lacking v.1:no.7") == [
+    "never published | v.1-4 | The history has no v.4.",
+    "never published | v.1:no.7 | The history has no v.1:no.7.",
+  ]
+}
+
+test "half of a combined issue or volume is reported" {
+  expect findings("v.2:no.1-2")
+    == ["part of a combined issue | v.2:no.1-2 | This was taken to cover the whole of v.2:no.2/3."]
+  expect findings("lacking v.6")
+    == ["part of a combined issue | v.6 | This was taken to cover the whole of v.5/6."]
+}
+
+expect findings("v.7-8")
+  == ["other title | v.7-8 | Some or all of this is recorded under B (Earth)."]

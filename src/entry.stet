@@ -4,12 +4,19 @@ import ./range { Bound, Range }
 
 // A volume or an issue as the library wrote it. Without a number, it's all of its kind in the
 // volume.
-pub data Citation { volume: Span, kind: Kind = :regular, number: Span? = none, years: Span? = none }
+pub data Citation {
+  volume: Span,
+  kind: Kind = :regular,
+  number: Span? = none,
+  years: Span? = none,
+  is_volume_bare: Bool = false,  // written without "v."
+  is_number_bare: Bool = false,  // written with neither "no." nor a volume of its own
+}
 
 // What a statement says about an entry.
 pub table Stance | is_claim: Bool {
   held           | true
-  confirmed      | true  // listed after "has", as in "v.12 incomplete (has no.1)"
+  confirmed      | true  // plainly not a gap: what follows "incomplete, has", or precedes "lacks no.3"
   incomplete     | false
   uncertain      | false
   missing        | false
@@ -51,4 +58,11 @@ pub fn Entry.names_issues(self) -> Bool {
 
 pub fn Entry.citations(self) -> List<Citation> {
   if @from == @to { [@from] } else { [@from, @to] }
+}
+
+// Returns what an entry that starts with a bare issue number would mean if that were a volume.
+pub fn Entry.read_as_volumes(self) -> Range? {
+  if not @from.is_number_bare { return none }
+  to = if @names_issues() { Bound { volume: (try @to.number).last } } else { @range().to }
+  Range { kind: :regular, from: Bound { volume: (try @from.number).first }, to }
 }

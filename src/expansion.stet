@@ -1,4 +1,5 @@
 // Turns the entries of one statement into evidence about a journal's issues.
+import ./doubts
 import ./entry { Entry }
 import ./evidence { Evidence, Mark }
 import ./history { Journal }
@@ -12,6 +13,7 @@ pub fn expand(journal: Journal, title: Size, entries: [Entry]) -> List<Mark> {
     marks.append(claiming_marks(journal, title, it))
   }
 
+  for doubt in doubts.find(journal, entries) { marks.extend(doubt.marks) }
   marks
 }
 

@@ -61,3 +61,37 @@ test "an open range is uncertain after its start, and ends with its title" {
 test "nothing is held beside a statement that can't be read" {
   expect issues(["v.1, lacking no.1", "v.1 lacks the spring issue"]) == "1:1! 1:2? 1:3?"
 }
+
+test "a claim whose year is wrong is uncertain" {
+  expect issues(["v.1(1950)-2(1951):no.1"]) == "1:1 1:2 1:3 2:1"
+  expect issues(["v.3-7 (1952-1956)"]) == "3:1 3:3 5/6:1 5/6:2 7:1 7:2"
+  expect issues(["v.3-7 (1954-1956)"]) == "3:1? 3:3? 5/6:1? 5/6:2? 7:1? 7:2?"
+  expect issues(["v.1 (1990)"]) == "1:1? 1:2? 1:3?"
+}
+
+test "a gap whose year is wrong puts that year in doubt too" {
+  expect issues(["v.7-8, lacking v.7 (1957)"]) == "7:1! 7:2! 8:1? 8:2?"
+  expect issues(["v.7-8, lacking v.88 (1957)"]) == "7:1 7:2 8:1? 8:2?"
+}
+
+test "a combined issue that was never published doesn't stand for its parts" {
+  expect issues(["v.1:no.1, 2/3"]) == "1:1 1:2? 1:3?"
+  expect issues(["v.1, lacking no.2/3"]) == "1:1 1:2! 1:3!"
+  expect issues(["v.7/8"]) == "7:1? 7:2? 8:1? 8:2?"
+}
+
+test "a bare number that could be a volume leaves that volume uncertain" {
+  expect issues(["v.7-8, lacking v.7:no.1, 8"]) == "7:1! 7:2 8:1? 8:2?"
+  expect issues(["v.7:no.1, 8"]) == "7:1 8:1? 8:2?"
+  expect issues(["1 no.1, 3"]) == "1:1 1:3? 3:1? 3:3?"
+  expect issues(["v.1:no.1, 3"]) == "1:1 1:3"
+  expect issues(["8 no.2, 1, 3"]) == "8:1 8:2"
+}
+
+test "an entry that may belong to a list of gaps is not held" {
+  expect issues(["v.7-8, lacking v.7:no.1; v.8"]) == "7:1! 7:2 8:1? 8:2?"
+  expect issues(["v.7-8; v.7:no.1, v.8 missing"]) == "7:1? 7:2 8:1! 8:2!"
+  expect issues(["v.7, lacking no.1; v.8"]) == "7:1! 7:2 8:1 8:2"
+  expect issues([each("v.7-8; v.8 lacks no.1", "v.7-8 (v.8 lacks no.1)")]) == "7:1 7:2 8:1! 8:2"
+  expect issues(["v.7-8; v.8 incomplete, has no.1"]) == "7:1 7:2 8:1 8:2?"
+}

@@ -5,6 +5,8 @@ pub table Concern  | label: Str                 | is_skipped: Bool {
   unreadable       | "unreadable"               | true
   unknown_journal  | "unknown journal"          | true
   never_published  | "never published"          | false
+  wrong_year       | "wrong year"               | false
+  ambiguous        | "ambiguous"                | false
   incomplete       | "incomplete"               | false
   uncertain        | "uncertain"                | false
   open_range       | "open range"               | false

@@ -1,4 +1,5 @@
 // Finds what's vague or doubtful in a library's statements about a journal.
+import ./doubts
 import ./entry { Citation, Entry }
 import ./history { Journal }
 import ./holding { Statement }
@@ -10,6 +11,7 @@ import ./words { Unreadable }
 pub fn review_statement(journal: Journal, statement: Statement) -> List<Note> {
   findings: List<Finding> = match statement.reading {
     :entries(entries) => entries.flat_map(it => review_entry(journal, statement.title, it))
+      + doubts.find(journal, entries).map(doubt => doubt.finding)
     :unreadable(problem) => [unreadable(statement.text, problem)]
   }
 

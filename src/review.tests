@@ -32,3 +32,19 @@ test "half of a combined issue or volume is reported" {
 
 expect findings("v.7-8")
   == ["other title | v.7-8 | Some or all of this is recorded under B (Earth)."]
+
+test "each doubt is reported" {
+  expect findings("v.1 (1990)")
+    == ["wrong year | v.1 (1990) | In the history, this volume isn't dated 1990."]
+  expect findings("v.1:no.2/3") == [
+    "never published | v.1:no.2/3 | These numbers weren't published together. The history has v.1:no.2.",
+  ]
+  expect findings("1 no.1, 3")
+    == ["ambiguous | 3 | This could be a volume or an issue. Write v. or no. before it."]
+  expect findings("v.1-3, lacking v.1; v.3") == [
+    "ambiguous | v.3 | This repeats a holding, so it may be meant as a gap. Write 'lacking' or 'has' before it.",
+  ]
+  expect findings("v.1-2, lacking v.1, v.3") == [
+    "ambiguous | v.3 | This gap is outside the holdings. If it's held, write a semicolon before it.",
+  ]
+}

@@ -97,6 +97,11 @@ fn Parser.read_leading_remark(edit self) -> Stance? {
     fail @problem("write v. or no. before this number, since it could be either")
   }
 
+  // In "v.1-40 (v.12 lacks no.3)", v.12 is only there to say where the gap is.
+  if stance == :missing and @peek() is :caption(_) and edit @entries.last() is some(subject) {
+    if subject.stance == :held and subject.to.number is none { subject.stance = :confirmed }
+  }
+
   stance
 }
 
@@ -106,13 +111,13 @@ fn Parser.is_bare_number(self) -> Bool {
 
 // Reads a remark that stands alone, as in "v.1-10, v.15-20; incomplete", and covers every claim.
 fn Parser.read_general_remark(edit self, remark: Stance) {
-  if remark == :missing or not @entries.any(it => it.stance == :held) {
+  if remark == :missing or not @entries.any(it => it.stance.is_claim) {
     fail @problem("say which volumes this is about")
   }
 
   @at += 1
   for edit it in @entries {
-    if it.stance == :held { it.stance = remark }
+    if it.stance.is_claim { it.stance = remark }
   }
 }
 
@@ -195,7 +200,10 @@ fn Parser.context(self, continues_list: Bool) -> Citation? {
 fn Parser.read_citation(edit self, context: Citation?) -> Citation {
   if @peek() is :caption(_) {
     previous = context else fail @problem("say which volume this is in")
-    return @read_issue(Citation { volume: previous.volume })
+    return @read_issue(Citation {
+      volume: previous.volume,
+      is_volume_bare: previous.is_volume_bare,
+    })
   }
 
   has_caption = @eat(:volume)
@@ -207,12 +215,12 @@ fn Parser.read_citation(edit self, context: Citation?) -> Citation {
   }
 
   span = @read_span()
-  cited = Citation { volume: span, years: @read_years() }
+  cited = Citation { volume: span, years: @read_years(), is_volume_bare: not has_caption }
   if @eat(:colon) or @peek() is :caption(_) { return @read_issue(cited) }
 
   // A bare number after an issue is another issue, as in "v.12:no.1-2, 4".
   if not has_caption and context is some(previous) and previous.number is not none {
-    return Citation { ..previous, number: span, years: cited.years }
+    return Citation { ..previous, number: span, years: cited.years, is_number_bare: true }
   }
 
   // "v.12, no.3" is one issue, and not a volume and an issue.
@@ -232,7 +240,7 @@ fn Parser.read_issue(edit self, volume: Citation) -> Citation {
   }
 
   number: Span? = if kind == :regular or @peek() is :number(_) { @read_span() } else { none }
-  Citation { volume: volume.volume, kind, number, years: @read_years() else volume.years }
+  Citation { ..volume, kind, number, years: @read_years() else volume.years }
 }
 
 fn Parser.read_span(edit self) -> Span {

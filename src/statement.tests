@@ -89,7 +89,7 @@ test "a list of gaps ends at a semicolon or a closing parenthesis" {
 }
 
 test "an issue takes its volume from the entry before it" {
-  expect reading("v.12 lacking no.3, 4") == "v.12 | missing v.12:no.3 | missing v.12:no.4"
+  expect reading("v.12 lacking no.3, 4") == "confirmed v.12 | missing v.12:no.3 | missing v.12:no.4"
   expect reading("v.12 incomplete (has no.1)") == "incomplete v.12 | confirmed v.12:no.1"
   expect reading("v.12 incomplete, no.2, 3 missing")
     == "incomplete v.12 | missing v.12:no.2 | missing v.12:no.3"

@@ -1,0 +1,173 @@
+// Finds entries that parse, but may not mean what they seem to. Each of them is reported, and the
+// issues that depend on how it's read are left uncertain.
+import ./entry { Citation, Entry }
+import ./evidence { Evidence, Mark }
+import ./history { Journal }
+import ./numbering { Issue, Span }
+import ./range { Range }
+import ./report { Concern, Finding }
+import ./unpublished
+
+pub data Doubt { finding: Finding, marks: List<Mark> }
+
+pub fn find(journal: Journal, entries: [Entry]) -> List<Doubt> {
+  var found = List<Doubt>()
+  for it in entries {
+    if wrong_year(journal, it) is some(doubt) { found.push(doubt) }
+    if issue_or_volume(journal, it) is some(doubt) { found.push(doubt) }
+    for cited in it.citations() {
+      if never_combined(journal, it, cited) is some(doubt) { found.push(doubt) }
+    }
+  }
+
+  found + misplaced_entries(journal, entries)
+}
+
+fn doubt_about(it: Entry, concern: Concern, detail: Str, take marks: List<Mark>) -> Doubt {
+  Doubt { finding: Finding { concern, words: it.text, detail }, marks }
+}
+
+// Returns marks on all that the entry is about.
+fn doubting(it: Entry) -> List<Mark> {
+  ranges: List<Range> = if it.has_supplements {
+    [it.range(), it.range().supplements()]
+  } else {
+    [it.range()]
+  }
+
+  ranges.map(range => Mark { evidence: :doubted, range })
+}
+
+// Either the volume or the year is wrong. For a gap, the issues of that year may be the ones meant.
+fn wrong_year(journal: Journal, it: Entry) -> Doubt? {
+  years = try dated_volumes(journal, it)
+    .filter_map(((volume, stated)) => {
+      published = journal.issues.filter(issue => issue.volume.overlaps(volume))
+      is_wrong = if published.is_empty() {
+        not it.stance.is_claim and journal.issues.any(issue => issue.years.overlaps(stated))
+      } else {
+        not published.any(issue => issue.years.overlaps(stated))
+      }
+
+      if is_wrong { stated } else { none }
+    })
+    .first()
+
+  var marks = doubting(it)
+  if not it.stance.is_claim {
+    for (_, stated) in dated_volumes(journal, it) {
+      for issue in journal.issues.filter(issue => issue.years.overlaps(stated)) {
+        marks.push(Mark { evidence: :doubted, range: Range.of_issues(issue, issue) })
+      }
+    }
+  }
+
+  doubt_about(it, :wrong_year, "In the history, this volume isn't dated {years.label()}.", marks)
+}
+
+// Returns volumes, each with the years that the entry gives it. In "v.1-40 (1950-1989)", the years
+// are those of the whole range, unless the last volume itself took that long.
+fn dated_volumes(journal: Journal, it: Entry) -> List<(Span, Span)> {
+  var dated = List<(Span, Span)>()
+  for cited in it.citations() {
+    if cited.years is some(years) { dated.push((cited.volume, years)) }
+  }
+
+  if it.from.years is none
+      and it.to.years is some(years)
+      and years.last - years.first > 1
+      and not journal.issues.any(issue => issue.years == years) {
+    dated.push((it.from.volume, years))
+  }
+
+  dated
+}
+
+// The library's "no.2/3" isn't the history's no.2 and no.3, so one of them has the wrong issues.
+fn never_combined(journal: Journal, it: Entry, cited: Citation) -> Doubt? {
+  if not cited.volume.is_combined() and cited.number?.is_combined() != true { return none }
+  range = cited.range()
+  issue =
+    try journal.issues.first_where(issue => range.covers(issue) and not is_cited_as(issue, cited))
+  detail = "These numbers weren't published together. The history has {issue.label()}."
+  doubt_about(it, :never_published, detail, [Mark { evidence: :doubted, range }])
+}
+
+fn is_cited_as(issue: Issue, cited: Citation) -> Bool {
+  (not cited.volume.is_combined() or issue.volume == cited.volume)
+    and (cited.number?.is_combined() != true or issue.number == cited.number)
+}
+
+// In "lacking 12 number 3, 15", the 15 is read as an issue of v.12, but could be a volume.
+fn issue_or_volume(journal: Journal, it: Entry) -> Doubt? {
+  volumes = try it.read_as_volumes()
+  if not journal.issues.any(issue => volumes.covers(issue)) { return none }
+
+  // Lists count upward, and a library that writes "v." before one volume writes it before the next.
+  could_be_next = volumes.from.volume > it.from.volume.last
+  if it.stance.is_claim and not could_be_next { return none }
+  if unpublished.never_published(journal, it).is_empty()
+      and not (could_be_next and it.from.is_volume_bare) {
+    return none
+  }
+
+  other: Evidence = if it.stance.is_claim { :possible } else { :doubted }
+  marks = doubting(it) + [Mark { evidence: other, range: volumes }]
+  doubt_about(
+    it,
+    :ambiguous,
+    "This could be a volume or an issue. Write v. or no. before it.",
+    marks,
+  )
+}
+
+// The positions of the first and the last issue that an entry covers.
+data Extent { first: Size, last: Size }
+
+fn extent_of(journal: Journal, it: Entry) -> Extent? {
+  range = it.range()
+  first = try journal.issues.find_where(issue => range.covers(issue))
+  Extent { first, last: try journal.issues.find_last_where(issue => range.covers(issue)) }
+}
+
+// Finds entries that punctuation seems to have put on the wrong side of a list of gaps.
+fn misplaced_entries(journal: Journal, entries: [Entry]) -> List<Doubt> {
+  if entries.all(it => it.stance.is_claim) { return [] }
+  extents = entries.map(it => extent_of(journal, it))
+  var claims = List<(Range, Extent)>()
+  for at, it in entries {
+    if it.stance.is_claim and extents[at] is some(extent) {
+      claims.push((it.range(), extent))
+      if it.has_supplements { claims.push((it.range().supplements(), extent)) }
+    }
+  }
+
+  var found = List<Doubt>(), has_listed_real_gap = false
+  for at, it in entries {
+    extent = extents[at] else continue
+    first = journal.issues[extent.first]
+    last = journal.issues[extent.last]
+    if it.stance == :held {
+      // The v.7 of "v.1-40, lacking v.3; v.7" adds nothing as a holding, so it may be a gap.
+      if claims.any(
+        ((range, other)) => other != extent and range.covers(first) and range.covers(last)
+      ) {
+        detail =
+          "This repeats a holding, so it may be meant as a gap. Write 'lacking' or 'has' before it."
+        found.push(doubt_about(it, :ambiguous, detail, doubting(it)))
+      }
+    } else if it.stance == :missing {
+      // The v.12-20 of "v.1-10, lacking v.3, v.12-20" stays missing, but was probably meant as
+      // held.
+      is_among_holdings = claims.any(((range, _)) => range.covers(first) or range.covers(last))
+      if has_listed_real_gap and not is_among_holdings {
+        detail = "This gap is outside the holdings. If it's held, write a semicolon before it."
+        found.push(doubt_about(it, :ambiguous, detail, []))
+      }
+
+      if is_among_holdings { has_listed_real_gap = true }
+    }
+  }
+
+  found
+}

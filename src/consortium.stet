@@ -4,8 +4,10 @@ import ./holding { Statement }
 import ./report { Finding, Note, Origin }
 import ./sheet { BadInput }
 
+pub data Filed { origin: Origin, statement: Statement }
+
 // All that one library says about one journal, under any of its titles.
-pub data Holding { statements: List<Statement> = [] }
+pub data Holding { statements: List<Filed> = [] }
 
 // The key is a library and a journal's position in the history.
 pub type Consortium {
@@ -33,7 +35,7 @@ pub fn read_statements(known: History, text: Str) -> Consortium {
     }
 
     edit gathered = consortium.holdings.get_or_insert((library, position.journal), Holding {})
-    gathered.statements.push(Statement(origin, position.title, words))
+    gathered.statements.push(Filed { origin, statement: Statement(position.title, words) })
   }
 
   consortium

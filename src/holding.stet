@@ -5,18 +5,17 @@ import ./expansion
 import ./history { Journal }
 import ./numbering { Kind }
 import ./range { Range }
-import ./report { Origin }
 import ./statement as notation
 import ./words { Unreadable }
 
 pub type Reading = entries(List<Entry>) | unreadable(Unreadable)
 
 // `title` is the title that the library filed the statement under.
-pub data Statement { origin: Origin, title: Size, text: Text, reading: Reading }
+pub data Statement { title: Size, text: Text, reading: Reading }
 
-pub fn Statement.new(take origin: Origin, title: Size, text: Str) -> Statement {
+pub fn Statement.new(title: Size, text: Str) -> Statement {
   reading = Reading.entries(notation.parse(text)) catch problem { Reading.unreadable(problem) }
-  Statement { origin, title, text, reading }
+  Statement { title, text, reading }
 }
 
 // Returns a status for each of the journal's issues.

@@ -42,6 +42,7 @@ fn save(out: Path, known: History, members: Consortium) -> Outcome {
 
   file_trees.save_tree_with(out, options, (edit folder) => {
     folder.add_file("register.csv", fill: add => { outcome = register.write(known, members, add) })
+    folder.add_file("statements.csv", fill: add => add(outcome.statements_file()))
     folder.add_file("report.csv", fill: add => add(outcome.report_file()))
   }) catch e {
     fail Failure.not_saved("couldn't create {out}: {e}")

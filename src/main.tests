@@ -40,6 +40,23 @@ test "the register has each library's issues, under the titles they were publish
   })
 }
 
+test "expanding the normalized statements gives the same register" with scenarios {
+  with_statements(
+    "Ash,A,\"1 to 9, lacking 2 number 3\"\nAsh,B,v.8 incomplete\nElm,B,v.2 suppl.2\n",
+    () => {
+      expect run_command(command).exit_code == 0
+      expect rows_of("statements.csv") == [
+        `Ash,A,"v.1, v.2:no.1, v.2:no.4, v.3, v.5/6, v.7:no.1; lacking: v.2:no.2/3"`,
+        "Ash,B,v.7:no.2; uncertain: v.8",
+        "Elm,A,v.2:suppl.2",
+      ]
+      expect run_command("history.csv out/statements.csv again").exit_code == 0
+      expect read_file("again/register.csv") == read_file("out/register.csv")
+      expect read_file("again/statements.csv") == read_file("out/statements.csv")
+    },
+  )
+}
+
 test "rows that can't be used are reported, and the rest is still written" with scenarios {
   with_statements("Ash,A,v.1 damp\n=Elm,Z,v.1\nOak,B,v.8\n", () => {
     expect run_command(command) == CommandResult {

@@ -4,12 +4,14 @@ import ./consortium { Consortium }
 import ./evidence { Status }
 import ./history { History, Journal }
 import ./holding
+import ./normal
 import ./report { Note }
 import ./review
 
 pub data Outcome {
   notes: List<Note>,
-  counts: [Int; 3] = [0; 3],  // records in the register, by status
+  normalized: List<List<Text>> = [],  // rows for statements.csv
+  counts: [Int; 3] = [0; 3],          // records in the register, by status
 }
 
 const columns: List<Text> = [
@@ -24,15 +26,21 @@ pub fn write<E>(known: History, members: Consortium, add: fn([u8]) fails E) -> O
   add(writer.take_text())
   for (library, position), held in members.holdings {
     journal = known.journals[position]
-    statuses = holding.settle(journal, held.statements)
+    statuses = holding.settle(journal, held.statements.map(filed => filed.statement))
     for record in records(statuses) {
       writer.write_row(record.cells(library, journal))
       outcome.counts[Int(record.status)] += 1
     }
 
     add(writer.take_text())
-    for statement in held.statements {
-      outcome.notes.append(review.review_statement(journal, statement))
+    for it in normal.normalize(journal, statuses) {
+      outcome.normalized.push([library, journal.titles[it.title].id, it.text])
+    }
+
+    for filed in held.statements {
+      for finding in review.findings_in(journal, filed.statement) {
+        outcome.notes.push(Note { origin: filed.origin, finding })
+      }
     }
   }
 
@@ -64,6 +72,14 @@ fn Record.cells(self, library: Str, journal: Journal) -> List<Text> {
     issue.years.label(),
     @status.name,
   ]
+}
+
+// This has the input's columns, so that the command can expand it again.
+pub fn Outcome.statements_file(self) -> Text {
+  var writer = csv.Writer.for_programs(',', line_ending: :lf)
+  writer.write_row(["library", "journal", "statement"])
+  for row in @normalized { writer.write_row(row) }
+  writer.take_text()
 }
 
 // People open the report in a spreadsheet, so no cell of it may run as a formula.

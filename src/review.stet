@@ -4,18 +4,16 @@ import ./entry { Citation, Entry }
 import ./history { Journal }
 import ./holding { Statement }
 import ./numbering { Issue }
-import ./report { Concern, Finding, Note }
+import ./report { Concern, Finding }
 import ./unpublished
 import ./words { Unreadable }
 
-pub fn review_statement(journal: Journal, statement: Statement) -> List<Note> {
-  findings: List<Finding> = match statement.reading {
+pub fn findings_in(journal: Journal, statement: Statement) -> List<Finding> {
+  match statement.reading {
     :entries(entries) => entries.flat_map(it => review_entry(journal, statement.title, it))
       + doubts.find(journal, entries).map(doubt => doubt.finding)
     :unreadable(problem) => [unreadable(statement.text, problem)]
   }
-
-  findings.map(finding => Note { origin: statement.origin, finding })
 }
 
 fn review_entry(journal: Journal, title: Size, it: Entry) -> List<Finding> {

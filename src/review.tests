@@ -1,8 +1,7 @@
 import ./samples { soil, stated }
 
 fn findings(text: Str) -> List<Text> {
-  review_statement(soil(), stated(text))
-    .map(note => "{note.finding.concern.label} | {note.finding.words} | {note.finding.detail}")
+  findings_in(soil(), stated(text)).map(it => "{it.concern.label} | {it.words} | {it.detail}")
 }
 
 expect findings("v.1-3 with supplements, lacking v.2:no.2/3; v.5/6") == []

@@ -1,7 +1,6 @@
 // A small journal with a bit of everything, for other modules' tests.
 import ./history { Journal }
 import ./holding { Statement }
-import ./report { Origin }
 
 // v.2 has a combined issue and two supplements, v.3 skips no.2, v.4 never appeared, v.5/6 is a
 // combined volume, and the title changes in the middle of v.7.
@@ -19,6 +18,4 @@ pub const soil_history = """
 pub fn soil() -> Journal { history.read_history(soil_history).journals[0] }
 
 // Returns a statement that's filed under the journal's first title.
-pub fn stated(text: Str) -> Statement {
-  Statement(Origin { library: "Ash", journal: "A", line: 2 }, 0, text)
-}
+pub fn stated(text: Str) -> Statement { Statement(0, text) }

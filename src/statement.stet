@@ -211,7 +211,7 @@ fn Parser.read_citation(edit self, context: Citation?) -> Citation {
       and @peek() is :number(number)
       and numbering.is_year(number)
       and @largest_number < 1000 {
-    fail @problem("this looks like a year, which goes in parentheses after its volume")
+    fail @problem("put a year in parentheses after its volume, or write v. or no. before this")
   }
 
   span = @read_span()

@@ -23,7 +23,7 @@ pub fn read_statements(known: History, text: Str) -> Consortium {
       fail BadInput { line: row.line, message: "the library is blank" }
     }
 
-    origin = Origin { library, journal, line: row.line }
+    origin = Origin { library, journal, file: :statements, line: row.line }
     position = known.find(journal) else {
       detail = "The history has no such journal, so this row was left out."
       consortium.unmatched.push(Note {

@@ -66,8 +66,8 @@ test "rows that can't be used are reported, and the rest is still written" with 
     }
 
     expect rows_of("report.csv") == [
-      "Ash,A,2,unreadable,v.1 damp,At 'damp': unknown word or sign. None of this journal is recorded as held until that's mended.",
-      `"'=Elm","Z","3","unknown journal","v.1","The history has no such journal, so this row was left out."`,
+      "Ash,A,statements,2,unreadable,v.1 damp,At 'damp': unknown word or sign. None of this journal is recorded as held until that's mended.",
+      `"'=Elm","Z","statements","3","unknown journal","v.1","The history has no such journal, so this row was left out."`,
     ]
   })
 }

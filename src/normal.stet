@@ -63,6 +63,11 @@ pub fn list_issues(journal: Journal, is_chosen: fn(Size) -> Bool) -> Text {
   (runs + supplement_runs).map(run => run.label()).join(", ")
 }
 
+pub fn list_positions(journal: Journal, positions: [Size]) -> Text {
+  chosen = Set.of(positions)
+  list_issues(journal, at => chosen.has(at))
+}
+
 fn add_issue(edit runs: List<Run>, issue: Issue, is_whole: Bool) {
   if edit runs.last() is some(run) and run.is_whole == is_whole and run.leads_to(issue) {
     run.last = issue

@@ -1,13 +1,17 @@
 // Gathers the libraries' rows by library and journal.
-import ./history { History }
+import ./binding { Binding }
+import ./history { History, TitlePosition }
 import ./holding { Statement }
 import ./report { Finding, Note, Origin }
 import ./sheet { BadInput }
 
 pub data Filed { origin: Origin, statement: Statement }
 
+// A row of the bindings file.
+pub data Shelved { id: Text, filed: Filed }
+
 // All that one library says about one journal, under any of its titles.
-pub data Holding { statements: List<Filed> = [] }
+pub data Holding { statements: List<Filed> = [], shelved: List<Shelved> = [] }
 
 // The key is a library and a journal's position in the history.
 pub type Consortium {
@@ -16,27 +20,53 @@ pub type Consortium {
 }
 
 pub fn read_statements(known: History, text: Str) -> Consortium {
-  var consortium = Consortium {}
+  var members = Consortium {}
   for row in sheet.read_rows(text, ["library", "journal", "statement"]) {
     [library, journal, words] = row.cells else panic("there are three columns")
-    if library.is_empty() {
-      fail BadInput { line: row.line, message: "the library is blank" }
-    }
-
     origin = Origin { library, journal, file: :statements, line: row.line }
-    position = known.find(journal) else {
-      detail = "The history has no such journal, so this row was left out."
-      consortium.unmatched.push(Note {
-        origin,
-        finding: Finding { concern: :unknown_journal, words, detail },
-      })
-
-      continue
-    }
-
-    edit gathered = consortium.holdings.get_or_insert((library, position.journal), Holding {})
+    position = members.locate(known, origin, words) else continue
+    edit gathered = members.holdings.get_or_insert((library, position.journal), Holding {})
     gathered.statements.push(Filed { origin, statement: Statement(position.title, words) })
   }
 
-  consortium
+  members
+}
+
+pub fn Consortium.read_bindings(edit self, known: History, text: Str) {
+  for row in sheet.read_rows(text, ["library", "journal", "binding", "contents"]) {
+    [library, journal, id, words] = row.cells else panic("there are four columns")
+    if id.is_empty() {
+      fail BadInput { line: row.line, message: "the binding is blank" }
+    }
+
+    origin = Origin { library, journal, file: :bindings, line: row.line }
+    position = @locate(known, origin, words) else continue
+    edit gathered = @holdings.get_or_insert((library, position.journal), Holding {})
+    gathered.shelved.push(Shelved {
+      id,
+      filed: Filed { origin, statement: Statement(position.title, words) },
+    })
+  }
+}
+
+// Finds a row's journal in the history, or else notes that the row can't be used.
+fn Consortium.locate(edit self, known: History, origin: Origin, words: Str) -> TitlePosition? {
+  if origin.library.is_empty() {
+    fail BadInput { line: origin.line, message: "the library is blank" }
+  }
+
+  position = known.find(origin.journal)
+  if position is none {
+    detail = "The history has no such journal, so this row was left out."
+    @unmatched.push(Note { origin, finding: Finding { concern: :unknown_journal, words, detail } })
+  }
+
+  position
+}
+
+// Rows with the same id describe one binding.
+pub fn Holding.bindings(self) -> List<Binding> {
+  @shelved.group_by(row => row.id).map((id, rows) => {
+    Binding { id, origin: rows[0].filed.origin, contents: rows.map(row => row.filed.statement) }
+  })
 }

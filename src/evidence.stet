@@ -4,13 +4,14 @@ import ./range { Range }
 
 pub type Status = held | uncertain | missing
 
-pub type Evidence =
-  | named       // claimed by its own number
-  | covered     // claimed as part of a volume or a longer run
-  | possible    // may have been claimed
-  | incomplete  // in a volume with unknown gaps, so only a claim by number shows that it's held
-  | doubted     // may be missing, however it was claimed
-  | missing
+pub table Evidence | is_claim: Bool {
+  named            | true  // claimed by its own number
+  covered          | true  // claimed as part of a volume or a longer run
+  possible         | true  // may have been claimed
+  incomplete       | false  // in a volume with unknown gaps, so only a claim by number shows that it's held
+  doubted          | false  // may be missing, however it was claimed
+  missing          | false
+}
 
 pub data Mark { evidence: Evidence, range: Range }
 

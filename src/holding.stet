@@ -18,10 +18,19 @@ pub fn Statement.new(title: Size, text: Str) -> Statement {
   Statement { title, text, reading }
 }
 
-// Returns a status for each of the journal's issues.
-pub fn settle(journal: Journal, statements: [Statement]) -> List<Status?> {
+// Returns a status for each of the journal's issues. The contents of a binding can show that an
+// issue is missing or in doubt, but only a statement can claim it.
+pub fn settle(
+  journal: Journal,
+  statements: [Statement],
+  contents: [Statement] = [],
+) -> List<Status?> {
   var marks = List<Mark>()
   for statement in statements { marks.append(marks_of(journal, statement)) }
+  for statement in contents {
+    marks.append(marks_of(journal, statement).filter(mark => not mark.evidence.is_claim))
+  }
+
   marks.append(unexplained_gaps(journal, marks))
   journal.issues.map(issue => evidence.status_of(issue, marks))
 }

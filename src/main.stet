@@ -1,4 +1,4 @@
-// holdings HISTORY STATEMENTS OUT
+// holdings HISTORY STATEMENTS OUT [--bindings FILE]
 //
 // Reads the files, and saves the register in a new folder. Only this module uses ports.
 import cli
@@ -15,10 +15,11 @@ data Options {
   history: cli.File,     // CSV: journal, title, continues, volume, year, issues
   statements: cli.File,  // CSV: library, journal, statement
   out: cli.File,         // a new folder for the register and the report
+  bindings: cli.File?,   // CSV: library, journal, binding, contents
 }
 
 Options is cli.Cli {
-  history as "HISTORY", statements as "STATEMENTS", out as "OUT"
+  history as "HISTORY", statements as "STATEMENTS", out as "OUT", bindings as "--bindings FILE"
 }
 
 // The ways that a run can fail. Each one holds the message for the user.
@@ -33,7 +34,7 @@ fn load<T: Owned>(file: cli.File, parse: fn(Str) -> T fails BadInput) -> T {
 
 // The folder appears whole or not at all, so its files always come from the same run.
 fn save(out: Path, known: History, members: Consortium) -> Outcome {
-  var outcome = Outcome { notes: [] }
+  var outcome = Outcome {}
   options = system.TreeOptions {
     max_total_bytes: Size.largest(),
     mode: 0o666,
@@ -42,7 +43,8 @@ fn save(out: Path, known: History, members: Consortium) -> Outcome {
 
   file_trees.save_tree_with(out, options, (edit folder) => {
     folder.add_file("register.csv", fill: add => { outcome = register.write(known, members, add) })
-    folder.add_file("statements.csv", fill: add => add(outcome.statements_file()))
+    folder.add_file("statements.csv", fill: add => add(outcome.statements_file))
+    folder.add_file("volumes.csv", fill: add => add(outcome.volumes_file))
     folder.add_file("report.csv", fill: add => add(outcome.report_file()))
   }) catch e {
     fail Failure.not_saved("couldn't create {out}: {e}")
@@ -53,7 +55,8 @@ fn save(out: Path, known: History, members: Consortium) -> Outcome {
 
 fn run(options: Options) -> Outcome {
   known = load(options.history, text => history.read_history(text))
-  members = load(options.statements, text => consortium.read_statements(known, text))
+  var members = load(options.statements, text => consortium.read_statements(known, text))
+  if options.bindings is some(file) { load(file, text => members.read_bindings(known, text)) }
   save(options.out.path(), known, members)
 }
 

@@ -28,13 +28,13 @@ test "the register has each library's issues, under the titles they were publish
   with_statements("Ash,A,\"v.2, lacking no.3\"\nElm,A,v.7 incomplete\nAsh,B,v.1 suppl.1\n", () => {
     expect run_command(command).exit_code == 0
     expect read_file("out/register.csv") == """
-      library,journal,title,volume,kind,number,year,status
-      Ash,A,Soil,1,supplement,1,1950,held
-      Ash,A,Soil,2,issue,1,1951,held
-      Ash,A,Soil,2,issue,2/3,1951,missing
-      Ash,A,Soil,2,issue,4,1951,held
-      Elm,A,Soil,7,issue,1,1956,uncertain
-      Elm,B,Earth,7,issue,2,1956,uncertain
+      library,journal,title,volume,kind,number,year,status,binding
+      Ash,A,Soil,1,supplement,1,1950,held,
+      Ash,A,Soil,2,issue,1,1951,held,
+      Ash,A,Soil,2,issue,2/3,1951,missing,
+      Ash,A,Soil,2,issue,4,1951,held,
+      Elm,A,Soil,7,issue,1,1956,uncertain,
+      Elm,B,Earth,7,issue,2,1956,uncertain,
 
       """
   })
@@ -55,6 +55,50 @@ test "expanding the normalized statements gives the same register" with scenario
       expect read_file("again/statements.csv") == read_file("out/statements.csv")
     },
   )
+}
+
+// Runs the command with these rows in a bindings file, and returns its exit code.
+fn run_with_bindings(rows: Str) -> Int? {
+  write_file("bindings.csv", "library,journal,binding,contents\n{rows}")
+  run_command("{command} --bindings bindings.csv").exit_code
+}
+
+test "bound volumes are listed, and each issue names its binding" with scenarios {
+  with_statements("Ash,A,\"v.1, lacking no.2; v.3 incomplete; v.5/6\"\nElm,A,v.3\n", () => {
+    expect run_with_bindings("Ash,A,301,v.1\nAsh,A,302,v.5/6:no.1\nAsh,A,301,v.3\n") == 0
+    expect rows_of("register.csv") == [
+      "Ash,A,Soil,1,issue,1,1950,held,301",
+      "Ash,A,Soil,1,issue,2,1950,missing,",
+      "Ash,A,Soil,1,issue,3,1950,held,301",
+      "Ash,A,Soil,3,issue,1,1952,uncertain,301",
+      "Ash,A,Soil,3,issue,3,1952,uncertain,301",
+      "Ash,A,Soil,5/6,issue,1,1954/1955,held,302",
+      "Ash,A,Soil,5/6,issue,2,1954/1955,held,",
+      "Elm,A,Soil,3,issue,1,1952,held,",
+      "Elm,A,Soil,3,issue,3,1952,held,",
+    ]
+    expect rows_of("volumes.csv")
+      == [`Ash,A,301,"v.1:no.1, v.1:no.3; uncertain: v.3",2,2`, "Ash,A,302,v.5/6:no.1,1,0"]
+  })
+}
+
+test "a binding can take a holding away, but never add one" with scenarios {
+  with_statements("Ash,A,v.1-3\n", () => {
+    expect run_with_bindings("Ash,A,1,v.1 lacking no.2\nAsh,A,2,v.2 incomplete\nAsh,B,3,v.8\n") == 0
+    expect rows_of("statements.csv")
+      == [`Ash,A,"v.1:no.1, v.1:no.3, v.3; uncertain: v.2; lacking: v.1:no.2"`]
+    expect rows_of("volumes.csv").last() == "Ash,B,3,,0,0"
+    expect rows_of("report.csv").last()
+      == `Ash,B,bindings,4,unclaimed binding,3,"No statement claims v.8, so that isn't in the register."`
+  })
+}
+
+test "a binding that can't be read, or has no id, is not passed over" with scenarios {
+  with_statements("Ash,A,v.1\n", () => {
+    expect run_with_bindings("Ash,A,,v.1\n") == 2
+    expect run_with_bindings("Ash,A,1,v.1 lakcing no.2\n") == 1
+    expect rows_of("statements.csv") == ["Ash,A,uncertain: v.1"]
+  })
 }
 
 test "rows that can't be used are reported, and the rest is still written" with scenarios {

@@ -1,92 +1,96 @@
-// Writes the register, and collects the smaller files that go with it.
+// Lays out the files that a run writes.
 import csv
 import ./consortium { Consortium }
 import ./evidence { Status }
 import ./history { History, Journal }
-import ./holding
+import ./inventory { Inventory }
 import ./normal
 import ./report { Note }
-import ./review
 
+// The smaller files, which are collected while the register is written.
 pub data Outcome {
-  notes: List<Note>,
-  normalized: List<List<Text>> = [],  // rows for statements.csv
-  counts: [Int; 3] = [0; 3],          // records in the register, by status
+  statements_file: Text = "",
+  volumes_file: Text = "",
+  notes: List<Note> = [],
+  counts: [Int; 3] = [0; 3],  // records in the register, by status
 }
-
-const columns: List<Text> = [
-  "library", "journal", "title", "volume", "kind", "number", "year", "status",
-]
 
 // The register can be far larger than the input, so it's passed to `add` a journal at a time.
 pub fn write<E>(known: History, members: Consortium, add: fn([u8]) fails E) -> Outcome {
-  var outcome = Outcome { notes: members.unmatched }
-  var writer = csv.Writer.for_programs(',', line_ending: :lf)
-  writer.write_row(columns)
-  add(writer.take_text())
+  var outcome = Outcome {
+    // These are the input's columns, so that the command can expand the statements again.
+    statements_file: "library,journal,statement\n",
+    volumes_file: "library,journal,binding,contents,held,uncertain\n",
+    notes: members.unmatched,
+  }
+
+  add("library,journal,title,volume,kind,number,year,status,binding\n")
   for (library, position), held in members.holdings {
     journal = known.journals[position]
-    statuses = holding.settle(journal, held.statements.map(filed => filed.statement))
-    for record in records(statuses) {
-      writer.write_row(record.cells(library, journal))
-      outcome.counts[Int(record.status)] += 1
+    found = inventory.take_inventory(journal, held)
+    add(register_rows(library, journal, found))
+    for it in found.normalized {
+      add_row(edit outcome.statements_file, [library, journal.titles[it.title].id, it.text])
     }
 
-    add(writer.take_text())
-    for it in normal.normalize(journal, statuses) {
-      outcome.normalized.push([library, journal.titles[it.title].id, it.text])
-    }
-
-    for filed in held.statements {
-      for finding in review.findings_in(journal, filed.statement) {
-        outcome.notes.push(Note { origin: filed.origin, finding })
-      }
-    }
+    outcome.volumes_file += volume_rows(library, journal, found)
+    outcome.notes.extend(found.notes)
+    for record in found.records { outcome.counts[Int(record.status)] += 1 }
   }
 
   outcome
 }
 
-// `issue` is a position in the journal's issues.
-data Record { issue: Size, status: Status }
+fn add_row(edit file: Text, cells: [Text]) { csv.add_exact_row(edit file, cells, ',', :lf) }
 
-fn records(statuses: [Status?]) -> List<Record> {
-  var recorded = List<Record>()
-  for issue, known in statuses {
-    if known is some(status) { recorded.push(Record { issue, status }) }
+fn register_rows(library: Str, journal: Journal, found: Inventory) -> Text {
+  var rows = ""
+  for record in found.records {
+    issue = journal.issues[record.issue]
+    title = journal.titles[issue.title]
+    add_row(edit rows, [
+      library,
+      title.id,
+      title.name,
+      issue.volume.label(),
+      issue.kind.name_in_register,
+      issue.number.label(),
+      issue.years.label(),
+      record.status.name,
+      if record.binding is some(position) { found.bindings[position].id } else { "" },
+    ])
   }
 
-  recorded
+  rows
 }
 
-fn Record.cells(self, library: Str, journal: Journal) -> List<Text> {
-  issue = journal.issues[@issue]
-  title = journal.titles[issue.title]
-  [
-    library,
-    title.id,
-    title.name,
-    issue.volume.label(),
-    issue.kind.name_in_register,
-    issue.number.label(),
-    issue.years.label(),
-    @status.name,
-  ]
-}
+fn volume_rows(library: Str, journal: Journal, found: Inventory) -> Text {
+  var rows = ""
+  records_by_binding = found.records.group_by(record => record.binding)
+  for position, it in found.bindings {
+    records = records_by_binding.get(position) else []
+    statuses = Map.of(records, record => (record.issue, record.status))
+    add_row(edit rows, [
+      library,
+      it.origin.journal,
+      it.id,
+      normal.describe(journal, at => statuses.get(at)),
+      "{records.count(record => record.status == :held)}",
+      "{records.count(record => record.status == :uncertain)}",
+    ])
+  }
 
-// This has the input's columns, so that the command can expand it again.
-pub fn Outcome.statements_file(self) -> Text {
-  var writer = csv.Writer.for_programs(',', line_ending: :lf)
-  writer.write_row(["library", "journal", "statement"])
-  for row in @normalized { writer.write_row(row) }
-  writer.take_text()
+  rows
 }
 
 // People open the report in a spreadsheet, so no cell of it may run as a formula.
 pub fn Outcome.report_file(self) -> Text {
   var writer = csv.Writer.for_people(',', line_ending: :lf)
   writer.write_row(report.columns)
-  for note in @notes.sorted_by(note => note.origin.line) { writer.write_row(note.cells()) }
+  for note in @notes.sorted_by(note => (Int(note.origin.file), note.origin.line)) {
+    writer.write_row(note.cells())
+  }
+
   writer.take_text()
 }
 

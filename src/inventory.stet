@@ -1,0 +1,51 @@
+// Works out everything that's written about one library's run of one journal.
+import ./binding { Binding }
+import ./consortium { Holding }
+import ./evidence { Status }
+import ./history { Journal }
+import ./holding { Statement }
+import ./normal
+import ./report { Note }
+import ./review
+
+// A row of the register. `issue` is a position in the journal's issues, and `binding` in the
+// inventory's bindings.
+pub data Record { issue: Size, status: Status, binding: Size? }
+
+pub data Inventory {
+  records: List<Record>,
+  bindings: List<Binding>,
+  normalized: List<Statement>,
+  notes: List<Note>,
+}
+
+pub fn take_inventory(journal: Journal, held: Holding) -> Inventory {
+  statements = held.statements.map(filed => filed.statement)
+  statuses = holding.settle(journal, statements, held.shelved.map(row => row.filed.statement))
+  bindings = held.bindings()
+  shelf = binding.assign(journal, statuses, bindings)
+  var notes = List<Note>()
+  for filed in held.statements + held.shelved.map(row => row.filed) {
+    for finding in review.findings_in(journal, filed.statement) {
+      notes.push(Note { origin: filed.origin, finding })
+    }
+  }
+
+  Inventory {
+    records: make_records(statuses, shelf.binding_of),
+    bindings,
+    normalized: normal.normalize(journal, statuses),
+    notes: notes + shelf.notes,
+  }
+}
+
+fn make_records(statuses: [Status?], binding_of: [Size?]) -> List<Record> {
+  var records = List<Record>()
+  for issue, known in statuses {
+    if known is some(status) {
+      records.push(Record { issue, status, binding: binding_of[issue] })
+    }
+  }
+
+  records
+}

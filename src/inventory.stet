@@ -31,6 +31,14 @@ pub fn take_inventory(journal: Journal, held: Holding) -> Inventory {
     }
   }
 
+  // A statement on its own has nothing to be contradicted by.
+  if statements.size + bindings.size > 1 {
+    for filed in held.statements {
+      finding = review.contradiction(journal, filed.statement, statuses) else continue
+      notes.push(Note { origin: filed.origin, finding })
+    }
+  }
+
   Inventory {
     records: make_records(statuses, shelf.binding_of),
     bindings,

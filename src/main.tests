@@ -101,6 +101,16 @@ test "a binding that can't be read, or has no id, is not passed over" with scena
   })
 }
 
+test "one library's rows are checked against each other, and not against another library's"
+    with scenarios {
+  with_statements("Ash,A,v.1\nAsh,A,lacking v.1:no.2\nElm,A,v.1\nElm,A,v.1-2\n", () => {
+    expect run_command(command).stdout
+      == "Issues: 8 held, 0 uncertain, 1 missing. Lines in the report: 1.\n"
+    expect rows_of("report.csv")
+      == [`Ash,A,statements,2,contradicted,v.1,Other rows overrule this one (lacking: v.1:no.2).`]
+  })
+}
+
 test "rows that can't be used are reported, and the rest is still written" with scenarios {
   with_statements("Ash,A,v.1 damp\n=Elm,Z,v.1\nOak,B,v.8\n", () => {
     expect run_command(command) == CommandResult {

@@ -1,8 +1,10 @@
 // Finds what's vague or doubtful in a library's statements about a journal.
 import ./doubts
 import ./entry { Citation, Entry }
+import ./evidence { Status }
 import ./history { Journal }
 import ./holding { Statement }
+import ./normal
 import ./numbering { Issue }
 import ./report { Concern, Finding }
 import ./unpublished
@@ -14,6 +16,21 @@ pub fn findings_in(journal: Journal, statement: Statement) -> List<Finding> {
       + doubts.find(journal, entries).map(doubt => doubt.finding)
     :unreadable(problem) => [unreadable(statement.text, problem)]
   }
+}
+
+// Finds the issues that this statement holds, but that aren't held once the library's other rows
+// are counted. `statuses` is the result of all of them.
+pub fn contradiction(journal: Journal, statement: Statement, statuses: [Status?]) -> Finding? {
+  alone = holding.settle(journal, [statement])
+  overruled = normal.describe(journal, at => if alone[at] == :held and statuses[at] != :held {
+    statuses[at]
+  } else {
+    none
+  })
+
+  if overruled.is_empty() { return none }
+  detail = "Other rows overrule this one ({overruled})."
+  Finding { concern: :contradicted, words: statement.text, detail }
 }
 
 fn review_entry(journal: Journal, title: Size, it: Entry) -> List<Finding> {

@@ -66,3 +66,5 @@ pub fn Entry.read_as_volumes(self) -> Range? {
   to = if @names_issues() { Bound { volume: (try @to.number).last } } else { @range().to }
   Range { kind: :regular, from: Bound { volume: (try @from.number).first }, to }
 }
+
+pub fn Entry.is_one_issue(self) -> Bool { @names_issues() and @from.number == @to.number }

@@ -21,7 +21,12 @@ pub fn expand(journal: Journal, title: Size, entries: [Entry]) -> List<Mark> {
 fn limiting_marks(it: Entry) -> List<Mark> {
   limit: Evidence = match it.stance {
     :held | :confirmed => return []
-    :incomplete => if it.from.kind == :regular { :incomplete } else { :doubted }
+    // Naming an issue shows that it isn't a volume's gap, but not that it has all of its own pages.
+    :incomplete => if it.from.kind == :supplement or it.is_one_issue() {
+      :doubted
+    } else {
+      :incomplete
+    }
     :uncertain => :doubted
     :missing => :missing
   }

@@ -53,8 +53,8 @@ fn unexplained_gaps(journal: Journal, marks: [Mark]) -> List<Mark> {
   incomplete
     .chunks_by(issue => issue.volume)
     .filter(volume => volume.all(issue => evidence.status_of(issue, marks) == :held))
-    .map(volume => Mark {
+    .flat_map(volume => volume.map(issue => Mark {
       evidence: :doubted,
-      range: Range.of_issues(volume[0], volume[volume.size - 1]),
-    })
+      range: Range.of_issues(issue, issue),
+    }))
 }

@@ -44,6 +44,11 @@ test "an incomplete volume is uncertain, apart from the issues that are named" {
   expect issues(["v.1:no.1-2", "v.1:no.2?"]) == "1:1 1:2?"
 }
 
+test "an incomplete issue is uncertain even if it's named, and doesn't affect its neighbors" {
+  expect issues(["v.1:no.1 incomplete", "v.1:no.3 incomplete", "v.1:no.1-3"]) == "1:1? 1:2 1:3?"
+  expect issues(["v.1:no.1 incomplete", "v.1:no.3 incomplete", "v.1:no.1"]) == "1:1? 1:3?"
+}
+
 test "supplements are held only if they're claimed" {
   expect issues(["v.1"]) == "1:1 1:2 1:3"
   expect issues(["v.1 with supplements, lacking no.2"]) == "1:1 1:2! 1:3 1:s1"

@@ -4,7 +4,7 @@ import ./entry { Citation, Entry }
 import ./evidence { Evidence, Mark }
 import ./history { Journal }
 import ./numbering { Issue, Span }
-import ./range { Range }
+import ./range { Bound, Range }
 import ./report { Concern, Finding }
 import ./unpublished
 
@@ -15,6 +15,7 @@ pub fn find(journal: Journal, entries: [Entry]) -> List<Doubt> {
   for it in entries {
     if wrong_year(journal, it) is some(doubt) { found.push(doubt) }
     if issue_or_volume(journal, it) is some(doubt) { found.push(doubt) }
+    if overlong_gap(journal, it) is some(doubt) { found.push(doubt) }
     for cited in it.citations() {
       if never_combined(journal, it, cited) is some(doubt) { found.push(doubt) }
     }
@@ -118,6 +119,24 @@ fn issue_or_volume(journal: Journal, it: Entry) -> Doubt? {
     :ambiguous,
     "This could be a volume or an issue. Write v. or no. before it.",
     marks,
+  )
+}
+
+// If v.12 is a quarterly, "lacking 12:3-15" may run to v.15.
+fn overlong_gap(journal: Journal, it: Entry) -> Doubt? {
+  if it.stance.is_claim or not it.to.is_number_bare or it.from.is_number_bare { return none }
+  end = Bound { volume: (try it.to.number).last }
+  cited = it.to.range()
+  if end.volume <= it.to.volume.last or journal.issues.any(issue => cited.covers(issue)) {
+    return none
+  }
+
+  mark = Mark { evidence: :doubted, range: Range { ..it.range(), to: end } }
+  doubt_about(
+    it,
+    :ambiguous,
+    "This could end at a volume or an issue. Write v. or no. before its end.",
+    [mark],
   )
 }
 

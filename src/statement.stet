@@ -31,7 +31,9 @@ pub fn parse(text: Str) -> List<Entry> {
 
 fn Parser.read_list(edit self, is_in_parentheses: Bool) {
   var stance = Stance.held, group_start = @entries.size, joint = Joint.apart
+  var is_unseparated = false
   loop {
+    start = @tokens[@at].start
     if @read_leading_remark() is some(led) {
       stance = led
       joint = :apart
@@ -42,11 +44,13 @@ fn Parser.read_list(edit self, is_in_parentheses: Bool) {
     } else {
       if not @joins_group(joint) { group_start = @entries.size }
       @read_entry(stance, joint != :apart, is_in_parentheses)
+      if is_unseparated and stance == :missing { @check_gap_is_in_previous(start) }
       @read_trailing_remarks(group_start, is_in_parentheses)
     }
 
     joint = @read_joint()
-    if joint != :apart or @is_leading_remark() and @may_lead_unseparated() { continue }
+    is_unseparated = joint == :apart and @is_leading_remark() and @may_lead_unseparated()
+    if joint != :apart or is_unseparated { continue }
     if not @eat(:semicolon) or @peek() == :end { return }
 
     // "v.1-10, lacking v.3; v.12-20" goes back to holdings, but "lacking v.3; v.7" never had any.
@@ -65,11 +69,10 @@ fn Parser.read_joint(edit self) -> Joint {
 // Whether a remark after the next entry would also cover the previous one. It does in
 // "v.3, 7 and v.9 incomplete", but not in "v.3, v.7 incomplete" or "v.1-40, 12 incomplete".
 fn Parser.joins_group(self, joint: Joint) -> Bool {
-  match joint {
-    :apart => false
-    :also => true
-    :comma => @peek() != :volume and @entries.last() is some(last) and last.is_in_one_volume()
-  }
+  if joint != :comma { return joint == :also }
+  last = @entries.last() else return false
+  steps_back = last.to.number is none and @peek() is :number(next) and next <= last.to.volume.last
+  @peek() != :volume and last.is_in_one_volume() and not steps_back
 }
 
 fn Parser.is_leading_remark(self) -> Bool {
@@ -78,6 +81,14 @@ fn Parser.is_leading_remark(self) -> Bool {
 
 // "v.1-40 lacking v.12" is clear, but "v.12 incomplete v.13" could be about either volume.
 fn Parser.may_lead_unseparated(self) -> Bool { @peek() is :remark(:missing) | :has }
+
+// In "v.12 missing v.13-20" the gap can't be in v.12, so v.12 may be the one that's missing.
+fn Parser.check_gap_is_in_previous(self, at: Size) {
+  [.., previous, gap] = @entries else panic("an entry comes before an unseparated remark")
+  if not previous.is_open and gap.from.volume.first > previous.to.volume.last {
+    fail Unreadable { at, message: "write a comma before or after this word" }
+  }
+}
 
 // Reads a word such as "lacking" that sets the stance of the entries after it.
 fn Parser.read_leading_remark(edit self) -> Stance? {

@@ -100,6 +100,7 @@ test "a remark after an entry covers its group" {
     == "v.1 to v.9 | incomplete v.12"
   expect reading("v.1, v.3, 7 and v.9 incomplete")
     == "v.1 | incomplete v.3 | incomplete v.7 | incomplete v.9"
+  expect reading("v.1-9, v.12, 5 missing") == "v.1 to v.9 | v.12 | missing v.5"
   expect reading("lacking 3 and 7 incomplete") == "missing v.3 | incomplete v.7"
   expect reading("v.1-9, lacking v.3?") == "v.1 to v.9 | uncertain v.3"
   expect reading("v.1-9 with supplements") == "v.1 to v.9 + suppl."
@@ -121,6 +122,7 @@ test "a remark whose subject is unclear is refused" {
     "v.12 (has no.1)",
     "v.12 incomplete, no.1",
     "v.12 - missing",
+    "v.12 missing v.13-20",
     "v.1 (lacking v.1",
     "v.1-9 (v.3, v.7 incomplete)",
     "v.1-9 (lacking v.3 (lacking v.4))",

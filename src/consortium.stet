@@ -64,6 +64,8 @@ fn Consortium.locate(edit self, known: History, origin: Origin, words: Str) -> T
   position
 }
 
+pub fn Holding.stated(self) -> List<Statement> { @statements.map(filed => filed.statement) }
+
 // Rows with the same id describe one binding.
 pub fn Holding.bindings(self) -> List<Binding> {
   @shelved.group_by(row => row.id).map((id, rows) => {

@@ -9,6 +9,7 @@ import ./report { Concern, Finding }
 import ./unpublished
 
 pub data Doubt { finding: Finding, marks: List<Mark> }
+  where marks.all(mark => mark.evidence is :doubted | :possible)
 
 pub fn find(journal: Journal, entries: [Entry]) -> List<Doubt> {
   var found = List<Doubt>()

@@ -1,24 +1,62 @@
 // Turns the entries of one statement into evidence about a journal's issues.
 import ./doubts
 import ./entry { Entry }
-import ./evidence { Evidence, Mark }
+import ./evidence { Evidence, Mark, says }
 import ./history { Journal }
+import ./numbering { Issue }
 import ./range { Bound, Range }
+
+spec fn mentions(it: Entry, issue: Issue) -> Bool {
+  it.range().covers(issue) or it.has_supplements and it.range().supplements().covers(issue)
+}
+
+pub spec fn lists_as_missing(it: Entry, issue: Issue) -> Bool {
+  it.stance == :missing and mentions(it, issue)
+}
+
+pub spec fn claims_by_number(it: Entry, issue: Issue) -> Bool {
+  it.stance.is_claim and it.names_issues() and mentions(it, issue)
+}
+
+pub spec fn calls_incomplete(it: Entry, issue: Issue) -> Bool {
+  it.stance == :incomplete and not it.is_open and it.range().covers(issue)
+}
+
+pub spec fn leaves_in_doubt(marks: [Mark], issue: Issue) -> Bool {
+  says(marks, :possible, issue)
+    and (says(marks, :incomplete, issue) or says(marks, :doubted, issue))
+}
 
 // `title` is the title that the library filed the statement under.
 pub fn expand(journal: Journal, title: Size, entries: [Entry]) -> List<Mark> {
-  var marks = List<Mark>()
-  for it in entries {
-    marks.append(limiting_marks(it))
-    marks.append(claiming_marks(journal, title, it))
+  claim every issue: Issue {
+    says(result, :missing, issue) == any it in entries { lists_as_missing(it, issue) }
   }
 
-  for doubt in doubts.find(journal, entries) { marks.extend(doubt.marks) }
-  marks
+  claim every issue: Issue {
+    if says(result, :named, issue) {
+      any it in entries { claims_by_number(it, issue) }
+    }
+  }
+
+  claim every issue: Issue {
+    if any it in entries { calls_incomplete(it, issue) } { leaves_in_doubt(result, issue) }
+  }
+
+  entries.flat_map(it => limiting_marks(it) + claiming_marks(journal, title, it))
+    + doubts.find(journal, entries).flat_map(doubt => doubt.marks)
 }
 
 // Returns the evidence that the entry's issues may not be held.
 fn limiting_marks(it: Entry) -> List<Mark> {
+  claim every issue: Issue { says(result, :missing, issue) == lists_as_missing(it, issue) }
+  claim every mark in result { mark.evidence != :named }
+  claim every issue: Issue {
+    if calls_incomplete(it, issue) {
+      says(result, :incomplete, issue) or says(result, :doubted, issue)
+    }
+  }
+
   limit: Evidence = match it.stance {
     :held | :confirmed => return []
     // Naming an issue shows that it isn't a volume's gap, but not that it has all of its own pages.
@@ -44,6 +82,15 @@ fn limiting_marks(it: Entry) -> List<Mark> {
 
 // Returns the evidence that the entry's issues are held, or may be.
 fn claiming_marks(journal: Journal, title: Size, it: Entry) -> List<Mark> {
+  claim every mark in result { mark.evidence != :missing }
+  claim every issue: Issue {
+    if says(result, :named, issue) { claims_by_number(it, issue) }
+  }
+
+  claim every issue: Issue {
+    if calls_incomplete(it, issue) { says(result, :possible, issue) }
+  }
+
   if it.stance == :missing { return [] }
   var marks: List<Mark> = [Mark { evidence: :possible, range: reach(journal, title, it) }]
   if it.stance.is_claim {

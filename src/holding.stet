@@ -1,9 +1,9 @@
 // Settles what one library holds of one journal, from all of its statements about it.
 import ./entry { Entry }
-import ./evidence { Mark, Status }
+import ./evidence { Mark, Status, says }
 import ./expansion
 import ./history { Journal }
-import ./numbering { Kind }
+import ./numbering { Issue, Kind }
 import ./range { Range }
 import ./statement as notation
 import ./words { Unreadable }
@@ -18,6 +18,28 @@ pub fn Statement.new(title: Size, text: Str) -> Statement {
   Statement { title, text, reading }
 }
 
+spec fn entries_of(statement: Statement) -> [Entry] {
+  if statement.reading is :entries(entries) { entries } else { [] }
+}
+
+pub spec fn is_listed_as_missing(statements: [Statement], issue: Issue) -> Bool {
+  any statement in statements {
+    any it in entries_of(statement) { expansion.lists_as_missing(it, issue) }
+  }
+}
+
+pub spec fn is_called_incomplete(statements: [Statement], issue: Issue) -> Bool {
+  any statement in statements {
+    any it in entries_of(statement) { expansion.calls_incomplete(it, issue) }
+  }
+}
+
+pub spec fn is_claimed_by_number(statements: [Statement], issue: Issue) -> Bool {
+  any statement in statements {
+    any it in entries_of(statement) { expansion.claims_by_number(it, issue) }
+  }
+}
+
 // Returns a status for each of the journal's issues. The contents of a binding can show that an
 // issue is missing or in doubt, but only a statement can claim it.
 pub fn settle(
@@ -25,14 +47,41 @@ pub fn settle(
   statements: [Statement],
   contents: [Statement] = [],
 ) -> List<Status?> {
-  var marks = List<Mark>()
-  for statement in statements { marks.append(marks_of(journal, statement)) }
-  for statement in contents {
-    marks.append(marks_of(journal, statement).filter(mark => not mark.evidence.is_claim))
+  claim result.size == journal.issues.size
+
+  // An issue is recorded as missing, and so not as held, exactly when some row lists it as missing.
+  claim every at, issue in journal.issues {
+    (result[at] == :missing)
+      == (is_listed_as_missing(statements, issue) or is_listed_as_missing(contents, issue))
   }
 
+  // The issues of an incomplete volume are uncertain, unless they're claimed by number or missing.
+  claim every at, issue in journal.issues {
+    if is_called_incomplete(statements, issue) and not is_claimed_by_number(statements, issue) {
+      result[at] == :uncertain or result[at] == :missing
+    }
+  }
+
+  var marks = marks_of_all(journal, statements)
+  marks.append(marks_of_all(journal, contents).filter(mark => not mark.evidence.is_claim))
   marks.append(unexplained_gaps(journal, marks))
   journal.issues.map(issue => evidence.status_of(issue, marks))
+}
+
+fn marks_of_all(journal: Journal, statements: [Statement]) -> List<Mark> {
+  claim every issue: Issue {
+    says(result, :missing, issue) == is_listed_as_missing(statements, issue)
+  }
+
+  claim every issue: Issue {
+    if says(result, :named, issue) { is_claimed_by_number(statements, issue) }
+  }
+
+  claim every issue: Issue {
+    if is_called_incomplete(statements, issue) { expansion.leaves_in_doubt(result, issue) }
+  }
+
+  statements.flat_map(statement => marks_of(journal, statement))
 }
 
 fn marks_of(journal: Journal, statement: Statement) -> List<Mark> {
@@ -46,6 +95,8 @@ fn marks_of(journal: Journal, statement: Statement) -> List<Mark> {
 
 // If every issue of an incomplete volume is claimed by number, one of those claims is wrong.
 fn unexplained_gaps(journal: Journal, marks: [Mark]) -> List<Mark> {
+  claim every mark in result { mark.evidence == :doubted }
+
   incomplete = journal.issues.filter(issue => {
     issue.kind == :regular and evidence.has_evidence(marks, :incomplete, issue)
   })

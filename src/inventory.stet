@@ -20,7 +20,15 @@ pub data Inventory {
 }
 
 pub fn take_inventory(journal: Journal, held: Holding) -> Inventory {
-  statements = held.statements.map(filed => filed.statement)
+  // No record says that a library holds, or has bound, an issue that it lists as missing.
+  claim every record in result.records {
+    record.issue < journal.issues.size
+      and if holding.is_listed_as_missing(held.stated(), journal.issues[record.issue]) {
+        record.status == :missing and record.binding is none
+      }
+  }
+
+  statements = held.stated()
   statuses = holding.settle(journal, statements, held.shelved.map(row => row.filed.statement))
   bindings = held.bindings()
   shelf = binding.assign(journal, statuses, bindings)
@@ -48,6 +56,21 @@ pub fn take_inventory(journal: Journal, held: Holding) -> Inventory {
 }
 
 fn make_records(statuses: [Status?], binding_of: [Size?]) -> List<Record> {
+  // Each issue that has a status has exactly one record, with that status, and no other issue has
+  // any.
+  claim every at in 1..result.size { result[at - 1].issue < result[at].issue }
+  claim every record in result {
+    record.issue < statuses.size
+      and statuses[record.issue] == record.status
+      and record.binding == binding_of[record.issue]
+  }
+
+  claim every at, status in statuses {
+    if status is not none {
+      any record in result { record.issue == at }
+    }
+  }
+
   var records = List<Record>()
   for issue, known in statuses {
     if known is some(status) {

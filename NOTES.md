@@ -5,6 +5,18 @@ The spec is a brief, so the file formats and the statement notation are this pro
 statement can be read two ways, the program avoids recording an issue as held, since a library may
 discard its copy on the strength of that record.
 
+- **Is a second row about a journal a second copy?** It's taken to be the same copy, so a gap in one
+  row overrules a claim in another, and that's reported. To keep copies apart, give each its own
+  library name.
+- **Is an open range, such as `v.30-`, held up to the present?** Only its start is recorded as held.
+  The rest is uncertain, to the end of the title, since a subscription may have lapsed.
+- **Does `v.12 incomplete, lacking no.3` give all of the volume's gaps?** It's not assumed to. No.3 is
+  missing, and the rest are uncertain unless they're claimed by number.
+- **Does a range of volumes include supplements?** Only if it says `with supplements`.
+- **Should the register have only held issues?** It has uncertain and missing ones too, with a status.
+- **Are other kinds of numbering needed?** Holdings by date alone, issues with no volume, parts,
+  indexes, and an issue that's shared between two volumes have no notation yet.
+
 ## Rules that must always hold
 1. An issue listed as missing is never recorded as held.
 2. A volume described only as incomplete leaves its issues uncertain.
@@ -13,3 +25,41 @@ discard its copy on the strength of that record.
 5. An issue that was never published is never in the register, and a claim to hold it is reported.
 6. No issue is in two bindings, and a missing issue is in none.
 7. A run writes all of its files or none, and overwrites nothing.
+
+## Other rules
+Histories
+- A statement follows a title change, in either direction, if the numbering carries on. It doesn't if
+  the numbering restarts or the journal splits. Issues found under another title are reported.
+- Volume and issue numbers run from 0 to 999,999, and years from 1500 to 2999.
+- Libraries, journals and bindings are matched exactly, apart from surrounding space.
+
+Statements
+- Any number of a combined issue or volume stands for all of it, whether claimed or lacked. Naming
+  only part of one is reported.
+- While a statement or a binding's contents can't be read, or is blank, nothing of that journal is
+  held at that library. What its other rows claim is uncertain.
+- A bare number that looks like a year is unreadable, unless the statement already has such numbers.
+- A remark after a list covers its last entry, and those joined to that by "and" or a shared caption,
+  as in `v.3, 7 and v.9 incomplete`. Standing alone, as in `v.1-5, v.9; incomplete`, it covers all.
+- A statement that starts with gaps goes on listing them past a semicolon, until it says `has`.
+- A bare number after an issue is another issue of that volume. If it could well be a volume, as in
+  `lacking 12 number 3, 15`, that volume is uncertain.
+- In a statement with gaps, an entry that only repeats a holding, as in `v.1-40, lacking v.3; v.7`,
+  is uncertain.
+- An entry whose year disagrees with the history is not held. For a gap, nor are that year's issues.
+- A combined issue that the history has as separate issues leaves those uncertain.
+- An issue that's itself called incomplete is uncertain. So is all of an incomplete volume if every
+  one of its issues is claimed by number.
+- A supplement that's claimed only by `with supplements` is uncertain if its volume is lacking,
+  incomplete or uncertain.
+
+Bindings
+- A binding's contents can make an issue missing or uncertain, but never held. Contents that no
+  statement claims are reported.
+- An issue that two bindings list is assigned to neither, and reported. An issue with no binding isn't
+  reported, since it may be loose.
+- Rows with the same library, journal and binding describe one binding.
+
+Output
+- report.csv is safe to open in a spreadsheet. The other files are for programs, and a spreadsheet
+  may turn an issue such as 2/3 into a date.

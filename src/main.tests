@@ -2,7 +2,7 @@
 import server/scenarios {
   CommandResult, check_all_or_nothing, check_concurrent, read_file, run_command, write_file,
 }
-import ./samples { soil_history }
+import ./samples { quarterly_history, soil_history }
 
 const command = "history.csv statements.csv out"
 
@@ -108,6 +108,39 @@ test "one library's rows are checked against each other, and not against another
       == "Issues: 8 held, 0 uncertain, 1 missing. Lines in the report: 1.\n"
     expect rows_of("report.csv")
       == [`Ash,A,statements,2,contradicted,v.1,Other rows overrule this one (lacking: v.1:no.2).`]
+  })
+}
+
+// Runs a test's commands on one library's statements about the quarterly.
+fn with_quarterly(statements: [Str], scene: fn()) {
+  with_statements(statements.map(it => "Ash,q,\"{it}\"\n").join(""), () => {
+    write_file("history.csv", quarterly_history())
+    scene()
+  })
+}
+
+test "a second volume that lacks an issue keeps its other issues" with scenarios {
+  text = each("v.1-12, v.5 lacks no.2, v.9 lacks no.3", "v.1-12 (v.5 lacks no.2, v.9 lacks no.3)")
+  with_quarterly([text], () => {
+    expect run_command(command).stdout
+      == "Issues: 46 held, 0 uncertain, 2 missing. Lines in the report: 0.\n"
+  })
+}
+
+test "so does one that follows a lacking volume" with scenarios {
+  with_quarterly(["v.1-12, lacking v.3, v.9 lacks no.3"], () => {
+    expect run_command(command).stdout
+      == "Issues: 43 held, 0 uncertain, 5 missing. Lines in the report: 0.\n"
+  })
+}
+
+test "an exception to a lacking volume is unreadable" with scenarios {
+  with_quarterly(["v.1-12, lacking v.3, v.5 except no.1"], () => {
+    expect run_command(command) == CommandResult {
+      exit_code: 1,
+      stdout: "Issues: 0 held, 0 uncertain, 0 missing. Lines in the report: 1.\n",
+      stderr: "holdings: 1 row couldn't be used: see report.csv\n",
+    }
   })
 }
 

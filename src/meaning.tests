@@ -1,0 +1,98 @@
+// Draws what a library means, writes that as a library would, and expects the register and the
+// report to say just that. The proofs start from parsed entries, so they can't see a misreading.
+import ./consortium
+import ./evidence { Status }
+import ./history
+import ./inventory
+import ./report { Concern }
+import ./samples { quarterly_history }
+
+type Volume = Int where 1 <= it <= 12
+
+// Each volume has no.1-4, and then one supplement.
+const supplement = 5
+type Part = Int where 1 <= it <= supplement
+
+fn part_words(part: Part) -> Text {
+  if part == supplement { "suppl.1" } else { "no.{part}" }
+}
+
+// `meant` takes a volume and a part.
+fn expect_reading(text: Str, concerns: [Concern], meant: fn(Int, Int) -> Status?) {
+  known = history.read_history(quarterly_history("1-4, suppl.1"))
+  members = consortium.read_statements(known, "library,journal,statement\nAsh,q,\"{text}\"\n")
+  found = inventory.take_inventory(known.journals[0], members.holdings.values()[0])
+  statuses = Map.of(found.records, record => (record.issue, record.status))
+  var misread = List<Text>()
+  for at, issue in known.journals[0].issues {
+    if statuses.get(at) != meant(at / supplement + 1, at % supplement + 1) {
+      misread.push("{issue.label()} in '{text}'")
+    }
+  }
+
+  expect misread == []
+  expect found.notes.map(note => note.finding.concern) == concerns
+}
+
+table Separator | words: Str {
+  comma         | ", "
+  also          | " and "
+  both          | ", and "
+  semicolon     | "; "
+}
+
+type Synonym = lacks | lacking | missing | wants | wanting
+
+type Shape = whole_volume | cited(Part) | lacked(Part, Synonym)
+data Gap { volume: Volume, shape: Shape, separator: Separator, is_dated: Bool, is_bare: Bool }
+
+fn Gap.words(self, is_first: Bool) -> Text {
+  // A bare number would be a year after a parenthesis, and on its own an issue after an issue.
+  caption = if @is_bare and not is_first and @shape != :whole_volume { "" } else { "v." }
+  volume = if @is_dated { "{caption}{@volume} ({1949 + @volume})" } else { "{caption}{@volume}" }
+  lead = if is_first { "lacking " } else { "" }
+  match @shape {
+    :whole_volume => "{lead}{volume}"
+    :cited(part) => "{lead}{volume} {part_words(part)}"
+    :lacked(part, synonym) => "{volume} {synonym.name} {part_words(part)}"
+  }
+}
+
+fn Gap.has(self, volume: Int, part: Int) -> Bool {
+  volume == @volume and match @shape {
+    :whole_volume => part != supplement
+    :cited(lacked) | :lacked(lacked, _) => part == lacked
+  }
+}
+
+test "a list of gaps lacks what it names, and nothing else" (
+  first: Gap,
+  later: List<Gap>,
+  is_in_parentheses: Bool,
+) {
+  var list = first.words(is_first: true)
+  for gap in later {
+    starts_anew = gap.separator == :semicolon and not is_in_parentheses
+    list += gap.separator.words + gap.words(is_first: starts_anew)
+  }
+
+  text = if is_in_parentheses { "v.1-12 ({list})" } else { "v.1-12, {list}" }
+  expect_reading(text, [], (volume, part) => {
+    if first.has(volume, part) or later.any(gap => gap.has(volume, part)) { return :missing }
+    if part == supplement { none } else { :held }
+  })
+}
+
+test "an exception to a lacking volume is never taken for another gap" {
+  gap = each(
+    "lacking v.5",
+    "lacking v.3 and 5 (1954)",
+    "lacking v.3-5",
+    "lacking v.5 with supplements",
+    "v.2 lacks no.1, v.5",
+    "v.5 missing",
+  )
+  part = each("no.1", "no.1-2", "suppl.1", "v.5 no.1", "5:1")
+  exception = each(" except {part}", ", Except: {part}", " (except {part})")
+  expect_reading("v.1-12, {gap}{exception}", [:unreadable], (_, _) => none)
+}

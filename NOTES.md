@@ -42,6 +42,10 @@ Statements
 - A remark after a list covers its last entry, and those joined to that by "and" or a shared caption,
   as in `v.3, 7 and v.9 incomplete`. Standing alone, as in `v.1-5, v.9; incomplete`, it covers all.
 - A statement that starts with gaps goes on listing them past a semicolon, until it says `has`.
+- In a list of gaps, a later single volume that's directly followed by "lacks" or a synonym, and then
+  its own issues or supplements, is read as at the start of a statement, even if it's a bare number.
+  So `lacking v.3, v.9 lacks no.3` holds the rest of v.9.
+- Where "except" and an issue or supplement follow a lacking volume, the statement is unreadable.
 - A bare number after an issue is another issue of that volume. If it could well be a volume, as in
   `lacking 12 number 3, 15`, that volume is uncertain.
 - In a statement with gaps, an entry that only repeats a holding, as in `v.1-40, lacking v.3; v.7`,

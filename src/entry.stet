@@ -33,6 +33,8 @@ pub data Entry {
 
 pub fn Citation.range(self) -> Range { span_of(self, self) }
 
+pub fn Citation.is_whole_volume(self) -> Bool { @kind == :regular and @number is none }
+
 pub fn span_of(from: Citation, to: Citation) -> Range {
   Range {
     kind: from.kind,

@@ -76,10 +76,12 @@ test "a list of gaps lacks what it names, and nothing else" (
     list += gap.separator.words + gap.words(is_first: starts_anew)
   }
 
-  text = if is_in_parentheses { "v.1-12 ({list})" } else { "v.1-12, {list}" }
-  expect_reading(text, [], (volume, part) => {
-    if first.has(volume, part) or later.any(gap => gap.has(volume, part)) { return :missing }
-    if part == supplement { none } else { :held }
+  gaps = later + [first]
+  text = if is_in_parentheses { " ({list})" } else { ", {list}" }
+  expect_reading("v.1-12 with supplements{text}", [], (volume, part) => {
+    if gaps.any(gap => gap.has(volume, part)) { return :missing }
+    lacks_volume = gaps.any(gap => gap.volume == volume and gap.shape == :whole_volume)
+    if part == supplement and lacks_volume { :uncertain } else { :held }
   })
 }
 

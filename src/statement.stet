@@ -14,6 +14,7 @@ type Parser {
   entries: List<Entry> = [],
   largest_number: Int = 0,
   unexplained: List<Unexplained> = [],
+  subjects_among_gaps: Set<Size> = Set(),  // entries like v.9 in "lacking v.3, v.9 lacks no.3"
 }
 
 pub fn parse(text: Str) -> List<Entry> {
@@ -34,17 +35,23 @@ fn Parser.read_list(edit self, is_in_parentheses: Bool) {
   var is_unseparated = false
   loop {
     start = @tokens[@at].start
+    is_exception = @peek() == :except
     if @read_leading_remark() is some(led) {
       stance = led
       joint = :apart
+    } else if stance == :missing and @is_volume_with_own_gap() {
+      @subjects_among_gaps.add(@entries.size)
+      stance = :held
+      joint = :apart
     }
 
-    if @peek() is :remark(remark) {
+    if @peek().stance() is some(remark) {
       @read_general_remark(remark)
     } else {
       if not @joins_group(joint) { group_start = @entries.size }
       @read_entry(stance, joint != :apart, is_in_parentheses)
       if is_unseparated and stance == :missing { @check_gap_is_in_previous(start) }
+      if is_exception { @check_exception_is_a_gap(start) }
       @read_trailing_remarks(group_start, is_in_parentheses)
     }
 
@@ -54,8 +61,33 @@ fn Parser.read_list(edit self, is_in_parentheses: Bool) {
     if not @eat(:semicolon) or @peek() == :end { return }
 
     // "v.1-10, lacking v.3; v.12-20" goes back to holdings, but "lacking v.3; v.7" never had any.
-    if not is_in_parentheses and @entries.any(it => it.stance.is_claim) { stance = :held }
+    if not is_in_parentheses and @has_listed_holdings() { stance = :held }
   }
+}
+
+fn Parser.has_listed_holdings(self) -> Bool {
+  any at, it in @entries { it.stance.is_claim and not @subjects_among_gaps.has(at) }
+}
+
+// Looks ahead for words like "v.9 lacks no.3", in which v.9 isn't a gap itself.
+fn Parser.is_volume_with_own_gap(edit self) -> Bool {
+  (at, largest_number) = (@at, @largest_number)
+  is_found = @eat_volume_with_own_gap()
+  @at = at
+  @largest_number = largest_number
+  is_found
+}
+
+fn Parser.eat_volume_with_own_gap(edit self) -> Bool {
+  if @peek() is not :volume | :number(_) { return false }
+  subject = @read_citation(none)
+  if not subject.is_whole_volume() or not @is_leading_remark() or not @eat(:remark(:missing)) {
+    return false
+  }
+
+  _ = @eat(:colon)
+  gap = @read_citation(subject)
+  gap.volume.overlaps(subject.volume) and not gap.is_whole_volume()
 }
 
 // How an entry is joined to the one before it.
@@ -76,11 +108,12 @@ fn Parser.joins_group(self, joint: Joint) -> Bool {
 }
 
 fn Parser.is_leading_remark(self) -> Bool {
-  @peek() is :remark(_) | :has and @is_citation_at(if @peek(1) == :colon { 2 } else { 1 })
+  (@peek().stance() is not none or @peek() == :has)
+    and @is_citation_at(if @peek(1) == :colon { 2 } else { 1 })
 }
 
 // "v.1-40 lacking v.12" is clear, but "v.12 incomplete v.13" could be about either volume.
-fn Parser.may_lead_unseparated(self) -> Bool { @peek() is :remark(:missing) | :has }
+fn Parser.may_lead_unseparated(self) -> Bool { @peek() is :remark(:missing) | :except | :has }
 
 // In "v.12 missing v.13-20" the gap can't be in v.12, so v.12 may be the one that's missing.
 fn Parser.check_gap_is_in_previous(self, at: Size) {
@@ -90,12 +123,25 @@ fn Parser.check_gap_is_in_previous(self, at: Size) {
   }
 }
 
+// In "lacking v.5 except no.1", the library probably has no.1.
+fn Parser.check_exception_is_a_gap(self, at: Size) {
+  [.., previous, exception] = @entries else return
+  lacks_volume =
+    previous.stance == :missing and previous.from.kind == :regular and not previous.names_issues()
+  if lacks_volume and not exception.from.is_whole_volume() {
+    fail Unreadable {
+      at,
+      message: "this follows a lacking volume, so list just the issues that are lacking",
+    }
+  }
+}
+
 // Reads a word such as "lacking" that sets the stance of the entries after it.
 fn Parser.read_leading_remark(edit self) -> Stance? {
   if not @is_leading_remark() { return none }
   previous = @entries.last()
-  stance: Stance = match @peek() {
-    :remark(remark) => remark
+  stance: Stance = match @peek().stance() {
+    some(remark) => remark
     _ if previous?.stance == :incomplete => :confirmed
     _ if previous?.stance.is_claim == true =>
       fail @problem("\"has\" has to follow a gap or an incomplete volume")
@@ -152,12 +198,12 @@ fn Parser.read_trailing_remarks(edit self, group_start: Size, is_in_parentheses:
 }
 
 fn Parser.read_trailing_remark(edit self) -> Stance? {
-  if @peek() == :open and @peek(1) is :remark(enclosed) and @peek(2) == :close {
+  if @peek() == :open and @peek(1).stance() is some(enclosed) and @peek(2) == :close {
     @at += 3
     return enclosed
   }
 
-  :remark(remark) = @peek() else return none
+  remark = @peek().stance() else return none
   if @is_leading_remark() { return none }
   if @tokens[@at - 1].word == :dash { fail @problem("expected the end of the range") }
   @at += 1

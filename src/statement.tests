@@ -95,6 +95,31 @@ test "an issue takes its volume from the entry before it" {
     == "incomplete v.12 | missing v.12:no.2 | missing v.12:no.3"
 }
 
+test "among gaps, a volume that lacks its own issues is read as at the start of a statement" {
+  text = each("v.9 lacks no.3, 4", "9 wanting: suppl.", "v.8/9 lacks no.3", "v.9 lacks v.9 no.3")
+  expect reading("lacking v.3 no.1, {text}") == "missing v.3:no.1 | {reading(text)}"
+}
+
+test "the gaps around such a volume are still gaps" {
+  expect reading("lacking v.3; v.9 lacks no.3; v.11")
+    == "missing v.3 | confirmed v.9 | missing v.9:no.3 | missing v.11"
+  expect reading("lacking v.9 lacks no.3") == "missing v.9 | missing v.9:no.3"
+  text = each(
+    "v.9 missing",
+    "v.9, lacking no.3",
+    "v.9 lacks v.8 no.3",
+    "v.9 lacks v.9",
+    "v.8-9 lacks v.9 no.3",
+    "v.9 no.1 lacks no.3",
+  )
+  expect parse("lacking v.3, {text}").all(it => it.stance == :missing)
+}
+
+test "an exception to a volume that's held is a gap" {
+  expect reading("v.1-4, lacking v.3; v.5 except no.1")
+    == "v.1 to v.4 | missing v.3 | confirmed v.5 | missing v.5:no.1"
+}
+
 test "a remark after an entry covers its group" {
   expect reading(each("v.1-9, 12 incomplete", "v.1-9, v.12 (with gaps)", "v.1-9; incomplete: 12"))
     == "v.1 to v.9 | incomplete v.12"

@@ -8,6 +8,7 @@ pub type Word =
   | volume
   | caption(Kind)
   | remark(Stance)
+  | except
   | has
   | with_supplements
   | dash
@@ -20,6 +21,15 @@ pub type Word =
   | close
   | end
 
+// What the word says about the entries beside it, if it's a remark.
+pub fn Word.stance(self) -> Stance? {
+  match self {
+    :remark(stance) => stance
+    :except => :missing
+    else => none
+  }
+}
+
 // `start` and `end` are byte offsets in the statement.
 pub data Token { word: Word, start: Size, end: Size }
 
@@ -30,7 +40,8 @@ table word_for(spelling: Str) -> Word? {
   "n" or "no" or "nos" or "number" or "numbers" or "issue" or "issues" or "#" => :caption(:regular)
   "supp" or "suppl" or "suppls" or "supplement" or "supplements" => :caption(:supplement)
   "-" or "–" or "to" or "through"    => :dash
-  "lacking" or "lacks" or "missing" or "wanting" or "wants" or "except" => :remark(:missing)
+  "lacking" or "lacks" or "missing" or "wanting" or "wants" => :remark(:missing)
+  "except"                           => :except
   "incomplete" or "inc" or "partial" or "scattered" => :remark(:incomplete)
   "uncertain" or "unverified" or "?" => :remark(:uncertain)
   "has" or "holds"                   => :has

@@ -144,6 +144,16 @@ test "an exception to a lacking volume is unreadable" with scenarios {
   })
 }
 
+test "one missing issue doesn't take its run with it" with scenarios {
+  (text, counts) = each(
+    ("v.12 no.1-4, no.3 missing", "3 held, 0 uncertain, 1 missing"),
+    ("v.12 no.1, 3 missing", "0 held, 0 uncertain, 2 missing"),
+  )
+  with_quarterly([text], () => {
+    expect run_command(command).stdout == "Issues: {counts}. Lines in the report: 0.\n"
+  })
+}
+
 test "rows that can't be used are reported, and the rest is still written" with scenarios {
   with_statements("Ash,A,v.1 damp\n=Elm,Z,v.1\nOak,B,v.8\n", () => {
     expect run_command(command) == CommandResult {

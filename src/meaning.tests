@@ -98,3 +98,48 @@ test "an exception to a lacking volume is never taken for another gap" {
   exception = each(" except {part}", ", Except: {part}", " (except {part})")
   expect_reading("v.1-12, {gap}{exception}", [:unreadable], (_, _) => none)
 }
+
+table Remark | words: Str    | status: Status | concern: Concern? {
+  missing    | " missing"    | :missing       | none
+  enclosed   | " (wanting)"  | :missing       | none
+  incomplete | " incomplete" | :uncertain     | :incomplete
+  doubt      | "?"           | :uncertain     | :uncertain
+}
+
+// Each of these has v.5:no.3 and more. The ends are a volume and an issue.
+table Run    | words: Str             | first: (Int, Int) | last: (Int, Int) {
+  issues     | "v.5 no.1-4"           | (5, 1)            | (5, 4)
+  to_it      | "v.5 no.2-3"           | (5, 2)            | (5, 3)
+  from_it    | "5:3-4"                | (5, 3)            | (5, 4)
+  volume     | "v.5"                  | (5, 1)            | (5, 4)
+  volumes    | "v.4-6"                | (4, 1)            | (6, 4)
+  into       | "v.4 no.4-v.5 no.3"    | (4, 4)            | (5, 3)
+  out_of     | "v.5 no.2-v.6"         | (5, 2)            | (6, 4)
+  everything | "v.5 with supplements" | (5, 1)            | (5, supplement)
+}
+
+fn Run.has(self, volume: Int, part: Int) -> Bool {
+  @first <= (volume, part)
+    and (volume, part) <= @last
+    and (part != supplement or self == :everything)
+}
+
+test "a remark about one issue of a run is about no other issue" {
+  run = each(Run.all)
+  last = each(1..=supplement)
+  remark = each(Remark.all)
+
+  // "v.5, no.3" would be one entry, and after a range of volumes a comma starts a new list.
+  shares_volume = run is :issues | :to_it | :from_it | :everything
+  joint = if shares_volume { each(",", " and", " and v.5") } else { " and v.5" }
+  text = "v.1 and {run.words}{joint} {part_words(last)}{remark.words}"
+
+  // If the issue is outside the run, the remark is about all three entries.
+  is_inside = run.has(5, last)
+  concerns = List.filled(if is_inside { 1 } else { 3 }, remark).filter_map(it => it.concern)
+  expect_reading(text, concerns, (volume, part) => {
+    if (volume, part) == (5, last) { return remark.status }
+    is_listed = volume == 1 and part != supplement or run.has(volume, part)
+    if not is_listed { none } else if is_inside { :held } else { remark.status }
+  })
+}

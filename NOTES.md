@@ -25,6 +25,7 @@ discard its copy on the strength of that record.
 5. An issue that was never published is never in the register, and a claim to hold it is reported.
 6. No issue is in two bindings, and a missing issue is in none.
 7. A run writes all of its files or none, and overwrites nothing.
+8. Saying that one issue is missing doesn't make any other issue missing.
 
 ## Other rules
 Histories
@@ -41,6 +42,9 @@ Statements
 - A bare number that looks like a year is unreadable, unless the statement already has such numbers.
 - A remark after a list covers its last entry, and those joined to that by "and" or a shared caption,
   as in `v.3, 7 and v.9 incomplete`. Standing alone, as in `v.1-5, v.9; incomplete`, it covers all.
+- A remark after a list doesn't reach back to an entry that takes in the last entry and more, nor to
+  anything before that one. So `v.12 no.1-4, no.3 missing` holds three issues. This goes by the numbers
+  as they're written, and not by the history.
 - A statement that starts with gaps goes on listing them past a semicolon, until it says `has`.
 - In a list of gaps, a later single volume that's directly followed by "lacks" or a synonym, and then
   its own issues or supplements, is read as at the start of a statement, even if it's a bare number.

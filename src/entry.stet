@@ -58,6 +58,29 @@ pub fn Entry.names_issues(self) -> Bool {
   @is_in_one_volume() and @from.number is not none and @to.number is not none
 }
 
+// Whether all of `other` is part of this entry, going by the numbers as they're written.
+pub fn Entry.takes_in(self, other: Entry) -> Bool {
+  is_same_kind = @from.kind == other.from.kind
+  if not @has_supplements and (other.has_supplements or not is_same_kind) { return false }
+
+  // Supplements come with every volume that the entry touches.
+  from = if is_same_kind { @from } else { Citation { volume: @from.volume } }
+  to = if is_same_kind { @to } else { Citation { volume: @to.volume } }
+  from.starts_by(other.from) and (@is_open or not other.is_open and to.lasts_through(other.to))
+}
+
+fn Citation.starts_by(self, other: Citation) -> Bool {
+  if not @volume.overlaps(other.volume) { return @volume.first < other.volume.first }
+  own = @number else return true
+  other.number is some(its) and own.first <= its.last
+}
+
+fn Citation.lasts_through(self, other: Citation) -> Bool {
+  if not @volume.overlaps(other.volume) { return @volume.last > other.volume.last }
+  own = @number else return true
+  other.number is some(its) and own.last >= its.first
+}
+
 pub fn Entry.citations(self) -> List<Citation> {
   if @from == @to { [@from] } else { [@from, @to] }
 }

@@ -185,7 +185,7 @@ fn Parser.read_trailing_remarks(edit self, group_start: Size, is_in_parentheses:
       if @entries[last].from.kind == :supplement { fail @problem("this is a supplement already") }
       @entries[last].has_supplements = true
     } else if @read_trailing_remark() is some(remark) {
-      for at in group_start..=last {
+      for at in @reach_of_remark(group_start, last)..=last {
         if at == last or @entries[at].stance.is_claim { @entries[at].stance = remark }
       }
     } else if not is_in_parentheses and @eat(:open) {
@@ -195,6 +195,17 @@ fn Parser.read_trailing_remarks(edit self, group_start: Size, is_in_parentheses:
       return
     }
   }
+}
+
+// Returns the first entry of a group that a remark after its last one covers. In
+// "v.12 no.1-4, no.3 missing", no.1-4 is the run that the gap is in, so the remark stops there.
+fn Parser.reach_of_remark(self, group_start: Size, last: Size) -> Size {
+  bearer = @entries[last]
+  for at in reverse group_start..last {
+    if @entries[at].takes_in(bearer) and not bearer.takes_in(@entries[at]) { return at + 1 }
+  }
+
+  group_start
 }
 
 fn Parser.read_trailing_remark(edit self) -> Stance? {

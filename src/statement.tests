@@ -131,6 +131,24 @@ test "a remark after an entry covers its group" {
   expect reading("v.1-9 with supplements") == "v.1 to v.9 + suppl."
 }
 
+fn stances(text: Str) -> Text { parse(text).map(it => it.stance.name).join(" ") }
+
+// A remark stops at an entry that takes in the last one and more.
+test stances {
+  "v.12 no.1-4, 2, 3 missing"         => "held missing missing"
+  "v.12 no.1-4, no.2-3 missing"       => "held missing"
+  "v.1-12 and v.5 missing"            => "held missing"
+  "v.1- and v.5 incomplete"           => "held incomplete"
+  "v.12 supplements, suppl.2 missing" => "held missing"
+  "v.5/6 no.1-2, 2 missing"           => "held missing"
+  "v.12 no.1, 3, 3 missing"           => "missing missing missing"
+  "v.12 no.1, 2/3, 3 missing"         => "missing missing missing"
+  "v.12 no.1-3, no.3-4 missing"       => "missing missing"
+  "v.12 and suppl.1 missing"          => "missing missing"
+  "v.5/6 no.1 and v.5 no.2 missing"   => "missing missing"
+  "v.1-12 and v.5- (missing)"         => "missing missing"
+}
+
 test "a remark that stands alone covers every claim" {
   expect reading("v.1-9, lacking v.3; v.12; some issues missing")
     == "incomplete v.1 to v.9 | missing v.3 | incomplete v.12"

@@ -154,6 +154,34 @@ test "one missing issue doesn't take its run with it" with scenarios {
   })
 }
 
+test "a gap on a row of its own isn't recorded as held" with scenarios {
+  (run, gaps) = ("v.1-12", "v.3 no.1, v.7 no.2 missing")
+  with_quarterly(each([run, gaps], [gaps, run]), () => {
+    expect run_command(command).stdout
+      == "Issues: 46 held, 1 uncertain, 1 missing. Lines in the report: 2.\n"
+    expect rows_of("report.csv").any(row => row.contains(",ambiguous,v.3 no.1,"))
+    expect rows_of("report.csv").any(row => row.contains(",contradicted,v.1-12,"))
+    expect run_command("history.csv out/statements.csv again").stdout
+      == "Issues: 46 held, 1 uncertain, 1 missing. Lines in the report: 1.\n"
+    expect read_file("again/register.csv") == read_file("out/register.csv")
+  })
+}
+
+test "the run that a gap is in stays held, even if another row repeats it" with scenarios {
+  with_quarterly(["v.1-12", "v.1-10, v.3 missing"], () => {
+    expect run_command(command).stdout
+      == "Issues: 44 held, 0 uncertain, 4 missing. Lines in the report: 1.\n"
+  })
+}
+
+test "an entry before a closing remark is held if no other row claims it" with scenarios {
+  (text, held) = each(("v.1-5, v.6 missing, v.7-10", 36), ("v.3, v.7 missing", 4))
+  with_quarterly([text], () => {
+    expect run_command(command).stdout
+      == "Issues: {held} held, 0 uncertain, 4 missing. Lines in the report: 0.\n"
+  })
+}
+
 test "rows that can't be used are reported, and the rest is still written" with scenarios {
   with_statements("Ash,A,v.1 damp\n=Elm,Z,v.1\nOak,B,v.8\n", () => {
     expect run_command(command) == CommandResult {

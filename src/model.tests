@@ -21,7 +21,7 @@ type Place =
   | run(Volume, IssueNumber, Volume, IssueNumber)
 
 type Says = has | lacks | incomplete
-data Claim { says: Says, place: Place, is_wordy: Bool, starts_row: Bool }
+data Claim { says: Says, place: Place, is_wordy: Bool, starts_row: Bool, prefers_comma: Bool }
 
 fn Place.ends(self) -> ((Int, Int), (Int, Int)) {
   match self {
@@ -62,10 +62,55 @@ fn Claim.is_by_number(self) -> Bool {
 
 fn Claim.is_one_issue(self) -> Bool { @place.ends().0 == @place.ends().1 }
 
-fn model_status(claims: [Claim], volume: Int, pattern: Pattern, issue: (Int, Int)) -> Str? {
+// A claim to hold something starts a row, since one that repeats its row's holdings is ambiguous.
+fn Claim.is_first_in_row(self) -> Bool { @starts_row or @says == :has }
+
+// A short run has no caption, so after a comma it would share its remark with the entry before.
+fn Claim.follows_comma(self) -> Bool {
+  @prefers_comma and not @is_first_in_row() and (@is_wordy or @place is not :run(_, _, _, _))
+}
+
+data Published { volume: Int, issue: (Int, Int) }
+
+fn Claim.issues(self, published: [Published]) -> Set<Published> {
+  Set.of(published.filter(it => @touches(it.volume, it.issue)))
+}
+
+fn Claim.takes_in(self, other: Claim, published: [Published]) -> Bool {
+  issues = other.issues(published)
+  if not issues.is_empty() { return @issues(published).has_all(issues) }
+  @place.ends().0 <= other.place.ends().0 and other.place.ends().1 <= @place.ends().1
+}
+
+// Returns the claims to hold something that may be meant as gaps in another row's run.
+fn ambiguous_claims(claims: [Claim], published: [Published]) -> List<Claim> {
+  var found = List<Claim>()
+  for at, it in claims {
+    later = claims[at + 1..]
+    clause = later[..later.find_where(next => not next.follows_comma()) else later.size]
+    is_before_remark = clause.any(next => not next.is_wordy and not it.takes_in(next, published))
+    own = it.issues(published)
+    is_in_run = claims.any(run => {
+      run.says == :has and run.issues(published).has_all(own) and run.issues(published) != own
+    })
+
+    if it.says == :has and is_before_remark and is_in_run { found.push(it) }
+  }
+
+  found
+}
+
+fn model_status(
+  claims: [Claim],
+  ambiguous: [Claim],
+  volume: Int,
+  pattern: Pattern,
+  issue: (Int, Int),
+) -> Str? {
   about = claims.filter(it => it.touches(volume, issue))
   if about.is_empty() { return none }
   if about.any(it => it.says == :lacks) { return "missing" }
+  if ambiguous.any(it => it.touches(volume, issue)) { return "uncertain" }
   if not about.any(it => it.says == :incomplete) { return "held" }
   if about.any(it => it.says == :incomplete and it.is_one_issue()) { return "uncertain" }
   if not about.any(it => it.is_by_number()) { return "uncertain" }
@@ -75,20 +120,20 @@ fn model_status(claims: [Claim], volume: Int, pattern: Pattern, issue: (Int, Int
     others = claims.filter(it => it.touches(volume, other))
     others.any(it => it.says == :incomplete and not it.is_one_issue())
       and (others.any(it => it.says == :lacks or it.says == :incomplete and it.is_one_issue())
+        or ambiguous.any(it => it.touches(volume, other))
         or not others.any(it => it.is_by_number()))
   })
 
   if has_room_for_gap { "held" } else { "uncertain" }
 }
 
-// A claim to hold something starts a row, since one that repeats its row's holdings is ambiguous.
 fn statement_rows(claims: [Claim]) -> Text {
   var rows = List<Text>()
   for it in claims {
-    if rows.is_empty() or it.starts_row or it.says == :has {
+    if rows.is_empty() or it.is_first_in_row() {
       rows.push(it.words())
     } else {
-      rows[rows.size - 1] += "; {it.words()}"
+      rows[rows.size - 1] += if it.follows_comma() { ", {it.words()}" } else { "; {it.words()}" }
     }
   }
 
@@ -113,15 +158,22 @@ test "the register matches the model, and so does that of the normalized stateme
   renamed_after: Volume,
   claims: List<Claim>,
 ) {
+  var patterns: List<Pattern> = [:combined], published = List<Published>()
+  patterns.extend(later)
+  for at, pattern in patterns {
+    for issue in pattern.issues { published.push(Published { volume: at + 1, issue }) }
+  }
+
+  ambiguous = ambiguous_claims(claims, published)
   var history_file = "journal,title,continues,volume,year,issues\n"
   var expected = "library,journal,title,volume,kind,number,year,status,binding\n"
   for volume in 1..=5 {
-    pattern: Pattern = if volume == 1 { :combined } else { later[volume - 2] }
+    pattern = patterns[volume - 1]
     if pattern == :suspended { continue }
     (title, former) = if volume <= renamed_after { ("A,Soil", "") } else { ("B,Earth", "A") }
     history_file += "{title},{former},{volume},195{volume},\"{pattern.cell}\"\n"
     for issue in pattern.issues {
-      status = model_status(claims, volume, pattern, issue) else continue
+      status = model_status(claims, ambiguous, volume, pattern, issue) else continue
       number = if issue.0 == issue.1 { "{issue.0}" } else { "{issue.0}/{issue.1}" }
       expected += "Ash,{title},{volume},issue,{number},195{volume},{status},\n"
     }

@@ -54,6 +54,10 @@ Statements
   `lacking 12 number 3, 15`, that volume is uncertain.
 - In a statement with gaps, an entry that only repeats a holding, as in `v.1-40, lacking v.3; v.7`,
   is uncertain.
+- So is an entry that stands before any closing remark with no semicolon between, doesn't take in the
+  entry that bears the remark, and is part of a longer run that another statement row claims. It gets
+  one `ambiguous` line, and the other row is `contradicted`. An open range counts as a run to the end
+  of its title. An entry that's plainly held, like the v.5 of `v.5 lacks no.2`, is left alone.
 - An entry whose year disagrees with the history is not held. For a gap, nor are that year's issues.
 - A combined issue that the history has as separate issues leaves those uncertain.
 - An issue that's itself called incomplete is uncertain. So is all of an incomplete volume if every

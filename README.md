@@ -47,6 +47,10 @@ The files are UTF-8 CSV, with exactly these columns in any order. See example/.
 A list of gaps runs to the next semicolon or closing parenthesis. src/words.stet lists the synonyms.
 A statement with any other word is reported as unreadable. NOTES.md has the rules for unclear cases.
 
+**`v.3, v.7 missing` holds v.3,** and isn't reported. Only if the library also claims a longer run
+with v.3 in it, in that row or another, is v.3 uncertain and reported as ambiguous. To lack both,
+write `lacking v.3, v.7` or `v.3 and v.7 missing`.
+
 ## What's proved and what's tested
 These are proved, for statements as they've been parsed:
 - An issue is recorded as missing exactly when one of the library's rows lists it as missing. So it's

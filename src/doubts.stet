@@ -40,6 +40,17 @@ fn doubting(it: Entry) -> List<Mark> {
   ranges.map(range => Mark { evidence: :doubted, range })
 }
 
+pub fn Doubt.calls_ambiguous(self, it: Entry) -> Bool {
+  @finding.concern == :ambiguous
+    and @finding.words == it.text
+    and doubting(it).all(mark => @marks.has(mark))
+}
+
+pub fn repeat_of_other_row(it: Entry) -> Doubt {
+  detail = "This repeats another row's holding, so the remark after it may be meant for it too. Give it its own remark, or write a semicolon after it."
+  doubt_about(it, :ambiguous, detail, doubting(it))
+}
+
 // Either the volume or the year is wrong. For a gap, the issues of that year may be the ones meant.
 fn wrong_year(journal: Journal, it: Entry) -> Doubt? {
   years = try dated_volumes(journal, it)
@@ -141,11 +152,10 @@ fn overlong_gap(journal: Journal, it: Entry) -> Doubt? {
   )
 }
 
-// The positions of the first and the last issue that an entry covers.
-data Extent { first: Size, last: Size }
+// The positions of the first and the last issue that a range covers.
+pub data Extent { first: Size, last: Size }
 
-fn extent_of(journal: Journal, it: Entry) -> Extent? {
-  range = it.range()
+pub fn extent_of(journal: Journal, range: Range) -> Extent? {
   first = try journal.issues.find_where(issue => range.covers(issue))
   Extent { first, last: try journal.issues.find_last_where(issue => range.covers(issue)) }
 }
@@ -153,7 +163,7 @@ fn extent_of(journal: Journal, it: Entry) -> Extent? {
 // Finds entries that punctuation seems to have put on the wrong side of a list of gaps.
 fn misplaced_entries(journal: Journal, entries: [Entry]) -> List<Doubt> {
   if entries.all(it => it.stance.is_claim) { return [] }
-  extents = entries.map(it => extent_of(journal, it))
+  extents = entries.map(it => extent_of(journal, it.range()))
   var claims = List<(Range, Extent)>()
   for at, it in entries {
     if it.stance.is_claim and extents[at] is some(extent) {

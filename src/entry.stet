@@ -29,6 +29,8 @@ pub data Entry {
   to: Citation,  // the same as `from`, unless the entry is a closed range
   is_open: Bool = false,
   has_supplements: Bool = false,
+  has_closing_remark: Bool = false,  // followed by a remark, as v.7 is in "v.3, v.7 missing"
+  clause: Size = 0,                  // the number of semicolons before it
 }
 
 pub fn Citation.range(self) -> Range { span_of(self, self) }

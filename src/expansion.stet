@@ -104,7 +104,7 @@ fn claiming_marks(journal: Journal, title: Size, it: Entry) -> List<Mark> {
 }
 
 // An open range ends with the statement's title, or with the one that it starts in if that's later.
-fn reach(journal: Journal, title: Size, it: Entry) -> Range {
+pub fn reach(journal: Journal, title: Size, it: Entry) -> Range {
   stated = it.range()
   if not it.is_open { return stated }
   first = journal.issues.first_where(issue => stated.covers(issue)) else return stated

@@ -5,6 +5,7 @@ import ./expansion
 import ./history { Journal }
 import ./numbering { Issue, Kind }
 import ./range { Range }
+import ./repeats
 import ./statement as notation
 import ./words { Unreadable }
 
@@ -16,6 +17,10 @@ pub data Statement { title: Size, text: Text, reading: Reading }
 pub fn Statement.new(title: Size, text: Str) -> Statement {
   reading = Reading.entries(notation.parse(text)) catch problem { Reading.unreadable(problem) }
   Statement { title, text, reading }
+}
+
+pub fn Statement.entries(self) -> [Entry] {
+  if @reading is :entries(entries) { entries } else { [] }
 }
 
 spec fn entries_of(statement: Statement) -> [Entry] {
@@ -63,6 +68,7 @@ pub fn settle(
   }
 
   var marks = marks_of_all(journal, statements)
+  marks.append(repeats.find(journal, statements).flat_map(it => it.doubt.marks))
   marks.append(marks_of_all(journal, contents).filter(mark => not mark.evidence.is_claim))
   marks.append(unexplained_gaps(journal, marks))
   journal.issues.map(issue => evidence.status_of(issue, marks))

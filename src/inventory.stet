@@ -5,6 +5,7 @@ import ./evidence { Status }
 import ./history { Journal }
 import ./holding { Statement }
 import ./normal
+import ./repeats
 import ./report { Note }
 import ./review
 
@@ -41,8 +42,14 @@ pub fn take_inventory(journal: Journal, held: Holding) -> Inventory {
 
   // A statement on its own has nothing to be contradicted by.
   if statements.size + bindings.size > 1 {
-    for filed in held.statements {
-      finding = review.contradiction(journal, filed.statement, statuses) else continue
+    found = repeats.find(journal, statements)
+    for row, filed in held.statements {
+      repeated = found.filter(it => it.row == row).map(it => it.doubt)
+      for doubt in repeated {
+        notes.push(Note { origin: filed.origin, finding: doubt.finding })
+      }
+
+      finding = review.contradiction(journal, filed.statement, statuses, repeated) else continue
       notes.push(Note { origin: filed.origin, finding })
     }
   }

@@ -27,3 +27,70 @@ test "no string of words makes the program panic, or records an issue twice" (se
     }
   }
 }
+
+// Returns Ash's normalized statements, and then its ambiguous and contradicted lines.
+fn read_together(rows: [Str], contents: [Str] = []) -> List<Text> {
+  known = history.read_history(soil_history)
+  statements = rows.map(row => "Ash,A,\"{row}\"\n").join("")
+  bindings = contents.map(row => "Ash,A,1,\"{row}\"\n").join("")
+  var members = consortium.read_statements(known, "library,journal,statement\n{statements}")
+  members.read_bindings(known, "library,journal,binding,contents\n{bindings}")
+  found = take_inventory(known.journals[0], members.holdings.values()[0])
+  found.normalized.map(it => it.text)
+    + found.notes
+      .filter(note => note.finding.concern is :ambiguous | :contradicted)
+      .map(note => "{note.finding.concern.label} {note.finding.words}")
+      .sorted()
+}
+
+test "an entry that may be a gap in another row's run is uncertain, and is reported once" {
+  run = each("v.1-3", "v.1", "v.1 no.1-2")
+  row = each(
+    "v.1 no.1, v.7 missing",
+    "v.1 no.1, v.7 (incomplete)",
+    "v.1 no.1, v.5/6, v.7?, v.8 missing",
+    "v.8; v.1 no.1, v.7 (no.1 missing); v.5/6",
+  )
+  lines = read_together(each([run, row], [row, run]))
+  expect lines[0].contains("uncertain: v.1:no.1")
+  expect lines.last_items(2) == ["ambiguous v.1 no.1", "contradicted {run}"]
+  expect lines.count(line => line.starts_with("ambiguous")) == 1
+}
+
+test "that's once too if its own row also has such a run" {
+  expect read_together(["v.1-3", "v.1-2; v.1 no.1, v.2 missing"]) == [
+    "v.1:no.2-no.3, v.3; uncertain: v.1:no.1; lacking: v.2",
+    "ambiguous v.1 no.1",
+    "contradicted v.1-3",
+  ]
+}
+
+fn is_ambiguous(run: Str, row: Str) -> Bool {
+  read_together([run, row]).any(line => line.starts_with("ambiguous"))
+}
+
+test is_ambiguous {
+  "v.1-3", "v.1; v.3 missing"                          => false
+  "v.1-3", "v.3 missing, v.1"                          => false
+  "v.1-3", "v.1, lacking v.3"                          => false
+  "v.1-3", "v.1 lacks no.2, v.1 suppl.1?"              => false
+  "v.1-3", "v.1-2, v.2 missing"                        => false
+  "v.1-3", "v.1 no.1-v.2 no.4, v.2 incomplete"         => false
+  "v.1-7", "v.3-6, v.4 missing"                        => false
+  "v.1-3", "v.1-2, v.2 incomplete, v.3 missing"        => true
+  "v.1-3", "v.1-4, v.7 missing"                        => false
+  "v.1-3", "v.3-6, v.7 missing"                        => false
+  "v.1-7", "v.4, v.7 missing"                          => false
+  "v.1-3 incomplete", "v.1 no.1, v.3 missing"          => false
+  "v.1-3", "v.1 suppl.1, v.3 missing"                  => false
+  "v.1-3", "v.1 with supplements, v.3 missing"         => false
+  "v.1-3 with supplements", "v.1 suppl.1, v.3 missing" => true
+  "v.1-", "v.2, v.3 missing"                           => true
+  "v.1-", "v.8, v.3 missing"                           => false
+}
+
+test "a binding's contents are neither such a run nor such an entry" {
+  (run, gaps) = ("v.1-3", "v.1, v.3 missing")
+  expect read_together([run], [gaps, run]) == ["v.1-v.2; lacking: v.3", "contradicted v.1-3"]
+  expect read_together([gaps], [run]) == ["v.1; lacking: v.3"]
+}

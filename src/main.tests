@@ -160,7 +160,7 @@ test "a gap on a row of its own isn't recorded as held" with scenarios {
     expect run_command(command).stdout
       == "Issues: 46 held, 1 uncertain, 1 missing. Lines in the report: 2.\n"
     expect rows_of("report.csv").any(row => row.contains(",ambiguous,v.3 no.1,"))
-    expect rows_of("report.csv").any(row => row.contains(",contradicted,v.1-12,"))
+    expect rows_of("report.csv").any(row => row.contains(`,"contradicted","v.1-12",`))
     expect run_command("history.csv out/statements.csv again").stdout
       == "Issues: 46 held, 1 uncertain, 1 missing. Lines in the report: 1.\n"
     expect read_file("again/register.csv") == read_file("out/register.csv")

@@ -1,5 +1,5 @@
 // Finds what's vague or doubtful in a library's statements about a journal.
-import ./doubts
+import ./doubts { Doubt }
 import ./entry { Citation, Entry }
 import ./evidence { Status }
 import ./history { Journal }
@@ -19,13 +19,21 @@ pub fn findings_in(journal: Journal, statement: Statement) -> List<Finding> {
 }
 
 // Finds the issues that this statement holds, but that aren't held once the library's other rows
-// are counted. `statuses` is the result of all of them.
-pub fn contradiction(journal: Journal, statement: Statement, statuses: [Status?]) -> Finding? {
+// are counted. `statuses` is the result of all of them. `repeated` has this row's entries that are
+// already reported for repeating another row.
+pub fn contradiction(
+  journal: Journal,
+  statement: Statement,
+  statuses: [Status?],
+  repeated: [Doubt],
+) -> Finding? {
   alone = holding.settle(journal, [statement])
-  overruled = normal.describe(journal, at => if alone[at] == :held and statuses[at] != :held {
-    statuses[at]
-  } else {
-    none
+  reported = repeated.flat_map(doubt => doubt.marks)
+  overruled = normal.describe(journal, at => {
+    is_overruled = alone[at] == :held
+      and statuses[at] != :held
+      and not evidence.has_evidence(reported, :doubted, journal.issues[at])
+    if is_overruled { statuses[at] } else { none }
   })
 
   if overruled.is_empty() { return none }

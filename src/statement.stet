@@ -12,6 +12,7 @@ type Parser {
   tokens: List<Token>,
   at: Size = 0,
   entries: List<Entry> = [],
+  clause: Size = 0,
   largest_number: Int = 0,
   unexplained: List<Unexplained> = [],
   subjects_among_gaps: Set<Size> = Set(),  // entries like v.9 in "lacking v.3, v.9 lacks no.3"
@@ -59,6 +60,7 @@ fn Parser.read_list(edit self, is_in_parentheses: Bool) {
     is_unseparated = joint == :apart and @is_leading_remark() and @may_lead_unseparated()
     if joint != :apart or is_unseparated { continue }
     if not @eat(:semicolon) or @peek() == :end { return }
+    @clause += 1
 
     // "v.1-10, lacking v.3; v.12-20" goes back to holdings, but "lacking v.3; v.7" never had any.
     if not is_in_parentheses and @has_listed_holdings() { stance = :held }
@@ -185,6 +187,7 @@ fn Parser.read_trailing_remarks(edit self, group_start: Size, is_in_parentheses:
       if @entries[last].from.kind == :supplement { fail @problem("this is a supplement already") }
       @entries[last].has_supplements = true
     } else if @read_trailing_remark() is some(remark) {
+      @entries[last].has_closing_remark = true
       for at in @reach_of_remark(group_start, last)..=last {
         if at == last or @entries[at].stance.is_claim { @entries[at].stance = remark }
       }
@@ -247,7 +250,7 @@ fn Parser.read_entry(edit self, stance: Stance, continues_list: Bool, is_in_pare
   }
 
   text: Text = @text[start..@tokens[@at - 1].end]
-  @entries.push(Entry { stance, text, from, to, is_open })
+  @entries.push(Entry { stance, text, from, to, is_open, clause: @clause })
 }
 
 fn is_backward(from: Citation, to: Citation) -> Bool {

@@ -182,6 +182,24 @@ test "an entry before a closing remark is held if no other row claims it" with s
   })
 }
 
+test "a range's years have to fit both of its ends" with scenarios {
+  (text, uncertain, year) = each(("v.1-6 (1950-1961)", 24, 1961), ("v.3-6 (1950-1955)", 16, 1950))
+  with_quarterly([text], () => {
+    expect run_command(command).stdout
+      == "Issues: 0 held, {uncertain} uncertain, 0 missing. Lines in the report: 1.\n"
+    expect rows_of("report.csv") == [
+      "Ash,q,statements,2,wrong year,{text},\"In the history, this volume isn't dated {year}.\"",
+    ]
+  })
+}
+
+test "a range may have its own years, or its last volume's" with scenarios {
+  with_quarterly([each("v.1-6 (1950-1955)", "v.1-6 (1955)", "v.1-6 (1955/56)")], () => {
+    expect run_command(command).stdout
+      == "Issues: 24 held, 0 uncertain, 0 missing. Lines in the report: 0.\n"
+  })
+}
+
 test "rows that can't be used are reported, and the rest is still written" with scenarios {
   with_statements("Ash,A,v.1 damp\n=Elm,Z,v.1\nOak,B,v.8\n", () => {
     expect run_command(command) == CommandResult {

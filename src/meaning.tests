@@ -143,3 +143,22 @@ test "a remark about one issue of a run is about no other issue" {
     if not is_listed { none } else if is_inside { :held } else { remark.status }
   })
 }
+
+test "a range is believed only if its years are those of both of its ends" {
+  (first, last) = each((1, 6), (3, 7), (8, 12))
+  (from_year, to_year) = (1949 + first + each(-2..=1), 1949 + last + each(-1..=2))
+  is_right = (from_year, to_year) == (1949 + first, 1949 + last)
+  concerns: List<Concern> = if is_right { [] } else { [:wrong_year] }
+  range = "{each("v.{first}-{last}", "v.{first}:no.1-v.{last}:no.4")} ({from_year}-{to_year})"
+  expect_reading(range, concerns, (volume, part) => {
+    if part == supplement or not (first <= volume <= last) { return none }
+    if is_right { :held } else { :uncertain }
+  })
+
+  // A gap may have the right years and the wrong volumes.
+  expect_reading("v.1-12, lacking {range}", concerns, (volume, part) => {
+    if part == supplement { return none }
+    if first <= volume <= last { return :missing }
+    if from_year <= 1949 + volume <= to_year { :uncertain } else { :held }
+  })
+}

@@ -59,6 +59,10 @@ Statements
   one `ambiguous` line, and the other row is `contradicted`. An open range counts as a run to the end
   of its title. An entry that's plainly held, like the v.5 of `v.5 lacks no.2`, is left alone.
 - An entry whose year disagrees with the history is not held. For a gap, nor are that year's issues.
+- Three or more years after a range, as in `v.1-6 (1950-1955)`, are the whole range's: the first has to
+  fit its first volume, and the last its last. They're the last volume's alone if the first volume has
+  its own, or if the history gives the last just those years. So are one or two years. A volume's own
+  years only have to overlap the history's.
 - A combined issue that the history has as separate issues leaves those uncertain.
 - An issue that's itself called incomplete is uncertain. So is all of an incomplete volume if every
   one of its issues is claimed by number.

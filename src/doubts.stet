@@ -53,23 +53,24 @@ pub fn repeat_of_other_row(it: Entry) -> Doubt {
 
 // Either the volume or the year is wrong. For a gap, the issues of that year may be the ones meant.
 fn wrong_year(journal: Journal, it: Entry) -> Doubt? {
-  years = try dated_volumes(journal, it)
-    .filter_map(((volume, stated)) => {
-      published = journal.issues.filter(issue => issue.volume.overlaps(volume))
+  dated = dated_volumes(journal, it)
+  years = try dated
+    .filter_map(date => {
+      published = journal.issues.filter(issue => issue.volume.overlaps(date.volume))
       is_wrong = if published.is_empty() {
-        not it.stance.is_claim and journal.issues.any(issue => issue.years.overlaps(stated))
+        not it.stance.is_claim and journal.issues.any(issue => issue.years.overlaps(date.stated))
       } else {
-        not published.any(issue => issue.years.overlaps(stated))
+        not published.any(issue => issue.years.overlaps(date.years))
       }
 
-      if is_wrong { stated } else { none }
+      if is_wrong { date.years } else { none }
     })
     .first()
 
   var marks = doubting(it)
   if not it.stance.is_claim {
-    for (_, stated) in dated_volumes(journal, it) {
-      for issue in journal.issues.filter(issue => issue.years.overlaps(stated)) {
+    for date in dated {
+      for issue in journal.issues.filter(issue => issue.years.overlaps(date.stated)) {
         marks.push(Mark { evidence: :doubted, range: Range.of_issues(issue, issue) })
       }
     }
@@ -78,22 +79,27 @@ fn wrong_year(journal: Journal, it: Entry) -> Doubt? {
   doubt_about(it, :wrong_year, "In the history, this volume isn't dated {years.label()}.", marks)
 }
 
+// `years` is the part of the `stated` years that the volume has to fit.
+data DatedVolume { volume: Span, years: Span, stated: Span }
+
 // Returns volumes, each with the years that the entry gives it. In "v.1-40 (1950-1989)", the years
 // are those of the whole range, unless the last volume itself took that long.
-fn dated_volumes(journal: Journal, it: Entry) -> List<(Span, Span)> {
-  var dated = List<(Span, Span)>()
-  for cited in it.citations() {
-    if cited.years is some(years) { dated.push((cited.volume, years)) }
-  }
-
+fn dated_volumes(journal: Journal, it: Entry) -> List<DatedVolume> {
   if it.from.years is none
-      and it.to.years is some(years)
-      and years.last - years.first > 1
-      and not journal.issues.any(issue => issue.years == years) {
-    dated.push((it.from.volume, years))
+      and it.to.years is some(stated)
+      and stated.last - stated.first > 1
+      and not journal.issues.any(
+        issue => issue.years == stated and issue.volume.overlaps(it.to.volume)
+      ) {
+    return [
+      DatedVolume { volume: it.from.volume, years: Span.single(stated.first), stated },
+      DatedVolume { volume: it.to.volume, years: Span.single(stated.last), stated },
+    ]
   }
 
-  dated
+  it.citations().filter_map(cited => {
+    cited.years.map(years => DatedVolume { volume: cited.volume, years, stated: years })
+  })
 }
 
 // The library's "no.2/3" isn't the history's no.2 and no.3, so one of them has the wrong issues.

@@ -77,6 +77,7 @@ test "a claim whose year is wrong is uncertain" {
 test "a gap whose year is wrong puts that year in doubt too" {
   expect issues(["v.7-8, lacking v.7 (1957)"]) == "7:1! 7:2! 8:1? 8:2?"
   expect issues(["v.7-8, lacking v.88 (1957)"]) == "7:1 7:2 8:1? 8:2?"
+  expect issues(["v.8, lacking v.70-88 (1940-1960)"]) == "8:1? 8:2?"
 }
 
 test "a combined issue that was never published doesn't stand for its parts" {

@@ -1,3 +1,4 @@
+import ./history
 import ./samples { soil, stated }
 
 fn findings(text: Str) -> List<Text> {
@@ -46,4 +47,23 @@ test "each doubt is reported" {
   expect findings("v.1-2, lacking v.1, v.3") == [
     "ambiguous | v.3 | This gap is outside the holdings. If it's held, write a semicolon before it.",
   ]
+}
+
+fn has_wrong_year(text: Str) -> Bool {
+  slow = history.read_history("""
+    journal,title,continues,volume,year,issues
+    A,Slow,,1,1949/50,1
+    A,,,2,1951-1953,1
+    A,,,3,1953/54,1
+    """)
+  findings_in(slow.journals[0], stated(text)).any(it => it.concern == :wrong_year)
+}
+
+test has_wrong_year {
+  "v.1-3 (1949-1954)" => false
+  "v.1-3 (1950-1953)" => false
+  "v.1-2 (1951-1953)" => false
+  "v.1-3 (1951-1953)" => true
+  "v.1-9 (1949-1960)" => false
+  "v.1-9 (1948-1960)" => true
 }

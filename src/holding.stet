@@ -68,8 +68,8 @@ pub fn settle(
   }
 
   var marks = marks_of_all(journal, statements)
-  marks.append(repeats.find(journal, statements).flat_map(it => it.doubt.marks))
   marks.append(marks_of_all(journal, contents).filter(mark => not mark.evidence.is_claim))
+  marks.append(marks_of_repeats(journal, statements))
   marks.append(unexplained_gaps(journal, marks))
   journal.issues.map(issue => evidence.status_of(issue, marks))
 }
@@ -97,6 +97,12 @@ fn marks_of(journal: Journal, statement: Statement) -> List<Mark> {
     :unreadable(_) =>
       Kind.all.map(kind => Mark { evidence: :doubted, range: Range.everything(kind) })
   }
+}
+
+fn marks_of_repeats(journal: Journal, statements: [Statement]) -> List<Mark> {
+  claim every mark in result { mark.evidence is :doubted | :possible }
+
+  repeats.find(journal, statements).flat_map(it => it.doubt.marks)
 }
 
 // If every issue of an incomplete volume is claimed by number, one of those claims is wrong.

@@ -5,17 +5,16 @@ The spec is a brief, so the file formats and the statement notation are this pro
 statement can be read two ways, the program avoids recording an issue as held, since a library may
 discard its copy on the strength of that record.
 
-- **Is a second row about a journal a second copy?** It's taken to be the same copy, so a gap in one
-  row overrules a claim in another, and that's reported. To keep copies apart, give each its own
-  library name.
-- **Is an open range, such as `v.30-`, held up to the present?** Only its start is recorded as held.
-  The rest is uncertain, to the end of the title, since a subscription may have lapsed.
-- **Does `v.12 incomplete, lacking no.3` give all of the volume's gaps?** It's not assumed to. No.3 is
-  missing, and the rest are uncertain unless they're claimed by number.
-- **Does a range of volumes include supplements?** Only if it says `with supplements`.
-- **Should the register have only held issues?** It has uncertain and missing ones too, with a status.
-- **Are other kinds of numbering needed?** Holdings by date alone, issues with no volume, parts,
-  indexes, and an issue that's shared between two volumes have no notation yet.
+- **Should these be reported, or read another way?** Each is taken as a list of gaps, with no line in
+  the report, though the library may mean only the single issues. If it does, rule 8 is broken, but
+  any other reading would risk rule 1.
+  - `lacking v.3, v.9 (lacks no.3)` and `lacking v.3, v.8-9 lacks v.9 no.3` lack all of v.9, since
+    "lacks" doesn't directly follow a single volume.
+  - `v.11 no.1-4, no.3 and v.12 no.2 missing` lacks all of v.11, since only the last entry decides
+    where a remark stops.
+  - `v.1-12, no.3 missing` lacks everything from v.1 to v.12 no.3.
+- **Should "except" be unreadable after any gap?** `lacking v.3-5 except v.4` and
+  `lacking v.5 no.1-4 except no.2` record the exception as missing too.
 
 ## Rules that must always hold
 1. An issue listed as missing is never recorded as held.
@@ -35,6 +34,12 @@ Histories
 - Libraries, journals and bindings are matched exactly, apart from surrounding space.
 
 Statements
+- A library's rows about a journal describe one copy, so a gap in one row overrules a claim in another,
+  and that's reported. To keep copies apart, give each its own library name.
+- Only the start of an open range, such as `v.30-`, is held. The rest is uncertain, to the end of the
+  title.
+- A named gap doesn't complete an incomplete volume. In `v.12 incomplete, lacking no.3`, the other
+  issues are uncertain unless they're claimed by number.
 - Any number of a combined issue or volume stands for all of it, whether claimed or lacked. Naming
   only part of one is reported.
 - While a statement or a binding's contents can't be read, or is blank, nothing of that journal is

@@ -39,13 +39,15 @@ The files are UTF-8 CSV, with exactly these columns in any order. See example/.
 | combined issues and volumes | `v.2:no.2/3`, `v.3/4` |
 | supplements, which a volume doesn't include | `v.2 suppl.1`, `v.1-40 with supplements` |
 | years, which are checked against the history | `v.1(1941)-v.6(1947)`, `v.1-6 (1941-1947)` |
-| gaps | `v.1-40, lacking v.3, v.12 no.3; v.45`, `v.1-40 (v.12 no.3 missing)` |
+| gaps | `v.1-40, lacking v.3, v.12 no.3; v.45`, `v.1-40 (v.12 no.3 missing)`, `v.1-40, v.5 lacks no.2, v.9 lacks no.3` |
 | unknown gaps | `v.12 incomplete`, `v.1-40 with gaps`, `v.12 incomplete (has no.1)` |
 | doubt | `v.12?`, `uncertain: v.12` |
 | no end | `v.30-` |
 
 A list of gaps runs to the next semicolon or closing parenthesis. src/words.stet lists the synonyms.
 A statement with any other word is reported as unreadable. NOTES.md has the rules for unclear cases.
+There's no notation for holdings by date alone, issues with no volume, parts, indexes, or an issue
+that two volumes share.
 
 **`v.3, v.7 missing` holds v.3,** and isn't reported. Only if the library also claims a longer run
 with v.3 in it, in that row or another, is v.3 uncertain and reported as ambiguous. To lack both,
@@ -67,8 +69,10 @@ give every issue the same status as the register does. A history in which two is
 is refused.
 
 Only tested: parsing statements and histories, working out the range that a parsed entry stands for,
-gathering a library's rows across title changes, that a plain claim ends up as held, finding a
-binding's issues, the report, writing the CSV, and that the folder appears whole or not at all after
-a crash. The register is also compared with a plain model on generated statements.
+gathering a library's rows across title changes, that a plain claim ends up as held, checking years,
+finding ambiguous entries, finding a binding's issues, the report, writing the CSV, and that the folder
+appears whole or not at all after a crash. Parsing decides which entries are gaps, so it's only tested
+that one missing issue takes no others with it. The register is also compared with a plain model on
+generated statements.
 
 Four million records and a million bindings take about 8 seconds and 700 MB.

@@ -69,6 +69,9 @@ Statements
   its own, or if the history gives the last just those years. So are one or two years. A volume's own
   years only have to overlap the history's.
 - A combined issue that the history has as separate issues leaves those uncertain.
+- A range that runs backward inside a combined volume, as `v.5 no.3-v.6 no.1` does in v.5/6, is
+  reported as ambiguous. As a gap it leaves that volume's issues uncertain, and as a claim it holds
+  none of them.
 - An issue that's itself called incomplete is uncertain. So is all of an incomplete volume if every
   one of its issues is claimed by number.
 - A supplement that's claimed only by `with supplements` is uncertain if its volume is lacking,

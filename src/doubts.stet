@@ -17,6 +17,7 @@ pub fn find(journal: Journal, entries: [Entry]) -> List<Doubt> {
     if wrong_year(journal, it) is some(doubt) { found.push(doubt) }
     if issue_or_volume(journal, it) is some(doubt) { found.push(doubt) }
     if overlong_gap(journal, it) is some(doubt) { found.push(doubt) }
+    if crossed_ends(journal, it) is some(doubt) { found.push(doubt) }
     for cited in it.citations() {
       if never_combined(journal, it, cited) is some(doubt) { found.push(doubt) }
     }
@@ -156,6 +157,25 @@ fn overlong_gap(journal: Journal, it: Entry) -> Doubt? {
     "This could end at a volume or an issue. Write v. or no. before its end.",
     [mark],
   )
+}
+
+// If v.5/6 is one volume, "v.5:no.3-v.6:no.1" runs from its no.3 back to its no.1, and so takes in
+// neither. The parser can't see that, since it doesn't know the history.
+fn crossed_ends(journal: Journal, it: Entry) -> Doubt? {
+  if it.is_open or (try it.from.number).first <= (try it.to.number).last { return none }
+  issue = try journal.issues.first_where(issue => {
+    issue.volume.has(it.from.volume.first) and issue.volume.has(it.to.volume.last)
+  })
+
+  whole = entry.span_of(
+    Citation { volume: it.from.volume, kind: it.from.kind },
+    Citation { volume: it.to.volume },
+  )
+  var marks = doubting(it)
+  if not it.stance.is_claim { marks.push(Mark { evidence: :doubted, range: whole }) }
+  if it.stance != :missing { marks.push(Mark { evidence: :possible, range: whole }) }
+  detail = "Both ends are in v.{issue.volume.label()}, where this range runs backward."
+  doubt_about(it, :ambiguous, detail, marks)
 }
 
 // The positions of the first and the last issue that a range covers.

@@ -39,6 +39,8 @@ test "each doubt is reported" {
   expect findings("v.1:no.2/3") == [
     "never published | v.1:no.2/3 | These numbers weren't published together. The history has v.1:no.2.",
   ]
+  expect findings("lacking v.5:no.2-v.6:no.1")
+    == ["ambiguous | v.5:no.2-v.6:no.1 | Both ends are in v.5/6, where this range runs backward."]
   expect findings("1 no.1, 3")
     == ["ambiguous | 3 | This could be a volume or an issue. Write v. or no. before it."]
   expect findings("v.1-3, lacking v.1; v.3") == [

@@ -8,6 +8,8 @@ pub data Bound { volume: Number, number: Number? = none }
 pub data Range { kind: Kind, from: Bound, to: Bound }
 
 pub fn Range.everything(kind: Kind) -> Range {
+  claim every issue: Issue { result.covers(issue) == (issue.kind == kind) }
+
   Range { kind, from: Bound { volume: 0 }, to: Bound { volume: numbering.max_number } }
 }
 
@@ -36,8 +38,31 @@ spec fn includes(range: Range, volume: Int, number: Int) -> Bool {
       or volume == range.to.volume and number <= (range.to.number else number))
 }
 
+// Whether some of the issue comes at or after this place. A combined volume has one series of
+// issues, so the number is compared whichever of the volume's own numbers is given.
+pub spec fn is_from(issue: Issue, volume: Int, number: Number?) -> Bool {
+  volume < issue.volume.first
+    or volume <= issue.volume.last and (number else 0) <= issue.number.last
+}
+
+// Whether some of the issue comes at or before this place.
+pub spec fn is_up_to(issue: Issue, volume: Int, number: Number?) -> Bool {
+  volume > issue.volume.last
+    or volume >= issue.volume.first and (number else numbering.max_number) >= issue.number.first
+}
+
+spec fn runs_forward(range: Range) -> Bool {
+  includes(range, range.from.volume, range.from.number else 0)
+}
+
 // A combined issue or volume can't be taken apart, so any one of its numbers stands for all of it.
 pub fn Range.covers(self, issue: Issue) -> Bool {
+  claim result
+    == (issue.kind == @kind
+      and is_from(issue, @from.volume, @from.number)
+      and is_up_to(issue, @to.volume, @to.number))
+
+  // The other claims say what that comes to, by the order of a dictionary.
   claim if not issue.volume.is_combined() and not issue.number.is_combined() {
     result == (issue.kind == @kind and includes(self, issue.volume.first, issue.number.first))
   }
@@ -54,6 +79,25 @@ pub fn Range.covers(self, issue: Issue) -> Bool {
     every volume in issue.volume.first..=issue.volume.last {
       if @from.volume <= volume <= @to.volume { result }
     }
+  }
+
+  // An issue is left out if the range includes none of its numbers, however it's combined.
+  claim if result and runs_forward(self) {
+    any volume in issue.volume.first..=issue.volume.last {
+      any number in issue.number.first..=issue.number.last { includes(self, volume, number) }
+    }
+  }
+
+  // The first place that the issue and the range have in common.
+  spec first_volume = max(issue.volume.first, @from.volume)
+  spec first_number = if first_volume == @from.volume {
+    max(issue.number.first, @from.number else 0)
+  } else {
+    issue.number.first
+  }
+
+  prove if runs_forward(self) and not is_before(issue, @from) and not is_after(issue, @to) {
+    includes(self, first_volume, first_number)
   }
 
   issue.kind == @kind and not is_before(issue, @from) and not is_after(issue, @to)

@@ -1,6 +1,7 @@
 // One item of a holdings statement, such as "v.1(1950)-40", before it's compared with a history.
-import ./numbering { Kind, Span }
+import ./numbering { Issue, Kind, Span }
 import ./range { Bound, Range }
+import ./terms
 
 // A volume or an issue as the library wrote it. Without a number, it's all of its kind in the
 // volume.
@@ -38,6 +39,8 @@ pub fn Citation.range(self) -> Range { span_of(self, self) }
 pub fn Citation.is_whole_volume(self) -> Bool { @kind == :regular and @number is none }
 
 pub fn span_of(from: Citation, to: Citation) -> Range {
+  claim every issue: Issue { result.covers(issue) == terms.is_between(issue, from, to) }
+
   Range {
     kind: from.kind,
     from: Bound { volume: from.volume.first, number: from.number?.first },
@@ -46,6 +49,11 @@ pub fn span_of(from: Citation, to: Citation) -> Range {
 }
 
 pub fn Entry.range(self) -> Range {
+  claim every issue: Issue { result.covers(issue) == terms.spans(self, issue) }
+  claim every issue: Issue {
+    result.supplements().covers(issue) == terms.touches_supplement(self, issue)
+  }
+
   closed = span_of(@from, @to)
   if @is_open {
     Range { ..closed, to: Bound { volume: numbering.max_number } }

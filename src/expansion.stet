@@ -5,22 +5,7 @@ import ./evidence { Evidence, Mark, says }
 import ./history { Journal }
 import ./numbering { Issue }
 import ./range { Bound, Range }
-
-spec fn mentions(it: Entry, issue: Issue) -> Bool {
-  it.range().covers(issue) or it.has_supplements and it.range().supplements().covers(issue)
-}
-
-pub spec fn lists_as_missing(it: Entry, issue: Issue) -> Bool {
-  it.stance == :missing and mentions(it, issue)
-}
-
-pub spec fn claims_by_number(it: Entry, issue: Issue) -> Bool {
-  it.stance.is_claim and it.names_issues() and mentions(it, issue)
-}
-
-pub spec fn calls_incomplete(it: Entry, issue: Issue) -> Bool {
-  it.stance == :incomplete and not it.is_open and it.range().covers(issue)
-}
+import ./terms { calls_incomplete, claims_by_number, lists_as_missing }
 
 pub spec fn leaves_in_doubt(marks: [Mark], issue: Issue) -> Bool {
   says(marks, :possible, issue)

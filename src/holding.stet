@@ -7,6 +7,7 @@ import ./numbering { Issue, Kind }
 import ./range { Range }
 import ./repeats
 import ./statement as notation
+import ./terms { is_called_incomplete, is_claimed_by_number, is_listed_as_missing }
 import ./words { Unreadable }
 
 pub type Reading = entries(List<Entry>) | unreadable(Unreadable)
@@ -21,28 +22,6 @@ pub fn Statement.new(title: Size, text: Str) -> Statement {
 
 pub fn Statement.entries(self) -> [Entry] {
   if @reading is :entries(entries) { entries } else { [] }
-}
-
-spec fn entries_of(statement: Statement) -> [Entry] {
-  if statement.reading is :entries(entries) { entries } else { [] }
-}
-
-pub spec fn is_listed_as_missing(statements: [Statement], issue: Issue) -> Bool {
-  any statement in statements {
-    any it in entries_of(statement) { expansion.lists_as_missing(it, issue) }
-  }
-}
-
-pub spec fn is_called_incomplete(statements: [Statement], issue: Issue) -> Bool {
-  any statement in statements {
-    any it in entries_of(statement) { expansion.calls_incomplete(it, issue) }
-  }
-}
-
-pub spec fn is_claimed_by_number(statements: [Statement], issue: Issue) -> Bool {
-  any statement in statements {
-    any it in entries_of(statement) { expansion.claims_by_number(it, issue) }
-  }
 }
 
 // Returns a status for each of the journal's issues. The contents of a binding can show that an

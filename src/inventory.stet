@@ -8,6 +8,7 @@ import ./normal
 import ./repeats
 import ./report { Note }
 import ./review
+import ./terms
 
 // A row of the register. `issue` is a position in the journal's issues, and `binding` in the
 // inventory's bindings.
@@ -24,7 +25,7 @@ pub fn take_inventory(journal: Journal, held: Holding) -> Inventory {
   // No record says that a library holds, or has bound, an issue that it lists as missing.
   claim every record in result.records {
     record.issue < journal.issues.size
-      and if holding.is_listed_as_missing(held.stated(), journal.issues[record.issue]) {
+      and if terms.is_listed_as_missing(held.stated(), journal.issues[record.issue]) {
         record.status == :missing and record.binding is none
       }
   }

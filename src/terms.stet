@@ -1,0 +1,85 @@
+// What a library's rows say about an issue, in the words that the claims use. These go by the
+// numbers as they're written and call none of the program's code, so a slip there can't move them.
+import ./entry { Citation, Entry }
+import ./holding { Statement }
+import ./numbering { Issue }
+import ./range { is_from, is_up_to }
+
+// Whether the issue is between these two citations, or is one of them.
+pub spec fn is_between(issue: Issue, from: Citation, to: Citation) -> Bool {
+  issue.kind == from.kind
+    and is_from(issue, from.volume.first, from.number?.first)
+    and is_up_to(issue, to.volume.last, to.number?.last)
+}
+
+pub spec fn spans(it: Entry, issue: Issue) -> Bool {
+  if not it.is_open { return is_between(issue, it.from, it.to) }
+  issue.kind == it.from.kind and is_from(issue, it.from.volume.first, it.from.number?.first)
+}
+
+// Whether the issue is a supplement to a volume that the entry has any of.
+pub spec fn touches_supplement(it: Entry, issue: Issue) -> Bool {
+  issue.kind == :supplement
+    and it.from.volume.first <= issue.volume.last
+    and (it.is_open or issue.volume.first <= it.to.volume.last)
+}
+
+pub spec fn mentions(it: Entry, issue: Issue) -> Bool {
+  spans(it, issue) or it.has_supplements and touches_supplement(it, issue)
+}
+
+pub spec fn is_claim(it: Entry) -> Bool { it.stance == :held or it.stance == :confirmed }
+
+// Whether the entry gives issues of one volume, as "v.12:no.1-2" does.
+pub spec fn is_by_number(it: Entry) -> Bool {
+  not it.is_open
+    and it.from.volume == it.to.volume
+    and it.from.number is not none
+    and it.to.number is not none
+}
+
+pub spec fn lists_as_missing(it: Entry, issue: Issue) -> Bool {
+  it.stance == :missing and mentions(it, issue)
+}
+
+pub spec fn claims_by_number(it: Entry, issue: Issue) -> Bool {
+  is_claim(it) and is_by_number(it) and mentions(it, issue)
+}
+
+pub spec fn calls_incomplete(it: Entry, issue: Issue) -> Bool {
+  it.stance == :incomplete and not it.is_open and spans(it, issue)
+}
+
+pub spec fn entries_of(statement: Statement) -> [Entry] {
+  if statement.reading is :entries(entries) { entries } else { [] }
+}
+
+pub spec fn is_listed_as_missing(statements: [Statement], issue: Issue) -> Bool {
+  any statement in statements {
+    any it in entries_of(statement) { lists_as_missing(it, issue) }
+  }
+}
+
+pub spec fn is_called_incomplete(statements: [Statement], issue: Issue) -> Bool {
+  any statement in statements {
+    any it in entries_of(statement) { calls_incomplete(it, issue) }
+  }
+}
+
+pub spec fn is_claimed_by_number(statements: [Statement], issue: Issue) -> Bool {
+  any statement in statements {
+    any it in entries_of(statement) { claims_by_number(it, issue) }
+  }
+}
+
+// "Lacking v.12 no.3" is about each issue that bears those two numbers, and no other.
+pub proof fn one_gap_is_one_issue(it: Entry, issue: Issue, volume: Int, number: Int) {
+  require it.stance == :missing and it.from == it.to and not it.is_open and not it.has_supplements
+  require it.from.volume.first == volume and it.from.volume.last == volume
+  require it.from.number is some(cited) and cited.first == number and cited.last == number
+
+  claim lists_as_missing(it, issue)
+    == (issue.kind == it.from.kind
+      and issue.volume.first <= volume <= issue.volume.last
+      and issue.number.first <= number <= issue.number.last)
+}

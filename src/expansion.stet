@@ -5,11 +5,20 @@ import ./evidence { Evidence, Mark, says }
 import ./history { Journal }
 import ./numbering { Issue }
 import ./range { Bound, Range }
-import ./terms { calls_incomplete, claims_by_number, lists_as_missing }
+import ./terms {
+  admits_gaps, calls_incomplete, claims, claims_by_number, lists_as_missing, questions,
+}
+
+pub spec fn vouches_for(marks: [Mark], issue: Issue) -> Bool {
+  says(marks, :named, issue) or says(marks, :covered, issue)
+}
+
+pub spec fn holds_back(marks: [Mark], issue: Issue) -> Bool {
+  says(marks, :incomplete, issue) or says(marks, :doubted, issue)
+}
 
 pub spec fn leaves_in_doubt(marks: [Mark], issue: Issue) -> Bool {
-  says(marks, :possible, issue)
-    and (says(marks, :incomplete, issue) or says(marks, :doubted, issue))
+  says(marks, :possible, issue) and holds_back(marks, issue)
 }
 
 // `title` is the title that the library filed the statement under.
@@ -28,6 +37,18 @@ pub fn expand(journal: Journal, title: Size, entries: [Entry]) -> List<Mark> {
     if any it in entries { calls_incomplete(it, issue) } { leaves_in_doubt(result, issue) }
   }
 
+  claim every issue: Issue {
+    vouches_for(result, issue) == any it in entries { claims(it, issue) }
+  }
+
+  claim every issue: Issue {
+    if any it in entries { admits_gaps(it, issue) } { holds_back(result, issue) }
+  }
+
+  claim every issue: Issue {
+    if any it in entries { questions(it, issue) } { says(result, :doubted, issue) }
+  }
+
   entries.flat_map(it => limiting_marks(it) + claiming_marks(journal, title, it))
     + doubts.find(journal, entries).flat_map(doubt => doubt.marks)
 }
@@ -35,11 +56,13 @@ pub fn expand(journal: Journal, title: Size, entries: [Entry]) -> List<Mark> {
 // Returns the evidence that the entry's issues may not be held.
 fn limiting_marks(it: Entry) -> List<Mark> {
   claim every issue: Issue { says(result, :missing, issue) == lists_as_missing(it, issue) }
-  claim every mark in result { mark.evidence != :named }
+  claim every mark in result { not mark.evidence.is_claim }
   claim every issue: Issue {
-    if calls_incomplete(it, issue) {
-      says(result, :incomplete, issue) or says(result, :doubted, issue)
-    }
+    if admits_gaps(it, issue) { holds_back(result, issue) }
+  }
+
+  claim every issue: Issue {
+    if questions(it, issue) { says(result, :doubted, issue) }
   }
 
   limit: Evidence = match it.stance {
@@ -67,7 +90,8 @@ fn limiting_marks(it: Entry) -> List<Mark> {
 
 // Returns the evidence that the entry's issues are held, or may be.
 fn claiming_marks(journal: Journal, title: Size, it: Entry) -> List<Mark> {
-  claim every mark in result { mark.evidence != :missing }
+  claim every mark in result { mark.evidence.is_claim }
+  claim every issue: Issue { vouches_for(result, issue) == claims(it, issue) }
   claim every issue: Issue {
     if says(result, :named, issue) { claims_by_number(it, issue) }
   }

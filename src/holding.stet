@@ -7,7 +7,10 @@ import ./numbering { Issue, Kind }
 import ./range { Range }
 import ./repeats
 import ./statement as notation
-import ./terms { is_called_incomplete, is_claimed_by_number, is_listed_as_missing }
+import ./terms {
+  is_called_incomplete, is_claimed, is_claimed_by_number, is_listed_as_missing, is_questioned,
+  may_be_a_gap,
+}
 import ./words { Unreadable }
 
 pub type Reading = entries(List<Entry>) | unreadable(Unreadable)
@@ -46,6 +49,23 @@ pub fn settle(
     }
   }
 
+  // An issue is held only if a statement claims it, and no claim is left out.
+  claim every at, issue in journal.issues {
+    if is_claimed(statements, issue) { result[at] is not none } else { result[at] != :held }
+  }
+
+  // It's never held if any row questions it or can't be read. If any row says that it may be a gap,
+  // it has to be claimed by number.
+  claim every at, issue in journal.issues {
+    if is_questioned(statements, issue) or is_questioned(contents, issue) { result[at] != :held }
+  }
+
+  claim every at, issue in journal.issues {
+    if result[at] == :held and (may_be_a_gap(statements, issue) or may_be_a_gap(contents, issue)) {
+      is_claimed_by_number(statements, issue)
+    }
+  }
+
   var marks = marks_of_all(journal, statements)
   marks.append(marks_of_all(journal, contents).filter(mark => not mark.evidence.is_claim))
   marks.append(marks_of_repeats(journal, statements))
@@ -64,6 +84,18 @@ fn marks_of_all(journal: Journal, statements: [Statement]) -> List<Mark> {
 
   claim every issue: Issue {
     if is_called_incomplete(statements, issue) { expansion.leaves_in_doubt(result, issue) }
+  }
+
+  claim every issue: Issue {
+    expansion.vouches_for(result, issue) == is_claimed(statements, issue)
+  }
+
+  claim every issue: Issue {
+    if may_be_a_gap(statements, issue) { expansion.holds_back(result, issue) }
+  }
+
+  claim every issue: Issue {
+    if is_questioned(statements, issue) { says(result, :doubted, issue) }
   }
 
   statements.flat_map(statement => marks_of(journal, statement))

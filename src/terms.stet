@@ -42,12 +42,33 @@ pub spec fn lists_as_missing(it: Entry, issue: Issue) -> Bool {
   it.stance == :missing and mentions(it, issue)
 }
 
+// An open range claims only its start, where `to` is the same as `from`.
+pub spec fn claims(it: Entry, issue: Issue) -> Bool {
+  is_claim(it)
+    and (is_between(issue, it.from, it.to)
+      or it.has_supplements
+        and touches_supplement(it, issue)
+        and issue.volume.first <= it.to.volume.last)
+}
+
+// An issue that's itself called incomplete may lack pages, so that's a doubt too.
+pub spec fn questions(it: Entry, issue: Issue) -> Bool {
+  is_about_pages =
+    it.from.kind == :supplement or is_by_number(it) and it.from.number == it.to.number
+  (it.stance == :uncertain or it.stance == :incomplete and is_about_pages) and mentions(it, issue)
+}
+
 pub spec fn claims_by_number(it: Entry, issue: Issue) -> Bool {
   is_claim(it) and is_by_number(it) and mentions(it, issue)
 }
 
 pub spec fn calls_incomplete(it: Entry, issue: Issue) -> Bool {
   it.stance == :incomplete and not it.is_open and spans(it, issue)
+}
+
+// Unlike `calls_incomplete`, this takes in open ranges and "with supplements".
+pub spec fn admits_gaps(it: Entry, issue: Issue) -> Bool {
+  it.stance == :incomplete and mentions(it, issue)
 }
 
 pub spec fn entries_of(statement: Statement) -> [Entry] {
@@ -63,6 +84,25 @@ pub spec fn is_listed_as_missing(statements: [Statement], issue: Issue) -> Bool 
 pub spec fn is_called_incomplete(statements: [Statement], issue: Issue) -> Bool {
   any statement in statements {
     any it in entries_of(statement) { calls_incomplete(it, issue) }
+  }
+}
+
+pub spec fn may_be_a_gap(statements: [Statement], issue: Issue) -> Bool {
+  any statement in statements {
+    any it in entries_of(statement) { admits_gaps(it, issue) }
+  }
+}
+
+// A row that can't be read could be about any issue.
+pub spec fn is_questioned(statements: [Statement], issue: Issue) -> Bool {
+  any statement in statements {
+    statement.reading is :unreadable(_) or any it in entries_of(statement) { questions(it, issue) }
+  }
+}
+
+pub spec fn is_claimed(statements: [Statement], issue: Issue) -> Bool {
+  any statement in statements {
+    any it in entries_of(statement) { claims(it, issue) }
   }
 }
 

@@ -1,29 +1,44 @@
 // Finds entries that parse, but may not mean what they seem to. Each of them is reported, and the
 // issues that depend on how it's read are left uncertain.
 import ./entry { Citation, Entry }
-import ./evidence { Evidence, Mark }
+import ./evidence { Evidence, Mark, says }
 import ./history { Journal }
 import ./numbering { Issue, Span }
 import ./range { Bound, Range }
 import ./report { Concern, Finding }
+import ./terms
 import ./unpublished
 
 pub data Doubt { finding: Finding, marks: List<Mark> }
   where marks.all(mark => mark.evidence is :doubted | :possible)
 
+pub spec fn casts_doubt(found: [Doubt], issue: Issue) -> Bool {
+  any doubt in found { says(doubt.marks, :doubted, issue) }
+}
+
+spec fn misses_its_own_end(it: Entry, issue: Issue) -> Bool {
+  terms.is_end_of_gap(it, issue) and not terms.spans(it, issue)
+}
+
 pub fn find(journal: Journal, entries: [Entry]) -> List<Doubt> {
-  var found = List<Doubt>()
-  for it in entries {
-    if wrong_year(journal, it) is some(doubt) { found.push(doubt) }
-    if issue_or_volume(journal, it) is some(doubt) { found.push(doubt) }
-    if overlong_gap(journal, it) is some(doubt) { found.push(doubt) }
-    if crossed_ends(journal, it) is some(doubt) { found.push(doubt) }
-    for cited in it.citations() {
-      if never_combined(journal, it, cited) is some(doubt) { found.push(doubt) }
-    }
+  claim every issue in journal.issues {
+    if any it in entries { misses_its_own_end(it, issue) } { casts_doubt(result, issue) }
   }
 
-  found + misplaced_entries(journal, entries)
+  entries.flat_map(it => find_in_entry(journal, it)) + misplaced_entries(journal, entries)
+}
+
+fn find_in_entry(journal: Journal, it: Entry) -> List<Doubt> {
+  claim every issue in journal.issues {
+    if misses_its_own_end(it, issue) { casts_doubt(result, issue) }
+  }
+
+  var found = List<Doubt>()
+  if wrong_year(journal, it) is some(doubt) { found.push(doubt) }
+  if issue_or_volume(journal, it) is some(doubt) { found.push(doubt) }
+  if overlong_gap(journal, it) is some(doubt) { found.push(doubt) }
+  if crossed_ends(journal, it) is some(doubt) { found.push(doubt) }
+  found + it.citations().filter_map(cited => never_combined(journal, it, cited))
 }
 
 fn doubt_about(it: Entry, concern: Concern, detail: Str, take marks: List<Mark>) -> Doubt {
@@ -162,6 +177,12 @@ fn overlong_gap(journal: Journal, it: Entry) -> Doubt? {
 // If v.5/6 is one volume, "v.5:no.3-v.6:no.1" runs from its no.3 back to its no.1, and so takes in
 // neither. The parser can't see that, since it doesn't know the history.
 fn crossed_ends(journal: Journal, it: Entry) -> Doubt? {
+  claim every issue in journal.issues {
+    if misses_its_own_end(it, issue) {
+      result is some(doubt) and says(doubt.marks, :doubted, issue)
+    }
+  }
+
   if it.is_open or (try it.from.number).first <= (try it.to.number).last { return none }
   issue = try journal.issues.first_where(issue => {
     issue.volume.has(it.from.volume.first) and issue.volume.has(it.to.volume.last)

@@ -32,6 +32,11 @@ pub data Entry {
   has_supplements: Bool = false,
   has_closing_remark: Bool = false,  // followed by a remark, as v.7 is in "v.3, v.7 missing"
   clause: Size = 0,                  // the number of semicolons before it
+} where from.kind == to.kind and not is_backward(from, to)
+
+pub fn is_backward(from: Citation, to: Citation) -> Bool {
+  if not from.volume.overlaps(to.volume) { return to.volume.first < from.volume.first }
+  from.number is some(first) and to.number is some(last) and last.last < first.first
 }
 
 pub fn Citation.range(self) -> Range { span_of(self, self) }

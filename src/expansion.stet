@@ -6,7 +6,8 @@ import ./history { Journal }
 import ./numbering { Issue }
 import ./range { Bound, Range }
 import ./terms {
-  admits_gaps, calls_incomplete, claims, claims_by_number, lists_as_missing, questions,
+  admits_gaps, calls_incomplete, claims, claims_by_number, is_end_of_gap, lists_as_missing,
+  questions,
 }
 
 pub spec fn vouches_for(marks: [Mark], issue: Issue) -> Bool {
@@ -47,6 +48,12 @@ pub fn expand(journal: Journal, title: Size, entries: [Entry]) -> List<Mark> {
 
   claim every issue: Issue {
     if any it in entries { questions(it, issue) } { says(result, :doubted, issue) }
+  }
+
+  claim every issue in journal.issues {
+    if any it in entries { is_end_of_gap(it, issue) } {
+      says(result, :missing, issue) or says(result, :doubted, issue)
+    }
   }
 
   entries.flat_map(it => limiting_marks(it) + claiming_marks(journal, title, it))

@@ -8,8 +8,8 @@ import ./range { Range }
 import ./repeats
 import ./statement as notation
 import ./terms {
-  is_called_incomplete, is_claimed, is_claimed_by_number, is_listed_as_missing, is_questioned,
-  may_be_a_gap,
+  is_called_incomplete, is_claimed, is_claimed_by_number, is_listed_as_missing, is_named_as_missing,
+  is_questioned, may_be_a_gap,
 }
 import ./words { Unreadable }
 
@@ -40,6 +40,13 @@ pub fn settle(
   claim every at, issue in journal.issues {
     (result[at] == :missing)
       == (is_listed_as_missing(statements, issue) or is_listed_as_missing(contents, issue))
+  }
+
+  // However a gap's range is read, an issue that it starts or ends with is never held.
+  claim every at, issue in journal.issues {
+    if is_named_as_missing(statements, issue) or is_named_as_missing(contents, issue) {
+      result[at] != :held
+    }
   }
 
   // The issues of an incomplete volume are uncertain, unless they're claimed by number or missing.
@@ -96,6 +103,12 @@ fn marks_of_all(journal: Journal, statements: [Statement]) -> List<Mark> {
 
   claim every issue: Issue {
     if is_questioned(statements, issue) { says(result, :doubted, issue) }
+  }
+
+  claim every issue in journal.issues {
+    if is_named_as_missing(statements, issue) {
+      says(result, :missing, issue) or says(result, :doubted, issue)
+    }
   }
 
   statements.flat_map(statement => marks_of(journal, statement))

@@ -245,17 +245,12 @@ fn Parser.read_entry(edit self, stance: Stance, continues_list: Bool, is_in_pare
     }
   }
 
-  if is_backward(from, to) {
+  if entry.is_backward(from, to) {
     fail Unreadable { at: start, message: "the range runs backward" }
   }
 
   text: Text = @text[start..@tokens[@at - 1].end]
   @entries.push(Entry { stance, text, from, to, is_open, clause: @clause })
-}
-
-fn is_backward(from: Citation, to: Citation) -> Bool {
-  if not from.volume.overlaps(to.volume) { return to.volume.first < from.volume.first }
-  from.number is some(first) and to.number is some(last) and last.last < first.first
 }
 
 // Returns the citation that the next one takes its volume from, if it gives none.

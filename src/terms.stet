@@ -71,6 +71,21 @@ pub spec fn admits_gaps(it: Entry, issue: Issue) -> Bool {
   it.stance == :incomplete and mentions(it, issue)
 }
 
+// Whether the citation is just a volume and a number, and the issue bears both.
+pub spec fn names(cited: Citation, issue: Issue) -> Bool {
+  cited.number is some(number)
+    and number.first == number.last
+    and cited.volume.first == cited.volume.last
+    and issue.kind == cited.kind
+    and issue.volume.first <= cited.volume.first <= issue.volume.last
+    and issue.number.first <= number.first <= issue.number.last
+}
+
+// This doesn't depend on what a range is taken to cover.
+pub spec fn is_end_of_gap(it: Entry, issue: Issue) -> Bool {
+  it.stance == :missing and (names(it.from, issue) or not it.is_open and names(it.to, issue))
+}
+
 pub spec fn entries_of(statement: Statement) -> [Entry] {
   if statement.reading is :entries(entries) { entries } else { [] }
 }
@@ -78,6 +93,12 @@ pub spec fn entries_of(statement: Statement) -> [Entry] {
 pub spec fn is_listed_as_missing(statements: [Statement], issue: Issue) -> Bool {
   any statement in statements {
     any it in entries_of(statement) { lists_as_missing(it, issue) }
+  }
+}
+
+pub spec fn is_named_as_missing(statements: [Statement], issue: Issue) -> Bool {
+  any statement in statements {
+    any it in entries_of(statement) { is_end_of_gap(it, issue) }
   }
 }
 

@@ -1,6 +1,7 @@
 // Publication histories: which issues each journal published, and under which title.
 import ./numbering { Issue, Kind, Span }
 import ./sheet { BadInput }
+import ./terms
 
 pub data Title { id: Text, name: Text }
 
@@ -9,6 +10,24 @@ pub data Title { id: Text, name: Text }
 pub type Journal { pub readonly titles: List<Title>, pub readonly issues: List<Issue> }
   // The issues are in order, and no two of them share a number.
   claim every at in 1..@issues.size { @issues[at - 1].precedes(@issues[at]) }
+
+pub proof fn is_in_order(journal: Journal, earlier: Size, later: Size) {
+  require earlier < later < journal.issues.size
+  decreases later
+
+  claim journal.issues[earlier].precedes(journal.issues[later])
+
+  if earlier < later - 1 { is_in_order(journal, earlier, later - 1) }
+}
+
+// A volume and a number stand for one issue at most, so a combined issue is counted once.
+pub proof fn numbers_are_unique(journal: Journal, one: Size, other: Size) {
+  require one < journal.issues.size and other < journal.issues.size and one != other
+
+  claim not terms.share_a_number(journal.issues[one], journal.issues[other])
+
+  is_in_order(journal, min(one, other), max(one, other))
+}
 
 // The position of a journal in the history, and of a title in that journal.
 pub data TitlePosition { journal: Size, title: Size }

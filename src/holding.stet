@@ -3,7 +3,7 @@ import ./entry { Entry }
 import ./evidence { Mark, Status, says }
 import ./expansion
 import ./history { Journal }
-import ./numbering { Issue, Kind }
+import ./numbering { Issue, Kind, Span }
 import ./range { Range }
 import ./repeats
 import ./statement as notation
@@ -73,6 +73,17 @@ pub fn settle(
     }
   }
 
+  // Whatever is claimed by number, an incomplete volume never ends up complete.
+  claim every issue in journal.issues {
+    if issue.kind == :regular
+        and (terms.is_volume_incomplete(journal, statements, issue.volume)
+          or terms.is_volume_incomplete(journal, contents, issue.volume)) {
+      any at, other in journal.issues {
+        terms.is_in_volume(other, issue.volume) and result[at] != :held
+      }
+    }
+  }
+
   var marks = marks_of_all(journal, statements)
   marks.append(marks_of_all(journal, contents).filter(mark => not mark.evidence.is_claim))
   marks.append(marks_of_repeats(journal, statements))
@@ -129,19 +140,65 @@ fn marks_of_repeats(journal: Journal, statements: [Statement]) -> List<Mark> {
   repeats.find(journal, statements).flat_map(it => it.doubt.marks)
 }
 
+spec fn is_all_held(journal: Journal, marks: [Mark], volume: Span) -> Bool {
+  every issue in journal.issues {
+    if terms.is_in_volume(issue, volume) { evidence.status_of(issue, marks) == :held }
+  }
+}
+
 // If every issue of an incomplete volume is claimed by number, one of those claims is wrong.
 fn unexplained_gaps(journal: Journal, marks: [Mark]) -> List<Mark> {
   claim every mark in result { mark.evidence == :doubted }
+  claim every issue in journal.issues {
+    if issue.kind == :regular
+        and says(marks, :incomplete, issue)
+        and is_all_held(journal, marks, issue.volume) {
+      says(result, :doubted, issue)
+    }
+  }
 
   incomplete = journal.issues.filter(issue => {
     issue.kind == :regular and evidence.has_evidence(marks, :incomplete, issue)
   })
 
-  incomplete
-    .chunks_by(issue => issue.volume)
-    .filter(volume => volume.all(issue => evidence.status_of(issue, marks) == :held))
-    .flat_map(volume => volume.map(issue => Mark {
-      evidence: :doubted,
-      range: Range.of_issues(issue, issue),
-    }))
+  volumes = incomplete.chunks_by(issue => issue.volume)
+  prove every issue in incomplete {
+    any volume in volumes { volume.has(issue) }
+  }
+
+  prove every volume in volumes {
+    every issue in volume { incomplete.has(issue) }
+  }
+
+  prove every volume in volumes {
+    every one in volume {
+      every other in volume { one.volume == other.volume }
+    }
+  }
+
+  complete =
+    volumes.filter(volume => volume.all(issue => evidence.status_of(issue, marks) == :held))
+  prove every issue in incomplete {
+    if is_all_held(journal, marks, issue.volume) {
+      any volume in complete { volume.has(issue) }
+    }
+  }
+
+  prove every volume in complete {
+    every issue in volume { incomplete.has(issue) }
+  }
+
+  doubted = complete.flat_map(volume => doubting_each(volume))
+  prove every volume in complete {
+    every issue in volume { says(doubted, :doubted, issue) }
+  }
+
+  doubted
+}
+
+fn doubting_each(issues: [Issue]) -> List<Mark> {
+  claim every mark in result { mark.evidence == :doubted }
+  claim every issue in issues { says(result, :doubted, issue) }
+
+  issues.map(issue => Mark { evidence: :doubted, range: Range.of_issues(issue, issue) })
 }

@@ -1,9 +1,18 @@
 // What a library's rows say about an issue, in the words that the claims use. These go by the
 // numbers as they're written and call none of the program's code, so a slip there can't move them.
 import ./entry { Citation, Entry }
+import ./history { Journal }
 import ./holding { Statement }
-import ./numbering { Issue }
+import ./numbering { Issue, Span }
 import ./range { is_from, is_up_to }
+
+pub spec fn overlap(one: Span, other: Span) -> Bool {
+  one.first <= other.last and other.first <= one.last
+}
+
+pub spec fn share_a_number(one: Issue, other: Issue) -> Bool {
+  one.kind == other.kind and overlap(one.volume, other.volume) and overlap(one.number, other.number)
+}
 
 // Whether the issue is between these two citations, or is one of them.
 pub spec fn is_between(issue: Issue, from: Citation, to: Citation) -> Bool {
@@ -130,6 +139,17 @@ pub spec fn is_claimed(statements: [Statement], issue: Issue) -> Bool {
 pub spec fn is_claimed_by_number(statements: [Statement], issue: Issue) -> Bool {
   any statement in statements {
     any it in entries_of(statement) { claims_by_number(it, issue) }
+  }
+}
+
+pub spec fn is_in_volume(issue: Issue, volume: Span) -> Bool {
+  issue.kind == :regular and issue.volume == volume
+}
+
+// Whether the rows say of each of the volume's issues that it may be a gap.
+pub spec fn is_volume_incomplete(journal: Journal, statements: [Statement], volume: Span) -> Bool {
+  every issue in journal.issues {
+    if is_in_volume(issue, volume) { may_be_a_gap(statements, issue) }
   }
 }
 

@@ -25,6 +25,10 @@ pub fn find(journal: Journal, entries: [Entry]) -> List<Doubt> {
     if any it in entries { misses_its_own_end(it, issue) } { casts_doubt(result, issue) }
   }
 
+  claim if terms.is_plain_row(journal, entries) {
+    every doubt in result { doubt.marks.is_empty() }
+  }
+
   entries.flat_map(it => find_in_entry(journal, it)) + misplaced_entries(journal, entries)
 }
 
@@ -32,6 +36,8 @@ fn find_in_entry(journal: Journal, it: Entry) -> List<Doubt> {
   claim every issue in journal.issues {
     if misses_its_own_end(it, issue) { casts_doubt(result, issue) }
   }
+
+  claim if terms.is_plain_entry(journal, it) { result.is_empty() }
 
   var found = List<Doubt>()
   if wrong_year(journal, it) is some(doubt) { found.push(doubt) }
@@ -69,6 +75,10 @@ pub fn repeat_of_other_row(it: Entry) -> Doubt {
 
 // Either the volume or the year is wrong. For a gap, the issues of that year may be the ones meant.
 fn wrong_year(journal: Journal, it: Entry) -> Doubt? {
+  claim if terms.fits_history(journal, it.from) and terms.fits_history(journal, it.to) {
+    result is none
+  }
+
   dated = dated_volumes(journal, it)
   years = try dated
     .filter_map(date => {
@@ -120,6 +130,8 @@ fn dated_volumes(journal: Journal, it: Entry) -> List<DatedVolume> {
 
 // The library's "no.2/3" isn't the history's no.2 and no.3, so one of them has the wrong issues.
 fn never_combined(journal: Journal, it: Entry, cited: Citation) -> Doubt? {
+  claim if terms.fits_history(journal, cited) { result is none }
+
   if not cited.volume.is_combined() and cited.number?.is_combined() != true { return none }
   range = cited.range()
   issue =
@@ -203,24 +215,34 @@ fn crossed_ends(journal: Journal, it: Entry) -> Doubt? {
 pub data Extent { first: Size, last: Size }
 
 pub fn extent_of(journal: Journal, range: Range) -> Extent? {
+  claim if result is some(extent) {
+    extent.first <= extent.last < journal.issues.size
+      and range.covers(journal.issues[extent.first])
+      and range.covers(journal.issues[extent.last])
+      and every at, issue in journal.issues {
+        if range.covers(issue) { extent.first <= at <= extent.last }
+      }
+  }
+
   first = try journal.issues.find_where(issue => range.covers(issue))
   Extent { first, last: try journal.issues.find_last_where(issue => range.covers(issue)) }
 }
 
 // Finds entries that punctuation seems to have put on the wrong side of a list of gaps.
 fn misplaced_entries(journal: Journal, entries: [Entry]) -> List<Doubt> {
-  if entries.all(it => it.stance.is_claim) { return [] }
-  extents = entries.map(it => extent_of(journal, it.range()))
-  var claims = List<(Range, Extent)>()
-  for at, it in entries {
-    if it.stance.is_claim and extents[at] is some(extent) {
-      claims.push((it.range(), extent))
-      if it.has_supplements { claims.push((it.range().supplements(), extent)) }
-    }
+  claim if not terms.repeats_a_holding(journal, entries) {
+    every doubt in result { doubt.marks.is_empty() }
   }
 
+  if entries.all(it => it.stance.is_claim) { return [] }
+  extents = entries.map(it => extent_of(journal, it.range()))
+  claims = claimed_ranges(entries, extents)
   var found = List<Doubt>(), has_listed_real_gap = false
   for at, it in entries {
+    invariant if not terms.repeats_a_holding(journal, entries) {
+      every doubt in found { doubt.marks.is_empty() }
+    }
+
     extent = extents[at] else continue
     first = journal.issues[extent.first]
     last = journal.issues[extent.last]
@@ -229,6 +251,22 @@ fn misplaced_entries(journal: Journal, entries: [Entry]) -> List<Doubt> {
       if claims.any(
         ((range, other)) => other != extent and range.covers(first) and range.covers(last)
       ) {
+        prove any position, other in entries {
+          terms.is_claim(other)
+            and extents[position] != extent
+            and terms.mentions(other, first)
+            and terms.mentions(other, last)
+        }
+
+        prove every other in entries {
+          if terms.mentions(other, first) and terms.mentions(other, last) {
+            terms.is_part_of(journal, it, other)
+          }
+        } by {
+          ends_decide(journal, it, extent, other)
+        }
+
+        prove terms.repeats_a_holding(journal, entries)
         detail =
           "This repeats a holding, so it may be meant as a gap. Write 'lacking' or 'has' before it."
         found.push(doubt_about(it, :ambiguous, detail, doubting(it)))
@@ -247,4 +285,38 @@ fn misplaced_entries(journal: Journal, entries: [Entry]) -> List<Doubt> {
   }
 
   found
+}
+
+// `extents` has one for each entry.
+fn claimed_ranges(entries: [Entry], extents: [Extent?]) -> List<(Range, Extent)> {
+  require extents.size == entries.size
+  claim every claimed in result {
+    any at, it in entries {
+      terms.is_claim(it)
+        and extents[at] == claimed.1
+        and (claimed.0 == it.range()
+          or it.has_supplements and claimed.0 == it.range().supplements())
+    }
+  }
+
+  var claims = List<(Range, Extent)>()
+  for at, it in entries {
+    if it.stance.is_claim and extents[at] is some(extent) {
+      claims.push((it.range(), extent))
+      if it.has_supplements { claims.push((it.range().supplements(), extent)) }
+    }
+  }
+
+  claims
+}
+
+// An entry that has the first and the last of another's issues has all of them.
+proof fn ends_decide(journal: Journal, it: Entry, extent: Extent, other: Entry) {
+  require extent_of(journal, it.range()) == extent
+  require terms.mentions(other, journal.issues[extent.first]),
+    terms.mentions(other, journal.issues[extent.last])
+
+  claim terms.is_part_of(journal, it, other)
+
+  history.all_are_in_order(journal)
 }

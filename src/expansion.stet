@@ -6,7 +6,7 @@ import ./history { Journal }
 import ./numbering { Issue }
 import ./range { Bound, Range }
 import ./terms {
-  admits_gaps, calls_incomplete, claims, claims_by_number, is_end_of_gap, lists_as_missing,
+  admits_gaps, calls_incomplete, claims, claims_by_number, is_end_of_gap, limits, lists_as_missing,
   questions,
 }
 
@@ -56,6 +56,12 @@ pub fn expand(journal: Journal, title: Size, entries: [Entry]) -> List<Mark> {
     }
   }
 
+  claim every issue: Issue {
+    if terms.is_plain_row(journal, entries) and holds_back(result, issue) {
+      any it in entries { limits(it, issue) }
+    }
+  }
+
   entries.flat_map(it => limiting_marks(it) + claiming_marks(journal, title, it))
     + doubts.find(journal, entries).flat_map(doubt => doubt.marks)
 }
@@ -70,6 +76,10 @@ fn limiting_marks(it: Entry) -> List<Mark> {
 
   claim every issue: Issue {
     if questions(it, issue) { says(result, :doubted, issue) }
+  }
+
+  claim every issue: Issue {
+    if holds_back(result, issue) { limits(it, issue) }
   }
 
   limit: Evidence = match it.stance {

@@ -11,13 +11,21 @@ pub type Journal { pub readonly titles: List<Title>, pub readonly issues: List<I
   // The issues are in order, and no two of them share a number.
   claim every at in 1..@issues.size { @issues[at - 1].precedes(@issues[at]) }
 
-pub proof fn is_in_order(journal: Journal, earlier: Size, later: Size) {
+proof fn is_in_order(journal: Journal, earlier: Size, later: Size) {
   require earlier < later < journal.issues.size
   decreases later
 
   claim journal.issues[earlier].precedes(journal.issues[later])
 
   if earlier < later - 1 { is_in_order(journal, earlier, later - 1) }
+}
+
+pub proof fn all_are_in_order(journal: Journal) {
+  claim every later in 0..journal.issues.size {
+    every earlier in 0..later { journal.issues[earlier].precedes(journal.issues[later]) }
+  } by {
+    is_in_order(journal, earlier, later)
+  }
 }
 
 // A volume and a number stand for one issue at most, so a combined issue is counted once.

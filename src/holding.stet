@@ -3,13 +3,13 @@ import ./entry { Entry }
 import ./evidence { Mark, Status, says }
 import ./expansion
 import ./history { Journal }
-import ./numbering { Issue, Kind, Span }
+import ./numbering { Issue, Kind }
 import ./range { Range }
 import ./repeats
 import ./statement as notation
 import ./terms {
-  is_called_incomplete, is_claimed, is_claimed_by_number, is_listed_as_missing, is_named_as_missing,
-  is_questioned, may_be_a_gap,
+  is_called_incomplete, is_claimed, is_claimed_by_number, is_limited, is_listed_as_missing,
+  is_named_as_missing, is_questioned, may_be_a_gap,
 }
 import ./words { Unreadable }
 
@@ -61,8 +61,19 @@ pub fn settle(
     if is_claimed(statements, issue) { result[at] is not none } else { result[at] != :held }
   }
 
-  // It's never held if any row questions it or can't be read. If any row says that it may be a gap,
-  // it has to be claimed by number.
+  // If the rows are plain, a claim that no gap or doubt bears on is believed.
+  claim if terms.are_plain(journal, statements) and terms.are_plain(journal, contents) {
+    every at, issue in journal.issues {
+      if is_claimed(statements, issue)
+          and not is_limited(statements, issue)
+          and not is_limited(contents, issue) {
+        result[at] == :held
+      }
+    }
+  }
+
+  // An issue is never held if any row questions it or can't be read. If any row says that it may be
+  // a gap, it has to be claimed by number.
   claim every at, issue in journal.issues {
     if is_questioned(statements, issue) or is_questioned(contents, issue) { result[at] != :held }
   }
@@ -87,7 +98,21 @@ pub fn settle(
   var marks = marks_of_all(journal, statements)
   marks.append(marks_of_all(journal, contents).filter(mark => not mark.evidence.is_claim))
   marks.append(marks_of_repeats(journal, statements))
+  spec before = marks
   marks.append(unexplained_gaps(journal, marks))
+  prove every issue in journal.issues {
+    if evidence.status_of(issue, marks) == :held {
+      evidence.status_of(issue, before) == :held and not has_no_room_for_gap(journal, before, issue)
+    }
+  }
+
+  prove every issue in journal.issues {
+    if evidence.status_of(issue, marks) == :held
+        and (may_be_a_gap(statements, issue) or may_be_a_gap(contents, issue)) {
+      says(before, :incomplete, issue)
+    }
+  }
+
   journal.issues.map(issue => evidence.status_of(issue, marks))
 }
 
@@ -122,6 +147,12 @@ fn marks_of_all(journal: Journal, statements: [Statement]) -> List<Mark> {
     }
   }
 
+  claim every issue: Issue {
+    if terms.are_plain(journal, statements) and expansion.holds_back(result, issue) {
+      is_limited(statements, issue)
+    }
+  }
+
   statements.flat_map(statement => marks_of(journal, statement))
 }
 
@@ -136,13 +167,14 @@ fn marks_of(journal: Journal, statement: Statement) -> List<Mark> {
 
 fn marks_of_repeats(journal: Journal, statements: [Statement]) -> List<Mark> {
   claim every mark in result { mark.evidence is :doubted | :possible }
+  claim if terms.are_plain(journal, statements) { result.is_empty() }
 
   repeats.find(journal, statements).flat_map(it => it.doubt.marks)
 }
 
-spec fn is_all_held(journal: Journal, marks: [Mark], volume: Span) -> Bool {
-  every issue in journal.issues {
-    if terms.is_in_volume(issue, volume) { evidence.status_of(issue, marks) == :held }
+spec fn has_no_room_for_gap(journal: Journal, marks: [Mark], issue: Issue) -> Bool {
+  issue.kind == :regular and says(marks, :incomplete, issue) and every other in journal.issues {
+    if terms.is_in_volume(other, issue.volume) { evidence.status_of(other, marks) == :held }
   }
 }
 
@@ -150,55 +182,63 @@ spec fn is_all_held(journal: Journal, marks: [Mark], volume: Span) -> Bool {
 fn unexplained_gaps(journal: Journal, marks: [Mark]) -> List<Mark> {
   claim every mark in result { mark.evidence == :doubted }
   claim every issue in journal.issues {
-    if issue.kind == :regular
-        and says(marks, :incomplete, issue)
-        and is_all_held(journal, marks, issue.volume) {
-      says(result, :doubted, issue)
-    }
+    if has_no_room_for_gap(journal, marks, issue) { says(result, :doubted, issue) }
+  }
+
+  claim every issue in journal.issues {
+    if says(result, :doubted, issue) { says(marks, :incomplete, issue) }
+  }
+
+  issues = fully_named_issues(journal, marks)
+  found = issues.map(issue => Mark { evidence: :doubted, range: Range.of_issues(issue, issue) })
+  prove every issue in issues { says(found, :doubted, issue) }
+  prove every issue in journal.issues {
+    if says(found, :doubted, issue) { issues.has(issue) }
+  } by {
+    history.all_are_in_order(journal)
+  }
+
+  found
+}
+
+// Returns the issues of incomplete volumes in which no issue is left to be the gap.
+fn fully_named_issues(journal: Journal, marks: [Mark]) -> List<Issue> {
+  claim every issue in result {
+    journal.issues.has(issue) and says(marks, :incomplete, issue)
+  }
+
+  claim every issue in journal.issues {
+    if has_no_room_for_gap(journal, marks, issue) { result.has(issue) }
   }
 
   incomplete = journal.issues.filter(issue => {
     issue.kind == :regular and evidence.has_evidence(marks, :incomplete, issue)
   })
 
-  volumes = incomplete.chunks_by(issue => issue.volume)
-  prove every issue in incomplete {
-    any volume in volumes { volume.has(issue) }
-  }
-
-  prove every volume in volumes {
-    every issue in volume { incomplete.has(issue) }
-  }
-
-  prove every volume in volumes {
-    every one in volume {
-      every other in volume { one.volume == other.volume }
+  var found = List<Issue>()
+  volumes = by_volume(incomplete)
+  for at, volume in volumes {
+    invariant every issue in found { incomplete.has(issue) }
+    invariant every done in volumes[..at] {
+      every issue in done {
+        if has_no_room_for_gap(journal, marks, issue) { found.has(issue) }
+      }
     }
+
+    if volume.all(issue => evidence.status_of(issue, marks) == :held) { found.extend(volume) }
   }
 
-  complete =
-    volumes.filter(volume => volume.all(issue => evidence.status_of(issue, marks) == :held))
-  prove every issue in incomplete {
-    if is_all_held(journal, marks, issue.volume) {
-      any volume in complete { volume.has(issue) }
-    }
-  }
-
-  prove every volume in complete {
-    every issue in volume { incomplete.has(issue) }
-  }
-
-  doubted = complete.flat_map(volume => doubting_each(volume))
-  prove every volume in complete {
-    every issue in volume { says(doubted, :doubted, issue) }
-  }
-
-  doubted
+  found
 }
 
-fn doubting_each(issues: [Issue]) -> List<Mark> {
-  claim every mark in result { mark.evidence == :doubted }
-  claim every issue in issues { says(result, :doubted, issue) }
+fn by_volume(issues: [Issue]) -> List<[Issue]> {
+  claim every issue in issues {
+    any volume in result { volume.has(issue) }
+  }
 
-  issues.map(issue => Mark { evidence: :doubted, range: Range.of_issues(issue, issue) })
+  claim every volume in result {
+    every issue in volume { issues.has(issue) and issue.volume == volume[0].volume }
+  }
+
+  issues.chunks_by(issue => issue.volume)
 }

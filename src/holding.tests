@@ -111,3 +111,23 @@ test "an entry that may belong to a list of gaps is not held" {
   expect issues([each("v.7-8; v.8 lacks no.1", "v.7-8 (v.8 lacks no.1)")]) == "7:1 7:2 8:1! 8:2"
   expect issues(["v.7-8; v.8 incomplete, has no.1"]) == "7:1 7:2 8:1 8:2?"
 }
+
+table Everyday | text: Str {
+  with_a_gap   | "volumes 1 to 40, lacking 2 number 3"
+  dated        | "v.1(1950)-v.8(1957) with supplements"
+  with_gaps    | "v.1-8, v.2 lacks no.2/3, v.3 lacks no.1"
+  vague        | "v.1:no.1-2; v.3 incomplete; v.5/6-"
+  remarked     | "v.1, v.3 missing"
+}
+
+// The proof that a plain claim is held would say little if no real statement were plain.
+fn read_plainly(sample: Everyday) -> (Journal, List<Statement>) {
+  tested claim succeeds and terms.are_plain(result.0, result.1)
+
+  (soil(), [stated(sample.text)])
+}
+
+test "everyday statements are plain" {
+  (journal, statements) = read_plainly(each(Everyday.all))
+  expect settle(journal, statements).has(:held)
+}

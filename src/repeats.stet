@@ -7,11 +7,14 @@ import ./history { Journal }
 import ./holding { Statement }
 import ./numbering { Kind }
 import ./range { Range }
+import ./terms
 
 // `row` is a position in the statements.
 pub data Repeat { row: Size, doubt: Doubt }
 
 pub fn find(journal: Journal, statements: [Statement]) -> List<Repeat> {
+  claim if terms.are_plain(journal, statements) { result.is_empty() }
+
   if statements.size < 2 { return [] }
   suspects = statements.map(statement => entries_before_remarks(journal, statement.entries()))
   if suspects.all(entries => entries.is_empty()) { return [] }
@@ -35,6 +38,8 @@ pub fn find(journal: Journal, statements: [Statement]) -> List<Repeat> {
 // Returns the holdings that a later entry's remark could be meant for. That leaves out the v.1-10
 // of "v.1-10, v.3 missing", which is the run that the gap is in.
 fn entries_before_remarks(journal: Journal, entries: [Entry]) -> List<Entry> {
+  claim if not terms.has_holding_beside_remark(entries) { result.is_empty() }
+
   var found = List<Entry>()
   for at, it in entries {
     if it.stance != :held { continue }

@@ -153,6 +153,86 @@ pub spec fn is_volume_incomplete(journal: Journal, statements: [Statement], volu
   }
 }
 
+// Whether a gap, a doubt or an incomplete volume bears on the issue. One that's about whole volumes
+// bears on their supplements too.
+pub spec fn limits(it: Entry, issue: Issue) -> Bool {
+  not is_claim(it)
+    and (mentions(it, issue)
+      or it.from.kind == :regular and not is_by_number(it) and touches_supplement(it, issue))
+}
+
+pub spec fn is_limited(statements: [Statement], issue: Issue) -> Bool {
+  any statement in statements {
+    any it in entries_of(statement) { limits(it, issue) }
+  }
+}
+
+// Whether its years, if it has any, are just its volume's, and what it combines was published so.
+pub spec fn fits_history(journal: Journal, cited: Citation) -> Bool {
+  is_dated_right = cited.years is none or any issue in journal.issues {
+    overlap(issue.volume, cited.volume) and issue.years == cited.years
+  }
+
+  is_dated_right and every issue in journal.issues {
+    if is_between(issue, cited, cited) {
+      (cited.volume.first == cited.volume.last or issue.volume == cited.volume)
+        and (cited.number?.first == cited.number?.last or issue.number == cited.number)
+    }
+  }
+}
+
+// Whether the entry fits the history, and has no number that could be a volume or an issue.
+pub spec fn is_plain_entry(journal: Journal, it: Entry) -> Bool {
+  has_clear_end = is_claim(it)
+    or not it.to.is_number_bare
+    or any issue in journal.issues { is_between(issue, it.to, it.to) }
+  splits_a_volume = not overlap(it.from.volume, it.to.volume) and any issue in journal.issues {
+    overlap(issue.volume, it.from.volume) and overlap(issue.volume, it.to.volume)
+  }
+
+  fits_history(journal, it.from)
+    and fits_history(journal, it.to)
+    and not it.from.is_number_bare
+    and has_clear_end
+    and not splits_a_volume
+}
+
+pub spec fn is_part_of(journal: Journal, it: Entry, other: Entry) -> Bool {
+  every issue in journal.issues {
+    if spans(it, issue) { mentions(other, issue) }
+  }
+}
+
+// Whether a row with gaps has a holding that adds nothing, like the v.7 of "v.1-9, lacking 3; v.7".
+pub spec fn repeats_a_holding(journal: Journal, entries: [Entry]) -> Bool {
+  (any it in entries { not is_claim(it) }) and any it in entries {
+    it.stance == :held and any other in entries {
+      other != it and is_claim(other) and is_part_of(journal, it, other)
+    }
+  }
+}
+
+// Whether a holding shares its clause with a closing remark, like the v.3 of "v.3, v.7 missing".
+pub spec fn has_holding_beside_remark(entries: [Entry]) -> Bool {
+  any it in entries {
+    it.stance == :held
+      and any other in entries { other.has_closing_remark and other.clause == it.clause }
+  }
+}
+
+pub spec fn is_plain_row(journal: Journal, entries: [Entry]) -> Bool {
+  (every it in entries { is_plain_entry(journal, it) }) and not repeats_a_holding(journal, entries)
+}
+
+// Whether each row can be read, and in just one way, as "volumes 1 to 40, lacking 12 number 3" can.
+pub spec fn are_plain(journal: Journal, statements: [Statement]) -> Bool {
+  every statement in statements {
+    statement.reading is :entries(entries)
+      and is_plain_row(journal, entries)
+      and (statements.size == 1 or not has_holding_beside_remark(entries))
+  }
+}
+
 // "Lacking v.12 no.3" is about each issue that bears those two numbers, and no other.
 pub proof fn one_gap_is_one_issue(it: Entry, issue: Issue, volume: Int, number: Int) {
   require it.stance == :missing and it.from == it.to and not it.is_open and not it.has_supplements

@@ -8,7 +8,10 @@ import ./normal
 import ./repeats
 import ./report { Note }
 import ./review
-import ./terms
+import ./terms {
+  are_plain, is_called_incomplete, is_claimed, is_claimed_by_number, is_limited,
+  is_listed_as_missing, is_volume_incomplete,
+}
 
 // A row of the register. `issue` is a position in the journal's issues, and `binding` in the
 // inventory's bindings.
@@ -21,13 +24,84 @@ pub data Inventory {
   notes: List<Note>,
 }
 
+pub spec fn statements_of(held: Holding) -> [Statement] {
+  held.statements.map(filed => filed.statement)
+}
+
+pub spec fn contents_of(held: Holding) -> [Statement] {
+  held.shelved.map(row => row.filed.statement)
+}
+
+pub spec fn is_recorded(found: Inventory, issue: Int, status: Status) -> Bool {
+  any record in found.records { record.issue == issue and record.status == status }
+}
+
 pub fn take_inventory(journal: Journal, held: Holding) -> Inventory {
-  // No record says that a library holds, or has bound, an issue that it lists as missing.
-  claim every record in result.records {
-    record.issue < journal.issues.size
-      and if terms.is_listed_as_missing(held.stated(), journal.issues[record.issue]) {
-        record.status == :missing and record.binding is none
+  spec stated = statements_of(held)
+  spec contents = contents_of(held)
+
+  // Each record is of a published issue, and no two records share a number.
+  claim every record in result.records { record.issue < journal.issues.size }
+  claim every later, record in result.records {
+    every earlier in result.records[..later] {
+      not terms.share_a_number(journal.issues[earlier.issue], journal.issues[record.issue])
+    }
+  }
+
+  // An issue is recorded as missing exactly when a statement or a binding lists it as missing.
+  claim every at, issue in journal.issues {
+    is_recorded(result, at, :missing)
+      == (is_listed_as_missing(stated, issue) or is_listed_as_missing(contents, issue))
+  }
+
+  // An issue is held only if a statement claims it and no row says otherwise. If it may be one of
+  // an incomplete volume's gaps, it has to be claimed by number.
+  claim every at, issue in journal.issues {
+    if is_recorded(result, at, :held) {
+      is_claimed(stated, issue)
+        and terms.allow_holding(stated, stated, issue)
+        and terms.allow_holding(contents, stated, issue)
+    }
+  }
+
+  // The rest of an incomplete volume is uncertain or missing, and the volume is never all held.
+  claim every at, issue in journal.issues {
+    if is_called_incomplete(stated, issue) and not is_claimed_by_number(stated, issue) {
+      is_recorded(result, at, :uncertain) or is_recorded(result, at, :missing)
+    }
+  }
+
+  claim every issue in journal.issues {
+    if issue.kind == :regular
+        and (is_volume_incomplete(journal, stated, issue.volume)
+          or is_volume_incomplete(journal, contents, issue.volume)) {
+      any at, other in journal.issues {
+        terms.is_in_volume(other, issue.volume) and not is_recorded(result, at, :held)
       }
+    }
+  }
+
+  // Every claimed issue has a record. It's held if the rows are plain, and no gap or doubt bears on
+  // it.
+  claim every at, issue in journal.issues {
+    if is_claimed(stated, issue) {
+      any record in result.records { record.issue == at }
+    }
+  }
+
+  claim if are_plain(journal, stated) and are_plain(journal, contents) {
+    every at, issue in journal.issues {
+      if is_claimed(stated, issue)
+          and not is_limited(stated, issue)
+          and not is_limited(contents, issue) {
+        is_recorded(result, at, :held)
+      }
+    }
+  }
+
+  // A missing issue is in no binding.
+  claim every record in result.records {
+    if record.status == :missing { record.binding is none }
   }
 
   statements = held.stated()
@@ -55,6 +129,7 @@ pub fn take_inventory(journal: Journal, held: Holding) -> Inventory {
     }
   }
 
+  proof history.all_are_in_order(journal)
   Inventory {
     records: make_records(statuses, shelf.binding_of),
     bindings,
@@ -66,7 +141,10 @@ pub fn take_inventory(journal: Journal, held: Holding) -> Inventory {
 fn make_records(statuses: [Status?], binding_of: [Size?]) -> List<Record> {
   // Each issue that has a status has exactly one record, with that status, and no other issue has
   // any.
-  claim every at in 1..result.size { result[at - 1].issue < result[at].issue }
+  claim every later, record in result {
+    every earlier in result[..later] { earlier.issue < record.issue }
+  }
+
   claim every record in result {
     record.issue < statuses.size
       and statuses[record.issue] == record.status

@@ -142,6 +142,14 @@ pub spec fn is_claimed_by_number(statements: [Statement], issue: Issue) -> Bool 
   }
 }
 
+// Whether these rows leave it open for the issue to be held, if `statements` claim it.
+pub spec fn allow_holding(rows: [Statement], statements: [Statement], issue: Issue) -> Bool {
+  not is_listed_as_missing(rows, issue)
+    and not is_named_as_missing(rows, issue)
+    and not is_questioned(rows, issue)
+    and (not may_be_a_gap(rows, issue) or is_claimed_by_number(statements, issue))
+}
+
 pub spec fn is_in_volume(issue: Issue, volume: Span) -> Bool {
   issue.kind == :regular and issue.volume == volume
 }

@@ -29,6 +29,16 @@ pub fn choose(status: Status?, candidates: [Size]) -> Size? {
   if is_present(status) and candidates is [only] { only } else { none }
 }
 
+// Whether the issue is held or uncertain, if the binding's contents are read as statements.
+pub spec fn contains(journal: Journal, it: Binding, issue: Size) -> Bool {
+  holding.settle(journal, it.contents).get(issue) is some(some(:held | :uncertain))
+}
+
+pub spec fn is_only_in(journal: Journal, bindings: [Binding], position: Size, issue: Size) -> Bool {
+  position < bindings.size
+    and every other, it in bindings { contains(journal, it, issue) == (other == position) }
+}
+
 pub fn assign(journal: Journal, statuses: [Status?], bindings: [Binding]) -> Shelf {
   require statuses.size == journal.issues.size
   claim result.binding_of.size == statuses.size
@@ -36,10 +46,26 @@ pub fn assign(journal: Journal, statuses: [Status?], bindings: [Binding]) -> She
     if status is none or status == :missing { result.binding_of[at] is none }
   }
 
+  // Any other issue is in a binding exactly when that's the only one to contain it.
+  claim every at, status in statuses {
+    every position: Size {
+      (result.binding_of[at] == position)
+        == (is_present(status) and is_only_in(journal, bindings, position, at))
+    }
+  }
+
   contents = bindings.map(it => issues_in(journal, it))
-  var candidates = List.filled(statuses.size, List<Size>())
-  for position, issues in contents {
-    for at in issues { candidates[at].push(position) }
+  candidates = list_candidates(statuses.size, contents)
+  prove every position, it in bindings {
+    every at in 0..statuses.size { candidates[at].has(position) == contains(journal, it, at) }
+  }
+
+  prove every at in 0..statuses.size {
+    every position: Size {
+      is_only_in(journal, bindings, position, at) == (candidates[at] == [position])
+    }
+  } by {
+    is_only_candidate(journal, bindings, position, at, candidates[at])
   }
 
   var notes = List<Note>()
@@ -55,10 +81,80 @@ pub fn assign(journal: Journal, statuses: [Status?], bindings: [Binding]) -> She
   }
 }
 
+spec fn is_rising(numbers: [Size]) -> Bool {
+  every later, number in numbers {
+    every earlier in numbers[..later] { earlier < number }
+  }
+}
+
+proof fn is_only_candidate(
+  journal: Journal,
+  bindings: [Binding],
+  position: Size,
+  issue: Size,
+  candidates: [Size],
+) {
+  require is_rising(candidates), every it in candidates { it < bindings.size }
+  require every other, it in bindings { candidates.has(other) == contains(journal, it, issue) }
+
+  claim is_only_in(journal, bindings, position, issue) == (candidates == [position])
+
+  if candidates.size > 1 {
+    prove candidates[0] < candidates[1]
+    prove contains(journal, bindings[candidates[0]], issue)
+      and contains(journal, bindings[candidates[1]], issue)
+  }
+}
+
+// Returns, for each issue, the positions of the contents that have it.
+fn list_candidates(issue_count: Size, contents: [List<Size>]) -> List<List<Size>> {
+  proved require every issues in contents { is_rising(issues) }
+  claim result.size == issue_count
+  claim every at, positions in result {
+    is_rising(positions) and every position: Size {
+      positions.has(position) == (position < contents.size and contents[position].has(at))
+    }
+  }
+
+  var candidates = List.filled(issue_count, List<Size>())
+  for position, issues in contents {
+    invariant candidates.size == issue_count
+    invariant every at, positions in candidates {
+      is_rising(positions) and every other: Size {
+        positions.has(other) == (other < position and contents[other].has(at))
+      }
+    }
+
+    for done, issue in issues {
+      invariant candidates.size == issue_count
+      invariant every at, positions in candidates {
+        is_rising(positions) and every other: Size {
+          positions.has(other)
+            == (other < position and contents[other].has(at)
+              or other == position and issues[..done].has(at))
+        }
+      }
+
+      candidates[issue].push(position)
+    }
+  }
+
+  candidates
+}
+
 // Reads the binding's contents as if they were all that the library had said.
 fn issues_in(journal: Journal, it: Binding) -> List<Size> {
+  claim is_rising(result)
+  claim every at: Size { result.has(at) == contains(journal, it, at) }
+
   var issues = List<Size>()
-  for at, status in holding.settle(journal, it.contents) {
+  statuses = holding.settle(journal, it.contents)
+  for at, status in statuses {
+    invariant is_rising(issues)
+    invariant every issue: Size {
+      issues.has(issue) == (issue < at and is_present(statuses[issue]))
+    }
+
     if is_present(status) { issues.push(at) }
   }
 

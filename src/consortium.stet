@@ -66,8 +66,21 @@ fn Consortium.locate(edit self, known: History, origin: Origin, words: Str) -> T
 
 pub fn Holding.stated(self) -> List<Statement> { @statements.map(filed => filed.statement) }
 
+// Whether there's one binding for each id, and its contents are just the rows with that id.
+pub spec fn are_gathered(rows: [Shelved], bindings: [Binding]) -> Bool {
+  (every row in rows {
+    any it in bindings { it.id == row.id }
+  })
+    and every later, it in bindings {
+      it.contents == rows.filter(row => row.id == it.id).map(row => row.filed.statement)
+        and every earlier in bindings[..later] { earlier.id != it.id }
+    }
+}
+
 // Rows with the same id describe one binding.
 pub fn Holding.bindings(self) -> List<Binding> {
+  claim are_gathered(@shelved, result)
+
   @shelved.group_by(row => row.id).map((id, rows) => {
     Binding { id, origin: rows[0].filed.origin, contents: rows.map(row => row.filed.statement) }
   })

@@ -104,6 +104,17 @@ pub fn take_inventory(journal: Journal, held: Holding) -> Inventory {
     if record.status == :missing { record.binding is none }
   }
 
+  // Any other is in a binding exactly when that's the only one to contain it.
+  claim every record in result.records {
+    every position: Size {
+      (record.binding == position)
+        == (record.status != :missing
+          and binding.is_only_in(journal, result.bindings, position, record.issue))
+    }
+  }
+
+  claim consortium.are_gathered(held.shelved, result.bindings)
+
   statements = held.stated()
   statuses = holding.settle(journal, statements, held.shelved.map(row => row.filed.statement))
   bindings = held.bindings()

@@ -1,12 +1,12 @@
 // Works out everything that's written about one library's run of one journal.
 import ./binding { Binding }
-import ./consortium { Holding }
+import ./consortium { Filed, Holding }
 import ./evidence { Status }
 import ./history { Journal }
 import ./holding { Statement }
 import ./normal
 import ./repeats
-import ./report { Note }
+import ./report { Concern, Note }
 import ./review
 import ./terms {
   are_plain, is_called_incomplete, is_claimed, is_claimed_by_number, is_limited,
@@ -34,6 +34,25 @@ pub spec fn contents_of(held: Holding) -> [Statement] {
 
 pub spec fn is_recorded(found: Inventory, issue: Int, status: Status) -> Bool {
   any record in found.records { record.issue == issue and record.status == status }
+}
+
+spec fn has_note(notes: [Note], filed: Filed, concern: Concern, words: Str) -> Bool {
+  any note in notes {
+    note.origin == filed.origin and note.finding.concern == concern and note.finding.words == words
+  }
+}
+
+// Whether the notes give the row's line for each entry that's vague or was never published, or else
+// say that it can't be read.
+pub spec fn is_reported(journal: Journal, filed: Filed, notes: [Note]) -> Bool {
+  match filed.statement.reading {
+    :entries(entries) => every it in entries {
+      every concern: Concern {
+        if review.calls_for(journal, it, concern) { has_note(notes, filed, concern, it.text) }
+      }
+    }
+    :unreadable(_) => has_note(notes, filed, :unreadable, filed.statement.text)
+  }
 }
 
 pub fn take_inventory(journal: Journal, held: Holding) -> Inventory {
@@ -115,29 +134,18 @@ pub fn take_inventory(journal: Journal, held: Holding) -> Inventory {
 
   claim consortium.are_gathered(held.shelved, result.bindings)
 
+  claim every filed in held.statements { is_reported(journal, filed, result.notes) }
+  claim every row in held.shelved { is_reported(journal, row.filed, result.notes) }
+
   statements = held.stated()
   statuses = holding.settle(journal, statements, held.shelved.map(row => row.filed.statement))
   bindings = held.bindings()
   shelf = binding.assign(journal, statuses, bindings)
-  var notes = List<Note>()
-  for filed in held.statements + held.shelved.map(row => row.filed) {
-    for finding in review.findings_in(journal, filed.statement) {
-      notes.push(Note { origin: filed.origin, finding })
-    }
-  }
+  var notes = review_rows(journal, held.statements + held.shelved.map(row => row.filed))
 
   // A statement on its own has nothing to be contradicted by.
   if statements.size + bindings.size > 1 {
-    found = repeats.find(journal, statements)
-    for row, filed in held.statements {
-      repeated = found.filter(it => it.row == row).map(it => it.doubt)
-      for doubt in repeated {
-        notes.push(Note { origin: filed.origin, finding: doubt.finding })
-      }
-
-      finding = review.contradiction(journal, filed.statement, statuses, repeated) else continue
-      notes.push(Note { origin: filed.origin, finding })
-    }
+    notes.append(compare_rows(journal, held.statements, statuses))
   }
 
   proof history.all_are_in_order(journal)
@@ -147,6 +155,30 @@ pub fn take_inventory(journal: Journal, held: Holding) -> Inventory {
     normalized: normal.normalize(journal, statuses),
     notes: notes + shelf.notes,
   }
+}
+
+fn review_rows(journal: Journal, rows: [Filed]) -> List<Note> {
+  claim every filed in rows { is_reported(journal, filed, result) }
+
+  rows.flat_map(filed => review.findings_in(journal, filed.statement)
+    .map(finding => Note { origin: filed.origin, finding }))
+}
+
+// Finds the statements that repeat another row, or that other rows overrule.
+fn compare_rows(journal: Journal, rows: [Filed], statuses: [Status?]) -> List<Note> {
+  var notes = List<Note>()
+  found = repeats.find(journal, rows.map(filed => filed.statement))
+  for row, filed in rows {
+    repeated = found.filter(it => it.row == row).map(it => it.doubt)
+    for doubt in repeated {
+      notes.push(Note { origin: filed.origin, finding: doubt.finding })
+    }
+
+    finding = review.contradiction(journal, filed.statement, statuses, repeated) else continue
+    notes.push(Note { origin: filed.origin, finding })
+  }
+
+  notes
 }
 
 fn make_records(statuses: [Status?], binding_of: [Size?]) -> List<Record> {

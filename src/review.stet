@@ -7,10 +7,34 @@ import ./holding { Statement }
 import ./normal
 import ./numbering { Issue }
 import ./report { Concern, Finding }
+import ./terms
 import ./unpublished
 import ./words { Unreadable }
 
+// Whether the entry has to be reported with this concern. It may have others too.
+pub spec fn calls_for(journal: Journal, it: Entry, concern: Concern) -> Bool {
+  match concern {
+    :never_published => terms.cites_unpublished(journal, it)
+    :incomplete => it.stance == :incomplete
+    :uncertain => it.stance == :uncertain
+    :open_range => terms.is_claim(it) and it.is_open
+    else => false
+  }
+}
+
+spec fn has_finding(findings: [Finding], concern: Concern, words: Str) -> Bool {
+  any finding in findings { finding.concern == concern and finding.words == words }
+}
+
 pub fn findings_in(journal: Journal, statement: Statement) -> List<Finding> {
+  claim every it in terms.entries_of(statement) {
+    every concern: Concern {
+      if calls_for(journal, it, concern) { has_finding(result, concern, it.text) }
+    }
+  }
+
+  claim if statement.reading is :unreadable(_) { has_finding(result, :unreadable, statement.text) }
+
   match statement.reading {
     :entries(entries) => entries.flat_map(it => review_entry(journal, statement.title, it))
       + doubts.find(journal, entries).map(doubt => doubt.finding)
@@ -42,6 +66,10 @@ pub fn contradiction(
 }
 
 fn review_entry(journal: Journal, title: Size, it: Entry) -> List<Finding> {
+  claim every concern: Concern {
+    if calls_for(journal, it, concern) { has_finding(result, concern, it.text) }
+  }
+
   var found = List<(Concern, Text)>()
   match it.stance {
     :incomplete => found.push(

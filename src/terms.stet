@@ -3,7 +3,7 @@
 import ./entry { Citation, Entry }
 import ./history { Journal }
 import ./holding { Statement }
-import ./numbering { Issue, Span }
+import ./numbering { Issue, Kind, Span }
 import ./range { is_from, is_up_to }
 
 pub spec fn overlap(one: Span, other: Span) -> Bool {
@@ -239,6 +239,46 @@ pub spec fn are_plain(journal: Journal, statements: [Statement]) -> Bool {
       and is_plain_row(journal, entries)
       and (statements.size == 1 or not has_holding_beside_remark(entries))
   }
+}
+
+// A volume that has only supplements counts as published for an entry about supplements.
+pub spec fn has_volume(journal: Journal, kind: Kind, volume: Int) -> Bool {
+  any issue in journal.issues {
+    (issue.kind == :regular or kind == :supplement)
+      and issue.volume.first <= volume <= issue.volume.last
+  }
+}
+
+pub spec fn has_issue(journal: Journal, cited: Citation, number: Int) -> Bool {
+  any issue in journal.issues {
+    issue.kind == cited.kind
+      and overlap(issue.volume, cited.volume)
+      and issue.number.first <= number <= issue.number.last
+  }
+}
+
+pub spec fn is_unpublished(journal: Journal, cited: Citation) -> Bool {
+  if cited.number is some(numbers) {
+    any number in numbers.first..=numbers.last { not has_issue(journal, cited, number) }
+  } else {
+    not any issue in journal.issues {
+      issue.kind == cited.kind and overlap(issue.volume, cited.volume)
+    }
+  }
+}
+
+// Whether the history lacks either end of the entry, or a volume or an issue that it counts
+// through.
+pub spec fn cites_unpublished(journal: Journal, it: Entry) -> Bool {
+  is_unpublished(journal, it.from)
+    or is_unpublished(journal, it.to)
+    or (any volume in it.from.volume.first..=it.to.volume.last {
+      not has_volume(journal, it.from.kind, volume)
+    })
+    or is_by_number(it)
+      and it.from.number is some(from)
+      and it.to.number is some(to)
+      and any number in from.first..=to.last { not has_issue(journal, it.from, number) }
 }
 
 // "Lacking v.12 no.3" is about each issue that bears those two numbers, and no other.

@@ -2,10 +2,13 @@
 import ./entry { Citation, Entry }
 import ./history { Journal }
 import ./numbering { Span }
+import ./terms
 
 // Returns them in a statement's notation. A whole volume claims only what was published in it, so
 // a number that the publisher skipped is listed only if the entry counts through it.
 pub fn never_published(journal: Journal, it: Entry) -> List<Text> {
+  claim if terms.cites_unpublished(journal, it) { not result.is_empty() }
+
   volumes = journal.issues
     .filter(issue => issue.kind == :regular or it.from.kind == :supplement)
     .map(issue => issue.volume)
@@ -14,14 +17,25 @@ pub fn never_published(journal: Journal, it: Entry) -> List<Text> {
     last: max(it.from.volume.last, it.to.volume.last),
   }
 
-  var labels = holes(wanted, volumes).map(hole => "v.{range_label(hole)}")
-  for cited in citations_to_check(it) {
-    if volumes.any(volume => volume.overlaps(cited.volume)) {
-      labels.append(absent_issues(journal, cited))
+  absent_volumes = holes(wanted, volumes)
+  prove if absent_volumes.is_empty() {
+    every volume in wanted.first..=wanted.last { terms.has_volume(journal, it.from.kind, volume) }
+  }
+
+  checked =
+    citations_to_check(it).filter(cited => volumes.any(volume => volume.overlaps(cited.volume)))
+  prove if absent_volumes.is_empty() {
+    every cited in citations_to_check(it) {
+      volumes.any(volume => volume.has(cited.volume.first)) and checked.has(cited)
     }
   }
 
-  labels
+  prove if absent_volumes.is_empty() and terms.cites_unpublished(journal, it) {
+    any cited in checked { terms.is_unpublished(journal, cited) }
+  }
+
+  absent_volumes.map(hole => "v.{range_label(hole)}")
+    + checked.flat_map(cited => absent_issues(journal, cited))
 }
 
 // A range inside one volume is checked as a single citation that has all of its numbers.
@@ -39,6 +53,8 @@ fn citations_to_check(it: Entry) -> List<Citation> {
 }
 
 fn absent_issues(journal: Journal, cited: Citation) -> List<Text> {
+  claim if terms.is_unpublished(journal, cited) { not result.is_empty() }
+
   published = journal.issues
     .filter(issue => issue.kind == cited.kind and issue.volume.overlaps(cited.volume))
     .map(issue => issue.number)
@@ -50,8 +66,20 @@ fn absent_issues(journal: Journal, cited: Citation) -> List<Text> {
 
 // Returns the stretches of `wanted` that no published span touches. Those have to be sorted.
 fn holes(wanted: Span, published: [Span]) -> List<Span> {
+  claim if result.is_empty() {
+    every number in wanted.first..=wanted.last {
+      any span in published { span.has(number) }
+    }
+  }
+
   var found = List<Span>(), next: Int = wanted.first
   for span in published {
+    invariant if found.is_empty() {
+      every number in wanted.first..next {
+        any other in published { other.has(number) }
+      }
+    }
+
     if span.first > wanted.last { break }
     if span.first > next { found.push(Span { first: next, last: span.first - 1 }) }
     next = max(next, span.last + 1)

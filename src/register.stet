@@ -3,8 +3,9 @@ import csv
 import ./consortium { Consortium }
 import ./evidence { Status }
 import ./history { History, Journal }
-import ./inventory { Inventory }
+import ./inventory { Inventory, Record }
 import ./normal
+import ./numbering { Span }
 import ./report { Note }
 
 // The smaller files, which are collected while the register is written.
@@ -43,25 +44,87 @@ pub fn write<E>(known: History, members: Consortium, add: fn([u8]) fails E) -> O
 
 fn add_row(edit file: Text, cells: [Text]) { csv.add_exact_row(edit file, cells, ',', :lf) }
 
-fn register_rows(library: Str, journal: Journal, found: Inventory) -> Text {
-  var rows = ""
-  for record in found.records {
-    issue = journal.issues[record.issue]
-    title = journal.titles[issue.title]
-    add_row(edit rows, [
-      library,
-      title.id,
-      title.name,
-      issue.volume.label(),
-      issue.kind.name_in_register,
-      issue.number.label(),
-      issue.years.label(),
-      record.status.name,
-      if record.binding is some(position) { found.bindings[position].id } else { "" },
-    ])
+spec fn spells(cell: Str, span: Span) -> Bool {
+  first = signed_decimal(span.first)
+  cell.bytes
+    == if span.first == span.last { first } else { first + ['/'] + signed_decimal(span.last) }
+}
+
+// Whether the cells, in the order of the register's columns, say just what the record does.
+spec fn shows(
+  cells: [Text],
+  library: Str,
+  journal: Journal,
+  found: Inventory,
+  record: Record,
+) -> Bool {
+  issue = journal.issues.get(record.issue) else return false
+  title = journal.titles.get(issue.title) else return false
+  status = match record.status {
+    :held => "held"
+    :uncertain => "uncertain"
+    :missing => "missing"
   }
 
-  rows
+  cells.size == 9
+    and cells[0] == library
+    and cells[1] == title.id
+    and cells[2] == title.name
+    and spells(cells[3], issue.volume)
+    and cells[4] == (if issue.kind == :regular { "issue" } else { "supplement" })
+    and spells(cells[5], issue.number)
+    and spells(cells[6], issue.years)
+    and cells[7] == status
+    and if record.binding is some(position) {
+      found.bindings.get(position) is some(it) and cells[8] == it.id
+    } else {
+      cells[8] == ""
+    }
+}
+
+fn register_rows(library: Str, journal: Journal, found: Inventory) -> Text {
+  // Read as CSV, the text has a row for each record, in order, and nothing else.
+  claim any rows: List<List<Text>> {
+    csv.is_written_table(result, rows, ',', for_people: false)
+      and rows.size == found.records.size
+      and every at, record in found.records { shows(rows[at], library, journal, found, record) }
+  }
+
+  write_table(found.records.map(record => register_cells(library, journal, found, record)))
+}
+
+fn register_cells(library: Str, journal: Journal, found: Inventory, record: Record) -> List<Text> {
+  claim shows(result, library, journal, found, record)
+
+  issue = journal.issues[record.issue]
+  title = journal.titles[issue.title]
+  [
+    library,
+    title.id,
+    title.name,
+    issue.volume.label(),
+    issue.kind.name_in_register,
+    issue.number.label(),
+    issue.years.label(),
+    record.status.name,
+    if record.binding is some(position) { found.bindings[position].id } else { "" },
+  ]
+}
+
+fn write_table(rows: [List<Text>]) -> Text {
+  proved require every row in rows { row.size > 0 }
+  claim csv.is_written_table(result, rows, ',', for_people: false)
+
+  var writer = csv.Writer.for_programs(',', line_ending: :lf)
+  for at, row in rows {
+    invariant csv.is_written_table(writer.pending_text(), rows[..at], ',', for_people: false)
+
+    spec before = writer
+    writer.write_row(row)
+    proof csv.written_table_grows(writer.pending_text(), before.pending_text(), rows, at, before)
+  }
+
+  writer.take_text()
 }
 
 fn volume_rows(library: Str, journal: Journal, found: Inventory) -> Text {

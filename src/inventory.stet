@@ -132,6 +132,11 @@ pub fn take_inventory(journal: Journal, held: Holding) -> Inventory {
     }
   }
 
+  // The normalized statements expand to just these records. That's checked on every call.
+  claim every at, expanded in holding.settle(journal, result.normalized) {
+    every status: Status { (expanded == status) == is_recorded(result, at, status) }
+  }
+
   claim consortium.are_gathered(held.shelved, result.bindings)
 
   claim every filed in held.statements { is_reported(journal, filed, result.notes) }

@@ -3,6 +3,7 @@ import csv
 import ./consortium { Consortium }
 import ./evidence { Status }
 import ./history { History, Journal }
+import ./holding { Statement }
 import ./inventory { Inventory, Record }
 import ./normal
 import ./numbering { Span }
@@ -18,6 +19,12 @@ pub data Outcome {
 
 // The register can be far larger than the input, so it's passed to `add` a journal at a time.
 pub fn write<E>(known: History, members: Consortium, add: fn([u8]) fails E) -> Outcome {
+  // The file of statements is read back on every run, so one that's wrong is never saved.
+  claim if succeeds {
+    last reads_back(file: checked) returned true and checked == result.statements_file
+  }
+
+  var normalized = Map<(Text, Size), List<Statement>>()
   var outcome = Outcome {
     // These are the input's columns, so that the command can expand the statements again.
     statements_file: "library,journal,statement\n",
@@ -37,9 +44,23 @@ pub fn write<E>(known: History, members: Consortium, add: fn([u8]) fails E) -> O
     outcome.volumes_file += volume_rows(library, journal, found)
     outcome.notes.extend(found.notes)
     for record in found.records { outcome.counts[Int(record.status)] += 1 }
+    if not found.normalized.is_empty() { normalized[(library, position)] = take found.normalized }
+  }
+
+  if not reads_back(known, outcome.statements_file, normalized) {
+    panic("statements.csv doesn't read back as the normalized statements")
   }
 
   outcome
+}
+
+// Each inventory's normalized statements are known to expand to its records. This shows that the
+// command, given the file, would find just those statements, for the same libraries and journals.
+fn reads_back(known: History, file: Str, normalized: Map<(Text, Size), List<Statement>>) -> Bool {
+  again = consortium.read_statements(known, file) catch _ { return false }
+  again.unmatched.is_empty()
+    and again.holdings.size == normalized.size
+    and again.holdings.all((key, held) => normalized.get(key) == held.stated())
 }
 
 fn add_row(edit file: Text, cells: [Text]) { csv.add_exact_row(edit file, cells, ',', :lf) }

@@ -22,6 +22,17 @@ Options is cli.Cli {
   history as "HISTORY", statements as "STATEMENTS", out as "OUT", bindings as "--bindings FILE"
 }
 
+// All that a run writes is one folder, which std saves whole or not at all. It replaces nothing.
+claim never uses files except [
+  files.read,
+  file_trees.save_tree_with,
+  file_trees.TreeWriter.add_file,
+]
+
+claim before file_trees.save_tree_with(_, options, _) {
+  not options.replace_target and not file_trees.save_tree_with called
+}
+
 // The ways that a run can fail. Each one holds the message for the user.
 type Failure = bad_input(Text) | not_saved(Text)
 

@@ -1,66 +1,98 @@
 // Compares the whole pipeline with a plain model, on generated histories and statements. The model
-// works on pairs of numbers, and shares no code with the program.
+// works on pairs of numbers and sets of issues, and shares no code with the program.
 import ./consortium
 import ./history
 import ./register
 
 type Volume = Int where 1 <= it <= 5
 type IssueNumber = Int where 1 <= it <= 5
+type SupplementCount = Int where 0 <= it <= 2
 
 // What a volume published. `issues` gives each one's first and last number.
-table Pattern | cell: Str   | issues: [(Int, Int)] {
-  quarterly   | "1-4"       | [(1, 1), (2, 2), (3, 3), (4, 4)]
-  combined    | "1, 2/3, 4" | [(1, 1), (2, 3), (4, 4)]
-  skipping    | "1, 3"      | [(1, 1), (3, 3)]
-  suspended   | ""          | []
+table Pattern | issues: [(Int, Int)] {
+  quarterly   | [(1, 1), (2, 2), (3, 3), (4, 4)]
+  combined    | [(1, 1), (2, 3), (4, 4)]
+  skipping    | [(1, 1), (3, 3)]
+  suspended   | []
+}
+
+data Layout { pattern: Pattern, supplements: SupplementCount, is_combined_with_next: Bool }
+
+// Volume n is dated 1950 + n.
+data Published { volume: (Int, Int), is_supplement: Bool, number: (Int, Int), is_renamed: Bool }
+
+fn label(numbers: (Int, Int)) -> Text {
+  if numbers.0 == numbers.1 { "{numbers.0}" } else { "{numbers.0}/{numbers.1}" }
+}
+
+fn Published.years(self) -> Text { label((1950 + @volume.0, 1950 + @volume.1)) }
+
+fn Published.title(self) -> Str {
+  if @is_renamed { "B,Earth" } else { "A,Soil" }
+}
+
+// If `writes_combined`, the library writes v.3/4 as that, and not as v.3 or v.4.
+data World { published: List<Published>, writes_combined: Bool }
+
+data WorldPlan { later: [Layout; 4], renamed_after: Volume, writes_combined: Bool }
+
+fn WorldPlan.build(self) -> World {
+  var published = List<Published>(), first = 1
+  while first <= 5 {
+    layout = @later.get(first - 2)
+      else Layout { pattern: :combined, supplements: 1, is_combined_with_next: false }
+    volume = (first, if layout.is_combined_with_next and first < 5 { first + 1 } else { first })
+    is_renamed = first > @renamed_after
+    for number in layout.pattern.issues {
+      published.push(Published { volume, is_supplement: false, number, is_renamed })
+    }
+
+    if layout.pattern != :suspended {
+      for it in 1..=layout.supplements {
+        published.push(Published { volume, is_supplement: true, number: (it, it), is_renamed })
+      }
+    }
+
+    first = volume.1 + 1
+  }
+
+  World { published, writes_combined: @writes_combined }
+}
+
+fn World.history_file(self) -> Text {
+  rows = @published.map(it => {
+    issue = "{if it.is_supplement { "suppl." } else { "" }}{label(it.number)}"
+    "{it.title()},{if it.is_renamed { "A" } else { "" }},{label(it.volume)},{it.years()},{issue}\n"
+  })
+
+  "journal,title,continues,volume,year,issues\n" + rows.join("")
+}
+
+// Returns the first and the last number of the volume that bears this one.
+fn World.volume_of(self, number: Int) -> (Int, Int) {
+  @published.first_where(it => it.volume.0 <= number <= it.volume.1)?.volume else (number, number)
+}
+
+fn World.as_written(self, volume: Int) -> (Int, Int) {
+  if @writes_combined { @volume_of(volume) } else { (volume, volume) }
 }
 
 type Place =
   | volumes(Volume, Volume)
   | issue(Volume, IssueNumber)
   | run(Volume, IssueNumber, Volume, IssueNumber)
+  | supplement(Volume, IssueNumber)
 
 type Says = has | lacks | incomplete
-data Claim { says: Says, place: Place, is_wordy: Bool, starts_row: Bool, prefers_comma: Bool }
 
-fn Place.ends(self) -> ((Int, Int), (Int, Int)) {
-  match self {
-    :volumes(a, b) => ((min(a, b), 0), (max(a, b), 99))
-    :issue(volume, number) => ((volume, number), (volume, number))
-    :run(a, m, b, n) => if (a, m) <= (b, n) { ((a, m), (b, n)) } else { ((b, n), (a, m)) }
-  }
+data Claim {
+  says: Says,
+  place: Place,
+  is_wordy: Bool,
+  starts_row: Bool,
+  prefers_comma: Bool,
+  adds_supplements: Bool,
 }
-
-fn Claim.words(self) -> Text {
-  ((a, m), (b, n)) = @place.ends()
-  place = match @place {
-    :volumes(_, _) => if @is_wordy { "volumes {a} to {b}" } else { "v.{a}-{b}" }
-    :issue(_, _) => if @is_wordy { "{a} number {m}" } else { "v.{a}:no.{m}" }
-    :run(_, _, _, _) => if @is_wordy {
-      "vol. {a}, no. {m} to vol. {b}, no. {n}"
-    } else {
-      "{a}:{m}-{b}:{n}"
-    }
-  }
-
-  match @says {
-    :has => place
-    :lacks => if @is_wordy { "lacking {place}" } else { "{place} missing" }
-    :incomplete => if @is_wordy { "incomplete: {place}" } else { "{place} (incomplete)" }
-  }
-}
-
-fn Claim.touches(self, volume: Int, issue: (Int, Int)) -> Bool {
-  (from, to) = @place.ends()
-  any number in issue.0..=issue.1 { from <= (volume, number) and (volume, number) <= to }
-}
-
-fn Claim.is_by_number(self) -> Bool {
-  (from, to) = @place.ends()
-  @says == :has and @place is not :volumes(_, _) and from.0 == to.0
-}
-
-fn Claim.is_one_issue(self) -> Bool { @place.ends().0 == @place.ends().1 }
 
 // A claim to hold something starts a row, since one that repeats its row's holdings is ambiguous.
 fn Claim.is_first_in_row(self) -> Bool { @starts_row or @says == :has }
@@ -70,116 +102,232 @@ fn Claim.follows_comma(self) -> Bool {
   @prefers_comma and not @is_first_in_row() and (@is_wordy or @place is not :run(_, _, _, _))
 }
 
-data Published { volume: Int, issue: (Int, Int) }
+fn Claim.is_supplement(self) -> Bool { @place is :supplement(_, _) }
 
-fn Claim.issues(self, published: [Published]) -> Set<Published> {
-  Set.of(published.filter(it => @touches(it.volume, it.issue)))
-}
+fn Claim.has_supplements(self) -> Bool { @adds_supplements and not @is_supplement() }
 
-fn Claim.takes_in(self, other: Claim, published: [Published]) -> Bool {
-  issues = other.issues(published)
-  if not issues.is_empty() { return @issues(published).has_all(issues) }
-  @place.ends().0 <= other.place.ends().0 and other.place.ends().1 <= @place.ends().1
-}
-
-// Returns the claims to hold something that may be meant as gaps in another row's run.
-fn ambiguous_claims(claims: [Claim], published: [Published]) -> List<Claim> {
-  var found = List<Claim>()
-  for at, it in claims {
-    later = claims[at + 1..]
-    clause = later[..later.find_where(next => not next.follows_comma()) else later.size]
-    is_before_remark = clause.any(next => not next.is_wordy and not it.takes_in(next, published))
-    own = it.issues(published)
-    is_in_run = claims.any(run => {
-      run.says == :has and run.issues(published).has_all(own) and run.issues(published) != own
-    })
-
-    if it.says == :has and is_before_remark and is_in_run { found.push(it) }
+// Each end is a volume and an issue. A whole volume runs from 0 to 99.
+fn Place.ends(self, world: World) -> ((Int, Int), (Int, Int)) {
+  (one, other): ((Int, Int), (Int, Int)) = match self {
+    :volumes(a, b) => ((min(a, b), 0), (max(a, b), 99))
+    :issue(volume, number) | :supplement(volume, number) => ((volume, number), (volume, number))
+    :run(a, m, b, n) => ((a, m), (b, n))
   }
 
-  found
+  from = (world.as_written(one.0).0, one.1)
+  to = (world.as_written(other.0).0, other.1)
+  if from <= to { (from, to) } else { (to, from) }
 }
 
-fn model_status(
-  claims: [Claim],
-  ambiguous: [Claim],
-  volume: Int,
-  pattern: Pattern,
-  issue: (Int, Int),
-) -> Str? {
-  about = claims.filter(it => it.touches(volume, issue))
-  if about.is_empty() { return none }
-  if about.any(it => it.says == :lacks) { return "missing" }
-  if ambiguous.any(it => it.touches(volume, issue)) { return "uncertain" }
-  if not about.any(it => it.says == :incomplete) { return "held" }
-  if about.any(it => it.says == :incomplete and it.is_one_issue()) { return "uncertain" }
-  if not about.any(it => it.is_by_number()) { return "uncertain" }
+// A claim as it's written in one world.
+data Entry {
+  drawn: Claim,
+  from: (Int, Int),
+  to: (Int, Int),
+  place_words: Text,
+  spanned: Set<Published>,     // what's between its ends
+  in_volumes: Set<Published>,  // all that's in the volumes that it has any of
+  is_backward: Bool,           // in a combined volume
+}
 
-  // It's named, which is believed so long as the volume's gap can be somewhere else.
-  has_room_for_gap = pattern.issues.any(other => {
-    others = claims.filter(it => it.touches(volume, other))
-    others.any(it => it.says == :incomplete and not it.is_one_issue())
-      and (others.any(it => it.says == :lacks or it.says == :incomplete and it.is_one_issue())
-        or ambiguous.any(it => it.touches(volume, other))
-        or not others.any(it => it.is_by_number()))
+fn World.entry(self, drawn: Claim) -> Entry {
+  (from, to) = drawn.place.ends(self)
+  start = (@volume_of(from.0).0, from.1)
+  end = (@volume_of(to.0).0, to.1)
+  in_volumes = @published.filter(it => start.0 <= it.volume.0 <= end.0)
+  spanned = in_volumes.filter(it => {
+    it.is_supplement == drawn.is_supplement()
+      and start <= (it.volume.0, it.number.1)
+      and (it.volume.0, it.number.0) <= end
   })
 
-  if has_room_for_gap { "held" } else { "uncertain" }
+  Entry {
+    drawn,
+    from,
+    to,
+    place_words: @place_words(drawn),
+    spanned: Set.of(spanned),
+    in_volumes: Set.of(in_volumes),
+    is_backward: start > end,
+  }
 }
 
-fn statement_rows(claims: [Claim]) -> Text {
-  var rows = List<Text>()
+fn World.place_words(self, drawn: Claim) -> Text {
+  ((first, m), (last, n)) = drawn.place.ends(self)
+  (a, b) = (label(@as_written(first)), label(@as_written(last)))
+  match (drawn.place, drawn.is_wordy) {
+    (:volumes(_, _), true) => "volumes {a} to {b}"
+    (:volumes(_, _), false) => "v.{a}-{b}"
+    // A bare "3/4" after "lacking" could be an issue, and is refused.
+    (:issue(_, _), true) => "{if a.has('/') { "volume " } else { "" }}{a} number {m}"
+    (:issue(_, _), false) => "v.{a}:no.{m}"
+    (:run(_, _, _, _), true) => "vol. {a}, no. {m} to vol. {b}, no. {n}"
+    (:run(_, _, _, _), false) => "{a}:{m}-{b}:{n}"
+    (:supplement(_, _), true) => "volume {a} supplement {m}"
+    (:supplement(_, _), false) => "v.{a} suppl.{m}"
+  }
+}
+
+fn Entry.words(self) -> Text {
+  place = if @drawn.has_supplements() { "{@place_words} with supplements" } else { @place_words }
+  match @drawn.says {
+    :has => place
+    :lacks => if @drawn.is_wordy { "lacking {place}" } else { "{place} missing" }
+    :incomplete => if @drawn.is_wordy { "incomplete: {place}" } else { "{place} (incomplete)" }
+  }
+}
+
+fn Entry.touches(self, issue: Published) -> Bool {
+  @spanned.has(issue) or @drawn.has_supplements() and issue.is_supplement and @in_volumes.has(issue)
+}
+
+fn Entry.issues(self) -> Set<Published> { Set.of(@in_volumes.keys().filter(it => @touches(it))) }
+
+fn Entry.is_by_number(self) -> Bool { @from.1 != 0 and @from.0 == @to.0 }
+
+// Whether a backward range may have been meant to take in the issue.
+fn Entry.may_mean(self, issue: Published) -> Bool {
+  @is_backward and not issue.is_supplement and @in_volumes.has(issue)
+}
+
+// Whether the entry keeps the issue from being held, however else it's claimed.
+fn Entry.doubts(self, issue: Published) -> Bool {
+  is_about_pages = @drawn.says == :incomplete and @from == @to
+  @touches(issue) and (is_about_pages or @is_backward) or @drawn.says != :has and @may_mean(issue)
+}
+
+// Whether the entry keeps the issue from being held, unless it's claimed by number.
+fn Entry.suspects(self, issue: Published) -> Bool {
+  @drawn.says == :incomplete and @from != @to and @touches(issue)
+    or @drawn.says != :has
+      and not @is_by_number()
+      and issue.is_supplement
+      and @in_volumes.has(issue)
+}
+
+fn Entry.takes_in(self, other: Entry) -> Bool {
+  if not other.issues().is_empty() and @issues().has_all(other.issues()) { return true }
+  if other.drawn.has_supplements() and not @drawn.has_supplements() { return false }
+  if @drawn.is_supplement() == other.drawn.is_supplement() {
+    return @from <= other.from and other.to <= @to
+  }
+
+  @drawn.has_supplements() and @from.0 <= other.from.0 <= @to.0
+}
+
+data Row { entries: List<Entry> }
+
+fn World.rows(self, claims: [Claim]) -> List<Row> {
+  var rows = List<Row>()
   for it in claims {
-    if rows.is_empty() or it.is_first_in_row() {
-      rows.push(it.words())
-    } else {
-      rows[rows.size - 1] += if it.follows_comma() { ", {it.words()}" } else { "; {it.words()}" }
+    if rows.is_empty() or it.is_first_in_row() { rows.push(Row { entries: [] }) }
+    rows[rows.size - 1].entries.push(@entry(it))
+  }
+
+  rows
+}
+
+fn Row.words(self) -> Text {
+  var words = @entries[0].words()
+  for it in @entries[1..] {
+    words += "{if it.drawn.follows_comma() { "," } else { ";" }} {it.words()}"
+  }
+
+  words
+}
+
+// Whether the row's claim to hold something may be meant as a gap in another row's run.
+fn Row.is_ambiguous(self, rows: [Row]) -> Bool {
+  first = @entries[0]
+  later = @entries[1..]
+  clause = later[..later.find_where(next => not next.drawn.follows_comma()) else later.size]
+  own = first.issues()
+  first.drawn.says == :has
+    and not own.is_empty()
+    and clause.any(next => not next.drawn.is_wordy and not first.takes_in(next))
+    and rows.any(row => {
+      run = row.entries[0]
+      run.drawn.says == :has and run.issues().has_all(own) and run.issues() != own
+    })
+}
+
+type Verdict = held | uncertain | missing
+
+// Gives each issue in the register its status, in the history's order.
+fn World.verdicts(self, rows: [Row]) -> Map<Published, Verdict> {
+  stated = rows.flat_map(row => row.entries)
+  ambiguous = rows.filter(row => row.is_ambiguous(rows)).map(row => row.entries[0])
+  var verdicts = Map<Published, Verdict>()
+  for issue in @published {
+    claims = stated.filter(it => it.drawn.says == :has and it.touches(issue))
+    is_in_doubt = stated.any(it => it.doubts(issue))
+      or ambiguous.any(it => it.touches(issue))
+      or stated.any(it => it.suspects(issue)) and not claims.any(it => it.is_by_number())
+    if stated.any(it => it.drawn.says == :lacks and it.touches(issue)) {
+      verdicts[issue] = :missing
+    } else if not claims.is_empty() and not is_in_doubt {
+      verdicts[issue] = :held
+    } else if stated.any(
+      it => it.drawn.says != :lacks and (it.touches(issue) or it.may_mean(issue))
+    ) {
+      verdicts[issue] = :uncertain
     }
   }
 
-  "library,journal,statement\n" + rows.map(row => "Ash,A,\"{row}\"\n").join("")
+  // Claims by number are believed so long as the volume's gap can be somewhere else.
+  suspected =
+    @published.filter(issue => not issue.is_supplement and stated.any(it => it.suspects(issue)))
+  for _, issues in suspected.group_by(issue => issue.volume) {
+    if issues.all(issue => verdicts.get(issue) == :held) {
+      for issue in issues { verdicts[issue] = :uncertain }
+    }
+  }
+
+  verdicts
+}
+
+fn expected_register(verdicts: Map<Published, Verdict>) -> Text {
+  var text = "library,journal,title,volume,kind,number,year,status,binding\n"
+  for it, verdict in verdicts {
+    kind = if it.is_supplement { "supplement" } else { "issue" }
+    text += "Ash,{it.title()},{label(it.volume)},{kind},{label(it.number)},{it.years()},{verdict.name},\n"
+  }
+
+  text
+}
+
+fn statements_file(rows: [Row]) -> Text {
+  "library,journal,statement\n" + rows.map(row => "Ash,A,\"{row.words()}\"\n").join("")
 }
 
 // Returns the register and the normalized statements.
-fn run_pipeline(history_file: Str, statements_file: Str) -> (Text, Text) {
-  known = history.read_history(history_file)
+fn run_pipeline(world: World, statements: Str) -> (Text, Text) {
+  known = history.read_history(world.history_file())
   var written = List<u8>()
   outcome = register.write(
     known,
-    consortium.read_statements(known, statements_file),
+    consortium.read_statements(known, statements),
     bytes => written.extend(bytes),
   )
   expect outcome.skipped_rows() == 0
   (written.into_text() else panic("the register is text"), outcome.statements_file)
 }
 
+fn expect_as_modeled(world: World, claims: [Claim]) {
+  rows = world.rows(claims)
+  expected = expected_register(world.verdicts(rows))
+  (written, normalized) = run_pipeline(world, statements_file(rows))
+  expect written == expected
+  expect run_pipeline(world, normalized) == (expected, normalized)
+}
+
 test "the register matches the model, and so does that of the normalized statements" (
-  later: [Pattern; 4],
-  renamed_after: Volume,
+  plan: WorldPlan,
   claims: List<Claim>,
 ) {
-  var patterns: List<Pattern> = [:combined], published = List<Published>()
-  patterns.extend(later)
-  for at, pattern in patterns {
-    for issue in pattern.issues { published.push(Published { volume: at + 1, issue }) }
-  }
+  world = plan.build()
+  expect_as_modeled(world, claims)
 
-  ambiguous = ambiguous_claims(claims, published)
-  var history_file = "journal,title,continues,volume,year,issues\n"
-  var expected = "library,journal,title,volume,kind,number,year,status,binding\n"
-  for volume in 1..=5 {
-    pattern = patterns[volume - 1]
-    if pattern == :suspended { continue }
-    (title, former) = if volume <= renamed_after { ("A,Soil", "") } else { ("B,Earth", "A") }
-    history_file += "{title},{former},{volume},195{volume},\"{pattern.cell}\"\n"
-    for issue in pattern.issues {
-      status = model_status(claims, ambiguous, volume, pattern, issue) else continue
-      number = if issue.0 == issue.1 { "{issue.0}" } else { "{issue.0}/{issue.1}" }
-      expected += "Ash,{title},{volume},issue,{number},195{volume},{status},\n"
-    }
-  }
-
-  (written, normalized) = run_pipeline(history_file, statement_rows(claims))
-  expect written == expected
-  expect run_pipeline(history_file, normalized) == (expected, normalized)
+  // A long list leaves nearly everything missing, which would hide the other rules.
+  for few in claims.chunks(4) { expect_as_modeled(world, few) }
 }

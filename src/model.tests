@@ -27,6 +27,8 @@ fn label(numbers: (Int, Int)) -> Text {
 
 fn Published.years(self) -> Text { label((1950 + @volume.0, 1950 + @volume.1)) }
 
+fn Published.is_dated(self, year: Int) -> Bool { @volume.0 <= year - 1950 <= @volume.1 }
+
 fn Published.title(self) -> Str {
   if @is_renamed { "B,Earth" } else { "A,Soil" }
 }
@@ -82,8 +84,12 @@ type Place =
   | issue(Volume, IssueNumber)
   | run(Volume, IssueNumber, Volume, IssueNumber)
   | supplement(Volume, IssueNumber)
+  | onward(Volume)
 
-type Says = has | lacks | incomplete
+type Says = has | lacks | incomplete | unsure
+
+// How many years after its first volume an entry is dated.
+type Delay = Int where 0 <= it <= 1
 
 data Claim {
   says: Says,
@@ -92,6 +98,8 @@ data Claim {
   starts_row: Bool,
   prefers_comma: Bool,
   adds_supplements: Bool,
+  delay: Delay?,
+  is_filed_as_renamed: Bool,  // only counts for the first claim of a row
 }
 
 // A claim to hold something starts a row, since one that repeats its row's holdings is ambiguous.
@@ -112,6 +120,7 @@ fn Place.ends(self, world: World) -> ((Int, Int), (Int, Int)) {
     :volumes(a, b) => ((min(a, b), 0), (max(a, b), 99))
     :issue(volume, number) | :supplement(volume, number) => ((volume, number), (volume, number))
     :run(a, m, b, n) => ((a, m), (b, n))
+    :onward(volume) => ((volume, 0), (99, 99))
   }
 
   from = (world.as_written(one.0).0, one.1)
@@ -128,9 +137,11 @@ data Entry {
   spanned: Set<Published>,     // what's between its ends
   in_volumes: Set<Published>,  // all that's in the volumes that it has any of
   is_backward: Bool,           // in a combined volume
+  wrong_year: Int?,
+  reaches_renamed: Bool,  // whether it goes on into the later title, if it's open
 }
 
-fn World.entry(self, drawn: Claim) -> Entry {
+fn World.entry(self, drawn: Claim, is_filed_as_renamed: Bool) -> Entry {
   (from, to) = drawn.place.ends(self)
   start = (@volume_of(from.0).0, from.1)
   end = (@volume_of(to.0).0, to.1)
@@ -149,29 +160,49 @@ fn World.entry(self, drawn: Claim) -> Entry {
     spanned: Set.of(spanned),
     in_volumes: Set.of(in_volumes),
     is_backward: start > end,
+    wrong_year: @wrong_year(drawn),
+    reaches_renamed: is_filed_as_renamed or spanned.all(it => it.is_renamed),
   }
+}
+
+fn World.wrong_year(self, drawn: Claim) -> Int? {
+  volume = drawn.place.ends(self).0.0
+  year = 1950 + volume + try drawn.delay
+  is_wrong = if @published.first_where(it => it.volume == @volume_of(volume)) is some(issue) {
+    not issue.is_dated(year)
+  } else {
+    drawn.says != :has and @published.any(it => it.is_dated(year))
+  }
+
+  if is_wrong { year } else { none }
 }
 
 fn World.place_words(self, drawn: Claim) -> Text {
   ((first, m), (last, n)) = drawn.place.ends(self)
   (a, b) = (label(@as_written(first)), label(@as_written(last)))
+  year = if drawn.delay is some(delay) { " ({1950 + first + delay})" } else { "" }
   match (drawn.place, drawn.is_wordy) {
-    (:volumes(_, _), true) => "volumes {a} to {b}"
-    (:volumes(_, _), false) => "v.{a}-{b}"
+    (:volumes(_, _), true) => "volumes {a}{year} to {b}"
+    (:volumes(_, _), false) => "v.{a}{year}-{b}"
     // A bare "3/4" after "lacking" could be an issue, and is refused.
-    (:issue(_, _), true) => "{if a.has('/') { "volume " } else { "" }}{a} number {m}"
-    (:issue(_, _), false) => "v.{a}:no.{m}"
-    (:run(_, _, _, _), true) => "vol. {a}, no. {m} to vol. {b}, no. {n}"
-    (:run(_, _, _, _), false) => "{a}:{m}-{b}:{n}"
-    (:supplement(_, _), true) => "volume {a} supplement {m}"
-    (:supplement(_, _), false) => "v.{a} suppl.{m}"
+    (:issue(_, _), true) => "{if a.has('/') { "volume " } else { "" }}{a} number {m}{year}"
+    (:issue(_, _), false) => "v.{a}{year}:no.{m}"
+    (:run(_, _, _, _), true) => "vol. {a}, no. {m}{year} to vol. {b}, no. {n}"
+    (:run(_, _, _, _), false) => "{a}:{m}{year}-{b}:{n}"
+    (:supplement(_, _), true) => "volume {a} supplement {m}{year}"
+    (:supplement(_, _), false) => "v.{a}{year} suppl.{m}"
+    (:onward(_), _) => "v.{a}{year}-"
   }
 }
+
+fn Entry.is_open(self) -> Bool { @drawn.place is :onward(_) }
 
 fn Entry.words(self) -> Text {
   place = if @drawn.has_supplements() { "{@place_words} with supplements" } else { @place_words }
   match @drawn.says {
     :has => place
+    :lacks if @is_open() and not @drawn.is_wordy => "{place} (missing)"
+    :unsure => if @drawn.is_wordy { "uncertain: {place}" } else { "{place} (?)" }
     :lacks => if @drawn.is_wordy { "lacking {place}" } else { "{place} missing" }
     :incomplete => if @drawn.is_wordy { "incomplete: {place}" } else { "{place} (incomplete)" }
   }
@@ -183,6 +214,15 @@ fn Entry.touches(self, issue: Published) -> Bool {
 
 fn Entry.issues(self) -> Set<Published> { Set.of(@in_volumes.keys().filter(it => @touches(it))) }
 
+// An open range is taken to stop with its title.
+fn Entry.reaches(self, issue: Published) -> Bool {
+  @touches(issue) and (not @is_open() or @reaches_renamed or not issue.is_renamed)
+}
+
+fn Entry.claims(self, issue: Published) -> Bool {
+  @drawn.says == :has and @touches(issue) and (not @is_open() or issue.volume.0 <= @from.0)
+}
+
 fn Entry.is_by_number(self) -> Bool { @from.1 != 0 and @from.0 == @to.0 }
 
 // Whether a backward range may have been meant to take in the issue.
@@ -193,7 +233,9 @@ fn Entry.may_mean(self, issue: Published) -> Bool {
 // Whether the entry keeps the issue from being held, however else it's claimed.
 fn Entry.doubts(self, issue: Published) -> Bool {
   is_about_pages = @drawn.says == :incomplete and @from == @to
-  @touches(issue) and (is_about_pages or @is_backward) or @drawn.says != :has and @may_mean(issue)
+  is_doubtful = @drawn.says == :unsure or is_about_pages or @is_backward or @wrong_year is not none
+  could_be_meant = @may_mean(issue) or @wrong_year is some(year) and issue.is_dated(year)
+  is_doubtful and @touches(issue) or @drawn.says != :has and could_be_meant
 }
 
 // Whether the entry keeps the issue from being held, unless it's claimed by number.
@@ -215,16 +257,26 @@ fn Entry.takes_in(self, other: Entry) -> Bool {
   @drawn.has_supplements() and @from.0 <= other.from.0 <= @to.0
 }
 
-data Row { entries: List<Entry> }
+data Row { is_filed_as_renamed: Bool, entries: List<Entry> = [] }
 
 fn World.rows(self, claims: [Claim]) -> List<Row> {
   var rows = List<Row>()
   for it in claims {
-    if rows.is_empty() or it.is_first_in_row() { rows.push(Row { entries: [] }) }
-    rows[rows.size - 1].entries.push(@entry(it))
+    if rows.is_empty() or it.is_first_in_row() {
+      rows.push(Row {
+        is_filed_as_renamed: it.is_filed_as_renamed and @published.any(issue => issue.is_renamed),
+      })
+    }
+
+    edit row = rows[rows.size - 1]
+    row.entries.push(@entry(it, row.is_filed_as_renamed))
   }
 
   rows
+}
+
+fn Row.journal(self) -> Str {
+  if @is_filed_as_renamed { "B" } else { "A" }
 }
 
 fn Row.words(self) -> Text {
@@ -247,7 +299,8 @@ fn Row.is_ambiguous(self, rows: [Row]) -> Bool {
     and clause.any(next => not next.drawn.is_wordy and not first.takes_in(next))
     and rows.any(row => {
       run = row.entries[0]
-      run.drawn.says == :has and run.issues().has_all(own) and run.issues() != own
+      reached = Set.of(run.issues().keys().filter(it => run.reaches(it)))
+      run.drawn.says == :has and reached.has_all(own) and reached != own
     })
 }
 
@@ -259,7 +312,7 @@ fn World.verdicts(self, rows: [Row]) -> Map<Published, Verdict> {
   ambiguous = rows.filter(row => row.is_ambiguous(rows)).map(row => row.entries[0])
   var verdicts = Map<Published, Verdict>()
   for issue in @published {
-    claims = stated.filter(it => it.drawn.says == :has and it.touches(issue))
+    claims = stated.filter(it => it.claims(issue))
     is_in_doubt = stated.any(it => it.doubts(issue))
       or ambiguous.any(it => it.touches(issue))
       or stated.any(it => it.suspects(issue)) and not claims.any(it => it.is_by_number())
@@ -268,7 +321,7 @@ fn World.verdicts(self, rows: [Row]) -> Map<Published, Verdict> {
     } else if not claims.is_empty() and not is_in_doubt {
       verdicts[issue] = :held
     } else if stated.any(
-      it => it.drawn.says != :lacks and (it.touches(issue) or it.may_mean(issue))
+      it => it.drawn.says != :lacks and (it.reaches(issue) or it.may_mean(issue))
     ) {
       verdicts[issue] = :uncertain
     }
@@ -297,7 +350,8 @@ fn expected_register(verdicts: Map<Published, Verdict>) -> Text {
 }
 
 fn statements_file(rows: [Row]) -> Text {
-  "library,journal,statement\n" + rows.map(row => "Ash,A,\"{row.words()}\"\n").join("")
+  "library,journal,statement\n"
+    + rows.map(row => "Ash,{row.journal()},\"{row.words()}\"\n").join("")
 }
 
 // Returns the register and the normalized statements.

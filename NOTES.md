@@ -82,6 +82,8 @@ Bindings
   statement claims are reported.
 - An issue that two bindings list is assigned to neither, and reported. An issue with no binding isn't
   reported, since it may be loose.
+- Rule 3 is about the normalized statements alone. If they're given back with the bindings, a held
+  issue becomes uncertain where a binding is incomplete and no other issue is left to be its gap.
 - Rows with the same library, journal and binding describe one binding.
 
 Output

@@ -94,3 +94,11 @@ test "a binding's contents are neither such a run nor such an entry" {
   expect read_together([run], [gaps, run]) == ["v.1-v.2; lacking: v.3", "contradicted v.1-3"]
   expect read_together([gaps], [run]) == ["v.1; lacking: v.3"]
 }
+
+test "an incomplete binding is weighed afresh against the normalized statements" {
+  contents = "v.1 no.1-2 incomplete"
+  normalized = read_together(["v.1 no.1-2", "v.1 incomplete"], [contents])[0]
+  expect normalized == "v.1:no.1-no.2; uncertain: v.1:no.3"
+  expect read_together([normalized])[0] == normalized
+  expect read_together([normalized], [contents])[0] == "uncertain: v.1"
+}

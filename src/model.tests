@@ -1,11 +1,13 @@
 // Compares the whole pipeline with a plain model, on generated histories and statements. The model
 // works on pairs of numbers and sets of issues, and shares no code with the program.
+import csv
 import ./consortium
 import ./history
 import ./register
 
 type Volume = Int where 1 <= it <= 5
 type IssueNumber = Int where 1 <= it <= 5
+type BindingId = Int where 1 <= it <= 3
 type SupplementCount = Int where 0 <= it <= 2
 
 // What a volume published. `issues` gives each one's first and last number.
@@ -100,6 +102,7 @@ data Claim {
   adds_supplements: Bool,
   delay: Delay?,
   is_filed_as_renamed: Bool,  // only counts for the first claim of a row
+  binding: BindingId,         // the same, and only in the bindings file
 }
 
 // A claim to hold something starts a row, since one that repeats its row's holdings is ambiguous.
@@ -257,7 +260,7 @@ fn Entry.takes_in(self, other: Entry) -> Bool {
   @drawn.has_supplements() and @from.0 <= other.from.0 <= @to.0
 }
 
-data Row { is_filed_as_renamed: Bool, entries: List<Entry> = [] }
+data Row { is_filed_as_renamed: Bool, binding: BindingId, entries: List<Entry> = [] }
 
 fn World.rows(self, claims: [Claim]) -> List<Row> {
   var rows = List<Row>()
@@ -265,6 +268,7 @@ fn World.rows(self, claims: [Claim]) -> List<Row> {
     if rows.is_empty() or it.is_first_in_row() {
       rows.push(Row {
         is_filed_as_renamed: it.is_filed_as_renamed and @published.any(issue => issue.is_renamed),
+        binding: it.binding,
       })
     }
 
@@ -307,16 +311,17 @@ fn Row.is_ambiguous(self, rows: [Row]) -> Bool {
 type Verdict = held | uncertain | missing
 
 // Gives each issue in the register its status, in the history's order.
-fn World.verdicts(self, rows: [Row]) -> Map<Published, Verdict> {
+fn World.verdicts(self, rows: [Row], shelved: [Row] = []) -> Map<Published, Verdict> {
   stated = rows.flat_map(row => row.entries)
+  said = stated + shelved.flat_map(row => row.entries)
   ambiguous = rows.filter(row => row.is_ambiguous(rows)).map(row => row.entries[0])
   var verdicts = Map<Published, Verdict>()
   for issue in @published {
     claims = stated.filter(it => it.claims(issue))
-    is_in_doubt = stated.any(it => it.doubts(issue))
+    is_in_doubt = said.any(it => it.doubts(issue))
       or ambiguous.any(it => it.touches(issue))
-      or stated.any(it => it.suspects(issue)) and not claims.any(it => it.is_by_number())
-    if stated.any(it => it.drawn.says == :lacks and it.touches(issue)) {
+      or said.any(it => it.suspects(issue)) and not claims.any(it => it.is_by_number())
+    if said.any(it => it.drawn.says == :lacks and it.touches(issue)) {
       verdicts[issue] = :missing
     } else if not claims.is_empty() and not is_in_doubt {
       verdicts[issue] = :held
@@ -329,7 +334,7 @@ fn World.verdicts(self, rows: [Row]) -> Map<Published, Verdict> {
 
   // Claims by number are believed so long as the volume's gap can be somewhere else.
   suspected =
-    @published.filter(issue => not issue.is_supplement and stated.any(it => it.suspects(issue)))
+    @published.filter(issue => not issue.is_supplement and said.any(it => it.suspects(issue)))
   for _, issues in suspected.group_by(issue => issue.volume) {
     if issues.all(issue => verdicts.get(issue) == :held) {
       for issue in issues { verdicts[issue] = :uncertain }
@@ -339,49 +344,125 @@ fn World.verdicts(self, rows: [Row]) -> Map<Published, Verdict> {
   verdicts
 }
 
-fn expected_register(verdicts: Map<Published, Verdict>) -> Text {
+data Binding { id: BindingId, first_row: Row, issues: Set<Published> }
+
+// All that one library says, and what should come of it.
+data Model {
+  world: World,
+  rows: List<Row>,
+  shelved: List<Row>,
+  verdicts: Map<Published, Verdict>,
+  bindings: List<Binding>,
+}
+
+fn Model.new(world: World, claims: [Claim], contents: [Claim]) -> Model {
+  (rows, shelved) = (world.rows(claims), world.rows(contents))
+  bindings = shelved.group_by(row => row.binding).map((id, own) => {
+    alone = world.verdicts(own)
+    Binding {
+      id,
+      first_row: own[0],
+      issues: Set.of(alone.keys().filter(it => alone[it] != :missing)),
+    }
+  })
+
+  Model { world, rows, shelved, verdicts: world.verdicts(rows, shelved), bindings }
+}
+
+fn Model.binding_of(self, issue: Published) -> BindingId? {
+  if @verdicts.get(issue) == :missing { return none }
+  if @bindings.filter(it => it.issues.has(issue)) is [only] { only.id } else { none }
+}
+
+fn Model.statements_file(self) -> Text {
+  "library,journal,statement\n"
+    + @rows.map(row => "Ash,{row.journal()},\"{row.words()}\"\n").join("")
+}
+
+fn Model.bindings_file(self) -> Text {
+  "library,journal,binding,contents\n"
+    + @shelved.map(row => "Ash,{row.journal()},{row.binding},\"{row.words()}\"\n").join("")
+}
+
+// Returns the register of these issues, each in the binding that `binding_of` gives.
+fn Model.register(self, issues: [Published], binding_of: fn(Published) -> BindingId?) -> Text {
   var text = "library,journal,title,volume,kind,number,year,status,binding\n"
-  for it, verdict in verdicts {
+  for it in issues {
     kind = if it.is_supplement { "supplement" } else { "issue" }
-    text += "Ash,{it.title()},{label(it.volume)},{kind},{label(it.number)},{it.years()},{verdict.name},\n"
+    id = if binding_of(it) is some(id) { "{id}" } else { "" }
+    text += "Ash,{it.title()},{label(it.volume)},{kind},{label(it.number)},{it.years()},{@verdicts[it].name},{id}\n"
   }
 
   text
 }
 
-fn statements_file(rows: [Row]) -> Text {
-  "library,journal,statement\n"
-    + rows.map(row => "Ash,{row.journal()},\"{row.words()}\"\n").join("")
-}
+data Files { register: Text, statements: Text, volumes: Text }
 
-// Returns the register and the normalized statements.
-fn run_pipeline(world: World, statements: Str) -> (Text, Text) {
+fn run_pipeline(world: World, statements: Str, bindings: Str? = none) -> Files {
   known = history.read_history(world.history_file())
-  var written = List<u8>()
-  outcome = register.write(
-    known,
-    consortium.read_statements(known, statements),
-    bytes => written.extend(bytes),
-  )
+  var members = consortium.read_statements(known, statements), written = List<u8>()
+  if bindings is some(text) { members.read_bindings(known, text) }
+  outcome = register.write(known, members, bytes => written.extend(bytes))
   expect outcome.skipped_rows() == 0
-  (written.into_text() else panic("the register is text"), outcome.statements_file)
+  Files {
+    register: written.into_text() else panic("the register is text"),
+    statements: outcome.statements_file,
+    volumes: outcome.volumes_file,
+  }
 }
 
-fn expect_as_modeled(world: World, claims: [Claim]) {
-  rows = world.rows(claims)
-  expected = expected_register(world.verdicts(rows))
-  (written, normalized) = run_pipeline(world, statements_file(rows))
-  expect written == expected
-  expect run_pipeline(world, normalized) == (expected, normalized)
+fn Model.expect_volumes(self, file: Str) {
+  listed = csv.rows(file, ',')[1..]
+  expect listed.size == @bindings.size
+  for at, it in @bindings {
+    [library, journal, id, contents, held, uncertain] =
+      listed[at] else panic("there are six columns")
+    issues = @verdicts.keys().filter(issue => @binding_of(issue) == it.id)
+    expect (library, journal, id) == ("Ash", it.first_row.journal(), "{it.id}")
+    expect held == "{issues.count(issue => @verdicts[issue] == :held)}"
+    expect uncertain == "{issues.count(issue => @verdicts[issue] == :uncertain)}"
+    expect contents.is_empty() == issues.is_empty()
+    if not issues.is_empty() {
+      expanded = run_pipeline(@world, "library,journal,statement\nAsh,A,\"{contents}\"\n")
+      expect expanded.register == @register(issues, _ => none)
+    }
+  }
 }
 
-test "the register matches the model, and so does that of the normalized statements" (
+fn Model.expect_same_files(self) {
+  issues = @verdicts.keys()
+  written = run_pipeline(@world, @statements_file(), @bindings_file())
+  expect written.register == @register(issues, it => @binding_of(it))
+  @expect_volumes(written.volumes)
+
+  // The normalized statements give the same issues.
+  unbound = run_pipeline(@world, written.statements)
+  expect unbound.register == @register(issues, _ => none)
+  expect unbound.statements == written.statements
+
+  // So they do with the bindings, but for held issues that a binding says may be gaps.
+  bound = run_pipeline(@world, written.statements, @bindings_file()).register.lines()
+  expect bound.size == issues.size + 1
+  for at, line in written.register.lines()[1..] {
+    may_be_gap = @shelved.any(row => row.entries.any(it => it.suspects(issues[at])))
+    expect bound[at + 1] == line
+      or may_be_gap and bound[at + 1] == line.replace(",held,", ",uncertain,")
+  }
+}
+
+test "the files match the model, and so does the register of the normalized statements" (
   plan: WorldPlan,
   claims: List<Claim>,
+  contents: List<Claim>,
 ) {
   world = plan.build()
-  expect_as_modeled(world, claims)
+  Model(world, claims, []).expect_same_files()
+  Model(world, claims, contents).expect_same_files()
 
   // A long list leaves nearly everything missing, which would hide the other rules.
-  for few in claims.chunks(4) { expect_as_modeled(world, few) }
+  shelves = contents.chunks(3)
+  for at, few in claims.chunks(4) {
+    Model(world, few, []).expect_same_files()
+    if shelves.get(at) is some(shelf) { Model(world, few, shelf).expect_same_files() }
+  }
 }

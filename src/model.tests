@@ -344,7 +344,7 @@ fn World.verdicts(self, rows: [Row], shelved: [Row] = []) -> Map<Published, Verd
   verdicts
 }
 
-data Binding { id: BindingId, first_row: Row, issues: Set<Published> }
+data Binding { id: BindingId, first_row: Size, issues: Set<Published> }
 
 // All that one library says, and what should come of it.
 data Model {
@@ -361,7 +361,7 @@ fn Model.new(world: World, claims: [Claim], contents: [Claim]) -> Model {
     alone = world.verdicts(own)
     Binding {
       id,
-      first_row: own[0],
+      first_row: shelved.find_where(row => row.binding == id) else panic("a row has this id"),
       issues: Set.of(alone.keys().filter(it => alone[it] != :missing)),
     }
   })
@@ -396,7 +396,122 @@ fn Model.register(self, issues: [Published], binding_of: fn(Published) -> Bindin
   text
 }
 
-data Files { register: Text, statements: Text, volumes: Text }
+// Returns the issue that one end of an entry names, or for a whole volume, any of its issues.
+fn World.issue_at(self, end: (Int, Int), is_supplement: Bool) -> Published? {
+  @published.first_where(it => {
+    it.volume.0 <= end.0 <= it.volume.1
+      and it.is_supplement == is_supplement
+      and (end.1 is 0 | 99 or it.number.0 <= end.1 <= it.number.1)
+  })
+}
+
+// Returns what the report should say of an entry, apart from how it sits with others.
+fn World.concerns(self, row: Row, it: Entry) -> List<Text> {
+  is_supplement = it.drawn.is_supplement()
+  to = if it.is_open() { (it.from.0, 99) } else { it.to }
+  (first, last) = (@issue_at(it.from, is_supplement), @issue_at(to, is_supplement))
+  is_unpublished = first is none
+    or last is none
+    or (any volume in it.from.0..=to.0 { @issue_at((volume, 0), false) is none })
+    or it.is_by_number()
+      and any number in it.from.1..=to.1 { @issue_at((to.0, number), is_supplement) is none }
+  starts_inside =
+    first is some(issue) and (issue.volume.0 < it.from.0 or issue.number.0 < it.from.1)
+  ends_inside = last is some(issue)
+    and not it.is_open()
+    and (issue.volume.1 > @as_written(to.0).1 or issue.number.1 > to.1)
+  candidates: List<(Text, Bool)> = [
+    ("incomplete", it.drawn.says == :incomplete),
+    ("uncertain", it.drawn.says == :unsure),
+    ("open range", it.drawn.says == :has and it.is_open()),
+    ("never published", is_unpublished),
+    ("wrong year", it.wrong_year is not none),
+    ("ambiguous", it.is_backward),
+    ("part of a combined issue", starts_inside or ends_inside),
+    (
+      "other title",
+      it.spanned.any(
+        issue => issue.volume.0 <= to.0 and issue.is_renamed != row.is_filed_as_renamed
+      ),
+    ),
+  ]
+
+  candidates.filter(((_, applies)) => applies).map(((concern, _)) => concern)
+}
+
+// Returns the gaps outside the row's holdings that follow a gap inside them.
+fn Row.stray_gaps(self) -> List<Entry> {
+  run = @entries[0]
+  if run.drawn.says != :has or run.spanned.is_empty() { return [] }
+  gaps = @entries.filter(it => it.drawn.says == :lacks and not it.spanned.is_empty())
+  inside = gaps.map(gap => {
+    issues = gap.spanned.keys()
+    run.touches(issues[0]) or run.touches(issues[issues.size - 1])
+  })
+
+  var stray = List<Entry>()
+  for at, gap in gaps {
+    if not inside[at] and inside[..at].has(true) { stray.push(gap) }
+  }
+
+  stray
+}
+
+// A line of the report, without its detail. `at` is the row's position in its file.
+fn Row.report_line(self, file: Str, at: Size, concern: Str, words: Str) -> Text {
+  "Ash|{@journal()}|{file}|{at + 2}|{concern}|{words}"
+}
+
+fn Model.report(self) -> Set<Text> {
+  var lines = List<Text>()
+  for file in ["statements", "bindings"] {
+    for at, row in if file == "statements" { @rows } else { @shelved } {
+      for it in row.entries {
+        lines += @world.concerns(row, it)
+          .map(concern => row.report_line(file, at, concern, it.place_words))
+      }
+
+      lines += row.stray_gaps().map(it => row.report_line(file, at, "ambiguous", it.place_words))
+    }
+  }
+
+  for at, row in @rows {
+    first = row.entries[0]
+    if row.is_ambiguous(@rows) {
+      // That takes in all that the row holds, so nothing is left to be contradicted.
+      lines.push(row.report_line("statements", at, "ambiguous", first.place_words))
+    } else if @world.verdicts([row])
+        .any((issue, alone) => alone == :held and @verdicts[issue] != :held) {
+      lines.push(row.report_line("statements", at, "contradicted", row.words()))
+    }
+  }
+
+  for it in @bindings {
+    lines += @concerns(it).map(
+      concern => @shelved[it.first_row].report_line("bindings", it.first_row, concern, "{it.id}")
+    )
+  }
+
+  Set.of(lines)
+}
+
+fn Model.concerns(self, it: Binding) -> List<Text> {
+  var concerns = List<Text>()
+  if it.issues.any(issue => not @verdicts.has(issue)) { concerns.push("unclaimed binding") }
+  if not it.issues.is_empty() and it.issues.all(issue => @verdicts.get(issue) == :missing) {
+    concerns.push("contradicted")
+  }
+
+  if it.issues.any(
+    issue => @verdicts.get(issue) is some(:held | :uncertain) and @binding_of(issue) is none
+  ) {
+    concerns.push("overlapping bindings")
+  }
+
+  concerns
+}
+
+data Files { register: Text, statements: Text, volumes: Text, report: Text }
 
 fn run_pipeline(world: World, statements: Str, bindings: Str? = none) -> Files {
   known = history.read_history(world.history_file())
@@ -408,6 +523,7 @@ fn run_pipeline(world: World, statements: Str, bindings: Str? = none) -> Files {
     register: written.into_text() else panic("the register is text"),
     statements: outcome.statements_file,
     volumes: outcome.volumes_file,
+    report: outcome.report_file(),
   }
 }
 
@@ -418,7 +534,7 @@ fn Model.expect_volumes(self, file: Str) {
     [library, journal, id, contents, held, uncertain] =
       listed[at] else panic("there are six columns")
     issues = @verdicts.keys().filter(issue => @binding_of(issue) == it.id)
-    expect (library, journal, id) == ("Ash", it.first_row.journal(), "{it.id}")
+    expect (library, journal, id) == ("Ash", @shelved[it.first_row].journal(), "{it.id}")
     expect held == "{issues.count(issue => @verdicts[issue] == :held)}"
     expect uncertain == "{issues.count(issue => @verdicts[issue] == :uncertain)}"
     expect contents.is_empty() == issues.is_empty()
@@ -434,6 +550,8 @@ fn Model.expect_same_files(self) {
   written = run_pipeline(@world, @statements_file(), @bindings_file())
   expect written.register == @register(issues, it => @binding_of(it))
   @expect_volumes(written.volumes)
+  reported = csv.rows(written.report, ',')[1..].map(cells => cells[..6].join("|"))
+  expect Set.of(reported).keys().sorted() == @report().keys().sorted()
 
   // The normalized statements give the same issues.
   unbound = run_pipeline(@world, written.statements)

@@ -57,3 +57,12 @@ test "a bad row is refused with its line" {
   )
   expect journals("A,Soil,,1,1950,1\n{row}\n") fails BadInput { line: 3, .. }
 }
+
+test "only regular issues show whether the numbering carries on" {
+  expect journals("A,Soil,,1,1950,\"1, suppl.1\"\nB,Earth,A,1,1950,2\n")
+    == ["A v.1:no.1, B v.1:no.2, A v.1:suppl.1"]
+  expect journals("A,Soil,,2,1950,1\nB,Earth,A,1,1951,suppl.1\nB,,,3,1952,1\n")
+    == ["B v.1:suppl.1, A v.2:no.1, B v.3:no.1"]
+  expect journals("A,Soil,,1,1950,1\nB,Earth,A,2,1951,suppl.1\n") == ["A v.1:no.1", "B v.2:suppl.1"]
+  expect journals("A,Soil,,1,1950,suppl.1\nB,Earth,A,2,1951,1\n") == ["A v.1:suppl.1", "B v.2:no.1"]
+}

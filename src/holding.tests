@@ -98,6 +98,8 @@ test "a bare number that could be a volume leaves that volume uncertain" {
   expect issues(["v.7-8, lacking v.7:no.1, 8"]) == "7:1! 7:2 8:1? 8:2?"
   expect issues(["v.7-8, lacking 7:2-8"]) == "7:1 7:2! 8:1? 8:2?"
   expect issues(["v.1, v.3, lacking 1:2-3"]) == "1:1 1:2! 1:3! 3:1 3:3"
+  expect issues(["v.1:no.1, 7-v.8:no.1"])
+    == "1:1 2:1? 2:2/3? 2:4? 3:1? 3:3? 5/6:1? 5/6:2? 7:1? 7:2? 8:1?"
   expect issues(["v.7:no.1, 8"]) == "7:1 8:1? 8:2?"
   expect issues(["1 no.1, 3"]) == "1:1 1:3? 3:1? 3:3?"
   expect issues(["v.1:no.1, 3"]) == "1:1 1:3"

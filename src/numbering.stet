@@ -78,6 +78,6 @@ expect read_span("2/3/4") == Span { first: 2, last: 4 }
 expect read_span(each("", "3/2", "2/2", "2/", "-1", "1000000", "4a")) is none
 expect read_years(each("1999/00", "1999-2000")) == Span { first: 1999, last: 2000 }
 expect read_years("1950") == Span.single(1950)
-expect read_years(each("50", "1950/1949", "1950-", "")) is none
+expect read_years(each("50", "1950/1949", "1950-", "1950-3000", "")) is none
 
 test "a span reads back from its label" (span: Span) { expect read_span(span.label()) == span }

@@ -29,3 +29,11 @@ test "the holes are exactly the wanted numbers that weren't published" (
     expect found.count(hole => hole.has(number)) == if is_hole { 1 } else { 0 }
   }
 }
+
+test "a volume that has only a supplement was published just as that" {
+  journal = history.read_history(
+    "journal,title,continues,volume,year,issues\nA,Soil,,1,1950,suppl.1\n"
+  ).journals[0]
+  expect never_published(journal, statement.parse("v.1 suppl.1")[0]) == []
+  expect never_published(journal, statement.parse("v.1")[0]) == ["v.1"]
+}

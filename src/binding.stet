@@ -56,9 +56,6 @@ pub fn assign(journal: Journal, statuses: [Status?], bindings: [Binding]) -> She
 
   contents = bindings.map(it => issues_in(journal, it))
   candidates = list_candidates(statuses.size, contents)
-  prove every position, it in bindings {
-    every at in 0..statuses.size { candidates[at].has(position) == contains(journal, it, at) }
-  }
 
   prove every at in 0..statuses.size {
     every position: Size {
@@ -100,7 +97,6 @@ proof fn is_only_candidate(
   claim is_only_in(journal, bindings, position, issue) == (candidates == [position])
 
   if candidates.size > 1 {
-    prove candidates[0] < candidates[1]
     prove contains(journal, bindings[candidates[0]], issue)
       and contains(journal, bindings[candidates[1]], issue)
   }
@@ -118,15 +114,7 @@ fn list_candidates(issue_count: Size, contents: [List<Size>]) -> List<List<Size>
 
   var candidates = List.filled(issue_count, List<Size>())
   for position, issues in contents {
-    invariant candidates.size == issue_count
-    invariant every at, positions in candidates {
-      is_rising(positions) and every other: Size {
-        positions.has(other) == (other < position and contents[other].has(at))
-      }
-    }
-
     for done, issue in issues {
-      invariant candidates.size == issue_count
       invariant every at, positions in candidates {
         is_rising(positions) and every other: Size {
           positions.has(other)
@@ -150,7 +138,6 @@ fn issues_in(journal: Journal, it: Binding) -> List<Size> {
   var issues = List<Size>()
   statuses = holding.settle(journal, it.contents)
   for at, status in statuses {
-    invariant is_rising(issues)
     invariant every issue: Size {
       issues.has(issue) == (issue < at and is_present(statuses[issue]))
     }

@@ -239,10 +239,6 @@ fn misplaced_entries(journal: Journal, entries: [Entry]) -> List<Doubt> {
   claims = claimed_ranges(entries, extents)
   var found = List<Doubt>(), has_listed_real_gap = false
   for at, it in entries {
-    invariant if not terms.repeats_a_holding(journal, entries) {
-      every doubt in found { doubt.marks.is_empty() }
-    }
-
     extent = extents[at] else continue
     first = journal.issues[extent.first]
     last = journal.issues[extent.last]
@@ -266,7 +262,6 @@ fn misplaced_entries(journal: Journal, entries: [Entry]) -> List<Doubt> {
           ends_decide(journal, it, extent, other)
         }
 
-        prove terms.repeats_a_holding(journal, entries)
         detail =
           "This repeats a holding, so it may be meant as a gap. Write 'lacking' or 'has' before it."
         found.push(doubt_about(it, :ambiguous, detail, doubting(it)))

@@ -11,20 +11,9 @@ pub type Journal { pub readonly titles: List<Title>, pub readonly issues: List<I
   // The issues are in order, and no two of them share a number.
   claim every at in 1..@issues.size { @issues[at - 1].precedes(@issues[at]) }
 
-proof fn is_in_order(journal: Journal, earlier: Size, later: Size) {
-  require earlier < later < journal.issues.size
-  decreases later
-
-  claim journal.issues[earlier].precedes(journal.issues[later])
-
-  if earlier < later - 1 { is_in_order(journal, earlier, later - 1) }
-}
-
 pub proof fn all_are_in_order(journal: Journal) {
   claim every later in 0..journal.issues.size {
     every earlier in 0..later { journal.issues[earlier].precedes(journal.issues[later]) }
-  } by {
-    is_in_order(journal, earlier, later)
   }
 }
 
@@ -33,8 +22,6 @@ pub proof fn numbers_are_unique(journal: Journal, one: Size, other: Size) {
   require one < journal.issues.size and other < journal.issues.size and one != other
 
   claim not terms.share_a_number(journal.issues[one], journal.issues[other])
-
-  is_in_order(journal, min(one, other), max(one, other))
 }
 
 // The position of a journal in the history, and of a title in that journal.

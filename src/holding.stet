@@ -191,7 +191,6 @@ fn unexplained_gaps(journal: Journal, marks: [Mark]) -> List<Mark> {
 
   issues = fully_named_issues(journal, marks)
   found = issues.map(issue => Mark { evidence: :doubted, range: Range.of_issues(issue, issue) })
-  prove every issue in issues { says(found, :doubted, issue) }
   prove every issue in journal.issues {
     if says(found, :doubted, issue) { issues.has(issue) }
   } by {

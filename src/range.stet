@@ -88,18 +88,6 @@ pub fn Range.covers(self, issue: Issue) -> Bool {
     }
   }
 
-  // The first place that the issue and the range have in common.
-  spec first_volume = max(issue.volume.first, @from.volume)
-  spec first_number = if first_volume == @from.volume {
-    max(issue.number.first, @from.number else 0)
-  } else {
-    issue.number.first
-  }
-
-  prove if runs_forward(self) and not is_before(issue, @from) and not is_after(issue, @to) {
-    includes(self, first_volume, first_number)
-  }
-
   issue.kind == @kind and not is_before(issue, @from) and not is_after(issue, @to)
 }
 

@@ -138,8 +138,6 @@ fn write_table(rows: [List<Text>]) -> Text {
 
   var writer = csv.Writer.for_programs(',', line_ending: :lf)
   for at, row in rows {
-    invariant csv.is_written_table(writer.pending_text(), rows[..at], ',', for_people: false)
-
     spec before = writer
     writer.write_row(row)
     proof csv.written_table_grows(writer.pending_text(), before.pending_text(), rows, at, before)

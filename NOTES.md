@@ -13,6 +13,12 @@ discard its copy on the strength of that record.
   - `v.11 no.1-4, no.3 and v.12 no.2 missing` lacks all of v.11, since only the last entry decides
     where a remark stops.
   - `v.1-12, no.3 missing` lacks everything from v.1 to v.12 no.3.
+- **Should a gap in a combined volume that was never combined be narrower?** If v.7 and v.8 came out
+  separately, `lacking v.7/8 no.2` lacks everything from v.7 no.2 to v.8 no.2, against rule 8. It's
+  reported as never published, and which issue is meant can't be told.
+- **Should a range across the two numbers of a combined volume be doubted?** In v.5/6,
+  `lacking v.5 no.2-v.6 no.3` lacks no.2 and no.3, and no.1 and no.4 stay held, with no line in the
+  report. A library that took them for two volumes may lack more.
 - **Should "except" be unreadable after any gap?** `lacking v.3-5 except v.4` and
   `lacking v.5 no.1-4 except no.2` record the exception as missing too.
 

@@ -54,25 +54,54 @@ with v.3 in it, in that row or another, is v.3 uncertain and reported as ambiguo
 write `lacking v.3, v.7` or `v.3 and v.7 missing`.
 
 ## What's proved and what's tested
-These are proved, for statements as they've been parsed:
-- An issue is recorded as missing exactly when one of the library's rows lists it as missing. So it's
-  never recorded as held. A missing issue is in no binding.
-- If a statement calls a volume or a closed range incomplete, its issues are uncertain, apart from
-  those that are listed as missing or claimed by number.
-- Each issue that has a status gets exactly one record for that library, with that status.
-- A range of issues takes in a combined issue if it includes any of its numbers, and a range of
-  whole volumes does the same for a combined volume. Issue numbers within a combined volume are only
-  tested.
+The proofs start from one library's rows about one journal, as they've been parsed, and from the
+history as it's been read. src/terms.stet defines their words, and most of the claims are on
+`take_inventory` in src/inventory.stet. These are proved of the records:
+- **Gaps.** An issue is missing exactly when a statement or a binding's contents lists it as missing,
+  so it's never held. A gap of one volume number and one issue number lists just the issue that bears
+  them. An issue that such numbers name at either end of a longer gap is never held.
+- **Holdings.** An issue is held only if a statement claims it, no row questions it, and every row
+  can be read. An open range claims only its start. Every published issue that's claimed has a record.
+- **Plain claims.** A claimed issue is held if no gap, doubt or incomplete volume bears on it, and all
+  of the rows are plain. `are_plain` has the exact meaning. Roughly, each year is just its volume's,
+  combined numbers are as published, no bare number could be a volume, and no holding could be meant
+  as a gap.
+- **Incomplete volumes.** If a statement calls a volume or a closed range incomplete, its issues are
+  uncertain, apart from those that are listed as missing or claimed by number. If an open range or a
+  binding is incomplete, its issues aren't held unless they're claimed by number. An incomplete
+  volume is never held in full.
+- **One record each.** Every record is of an issue in the history, and no two share a number, so a
+  combined issue counts once. A range takes in a combined issue or volume by any of its numbers, and
+  otherwise leaves it out. Within a combined volume, just the issue numbers are compared.
+- **Bindings.** A missing issue is in no binding. Any other is in a binding exactly when that's the
+  only one whose contents, expanded like a statement, leave it held or uncertain.
+- **The report.** There's a finding, with its input line, for each row that can't be read, and each
+  incomplete entry, uncertain entry and claimed open range. So there is if the history lacks one of an
+  entry's ends, a volume between them, or a number in a run within one volume.
+
+Two things are proved of the output. The register's rows for a library and journal, read as CSV, say
+just what its records do. And a run writes only one folder, and never asks to replace one.
 
 Checked on every run, before anything is saved: the normalized statements, parsed and expanded again,
-give every issue the same status as the register does. A history in which two issues share a number
+give every issue the status that its record has, and the text of statements.csv reads back as just
+those statements, under the same libraries and titles. A history in which two issues share a number
 is refused.
 
-Only tested: parsing statements and histories, working out the range that a parsed entry stands for,
-gathering a library's rows across title changes, that a plain claim ends up as held, checking years,
-finding ambiguous entries, finding a binding's issues, the report, writing the CSV, and that the folder
-appears whole or not at all after a crash. Parsing decides which entries are gaps, so it's only tested
-that one missing issue takes no others with it. The register is also compared with a plain model on
-generated statements.
+Only tested:
+- Parsing statements and histories. Parsing decides which entries are gaps, so it's only tested that
+  one missing issue takes no others with it.
+- Gathering a library's rows across title changes, and apart from other libraries and journals.
+- Whether a claim is held or uncertain where a row isn't plain, or where it names an issue of an
+  incomplete volume. That includes checking years and finding ambiguous entries.
+- Which issues are uncertain after the start of an open range, and that an issue which no row could
+  mean has no record.
+- The report's other concerns, its wording, and that it has no needless lines.
+- Putting the register's rows together into one file, and writing volumes.csv and report.csv.
+- That the folder appears whole or not at all after a crash.
+
+All four files, apart from the report's details, are also compared with a plain model. It draws
+histories with combined issues and volumes, supplements and a title change, and statements and
+bindings with years and open ranges. Bare issue numbers, a range's own years, combined issue numbers
+in a statement and parenthesized lists are left to other tests.
 
 Four million records and a million bindings take about 8 seconds and 700 MB.

@@ -101,6 +101,15 @@ test "a binding that can't be read, or has no id, is not passed over" with scena
   })
 }
 
+test "a second bindings file is refused, so that the first one's gaps aren't lost" with scenarios {
+  with_statements("Ash,A,v.1\n", () => {
+    write_file("first.csv", "library,journal,binding,contents\nAsh,A,1,v.1 lacks no.2\n")
+    write_file("second.csv", "library,journal,binding,contents\n")
+    expect run_command("{command} --bindings first.csv --bindings second.csv").exit_code == 2
+    expect read_file("out/register.csv") is none
+  })
+}
+
 test "one library's rows are checked against each other, and not against another library's"
     with scenarios {
   with_statements("Ash,A,v.1\nAsh,A,lacking v.1:no.2\nElm,A,v.1\nElm,A,v.1-2\n", () => {

@@ -7,7 +7,7 @@ into a shared register of individual issues and bound volumes. Gaps and uncertai
     out/holdings example/history.csv example/statements.csv result --bindings example/bindings.csv
 
 That prints `Issues: 16 held, 4 uncertain, 1 missing. Lines in the report: 4.` and creates the folder
-`result`, which has to be new or empty. `--bindings` is optional.
+`result`, which has to be new or empty. `--bindings` is optional, and takes one file.
 
 | File | What it has |
 |-|-|

@@ -77,7 +77,7 @@ fn complain(exit_code: u8, message: Str) -> u8 {
 }
 
 fn main() -> u8 {
-  options = cli.read<Options>("holdings") catch e { return cli.report(e) }
+  options = cli.read<Options>("holdings", reject_repeats: true) catch e { return cli.report(e) }
   outcome = run(options) catch failure {
     return match failure {
       :bad_input(message) => complain(2, message)

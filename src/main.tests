@@ -1,4 +1,5 @@
 // These tests run the real main on a simulated machine.
+import csv
 import server/scenarios {
   CommandResult, check_all_or_nothing, check_concurrent, read_file, run_command, write_file,
 }
@@ -207,6 +208,19 @@ test "a range may have its own years, or its last volume's" with scenarios {
     expect run_command(command).stdout
       == "Issues: 24 held, 0 uncertain, 0 missing. Lines in the report: 0.\n"
   })
+}
+
+// Expects this normalized statement for the quarterly, and a line in the report for each concern.
+fn expect_normalized(text: Str, expected: Str, concerns: [Text] = []) {
+  with_quarterly([text], () => {
+    expect run_command(command).exit_code == 0
+    expect csv.rows(rows_of("statements.csv")[0], ',')[0][2] == expected
+    expect rows_of("report.csv").map(row => csv.rows(row, ',')[0][4]) == concerns
+  })
+}
+
+test "a volume after 'inc.' is incomplete" with scenarios {
+  expect_normalized("v.1-10, inc. v.12", "v.1-v.10; uncertain: v.12", ["incomplete"])
 }
 
 test "rows that can't be used are reported, and the rest is still written" with scenarios {

@@ -144,6 +144,26 @@ test "a remark about one issue of a run is about no other issue" {
   })
 }
 
+test "however a volume is called incomplete, it's uncertain and the others are held" {
+  words = each(
+    "incomplete",
+    "inc",
+    "Inc.",
+    "partial",
+    "scattered",
+    "with gaps",
+    "some issues missing",
+    "lacking some issues",
+    "scattered issues",
+  )
+  volume = each("{words} v.5", "{words}: v.5", "v.5 {words}", "v.5 ({words})")
+  text = each("v.1-4, {volume}", "v.1-4; {volume}", "v.1-2; {volume}; v.3-4")
+  expect_reading(text, [:incomplete], (number, part) => {
+    if part == supplement or number > 5 { return none }
+    if number == 5 { :uncertain } else { :held }
+  })
+}
+
 test "a range is believed only if its years are those of both of its ends" {
   (first, last) = each((1, 6), (3, 7), (8, 12))
   (from_year, to_year) = (1949 + first + each(-2..=1), 1949 + last + each(-1..=2))

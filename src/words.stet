@@ -92,13 +92,13 @@ fn read_word(edit scanner: scan.Scanner) -> Word {
   }
 
   if scanner.eat_while(letters).is_empty() { _ = scanner.eat("{first}") }
-  word = word_for(scanner.text_since(at))
-    else fail Unreadable { at, message: "unknown word or sign" }
+  spelling = scanner.text_since(at)
+  word = word_for(spelling) else fail Unreadable { at, message: "unknown word or sign" }
   if first == '.' and scanner.peek() is some('0'..='9') {
     fail Unreadable { at, message: "write a colon between a volume and its issue" }
   }
 
-  // After a caption a period marks an abbreviation. Anywhere else it ends a sentence.
-  if word is :volume | :caption(_) { _ = scanner.eat(".") }
+  // After a caption or "inc" a period marks an abbreviation. Anywhere else it ends a sentence.
+  if word is :volume | :caption(_) or spelling == "inc" { _ = scanner.eat(".") }
   word
 }

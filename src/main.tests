@@ -223,6 +223,10 @@ test "a volume after 'inc.' is incomplete" with scenarios {
   expect_normalized("v.1-10, inc. v.12", "v.1-v.10; uncertain: v.12", ["incomplete"])
 }
 
+test "a run with scattered issues missing is incomplete, and not missing" with scenarios {
+  expect_normalized("v.1-12 scattered issues missing", "uncertain: v.1-v.12", ["incomplete"])
+}
+
 test "rows that can't be used are reported, and the rest is still written" with scenarios {
   with_statements("Ash,A,v.1 damp\n=Elm,Z,v.1\nOak,B,v.8\n", () => {
     expect run_command(command) == CommandResult {

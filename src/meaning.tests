@@ -144,23 +144,34 @@ test "a remark about one issue of a run is about no other issue" {
   })
 }
 
+const words_for_incomplete: List<Text> = [
+  "incomplete",
+  "inc",
+  "Inc.",
+  "partial",
+  "scattered",
+  "with gaps",
+  "some issues missing",
+  "lacking some issues",
+  "scattered issues",
+]
+
 test "however a volume is called incomplete, it's uncertain and the others are held" {
-  words = each(
-    "incomplete",
-    "inc",
-    "Inc.",
-    "partial",
-    "scattered",
-    "with gaps",
-    "some issues missing",
-    "lacking some issues",
-    "scattered issues",
-  )
+  words = each(words_for_incomplete)
   volume = each("{words} v.5", "{words}: v.5", "v.5 {words}", "v.5 ({words})")
   text = each("v.1-4, {volume}", "v.1-4; {volume}", "v.1-2; {volume}; v.3-4")
   expect_reading(text, [:incomplete], (number, part) => {
     if part == supplement or number > 5 { return none }
     if number == 5 { :uncertain } else { :held }
+  })
+}
+
+test "a word for a gap beside one for 'incomplete' names no gap" {
+  (vague, gap) = (each(words_for_incomplete), each(Synonym.all).name)
+  remarks = each("{vague} {gap}", "{gap} {vague}", "{vague} ({gap})", "({vague}) {gap}")
+  expect_reading("v.1-4, v.5 and v.6 {remarks}", [:incomplete, :incomplete], (number, part) => {
+    if part == supplement or number > 6 { return none }
+    if number >= 5 { :uncertain } else { :held }
   })
 }
 

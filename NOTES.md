@@ -56,6 +56,8 @@ Statements
 - A remark after a list doesn't reach back to an entry that takes in the last entry and more, nor to
   anything before that one. So `v.12 no.1-4, no.3 missing` holds three issues. This goes by the numbers
   as they're written, and not by the history.
+- Closing remarks that stand together are one, and the vague one counts. So `v.5 scattered issues
+  missing` is incomplete, and `v.5 missing?` is uncertain.
 - A statement that starts with gaps goes on listing them past a semicolon, until it says `has`.
 - In a list of gaps, a later single volume that's directly followed by "lacks" or a synonym, and then
   its own issues or supplements, is read as at the start of a statement, even if it's a bare number.

@@ -186,7 +186,7 @@ fn Parser.read_trailing_remarks(edit self, group_start: Size, is_in_parentheses:
     if @eat(:with_supplements) {
       if @entries[last].from.kind == :supplement { fail @problem("this is a supplement already") }
       @entries[last].has_supplements = true
-    } else if @read_trailing_remark() is some(remark) {
+    } else if @read_joined_remarks() is some(remark) {
       @entries[last].has_closing_remark = true
       for at in @reach_of_remark(group_start, last)..=last {
         if at == last or @entries[at].stance.is_claim { @entries[at].stance = remark }
@@ -209,6 +209,17 @@ fn Parser.reach_of_remark(self, group_start: Size, last: Size) -> Size {
   }
 
   group_start
+}
+
+// Remarks that stand together are one remark. "Scattered issues missing" and "missing?" name no
+// gap.
+fn Parser.read_joined_remarks(edit self) -> Stance? {
+  var stance = try @read_trailing_remark()
+  while @read_trailing_remark() is some(next) {
+    if next != :missing { stance = next }
+  }
+
+  stance
 }
 
 fn Parser.read_trailing_remark(edit self) -> Stance? {

@@ -227,6 +227,10 @@ test "a run with scattered issues missing is incomplete, and not missing" with s
   expect_normalized("v.1-12 scattered issues missing", "uncertain: v.1-v.12", ["incomplete"])
 }
 
+test "the rest of a partial volume isn't held" with scenarios {
+  expect_normalized("v.12 (partial: no.1-2)", "uncertain: v.12", ["incomplete", "incomplete"])
+}
+
 test "rows that can't be used are reported, and the rest is still written" with scenarios {
   with_statements("Ash,A,v.1 damp\n=Elm,Z,v.1\nOak,B,v.8\n", () => {
     expect run_command(command) == CommandResult {

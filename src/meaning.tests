@@ -175,6 +175,24 @@ test "a word for a gap beside one for 'incomplete' names no gap" {
   })
 }
 
+test "a word for 'incomplete' between a volume and its issues leaves all of it uncertain" {
+  remark = "{each(words_for_incomplete)}{each(":", "")} {each("no.3", "issues 1-2")}"
+  text = "v.1-4, v.5{each(" ({remark})", ", {remark}", "; {remark}")}"
+  expect_reading(text, [:incomplete, :incomplete], (number, part) => {
+    if part == supplement or number > 5 { return none }
+    if number == 5 { :uncertain } else { :held }
+  })
+}
+
+test "after an issue, or before a supplement, it's about just that" {
+  part = each(3, supplement)
+  remark = if part == supplement { "incomplete: suppl.1" } else { "no.3 incomplete" }
+  expect_reading("v.5 ({remark})", [:incomplete], (number, other) => {
+    if number != 5 { return none }
+    if other == part { :uncertain } else if other == supplement { none } else { :held }
+  })
+}
+
 test "a range is believed only if its years are those of both of its ends" {
   (first, last) = each((1, 6), (3, 7), (8, 12))
   (from_year, to_year) = (1949 + first + each(-2..=1), 1949 + last + each(-1..=2))

@@ -80,6 +80,8 @@ Statements
 - A range that runs backward inside a combined volume, as `v.5 no.3-v.6 no.1` does in v.5/6, is
   reported as ambiguous. As a gap it leaves that volume's issues uncertain, and as a claim it holds
   none of them.
+- A word for "incomplete" between a volume and its issues, as in `v.12 (partial: no.1-2)`, leaves the
+  whole volume uncertain.
 - An issue that's itself called incomplete is uncertain. So is all of an incomplete volume if every
   one of its issues is claimed by number.
 - A supplement that's claimed only by `with supplements` is uncertain if its volume is lacking,

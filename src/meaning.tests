@@ -176,7 +176,7 @@ test "a word for a gap beside one for 'incomplete' names no gap" {
 }
 
 test "a word for 'incomplete' between a volume and its issues leaves all of it uncertain" {
-  remark = "{each(words_for_incomplete)}{each(":", "")} {each("no.3", "issues 1-2")}"
+  remark = "{each(words_for_incomplete)}{each(":", "")} {each("no.3", "nos. 1-2")}"
   text = "v.1-4, v.5{each(" ({remark})", ", {remark}", "; {remark}")}"
   expect_reading(text, [:incomplete, :incomplete], (number, part) => {
     if part == supplement or number > 5 { return none }

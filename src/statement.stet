@@ -161,6 +161,13 @@ fn Parser.read_leading_remark(edit self) -> Stance? {
     if subject.stance == :held and subject.to.number is none { subject.stance = :confirmed }
   }
 
+  // "v.12 (partial: no.1-2)" may mean that these are all there is of v.12.
+  if stance == :incomplete and @peek() == :caption(:regular) and edit @entries.last() is some(it) {
+    if it.stance.is_claim and it.is_in_one_volume() and it.to.is_whole_volume() {
+      it.stance = :incomplete
+    }
+  }
+
   stance
 }
 

@@ -231,6 +231,14 @@ test "the rest of a partial volume isn't held" with scenarios {
   expect_normalized("v.12 (partial: no.1-2)", "uncertain: v.12", ["incomplete", "incomplete"])
 }
 
+test "a list goes on from the entry before a parenthesis" with scenarios {
+  (text, expected) = each(
+    ("v.1-10 (lacking v.3), 12 missing", "v.1-v.2, v.4-v.10; lacking: v.3, v.12"),
+    ("v.1-2 (lacking v.1 no.1), 3-4", "v.1:no.2-no.4, v.2-v.4; lacking: v.1:no.1"),
+  )
+  expect_normalized(text, expected, if text.ends_with("missing") { ["ambiguous"] } else { [] })
+}
+
 test "rows that can't be used are reported, and the rest is still written" with scenarios {
   with_statements("Ash,A,v.1 damp\n=Elm,Z,v.1\nOak,B,v.8\n", () => {
     expect run_command(command) == CommandResult {

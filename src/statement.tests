@@ -88,6 +88,15 @@ test "a list of gaps ends at a semicolon or a closing parenthesis" {
   expect reading("lacking v.3; has v.1-9") == "missing v.3 | v.1 to v.9"
 }
 
+test "a parenthesis doesn't change how the list around it is read" {
+  lead = each("v.1-5", "v.5", "v.5 no.1-2", "v.4 no.2-v.5 no.3")
+  inner = each("lacking v.5", "lacking v.4 no.3", "v.2-3 incomplete", "v.5 suppl.1?")
+  rest =
+    each(", 7", ", 7-9", ", 2", " and 7", ", 7:1", ", v.7") + each("", " missing", " with gaps")
+  entries = parse("{lead} ({inner}){rest}")
+  expect [entries[0], entries[2]][..] == parse(lead + rest)
+}
+
 test "an issue takes its volume from the entry before it" {
   expect reading("v.12 lacking no.3, 4") == "confirmed v.12 | missing v.12:no.3 | missing v.12:no.4"
   expect reading("v.12 incomplete (has no.1)") == "incomplete v.12 | confirmed v.12:no.1"

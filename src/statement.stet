@@ -32,8 +32,11 @@ pub fn parse(text: Str) -> List<Entry> {
 }
 
 fn Parser.read_list(edit self, is_in_parentheses: Bool) {
-  var stance = Stance.held, group_start = @entries.size, joint = Joint.apart
-  var is_unseparated = false
+  var stance = Stance.held, joint = Joint.apart, is_unseparated = false
+
+  // The list goes on from `previous`, and a closing remark may cover the positions in `group`.
+  // Neither is changed by a list in parentheses.
+  var previous: Entry? = @entries.last(), group = List<Size>()
   loop {
     start = @tokens[@at].start
     is_exception = @peek() == :except
@@ -49,11 +52,13 @@ fn Parser.read_list(edit self, is_in_parentheses: Bool) {
     if @peek().stance() is some(remark) {
       @read_general_remark(remark)
     } else {
-      if not @joins_group(joint) { group_start = @entries.size }
-      @read_entry(stance, joint != :apart, is_in_parentheses)
+      if not @joins_group(previous, joint) { group.clear() }
+      group.push(@entries.size)
+      @read_entry(stance, context_after(previous, joint), is_in_parentheses)
+      previous = @entries.last()
       if is_unseparated and stance == :missing { @check_gap_is_in_previous(start) }
       if is_exception { @check_exception_is_a_gap(start) }
-      @read_trailing_remarks(group_start, is_in_parentheses)
+      @read_trailing_remarks(group, is_in_parentheses)
     }
 
     joint = @read_joint()
@@ -102,9 +107,9 @@ fn Parser.read_joint(edit self) -> Joint {
 
 // Whether a remark after the next entry would also cover the previous one. It does in
 // "v.3, 7 and v.9 incomplete", but not in "v.3, v.7 incomplete" or "v.1-40, 12 incomplete".
-fn Parser.joins_group(self, joint: Joint) -> Bool {
+fn Parser.joins_group(self, previous: Entry?, joint: Joint) -> Bool {
   if joint != :comma { return joint == :also }
-  last = @entries.last() else return false
+  last = previous else return false
   steps_back = last.to.number is none and @peek() is :number(next) and next <= last.to.volume.last
   @peek() != :volume and last.is_in_one_volume() and not steps_back
 }
@@ -187,7 +192,7 @@ fn Parser.read_general_remark(edit self, remark: Stance) {
   }
 }
 
-fn Parser.read_trailing_remarks(edit self, group_start: Size, is_in_parentheses: Bool) {
+fn Parser.read_trailing_remarks(edit self, group: [Size], is_in_parentheses: Bool) {
   last = @entries.size - 1
   loop {
     if @eat(:with_supplements) {
@@ -195,7 +200,7 @@ fn Parser.read_trailing_remarks(edit self, group_start: Size, is_in_parentheses:
       @entries[last].has_supplements = true
     } else if @read_joined_remarks() is some(remark) {
       @entries[last].has_closing_remark = true
-      for at in @reach_of_remark(group_start, last)..=last {
+      for at in group[@reach_of_remark(group)..] {
         if at == last or @entries[at].stance.is_claim { @entries[at].stance = remark }
       }
     } else if not is_in_parentheses and @eat(:open) {
@@ -207,15 +212,15 @@ fn Parser.read_trailing_remarks(edit self, group_start: Size, is_in_parentheses:
   }
 }
 
-// Returns the first entry of a group that a remark after its last one covers. In
+// Returns how far into a group a remark after its last entry starts to apply. In
 // "v.12 no.1-4, no.3 missing", no.1-4 is the run that the gap is in, so the remark stops there.
-fn Parser.reach_of_remark(self, group_start: Size, last: Size) -> Size {
-  bearer = @entries[last]
-  for at in reverse group_start..last {
-    if @entries[at].takes_in(bearer) and not bearer.takes_in(@entries[at]) { return at + 1 }
+fn Parser.reach_of_remark(self, group: [Size]) -> Size {
+  bearer = @entries[group[group.size - 1]]
+  for place, at in reverse group {
+    if @entries[at].takes_in(bearer) and not bearer.takes_in(@entries[at]) { return place + 1 }
   }
 
-  group_start
+  0
 }
 
 // Remarks that stand together are one remark. "Scattered issues missing" and "missing?" name no
@@ -242,9 +247,8 @@ fn Parser.read_trailing_remark(edit self) -> Stance? {
   remark
 }
 
-fn Parser.read_entry(edit self, stance: Stance, continues_list: Bool, is_in_parentheses: Bool) {
+fn Parser.read_entry(edit self, stance: Stance, context: Citation?, is_in_parentheses: Bool) {
   start = @tokens[@at].start
-  context = @context(continues_list)
   if is_in_parentheses or @peek() == :caption(:regular) and context?.number is none {
     @unexplained.push(Unexplained { entry: @entries.size, at: start })
   }
@@ -272,13 +276,10 @@ fn Parser.read_entry(edit self, stance: Stance, continues_list: Bool, is_in_pare
 }
 
 // Returns the citation that the next one takes its volume from, if it gives none.
-fn Parser.context(self, continues_list: Bool) -> Citation? {
-  previous = try @entries.last()
-  if continues_list and previous.to.number is not none and not previous.is_open {
-    return previous.to
-  }
-
-  if previous.is_in_one_volume() { Citation { volume: previous.to.volume } } else { none }
+fn context_after(previous: Entry?, joint: Joint) -> Citation? {
+  last = try previous
+  if joint != :apart and last.to.number is not none and not last.is_open { return last.to }
+  if last.is_in_one_volume() { Citation { volume: last.to.volume } } else { none }
 }
 
 fn Parser.read_citation(edit self, context: Citation?) -> Citation {

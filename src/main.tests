@@ -239,6 +239,17 @@ test "a list goes on from the entry before a parenthesis" with scenarios {
   expect_normalized(text, expected, if text.ends_with("missing") { ["ambiguous"] } else { [] })
 }
 
+fn expect_unreadable(text: Str) {
+  with_quarterly([text], () => {
+    expect run_command(command).exit_code == 1
+    expect rows_of("register.csv") == []
+  })
+}
+
+test "an exception to a gap isn't recorded as missing" with scenarios {
+  expect_unreadable(each("v.1-12, lacking v.3-5 except v.4", "v.12 incomplete except no.1"))
+}
+
 test "rows that can't be used are reported, and the rest is still written" with scenarios {
   with_statements("Ash,A,v.1 damp\n=Elm,Z,v.1\nOak,B,v.8\n", () => {
     expect run_command(command) == CommandResult {

@@ -99,6 +99,13 @@ test "an exception to a lacking volume is never taken for another gap" {
   expect_reading("v.1-12, {gap}{exception}", [:unreadable], (_, _) => none)
 }
 
+test "nor is an exception to anything else that isn't held" {
+  run = each(Run.all).words
+  subject = each("lacking {run}", "lacking {run}, v.9", "{run}{each(Remark.all).words}")
+  exception = each(" except v.5 no.3", ", except 5:3-v.8", " (except v.5 no.3)", "; except 5:3")
+  expect_reading("v.1-12, {subject}{exception}", [:unreadable], (_, _) => none)
+}
+
 table Remark | words: Str    | status: Status | concern: Concern? {
   missing    | " missing"    | :missing       | none
   enclosed   | " (wanting)"  | :missing       | none

@@ -19,8 +19,6 @@ discard its copy on the strength of that record.
 - **Should a range across the two numbers of a combined volume be doubted?** In v.5/6,
   `lacking v.5 no.2-v.6 no.3` lacks no.2 and no.3, and no.1 and no.4 stay held, with no line in the
   report. A library that took them for two volumes may lack more.
-- **Should "except" be unreadable after any gap?** `lacking v.3-5 except v.4` and
-  `lacking v.5 no.1-4 except no.2` record the exception as missing too.
 
 ## Rules that must always hold
 1. An issue listed as missing is never recorded as held.
@@ -62,7 +60,8 @@ Statements
 - In a list of gaps, a later single volume that's directly followed by "lacks" or a synonym, and then
   its own issues or supplements, is read as at the start of a statement, even if it's a bare number.
   So `lacking v.3, v.9 lacks no.3` holds the rest of v.9.
-- Where "except" and an issue or supplement follow a lacking volume, the statement is unreadable.
+- Where "except" and an issue or supplement follow a lacking volume, the statement is unreadable. So
+  it is if the exception starts inside an earlier entry that's lacking, incomplete or uncertain.
 - A bare number after an issue is another issue of that volume. If it could well be a volume, as in
   `lacking 12 number 3, 15`, that volume is uncertain.
 - In a statement with gaps, an entry that only repeats a holding, as in `v.1-40, lacking v.3; v.7`,

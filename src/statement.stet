@@ -130,7 +130,7 @@ fn Parser.check_gap_is_in_previous(self, at: Size) {
   }
 }
 
-// In "lacking v.5 except no.1", the library probably has no.1.
+// In "lacking v.5 except no.1" and "v.3-5 incomplete except v.4", the library probably has it.
 fn Parser.check_exception_is_a_gap(self, at: Size) {
   [.., previous, exception] = @entries else return
   lacks_volume =
@@ -140,6 +140,11 @@ fn Parser.check_exception_is_a_gap(self, at: Size) {
       at,
       message: "this follows a lacking volume, so list just the issues that are lacking",
     }
+  }
+
+  start = Entry { stance: :missing, text: "", from: exception.from, to: exception.from }
+  if @entries[..@entries.size - 1].any(it => not it.stance.is_claim and it.takes_in(start)) {
+    fail Unreadable { at, message: "this is an exception to a gap or a doubt, so list each apart" }
   }
 }
 

@@ -250,6 +250,10 @@ test "an exception to a gap isn't recorded as missing" with scenarios {
   expect_unreadable(each("v.1-12, lacking v.3-5 except v.4", "v.12 incomplete except no.1"))
 }
 
+test "a volume that's said to lack one issue isn't recorded as lacking all" with scenarios {
+  expect_unreadable("v.1-12, lacking v.3, {each("v.9 (lacks no.3)", "v.8-9 lacks v.9 no.3")}")
+}
+
 test "rows that can't be used are reported, and the rest is still written" with scenarios {
   with_statements("Ash,A,v.1 damp\n=Elm,Z,v.1\nOak,B,v.8\n", () => {
     expect run_command(command) == CommandResult {

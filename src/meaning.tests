@@ -106,6 +106,23 @@ test "nor is an exception to anything else that isn't held" {
   expect_reading("v.1-12, {subject}{exception}", [:unreadable], (_, _) => none)
 }
 
+test "a gap that has a gap of its own is refused, since it may be held" {
+  run = each(Run.all)
+  lacks = each(Synonym.all).name
+  forms: List<Text> = [" ({lacks} v.5 no.3)", " (v.5 no.3 {lacks})"]
+
+  // A single volume that's directly followed by "lacks" is read as held.
+  direct: List<Text> = if run == :volume { [] } else { [" {lacks} v.5 no.3"] }
+  short: List<Text> = if run is :volumes | :into | :out_of {
+    []
+  } else {
+    [" ({lacks} no.3)", ", {lacks} no.3", "; {lacks} no.3"]
+  }
+
+  text = "v.1-12, lacking v.2, {run.words}{each(forms + direct + short)}"
+  expect_reading(text, [:unreadable], (_, _) => none)
+}
+
 table Remark | words: Str    | status: Status | concern: Concern? {
   missing    | " missing"    | :missing       | none
   enclosed   | " (wanting)"  | :missing       | none

@@ -8,8 +8,6 @@ discard its copy on the strength of that record.
 - **Should these be reported, or read another way?** Each is taken as a list of gaps, with no line in
   the report, though the library may mean only the single issues. If it does, rule 8 is broken, but
   any other reading would risk rule 1.
-  - `lacking v.3, v.9 (lacks no.3)` and `lacking v.3, v.8-9 lacks v.9 no.3` lack all of v.9, since
-    "lacks" doesn't directly follow a single volume.
   - `v.11 no.1-4, no.3 and v.12 no.2 missing` lacks all of v.11, since only the last entry decides
     where a remark stops.
   - `v.1-12, no.3 missing` lacks everything from v.1 to v.12 no.3.
@@ -60,6 +58,8 @@ Statements
 - In a list of gaps, a later single volume that's directly followed by "lacks" or a synonym, and then
   its own issues or supplements, is read as at the start of a statement, even if it's a bare number.
   So `lacking v.3, v.9 lacks no.3` holds the rest of v.9.
+- Any other gap that's said to lack a part of itself is unreadable, as in
+  `lacking v.3, v.9 (lacks no.3)` and `lacking v.8-9 lacks v.9 no.3`.
 - Where "except" and an issue or supplement follow a lacking volume, the statement is unreadable. So
   it is if the exception starts inside an earlier entry that's lacking, incomplete or uncertain.
 - A bare number after an issue is another issue of that volume. If it could well be a volume, as in

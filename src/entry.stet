@@ -84,6 +84,10 @@ pub fn Entry.takes_in(self, other: Entry) -> Bool {
   from.starts_by(other.from) and (@is_open or not other.is_open and to.lasts_through(other.to))
 }
 
+pub fn Entry.takes_in_more_than(self, other: Entry) -> Bool {
+  @takes_in(other) and not other.takes_in(self)
+}
+
 fn Citation.starts_by(self, other: Citation) -> Bool {
   if not @volume.overlaps(other.volume) { return @volume.first < other.volume.first }
   own = @number else return true

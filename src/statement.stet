@@ -40,6 +40,8 @@ fn Parser.read_list(edit self, is_in_parentheses: Bool) {
   loop {
     start = @tokens[@at].start
     is_exception = @peek() == :except
+    is_led = @is_leading_remark()
+    is_attached = is_unseparated or is_in_parentheses and group.is_empty()
     if @read_leading_remark() is some(led) {
       stance = led
       joint = :apart
@@ -53,12 +55,15 @@ fn Parser.read_list(edit self, is_in_parentheses: Bool) {
       @read_general_remark(remark)
     } else {
       if not @joins_group(previous, joint) { group.clear() }
-      group.push(@entries.size)
+      (at, shares_volume) = (@entries.size, @peek() is :caption(_))
+      group.push(at)
       @read_entry(stance, context_after(previous, joint), is_in_parentheses)
       previous = @entries.last()
       if is_unseparated and stance == :missing { @check_gap_is_in_previous(start) }
       if is_exception { @check_exception_is_a_gap(start) }
       @read_trailing_remarks(group, is_in_parentheses)
+      has_own_remark = is_led or @entries[at].has_closing_remark
+      if has_own_remark and (is_attached or shares_volume) { @check_gap_is_not_in_a_gap(at, start) }
     }
 
     joint = @read_joint()
@@ -148,6 +153,17 @@ fn Parser.check_exception_is_a_gap(self, at: Size) {
   }
 }
 
+// In "lacking v.3, v.9 (lacks no.3)", the library probably has the rest of v.9.
+fn Parser.check_gap_is_not_in_a_gap(self, position: Size, at: Size) {
+  [.., subject, gap] = @entries[..position + 1] else return
+  if subject.stance == :missing and gap.stance == :missing and subject.takes_in_more_than(gap) {
+    fail Unreadable {
+      at,
+      message: "this is inside the gap before it, so list just the issues that are lacking",
+    }
+  }
+}
+
 // Reads a word such as "lacking" that sets the stance of the entries after it.
 fn Parser.read_leading_remark(edit self) -> Stance? {
   if not @is_leading_remark() { return none }
@@ -222,7 +238,7 @@ fn Parser.read_trailing_remarks(edit self, group: [Size], is_in_parentheses: Boo
 fn Parser.reach_of_remark(self, group: [Size]) -> Size {
   bearer = @entries[group[group.size - 1]]
   for place, at in reverse group {
-    if @entries[at].takes_in(bearer) and not bearer.takes_in(@entries[at]) { return place + 1 }
+    if @entries[at].takes_in_more_than(bearer) { return place + 1 }
   }
 
   0

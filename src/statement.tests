@@ -112,16 +112,13 @@ test "among gaps, a volume that lacks its own issues is read as at the start of 
 test "the gaps around such a volume are still gaps" {
   expect reading("lacking v.3; v.9 lacks no.3; v.11")
     == "missing v.3 | confirmed v.9 | missing v.9:no.3 | missing v.11"
-  expect reading("lacking v.9 lacks no.3") == "missing v.9 | missing v.9:no.3"
-  text = each(
-    "v.9 missing",
-    "v.9, lacking no.3",
-    "v.9 lacks v.8 no.3",
-    "v.9 lacks v.9",
-    "v.8-9 lacks v.9 no.3",
-    "v.9 no.1 lacks no.3",
-  )
+  text = each("v.9 missing", "v.9 lacks v.8 no.3", "v.9 lacks v.9", "v.9 no.1 lacks no.3")
   expect parse("lacking v.3, {text}").all(it => it.stance == :missing)
+}
+
+test "any other gap with a gap of its own is refused" {
+  text = each("v.9 lacks no.3", "v.3, v.9, lacking no.3", "v.3, v.8-9 lacks v.9 no.3")
+  expect parse("lacking {text}") fails Unreadable { .. }
 }
 
 test "an exception to a volume that's held is a gap" {

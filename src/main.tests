@@ -254,6 +254,14 @@ test "a volume that's said to lack one issue isn't recorded as lacking all" with
   expect_unreadable("v.1-12, lacking v.3, {each("v.9 (lacks no.3)", "v.8-9 lacks v.9 no.3")}")
 }
 
+test "two missing issues don't take the first one's run with them" with scenarios {
+  expect_normalized(
+    "v.11 no.1-4, no.3 and v.12 no.2 missing",
+    "v.11:no.1-no.2, v.11:no.4; lacking: v.11:no.3, v.12:no.2",
+    ["ambiguous"],
+  )
+}
+
 test "rows that can't be used are reported, and the rest is still written" with scenarios {
   with_statements("Ash,A,v.1 damp\n=Elm,Z,v.1\nOak,B,v.8\n", () => {
     expect run_command(command) == CommandResult {

@@ -168,6 +168,17 @@ test "a remark about one issue of a run is about no other issue" {
   })
 }
 
+test "that's so however many entries come between the issue and the remark" {
+  (run, remark, count) = (each(Run.all), each(Remark.all), each(1..=2))
+  later = each(" and v.9 no.1", " and 9:1") + if count == 2 { ", 2" } else { "" }
+  text = "v.9; {run.words} and v.5 no.3{later}{remark.words}"
+  concerns = List.filled(count + 1, remark).filter_map(it => it.concern)
+  expect_reading(text, concerns, (volume, part) => {
+    if (volume, part) == (5, 3) or volume == 9 and part <= count { return remark.status }
+    if run.has(volume, part) or volume == 9 and part != supplement { :held } else { none }
+  })
+}
+
 const words_for_incomplete: List<Text> = [
   "incomplete",
   "inc",

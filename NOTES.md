@@ -8,8 +8,6 @@ discard its copy on the strength of that record.
 - **Should these be reported, or read another way?** Each is taken as a list of gaps, with no line in
   the report, though the library may mean only the single issues. If it does, rule 8 is broken, but
   any other reading would risk rule 1.
-  - `v.11 no.1-4, no.3 and v.12 no.2 missing` lacks all of v.11, since only the last entry decides
-    where a remark stops.
   - `v.1-12, no.3 missing` lacks everything from v.1 to v.12 no.3.
 - **Should a gap in a combined volume that was never combined be narrower?** If v.7 and v.8 came out
   separately, `lacking v.7/8 no.2` lacks everything from v.7 no.2 to v.8 no.2, against rule 8. It's
@@ -49,7 +47,7 @@ Statements
 - A bare number that looks like a year is unreadable, unless the statement already has such numbers.
 - A remark after a list covers its last entry, and those joined to that by "and" or a shared caption,
   as in `v.3, 7 and v.9 incomplete`. Standing alone, as in `v.1-5, v.9; incomplete`, it covers all.
-- A remark after a list doesn't reach back to an entry that takes in the last entry and more, nor to
+- A remark after a list doesn't reach back to an entry that takes in a later one and more, nor to
   anything before that one. So `v.12 no.1-4, no.3 missing` holds three issues. This goes by the numbers
   as they're written, and not by the history.
 - Closing remarks that stand together are one, and the vague one counts. So `v.5 scattered issues

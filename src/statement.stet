@@ -236,9 +236,10 @@ fn Parser.read_trailing_remarks(edit self, group: [Size], is_in_parentheses: Boo
 // Returns how far into a group a remark after its last entry starts to apply. In
 // "v.12 no.1-4, no.3 missing", no.1-4 is the run that the gap is in, so the remark stops there.
 fn Parser.reach_of_remark(self, group: [Size]) -> Size {
-  bearer = @entries[group[group.size - 1]]
   for place, at in reverse group {
-    if @entries[at].takes_in_more_than(bearer) { return place + 1 }
+    if group[place + 1..].any(later => @entries[at].takes_in_more_than(@entries[later])) {
+      return place + 1
+    }
   }
 
   0

@@ -262,6 +262,10 @@ test "two missing issues don't take the first one's run with them" with scenario
   )
 }
 
+test "one missing issue after a range doesn't take the range with it" with scenarios {
+  expect_unreadable(each("v.1-12, no.3 missing", "v.1-12, no.3, 4 missing"))
+}
+
 test "rows that can't be used are reported, and the rest is still written" with scenarios {
   with_statements("Ash,A,v.1 damp\n=Elm,Z,v.1\nOak,B,v.8\n", () => {
     expect run_command(command) == CommandResult {

@@ -179,6 +179,21 @@ test "that's so however many entries come between the issue and the remark" {
   })
 }
 
+test "missing issues after a range of volumes are refused, since nothing says which they're in" {
+  range = each("v.1-12", "volumes 4 to 6", "v.4 (1953)-v.6 (1955)")
+  issues = each("no.3", "no.3 (1955)", "no.3, 4", "no.1 and no.3-4", "no.3, suppl.1")
+  remark = each(" missing", " (wanting)", " lacking; v.9")
+  expect_reading("{range}{each(",", " and")} {issues}{remark}", [:unreadable], (_, _) => none)
+}
+
+test "a range may still end at an issue after a comma" {
+  text = each("v.4-6, no.3, lacking v.5", "v.4-6, no.3 lacking v.5", "v.4-6, no.3, v.5 missing")
+  expect_reading(text, [], (volume, part) => {
+    if part == supplement or volume < 4 or (volume, part) > (6, 3) { return none }
+    if volume == 5 { :missing } else { :held }
+  })
+}
+
 const words_for_incomplete: List<Text> = [
   "incomplete",
   "inc",

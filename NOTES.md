@@ -5,10 +5,6 @@ The spec is a brief, so the file formats and the statement notation are this pro
 statement can be read two ways, the program avoids recording an issue as held, since a library may
 discard its copy on the strength of that record.
 
-- **Should these be reported, or read another way?** Each is taken as a list of gaps, with no line in
-  the report, though the library may mean only the single issues. If it does, rule 8 is broken, but
-  any other reading would risk rule 1.
-  - `v.1-12, no.3 missing` lacks everything from v.1 to v.12 no.3.
 - **Should a gap in a combined volume that was never combined be narrower?** If v.7 and v.8 came out
   separately, `lacking v.7/8 no.2` lacks everything from v.7 no.2 to v.8 no.2, against rule 8. It's
   reported as never published, and which issue is meant can't be told.
@@ -60,6 +56,7 @@ Statements
   `lacking v.3, v.9 (lacks no.3)` and `lacking v.8-9 lacks v.9 no.3`.
 - Where "except" and an issue or supplement follow a lacking volume, the statement is unreadable. So
   it is if the exception starts inside an earlier entry that's lacking, incomplete or uncertain.
+- `v.1-12, no.3` ends at v.12 no.3, but `v.1-12, no.3 missing` is unreadable.
 - A bare number after an issue is another issue of that volume. If it could well be a volume, as in
   `lacking 12 number 3, 15`, that volume is uncertain.
 - In a statement with gaps, an entry that only repeats a holding, as in `v.1-40, lacking v.3; v.7`,

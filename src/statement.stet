@@ -119,9 +119,9 @@ fn Parser.joins_group(self, previous: Entry?, joint: Joint) -> Bool {
   @peek() != :volume and last.is_in_one_volume() and not steps_back
 }
 
-fn Parser.is_leading_remark(self) -> Bool {
-  (@peek().stance() is not none or @peek() == :has)
-    and @is_citation_at(if @peek(1) == :colon { 2 } else { 1 })
+fn Parser.is_leading_remark(self, ahead: Size = 0) -> Bool {
+  (@peek(ahead).stance() is not none or @peek(ahead) == :has)
+    and @is_citation_at(ahead + if @peek(ahead + 1) == :colon { 2 } else { 1 })
 }
 
 // "v.1-40 lacking v.12" is clear, but "v.12 incomplete v.13" could be about either volume.
@@ -270,7 +270,7 @@ fn Parser.read_trailing_remark(edit self) -> Stance? {
 }
 
 fn Parser.read_entry(edit self, stance: Stance, context: Citation?, is_in_parentheses: Bool) {
-  start = @tokens[@at].start
+  (first_token, start) = (@at, @tokens[@at].start)
   if is_in_parentheses or @peek() == :caption(:regular) and context?.number is none {
     @unexplained.push(Unexplained { entry: @entries.size, at: start })
   }
@@ -279,7 +279,10 @@ fn Parser.read_entry(edit self, stance: Stance, context: Citation?, is_in_parent
   var to = from, is_open = false
   if @eat(:dash) {
     is_open = not @is_citation_at(0)
-    if not is_open { to = @read_citation(from) }
+    if not is_open {
+      to = @read_citation(from)
+      if from.number is none and stance.is_claim { @check_end_is_not_a_gap(first_token) }
+    }
   }
 
   if from.kind != to.kind {
@@ -295,6 +298,26 @@ fn Parser.read_entry(edit self, stance: Stance, context: Citation?, is_in_parent
 
   text: Text = @text[start..@tokens[@at - 1].end]
   @entries.push(Entry { stance, text, from, to, is_open, clause: @clause })
+}
+
+// "v.1-12, no.3" is a range that ends at an issue, but in "v.1-12, no.3 missing" that may be a gap.
+fn Parser.check_end_is_not_a_gap(self, first_token: Size) {
+  comma = @tokens[first_token..@at].first_where(token => token.word == :comma) else return
+  var ahead = 0
+  while @peek(ahead) is :number(_)
+      | :caption(_)
+      | :dash
+      | :slash
+      | :comma
+      | :also
+      | :open
+      | :close {
+    ahead += 1
+  }
+
+  if @peek(ahead) == :remark(:missing) and not @is_leading_remark(ahead) {
+    fail Unreadable { at: comma.start, message: "say which volume this is in" }
+  }
 }
 
 // Returns the citation that the next one takes its volume from, if it gives none.

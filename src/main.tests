@@ -266,6 +266,14 @@ test "one missing issue after a range doesn't take the range with it" with scena
   expect_unreadable(each("v.1-12, no.3 missing", "v.1-12, no.3, 4 missing"))
 }
 
+test "a list of gaps after an incomplete volume ends at the semicolon" with scenarios {
+  expect_normalized(
+    "v.5 incomplete, lacking no.3; v.6-10",
+    "v.6-v.10; uncertain: v.5:no.1-no.2, v.5:no.4; lacking: v.5:no.3",
+    ["incomplete"],
+  )
+}
+
 test "rows that can't be used are reported, and the rest is still written" with scenarios {
   with_statements("Ash,A,v.1 damp\n=Elm,Z,v.1\nOak,B,v.8\n", () => {
     expect run_command(command) == CommandResult {

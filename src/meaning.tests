@@ -243,6 +243,31 @@ test "after an issue, or before a supplement, it's about just that" {
   })
 }
 
+test "a semicolon ends a list of gaps, however vague the holdings before it are" {
+  (remark, concerns): (Str, List<Concern>) = each(
+    ("", []),
+    (" incomplete", [:incomplete]),
+    ("?", [:uncertain]),
+    ("; with gaps", [:incomplete]),
+  )
+  gaps = each(", lacking v.4 no.1, v.5 no.3", "; lacking v.4 no.1; lacking v.5 no.3")
+  later = each("v.1-2, v.7", "7; 1-2", "v.7 no.1-4; v.1, v.2")
+  expect_reading("v.4-5{remark}{gaps}; {later}", concerns, (volume, part) => {
+    if part == supplement or volume is not 1..=2 | 4..=5 | 7 { return none }
+    if (volume, part) == (4, 1) or (volume, part) == (5, 3) { return :missing }
+    if volume is 4..=5 and not remark.is_empty() { :uncertain } else { :held }
+  })
+}
+
+test "but it goes on while it's within those vague holdings" {
+  gaps = each("v.4 no.1; v.5 no.3; no.4", "v.5 no.3; 5:4; v.4 no.1")
+  expect_reading("v.4-5 incomplete, lacking {gaps}; v.7", [:incomplete], (volume, part) => {
+    if part == supplement or volume is not 4..=5 | 7 { return none }
+    if (volume, part) == (4, 1) or volume == 5 and part >= 3 { return :missing }
+    if volume == 7 { :held } else { :uncertain }
+  })
+}
+
 test "a range is believed only if its years are those of both of its ends" {
   (first, last) = each((1, 6), (3, 7), (8, 12))
   (from_year, to_year) = (1949 + first + each(-2..=1), 1949 + last + each(-1..=2))

@@ -48,7 +48,9 @@ Statements
   as they're written, and not by the history.
 - Closing remarks that stand together are one, and the vague one counts. So `v.5 scattered issues
   missing` is incomplete, and `v.5 missing?` is uncertain.
-- A statement that starts with gaps goes on listing them past a semicolon, until it says `has`.
+- A statement that starts with a word such as "lacking" goes on listing gaps past a semicolon, until
+  it says `has`. One whose holdings so far are all incomplete or uncertain does so only within their
+  volumes. So after `v.1-5 incomplete, lacking v.3;`, `v.4` is missing and `v.7` is held.
 - In a list of gaps, a later single volume that's directly followed by "lacks" or a synonym, and then
   its own issues or supplements, is read as at the start of a statement, even if it's a bare number.
   So `lacking v.3, v.9 lacks no.3` holds the rest of v.9.

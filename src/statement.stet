@@ -73,12 +73,23 @@ fn Parser.read_list(edit self, is_in_parentheses: Bool) {
     @clause += 1
 
     // "v.1-10, lacking v.3; v.12-20" goes back to holdings, but "lacking v.3; v.7" never had any.
-    if not is_in_parentheses and @has_listed_holdings() { stance = :held }
+    if not is_in_parentheses and (@has_listed_holdings() or @leaves_vague_holdings()) {
+      stance = :held
+    }
   }
 }
 
 fn Parser.has_listed_holdings(self) -> Bool {
   any at, it in @entries { it.stance.is_claim and not @subjects_among_gaps.has(at) }
+}
+
+// After "v.1-5 incomplete, lacking v.3;", v.4 would be another gap, but v.7 is a new holding.
+fn Parser.leaves_vague_holdings(self) -> Bool {
+  if @tokens[0].word is not :volume | :number(_) or @entries[0].stance == :missing { return false }
+  :number(next) = @peek(if @peek() == :volume { 1 } else { 0 }) else return false
+  not @entries.any(it => {
+    it.stance != :missing and it.from.volume.first <= next <= it.range().to.volume
+  })
 }
 
 // Looks ahead for words like "v.9 lacks no.3", in which v.9 isn't a gap itself.

@@ -274,6 +274,14 @@ test "a list of gaps after an incomplete volume ends at the semicolon" with scen
   )
 }
 
+test "the years between a gap's wrong years aren't held" with scenarios {
+  expect_normalized(
+    "v.1-12, lacking v.3(1955)-v.5(1957)",
+    "v.1-v.2, v.9-v.12; uncertain: v.6-v.8; lacking: v.3-v.5",
+    ["wrong year"],
+  )
+}
+
 test "rows that can't be used are reported, and the rest is still written" with scenarios {
   with_statements("Ash,A,v.1 damp\n=Elm,Z,v.1\nOak,B,v.8\n", () => {
     expect run_command(command) == CommandResult {

@@ -286,3 +286,21 @@ test "a range is believed only if its years are those of both of its ends" {
     if from_year <= 1949 + volume <= to_year { :uncertain } else { :held }
   })
 }
+
+test "nothing is held that a gap takes in, whether by its volumes or by its years" {
+  (first, last, shift) = (each(4..=5), each(7..=8), each(-3, -1, 1, 4))
+  (from, to) = ("v.{first} ({1949 + first + shift})", "v.{last} ({1949 + last + shift})")
+
+  // Each way of writing it has its last volume by number, and its first and last by year.
+  (gap, end, by_year) = each(
+    ("{from}-{to}", last, (first + shift, last + shift)),
+    ("{from}-v.{last}", last, (first + shift, max(first + shift, last))),
+    ("v.{first}-{to}", last, (min(first, last + shift), last + shift)),
+    ("{from}-", 12, (first + shift, 12)),
+  )
+  expect_reading("v.1-12, lacking {gap}", [:wrong_year], (volume, part) => {
+    if part == supplement { return none }
+    if first <= volume <= end { return :missing }
+    if by_year.0 <= volume <= by_year.1 { :uncertain } else { :held }
+  })
+}

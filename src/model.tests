@@ -233,11 +233,18 @@ fn Entry.may_mean(self, issue: Published) -> Bool {
   @is_backward and not issue.is_supplement and @in_volumes.has(issue)
 }
 
+// Whether the issue is in the entry if its wrong year is right, and its first volume is wrong.
+fn Entry.has_by_year(self, issue: Published) -> Bool {
+  year = @wrong_year else return false
+  is_up_to_end = @is_open() or @spanned.any(it => issue.volume.0 <= it.volume.0)
+  issue.is_dated(year) or 1950 + issue.volume.0 > year and is_up_to_end
+}
+
 // Whether the entry keeps the issue from being held, however else it's claimed.
 fn Entry.doubts(self, issue: Published) -> Bool {
   is_about_pages = @drawn.says == :incomplete and @from == @to
   is_doubtful = @drawn.says == :unsure or is_about_pages or @is_backward or @wrong_year is not none
-  could_be_meant = @may_mean(issue) or @wrong_year is some(year) and issue.is_dated(year)
+  could_be_meant = @may_mean(issue) or @has_by_year(issue)
   is_doubtful and @touches(issue) or @drawn.says != :has and could_be_meant
 }
 

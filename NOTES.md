@@ -67,7 +67,9 @@ Statements
   entry that bears the remark, and is part of a longer run that another statement row claims. It gets
   one `ambiguous` line, and the other row is `contradicted`. An open range counts as a run to the end
   of its title. An entry that's plainly held, like the v.5 of `v.5 lacks no.2`, is left alone.
-- An entry whose year disagrees with the history is not held. For a gap, nor are that year's issues.
+- An entry whose year disagrees with the history is not held. For a gap, nor are the issues from its
+  first year to its last. An end with no year takes the history's, and an open gap has no last year.
+- Where a volume and its issue both have years, only the issue's are checked.
 - Three or more years after a range, as in `v.1-6 (1950-1955)`, are the whole range's: the first has to
   fit its first volume, and the last its last. They're the last volume's alone if the first volume has
   its own, or if the history gives the last just those years. So are one or two years. A volume's own

@@ -95,10 +95,10 @@ fn wrong_year(journal: Journal, it: Entry) -> Doubt? {
 
   var marks = doubting(it)
   if not it.stance.is_claim {
-    for date in dated {
-      for issue in journal.issues.filter(issue => issue.years.overlaps(date.stated)) {
-        marks.push(Mark { evidence: :doubted, range: Range.of_issues(issue, issue) })
-      }
+    meant = dated.map(date => date.stated)
+      + if years_run_through(journal, it) is some(span) { [span] } else { [] }
+    for issue in journal.issues.filter(issue => meant.any(span => issue.years.overlaps(span))) {
+      marks.push(Mark { evidence: :doubted, range: Range.of_issues(issue, issue) })
     }
   }
 
@@ -108,15 +108,32 @@ fn wrong_year(journal: Journal, it: Entry) -> Doubt? {
 // `years` is the part of the `stated` years that the volume has to fit.
 data DatedVolume { volume: Span, years: Span, stated: Span }
 
-// Returns volumes, each with the years that the entry gives it. In "v.1-40 (1950-1989)", the years
-// are those of the whole range, unless the last volume itself took that long.
+// In "v.1-40 (1950-1989)", the years are those of the whole range, unless the last volume itself
+// took that long.
+fn years_of_whole_range(journal: Journal, it: Entry) -> Span? {
+  stated = try it.to.years
+  if it.from.years is not none or stated.last - stated.first <= 1 { return none }
+  is_last_volumes =
+    journal.issues.any(issue => issue.years == stated and issue.volume.overlaps(it.to.volume))
+  if is_last_volumes { none } else { stated }
+}
+
+// Returns the entry's first year to its last. An end that has no years takes the history's.
+fn years_run_through(journal: Journal, it: Entry) -> Span? {
+  if years_of_whole_range(journal, it) is some(stated) { return stated }
+  extent = extent_of(journal, it.range())
+  start = it.from.years else journal.issues[(try extent).first].years
+  if it.is_open {
+    return Span { first: start.first, last: numbering.max_number }
+  }
+
+  end = it.to.years else journal.issues[(try extent).last].years
+  Span.between(start.first, end.last)
+}
+
+// Returns volumes, each with the years that the entry gives it.
 fn dated_volumes(journal: Journal, it: Entry) -> List<DatedVolume> {
-  if it.from.years is none
-      and it.to.years is some(stated)
-      and stated.last - stated.first > 1
-      and not journal.issues.any(
-        issue => issue.years == stated and issue.volume.overlaps(it.to.volume)
-      ) {
+  if years_of_whole_range(journal, it) is some(stated) {
     return [
       DatedVolume { volume: it.from.volume, years: Span.single(stated.first), stated },
       DatedVolume { volume: it.to.volume, years: Span.single(stated.last), stated },

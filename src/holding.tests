@@ -94,6 +94,12 @@ test "a range that runs backward in a combined volume leaves that volume uncerta
   expect issues(["v.5/6, lacking v.5:no.2-v.6:no.2"]) == "5/6:1 5/6:2!"
 }
 
+test "so does a gap that takes a combined volume for two, apart from what's missing either way" {
+  expect issues(["v.5-7, lacking v.5:no.2-v.7"]) == "5/6:1? 5/6:2! 7:1! 7:2!"
+  expect issues(["v.3-6, lacking v.3-v.6:no.1"]) == "3:1! 3:3! 5/6:1! 5/6:2?"
+  expect issues(["v.5-7, lacking v.5/6:no.2-v.7"]) == "5/6:1 5/6:2! 7:1! 7:2!"
+}
+
 test "a bare number that could be a volume leaves that volume uncertain" {
   expect issues(["v.7-8, lacking v.7:no.1, 8"]) == "7:1! 7:2 8:1? 8:2?"
   expect issues(["v.7-8, lacking 7:2-8"]) == "7:1 7:2! 8:1? 8:2?"

@@ -16,13 +16,13 @@ pub spec fn casts_doubt(found: [Doubt], issue: Issue) -> Bool {
   any doubt in found { says(doubt.marks, :doubted, issue) }
 }
 
-spec fn misses_its_own_end(it: Entry, issue: Issue) -> Bool {
-  terms.is_end_of_gap(it, issue) and not terms.spans(it, issue)
+spec fn is_left_out_of_gap(it: Entry, issue: Issue) -> Bool {
+  terms.is_written_in_gap(it, issue) and not terms.spans(it, issue)
 }
 
 pub fn find(journal: Journal, entries: [Entry]) -> List<Doubt> {
   claim every issue in journal.issues {
-    if any it in entries { misses_its_own_end(it, issue) } { casts_doubt(result, issue) }
+    if any it in entries { is_left_out_of_gap(it, issue) } { casts_doubt(result, issue) }
   }
 
   claim if terms.is_plain_row(journal, entries) {
@@ -34,7 +34,7 @@ pub fn find(journal: Journal, entries: [Entry]) -> List<Doubt> {
 
 fn find_in_entry(journal: Journal, it: Entry) -> List<Doubt> {
   claim every issue in journal.issues {
-    if misses_its_own_end(it, issue) { casts_doubt(result, issue) }
+    if is_left_out_of_gap(it, issue) { casts_doubt(result, issue) }
   }
 
   claim if terms.is_plain_entry(journal, it) { result.is_empty() }
@@ -207,7 +207,7 @@ fn overlong_gap(journal: Journal, it: Entry) -> Doubt? {
 // neither. The parser can't see that, since it doesn't know the history.
 fn crossed_ends(journal: Journal, it: Entry) -> Doubt? {
   claim every issue in journal.issues {
-    if misses_its_own_end(it, issue) {
+    if is_left_out_of_gap(it, issue) {
       result is some(doubt) and says(doubt.marks, :doubted, issue)
     }
   }

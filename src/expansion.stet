@@ -6,8 +6,8 @@ import ./history { Journal }
 import ./numbering { Issue }
 import ./range { Bound, Range }
 import ./terms {
-  admits_gaps, calls_incomplete, claims, claims_by_number, is_end_of_gap, limits, lists_as_missing,
-  questions,
+  admits_gaps, calls_incomplete, claims, claims_by_number, is_written_in_gap, limits,
+  lists_as_missing, questions,
 }
 
 pub spec fn vouches_for(marks: [Mark], issue: Issue) -> Bool {
@@ -51,7 +51,7 @@ pub fn expand(journal: Journal, title: Size, entries: [Entry]) -> List<Mark> {
   }
 
   claim every issue in journal.issues {
-    if any it in entries { is_end_of_gap(it, issue) } {
+    if any it in entries { is_written_in_gap(it, issue) } {
       says(result, :missing, issue) or says(result, :doubted, issue)
     }
   }

@@ -9,7 +9,7 @@ import ./repeats
 import ./statement as notation
 import ./terms {
   is_called_incomplete, is_claimed, is_claimed_by_number, is_limited, is_listed_as_missing,
-  is_named_as_missing, is_questioned, may_be_a_gap,
+  is_written_as_missing, is_questioned, may_be_a_gap,
 }
 import ./words { Unreadable }
 
@@ -42,9 +42,9 @@ pub fn settle(
       == (is_listed_as_missing(statements, issue) or is_listed_as_missing(contents, issue))
   }
 
-  // However a gap's range is read, an issue that it starts or ends with is never held.
+  // However a gap's range is read, an issue that its numbers name or count through is never held.
   claim every at, issue in journal.issues {
-    if is_named_as_missing(statements, issue) or is_named_as_missing(contents, issue) {
+    if is_written_as_missing(statements, issue) or is_written_as_missing(contents, issue) {
       result[at] != :held
     }
   }
@@ -142,7 +142,7 @@ fn marks_of_all(journal: Journal, statements: [Statement]) -> List<Mark> {
   }
 
   claim every issue in journal.issues {
-    if is_named_as_missing(statements, issue) {
+    if is_written_as_missing(statements, issue) {
       says(result, :missing, issue) or says(result, :doubted, issue)
     }
   }

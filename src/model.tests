@@ -140,6 +140,7 @@ data Entry {
   spanned: Set<Published>,     // what's between its ends
   in_volumes: Set<Published>,  // all that's in the volumes that it has any of
   is_backward: Bool,           // in a combined volume
+  if_split: Set<Published>,    // what else a gap has if a combined volume is taken for two
   wrong_year: Int?,
   reaches_renamed: Bool,  // whether it goes on into the later title, if it's open
 }
@@ -155,6 +156,14 @@ fn World.entry(self, drawn: Claim, is_filed_as_renamed: Bool) -> Entry {
       and (it.volume.0, it.number.0) <= end
   })
 
+  if_split = in_volumes.filter(it => {
+    is_counted = any volume in it.volume.0..=it.volume.1 {
+      from <= (volume, it.number.1) and (volume, it.number.0) <= to
+    }
+
+    is_counted and it.is_supplement == drawn.is_supplement() and not spanned.has(it)
+  })
+
   Entry {
     drawn,
     from,
@@ -163,6 +172,7 @@ fn World.entry(self, drawn: Claim, is_filed_as_renamed: Bool) -> Entry {
     spanned: Set.of(spanned),
     in_volumes: Set.of(in_volumes),
     is_backward: start > end,
+    if_split: if drawn.says == :has or @writes_combined { Set() } else { Set.of(if_split) },
     wrong_year: @wrong_year(drawn),
     reaches_renamed: is_filed_as_renamed or spanned.all(it => it.is_renamed),
   }
@@ -228,9 +238,9 @@ fn Entry.claims(self, issue: Published) -> Bool {
 
 fn Entry.is_by_number(self) -> Bool { @from.1 != 0 and @from.0 == @to.0 }
 
-// Whether a backward range may have been meant to take in the issue.
+// Whether a range in a combined volume may have been meant to take in the issue.
 fn Entry.may_mean(self, issue: Published) -> Bool {
-  @is_backward and not issue.is_supplement and @in_volumes.has(issue)
+  @if_split.has(issue) or @is_backward and not issue.is_supplement and @in_volumes.has(issue)
 }
 
 // Whether the issue is in the entry if its wrong year is right, and its first volume is wrong.
@@ -433,7 +443,7 @@ fn World.concerns(self, row: Row, it: Entry) -> List<Text> {
     ("open range", it.drawn.says == :has and it.is_open()),
     ("never published", is_unpublished),
     ("wrong year", it.wrong_year is not none),
-    ("ambiguous", it.is_backward),
+    ("ambiguous", it.is_backward or not it.if_split.is_empty()),
     ("part of a combined issue", starts_inside or ends_inside),
     (
       "other title",

@@ -3,7 +3,7 @@
 import ./entry { Citation, Entry }
 import ./history { Journal }
 import ./holding { Statement }
-import ./numbering { Issue, Kind, Span }
+import ./numbering { Issue, Kind, Span, max_number }
 import ./range { is_from, is_up_to }
 
 pub spec fn overlap(one: Span, other: Span) -> Bool {
@@ -90,9 +90,28 @@ pub spec fn names(cited: Citation, issue: Issue) -> Bool {
     and issue.number.first <= number.first <= issue.number.last
 }
 
+// Whether both ends have a single volume number, and one of the issue's volume numbers puts it
+// between them, in the order of a dictionary.
+pub spec fn counts_through(it: Entry, issue: Issue) -> Bool {
+  issue.kind == it.from.kind
+    and it.from.volume.first == it.from.volume.last
+    and it.to.volume.first == it.to.volume.last
+    and any volume in issue.volume.first..=issue.volume.last {
+      (volume > it.from.volume.first
+          or volume == it.from.volume.first and issue.number.last >= (it.from.number?.first else 0))
+        and (it.is_open
+          or volume < it.to.volume.last
+          or volume == it.to.volume.last
+            and issue.number.first <= (it.to.number?.last else max_number))
+    }
+}
+
 // This doesn't depend on what a range is taken to cover.
-pub spec fn is_end_of_gap(it: Entry, issue: Issue) -> Bool {
-  it.stance == :missing and (names(it.from, issue) or not it.is_open and names(it.to, issue))
+pub spec fn is_written_in_gap(it: Entry, issue: Issue) -> Bool {
+  it.stance == :missing
+    and (names(it.from, issue)
+      or not it.is_open and names(it.to, issue)
+      or counts_through(it, issue))
 }
 
 pub spec fn entries_of(statement: Statement) -> [Entry] {
@@ -105,9 +124,9 @@ pub spec fn is_listed_as_missing(statements: [Statement], issue: Issue) -> Bool 
   }
 }
 
-pub spec fn is_named_as_missing(statements: [Statement], issue: Issue) -> Bool {
+pub spec fn is_written_as_missing(statements: [Statement], issue: Issue) -> Bool {
   any statement in statements {
-    any it in entries_of(statement) { is_end_of_gap(it, issue) }
+    any it in entries_of(statement) { is_written_in_gap(it, issue) }
   }
 }
 
@@ -145,7 +164,7 @@ pub spec fn is_claimed_by_number(statements: [Statement], issue: Issue) -> Bool 
 // Whether these rows leave it open for the issue to be held, if `statements` claim it.
 pub spec fn allow_holding(rows: [Statement], statements: [Statement], issue: Issue) -> Bool {
   not is_listed_as_missing(rows, issue)
-    and not is_named_as_missing(rows, issue)
+    and not is_written_as_missing(rows, issue)
     and not is_questioned(rows, issue)
     and (not may_be_a_gap(rows, issue) or is_claimed_by_number(statements, issue))
 }

@@ -8,9 +8,6 @@ discard its copy on the strength of that record.
 - **Should a gap in a combined volume that was never combined be narrower?** If v.7 and v.8 came out
   separately, `lacking v.7/8 no.2` lacks everything from v.7 no.2 to v.8 no.2, against rule 8. It's
   reported as never published, and which issue is meant can't be told.
-- **Should a range across the two numbers of a combined volume be doubted?** In v.5/6,
-  `lacking v.5 no.2-v.6 no.3` lacks no.2 and no.3, and no.1 and no.4 stay held, with no line in the
-  report. A library that took them for two volumes may lack more.
 
 ## Rules that must always hold
 1. An issue listed as missing is never recorded as held.
@@ -78,6 +75,9 @@ Statements
 - A range that runs backward inside a combined volume, as `v.5 no.3-v.6 no.1` does in v.5/6, is
   reported as ambiguous. As a gap it leaves that volume's issues uncertain, and as a claim it holds
   none of them.
+- A gap or a doubt that runs from one of a combined volume's numbers to the next, as
+  `lacking v.5 no.3-v.7` does in v.5/6, leaves the rest of that volume uncertain, and is reported as
+  ambiguous. `lacking v.5/6 no.3-v.7` doesn't.
 - A word for "incomplete" between a volume and its issues, as in `v.12 (partial: no.1-2)`, leaves the
   whole volume uncertain.
 - An issue that's itself called incomplete is uncertain. So is all of an incomplete volume if every

@@ -59,13 +59,14 @@ history as it's been read. src/terms.stet defines their words, and most of the c
 `take_inventory` in src/inventory.stet. These are proved of the records:
 - **Gaps.** An issue is missing exactly when a statement or a binding's contents lists it as missing,
   so it's never held. A gap of one volume number and one issue number lists just the issue that bears
-  them. An issue that such numbers name at either end of a longer gap is never held.
+  them. An issue that such numbers name at either end of a longer gap is never held. Unless an end is
+  written with a combined volume, nor is one that any of its numbers puts between them.
 - **Holdings.** An issue is held only if a statement claims it, no row questions it, and every row
   can be read. An open range claims only its start. Every published issue that's claimed has a record.
 - **Plain claims.** A claimed issue is held if no gap, doubt or incomplete volume bears on it, and all
   of the rows are plain. `are_plain` has the exact meaning. Roughly, each year is just its volume's,
-  combined numbers are as published, no bare number could be a volume, and no holding could be meant
-  as a gap.
+  combined numbers are as published, no gap takes a combined volume for two, no bare number could be
+  a volume, and no holding could be meant as a gap.
 - **Incomplete volumes.** If a statement calls a volume or a closed range incomplete, its issues are
   uncertain, apart from those that are listed as missing or claimed by number. If an open range or a
   binding is incomplete, its issues aren't held unless they're claimed by number. An incomplete

@@ -43,7 +43,7 @@ fn find_in_entry(journal: Journal, it: Entry) -> List<Doubt> {
   if wrong_year(journal, it) is some(doubt) { found.push(doubt) }
   if issue_or_volume(journal, it) is some(doubt) { found.push(doubt) }
   if overlong_gap(journal, it) is some(doubt) { found.push(doubt) }
-  if crossed_ends(journal, it) is some(doubt) { found.push(doubt) }
+  if (crossed_ends(journal, it) else split_volume(journal, it)) is some(doubt) { found.push(doubt) }
   found + it.citations().filter_map(cited => never_combined(journal, it, cited))
 }
 
@@ -208,7 +208,11 @@ fn overlong_gap(journal: Journal, it: Entry) -> Doubt? {
 fn crossed_ends(journal: Journal, it: Entry) -> Doubt? {
   claim every issue in journal.issues {
     if is_left_out_of_gap(it, issue) {
-      result is some(doubt) and says(doubt.marks, :doubted, issue)
+      if result is some(doubt) {
+        says(doubt.marks, :doubted, issue)
+      } else {
+        it.runs_across(issue.volume)
+      }
     }
   }
 
@@ -225,6 +229,34 @@ fn crossed_ends(journal: Journal, it: Entry) -> Doubt? {
   if not it.stance.is_claim { marks.push(Mark { evidence: :doubted, range: whole }) }
   if it.stance != :missing { marks.push(Mark { evidence: :possible, range: whole }) }
   detail = "Both ends are in v.{issue.volume.label()}, where this range runs backward."
+  doubt_about(it, :ambiguous, detail, marks)
+}
+
+// If v.5/6 is one volume, "lacking v.5:no.3-v.7" starts at its no.3. But a library that took it for
+// two volumes lacks all of v.6.
+fn split_volume(journal: Journal, it: Entry) -> Doubt? {
+  claim every issue in journal.issues {
+    if is_left_out_of_gap(it, issue) and it.runs_across(issue.volume) {
+      result is some(doubt) and says(doubt.marks, :doubted, issue)
+    }
+  }
+
+  claim if not terms.takes_one_volume_for_two(journal, it) { result is none }
+
+  if it.stance.is_claim or it.is_in_one_volume() { return none }
+  range = it.range()
+  left_out = journal.issues.filter(issue => {
+    issue.kind == range.kind and it.runs_across(issue.volume) and not range.covers(issue)
+  })
+
+  volume = (try left_out.first()).volume.label()
+  ranges = left_out.map(issue => Range.of_issues(issue, issue))
+  var marks = ranges.map(own => Mark { evidence: :doubted, range: own })
+  if it.stance != :missing {
+    marks += ranges.map(own => Mark { evidence: :possible, range: own })
+  }
+
+  detail = "This may take in more of v.{volume}, which is one volume. Write all of its numbers."
   doubt_about(it, :ambiguous, detail, marks)
 }
 

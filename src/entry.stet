@@ -69,6 +69,12 @@ pub fn Entry.range(self) -> Range {
 
 pub fn Entry.is_in_one_volume(self) -> Bool { not @is_open and @from.volume == @to.volume }
 
+// Whether the entry goes from one of a combined volume's numbers to the next, as if they were two.
+pub fn Entry.runs_across(self, volume: Span) -> Bool {
+  end = if @is_open { volume.last } else { min(volume.last, @to.volume.first) }
+  max(volume.first, @from.volume.last) < end
+}
+
 pub fn Entry.names_issues(self) -> Bool {
   @is_in_one_volume() and @from.number is not none and @to.number is not none
 }

@@ -91,7 +91,7 @@ test "a range that runs backward in a combined volume leaves that volume uncerta
   expect issues(["v.5/6:no.1", "v.5:no.2-v.6:no.1 incomplete"]) == "5/6:1? 5/6:2?"
   expect issues(["v.5:no.2-v.6:no.1"]) == "5/6:1? 5/6:2?"
   expect issues(["v.5:no.1-v.6:no.2"]) == "5/6:1 5/6:2"
-  expect issues(["v.5/6, lacking v.5:no.2-v.6:no.2"]) == "5/6:1 5/6:2!"
+  expect issues(["v.5/6, lacking v.5:no.2-v.6:no.2"]) == "5/6:1? 5/6:2!"
 }
 
 test "so does a gap that takes a combined volume for two, apart from what's missing either way" {

@@ -41,6 +41,9 @@ test "each doubt is reported" {
   ]
   expect findings("lacking v.5:no.2-v.6:no.1")
     == ["ambiguous | v.5:no.2-v.6:no.1 | Both ends are in v.5/6, where this range runs backward."]
+  expect findings("lacking v.5:no.2-v.6") == [
+    "ambiguous | v.5:no.2-v.6 | This may take in more of v.5/6, which is one volume. Write all of its numbers.",
+  ]
   expect findings("1 no.1, 3")
     == ["ambiguous | 3 | This could be a volume or an issue. Write v. or no. before it."]
   expect findings("v.1-3, lacking v.1; v.3") == [

@@ -208,6 +208,17 @@ pub spec fn fits_history(journal: Journal, cited: Citation) -> Bool {
   }
 }
 
+// Whether a gap or a doubt has two of a combined volume's numbers, but not all of its issues.
+pub spec fn takes_one_volume_for_two(journal: Journal, it: Entry) -> Bool {
+  not is_claim(it) and any issue in journal.issues {
+    issue.kind == it.from.kind
+      and not spans(it, issue)
+      and any volume in issue.volume.first..issue.volume.last {
+        it.from.volume.last <= volume and (it.is_open or volume + 1 <= it.to.volume.first)
+      }
+  }
+}
+
 // Whether the entry fits the history, and has no number that could be a volume or an issue.
 pub spec fn is_plain_entry(journal: Journal, it: Entry) -> Bool {
   has_clear_end = is_claim(it)
@@ -222,6 +233,7 @@ pub spec fn is_plain_entry(journal: Journal, it: Entry) -> Bool {
     and not it.from.is_number_bare
     and has_clear_end
     and not splits_a_volume
+    and not takes_one_volume_for_two(journal, it)
 }
 
 pub spec fn is_part_of(journal: Journal, it: Entry, other: Entry) -> Bool {

@@ -72,3 +72,9 @@ test has_wrong_year {
   "v.1-9 (1949-1960)" => false
   "v.1-9 (1948-1960)" => true
 }
+
+test "a repeated holding is settled by either thing that the report advises" {
+  expect findings("v.1-3, lacking v.1; v.3")[0]
+    .ends_with("Write 'lacking' before it, or leave it out.")
+  expect findings(each("v.1-3, lacking v.1; lacking v.3", "v.1-3, lacking v.1")) == []
+}

@@ -311,8 +311,7 @@ fn misplaced_entries(journal: Journal, entries: [Entry]) -> List<Doubt> {
           ends_decide(journal, it, extent, other)
         }
 
-        detail =
-          "This repeats a holding, so it may be meant as a gap. Write 'lacking' or 'has' before it."
+        detail = "This repeats a holding, so it may be meant as a gap. Write 'lacking' before it, or leave it out."
         found.push(doubt_about(it, :ambiguous, detail, doubting(it)))
       }
     } else if it.stance == :missing {

@@ -47,7 +47,7 @@ test "each doubt is reported" {
   expect findings("1 no.1, 3")
     == ["ambiguous | 3 | This could be a volume or an issue. Write v. or no. before it."]
   expect findings("v.1-3, lacking v.1; v.3") == [
-    "ambiguous | v.3 | This repeats a holding, so it may be meant as a gap. Write 'lacking' or 'has' before it.",
+    "ambiguous | v.3 | This repeats a holding, so it may be meant as a gap. Write 'lacking' before it, or leave it out.",
   ]
   expect findings("v.1-2, lacking v.1, v.3") == [
     "ambiguous | v.3 | This gap is outside the holdings. If it's held, write a semicolon before it.",

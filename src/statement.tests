@@ -97,6 +97,13 @@ test "a parenthesis doesn't change how the list around it is read" {
   expect [entries[0], entries[2]][..] == parse(lead + rest)
 }
 
+test "a remark after a parenthesis is about the volume before it" {
+  rest = each(", lacking no.2", "; except suppl.1", ", partial: no.1-2")
+  expect parse("v.5 (v.7){rest}") fails Unreadable { at: 5, .. }
+  entries = parse("v.5 (no.4 missing){rest}")
+  expect [entries[0], entries[2]][..] == parse("v.5{rest}")
+}
+
 test "an issue takes its volume from the entry before it" {
   expect reading("v.12 lacking no.3, 4") == "confirmed v.12 | missing v.12:no.3 | missing v.12:no.4"
   expect reading("v.12 incomplete (has no.1)") == "incomplete v.12 | confirmed v.12:no.1"

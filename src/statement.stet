@@ -34,15 +34,16 @@ pub fn parse(text: Str) -> List<Entry> {
 fn Parser.read_list(edit self, is_in_parentheses: Bool) {
   var stance = Stance.held, joint = Joint.apart, is_unseparated = false
 
-  // The list goes on from `previous`, and a closing remark may cover the positions in `group`.
+  // The list goes on from the entry at `previous`, and a closing remark may cover those in `group`.
   // Neither is changed by a list in parentheses.
-  var previous: Entry? = @entries.last(), group = List<Size>()
+  var previous = Size.of(@entries.size - 1), group = List<Size>()
   loop {
     start = @tokens[@at].start
     is_exception = @peek() == :except
     is_led = @is_leading_remark()
     is_attached = is_unseparated or is_in_parentheses and group.is_empty()
     if @read_leading_remark() is some(led) {
+      if previous is some(subject) { @weigh_subject(subject, led) }
       stance = led
       joint = :apart
     } else if stance == :missing and @is_volume_with_own_gap() {
@@ -57,8 +58,8 @@ fn Parser.read_list(edit self, is_in_parentheses: Bool) {
       if not @joins_group(previous, joint) { group.clear() }
       (at, shares_volume) = (@entries.size, @peek() is :caption(_))
       group.push(at)
-      @read_entry(stance, context_after(previous, joint), is_in_parentheses)
-      previous = @entries.last()
+      @read_entry(stance, @context_after(previous, joint), is_in_parentheses)
+      previous = at
       if is_unseparated and stance == :missing { @check_gap_is_in_previous(start) }
       if is_exception { @check_exception_is_a_gap(start) }
       @read_trailing_remarks(group, is_in_parentheses)
@@ -123,9 +124,9 @@ fn Parser.read_joint(edit self) -> Joint {
 
 // Whether a remark after the next entry would also cover the previous one. It does in
 // "v.3, 7 and v.9 incomplete", but not in "v.3, v.7 incomplete" or "v.1-40, 12 incomplete".
-fn Parser.joins_group(self, previous: Entry?, joint: Joint) -> Bool {
+fn Parser.joins_group(self, previous: Size?, joint: Joint) -> Bool {
   if joint != :comma { return joint == :also }
-  last = previous else return false
+  last = @entries[previous else return false]
   steps_back = last.to.number is none and @peek() is :number(next) and next <= last.to.volume.last
   @peek() != :volume and last.is_in_one_volume() and not steps_back
 }
@@ -193,19 +194,22 @@ fn Parser.read_leading_remark(edit self) -> Stance? {
     fail @problem("write v. or no. before this number, since it could be either")
   }
 
+  stance
+}
+
+// A remark that's followed by an issue with no volume says something of the entry before it too.
+fn Parser.weigh_subject(edit self, position: Size, remark: Stance) {
+  :caption(kind) = @peek() else return
+  edit subject = @entries[position]
+  if subject.to.number is not none { return }
+
   // In "v.1-40 (v.12 lacks no.3)", v.12 is only there to say where the gap is.
-  if stance == :missing and @peek() is :caption(_) and edit @entries.last() is some(subject) {
-    if subject.stance == :held and subject.to.number is none { subject.stance = :confirmed }
-  }
+  if remark == :missing and subject.stance == :held { subject.stance = :confirmed }
 
   // "v.12 (partial: no.1-2)" may mean that these are all there is of v.12.
-  if stance == :incomplete and @peek() == :caption(:regular) and edit @entries.last() is some(it) {
-    if it.stance.is_claim and it.is_in_one_volume() and it.to.is_whole_volume() {
-      it.stance = :incomplete
-    }
+  if remark == :incomplete and kind == :regular and subject.to.kind == :regular {
+    if subject.stance.is_claim { subject.stance = :incomplete }
   }
-
-  stance
 }
 
 fn Parser.is_bare_number(self) -> Bool {
@@ -332,8 +336,8 @@ fn Parser.check_end_is_not_a_gap(self, first_token: Size) {
 }
 
 // Returns the citation that the next one takes its volume from, if it gives none.
-fn context_after(previous: Entry?, joint: Joint) -> Citation? {
-  last = try previous
+fn Parser.context_after(self, previous: Size?, joint: Joint) -> Citation? {
+  last = @entries[try previous]
   if joint != :apart and last.to.number is not none and not last.is_open { return last.to }
   if last.is_in_one_volume() { Citation { volume: last.to.volume } } else { none }
 }

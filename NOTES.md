@@ -7,7 +7,27 @@ discard its copy on the strength of that record.
 
 - **Should a gap in a combined volume that was never combined be narrower?** If v.7 and v.8 came out
   separately, `lacking v.7/8 no.2` lacks everything from v.7 no.2 to v.8 no.2, against rule 8. It's
-  reported as never published, and which issue is meant can't be told.
+  reported as never published, and which issue is meant can't be told. The choice is between that
+  and leaving both volumes uncertain, which would record no gap.
+- **Should every repeat after a list of gaps be uncertain?** In one row, `v.1-12; v.5 lacks no.2;
+  v.7 no.1` leaves v.7 no.1 uncertain. If `v.1-12` is a row of its own, it's held, with no line in the
+  report. So is a repeat that spans two runs (`v.1-6, v.7-12, lacking v.3; v.6-7`), or is in an
+  incomplete run beside a firm one (`v.1-9 incomplete, v.12, lacking v.3 no.1; v.7 no.2`). If gaps were
+  meant, rule 1 is broken. Doubting them would also doubt rows that merely overlap.
+- **Should these be unreadable?** Each has two readings, and no line in the report.
+  - `v.1-12, lacking v.3, suppl.1` lacks just the supplement, and holds v.3.
+  - `v.5 and v.9 lacking no.2` holds v.5 no.2.
+  - `v.1-12, v.5 lacks no.3-` lacks everything to the end of the journal, and not just of v.5.
+  - `v.1-12 with supplements missing` lacks the volumes too.
+- **Is a line break in a statement a semicolon, or a space?** It's a semicolon, which suits a cell with
+  an item on each line. But if a line was only wrapped, `v.1-12 lacking⏎v.3` lacks everything, and
+  `v.1-10, incomplete⏎v.12` holds v.12.
+- **Should a remark that opens a parenthesis cover just the entry before it?** In
+  `v.1-10, v.12 (incomplete, has no.1)` it stands alone, so v.1-10 is uncertain too, and reported.
+- **Should a row with an unknown journal put its library's other rows in doubt?** It's reported and
+  left out, so a gap that's filed under a mistyped id stays held. One under a mistyped library isn't
+  even reported as such.
+- **Should rule 3 hold with the bindings given back too?** It doesn't quite: see Bindings below.
 
 ## Rules that must always hold
 1. An issue listed as missing is never recorded as held.
@@ -56,10 +76,12 @@ Statements
 - Where "except" and an issue or supplement follow a lacking volume, the statement is unreadable. So
   it is if the exception starts inside an earlier entry that's lacking, incomplete or uncertain.
 - `v.1-12, no.3` ends at v.12 no.3, but `v.1-12, no.3 missing` is unreadable.
+- After a parenthesis, a list goes on from the entry before it. So the 7 of
+  `v.1-5 (lacking v.3 no.2), 7` is a volume.
 - A bare number after an issue is another issue of that volume. If it could well be a volume, as in
   `lacking 12 number 3, 15`, that volume is uncertain.
-- In a statement with gaps, an entry that only repeats a holding, as in `v.1-40, lacking v.3; v.7`,
-  is uncertain.
+- In a statement with gaps, an entry that's part of a longer run that it claims, as in
+  `v.1-40, lacking v.3; v.7`, is uncertain.
 - So is an entry that stands before any closing remark with no semicolon between, doesn't take in the
   entry that bears the remark, and is part of a longer run that another statement row claims. It gets
   one `ambiguous` line, and the other row is `contradicted`. An open range counts as a run to the end
@@ -95,5 +117,7 @@ Bindings
 - Rows with the same library, journal and binding describe one binding.
 
 Output
+- A run that's killed may leave a hidden folder beside its own. The next run into that folder
+  removes it.
 - report.csv is safe to open in a spreadsheet. The other files are for programs, and a spreadsheet
   may turn an issue such as 2/3 into a date.

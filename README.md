@@ -18,7 +18,7 @@ That prints `Issues: 16 held, 4 uncertain, 1 missing. Lines in the report: 4.` a
 
 The exit code is 0 if every row was used, and 1 if the files were written but some rows couldn't be
 read or named an unknown journal. With 2 (a bad file or option) and 3 (couldn't save), nothing is
-written.
+written. If the summary can't be printed, the code is 101 or 141, and the files are still there.
 
 ## Input
 The files are UTF-8 CSV, with exactly these columns in any order. See example/.
@@ -105,4 +105,6 @@ histories with combined issues and volumes, supplements and a title change, and 
 bindings with years and open ranges. Bare issue numbers, a range's own years, combined issue numbers
 in a statement and parenthesized lists are left to other tests.
 
-Four million records and a million bindings take about 8 seconds and 700 MB.
+Four million records and a million bindings take about 8 seconds and 700 MB. The time for one
+library's journal grows with its issues times its entries: a daily of 45,000 issues in 1,800 bindings
+takes about 2 seconds.

@@ -121,10 +121,11 @@ test "one library's rows are checked against each other, and not against another
   })
 }
 
-// Runs a test's commands on one library's statements about the quarterly.
+// Runs a test's commands on one library's statements about the quarterly, whose v.10 has a
+// supplement.
 fn with_quarterly(statements: [Str], scene: fn()) {
   with_statements(statements.map(it => "Ash,q,\"{it}\"\n").join(""), () => {
-    write_file("history.csv", quarterly_history())
+    write_file("history.csv", quarterly_history() + "q,,,10,1959,suppl.1\n")
     scene()
   })
 }
@@ -280,6 +281,10 @@ test "the years between a gap's wrong years aren't held" with scenarios {
     "v.1-v.2, v.9-v.12; uncertain: v.6-v.8; lacking: v.3-v.5",
     ["wrong year"],
   )
+}
+
+test "a volume that may be lacking along with its supplement isn't held" with scenarios {
+  expect_unreadable("v.1-12, lacking v.10, suppl.1")
 }
 
 test "rows that can't be used are reported, and the rest is still written" with scenarios {

@@ -304,3 +304,42 @@ test "nothing is held that a gap takes in, whether by its volumes or by its year
     if by_year.0 <= volume <= by_year.1 { :uncertain } else { :held }
   })
 }
+
+// Expects the text to be refused with this advice, both as a statement and as a binding's contents.
+fn expect_refusal(text: Str, advice: Str) {
+  known = history.read_history(quarterly_history("1-4, suppl.1"))
+  var members =
+    consortium.read_statements(known, "library,journal,statement\nAsh,q,\"{text}\"\nElm,q,v.1-12\n")
+  members.read_bindings(known, "library,journal,binding,contents\nElm,q,1,\"{text}\"\n")
+  for _, held in members.holdings {
+    found = inventory.take_inventory(known.journals[0], held)
+    expect (text, found.notes.map(note => note.finding.concern)) == (text, [:unreadable])
+    expect found.notes[0].finding.detail.contains(advice)
+    expect found.records.all(record => record.status == :uncertain)
+  }
+}
+
+// Tries each way of calling these entries missing.
+fn as_gap(entries: Str) -> Text {
+  each("lacking {entries}", "Except: {entries}", "{entries} missing", "{entries} (wanting)")
+}
+
+test "a gap with only a comma between its volume and its supplement is refused" {
+  volume = each("v.10", "10 (1959)", "v.3 and v.10", "v.9 suppl.1-v.10")
+  gap = as_gap("{volume}, {each("suppl.1", "supplements")}{each("", " and v.11")}")
+  expect_refusal("v.1-12; {gap}", "write 'and' in place of the comma if the volume is lacking too")
+}
+
+test "'and' or no comma says which is meant, and a comma before an issue is clear" {
+  (joint, lacked) = each((" and", supplement), ("", supplement), (",", 1))
+  gap = as_gap("v.10{joint} {part_words(lacked)}")
+  expect_reading("v.1-12 with supplements; {gap}", [], (volume, part) => {
+    if volume == 10 and (part == lacked or joint == " and") { :missing } else { :held }
+  })
+}
+
+test "a supplement that's claimed may still follow a comma" {
+  expect_reading("v.10, suppl.1", [], (volume, part) => {
+    if (volume, part) == (10, supplement) { :held } else { none }
+  })
+}

@@ -15,7 +15,6 @@ discard its copy on the strength of that record.
   incomplete run beside a firm one (`v.1-9 incomplete, v.12, lacking v.3 no.1; v.7 no.2`). If gaps were
   meant, rule 1 is broken. Doubting them would also doubt rows that merely overlap.
 - **Should these be unreadable?** Each has two readings, and no line in the report.
-  - `v.1-12, lacking v.3, suppl.1` lacks just the supplement, and holds v.3.
   - `v.5 and v.9 lacking no.2` holds v.5 no.2.
   - `v.1-12, v.5 lacks no.3-` lacks everything to the end of the journal, and not just of v.5.
   - `v.1-12 with supplements missing` lacks the volumes too.
@@ -76,6 +75,8 @@ Statements
 - Where "except" and an issue or supplement follow a lacking volume, the statement is unreadable. So
   it is if the exception starts inside an earlier entry that's lacking, incomplete or uncertain.
 - `v.1-12, no.3` ends at v.12 no.3, but `v.1-12, no.3 missing` is unreadable.
+- A gap with only a comma between its volume and its supplement, as in `lacking v.10, suppl.1`, is
+  unreadable. `lacking v.10, no.1` is one issue.
 - After a parenthesis, a list goes on from the entry before it. So the 7 of
   `v.1-5 (lacking v.3 no.2), 7` is a volume.
 - A bare number after an issue is another issue of that volume. If it could well be a volume, as in

@@ -313,7 +313,8 @@ fn expect_refusal(text: Str, advice: Str) {
   members.read_bindings(known, "library,journal,binding,contents\nElm,q,1,\"{text}\"\n")
   for _, held in members.holdings {
     found = inventory.take_inventory(known.journals[0], held)
-    expect (text, found.notes.map(note => note.finding.concern)) == (text, [:unreadable])
+    overruled: List<Concern> = if held.shelved.is_empty() { [] } else { [:contradicted] }
+    expect found.notes.map(note => note.finding.concern) == [Concern.unreadable] + overruled
     expect found.notes[0].finding.detail.contains(advice)
     expect found.records.all(record => record.status == :uncertain)
   }

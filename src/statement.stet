@@ -3,9 +3,9 @@ import ./entry { Citation, Entry, Stance }
 import ./numbering { Kind, Number, Span }
 import ./words { Token, Unreadable, Word }
 
-// An entry that makes sense only with a remark, like the last in "v.12; no.3". Its remark may come
-// several entries later, so this is settled at the end.
-data Unexplained { entry: Size, at: Size }
+// An entry that's unreadable if it ends up with this stance, as the last in "v.12; no.3" is if it's
+// held. Its remark may come several entries later, so this is settled at the end.
+data UnclearStance { entry: Size, stance: Stance, problem: Unreadable }
 
 type Parser {
   text: Str,
@@ -14,7 +14,7 @@ type Parser {
   entries: List<Entry> = [],
   clause: Size = 0,
   largest_number: Int = 0,
-  unexplained: List<Unexplained> = [],
+  unclear: List<UnclearStance> = [],
   subjects_among_gaps: Set<Size> = Set(),  // entries like v.9 in "lacking v.3, v.9 lacks no.3"
 }
 
@@ -22,10 +22,8 @@ pub fn parse(text: Str) -> List<Entry> {
   var parser = Parser { text, tokens: words.split(text) }
   parser.read_list(is_in_parentheses: false)
   if parser.peek() != :end { fail parser.problem("expected a comma or a semicolon") }
-  for it in parser.unexplained {
-    if parser.entries[it.entry].stance == :held {
-      fail Unreadable { at: it.at, message: "say whether the library has this or is lacking it" }
-    }
+  for it in parser.unclear {
+    if parser.entries[it.entry].stance == it.stance { fail it.problem }
   }
 
   parser.entries
@@ -56,9 +54,10 @@ fn Parser.read_list(edit self, is_in_parentheses: Bool) {
       @read_general_remark(remark)
     } else {
       if not @joins_group(previous, joint) { group.clear() }
-      (at, shares_volume) = (@entries.size, @peek() is :caption(_))
+      (at, first_token, shares_volume) = (@entries.size, @at, @peek() is :caption(_))
       group.push(at)
       @read_entry(stance, @context_after(previous, joint), is_in_parentheses)
+      @check_gap_has_one_reading(first_token)
       previous = at
       if is_unseparated and stance == :missing { @check_gap_is_in_previous(start) }
       if is_exception { @check_exception_is_a_gap(start) }
@@ -287,7 +286,8 @@ fn Parser.read_trailing_remark(edit self) -> Stance? {
 fn Parser.read_entry(edit self, stance: Stance, context: Citation?, is_in_parentheses: Bool) {
   (first_token, start) = (@at, @tokens[@at].start)
   if is_in_parentheses or @peek() == :caption(:regular) and context?.number is none {
-    @unexplained.push(Unexplained { entry: @entries.size, at: start })
+    problem = @problem("say whether the library has this or is lacking it")
+    @unclear.push(UnclearStance { entry: @entries.size, stance: :held, problem })
   }
 
   var from = @read_citation(context)
@@ -315,9 +315,34 @@ fn Parser.read_entry(edit self, stance: Stance, context: Citation?, is_in_parent
   @entries.push(Entry { stance, text, from, to, is_open, clause: @clause })
 }
 
+// Checks the last entry, which starts at `first_token`.
+fn Parser.check_gap_has_one_reading(edit self, first_token: Size) {
+  it = @entries[@entries.size - 1]
+
+  // "Lacking v.10, suppl.1" may be one gap or two.
+  if it.from.kind == :supplement and @comma_since(first_token) is some(comma) {
+    @refuse_as_gap(
+      comma,
+      "write 'and' in place of the comma if the volume is lacking too, or else leave the comma out",
+    )
+  }
+}
+
+// Refuses the last entry if it's a gap, or if a later remark makes it one.
+fn Parser.refuse_as_gap(edit self, at: Size, message: Str) {
+  (last, problem) = (@entries.size - 1, Unreadable { at, message })
+  if @entries[last].stance == :missing { fail problem }
+  @unclear.push(UnclearStance { entry: last, stance: :missing, problem })
+}
+
+// Returns the offset of the first comma that's been read from this token on.
+fn Parser.comma_since(self, first_token: Size) -> Size? {
+  @tokens[first_token..@at].first_where(token => token.word == :comma)?.start
+}
+
 // "v.1-12, no.3" is a range that ends at an issue, but in "v.1-12, no.3 missing" that may be a gap.
 fn Parser.check_end_is_not_a_gap(self, first_token: Size) {
-  comma = @tokens[first_token..@at].first_where(token => token.word == :comma) else return
+  comma = @comma_since(first_token) else return
   var ahead = 0
   while @peek(ahead) is :number(_)
       | :caption(_)
@@ -331,7 +356,7 @@ fn Parser.check_end_is_not_a_gap(self, first_token: Size) {
   }
 
   if @peek(ahead) == :remark(:missing) and not @is_leading_remark(ahead) {
-    fail Unreadable { at: comma.start, message: "say which volume this is in" }
+    fail Unreadable { at: comma, message: "say which volume this is in" }
   }
 }
 

@@ -287,6 +287,10 @@ test "a volume that may be lacking along with its supplement isn't held" with sc
   expect_unreadable("v.1-12, lacking v.10, suppl.1")
 }
 
+test "an issue that two volumes may both lack isn't held in the first" with scenarios {
+  expect_unreadable(each("v.5 and v.9 lacking no.2", "v.5 and v.9 (lacking no.2)"))
+}
+
 test "rows that can't be used are reported, and the rest is still written" with scenarios {
   with_statements("Ash,A,v.1 damp\n=Elm,Z,v.1\nOak,B,v.8\n", () => {
     expect run_command(command) == CommandResult {

@@ -344,3 +344,25 @@ test "a supplement that's claimed may still follow a comma" {
     if (volume, part) == (10, supplement) { :held } else { none }
   })
 }
+
+test "a gap with no volume is refused after two volumes that are joined by 'and'" {
+  pair = each("v.5 and v.9", "v.1-3, 5 (1954), & 9 (1958)", "v.3 and v.5 with supplements and v.9")
+  gap = as_gap(each("no.2", "no.1, 3-4", "suppl.1", "no.2 and v.9 no.3"))
+  rest = each(", {gap}", "; {gap}", " ({gap})", " (no.1?, {gap})", " (v.9 no.1?), {gap}")
+  expect_refusal(pair + rest, "write 'lacking' and then each missing issue with its volume")
+}
+
+test "it's read if it gives its volume, or only one volume could be meant" {
+  (text, first) = each(
+    ("v.5 and v.9, lacking v.9 no.2", 5),
+    ("v.5, v.9 lacking no.2", 5),
+    ("v.4 and v.5, v.9 (no.2 missing)", 4),
+    ("v.3-5 and v.9 lacking no.2", 3),
+    ("v.5 no.1-4 and v.9 lacking no.2", 5),
+    ("v.5 and v.9 no.1-4, lacking no.2", 5),
+  )
+  expect_reading(text, [], (volume, part) => {
+    if (volume, part) == (9, 2) { return :missing }
+    if part != supplement and (first <= volume <= 5 or volume == 9) { :held } else { none }
+  })
+}

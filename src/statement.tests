@@ -162,6 +162,13 @@ test stances {
   "v.1-12 and v.5- (missing)"         => "missing missing"
 }
 
+test "two volumes that are joined by 'and' may have remarks of their own" {
+  expect stances("lacking v.3 and v.9 lacks no.3") == "missing confirmed missing"
+  expect stances("v.5 (lacks no.1) and v.9 (lacks no.2)") == "confirmed missing confirmed missing"
+  expect stances("v.5 and v.9 incomplete, lacking no.2") == "incomplete incomplete missing"
+  expect stances("v.9 and v.10 and suppl.1 missing") == "missing missing missing"
+}
+
 test "a remark that stands alone covers every claim" {
   expect reading("v.1-9, lacking v.3; v.12; some issues missing")
     == "incomplete v.1 to v.9 | missing v.3 | incomplete v.12"

@@ -69,6 +69,10 @@ pub fn Entry.range(self) -> Range {
 
 pub fn Entry.is_in_one_volume(self) -> Bool { not @is_open and @from.volume == @to.volume }
 
+pub fn Entry.claims_one_volume(self) -> Bool {
+  @stance.is_claim and @is_in_one_volume() and @from.is_whole_volume() and @to.is_whole_volume()
+}
+
 // Whether the entry goes from one of a combined volume's numbers to the next, as if they were two.
 pub fn Entry.runs_across(self, volume: Span) -> Bool {
   end = if @is_open { volume.last } else { min(volume.last, @to.volume.first) }

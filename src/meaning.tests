@@ -157,6 +157,9 @@ test "a remark about one issue of a run is about no other issue" {
   shares_volume = run is :issues | :to_it | :from_it | :everything
   joint = if shares_volume { each(",", " and", " and v.5") } else { " and v.5" }
   text = "v.1 and {run.words}{joint} {part_words(last)}{remark.words}"
+  if run == :everything and joint != " and v.5" and remark.status == :missing {
+    return expect_refusal(text, "this could be in either volume")
+  }
 
   // If the issue is outside the run, the remark is about all three entries.
   is_inside = run.has(5, last)
@@ -326,7 +329,7 @@ fn as_gap(entries: Str) -> Text {
 }
 
 test "a gap with only a comma between its volume and its supplement is refused" {
-  volume = each("v.10", "10 (1959)", "v.3 and v.10", "v.9 suppl.1-v.10")
+  volume = each("v.10", "10 (1959)", "v.2-3 and v.10", "v.9 suppl.1-v.10")
   gap = as_gap("{volume}, {each("suppl.1", "supplements")}{each("", " and v.11")}")
   expect_refusal("v.1-12; {gap}", "write 'and' in place of the comma if the volume is lacking too")
 }

@@ -16,6 +16,9 @@ type Parser {
   largest_number: Int = 0,
   unclear: List<UnclearStance> = [],
   subjects_among_gaps: Set<Size> = Set(),  // entries like v.9 in "lacking v.3, v.9 lacks no.3"
+
+  // For the v.9 of "v.5 and v.9", and each entry that takes its volume, the position of v.5.
+  paired_with: Map<Size, Size> = Map(),
 }
 
 pub fn parse(text: Str) -> List<Entry> {
@@ -57,6 +60,7 @@ fn Parser.read_list(edit self, is_in_parentheses: Bool) {
       (at, first_token, shares_volume) = (@entries.size, @at, @peek() is :caption(_))
       group.push(at)
       @read_entry(stance, @context_after(previous, joint), is_in_parentheses)
+      if previous is some(before) { @check_gap_is_not_after_a_pair(before, joint, first_token) }
       @check_gap_has_one_reading(first_token)
       previous = at
       if is_unseparated and stance == :missing { @check_gap_is_in_previous(start) }
@@ -313,6 +317,38 @@ fn Parser.read_entry(edit self, stance: Stance, context: Citation?, is_in_parent
 
   text: Text = @text[start..@tokens[@at - 1].end]
   @entries.push(Entry { stance, text, from, to, is_open, clause: @clause })
+}
+
+// In "v.5 and v.9 lacking no.2", v.5 may lack its no.2 as well.
+fn Parser.check_gap_is_not_after_a_pair(
+  edit self,
+  previous: Size,
+  joint: Joint,
+  first_token: Size,
+) {
+  last = @entries.size - 1
+  is_joined = joint == :also and previous == last - 1 and @entries[previous].claims_one_volume()
+  advice =
+    "this could be in either volume, so write 'lacking' and then each missing issue with its volume"
+  if @gives_no_volume(first_token) {
+    first = @paired_with.get(previous) else return
+
+    // "v.9 and v.10 and suppl.1 missing" is a list of three.
+    is_third = is_joined and not @entries[previous].takes_in(@entries[last])
+    if is_third or not @entries[first].stance.is_claim { return }
+    @paired_with[last] = first
+    @refuse_as_gap(@tokens[first_token].start, advice)
+  } else if is_joined and @entries[last].claims_one_volume() {
+    @paired_with[last] = previous
+  } else if is_joined and @entries[last].is_in_one_volume() {
+    // "v.9, no.2" is read as one entry, but in "v.5 and v.9, no.2 missing" it may be two.
+    if @comma_since(first_token) is some(comma) { @refuse_as_gap(comma, advice) }
+  }
+}
+
+// Whether the last entry, which starts at `first_token`, took its volume from the one before.
+fn Parser.gives_no_volume(self, first_token: Size) -> Bool {
+  @tokens[first_token].word is :caption(_) or @entries[@entries.size - 1].from.is_number_bare
 }
 
 // Checks the last entry, which starts at `first_token`.

@@ -291,6 +291,10 @@ test "an issue that two volumes may both lack isn't held in the first" with scen
   expect_unreadable(each("v.5 and v.9 lacking no.2", "v.5 and v.9 (lacking no.2)"))
 }
 
+test "an open gap in one volume doesn't take the later volumes with it" with scenarios {
+  expect_unreadable("v.1-12, v.5 lacks no.3-")
+}
+
 test "rows that can't be used are reported, and the rest is still written" with scenarios {
   with_statements("Ash,A,v.1 damp\n=Elm,Z,v.1\nOak,B,v.8\n", () => {
     expect run_command(command) == CommandResult {

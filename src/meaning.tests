@@ -369,3 +369,23 @@ test "it's read if it gives its volume, or only one volume could be meant" {
     if part != supplement and (first <= volume <= 5 or volume == 9) { :held } else { none }
   })
 }
+
+test "an open gap that gives no volume is refused" {
+  start = each("no.3", "no.3 (1954)", "no.1, 3", "v.5 no.1 and no.3", "suppl.1")
+  gap = each(
+    "lacks {start}-",
+    "except {start} to",
+    "{start}- (missing)",
+    "{start}- and 4:1 missing",
+  )
+  text = "v.1-12, v.5{each("; {gap}", " ({gap})")}"
+  expect_refusal(text, "write the number that this ends at")
+}
+
+test "with an end it stays in its volume, and with a volume it goes on" {
+  (gap, last) = each(("v.5 lacks no.3-4", 5), ("lacking v.5 no.3-", 12), ("lacking v.5, no.3-", 12))
+  expect_reading("v.1-12, {gap}", [], (volume, part) => {
+    if part == supplement { return none }
+    if (volume, part) >= (5, 3) and volume <= last { :missing } else { :held }
+  })
+}

@@ -355,6 +355,14 @@ fn Parser.gives_no_volume(self, first_token: Size) -> Bool {
 fn Parser.check_gap_has_one_reading(edit self, first_token: Size) {
   it = @entries[@entries.size - 1]
 
+  // "v.5 lacks no.3-" may run to the end of v.5, or of the journal.
+  if it.is_open and @gives_no_volume(first_token) {
+    return @refuse_as_gap(
+      @tokens[first_token].start,
+      "write the number that this ends at, or its volume before it if all later volumes are lacking too",
+    )
+  }
+
   // "Lacking v.10, suppl.1" may be one gap or two.
   if it.from.kind == :supplement and @comma_since(first_token) is some(comma) {
     @refuse_as_gap(

@@ -295,6 +295,25 @@ test "an open gap in one volume doesn't take the later volumes with it" with sce
   expect_unreadable("v.1-12, v.5 lacks no.3-")
 }
 
+test "missing supplements don't take their volumes with them" with scenarios {
+  expect_unreadable("v.1-12 with supplements missing")
+}
+
+test "the clear forms of those gaps are read" with scenarios {
+  (text, held, missing) = each(
+    ("v.1-12 with supplements, lacking v.10 suppl.1", 48, 1),
+    ("v.1-12, lacking v.10, no.1", 47, 1),
+    ("v.5, v.9 lacking no.2", 7, 1),
+    ("v.1-12, lacking v.3 and v.9 lacks no.3", 43, 5),
+    ("v.1-12, lacking v.11 no.3-", 42, 6),
+    ("v.1-12 with supplements missing v.3", 45, 4),
+  )
+  with_quarterly([text], () => {
+    expect run_command(command).stdout
+      == "Issues: {held} held, 0 uncertain, {missing} missing. Lines in the report: 0.\n"
+  })
+}
+
 test "rows that can't be used are reported, and the rest is still written" with scenarios {
   with_statements("Ash,A,v.1 damp\n=Elm,Z,v.1\nOak,B,v.8\n", () => {
     expect run_command(command) == CommandResult {

@@ -389,3 +389,18 @@ test "with an end it stays in its volume, and with a volume it goes on" {
     if (volume, part) >= (5, 3) and volume <= last { :missing } else { :held }
   })
 }
+
+test "a closing word for a gap is refused directly after 'with supplements'" {
+  entries = each("v.1-12", "v.1-12, v.3 and v.5", "v.5 no.1-2", "v.5-", "lacking v.5")
+  word = each(each(Synonym.all).name, "except")
+  remark = each(word, "({word})", "{word}?")
+  text = "{entries} with supplements {remark}{each("", ".", ", v.3", "; v.3")}"
+  expect_refusal(text, "write 'lacking' and then what's missing")
+}
+
+test "an earlier word says that a volume is missing along with its supplements" {
+  gap = each(" missing v.3", ", lacking v.3", "; v.3 missing")
+  expect_reading("v.1-12 with supplements{gap} with supplements", [], (volume, _) => {
+    if volume == 3 { :missing } else { :held }
+  })
+}

@@ -14,8 +14,6 @@ discard its copy on the strength of that record.
   report. So is a repeat that spans two runs (`v.1-6, v.7-12, lacking v.3; v.6-7`), or is in an
   incomplete run beside a firm one (`v.1-9 incomplete, v.12, lacking v.3 no.1; v.7 no.2`). If gaps were
   meant, rule 1 is broken. Doubting them would also doubt rows that merely overlap.
-- **Should these be unreadable?** Each has two readings, and no line in the report.
-  - `v.1-12 with supplements missing` lacks the volumes too.
 - **Is a line break in a statement a semicolon, or a space?** It's a semicolon, which suits a cell with
   an item on each line. But if a line was only wrapped, `v.1-12 lacking⏎v.3` lacks everything, and
   `v.1-10, incomplete⏎v.12` holds v.12.
@@ -79,6 +77,8 @@ Statements
   by "and", as in `v.5 and v.9 lacking no.2`, whatever punctuation comes before it.
 - An open gap that gives no volume, as in `v.5 lacks no.3-`, is unreadable. `lacking v.5 no.3-` runs to
   the end of the journal.
+- A closing word for "missing" directly after `with supplements` is unreadable, even as `(missing)`.
+  `v.1-12 with supplements missing v.3` lacks v.3.
 - After a parenthesis, a list goes on from the entry before it. So the 7 of
   `v.1-5 (lacking v.3 no.2), 7` is a volume.
 - A bare number after an issue is another issue of that volume. If it could well be a volume, as in

@@ -211,12 +211,17 @@ fn World.place_words(self, drawn: Claim) -> Text {
 fn Entry.is_open(self) -> Bool { @drawn.place is :onward(_) }
 
 fn Entry.words(self) -> Text {
-  place = if @drawn.has_supplements() { "{@place_words} with supplements" } else { @place_words }
+  supplements = if @drawn.has_supplements() { " with supplements" } else { "" }
+  place = @place_words + supplements
   match @drawn.says {
     :has => place
-    :lacks if @is_open() and not @drawn.is_wordy => "{place} (missing)"
+    :lacks if @is_open() and not @drawn.is_wordy => "{@place_words} (missing){supplements}"
     :unsure => if @drawn.is_wordy { "uncertain: {place}" } else { "{place} (?)" }
-    :lacks => if @drawn.is_wordy { "lacking {place}" } else { "{place} missing" }
+    :lacks => if @drawn.is_wordy {
+      "lacking {place}"
+    } else {
+      "{@place_words} missing{supplements}"
+    }
     :incomplete => if @drawn.is_wordy { "incomplete: {place}" } else { "{place} (incomplete)" }
   }
 }

@@ -236,6 +236,12 @@ fn Parser.read_trailing_remarks(edit self, group: [Size], is_in_parentheses: Boo
   loop {
     if @eat(:with_supplements) {
       if @entries[last].from.kind == :supplement { fail @problem("this is a supplement already") }
+      if @peek_trailing_remark() == :missing {
+        fail @problem(
+          "this may be about just the supplements, so write 'lacking' and then what's missing"
+        )
+      }
+
       @entries[last].has_supplements = true
     } else if @read_joined_remarks() is some(remark) {
       @entries[last].has_closing_remark = true
@@ -274,14 +280,18 @@ fn Parser.read_joined_remarks(edit self) -> Stance? {
   stance
 }
 
+fn Parser.peek_trailing_remark(self) -> Stance? {
+  if @peek() == :open and @peek(2) == :close { return @peek(1).stance() }
+  if @is_leading_remark() { none } else { @peek().stance() }
+}
+
 fn Parser.read_trailing_remark(edit self) -> Stance? {
-  if @peek() == :open and @peek(1).stance() is some(enclosed) and @peek(2) == :close {
+  remark = try @peek_trailing_remark()
+  if @peek() == :open {
     @at += 3
-    return enclosed
+    return remark
   }
 
-  remark = @peek().stance() else return none
-  if @is_leading_remark() { return none }
   if @tokens[@at - 1].word == :dash { fail @problem("expected the end of the range") }
   @at += 1
   remark

@@ -314,6 +314,21 @@ test "the clear forms of those gaps are read" with scenarios {
   })
 }
 
+test "a line that may have been wrapped after a remark or a dash is unreadable" with scenarios {
+  expect_unreadable(
+    each("v.1-10, incomplete\nv.12", "v.1-12 lacking\nv.3", "v.1-12, lacking v.3-\nv.5")
+  )
+}
+
+test "other lines are read by how they end" with scenarios {
+  (text, expected) = each(
+    ("v.1-5\nv.7-12", "v.1-v.5, v.7-v.12"),
+    ("v.1-12;\nlacking v.3, \nv.7", "v.1-v.2, v.4-v.6, v.8-v.12; lacking: v.3, v.7"),
+    ("v.1-12\nv.3 missing\n", "v.1-v.2, v.4-v.12; lacking: v.3"),
+  )
+  expect_normalized(text, expected)
+}
+
 test "rows that can't be used are reported, and the rest is still written" with scenarios {
   with_statements("Ash,A,v.1 damp\n=Elm,Z,v.1\nOak,B,v.8\n", () => {
     expect run_command(command) == CommandResult {

@@ -404,3 +404,36 @@ test "an earlier word says that a volume is missing along with its supplements" 
     if volume == 3 { :missing } else { :held }
   })
 }
+
+const line_breaks: List<Text> = ["\n", "\r\n", " \t\n  "]
+
+test "a statement may be wrapped after any comma, semicolon, colon or period" {
+  text = "v. 1-4, v. 6: 1-4; v.8. Lacking: v.2, no. 3, v.4"
+  at = each(0..text.size)
+  if text[at] is not ',' | ';' | ':' | '.' { return }
+  expect_reading(text[..=at] + each(line_breaks) + text[at + 1..], [], (volume, part) => {
+    if part == supplement or volume is not 1..=4 | 6 | 8 { return none }
+    if volume == 4 or (volume, part) == (2, 3) { :missing } else { :held }
+  })
+}
+
+test "a line that ends in a dash or a remark is refused, if another follows" {
+  others: List<Text> = ["except", "uncertain", "Unverified", "-", "–", "to", "through"]
+  word = each(words_for_incomplete + Synonym.all.map(it => copy it.name) + others)
+  text = "{each("v.1-12,", "v.1-12, v.3")} {word}{each(line_breaks)}{each("v.5", "\nv.5", "; v.5")}"
+  expect_refusal(text, "join the two lines, or end this one with a semicolon")
+}
+
+test "any other line break ends a list, and one at the end changes nothing" {
+  (line, status, concerns): (Str, Status, List<Concern>) = each(
+    ("lacking v.3", :missing, []),
+    ("v.3 (missing)", :missing, []),
+    ("v.3 missing;", :missing, []),
+    ("lacking v.3?", :uncertain, [:uncertain]),
+  )
+  end = each(line_breaks)
+  expect_reading("v.1-4, {line}{end}v.5-12{end}v.9 missing{end}", concerns, (volume, part) => {
+    if part == supplement { return none }
+    if volume == 3 { status } else if volume == 9 { :missing } else { :held }
+  })
+}

@@ -14,9 +14,6 @@ discard its copy on the strength of that record.
   report. So is a repeat that spans two runs (`v.1-6, v.7-12, lacking v.3; v.6-7`), or is in an
   incomplete run beside a firm one (`v.1-9 incomplete, v.12, lacking v.3 no.1; v.7 no.2`). If gaps were
   meant, rule 1 is broken. Doubting them would also doubt rows that merely overlap.
-- **Is a line break in a statement a semicolon, or a space?** It's a semicolon, which suits a cell with
-  an item on each line. But if a line was only wrapped, `v.1-12 lacking⏎v.3` lacks everything, and
-  `v.1-10, incomplete⏎v.12` holds v.12.
 - **Should a remark that opens a parenthesis cover just the entry before it?** In
   `v.1-10, v.12 (incomplete, has no.1)` it stands alone, so v.1-10 is uncertain too, and reported.
 - **Should a row with an unknown journal put its library's other rows in doubt?** It's reported and

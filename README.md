@@ -49,6 +49,13 @@ A statement with any other word is reported as unreadable. NOTES.md has the rule
 There's no notation for holdings by date alone, issues with no volume, parts, indexes, or an issue
 that two volumes share.
 
+A line break with more text after it is read by how the text before it ends, ignoring spaces:
+- After a comma, semicolon, colon or period, it's only a space.
+- After a range's dash or a word for it, or a word for missing, incomplete or uncertain, the statement
+  is unreadable, since the line may have been wrapped. That includes `inc.`, but not `?`. Join the two
+  lines, or end the first with a semicolon.
+- Any other break is a semicolon.
+
 **`v.3, v.7 missing` holds v.3,** and isn't reported. Only if the library also claims a longer run
 with v.3 in it, in that row or another, is v.3 uncertain and reported as ambiguous. To lack both,
 write `lacking v.3, v.7` or `v.3 and v.7 missing`.

@@ -74,8 +74,25 @@ pub fn split(statement: Str) -> List<Token> {
     _ = scanner.eat_chars_while(c => c.is_space() and c != '\n')
     start = scanner.offset()
     word = read_word(edit scanner)
+    if scanner.text_since(start) == "\n" and tokens.last() is some(last) {
+      check_line_end(text, last)
+      if text[last.end - 1] is ',' | ';' | ':' | '.' { continue }
+    }
+
     tokens.push(Token { word, start, end: scanner.offset() })
     if word == :end { return tokens }
+  }
+}
+
+// A dash or a remark may belong with the next line, if the cell was only wrapped. That goes for
+// "inc." too, but "?" is taken to follow its subject.
+fn check_line_end(text: Str, last: Token) {
+  may_go_on = last.word is :dash | :remark(_) | :except and text[last.start..last.end] != "?"
+  if may_go_on and not text[last.end..].is_blank() {
+    fail Unreadable {
+      at: last.start,
+      message: "this may belong with the next line, so join the two lines, or end this one with a semicolon",
+    }
   }
 }
 

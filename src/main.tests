@@ -329,6 +329,22 @@ test "other lines are read by how they end" with scenarios {
   expect_normalized(text, expected)
 }
 
+test "one incomplete volume doesn't put the run before it in doubt" with scenarios {
+  (rest, expected) = each(
+    ("has no.1", "v.1-v.10, v.12:no.1; uncertain: v.12:no.2-no.4"),
+    ("lacking no.1", "v.1-v.10; uncertain: v.12:no.2-no.4; lacking: v.12:no.1"),
+  )
+  expect_normalized("v.1-10, v.12 (incomplete, {rest})", expected, ["incomplete"])
+}
+
+test "it does if its parenthesis names a volume of that run" with scenarios {
+  expect_normalized(
+    "v.1-10, v.12 (incomplete, lacking v.3)",
+    "uncertain: v.1-v.2, v.4-v.10, v.12; lacking: v.3",
+    ["incomplete", "incomplete"],
+  )
+}
+
 test "rows that can't be used are reported, and the rest is still written" with scenarios {
   with_statements("Ash,A,v.1 damp\n=Elm,Z,v.1\nOak,B,v.8\n", () => {
     expect run_command(command) == CommandResult {

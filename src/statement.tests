@@ -174,6 +174,31 @@ test "a remark that stands alone covers every claim" {
     == "incomplete v.1 to v.9 | missing v.3 | incomplete v.12"
 }
 
+// Returns each of several lists whose closing remark would cover v.9, but not v.3 or v.11.
+fn list_up_to_nine() -> Text {
+  each("v.1-4, ", "v.3; ", "v.1-4, lacking v.3 and ", "v.1-12 and ")
+    + each("v.9", "v.7-9", "v.7, 9", "v.9 no.1-3", "v.7 and v.9?", "v.9 (1958) with supplements")
+}
+
+test "a remark that opens a parenthesis covers what it would if that closed after it" {
+  (list, remark) = (list_up_to_nine(), each("incomplete", "with gaps", "unverified", "?"))
+  rest = each(", lacking v.9 no.1", "; 9:1 missing", " lacks v.9 suppl.1")
+  expect parse("{list} ({remark}{rest})") == parse("{list} ({remark}){rest}")
+}
+
+test "it covers every claim if the parenthesis names any other volume" {
+  (list, remark) = (list_up_to_nine(), each("incomplete", "?"))
+  rest = each("lacking v.3", "v.9 no.1?, lacking 11:1", "v.3 suppl.1 missing", "lacking v.9-11")
+  expect parse("{list} ({remark}, {rest})") == parse("{list}, {remark}, {rest}")
+}
+
+test stances {
+  "v.1, v.8 and v.9 (incomplete, has v.8 no.4-v.9 no.1)"     => "held incomplete incomplete confirmed"
+  "v.1, v.7 and v.9 (incomplete, lacking v.7 no.4-v.9 no.1)" => "incomplete incomplete incomplete missing"
+  "v.1, v.7- (incomplete, lacking v.9)"                      => "held incomplete missing"
+  "v.1, v.9 (lacking no.1, incomplete)"                      => "incomplete incomplete missing"
+}
+
 test "a remark whose subject is unclear is refused" {
   text = each(
     "incomplete",
@@ -183,6 +208,7 @@ test "a remark whose subject is unclear is refused" {
     "v.12 incomplete v.13",
     "v.12 (no.1-2)",
     "v.12 (has no.1)",
+    "v.12 (missing, no.1?)",
     "v.12 incomplete, no.1",
     "v.12 - missing",
     "v.12 missing v.13-20",

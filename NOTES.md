@@ -14,8 +14,6 @@ discard its copy on the strength of that record.
   report. So is a repeat that spans two runs (`v.1-6, v.7-12, lacking v.3; v.6-7`), or is in an
   incomplete run beside a firm one (`v.1-9 incomplete, v.12, lacking v.3 no.1; v.7 no.2`). If gaps were
   meant, rule 1 is broken. Doubting them would also doubt rows that merely overlap.
-- **Should a remark that opens a parenthesis cover just the entry before it?** In
-  `v.1-10, v.12 (incomplete, has no.1)` it stands alone, so v.1-10 is uncertain too, and reported.
 - **Should a row with an unknown journal put its library's other rows in doubt?** It's reported and
   left out, so a gap that's filed under a mistyped id stays held. One under a mistyped library isn't
   even reported as such.
@@ -52,6 +50,9 @@ Statements
 - A bare number that looks like a year is unreadable, unless the statement already has such numbers.
 - A remark after a list covers its last entry, and those joined to that by "and" or a shared caption,
   as in `v.3, 7 and v.9 incomplete`. Standing alone, as in `v.1-5, v.9; incomplete`, it covers all.
+- A remark that stands alone at the start of a parenthesis covers what it would if that closed after
+  it, so `v.1-10, v.12 (incomplete, has no.1)` holds v.1-10. If the parenthesis names or counts through
+  a volume outside those, it covers all. A word for "missing" that stands alone there is unreadable.
 - A remark after a list doesn't reach back to an entry that takes in a later one and more, nor to
   anything before that one. So `v.12 no.1-4, no.3 missing` holds three issues. This goes by the numbers
   as they're written, and not by the history.

@@ -9,7 +9,7 @@ data UnclearStance { entry: Size, stance: Stance, problem: Unreadable }
 
 type Parser {
   text: Str,
-  tokens: List<Token>,
+  tokens: [Token],
   at: Size = 0,
   entries: List<Entry> = [],
   clause: Size = 0,
@@ -22,7 +22,8 @@ type Parser {
 }
 
 pub fn parse(text: Str) -> List<Entry> {
-  var parser = Parser { text, tokens: words.split(text) }
+  tokens = words.split(text)
+  var parser = Parser { text, tokens }
   parser.read_list(is_in_parentheses: false)
   if parser.peek() != :end { fail parser.problem("expected a comma or a semicolon") }
   for it in parser.unclear {
@@ -32,7 +33,8 @@ pub fn parse(text: Str) -> List<Entry> {
   parser.entries
 }
 
-fn Parser.read_list(edit self, is_in_parentheses: Bool) {
+// If `skips_first_remark`, the list starts with a remark that's already been applied.
+fn Parser.read_list(edit self, is_in_parentheses: Bool, skips_first_remark: Bool = false) {
   var stance = Stance.held, joint = Joint.apart, is_unseparated = false
 
   // The list goes on from the entry at `previous`, and a closing remark may cover those in `group`.
@@ -53,7 +55,9 @@ fn Parser.read_list(edit self, is_in_parentheses: Bool) {
       joint = :apart
     }
 
-    if @peek().stance() is some(remark) {
+    if skips_first_remark and @tokens[@at - 1].word == :open {
+      @at += 1
+    } else if @peek().stance() is some(remark) {
       @read_general_remark(remark)
     } else {
       if not @joins_group(previous, joint) { group.clear() }
@@ -243,18 +247,55 @@ fn Parser.read_trailing_remarks(edit self, group: [Size], is_in_parentheses: Boo
       }
 
       @entries[last].has_supplements = true
-    } else if @read_joined_remarks() is some(remark) {
+      continue
+    }
+
+    closing = @read_joined_remarks()
+    opening = if is_in_parentheses { none } else { @peek_opening_remark(group) }
+    if (opening else closing) is some(remark) {
       @entries[last].has_closing_remark = true
-      for at in group[@reach_of_remark(group)..] {
-        if at == last or @entries[at].stance.is_claim { @entries[at].stance = remark }
-      }
-    } else if not is_in_parentheses and @eat(:open) {
-      @read_list(is_in_parentheses: true)
+      for at in @covered_by_remark(group) { @entries[at].stance = remark }
+    }
+
+    if not is_in_parentheses and @eat(:open) {
+      @read_list(is_in_parentheses: true, skips_first_remark: opening is not none)
       if not @eat(:close) { fail @problem("expected a closing parenthesis") }
-    } else {
+    } else if closing is none {
       return
     }
   }
+}
+
+// Looks ahead for a remark that opens a parenthesis and is about just the group before it. It is in
+// "v.1-10, v.12 (incomplete, has no.1)", but not if the parenthesis names another volume.
+fn Parser.peek_opening_remark(self, group: [Size]) -> Stance? {
+  if @peek() != :open or @is_leading_remark(1) { return none }
+  remark = try @peek(1).stance()
+  if remark == :missing { return none }
+
+  // Only parsing the parenthesis can show which of its numbers are volumes.
+  var ahead = Parser {
+    text: @text,
+    tokens: @tokens,
+    at: @at + 1,
+    entries: [Entry { ..@entries[@entries.size - 1], stance: :held }],
+    largest_number: @largest_number,
+  }
+
+  ahead.read_list(is_in_parentheses: true)
+  covered = @covered_by_remark(group).map(at => @entries[at].range())
+  is_within = ahead.entries[1..].all(it => {
+    every volume in it.from.volume.first..=it.to.volume.last {
+      covered.any(range => range.from.volume <= volume <= range.to.volume)
+    }
+  })
+
+  if is_within { remark } else { none }
+}
+
+// Returns the entries of a group that a remark after it is about.
+fn Parser.covered_by_remark(self, group: [Size]) -> List<Size> {
+  group[@reach_of_remark(group)..].filter(at => at == group.last() or @entries[at].stance.is_claim)
 }
 
 // Returns how far into a group a remark after its last entry starts to apply. In

@@ -176,7 +176,7 @@ test "a remark that stands alone covers every claim" {
 
 // Returns each of several lists whose closing remark would cover v.9, but not v.3 or v.11.
 fn list_up_to_nine() -> Text {
-  each("v.1-4, ", "v.3; ", "v.1-4, lacking v.3 and ", "v.1-12 and ")
+  each("v.1-4, ", "v.3; ", "v.1-4, lacking v.3 and ", "v.1-12 with supplements and ")
     + each("v.9", "v.7-9", "v.7, 9", "v.9 no.1-3", "v.7 and v.9?", "v.9 (1958) with supplements")
 }
 

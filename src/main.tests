@@ -345,6 +345,25 @@ test "it does if its parenthesis names a volume of that run" with scenarios {
   )
 }
 
+test "one missing issue of two separate volumes doesn't become five" with scenarios {
+  expect_normalized("v.1-12, lacking v.7/8 no.2", "v.1-v.6, v.9-v.12; uncertain: v.7-v.8", [
+    "never published",
+  ])
+}
+
+test "both of those volumes may still be lacking" with scenarios {
+  expect_normalized("v.1-12, lacking v.7/8", "v.1-v.6, v.9-v.12; lacking: v.7-v.8", [
+    "never published",
+  ])
+}
+
+test "so may one issue of a volume that really was combined" with scenarios {
+  with_statements("Ash,A,\"v.5/6, lacking v.5/6 no.2\"\n", () => {
+    expect run_command(command).stdout
+      == "Issues: 1 held, 0 uncertain, 1 missing. Lines in the report: 0.\n"
+  })
+}
+
 test "rows that can't be used are reported, and the rest is still written" with scenarios {
   with_statements("Ash,A,v.1 damp\n=Elm,Z,v.1\nOak,B,v.8\n", () => {
     expect run_command(command) == CommandResult {

@@ -241,3 +241,13 @@ fn by_volume(issues: [Issue]) -> List<[Issue]> {
 
   issues.chunks_by(issue => issue.volume)
 }
+
+// Saying that one issue is missing makes no other issue missing, however its volume is written.
+pub proof fn one_gap_lacks_one_issue(journal: Journal, row: Statement, one: Size, other: Size) {
+  require terms.entries_of(row) is [it] and terms.gives_one_number(it)
+  require one < other < journal.issues.size
+
+  claim settle(journal, [row])[one] != :missing or settle(journal, [row])[other] != :missing
+
+  history.all_are_in_order(journal)
+}

@@ -101,6 +101,7 @@ data Claim {
   prefers_comma: Bool,
   adds_supplements: Bool,
   delay: Delay?,
+  adds_next_volume: Bool,     // only counts where `is_miscombined` says
   is_filed_as_renamed: Bool,  // only counts for the first claim of a row
   binding: BindingId,         // the same, and only in the bindings file
 }
@@ -131,6 +132,15 @@ fn Place.ends(self, world: World) -> ((Int, Int), (Int, Int)) {
   if from <= to { (from, to) } else { (to, from) }
 }
 
+// Whether a gap is written as "lacking volume 3/4 number 1", though v.3 and v.4 each had their own.
+fn World.is_miscombined(self, drawn: Claim) -> Bool {
+  (:issue(volume, number) | :supplement(volume, number)) = drawn.place else return false
+  is_chosen = drawn.adds_next_volume and drawn.says == :lacks and drawn.is_wordy
+  is_chosen and drawn.delay is none and every own in volume..=volume + 1 {
+    @issue_at((own, number), drawn.is_supplement())?.volume == (own, own)
+  }
+}
+
 // A claim as it's written in one world.
 data Entry {
   drawn: Claim,
@@ -141,12 +151,14 @@ data Entry {
   in_volumes: Set<Published>,  // all that's in the volumes that it has any of
   is_backward: Bool,           // in a combined volume
   if_split: Set<Published>,    // what else a gap has if a combined volume is taken for two
+  is_miscombined: Bool,
   wrong_year: Int?,
   reaches_renamed: Bool,  // whether it goes on into the later title, if it's open
 }
 
 fn World.entry(self, drawn: Claim, is_filed_as_renamed: Bool) -> Entry {
-  (from, to) = drawn.place.ends(self)
+  ((from, last), is_miscombined) = (drawn.place.ends(self), @is_miscombined(drawn))
+  to = if is_miscombined { (last.0 + 1, last.1) } else { last }
   start = (@volume_of(from.0).0, from.1)
   end = (@volume_of(to.0).0, to.1)
   in_volumes = @published.filter(it => start.0 <= it.volume.0 <= end.0)
@@ -173,6 +185,7 @@ fn World.entry(self, drawn: Claim, is_filed_as_renamed: Bool) -> Entry {
     in_volumes: Set.of(in_volumes),
     is_backward: start > end,
     if_split: if drawn.says == :has or @writes_combined { Set() } else { Set.of(if_split) },
+    is_miscombined,
     wrong_year: @wrong_year(drawn),
     reaches_renamed: is_filed_as_renamed or spanned.all(it => it.is_renamed),
   }
@@ -192,7 +205,8 @@ fn World.wrong_year(self, drawn: Claim) -> Int? {
 
 fn World.place_words(self, drawn: Claim) -> Text {
   ((first, m), (last, n)) = drawn.place.ends(self)
-  (a, b) = (label(@as_written(first)), label(@as_written(last)))
+  a = label(if @is_miscombined(drawn) { (first, first + 1) } else { @as_written(first) })
+  b = label(@as_written(last))
   year = if drawn.delay is some(delay) { " ({1950 + first + delay})" } else { "" }
   match (drawn.place, drawn.is_wordy) {
     (:volumes(_, _), true) => "volumes {a}{year} to {b}"
@@ -241,7 +255,7 @@ fn Entry.claims(self, issue: Published) -> Bool {
   @drawn.says == :has and @touches(issue) and (not @is_open() or issue.volume.0 <= @from.0)
 }
 
-fn Entry.is_by_number(self) -> Bool { @from.1 != 0 and @from.0 == @to.0 }
+fn Entry.is_by_number(self) -> Bool { @is_miscombined or @from.1 != 0 and @from.0 == @to.0 }
 
 // Whether a range in a combined volume may have been meant to take in the issue.
 fn Entry.may_mean(self, issue: Published) -> Bool {
@@ -257,6 +271,11 @@ fn Entry.has_by_year(self, issue: Published) -> Bool {
 
 // Whether the entry keeps the issue from being held, however else it's claimed.
 fn Entry.doubts(self, issue: Published) -> Bool {
+  if @is_miscombined {
+    is_same_kind = issue.is_supplement == @drawn.is_supplement()
+    return @in_volumes.has(issue) and (is_same_kind or @drawn.has_supplements())
+  }
+
   is_about_pages = @drawn.says == :incomplete and @from == @to
   is_doubtful = @drawn.says == :unsure or is_about_pages or @is_backward or @wrong_year is not none
   could_be_meant = @may_mean(issue) or @has_by_year(issue)
@@ -343,7 +362,7 @@ fn World.verdicts(self, rows: [Row], shelved: [Row] = []) -> Map<Published, Verd
     is_in_doubt = said.any(it => it.doubts(issue))
       or ambiguous.any(it => it.touches(issue))
       or said.any(it => it.suspects(issue)) and not claims.any(it => it.is_by_number())
-    if said.any(it => it.drawn.says == :lacks and it.touches(issue)) {
+    if said.any(it => it.drawn.says == :lacks and not it.is_miscombined and it.touches(issue)) {
       verdicts[issue] = :missing
     } else if not claims.is_empty() and not is_in_doubt {
       verdicts[issue] = :held
@@ -434,6 +453,7 @@ fn World.concerns(self, row: Row, it: Entry) -> List<Text> {
   (first, last) = (@issue_at(it.from, is_supplement), @issue_at(to, is_supplement))
   is_unpublished = first is none
     or last is none
+    or it.is_miscombined
     or (any volume in it.from.0..=to.0 { @issue_at((volume, 0), false) is none })
     or it.is_by_number()
       and any number in it.from.1..=to.1 { @issue_at((to.0, number), is_supplement) is none }

@@ -47,6 +47,15 @@ pub spec fn is_by_number(it: Entry) -> Bool {
     and it.to.number is not none
 }
 
+// Whether the entry is just a volume, which may be combined, and a single issue number.
+pub spec fn gives_one_number(it: Entry) -> Bool {
+  it.from == it.to
+    and not it.is_open
+    and not it.has_supplements
+    and it.from.number is some(number)
+    and number.first == number.last
+}
+
 pub spec fn lists_as_missing(it: Entry, issue: Issue) -> Bool {
   it.stance == :missing and mentions(it, issue)
 }

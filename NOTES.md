@@ -5,10 +5,6 @@ The spec is a brief, so the file formats and the statement notation are this pro
 statement can be read two ways, the program avoids recording an issue as held, since a library may
 discard its copy on the strength of that record.
 
-- **Should a gap in a combined volume that was never combined be narrower?** If v.7 and v.8 came out
-  separately, `lacking v.7/8 no.2` lacks everything from v.7 no.2 to v.8 no.2, against rule 8. It's
-  reported as never published, and which issue is meant can't be told. The choice is between that
-  and leaving both volumes uncertain, which would record no gap.
 - **Should every repeat after a list of gaps be uncertain?** In one row, `v.1-12; v.5 lacks no.2;
   v.7 no.1` leaves v.7 no.1 uncertain. If `v.1-12` is a row of its own, it's held, with no line in the
   report. So is a repeat that spans two runs (`v.1-6, v.7-12, lacking v.3; v.6-7`), or is in an
@@ -95,6 +91,10 @@ Statements
   its own, or if the history gives the last just those years. So are one or two years. A volume's own
   years only have to overlap the history's.
 - A combined issue that the history has as separate issues leaves those uncertain.
+- A gap that names issues inside a combined volume that the history has as separate volumes, as in
+  `lacking v.7/8 no.2`, makes none missing. What's claimed of those volumes' issues is uncertain, or of
+  their supplements if it names supplements, even with no number. So it is if the history has v.7 and
+  no v.8. `lacking v.7/8`, and a range that runs beyond that volume, lack all that they cover.
 - A range that runs backward inside a combined volume, as `v.5 no.3-v.6 no.1` does in v.5/6, is
   reported as ambiguous. As a gap it leaves that volume's issues uncertain, and as a claim it holds
   none of them.

@@ -68,6 +68,10 @@ history as it's been read. src/terms.stet defines their words, and most of the c
   so it's never held. A gap of one volume number and one issue number lists just the issue that bears
   them. An issue that such numbers name at either end of a longer gap is never held. Unless an end is
   written with a combined volume, nor is one that any of its numbers puts between them.
+- **Gaps in a volume that was never combined.** If v.7 and v.8 came out separately, a gap such as
+  `lacking v.7/8 no.2` lists nothing as missing, and none of their issues is held, or none of their
+  supplements if it names those. So a gap of one issue number lacks one issue at most, however its
+  volume is written.
 - **Holdings.** An issue is held only if a statement claims it, no row questions it, and every row
   can be read. An open range claims only its start. Every published issue that's claimed has a record.
 - **Plain claims.** A claimed issue is held if no gap, doubt or incomplete volume bears on it, and all

@@ -1,6 +1,6 @@
 // Turns the entries of one statement into evidence about a journal's issues.
 import ./doubts
-import ./entry { Entry }
+import ./entry { Citation, Entry }
 import ./evidence { Evidence, Mark, says }
 import ./history { Journal }
 import ./numbering { Issue }
@@ -25,7 +25,7 @@ pub spec fn leaves_in_doubt(marks: [Mark], issue: Issue) -> Bool {
 // `title` is the title that the library filed the statement under.
 pub fn expand(journal: Journal, title: Size, entries: [Entry]) -> List<Mark> {
   claim every issue: Issue {
-    says(result, :missing, issue) == any it in entries { lists_as_missing(it, issue) }
+    says(result, :missing, issue) == any it in entries { lists_as_missing(journal, it, issue) }
   }
 
   claim every issue: Issue {
@@ -47,7 +47,7 @@ pub fn expand(journal: Journal, title: Size, entries: [Entry]) -> List<Mark> {
   }
 
   claim every issue: Issue {
-    if any it in entries { questions(it, issue) } { says(result, :doubted, issue) }
+    if any it in entries { questions(journal, it, issue) } { says(result, :doubted, issue) }
   }
 
   claim every issue in journal.issues {
@@ -62,26 +62,30 @@ pub fn expand(journal: Journal, title: Size, entries: [Entry]) -> List<Mark> {
     }
   }
 
-  entries.flat_map(it => limiting_marks(it) + claiming_marks(journal, title, it))
+  entries.flat_map(it => limiting_marks(journal, it) + claiming_marks(journal, title, it))
     + doubts.find(journal, entries).flat_map(doubt => doubt.marks)
 }
 
 // Returns the evidence that the entry's issues may not be held.
-fn limiting_marks(it: Entry) -> List<Mark> {
-  claim every issue: Issue { says(result, :missing, issue) == lists_as_missing(it, issue) }
+fn limiting_marks(journal: Journal, it: Entry) -> List<Mark> {
+  claim every issue: Issue {
+    says(result, :missing, issue) == lists_as_missing(journal, it, issue)
+  }
+
   claim every mark in result { not mark.evidence.is_claim }
   claim every issue: Issue {
     if admits_gaps(it, issue) { holds_back(result, issue) }
   }
 
   claim every issue: Issue {
-    if questions(it, issue) { says(result, :doubted, issue) }
+    if questions(journal, it, issue) { says(result, :doubted, issue) }
   }
 
   claim every issue: Issue {
-    if holds_back(result, issue) { limits(it, issue) }
+    if holds_back(result, issue) { limits(it, issue) or terms.may_mean(journal, it, issue) }
   }
 
+  miscombined = miscombined_volume(journal, it)
   limit: Evidence = match it.stance {
     :held | :confirmed => return []
     // Naming an issue shows that it isn't a volume's gap, but not that it has all of its own pages.
@@ -91,10 +95,11 @@ fn limiting_marks(it: Entry) -> List<Mark> {
       :incomplete
     }
     :uncertain => :doubted
-    :missing => :missing
+    :missing => if miscombined is none { :missing } else { :doubted }
   }
 
   var marks: List<Mark> = [Mark { evidence: limit, range: it.range() }]
+  if miscombined is some(range) { marks.push(Mark { evidence: :doubted, range }) }
   if it.has_supplements {
     marks.push(Mark { evidence: limit, range: it.range().supplements() })
   } else if it.from.kind == :regular and not it.names_issues() {
@@ -103,6 +108,24 @@ fn limiting_marks(it: Entry) -> List<Mark> {
   }
 
   marks
+}
+
+// If v.7 and v.8 came out separately, "lacking v.7/8 no.2" could be any of their issues. Returns
+// those for such a gap, or their supplements if that's what it names.
+fn miscombined_volume(journal: Journal, it: Entry) -> Range? {
+  if it.stance != :missing or it.is_open { return none }
+  for cited in [it.from, it.to] {
+    volume = cited.volume
+    is_inside = volume.takes_in(it.from.volume) and volume.takes_in(it.to.volume)
+    if not volume.is_combined() or cited.is_whole_volume() or not is_inside { continue }
+    if journal.issues.any(
+      issue => issue.volume.overlaps(volume) and not issue.volume.takes_in(volume)
+    ) {
+      return Citation { volume, kind: cited.kind }.range()
+    }
+  }
+
+  none
 }
 
 // Returns the evidence that the entry's issues are held, or may be.

@@ -39,7 +39,8 @@ pub fn settle(
   // An issue is recorded as missing, and so not as held, exactly when some row lists it as missing.
   claim every at, issue in journal.issues {
     (result[at] == :missing)
-      == (is_listed_as_missing(statements, issue) or is_listed_as_missing(contents, issue))
+      == (is_listed_as_missing(journal, statements, issue)
+        or is_listed_as_missing(journal, contents, issue))
   }
 
   // However a gap's range is read, an issue that its numbers name or count through is never held.
@@ -75,7 +76,9 @@ pub fn settle(
   // An issue is never held if any row questions it or can't be read. If any row says that it may be
   // a gap, it has to be claimed by number.
   claim every at, issue in journal.issues {
-    if is_questioned(statements, issue) or is_questioned(contents, issue) { result[at] != :held }
+    if is_questioned(journal, statements, issue) or is_questioned(journal, contents, issue) {
+      result[at] != :held
+    }
   }
 
   claim every at, issue in journal.issues {
@@ -118,7 +121,7 @@ pub fn settle(
 
 fn marks_of_all(journal: Journal, statements: [Statement]) -> List<Mark> {
   claim every issue: Issue {
-    says(result, :missing, issue) == is_listed_as_missing(statements, issue)
+    says(result, :missing, issue) == is_listed_as_missing(journal, statements, issue)
   }
 
   claim every issue: Issue {
@@ -138,7 +141,7 @@ fn marks_of_all(journal: Journal, statements: [Statement]) -> List<Mark> {
   }
 
   claim every issue: Issue {
-    if is_questioned(statements, issue) { says(result, :doubted, issue) }
+    if is_questioned(journal, statements, issue) { says(result, :doubted, issue) }
   }
 
   claim every issue in journal.issues {

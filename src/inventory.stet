@@ -70,7 +70,8 @@ pub fn take_inventory(journal: Journal, held: Holding) -> Inventory {
   // An issue is recorded as missing exactly when a statement or a binding lists it as missing.
   claim every at, issue in journal.issues {
     is_recorded(result, at, :missing)
-      == (is_listed_as_missing(stated, issue) or is_listed_as_missing(contents, issue))
+      == (is_listed_as_missing(journal, stated, issue)
+        or is_listed_as_missing(journal, contents, issue))
   }
 
   // An issue is held only if a statement claims it and no row says otherwise. If it may be one of
@@ -78,8 +79,8 @@ pub fn take_inventory(journal: Journal, held: Holding) -> Inventory {
   claim every at, issue in journal.issues {
     if is_recorded(result, at, :held) {
       is_claimed(stated, issue)
-        and terms.allow_holding(stated, stated, issue)
-        and terms.allow_holding(contents, stated, issue)
+        and terms.allow_holding(journal, stated, stated, issue)
+        and terms.allow_holding(journal, contents, stated, issue)
     }
   }
 

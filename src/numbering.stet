@@ -20,6 +20,8 @@ pub fn Span.has(self, number: Int) -> Bool { @first <= number <= @last }
 
 pub fn Span.overlaps(self, other: Span) -> Bool { @first <= other.last and other.first <= @last }
 
+pub fn Span.takes_in(self, other: Span) -> Bool { @first <= other.first and other.last <= @last }
+
 pub fn Span.label(self) -> Text {
   if @is_combined() { "{@first}/{@last}" } else { "{@first}" }
 }

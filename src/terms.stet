@@ -56,8 +56,37 @@ pub spec fn gives_one_number(it: Entry) -> Bool {
     and number.first == number.last
 }
 
-pub spec fn lists_as_missing(it: Entry, issue: Issue) -> Bool {
-  it.stance == :missing and mentions(it, issue)
+spec fn is_within(inner: Span, outer: Span) -> Bool {
+  outer.first <= inner.first and inner.last <= outer.last
+}
+
+// Whether this end of the entry gives issues or supplements of a volume that has all of the entry,
+// though the history has a volume with just some of its numbers.
+spec fn is_miscombined_at(journal: Journal, it: Entry, end: Citation) -> Bool {
+  (end.number is not none or end.kind == :supplement)
+    and is_within(it.from.volume, end.volume)
+    and is_within(it.to.volume, end.volume)
+    and any issue in journal.issues {
+      overlap(issue.volume, end.volume) and not is_within(end.volume, issue.volume)
+    }
+}
+
+// That's "lacking v.7/8 no.2", if v.7 and v.8 came out separately.
+spec fn is_miscombined_gap(journal: Journal, it: Entry) -> Bool {
+  it.stance == :missing
+    and not it.is_open
+    and (is_miscombined_at(journal, it, it.from) or is_miscombined_at(journal, it, it.to))
+}
+
+// Whether the entry is such a gap, and could be about the issue.
+pub spec fn may_mean(journal: Journal, it: Entry, issue: Issue) -> Bool {
+  is_in_its_volume = overlap(issue.volume, it.from.volume) or overlap(issue.volume, it.to.volume)
+  is_miscombined_gap(journal, it)
+    and (mentions(it, issue) or issue.kind == it.from.kind and is_in_its_volume)
+}
+
+pub spec fn lists_as_missing(journal: Journal, it: Entry, issue: Issue) -> Bool {
+  it.stance == :missing and mentions(it, issue) and not is_miscombined_gap(journal, it)
 }
 
 // An open range claims only its start, where `to` is the same as `from`.
@@ -70,10 +99,11 @@ pub spec fn claims(it: Entry, issue: Issue) -> Bool {
 }
 
 // An issue that's itself called incomplete may lack pages, so that's a doubt too.
-pub spec fn questions(it: Entry, issue: Issue) -> Bool {
+pub spec fn questions(journal: Journal, it: Entry, issue: Issue) -> Bool {
   is_about_pages =
     it.from.kind == :supplement or is_by_number(it) and it.from.number == it.to.number
   (it.stance == :uncertain or it.stance == :incomplete and is_about_pages) and mentions(it, issue)
+    or may_mean(journal, it, issue)
 }
 
 pub spec fn claims_by_number(it: Entry, issue: Issue) -> Bool {
@@ -127,9 +157,9 @@ pub spec fn entries_of(statement: Statement) -> [Entry] {
   if statement.reading is :entries(entries) { entries } else { [] }
 }
 
-pub spec fn is_listed_as_missing(statements: [Statement], issue: Issue) -> Bool {
+pub spec fn is_listed_as_missing(journal: Journal, statements: [Statement], issue: Issue) -> Bool {
   any statement in statements {
-    any it in entries_of(statement) { lists_as_missing(it, issue) }
+    any it in entries_of(statement) { lists_as_missing(journal, it, issue) }
   }
 }
 
@@ -152,9 +182,10 @@ pub spec fn may_be_a_gap(statements: [Statement], issue: Issue) -> Bool {
 }
 
 // A row that can't be read could be about any issue.
-pub spec fn is_questioned(statements: [Statement], issue: Issue) -> Bool {
+pub spec fn is_questioned(journal: Journal, statements: [Statement], issue: Issue) -> Bool {
   any statement in statements {
-    statement.reading is :unreadable(_) or any it in entries_of(statement) { questions(it, issue) }
+    statement.reading is :unreadable(_)
+      or any it in entries_of(statement) { questions(journal, it, issue) }
   }
 }
 
@@ -171,10 +202,15 @@ pub spec fn is_claimed_by_number(statements: [Statement], issue: Issue) -> Bool 
 }
 
 // Whether these rows leave it open for the issue to be held, if `statements` claim it.
-pub spec fn allow_holding(rows: [Statement], statements: [Statement], issue: Issue) -> Bool {
-  not is_listed_as_missing(rows, issue)
+pub spec fn allow_holding(
+  journal: Journal,
+  rows: [Statement],
+  statements: [Statement],
+  issue: Issue,
+) -> Bool {
+  not is_listed_as_missing(journal, rows, issue)
     and not is_written_as_missing(rows, issue)
-    and not is_questioned(rows, issue)
+    and not is_questioned(journal, rows, issue)
     and (not may_be_a_gap(rows, issue) or is_claimed_by_number(statements, issue))
 }
 
@@ -243,6 +279,7 @@ pub spec fn is_plain_entry(journal: Journal, it: Entry) -> Bool {
     and has_clear_end
     and not splits_a_volume
     and not takes_one_volume_for_two(journal, it)
+    and not is_miscombined_gap(journal, it)
 }
 
 pub spec fn is_part_of(journal: Journal, it: Entry, other: Entry) -> Bool {
@@ -322,12 +359,18 @@ pub spec fn cites_unpublished(journal: Journal, it: Entry) -> Bool {
 }
 
 // "Lacking v.12 no.3" is about each issue that bears those two numbers, and no other.
-pub proof fn one_gap_is_one_issue(it: Entry, issue: Issue, volume: Int, number: Int) {
+pub proof fn one_gap_is_one_issue(
+  journal: Journal,
+  it: Entry,
+  issue: Issue,
+  volume: Int,
+  number: Int,
+) {
   require it.stance == :missing and it.from == it.to and not it.is_open and not it.has_supplements
   require it.from.volume.first == volume and it.from.volume.last == volume
   require it.from.number is some(cited) and cited.first == number and cited.last == number
 
-  claim lists_as_missing(it, issue)
+  claim lists_as_missing(journal, it, issue)
     == (issue.kind == it.from.kind
       and issue.volume.first <= volume <= issue.volume.last
       and issue.number.first <= number <= issue.number.last)

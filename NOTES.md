@@ -5,15 +5,10 @@ The spec is a brief, so the file formats and the statement notation are this pro
 statement can be read two ways, the program avoids recording an issue as held, since a library may
 discard its copy on the strength of that record.
 
-- **Should every repeat after a list of gaps be uncertain?** In one row, `v.1-12; v.5 lacks no.2;
-  v.7 no.1` leaves v.7 no.1 uncertain. If `v.1-12` is a row of its own, it's held, with no line in the
-  report. So is a repeat that spans two runs (`v.1-6, v.7-12, lacking v.3; v.6-7`), or is in an
-  incomplete run beside a firm one (`v.1-9 incomplete, v.12, lacking v.3 no.1; v.7 no.2`). If gaps were
-  meant, rule 1 is broken. Doubting them would also doubt rows that merely overlap.
-- **Should a row with an unknown journal put its library's other rows in doubt?** It's reported and
-  left out, so a gap that's filed under a mistyped id stays held. One under a mistyped library isn't
-  even reported as such.
-- **Should rule 3 hold with the bindings given back too?** It doesn't quite: see Bindings below.
+- **May a line end in `inc.`?** It ends in a period, but is a word for incomplete. It's unreadable,
+  since as a space the break in `v.1-10, inc.⏎v.12` would hold v.1-10.
+- **Does the gap in `v.5 and v.9, no.2 missing` give a volume?** It's taken not to, and is unreadable,
+  though elsewhere `v.9, no.2` is one issue. Read that way, it would lack all of v.5.
 
 ## Rules that must always hold
 1. An issue listed as missing is never recorded as held.
@@ -43,6 +38,7 @@ Statements
   only part of one is reported.
 - While a statement or a binding's contents can't be read, or is blank, nothing of that journal is
   held at that library. What its other rows claim is uncertain.
+- A blank line inside a statement is unreadable, unless it follows a comma, semicolon, colon or period.
 - A bare number that looks like a year is unreadable, unless the statement already has such numbers.
 - A remark after a list covers its last entry, and those joined to that by "and" or a shared caption,
   as in `v.3, 7 and v.9 incomplete`. Standing alone, as in `v.1-5, v.9; incomplete`, it covers all.
@@ -68,7 +64,8 @@ Statements
 - A gap with only a comma between its volume and its supplement, as in `lacking v.10, suppl.1`, is
   unreadable. `lacking v.10, no.1` is one issue.
 - A gap that gives no volume is unreadable after two single, whole, claimed volumes that are joined
-  by "and", as in `v.5 and v.9 lacking no.2`, whatever punctuation comes before it.
+  by "and", as in `v.5 and v.9 lacking no.2`, whatever punctuation comes before it. It's read if the
+  first has a parenthesis of its own, as in `v.5 (lacks no.1) and v.9 (lacks no.2)`.
 - An open gap that gives no volume, as in `v.5 lacks no.3-`, is unreadable. `lacking v.5 no.3-` runs to
   the end of the journal.
 - A closing word for "missing" directly after `with supplements` is unreadable, even as `(missing)`.
@@ -113,8 +110,6 @@ Bindings
   statement claims are reported.
 - An issue that two bindings list is assigned to neither, and reported. An issue with no binding isn't
   reported, since it may be loose.
-- Rule 3 is about the normalized statements alone. If they're given back with the bindings, a held
-  issue becomes uncertain where a binding is incomplete and no other issue is left to be its gap.
 - Rows with the same library, journal and binding describe one binding.
 
 Output

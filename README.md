@@ -45,7 +45,9 @@ The files are UTF-8 CSV, with exactly these columns in any order. See example/.
 | no end | `v.30-` |
 
 A list of gaps runs to the next semicolon or closing parenthesis. src/words.stet lists the synonyms.
-A statement with any other word is reported as unreadable. NOTES.md has the rules for unclear cases.
+A statement with any other word is reported as unreadable. So are some that have two readings, such as
+`lacking v.10, suppl.1`, `v.5 and v.9 lacking no.2`, `v.5 lacks no.3-` and `v.1-12 with supplements
+missing`, and the report says what to write instead. NOTES.md has the rules for unclear cases.
 There's no notation for holdings by date alone, issues with no volume, parts, indexes, or an issue
 that two volumes share.
 
@@ -56,9 +58,23 @@ A line break with more text after it is read by how the text before it ends, ign
   lines, or end the first with a semicolon.
 - Any other break is a semicolon.
 
+## Limits
 **`v.3, v.7 missing` holds v.3,** and isn't reported. Only if the library also claims a longer run
 with v.3 in it, in that row or another, is v.3 uncertain and reported as ambiguous. To lack both,
 write `lacking v.3, v.7` or `v.3 and v.7 missing`.
+
+**A repeat after a list of gaps and a semicolon may be held.** In one row, `v.1-12; v.5 lacks no.2;
+v.7 no.1` leaves v.7 no.1 uncertain. If `v.1-12` is a row of its own, it's held, and isn't reported.
+So is a repeat that spans two runs (`v.1-6, v.7-12, lacking v.3; v.6-7`), or is in an incomplete run
+beside a firm one (`v.1-9 incomplete, v.12, lacking v.3 no.1; v.7 no.2`). If it's a gap, write
+`lacking` again after the semicolon.
+
+**A gap under a mistyped journal or library stays held,** if a row with the right names claims it. An
+unknown journal is reported and its row is left out. A mistyped library is taken for another library.
+
+**The normalized statements give the same issues on their own.** If the bindings are given back with
+them, a held issue becomes uncertain where a binding is incomplete and no other issue is left to be
+its gap.
 
 ## What's proved and what's tested
 The proofs start from one library's rows about one journal, as they've been parsed, and from the
@@ -113,8 +129,9 @@ Only tested:
 
 All four files, apart from the report's details, are also compared with a plain model. It draws
 histories with combined issues and volumes, supplements and a title change, and statements and
-bindings with years and open ranges. Bare issue numbers, a range's own years, combined issue numbers
-in a statement and parenthesized lists are left to other tests.
+bindings with years, open ranges and gaps in volumes that were never combined. Bare issue numbers, a
+range's own years, combined issue numbers in a statement, parenthesized lists and line breaks are left
+to other tests.
 
 Four million records and a million bindings take about 8 seconds and 700 MB. The time for one
 library's journal grows with its issues times its entries: a daily of 45,000 issues in 1,800 bindings

@@ -5,10 +5,11 @@ The spec is a brief, so the file formats and the statement notation are this pro
 statement can be read two ways, the program avoids recording an issue as held, since a library may
 discard its copy on the strength of that record.
 
-- **May a line end in `inc.`?** It ends in a period, but is a word for incomplete. It's unreadable,
-  since as a space the break in `v.1-10, inc.⏎v.12` would hold v.1-10.
-- **Does the gap in `v.5 and v.9, no.2 missing` give a volume?** It's taken not to, and is unreadable,
-  though elsewhere `v.9, no.2` is one issue. Read that way, it would lack all of v.5.
+- **Is `1955-04` a range?** It's read as 1955 to 2004, as `1999-02` has to be and as it always was in
+  parentheses, though it could be meant as April 1955.
+- **Which gaps belong to a remark in `v.1-12 and Apr. 1955 missing`?** Only the history could say
+  whether the date is inside the volumes, and remarks go by what's written. Such a statement is
+  unreadable. The rules under "Dates beside numbers" list each case.
 
 ## Rules that must always hold
 1. An issue listed as missing is never recorded as held.
@@ -19,6 +20,10 @@ discard its copy on the strength of that record.
 6. No issue is in two bindings, and a missing issue is in none.
 7. A run writes all of its files or none, and overwrites nothing.
 8. Saying that one issue is missing doesn't make any other issue missing.
+9. A date never holds an issue that it only may cover, and an issue that a gap's date may cover is
+   never held.
+10. A statement with no month, season or date alone has the same answer whether or not the history
+    has months.
 
 ## Other rules
 Histories
@@ -26,6 +31,8 @@ Histories
   the numbering restarts or the journal splits. Issues found under another title are reported.
 - Volume and issue numbers run from 0 to 999,999, and years from 1500 to 2999.
 - Libraries, journals and bindings are matched exactly, apart from surrounding space.
+- Months date a row's issues in the order in which they're written. A month may be repeated, as for a
+  weekly. `Oct-Mar` dates six issues, and `Jan/Mar` one issue of three months.
 
 Statements
 - A library's rows about a journal describe one copy, so a gap in one row overrules a claim in another,
@@ -39,7 +46,9 @@ Statements
 - While a statement or a binding's contents can't be read, or is blank, nothing of that journal is
   held at that library. What its other rows claim is uncertain.
 - A blank line inside a statement is unreadable, unless it follows a comma, semicolon, colon or period.
-- A bare number that looks like a year is unreadable, unless the statement already has such numbers.
+- A line that ends in `inc.` is unreadable if another follows, though it ends in a period.
+- A bare number that looks like a year is a date, unless the statement already has a number of 1000 or
+  more. After a date alone, that has to be a volume's number, or the year has to follow an issue.
 - A remark after a list covers its last entry, and those joined to that by "and" or a shared caption,
   as in `v.3, 7 and v.9 incomplete`. Standing alone, as in `v.1-5, v.9; incomplete`, it covers all.
 - A remark that stands alone at the start of a parenthesis covers what it would if that closed after
@@ -64,8 +73,9 @@ Statements
 - A gap with only a comma between its volume and its supplement, as in `lacking v.10, suppl.1`, is
   unreadable. `lacking v.10, no.1` is one issue.
 - A gap that gives no volume is unreadable after two single, whole, claimed volumes that are joined
-  by "and", as in `v.5 and v.9 lacking no.2`, whatever punctuation comes before it. It's read if the
-  first has a parenthesis of its own, as in `v.5 (lacks no.1) and v.9 (lacks no.2)`.
+  by "and", as in `v.5 and v.9 lacking no.2`, whatever punctuation comes before it. That includes
+  `v.5 and v.9, no.2 missing`. It's read if the first has a parenthesis of its own, as in
+  `v.5 (lacks no.1) and v.9 (lacks no.2)`.
 - An open gap that gives no volume, as in `v.5 lacks no.3-`, is unreadable. `lacking v.5 no.3-` runs to
   the end of the journal.
 - A closing word for "missing" directly after `with supplements` is unreadable, even as `(missing)`.
@@ -104,6 +114,48 @@ Statements
   one of its issues is claimed by number.
 - A supplement that's claimed only by `with supplements` is uncertain if its volume is lacking,
   incomplete or uncertain.
+
+Dates
+- An issue with months is covered if any of them is, and one without if all of its row's years are. If
+  only part of that time is, it may be covered: a claim leaves it uncertain unless something else holds
+  it, and a gap or a doubt keeps it from being held.
+- `1955/56` means the issues of rows with just those years, or else only may cover both years. At a
+  range's end, other rows are before or after it by their years. One that starts earlier and ends
+  later, or the reverse, only may be covered within those years.
+- Each month needs its year, unless it shares the other end's. A range or a combined month that steps
+  back, as in `Nov.-Feb. 1955` or `Dec./Jan. 1955`, is unreadable. A shortened year has two digits.
+- Only regular issues count for whether a date can cover an issue, or a year has any. If a gap can
+  cover none, all that its years may cover is kept from being held, supplements too. A doubt that can
+  cover none is only reported.
+- The start of an open range is its first date, so `v.5(1954:July)-` holds only July.
+- For remarks, a year is like a bare volume number and a month like an issue. So both are lacking in
+  `1952, 1955 missing`, and `Apr. 1955 incomplete` is uncertain even if it's claimed by number.
+- A gap or a doubt leaves uncertain the supplements that it may cover, if only `with supplements`
+  claims them. One of some months of a year doesn't.
+- A date repeats a run if the run covers all that the date covers, or all that it may cover if it
+  covers nothing.
+
+Dates in parentheses
+- An issue's month matches if the issue has any of the months that are given. For a gap, a doubt or a
+  range of months, they also mustn't take in a month that only another issue has. If the year is wrong
+  too, the rule for years applies.
+- A range of months after a range, as in `v.5-7 (1954:July-1956:Apr.)`, is the whole range's. It's the
+  last end's alone if the first has its own date, or if it starts in the last volume's years and after
+  all of the earlier issues.
+- A gap or a doubt whose months leave out an issue between its two volumes has a wrong year.
+
+Dates beside numbers
+- A single volume or year that's directly followed by "lacks" and a part of it, as in
+  `v.5 lacks Apr. 1954`, only says where the gap is, as in `v.5 lacks no.2`.
+- A closing word for "missing" is unreadable if it would reach back from a date to a longer entry by
+  number, or the reverse, as in `v.1-12 and 1955 missing`. `v.3 and 1955 missing` lacks both.
+- An exception is unreadable after a gap or a doubt that's given the other way. So is a gap that's
+  attached to such a gap, as in `lacking v.9 (lacks Apr. 1958)`.
+- A remark that opens a parenthesis covers all, if that goes on to give an entry the other way.
+- After `1950-1954 incomplete, lacking 1952;`, a number needs `has` or a remark of its own. After
+  `v.1-5 incomplete, lacking v.3;`, a date is a holding.
+- A bare number of two digits is unreadable after a date if it could be a shortened year, as in
+  `lacking 1955, 57`.
 
 Bindings
 - A binding's contents can make an issue missing or uncertain, but never held. Contents that no

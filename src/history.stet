@@ -1,4 +1,5 @@
 // Publication histories: which issues each journal published, and under which title.
+import ./calendar
 import ./numbering { Issue, Kind, Span }
 import ./sheet { BadInput }
 import ./terms
@@ -110,8 +111,10 @@ fn regular_issues(listing: Listing) -> List<Issue> {
 
 fn read_listings(text: Str) -> Map<Text, Listing> {
   var listings = Map<Text, Listing>()
-  for row in sheet.read_rows(text, ["journal", "title", "continues", "volume", "year", "issues"]) {
-    [id, name, continues, volume, year, issues] = row.cells else panic("there are six columns")
+  columns: List<Str> = ["journal", "title", "continues", "volume", "year", "issues"]
+  for row in sheet.read_rows(text, columns, optional: "months") {
+    [id, name, continues, volume, year, issues, months] =
+      row.cells else panic("there are seven columns")
     line = row.line
     if id.is_empty() or name.is_empty() and not listings.has(id) {
       fail BadInput {
@@ -129,7 +132,9 @@ fn read_listings(text: Str) -> Map<Text, Listing> {
       }
     }
 
-    listing.issues.append(read_volume(volume, year, issues, line))
+    var listed = read_volume(volume, year, issues, line)
+    if not months.is_empty() { add_months(edit listed, months, line) }
+    listing.issues.append(listed)
   }
 
   listings
@@ -153,6 +158,35 @@ fn read_volume(volume_cell: Str, year_cell: Str, issues_cell: Str, line: Int) ->
   }
 
   listed
+}
+
+// Dates one row's regular issues, in the order in which they're written.
+fn add_months(edit listed: List<ListedIssue>, cell: Str, line: Int) {
+  years = listed[0].issue.years
+  months = calendar.read_months(cell, years.first)
+    else fail BadInput { line, message: "expected months such as Jan-Jun, Jul/Aug, Sep" }
+  count = listed.count(it => it.issue.kind == :regular)
+  if months.size != count {
+    fail BadInput {
+      line,
+      message: "the months date {months.size.with_noun("issue", "issues")}, but the row has {count}",
+    }
+  }
+
+  last_year = months[count - 1].last / 12
+  if last_year != years.last {
+    fail BadInput {
+      line,
+      message: "the months end in {last_year}, but the row ends in {years.last}",
+    }
+  }
+
+  var at = 0
+  for edit it in listed {
+    if it.issue.kind != :regular { continue }
+    it.issue.months = months[at]
+    at += 1
+  }
 }
 
 fn read_item(item: Str) -> (Kind, List<Span>)? {

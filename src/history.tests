@@ -66,3 +66,48 @@ test "only regular issues show whether the numbering carries on" {
   expect journals("A,Soil,,1,1950,1\nB,Earth,A,2,1951,suppl.1\n") == ["A v.1:no.1", "B v.2:suppl.1"]
   expect journals("A,Soil,,1,1950,suppl.1\nB,Earth,A,2,1951,1\n") == ["A v.1:suppl.1", "B v.2:no.1"]
 }
+
+// Lists each issue's months, as 5507 for July 1955.
+fn months_of(years: Str, issues: Str, months: Str) -> Text {
+  file = "journal,title,continues,volume,year,issues,months\nA,Soil,,1,{years},\"{issues}\",\"{months}\"\n"
+  read_history(file).journals[0].issues
+    .map(issue => {
+      span = issue.months else return "none"
+      Span { first: short_month(span.first), last: short_month(span.last) }.label()
+    })
+    .join(" ")
+}
+
+fn short_month(month: Int) -> Int { month / 12 % 100 * 100 + month % 12 + 1 }
+
+test months_of {
+  "1955", "1-3, 4/5, 6", "Apr-Jun, Jul/Aug, Dec" => "5504 5505 5506 5507/5508 5512"
+  "1955", "1, suppl.1, 2", "JANUARY,sept."       => "5501 5509 none"
+  "1955", "1-2", " "                             => "none none"
+  "1955", "1-3", "May, May, Jun / Jul / Aug"     => "5505 5505 5506/5508"
+  "1955", "2, 1", "Jan, Feb"                     => "5502 5501"
+  "1955/56", "1-2", "Oct, Jan"                   => "5510 5601"
+  "1955/56", "1-2", "Dec/Jan, Feb"               => "5512/5601 5602"
+  "1955/56", "1-3", "Nov - Jan"                  => "5511 5512 5601"
+  "1955-1957", "1-3", "Oct, Apr, Jan"            => "5510 5604 5701"
+}
+
+test "months that don't fit their row are refused" {
+  (years, issues, months, message) = each(
+    ("1955", "1-4", "Jan, Apr, Jul", "the months date 3 issues, but the row has 4"),
+    ("1955", "1, suppl.1", "Jan, Apr", "the months date 2 issues, but the row has 1"),
+    ("1955", "suppl.1", "Jan", "the months date 1 issue, but the row has 0"),
+    ("1955", "1-2", "Oct, Jan", "the months end in 1956, but the row ends in 1955"),
+    ("1955", "1", "Dec/Jan", "the months end in 1956, but the row ends in 1955"),
+    ("1955/56", "1-2", "Jan, Oct", "the months end in 1955, but the row ends in 1956"),
+  )
+  expect months_of(years, issues, months) fails BadInput { line: 2, message }
+}
+
+test "so is anything but months" {
+  months = each("spring", "1", "Ja", "Janu", "Jan,", "Jan-", "Jan/Jan", "Jan-Feb/Mar", "Jan 1955")
+  expect months_of("1955", "1", months) fails BadInput {
+    line: 2,
+    message: "expected months such as Jan-Jun, Jul/Aug, Sep",
+  }
+}

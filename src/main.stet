@@ -12,7 +12,7 @@ import ./sheet { BadInput }
 
 // Expands libraries' statements of journal holdings into a register of individual issues.
 data Options {
-  history: cli.File,     // CSV: journal, title, continues, volume, year, issues
+  history: cli.File,     // CSV: journal, title, continues, volume, year, issues, and perhaps months
   statements: cli.File,  // CSV: library, journal, statement
   out: cli.File,         // a new folder for the register and the report
   bindings: cli.File?,   // CSV: library, journal, binding, contents

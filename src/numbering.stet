@@ -32,7 +32,14 @@ pub table Kind | caption: Str | name_in_register: Str {
 }
 
 // One physical issue as it was published. `title` is a position in its journal's titles.
-pub data Issue { title: Size, volume: Span, kind: Kind, number: Span, years: Span }
+pub data Issue {
+  title: Size,
+  volume: Span,
+  kind: Kind,
+  number: Span,
+  years: Span,           // those of its row in the history
+  months: Span? = none,  // counted as in calendar.stet
+}
 
 pub fn Issue.label(self) -> Text { "v.{@volume.label()}:{@kind.caption}{@number.label()}" }
 

@@ -9,25 +9,29 @@ pub data BadInput { line: Int, message: Text }
 pub data Row { line: Int, cells: List<Text> }
 
 // An extra column is refused, because it could hold gaps that would otherwise be lost unseen.
-pub fn read_rows(text: Str, columns: [Str]) -> List<Row> {
-  parse_rows(text, columns) catch csv.ParseError(e) {
+// The cell of the `optional` column comes last, and is blank if the file has no such column.
+pub fn read_rows(text: Str, columns: [Str], optional: Str? = none) -> List<Row> {
+  parse_rows(text, columns, optional) catch csv.ParseError(e) {
     fail BadInput { line: e.line, message: "{e.kind.message()}" }
   }
 }
 
-fn parse_rows(text: Str, columns: [Str]) -> List<Row> {
+fn parse_rows(text: Str, columns: [Str], optional: Str?) -> List<Row> {
   var reader = csv.named_reader(text, ',')
   reader.rename_columns(name => name.trim().lower_ascii())
-  if reader.names.size != columns.size or not columns.all(column => reader.names.has(column)) {
-    fail BadInput { line: 1, message: "the columns must be {columns.join(", ")}" }
+  count = columns.size + if optional is some(name) and reader.names.has(name) { 1 } else { 0 }
+  if reader.names.size != count or not columns.all(column => reader.names.has(column)) {
+    rest = if optional is some(name) { ", and may include {name}" } else { "" }
+    fail BadInput { line: 1, message: "the columns must be {columns.join(", ")}{rest}" }
   }
 
   var rows = List<Row>()
   while reader.next() {
-    cells: List<Text> = columns.map(column => {
+    var cells: List<Text> = columns.map(column => {
       copy unicode.trim(reader.get(column) else panic("the header has every column"))
     })
 
+    if optional is some(name) { cells.push(copy unicode.trim(reader.get(name) else "")) }
     if cells.any(cell => not cell.is_empty()) { rows.push(Row { line: reader.line, cells }) }
   }
 
@@ -43,3 +47,11 @@ expect read_rows(each("", "a\n", "a,c\n", "a,b,gaps\n"), ["a", "b"]) fails BadIn
 }
 
 expect read_rows("a,b\n1,2,3\n", ["a", "b"]) fails BadInput { line: 2, .. }
+
+expect read_rows("c,a\n1,2\n", ["a"], optional: "c") == [Row { line: 2, cells: ["2", "1"] }]
+expect read_rows("a\n2\n", ["a"], optional: "c") == [Row { line: 2, cells: ["2", ""] }]
+
+expect read_rows(each("c\n", "a,b\n", "a,b,c\n", "a,c,c\n"), ["a"], optional: "c") fails BadInput {
+  line: 1,
+  ..,
+}

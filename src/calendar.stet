@@ -1,0 +1,51 @@
+// Months, which are counted from January of the year 0, so that a Span can hold a run of them.
+import ./numbering { Number, Span }
+
+// January is 0.
+pub type MonthOfYear = Int where 0 <= it <= 11
+
+const names: List<Text> = [
+  "january", "february", "march", "april", "may", "june", "july", "august", "september", "october",
+  "november", "december",
+]
+
+// `spelling` is in lower case, and has no period.
+pub fn month_named(spelling: Str) -> MonthOfYear? {
+  is_short = spelling.size == 3 or spelling == "sept"
+  MonthOfYear.of(
+    try names.find_where(name => name == spelling or is_short and name.starts_with(spelling))
+  )
+}
+
+// Reads a history's "Oct-Dec, Jan/Feb", and returns the months of each issue. They start in `year`.
+pub fn read_months(text: Str, year: Number) -> List<Span>? {
+  var issues = List<Span>(), latest = year * 12
+  for item in text.split(',') {
+    (head, tail) = item.cut(if item.has('-') { '-' } else { '/' })
+    first = try next_month(latest, head)
+    latest = first
+    if item.has('-') {
+      latest = try next_month(first, try tail)
+      for month in first..=latest { issues.push(Span.single(month)) }
+      continue
+    }
+
+    if tail is some(rest) {
+      for part in rest.split('/') {
+        next = try next_month(latest, part)
+        if next == latest { return none }
+        latest = next
+      }
+    }
+
+    issues.push(Span { first, last: latest })
+  }
+
+  issues
+}
+
+// Returns the first month of this name that isn't before `earliest`.
+fn next_month(earliest: Int, name: Str) -> Number? {
+  month = try month_named(name.trim().trim_suffix(".").lower_ascii())
+  Number.of(earliest + (month - earliest).floor_mod(12))
+}

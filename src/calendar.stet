@@ -1,5 +1,16 @@
-// Months, which are counted from January of the year 0, so that a Span can hold a run of them.
+// Dates. Months are counted from January of the year 0, so that a Span can hold a run of them.
 import ./numbering { Number, Span }
+
+// "1955", "1955/56", "Apr. 1955", "July/Aug. 1955" or "spring 1955", of which only the year is
+// kept.
+pub data Date { years: Span, months: Span? = none, is_season: Bool = false }
+
+pub fn Date.first_month(self) -> Int { @months?.first else @years.first * 12 }
+
+pub fn Date.last_month(self) -> Int { @months?.last else @years.last * 12 + 11 }
+
+// A range of dates, or one date twice.
+pub data Period { from: Date, to: Date }
 
 // January is 0.
 pub type MonthOfYear = Int where 0 <= it <= 11

@@ -1,5 +1,7 @@
 // Finds entries that parse, but may not mean what they seem to. Each of them is reported, and the
 // issues that depend on how it's read are left uncertain.
+import ./calendar { Period }
+import ./dating
 import ./entry { Citation, Entry }
 import ./evidence { Evidence, Mark, says }
 import ./history { Journal }
@@ -40,7 +42,7 @@ fn find_in_entry(journal: Journal, it: Entry) -> List<Doubt> {
   claim if terms.is_plain_entry(journal, it) { result.is_empty() }
 
   var found = List<Doubt>()
-  if wrong_year(journal, it) is some(doubt) { found.push(doubt) }
+  if (wrong_year(journal, it) else wrong_month(journal, it)) is some(doubt) { found.push(doubt) }
   if issue_or_volume(journal, it) is some(doubt) { found.push(doubt) }
   if overlong_gap(journal, it) is some(doubt) { found.push(doubt) }
   if (crossed_ends(journal, it) else split_volume(journal, it)) is some(doubt) { found.push(doubt) }
@@ -112,6 +114,7 @@ data DatedVolume { volume: Span, years: Span, stated: Span }
 // took that long.
 fn years_of_whole_range(journal: Journal, it: Entry) -> Span? {
   stated = try it.to.years
+  if dating.dates_of_whole_range(journal, it) is not none { return stated }
   if it.from.years is not none or stated.last - stated.first <= 1 { return none }
   is_last_volumes =
     journal.issues.any(issue => issue.years == stated and issue.volume.overlaps(it.to.volume))
@@ -143,6 +146,57 @@ fn dated_volumes(journal: Journal, it: Entry) -> List<DatedVolume> {
   it.citations().filter_map(cited => {
     cited.years.map(years => DatedVolume { volume: cited.volume, years, stated: years })
   })
+}
+
+// Either the issue or the month is wrong. For a gap, the issues of that month may be the ones
+// meant.
+fn wrong_month(journal: Journal, it: Entry) -> Doubt? {
+  if it.from.dates is none and it.to.dates is none { return none }
+  (first, last) = (dating.dates_of_first_end(journal, it), it.to.dates)
+  issue =
+    try (misdated_issue(journal, it, it.from, first) else misdated_issue(journal, it, it.to, last))
+  var marks = doubting(it)
+  if not it.stance.is_claim {
+    // An end that has no date takes the history's.
+    own = journal.issues.filter(other => it.range().covers(other))
+    start = first?.from.first_month() else own.first()?.first_month() else issue.first_month()
+    end = last?.to.last_month() else own.last()?.last_month() else issue.last_month()
+    for other in journal.issues.filter(other => other.kind == :regular) {
+      is_between = start <= other.last_month() and (it.is_open or other.first_month() <= end)
+      if is_between or [first, last].any(dates => dates is some(given) and may_have(given, other)) {
+        marks.push(Mark { evidence: :doubted, range: Range.of_issues(other, other) })
+      }
+    }
+  }
+
+  doubt_about(it, :wrong_year, "In the history, {issue.label()} has another date.", marks)
+}
+
+fn may_have(dates: Period, issue: Issue) -> Bool {
+  dates.from.first_month() <= issue.last_month() and issue.first_month() <= dates.to.last_month()
+}
+
+// Returns the issue at one end of the entry, if it has months and they aren't the ones given.
+fn misdated_issue(journal: Journal, it: Entry, end: Citation, given: Period?) -> Issue? {
+  dates = try given
+  if end.number is none or dates.from.months is none and dates.to.months is none { return none }
+  cited = journal.issues.filter(issue => issue.months is not none and end.range().covers(issue))
+  issue = try cited.first()
+  if not cited.any(own => may_have(dates, own)) { return issue }
+
+  // "Lacking v.1:no.7 (July/Aug. 1955)" may mean the August issue too.
+  if it.stance.is_claim and dates.from == dates.to { return none }
+  if dates.from.months is none or dates.to.months is none { return none }
+  range = it.range()
+  ends = journal.issues.filter(own => it.from.range().covers(own) or it.to.range().covers(own))
+  has_stray = journal.issues.any(other => {
+    other.months is some(months)
+      and may_have(dates, other)
+      and not range.covers(other)
+      and not ends.any(own => own.months is some(its) and its.takes_in(months))
+  })
+
+  if has_stray { issue } else { none }
 }
 
 // The library's "no.2/3" isn't the history's no.2 and no.3, so one of them has the wrong issues.

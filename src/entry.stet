@@ -1,4 +1,5 @@
 // One item of a holdings statement, such as "v.1(1950)-40", before it's compared with a history.
+import ./calendar { Period }
 import ./numbering { Issue, Kind, Span }
 import ./range { Bound, Range }
 import ./terms
@@ -10,6 +11,7 @@ pub data Citation {
   kind: Kind = :regular,
   number: Span? = none,
   years: Span? = none,
+  dates: Period? = none,         // given with the years, if they have a month or a season
   is_volume_bare: Bool = false,  // written without "v."
   is_number_bare: Bool = false,  // written with neither "no." nor a volume of its own
 }

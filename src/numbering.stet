@@ -41,6 +41,11 @@ pub data Issue {
   months: Span? = none,  // counted as in calendar.stet
 }
 
+// An issue without months may have come out at any time in its years.
+pub fn Issue.first_month(self) -> Int { @months?.first else @years.first * 12 }
+
+pub fn Issue.last_month(self) -> Int { @months?.last else @years.last * 12 + 11 }
+
 pub fn Issue.label(self) -> Text { "v.{@volume.label()}:{@kind.caption}{@number.label()}" }
 
 // A volume's supplements follow its regular issues. Two issues that share a number have no order.

@@ -29,3 +29,33 @@ pub fn quarterly_history(issues: Str = "1-4") -> Text {
 
   text
 }
+
+// Issues for dates to cover. q is that quarterly, with a supplement to v.10, and t has three
+// volumes from 1950/51. m is a monthly of 1955, with a combined no.7/8, and of 1956, which never
+// has months. h has two volumes a year from 1950, and w has two issues a month.
+pub fn dated_history(has_months: Bool) -> Text {
+  var rows = List<(Text, Text)>()
+  for volume in 1..=12 {
+    issues = if volume == 10 { "1-4, suppl.1" } else { "1-4" }
+    rows.push(("q,Quarterly,,{volume},{1949 + volume},\"{issues}\"", "Jan, Apr, Jul, Oct"))
+  }
+
+  for volume in 1..=3 {
+    rows.push(("t,Terms,,{volume},{1949 + volume}/{50 + volume},1-4", "Oct, Jan, Apr, Jul"))
+  }
+
+  rows.push(("m,Monthly,,1,1955,\"1-6, 7/8, 9-12\"", "Jan-Jun, Jul/Aug, Sep-Dec"))
+  rows.push(("m,Monthly,,2,1956,1-12", ""))
+  for volume in 1..=4 {
+    months = if volume % 2 == 1 { "Jan, Apr" } else { "Jul, Oct" }
+    rows.push(("h,Halves,,{volume},{1950 + (volume - 1) / 2},1-2", months))
+  }
+
+  rows.push(("w,Fortnightly,,1,1950,1-4", "Jan, Jan, Feb, Feb"))
+  if not has_months {
+    return "journal,title,continues,volume,year,issues\n" + rows.map(row => "{row.0}\n").join("")
+  }
+
+  "journal,title,continues,volume,year,issues,months\n"
+    + rows.map(row => "{row.0},\"{row.1}\"\n").join("")
+}

@@ -1,4 +1,7 @@
 // Reads a holdings statement. README.md describes the notation.
+part statement_dates
+
+import ./calendar { Date, Period }
 import ./entry { Citation, Entry, Stance }
 import ./numbering { Kind, Number, Span }
 import ./words { Token, Unreadable, Word }
@@ -366,6 +369,14 @@ fn Parser.read_entry(edit self, stance: Stance, context: Citation?, is_in_parent
     fail Unreadable { at: start, message: "the range runs backward" }
   }
 
+  if from.is_whole_volume() and from.years is none and to.dates is some(dates) {
+    if dates.from.is_season and dates.from != dates.to { refuse_season(start) }
+  }
+
+  if [from, to].any(cited => cited.is_whole_volume() and (cited.dates else to.dates) is not none) {
+    fail Unreadable { at: start, message: "write the issue's number before its month" }
+  }
+
   text: Text = @text[start..@tokens[@at - 1].end]
   @entries.push(Entry { stance, text, from, to, is_open, clause: @clause })
 }
@@ -440,13 +451,16 @@ fn Parser.check_end_is_not_a_gap(self, first_token: Size) {
   comma = @comma_since(first_token) else return
   var ahead = 0
   while @peek(ahead) is :number(_)
-      | :caption(_)
-      | :dash
-      | :slash
-      | :comma
-      | :also
-      | :open
-      | :close {
+        | :caption(_)
+        | :dash
+        | :slash
+        | :comma
+        | :also
+        | :open
+        | :close
+        | :month(_)
+        | :season
+      or @peek(ahead) == :colon and @peek(ahead + 1) is :month(_) | :season {
     ahead += 1
   }
 
@@ -480,13 +494,24 @@ fn Parser.read_citation(edit self, context: Citation?) -> Citation {
   }
 
   span = @read_span()
-  cited = Citation { volume: span, years: @read_years(), is_volume_bare: not has_caption }
-  if @eat(:colon) or @peek() is :caption(_) { return @read_issue(cited) }
+  (dated_at, dating) = (@tokens[@at].start, @read_dating())
+  (years, dates) = (dating?.years, dating?.dates)
+  cited = Citation { volume: span, years, dates, is_volume_bare: not has_caption }
+  has_issue = @peek() is :colon | :caption(_)
 
   // A bare number after an issue is another issue, as in "v.12:no.1-2, 4".
-  if not has_caption and context is some(previous) and previous.number is not none {
-    return Citation { ..previous, number: span, years: cited.years, is_number_bare: true }
+  if not has_issue
+      and not has_caption
+      and context is some(previous)
+      and previous.number is not none {
+    return Citation { ..previous, number: span, years, dates, is_number_bare: true }
   }
+
+  if dates is some(period) and (period.from.is_season or period.to.is_season) {
+    refuse_season(dated_at)
+  }
+
+  if @eat(:colon) or has_issue { return @read_issue(cited) }
 
   // "v.12, no.3" is one issue, and not a volume and an issue.
   if @peek() == :comma and @peek(1) is :caption(_) {
@@ -505,7 +530,8 @@ fn Parser.read_issue(edit self, volume: Citation) -> Citation {
   }
 
   number: Span? = if kind == :regular or @peek() is :number(_) { @read_span() } else { none }
-  Citation { ..volume, kind, number, years: @read_years() else volume.years }
+  dating = @read_dating() else return Citation { ..volume, kind, number }
+  Citation { ..volume, kind, number, years: dating.years, dates: dating.dates }
 }
 
 fn Parser.read_span(edit self) -> Span {
@@ -517,19 +543,12 @@ fn Parser.read_span(edit self) -> Span {
     span = Span { first: span.first, last: next }
   }
 
+  if @peek() is :month(_) | :season {
+    fail @problem("put a date in parentheses after its number, and leave out any day")
+  }
+
   @largest_number = max(@largest_number, span.last)
   span
-}
-
-// Reads "(1950)", "(1950/51)" or "(1950-1989)", if that comes next.
-fn Parser.read_years(edit self) -> Span? {
-  if @peek() != :open or @peek(1) is not :number(_) { return none }
-  problem = @problem("expected years, such as (1950) or (1950-1989)")
-  @at += 1
-  first = @read_number()
-  last = if @eat(:dash) or @eat(:slash) { @read_number() } else { first }
-  if not @eat(:close) { fail problem }
-  numbering.years_between(first, last) else fail problem
 }
 
 fn Parser.read_number(edit self) -> Number {

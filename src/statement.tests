@@ -62,7 +62,7 @@ test "what can't be read is refused, and not guessed at" {
     "v.3/2",
     "v.1-v.2 suppl.1",
     "v.1000000",
-    "v.1 (1950:Mar.)",
+    "v.1 (1950:Mar. 15)",
     "v.1 water-damaged",
     "v.1 é",
   )
@@ -218,4 +218,30 @@ test "a remark whose subject is unclear is refused" {
     "v.1-9, lacking supplements",
   )
   expect parse(text) fails Unreadable { .. }
+}
+
+fn advice_on(text: Str) -> Text {
+  _ = parse(text) catch problem { return problem.message }
+  "read"
+}
+
+test "a date that can't be read comes with advice" {
+  (text, advice) = each(
+    ("v.1:no.2 (Apr. 15, 1950)", "with no day"),
+    ("v.1:no.2 (1950:Apr. 15)", "with no day"),
+    ("v.1:no.2 (1950:Apr.-15)", "with no day"),
+    ("v.1:no.2 (15 Apr. 1950)", "with no day"),
+    ("v.1:no.2 (Apr.)", "write this with its year"),
+    ("v.1:no.2 (1950-Apr.)", "write this with its year"),
+    ("v.1:no.2 (Apr. 1950/51)", "just its own year"),
+    ("v.1:no.2 (Dec./Jan. 1950)", "as in Dec. 1955-Jan. 1956"),
+    ("v.1:no.2 (Dec. 1950/Jan. 1951)", "as Dec. 1955-Jan. 1956"),
+    ("v.1:no.2 (Nov.-Feb. 1950)", "give each end its year"),
+    ("v.1:no.2 Apr. 1950", "put a date in parentheses"),
+    ("v.1 (1950:spring)", "write months in place of the season"),
+    ("v.1 (1950:spring) no.2", "write months in place of the season"),
+    ("v.1-v.2:no.1 (fall 1950-spring 1951)", "write months in place of the season"),
+    ("v.1-2, no.3, 4 (1951:Oct.) missing", "say which volume this is in"),
+  )
+  expect advice_on(text).contains(advice)
 }

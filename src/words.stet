@@ -1,10 +1,13 @@
 // Splits a holdings statement into words.
 import scan
+import ./calendar { MonthOfYear }
 import ./entry { Stance }
 import ./numbering { Kind, Number }
 
 pub type Word =
   | number(Number)
+  | month(MonthOfYear)
+  | season
   | volume
   | caption(Kind)
   | remark(Stance)
@@ -45,6 +48,7 @@ table word_for(spelling: Str) -> Word? {
   "incomplete" or "inc" or "partial" or "scattered" => :remark(:incomplete)
   "uncertain" or "unverified" or "?" => :remark(:uncertain)
   "has" or "holds"                   => :has
+  "spring" or "summer" or "fall" or "autumn" or "winter" => :season
   "/"                                => :slash
   ":"                                => :colon
   ","                                => :comma
@@ -110,12 +114,14 @@ fn read_word(edit scanner: scan.Scanner) -> Word {
 
   if scanner.eat_while(letters).is_empty() { _ = scanner.eat("{first}") }
   spelling = scanner.text_since(at)
-  word = word_for(spelling) else fail Unreadable { at, message: "unknown word or sign" }
+  word = (word_for(spelling) else calendar.month_named(spelling).map(month => Word.month(month)))
+    else fail Unreadable { at, message: "unknown word or sign" }
   if first == '.' and scanner.peek() is some('0'..='9') {
     fail Unreadable { at, message: "write a colon between a volume and its issue" }
   }
 
-  // After a caption or "inc" a period marks an abbreviation. Anywhere else it ends a sentence.
-  if word is :volume | :caption(_) or spelling == "inc" { _ = scanner.eat(".") }
+  // After a caption, a month or "inc" a period marks an abbreviation. Anywhere else it ends a
+  // sentence.
+  if word is :volume | :caption(_) | :month(_) or spelling == "inc" { _ = scanner.eat(".") }
   word
 }

@@ -35,3 +35,9 @@ expect meaning(each("supp", "suppl.", "suppls.", "supplement", "supplements"))
 expect meaning(each("-", "–", "to", "through")) == :dash
 expect meaning(each("and", "&")) == :also
 expect meaning(each(";", ".", "\n")) == :semicolon
+
+expect meaning(each("Jan", "jan.", "JANUARY", "January.")) == :month(0)
+expect meaning(each("May", "may.")) == :month(4)
+expect meaning(each("Sep", "Sept.", "September")) == :month(8)
+expect meaning(each("spring", "Summer", "fall", "autumn", "winter")) == :season
+expect split(each("Ju", "Janu", "Septe", "Mayo")) fails Unreadable { .. }

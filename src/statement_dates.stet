@@ -1,0 +1,133 @@
+// Reads the dates in a holdings statement.
+part of statement
+
+// What a parenthesis after a volume or an issue says. `dates` is none if that's only years.
+data Dating { years: Span, dates: Period? = none }
+
+// Reads "(1950)", "(1950-1989)", "(1950:Jan.)" or "(spring 1950)", if that comes next.
+fn Parser.read_dating(edit self) -> Dating? {
+  if @peek() != :open or @peek(1) is not :number(_) | :month(_) | :season { return none }
+  problem = @problem("expected a date, such as (1950), (1950-1989) or (1950:Apr.)")
+  @at += 1
+  is_pair = @peek(1) is :dash | :slash and @peek(2) is :number(_) and @peek(3) == :close
+  if @peek() is :number(_) and (@peek(1) == :close or is_pair) {
+    first = @read_number()
+    last = if @eat(:dash) or @eat(:slash) { @read_number() } else { first }
+    @at += 1
+    return Dating { years: numbering.years_between(first, last) else fail problem }
+  }
+
+  period = @read_period()
+  if not @eat(:close) { fail problem }
+  years = Span { first: period.from.years.first, last: period.to.years.last }
+  is_by_year = [period.from, period.to].all(date => date.months is none and not date.is_season)
+  Dating { years, dates: if is_by_year { none } else { period } }
+}
+
+// One end of a range of dates, which may leave its year to the other end. `at` is its offset.
+data WrittenDate { at: Size, years: Span?, months: Span?, is_season: Bool }
+
+// Reads a date, or a closed range of them.
+fn Parser.read_period(edit self) -> Period {
+  from = @read_written_date(none)
+  var to = from
+  if @peek() == :dash and @peek(1) is :number(_) | :month(_) | :season {
+    // The 15 of "1955:Apr.-15" is no year.
+    may_shorten = @tokens[@at - 1].word is :number(_)
+    @at += 1
+    to = @read_written_date(if may_shorten { from.years } else { none })
+  }
+
+  (first, last) = (from.complete(to), to.complete(from))
+  is_earlier = last.years.first < first.years.first and last.years.last < first.years.last
+  if is_earlier or last.last_month() < first.first_month() {
+    fail Unreadable { at: from.at, message: "the range runs backward, so give each end its year" }
+  }
+
+  Period { from: first, to: last }
+}
+
+fn WrittenDate.complete(self, other_end: WrittenDate) -> Date {
+  shared = if other_end.months is none and not other_end.is_season { none } else { other_end.years }
+  years = (@years else shared)
+    else fail Unreadable { at: @at, message: "write this with its year, as in Apr. 1955" }
+  months = @months else return Date { years, is_season: @is_season }
+  if years.is_combined() {
+    fail Unreadable { at: @at, message: "write each month with just its own year, as in Apr. 1955" }
+  }
+
+  january = years.first * 12
+  Date { years, months: Span { first: january + months.first, last: january + months.last } }
+}
+
+// The year may be shortened if it follows `earlier`.
+fn Parser.read_written_date(edit self, earlier: Span?) -> WrittenDate {
+  at = @tokens[@at].start
+  var years = @read_date_years(earlier)
+  if years is not none {
+    if @peek() != :colon or @peek(1) is not :month(_) | :season {
+      return WrittenDate { at, years, months: none, is_season: false }
+    }
+
+    @at += 1
+  }
+
+  months = @read_months()
+  if years is none { years = @read_date_years(none) }
+  if @peek() is :number(_) { fail @problem(advice_on_days) }
+  WrittenDate { at, years, months, is_season: months is none }
+}
+
+const advice_on_days = "write a date as 1955, 1955/56, Apr. 1955 or 1955:Apr., with no day"
+
+// Reads "1955" or "1955/56", if a number comes next.
+fn Parser.read_date_years(edit self, earlier: Span?) -> Span? {
+  if @peek() is not :number(_) { return none }
+  first = @read_year(earlier?.first)
+  if @peek() != :slash { return Span.single(first) }
+  problem = @problem("write two years as 1955/56, and two months as Dec. 1955-Jan. 1956")
+  @at += 1
+  if @peek() is not :number(_) { fail problem }
+  Span.between(first, @read_year(first)) else fail problem
+}
+
+fn Parser.read_year(edit self, earlier: Number?) -> Number {
+  (problem, is_short) = (@problem(advice_on_days), @is_two_digits())
+  number = @read_number()
+  if numbering.is_year(number) { return number }
+  if not is_short { fail problem }
+  numbering.years_between(earlier else fail problem, number)?.last else fail problem
+}
+
+fn Parser.is_two_digits(self) -> Bool {
+  @peek() is :number(_) and @tokens[@at].end - @tokens[@at].start == 2
+}
+
+// Reads "Apr." or "July/Aug." as months of the year, or else reads a season and returns none.
+fn Parser.read_months(edit self) -> Span? {
+  if @eat(:season) {
+    while @peek() == :slash and @peek(1) == :season { @at += 2 }
+    return none
+  }
+
+  :month(first) = @peek() else panic("a date starts with a year, a month or a season")
+  var months = Span.single(first)
+  @at += 1
+  while @eat(:slash) {
+    problem = @problem("write each month with its year, as in Dec. 1955-Jan. 1956")
+    :month(next) = @peek() else fail problem
+    if next <= months.last { fail problem }
+    months = Span { first: months.first, last: next }
+    @at += 1
+  }
+
+  months
+}
+
+// A season isn't any set of months, so it can only describe an issue that has its number.
+fn refuse_season(at: Size) {
+  fail Unreadable {
+    at,
+    message: "write months in place of the season, or the issue's number, as in v.2:no.1(1951:spring)",
+  }
+}

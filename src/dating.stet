@@ -2,6 +2,66 @@
 import ./calendar { Period }
 import ./entry { Entry }
 import ./history { Journal }
+import ./numbering { Issue, Kind }
+import ./range { Range }
+import ./window { Window }
+
+// Returns the issues that the entry covers, apart from any supplements that come with them.
+pub fn covered(journal: Journal, it: Entry) -> Range {
+  Range { ..it.range(), window: window_of(journal, it, is_loose: false) }
+}
+
+// Returns those, and the issues that it only may cover.
+pub fn possible(journal: Journal, it: Entry) -> Range {
+  Range { ..it.range(), window: window_of(journal, it, is_loose: true) }
+}
+
+// An issue's date is only checked, and so is a volume's year. A volume's months narrow it.
+fn window_of(journal: Journal, it: Entry, is_loose: Bool) -> Window? {
+  if not it.has_dates() { return none }
+  first = if it.from.is_whole_volume() { dates_of_first_end(journal, it) } else { none }
+  last = if it.to.is_whole_volume() and not it.is_open { it.to.dates } else { none }
+  Window { start: first?.from.months?.first, end: last?.to.months?.last, is_loose }
+}
+
+pub fn covers_nothing(journal: Journal, it: Entry) -> Bool {
+  range = possible(journal, it)
+  not journal.issues.any(issue => range.covers(issue))
+}
+
+// Whether the entry only may cover some issue, or the start of a claimed open range only may.
+pub fn is_vague(journal: Journal, it: Entry) -> Bool {
+  if not it.has_dates() { return false }
+  if it.is_open and it.stance.is_claim and is_vague(journal, it.closed()) { return true }
+  (sure, loose) = (covered(journal, it), possible(journal, it))
+  journal.issues.any(issue => {
+    (loose.covers(issue) or it.has_supplements and loose.supplements().covers(issue))
+      and not sure.admits(issue)
+  })
+}
+
+// Returns the combined issues that the entry has only some months of.
+pub fn split_issues(journal: Journal, it: Entry) -> List<Issue> {
+  range = covered(journal, it)
+  dates = range.window else return []
+  journal.issues.filter(issue => range.covers(issue) and dates.splits(issue))
+}
+
+// If nothing came out in February, "lacking Feb. 1955" could be any issue of 1955. Returns all that
+// may be of such a gap's years.
+pub fn years_of_empty_gap(journal: Journal, it: Entry) -> List<Range> {
+  if it.stance != :missing { return [] }
+  first = (it.from.dates else it.to.dates) else return []
+  last = it.to.dates else first
+  if not covers_nothing(journal, it) { return [] }
+  years = Window {
+    start: min(first.from.years.first, last.from.years.first) * 12,
+    end: max(first.to.years.last, last.to.years.last) * 12 + 11,
+    is_loose: true,
+  }
+
+  Kind.all.map(kind => Range { ..Range.everything(kind), window: years })
+}
 
 // In "v.5-7 (1954:July-1956:Apr.)" the dates are those of the whole range, but in
 // "v.5-7 (1956:Jan.-Apr.)" they're the last volume's alone.

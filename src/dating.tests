@@ -68,3 +68,48 @@ test "only the year is checked of a season, or of a month that the history doesn
 }
 
 expect without_months("t", "v.1-3 (1950/51-1952/53)") == "v.1-v.3"
+
+// Months narrow a volume.
+test with_months {
+  "q", "v.5(1954:July)-v.7(1956:Apr.)"               => "v.5:no.3-no.4, v.6, v.7:no.1-no.2"
+  "q", "v.5-7 (1954:July-1956:Apr.)"                 => "v.5:no.3-no.4, v.6, v.7:no.1-no.2"
+  "q", "v.5-6 (1954:Nov.-1955:Apr.)"                 => "v.6:no.1-no.2"
+  "q", "v.5-7 (1956:Apr.-June)"                      => "v.5-v.6, v.7:no.1-no.2"
+  "q", "v.5:no.4-v.6 (Apr. 1955)"                    => "v.5:no.4, v.6:no.1-no.2"
+  "q", "v.5 (Oct. 1954)-v.6:no.1"                    => "v.5:no.4, v.6:no.1"
+  "q", "v.11(1960:July)-"                            => "v.11:no.3; uncertain: v.11:no.4, v.12 [open range]"
+  "q", "v.5, lacking v.5 (Apr. 1954)"                => "v.5:no.1, v.5:no.3-no.4; lacking: v.5:no.2"
+  "q", "v.5 and v.5 (Apr. 1954) missing"             => "v.5:no.1, v.5:no.3-no.4; lacking: v.5:no.2"
+  "q", "v.5 (Jan. 1954) and v.5 (Apr. 1954) missing" => "lacking: v.5:no.1-no.2"
+  "q", "v.5 (Oct. 1954)-v.5 (Apr. 1954)"             => "[unreadable]"
+  "q", "v.5 incomplete, has v.5 (Apr. 1954)"         => "uncertain: v.5 [incomplete]"
+  "h", "v.1-2 (Apr.-July 1950)"                      => "v.1:no.2, v.2:no.1"
+  "t", "v.1-2 (Oct. 1951-July 1952)"                 => "v.1-v.2"
+  "m", "v.1 (Aug.-Sept. 1955)"                       => "v.1:no.7/8-no.9 [part of a combined issue]"
+  "m", "v.1 (July/Aug. 1955)"                        => "v.1:no.7/8"
+}
+
+// Where the history has no months, they only may cover part of a year.
+test without_months {
+  "q", "v.5(1954:July)-v.7(1956)"               => "v.6-v.7; uncertain: v.5 [vague date]"
+  "q", "v.5(1954:July)-v.7(1956:Apr.)"          => "v.6; uncertain: v.5, v.7 [vague date]"
+  "q", "v.5 (Jan.-Dec. 1954)"                   => "v.5"
+  "q", "v.5 (Apr. 1954) | v.5 no.2"             => "v.5:no.2; uncertain: v.5:no.1, v.5:no.3-no.4 [vague date]"
+  "q", "v.5 no.1, v.6, lacking v.5 (Apr. 1954)" => "v.6; uncertain: v.5:no.1 [vague date]"
+}
+
+// A volume and its months may disagree.
+test with_months {
+  "q", "v.5 (Feb. 1954)"                     => "[never published]"
+  "q", "v.5-6, lacking v.5 (Feb. 1954)"      => "v.6; uncertain: v.5 [never published]"
+  "q", "v.5-6, lacking v.5 no.9 (Apr. 1954)" => "v.6; uncertain: v.5 [never published]"
+  "q", "v.4-6, lacking v.5 (Apr. 1955)"      => "v.4; uncertain: v.5-v.6 [never published] [wrong year]"
+  "q", "v.1-3 (1951:July-1952:Apr.)"         => "uncertain: v.2:no.3-no.4, v.3:no.1-no.2 [wrong year]"
+  "h", "v.2-3, lacking v.1(1950:Oct.)-v.3"   => "uncertain: v.2:no.1; lacking: v.2:no.2, v.3 [wrong year]"
+}
+
+// A supplement has no months.
+test with_months {
+  "q", "v.10 (Jan.-Mar. 1959) with supplements"          => "v.10:no.1; uncertain: v.10:suppl.1 [vague date]"
+  "q", "v.10 with supplements, lacking v.10 (Oct. 1959)" => "v.10:no.1-no.3, v.10:suppl.1; lacking: v.10:no.4"
+}

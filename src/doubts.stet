@@ -42,7 +42,8 @@ fn find_in_entry(journal: Journal, it: Entry) -> List<Doubt> {
   claim if terms.is_plain_entry(journal, it) { result.is_empty() }
 
   var found = List<Doubt>()
-  if (wrong_year(journal, it) else wrong_month(journal, it)) is some(doubt) { found.push(doubt) }
+  misdated = wrong_year(journal, it) else wrong_month(journal, it) else skipped_volume(journal, it)
+  if misdated is some(doubt) { found.push(doubt) }
   if issue_or_volume(journal, it) is some(doubt) { found.push(doubt) }
   if overlong_gap(journal, it) is some(doubt) { found.push(doubt) }
   if (crossed_ends(journal, it) else split_volume(journal, it)) is some(doubt) { found.push(doubt) }
@@ -197,6 +198,21 @@ fn misdated_issue(journal: Journal, it: Entry, end: Citation, given: Period?) ->
   })
 
   if has_stray { issue } else { none }
+}
+
+// If v.6 starts in July 1954, "lacking v.5(1954:Oct.)-v.8" counts through issues that its month
+// leaves out. They can't be held.
+fn skipped_volume(journal: Journal, it: Entry) -> Doubt? {
+  if it.stance.is_claim or not it.has_dates() { return none }
+  (range, possible) = (it.range(), dating.possible(journal, it))
+  skipped = try journal.issues.first_where(issue => {
+    is_at_end = issue.volume.overlaps(it.from.volume) or issue.volume.overlaps(it.to.volume)
+    range.covers(issue) and not is_at_end and not possible.covers(issue)
+  })
+
+  detail =
+    "In the history, {skipped.label()} is between these volumes, but not between these dates."
+  doubt_about(it, :wrong_year, detail, doubting(it))
 }
 
 // The library's "no.2/3" isn't the history's no.2 and no.3, so one of them has the wrong issues.

@@ -45,6 +45,11 @@ pub fn Citation.range(self) -> Range { span_of(self, self) }
 
 pub fn Citation.is_whole_volume(self) -> Bool { @kind == :regular and @number is none }
 
+// Returns the dates that narrow a volume. Those of an issue only describe it.
+pub fn Citation.narrowing(self) -> Period? {
+  if @is_whole_volume() { @dates } else { none }
+}
+
 pub fn span_of(from: Citation, to: Citation) -> Range {
   claim every issue: Issue { result.covers(issue) == terms.is_between(issue, from, to) }
 
@@ -69,6 +74,22 @@ pub fn Entry.range(self) -> Range {
   }
 }
 
+// For an open range, that's just its start.
+pub fn Entry.closed(self) -> Entry { Entry { ..self, is_open: false } }
+
+pub fn Entry.has_dates(self) -> Bool { @from.dates is not none or @to.dates is not none }
+
+// Whether the entry is some months of one volume or year, which is like a run of its issues.
+pub fn Entry.names_months(self) -> Bool {
+  (some(first), some(last)) = (@from.narrowing(), @to.narrowing()) else return false
+  not @is_open
+    and first.from.months is not none
+    and last.to.months is not none
+    and (@from.volume == @to.volume or first.from.years == last.to.years)
+}
+
+pub fn Entry.is_one_month(self) -> Bool { @names_months() and @from.dates?.from == @to.dates?.to }
+
 pub fn Entry.is_in_one_volume(self) -> Bool { not @is_open and @from.volume == @to.volume }
 
 pub fn Entry.claims_one_volume(self) -> Bool {
@@ -85,7 +106,7 @@ pub fn Entry.names_issues(self) -> Bool {
   @is_in_one_volume() and @from.number is not none and @to.number is not none
 }
 
-// Whether all of `other` is part of this entry, going by the numbers as they're written.
+// Whether all of `other` is part of this entry, going by the numbers and dates as they're written.
 pub fn Entry.takes_in(self, other: Entry) -> Bool {
   is_same_kind = @from.kind == other.from.kind
   if not @has_supplements and (other.has_supplements or not is_same_kind) { return false }
@@ -102,12 +123,20 @@ pub fn Entry.takes_in_more_than(self, other: Entry) -> Bool {
 
 fn Citation.starts_by(self, other: Citation) -> Bool {
   if not @volume.overlaps(other.volume) { return @volume.first < other.volume.first }
+  if @narrowing() is some(dates) {
+    return other.dates is some(its) and dates.from.first_month() <= its.from.first_month()
+  }
+
   own = @number else return true
   other.number is some(its) and own.first <= its.last
 }
 
 fn Citation.lasts_through(self, other: Citation) -> Bool {
   if not @volume.overlaps(other.volume) { return @volume.last > other.volume.last }
+  if @narrowing() is some(dates) {
+    return other.dates is some(its) and dates.to.last_month() >= its.to.last_month()
+  }
+
   own = @number else return true
   other.number is some(its) and own.last >= its.first
 }

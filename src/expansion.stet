@@ -1,4 +1,5 @@
 // Turns the entries of one statement into evidence about a journal's issues.
+import ./dating
 import ./doubts
 import ./entry { Citation, Entry }
 import ./evidence { Evidence, Mark, says }
@@ -89,7 +90,7 @@ fn limiting_marks(journal: Journal, it: Entry) -> List<Mark> {
   limit: Evidence = match it.stance {
     :held | :confirmed => return []
     // Naming an issue shows that it isn't a volume's gap, but not that it has all of its own pages.
-    :incomplete => if it.from.kind == :supplement or it.is_one_issue() {
+    :incomplete => if it.from.kind == :supplement or it.is_one_issue() or it.is_one_month() {
       :doubted
     } else {
       :incomplete
@@ -98,16 +99,24 @@ fn limiting_marks(journal: Journal, it: Entry) -> List<Mark> {
     :missing => if miscombined is none { :missing } else { :doubted }
   }
 
-  var marks: List<Mark> = [Mark { evidence: limit, range: it.range() }]
-  if miscombined is some(range) { marks.push(Mark { evidence: :doubted, range }) }
-  if it.has_supplements {
-    marks.push(Mark { evidence: limit, range: it.range().supplements() })
-  } else if it.from.kind == :regular and not it.names_issues() {
-    // In "v.1-40 with supplements, lacking v.12", nobody has vouched for v.12's supplement.
-    marks.push(Mark { evidence: :incomplete, range: it.range().supplements() })
+  // What a gap's date only may cover isn't missing, but can't be held.
+  (covered, possible) = (dating.covered(journal, it), dating.possible(journal, it))
+  var marks: List<Mark> = if limit == :missing and it.has_dates() {
+    [Mark { evidence: :missing, range: covered }, Mark { evidence: :doubted, range: possible }]
+  } else {
+    [Mark { evidence: limit, range: possible }]
   }
 
-  marks
+  if it.has_supplements {
+    marks += marks.map(mark => Mark { ..mark, range: mark.range.supplements() })
+  } else if it.from.kind == :regular and not it.names_issues() {
+    // In "v.1-40 with supplements, lacking v.12", nobody has vouched for v.12's supplement.
+    range = if it.names_months() { covered } else { possible }
+    marks.push(Mark { evidence: :incomplete, range: range.supplements() })
+  }
+
+  if miscombined is some(range) { marks.push(Mark { evidence: :doubted, range }) }
+  marks + dating.years_of_empty_gap(journal, it).map(range => Mark { evidence: :doubted, range })
 }
 
 // If v.7 and v.8 came out separately, "lacking v.7/8 no.2" could be any of their issues. Returns
@@ -144,7 +153,7 @@ fn claiming_marks(journal: Journal, title: Size, it: Entry) -> List<Mark> {
   var marks: List<Mark> = [Mark { evidence: :possible, range: reach(journal, title, it) }]
   if it.stance.is_claim {
     // Nothing says when an open range's subscription stopped, so only its start is firm.
-    firm = entry.span_of(it.from, it.to)
+    firm = dating.covered(journal, it.closed())
     marks.push(Mark { evidence: if it.names_issues() { :named } else { :covered }, range: firm })
   }
 
@@ -154,7 +163,7 @@ fn claiming_marks(journal: Journal, title: Size, it: Entry) -> List<Mark> {
 
 // An open range ends with the statement's title, or with the one that it starts in if that's later.
 pub fn reach(journal: Journal, title: Size, it: Entry) -> Range {
-  stated = it.range()
+  stated = dating.possible(journal, it)
   if not it.is_open { return stated }
   first = journal.issues.first_where(issue => stated.covers(issue)) else return stated
   last = journal.issues.last_where(

@@ -1,11 +1,13 @@
 // A stretch of a journal's numbering, and the issues that fall in it.
 import ./numbering { Issue, Kind, Number, Span }
+import ./window { Window }
 
 // One end of a range. Without a number, it takes in the whole of its volume.
 pub data Bound { volume: Number, number: Number? = none }
 
-// Both ends are included. A range has regular issues or supplements, never both.
-pub data Range { kind: Kind, from: Bound, to: Bound }
+// Both ends are included. A range has regular issues or supplements, never both. A `window`
+// narrows it to the issues of those dates.
+pub data Range { kind: Kind, from: Bound, to: Bound, window: Window? = none }
 
 pub fn Range.everything(kind: Kind) -> Range {
   claim every issue: Issue { result.covers(issue) == (issue.kind == kind) }
@@ -19,6 +21,7 @@ pub fn Range.supplements(self) -> Range {
     kind: :supplement,
     from: Bound { volume: @from.volume },
     to: Bound { volume: @to.volume },
+    window: @window,
   }
 }
 
@@ -88,7 +91,14 @@ pub fn Range.covers(self, issue: Issue) -> Bool {
     }
   }
 
-  issue.kind == @kind and not is_before(issue, @from) and not is_after(issue, @to)
+  issue.kind == @kind
+    and not is_before(issue, @from)
+    and not is_after(issue, @to)
+    and @admits(issue)
+}
+
+pub fn Range.admits(self, issue: Issue) -> Bool {
+  if @window is some(dates) { dates.admits(issue) } else { true }
 }
 
 fn is_before(issue: Issue, bound: Bound) -> Bool {

@@ -6,6 +6,7 @@ pub table Concern      | label: Str                 | is_skipped: Bool {
   unknown_journal      | "unknown journal"          | true
   never_published      | "never published"          | false
   wrong_year           | "wrong year"               | false
+  vague_date           | "vague date"               | false
   ambiguous            | "ambiguous"                | false
   contradicted         | "contradicted"             | false
   unclaimed_binding    | "unclaimed binding"        | false

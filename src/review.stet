@@ -1,4 +1,5 @@
 // Finds what's vague or doubtful in a library's statements about a journal.
+import ./dating
 import ./doubts { Doubt }
 import ./entry { Citation, Entry }
 import ./evidence { Status }
@@ -87,6 +88,15 @@ fn review_entry(journal: Journal, title: Size, it: Entry) -> List<Finding> {
     found.push((:never_published, "The history has no {absent.join(", ")}."))
   }
 
+  if dating.is_vague(journal, it) {
+    found.push(
+      (
+        :vague_date,
+        "The history doesn't show just which issues this covers, so some may be uncertain. Give their numbers.",
+      )
+    )
+  }
+
   for whole in split_issues(journal, it) {
     found.push((:part_of_combined, "This was taken to cover the whole of {whole}."))
   }
@@ -115,6 +125,7 @@ fn split_issues(journal: Journal, it: Entry) -> List<Text> {
     }
   }
 
+  for issue in dating.split_issues(journal, it) { split.push_unique(issue.label()) }
   split
 }
 
@@ -129,7 +140,7 @@ fn last_issue(journal: Journal, cited: Citation) -> Issue? {
 }
 
 fn other_titles(journal: Journal, title: Size, it: Entry) -> List<Text> {
-  range = entry.span_of(it.from, it.to)
+  range = dating.possible(journal, it.closed())
   var others = Set<Size>()
   for issue in journal.issues {
     if issue.title != title and range.covers(issue) { others.add(issue.title) }

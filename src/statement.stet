@@ -365,7 +365,7 @@ fn Parser.read_entry(edit self, stance: Stance, context: Citation?, is_in_parent
     }
   }
 
-  if entry.is_backward(from, to) {
+  if entry.is_backward(from, to) or has_backward_months(from, to) {
     fail Unreadable { at: start, message: "the range runs backward" }
   }
 
@@ -373,12 +373,13 @@ fn Parser.read_entry(edit self, stance: Stance, context: Citation?, is_in_parent
     if dates.from.is_season and dates.from != dates.to { refuse_season(start) }
   }
 
-  if [from, to].any(cited => cited.is_whole_volume() and (cited.dates else to.dates) is not none) {
-    fail Unreadable { at: start, message: "write the issue's number before its month" }
-  }
-
   text: Text = @text[start..@tokens[@at - 1].end]
   @entries.push(Entry { stance, text, from, to, is_open, clause: @clause })
+}
+
+fn has_backward_months(from: Citation, to: Citation) -> Bool {
+  (some(first), some(last)) = (from.narrowing(), to.narrowing()) else return false
+  from.volume == to.volume and last.to.last_month() < first.from.first_month()
 }
 
 // In "v.5 and v.9 lacking no.2", v.5 may lack its no.2 as well.

@@ -1,12 +1,25 @@
 // Finds the volumes and issues that an entry mentions, but the history doesn't have.
+import ./dating
 import ./entry { Citation, Entry }
 import ./history { Journal }
 import ./numbering { Span }
 import ./terms
 
-// Returns them in a statement's notation. A whole volume claims only what was published in it, so
-// a number that the publisher skipped is listed only if the entry counts through it.
+// Returns them in a statement's notation.
 pub fn never_published(journal: Journal, it: Entry) -> List<Text> {
+  claim if terms.cites_unpublished(journal, it) { not result.is_empty() }
+
+  absent = absent_numbers(journal, it)
+  if absent.is_empty() and it.has_dates() and dating.covers_nothing(journal, it) {
+    return ["issue in {it.text}"]
+  }
+
+  absent
+}
+
+// A whole volume claims only what was published in it, so
+// a number that the publisher skipped is listed only if the entry counts through it.
+fn absent_numbers(journal: Journal, it: Entry) -> List<Text> {
   claim if terms.cites_unpublished(journal, it) { not result.is_empty() }
 
   volumes = journal.issues

@@ -1,10 +1,10 @@
 // Compares an entry's dates with those of a journal's issues.
-import ./calendar { Period }
+import ./calendar { Date, Period }
 import ./entry { Entry }
 import ./history { Journal }
 import ./numbering { Issue, Kind }
 import ./range { Range }
-import ./window { Window }
+import ./window { Edge, Window }
 
 // Returns the issues that the entry covers, apart from any supplements that come with them.
 pub fn covered(journal: Journal, it: Entry) -> Range {
@@ -21,7 +21,28 @@ fn window_of(journal: Journal, it: Entry, is_loose: Bool) -> Window? {
   if not it.has_dates() { return none }
   first = if it.from.is_whole_volume() { dates_of_first_end(journal, it) } else { none }
   last = if it.to.is_whole_volume() and not it.is_open { it.to.dates } else { none }
-  Window { start: first?.from.months?.first, end: last?.to.months?.last, is_loose }
+  Window {
+    start: if first is some(dates) {
+      edge(journal, it, dates.from, dates.from.first_month())
+    } else {
+      none
+    },
+    end: if last is some(dates) {
+      edge(journal, it, dates.to, dates.to.last_month())
+    } else {
+      none
+    },
+    is_loose,
+  }
+}
+
+// `month` is the date's first at the start of a window, and its last at the end.
+fn edge(journal: Journal, it: Entry, date: Date, month: Int) -> Edge? {
+  if date.months is not none { return :month(month) }
+  if not it.is_by_date { return none }
+  if not date.years.is_combined() { return :month(month) }
+  has_rows = journal.issues.any(issue => issue.kind == :regular and issue.years == date.years)
+  if has_rows { :rows(date.years) } else { :within(date.years) }
 }
 
 pub fn covers_nothing(journal: Journal, it: Entry) -> Bool {
@@ -55,8 +76,8 @@ pub fn years_of_empty_gap(journal: Journal, it: Entry) -> List<Range> {
   last = it.to.dates else first
   if not covers_nothing(journal, it) { return [] }
   years = Window {
-    start: min(first.from.years.first, last.from.years.first) * 12,
-    end: max(first.to.years.last, last.to.years.last) * 12 + 11,
+    start: :month(min(first.from.years.first, last.from.years.first) * 12),
+    end: :month(max(first.to.years.last, last.to.years.last) * 12 + 11),
     is_loose: true,
   }
 

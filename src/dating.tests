@@ -2,7 +2,7 @@
 import ./consortium
 import ./history
 import ./inventory
-import ./samples { dated_history }
+import ./samples { dated_history, soil_history }
 
 // Returns the normalized statements, and then the report's concerns. " | " starts another row.
 fn outcome(file: Str, id: Str, text: Str) -> Text {
@@ -112,4 +112,84 @@ test with_months {
 test with_months {
   "q", "v.10 (Jan.-Mar. 1959) with supplements"          => "v.10:no.1; uncertain: v.10:suppl.1 [vague date]"
   "q", "v.10 with supplements, lacking v.10 (Oct. 1959)" => "v.10:no.1-no.3, v.10:suppl.1; lacking: v.10:no.4"
+}
+
+// Dates alone cover an issue by its months.
+test with_months {
+  "q", "1950-53, lacking Apr. 1951" => "v.1, v.2:no.1, v.2:no.3-no.4, v.3-v.4; lacking: v.2:no.2"
+  "q", "v.1-3 (1951 missing)"       => "v.1, v.3; lacking: v.2"
+  "q", "1950-52, lacking v.2"       => "v.1, v.3; lacking: v.2"
+  "t", "1951"                       => "v.1:no.2-no.4, v.2:no.1"
+  "h", "1951"                       => "v.3-v.4"
+  "w", "Feb. 1950"                  => "v.1:no.3-no.4"
+  "m", "Aug. 1955-1956"             => "v.1:no.7/8-no.12, v.2 [part of a combined issue]"
+  "m", "July 1955-"                 => "v.1:no.7/8; uncertain: v.1:no.9-no.12, v.2 [open range]"
+  "m", "Dec. 1955-Jan. 1956"        => "v.1:no.12; uncertain: v.2 [vague date]"
+}
+
+// Without months, they have to cover all of its row's years.
+test without_months {
+  "q", "1954-56, lacking Apr. 1955"     => "v.5, v.7; uncertain: v.6 [vague date]"
+  "q", "v.1, lacking Apr. 1955"         => "v.1 [vague date]"
+  "q", "Jan.-Dec. 1955"                 => "v.6"
+  "q", "Jan.-June 1955, July-Dec. 1955" => "uncertain: v.6 [vague date] [vague date]"
+  "q", "v.6 no.1 | Apr. 1955?"          => "uncertain: v.6 [uncertain] [vague date] [contradicted]"
+  "t", "1951-1952"                      => "v.2; uncertain: v.1, v.3 [vague date]"
+  "t", "1950-"                          => "uncertain: v.1-v.3 [open range] [vague date]"
+  "t", "v.1-3, lacking 1951"            => "v.3; uncertain: v.1-v.2 [vague date]"
+}
+
+test "two years with a slash mean the rows that have just those, or only may cover them" {
+  file = dated_history(has_months: each(false, true))
+  expect outcome(file, "t", "1951/52") == "v.2"
+  expect outcome(file, "t", each("1950/51-1951/52", "1950-1951/52")) == "v.1-v.2"
+  expect outcome(file, "t", each("1951/52-1952/53", "1951/52-1953")) == "v.2-v.3"
+  expect outcome(file, "t", "1950-53, lacking 1951/52") == "v.1, v.3; lacking: v.2"
+  expect outcome(file, "t", "1951/52-") == "v.2; uncertain: v.3 [open range]"
+  expect outcome(file, "q", "1955/56") == "uncertain: v.6-v.7 [vague date]"
+  expect outcome(file, "q", "1955/56-1958/59") == "v.8; uncertain: v.6-v.7, v.9-v.10 [vague date]"
+  expect outcome(file, "q", "v.5-7, lacking 1955/56") == "v.5; uncertain: v.6-v.7 [vague date]"
+}
+
+test "a row that starts before such years and ends after them only may be in their range" {
+  file = "journal,title,continues,volume,year,issues\nA,Slow,,1,1950-1953,1\nA,,,2,1951/52,1\n"
+  expect outcome(file, "A", "1951/52") == "v.2"
+  expect outcome(file, "A", each("1950-1951/52", "1951/52-1953"))
+    == "v.2; uncertain: v.1 [vague date]"
+}
+
+// What was never published is reported once.
+test with_months {
+  "q", "1948-1951"                    => "v.1-v.2 [never published]"
+  "q", "1940-1970"                    => "v.1-v.12 [never published]"
+  "q", "Feb. 1955"                    => "[never published]"
+  "q", "1954-1955, lacking Feb. 1955" => "v.5; uncertain: v.6 [never published]"
+  "q", "1954-1955, Feb. 1955?"        => "v.5-v.6 [uncertain] [never published]"
+  "q", "1961, lacking Nov. 1961-"     => "uncertain: v.12 [never published]"
+  "q", "1961, lacking 1970"           => "v.12 [never published]"
+  "t", "v.1-2, lacking Feb. 1951"     => "v.1:no.1, v.2:no.2-no.4; uncertain: v.1:no.2-no.4, v.2:no.1 [never published]"
+}
+
+// Supplements only come with their own words, and dates claim nothing by number.
+test with_months {
+  "q", "1959"                                        => "v.10"
+  "q", "1959 with supplements"                       => "v.10, v.10:suppl.1"
+  "q", "1959 with supplements | lacking 1959"        => "uncertain: v.10:suppl.1; lacking: v.10 [contradicted]"
+  "q", "v.10 suppl.1, lacking 1959 with supplements" => "lacking: v.10, v.10:suppl.1"
+  "q", "v.10 suppl.1, lacking Jan. 1959 with supplements" => "uncertain: v.10:suppl.1; lacking: v.10:no.1 [vague date]"
+  "q", "1959 with supplements, lacking Oct. 1959"    => "v.10:no.1-no.3, v.10:suppl.1; lacking: v.10:no.4"
+  "q", "v.5 incomplete, has Apr. 1954"               => "uncertain: v.5 [incomplete]"
+  "q", "1954 incomplete, has v.5 no.2"               => "v.5:no.2; uncertain: v.5:no.1, v.5:no.3-no.4 [incomplete]"
+  "w", "Jan. 1950 incomplete, has v.1 no.1"          => "uncertain: v.1:no.1-no.2 [incomplete]"
+}
+
+// Dates follow a title change, and an open range ends with its title.
+fn in_soil(text: Str) -> Text { outcome(soil_history, "A", text) }
+
+test in_soil {
+  "1950-1952" => "v.1-v.3"
+  "1952-1955" => "v.3, v.5/6 [never published]"
+  "1956-1957" => "v.7:no.1 v.7:no.2, v.8 [other title]"
+  "1954/55-"  => "v.5/6; uncertain: v.7:no.1 [open range]"
+  "1957-"     => "v.8 [open range] [other title]"
 }

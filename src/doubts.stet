@@ -152,7 +152,7 @@ fn dated_volumes(journal: Journal, it: Entry) -> List<DatedVolume> {
 // Either the issue or the month is wrong. For a gap, the issues of that month may be the ones
 // meant.
 fn wrong_month(journal: Journal, it: Entry) -> Doubt? {
-  if it.from.dates is none and it.to.dates is none { return none }
+  if it.is_by_date or not it.has_dates() { return none }
   (first, last) = (dating.dates_of_first_end(journal, it), it.to.dates)
   issue =
     try (misdated_issue(journal, it, it.from, first) else misdated_issue(journal, it, it.to, last))
@@ -203,7 +203,7 @@ fn misdated_issue(journal: Journal, it: Entry, end: Citation, given: Period?) ->
 // If v.6 starts in July 1954, "lacking v.5(1954:Oct.)-v.8" counts through issues that its month
 // leaves out. They can't be held.
 fn skipped_volume(journal: Journal, it: Entry) -> Doubt? {
-  if it.stance.is_claim or not it.has_dates() { return none }
+  if it.stance.is_claim or it.is_by_date or not it.has_dates() { return none }
   (range, possible) = (it.range(), dating.possible(journal, it))
   skipped = try journal.issues.first_where(issue => {
     is_at_end = issue.volume.overlaps(it.from.volume) or issue.volume.overlaps(it.to.volume)

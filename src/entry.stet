@@ -31,10 +31,32 @@ pub data Entry {
   from: Citation,
   to: Citation,  // the same as `from`, unless the entry is a closed range
   is_open: Bool = false,
+  is_by_date: Bool = false,  // given by date alone, as `Entry.by_date` describes
   has_supplements: Bool = false,
   has_closing_remark: Bool = false,  // followed by a remark, as v.7 is in "v.3, v.7 missing"
   clause: Size = 0,                  // the number of semicolons before it
 } where from.kind == to.kind and not is_backward(from, to)
+
+// Dates alone are about every volume that there could be, narrowed to those dates.
+pub fn Entry.by_date(stance: Stance, text: Str, dates: Period) -> Entry {
+  (first, last) = (dates.from, dates.to)
+  Entry {
+    stance,
+    text,
+    from: Citation { volume: Span.single(0), dates: Period { from: first, to: first } },
+    to: Citation {
+      volume: Span.single(numbering.max_number),
+      dates: Period { from: last, to: last },
+    },
+    is_by_date: true,
+  }
+}
+
+// Returns the first and the last year of an entry by date, or of an open one's start.
+pub fn Entry.years(self) -> Span? {
+  if not @is_by_date { return none }
+  Span.between((try @from.dates).from.years.first, (try @to.dates).to.years.last)
+}
 
 pub fn is_backward(from: Citation, to: Citation) -> Bool {
   if not from.volume.overlaps(to.volume) { return to.volume.first < from.volume.first }
@@ -108,6 +130,7 @@ pub fn Entry.names_issues(self) -> Bool {
 
 // Whether all of `other` is part of this entry, going by the numbers and dates as they're written.
 pub fn Entry.takes_in(self, other: Entry) -> Bool {
+  if @is_by_date != other.is_by_date { return false }
   is_same_kind = @from.kind == other.from.kind
   if not @has_supplements and (other.has_supplements or not is_same_kind) { return false }
 

@@ -29,6 +29,7 @@ pub fn parse(text: Str) -> List<Entry> {
   var parser = Parser { text, tokens }
   parser.read_list(is_in_parentheses: false)
   if parser.peek() != :end { fail parser.problem("expected a comma or a semicolon") }
+  parser.check_holdings_are_given_one_way()
   for it in parser.unclear {
     if parser.entries[it.entry].stance == it.stance { fail it.problem }
   }
@@ -66,6 +67,7 @@ fn Parser.read_list(edit self, is_in_parentheses: Bool, skips_first_remark: Bool
       if not @joins_group(previous, joint) { group.clear() }
       (at, first_token, shares_volume) = (@entries.size, @at, @peek() is :caption(_))
       group.push(at)
+      if joint == :comma and previous is some(before) { @check_year_is_not_after_an_issue(before) }
       @read_entry(stance, @context_after(previous, joint), is_in_parentheses)
       if previous is some(before) { @check_gap_is_not_after_a_pair(before, joint, first_token) }
       @check_gap_has_one_reading(first_token)
@@ -113,13 +115,14 @@ fn Parser.is_volume_with_own_gap(edit self) -> Bool {
 }
 
 fn Parser.eat_volume_with_own_gap(edit self) -> Bool {
-  if @peek() is not :volume | :number(_) { return false }
+  if @peek() is not :volume | :number(_) or @is_date_at(0, none) { return false }
   subject = @read_citation(none)
   if not subject.is_whole_volume() or not @is_leading_remark() or not @eat(:remark(:missing)) {
     return false
   }
 
   _ = @eat(:colon)
+  if @is_date_at(0, subject) { return false }
   gap = @read_citation(subject)
   gap.volume.overlaps(subject.volume) and not gap.is_whole_volume()
 }
@@ -138,7 +141,7 @@ fn Parser.joins_group(self, previous: Size?, joint: Joint) -> Bool {
   if joint != :comma { return joint == :also }
   last = @entries[previous else return false]
   steps_back = last.to.number is none and @peek() is :number(next) and next <= last.to.volume.last
-  @peek() != :volume and last.is_in_one_volume() and not steps_back
+  @peek() != :volume and last.is_in_one_volume() and not steps_back and not @is_date_at(0, last.to)
 }
 
 fn Parser.is_leading_remark(self, ahead: Size = 0) -> Bool {
@@ -223,7 +226,7 @@ fn Parser.weigh_subject(edit self, position: Size, remark: Stance) {
 }
 
 fn Parser.is_bare_number(self) -> Bool {
-  @peek() is :number(_) and @peek(1) is not :colon | :caption(_)
+  @peek() is :number(_) and @peek(1) is not :colon | :caption(_) and not @is_date_at(0, none)
 }
 
 // Reads a remark that stands alone, as in "v.1-10, v.15-20; incomplete", and covers every claim.
@@ -232,6 +235,7 @@ fn Parser.read_general_remark(edit self, remark: Stance) {
     fail @problem("say which volumes this is about")
   }
 
+  @check_holdings_are_given_one_way()
   @at += 1
   for edit it in @entries {
     if it.stance.is_claim { it.stance = remark }
@@ -348,6 +352,8 @@ fn Parser.read_entry(edit self, stance: Stance, context: Citation?, is_in_parent
     @unclear.push(UnclearStance { entry: @entries.size, stance: :held, problem })
   }
 
+  if @is_date_at(0, context) { return @read_entry_by_date(stance) }
+  if context?.number is none { @check_number_is_not_a_short_year() }
   var from = @read_citation(context)
   var to = from, is_open = false
   if @eat(:dash) {
@@ -486,14 +492,8 @@ fn Parser.read_citation(edit self, context: Citation?) -> Citation {
     })
   }
 
+  if @is_date_at(0, context) { fail @problem(advice_on_mixed_ranges) }
   has_caption = @eat(:volume)
-  if not has_caption
-      and @peek() is :number(number)
-      and numbering.is_year(number)
-      and @largest_number < 1000 {
-    fail @problem("put a year in parentheses after its volume, or write v. or no. before this")
-  }
-
   span = @read_span()
   (dated_at, dating) = (@tokens[@at].start, @read_dating())
   (years, dates) = (dating?.years, dating?.dates)
@@ -559,7 +559,7 @@ fn Parser.read_number(edit self) -> Number {
 }
 
 fn Parser.is_citation_at(self, ahead: Size) -> Bool {
-  @peek(ahead) is :number(_) | :volume | :caption(_)
+  @peek(ahead) is :number(_) | :volume | :caption(_) | :month(_) | :season
 }
 
 fn Parser.peek(self, ahead: Size = 0) -> Word { @tokens.get(@at + ahead)?.word else :end }

@@ -44,7 +44,7 @@ test "a bare number is an issue after an issue, and otherwise a volume" {
 test "years go in parentheses" {
   expect reading("v.1(1950/51):no.2-v.3:no.4 (1953)") == "v.1:no.2(1950/1951) to v.3:no.4(1953)"
   expect reading("v.1950-1960, 1962") == "v.1950 to v.1960 | v.1962"
-  expect reading("v.1-10, 1962") fails Unreadable { at: 8, .. }
+  expect reading("v.1-10, 1962") fails Unreadable { at: 0, .. }
 }
 
 test "what can't be read is refused, and not guessed at" {
@@ -241,7 +241,67 @@ test "a date that can't be read comes with advice" {
     ("v.1 (1950:spring)", "write months in place of the season"),
     ("v.1 (1950:spring) no.2", "write months in place of the season"),
     ("v.1-v.2:no.1 (fall 1950-spring 1951)", "write months in place of the season"),
+    ("v.1-5, 7-12, 1950-1961", "by number or by date"),
+    ("Apr. 1950; v.5 no.1; incomplete", "by number or by date"),
+    ("lacking v.3 no.2, 1952", "write 'and' in place of the comma"),
+    ("lacking v.3 suppl., 1952-53", "write 'and' in place of the comma"),
+    ("lacking spring 1955", "write months in place of the season"),
+    ("1955:Jan.-fall", "write months in place of the season"),
+    ("lacking 1955 no.3", "write an issue with its volume"),
+    ("1955:3", "write an issue with its volume"),
+    ("1955 suppl.1", "write an issue with its volume"),
+    ("1955, no.3", "say which volume this is in"),
+    ("Apr. 15, 1955", "with no day"),
+    ("15 Apr. 1955", "leave out any day"),
+    ("v.1-1955", "both ends of a range"),
+    ("v.1:no.2-Apr. 1955", "both ends of a range"),
+    ("1950-v.5", "both ends of a range"),
+    ("1950-5", "both ends of a range"),
+    ("1955-1950", "the range runs backward"),
+    ("1951/52-1950/51", "the range runs backward"),
+    ("lacking 1955, 57", "write this year in full"),
+    ("1990-2005, lacking 03", "write this year in full"),
     ("v.1-2, no.3, 4 (1951:Oct.) missing", "say which volume this is in"),
   )
   expect advice_on(text).contains(advice)
+}
+
+// Gives each entry by date as its first and last month, and any other as its volume.
+fn months_in(text: Str) -> Text {
+  parse(text)
+    .map(it => {
+      if not it.is_by_date { return describe(it.from) }
+      (some(first), some(last)) = (it.from.dates, it.to.dates) else panic("both ends have dates")
+      ends = [first.from.first_month(), last.to.last_month()]
+      ends.map(month => "{month / 12}.{month % 12 + 1}").join("-")
+        + if it.is_open { " on" } else { "" }
+    })
+    .join(" | ")
+}
+
+test "a date can be written in many ways" {
+  expect months_in(
+    each("Apr. 1955", "1955:Apr.", "april 1955", "APR.1955", "1955: Apr", "Apr.\n1955")
+  ) == "1955.4-1955.4"
+  expect months_in(each("July/Aug. 1955", "1955:Jul/August")) == "1955.7-1955.8"
+  expect months_in(each("1955/56", "1955/1956", "1955-56", "1955 to 1956")) == "1955.1-1956.12"
+  expect months_in(each("Jan.-June 1955", "1955:Jan.-June", "Jan. 1955-1955:May/June"))
+    == "1955.1-1955.6"
+}
+
+test months_in {
+  "1999-02"                                        => "1999.1-2002.12"
+  "1950/51-52/53"                                  => "1950.1-1953.12"
+  "Sept. 1950-1952"                                => "1950.9-1952.12"
+  "1960-, lacking 1961:May-"                       => "1960.1-1960.12 on | 1961.5-1961.5 on"
+  "1950-1961, lacking 12"                          => "1950.1-1961.12 | v.12"
+  "lacking v.3 no.2, Apr. 1953, v.5 no.1 and 1956" => "v.3:no.2 | 1953.4-1953.4 | v.5:no.1 | 1956.1-1956.12"
+}
+
+// A year is still a number among numbers as large.
+test months_in {
+  "v.1 no.1200; 1955"                    => "v.1:no.1200 | v.1955"
+  "v.1950-1960, lacking 1955:Apr., 1957" => "v.1950 | 1955.4-1955.4 | v.1957"
+  "1950, lacking v.1 no.1599-1600, 1602" => "1950.1-1950.12 | v.1:no.1599 | v.1:no.1602"
+  "1950, lacking v.1 no.1200; 1955"      => "1950.1-1950.12 | v.1:no.1200 | 1955.1-1955.12"
 }

@@ -1,12 +1,91 @@
 // Reads the dates in a holdings statement.
 part of statement
 
+// Whether a date starts here. A year could be a number instead, in a statement with numbers as
+// large.
+fn Parser.is_date_at(self, ahead: Size, context: Citation?) -> Bool {
+  :number(number) = @peek(ahead) else return @peek(ahead) is :month(_) | :season
+  if not numbering.is_year(number) { return false }
+  if @largest_number < 1000 or @is_year_of_month(ahead) { return true }
+
+  // Once a date has stood alone, one large issue number doesn't turn the later years into volumes.
+  could_be_number = context is some(cited)
+      and (cited.number is not none or cited.volume.last >= 1000)
+    or @entries.any(it => not it.is_by_date and it.to.volume.last >= 1000)
+  not could_be_number and @entries.any(it => it.is_by_date)
+}
+
+// Whether this is the 1955 of "1955:Apr.".
+fn Parser.is_year_of_month(self, ahead: Size) -> Bool {
+  @peek(ahead + 1) == :colon and @peek(ahead + 2) is :month(_) | :season
+}
+
+const advice_on_mixed_ranges =
+  "write both ends of a range by number or both by date, or a date in parentheses after its number"
+
+fn Parser.read_entry_by_date(edit self, stance: Stance) {
+  start = @tokens[@at].start
+  dates = @read_period()
+  if dates.from.is_season or dates.to.is_season { refuse_season(start) }
+  if @peek() is :colon | :caption(_) {
+    fail @problem(
+      "write an issue with its volume, as in v.6 no.3, or by its month, as in July 1955"
+    )
+  }
+
+  is_open = dates.from == dates.to and @eat(:dash)
+  if is_open and @is_citation_at(0) { fail @problem(advice_on_mixed_ranges) }
+  text = @text[start..@tokens[@at - 1].end]
+  @entries.push(Entry { ..Entry.by_date(stance, text, dates), is_open, clause: @clause })
+}
+
+// In "v.1-5, 7-12, 1950-1961", the dates may only describe the volumes.
+fn Parser.check_holdings_are_given_one_way(self) {
+  if not @entries.any(it => it.stance == :held and it.is_by_date) { return }
+  if @entries.any(it => it.stance == :held and not it.is_by_date) {
+    fail Unreadable {
+      at: 0,
+      message: "list the holdings by number or by date, and put dates that describe volumes in parentheses",
+    }
+  }
+}
+
+// In "lacking v.3 no.2, 1952", the year may be that issue's, or another gap.
+fn Parser.check_year_is_not_after_an_issue(self, previous: Size) {
+  end = @entries[previous].to
+  is_year = @peek() is :number(_) and @is_date_at(0, end) and not @is_year_of_month(0)
+  if is_year and not end.is_whole_volume() {
+    fail @problem(
+      "put this in parentheses if it's the issue's year, or else write 'and' in place of the comma"
+    )
+  }
+}
+
+// The 57 of "lacking 1955, 57" or "1950-1961, lacking 57" is probably no volume.
+fn Parser.check_number_is_not_a_short_year(self) {
+  :number(number) = @peek() else return
+  if not @is_two_digits() or not @is_bare_number() and not @is_year_of_month(0) { return }
+  for years in @entries.filter_map(it => it.years()) {
+    meant = numbering.years_between(years.first, number) else continue
+    if meant.last / 100 <= years.last / 100 {
+      fail @problem("write this year in full, or v. before it if it's a volume")
+    }
+  }
+}
+
 // What a parenthesis after a volume or an issue says. `dates` is none if that's only years.
 data Dating { years: Span, dates: Period? = none }
 
 // Reads "(1950)", "(1950-1989)", "(1950:Jan.)" or "(spring 1950)", if that comes next.
 fn Parser.read_dating(edit self) -> Dating? {
   if @peek() != :open or @peek(1) is not :number(_) | :month(_) | :season { return none }
+  var end = 1
+  while @peek(end) is :number(_) | :month(_) | :season | :dash | :slash | :colon | :comma {
+    end += 1
+  }
+
+  // The parenthesis of "v.1-12 (1955 missing)" has a list of its own.
+  if @peek(end) != :close and @is_date_at(1, none) { return none }
   problem = @problem("expected a date, such as (1950), (1950-1989) or (1950:Apr.)")
   @at += 1
   is_pair = @peek(1) is :dash | :slash and @peek(2) is :number(_) and @peek(3) == :close
@@ -35,6 +114,10 @@ fn Parser.read_period(edit self) -> Period {
     // The 15 of "1955:Apr.-15" is no year.
     may_shorten = @tokens[@at - 1].word is :number(_)
     @at += 1
+    if @peek() is :number(end) and not numbering.is_year(end) and not @is_two_digits() {
+      fail @problem(advice_on_mixed_ranges)
+    }
+
     to = @read_written_date(if may_shorten { from.years } else { none })
   }
 

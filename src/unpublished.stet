@@ -1,4 +1,4 @@
-// Finds the volumes and issues that an entry mentions, but the history doesn't have.
+// Finds the volumes, issues and years that an entry mentions, but the history doesn't have.
 import ./dating
 import ./entry { Citation, Entry }
 import ./history { Journal }
@@ -9,12 +9,21 @@ import ./terms
 pub fn never_published(journal: Journal, it: Entry) -> List<Text> {
   claim if terms.cites_unpublished(journal, it) { not result.is_empty() }
 
-  absent = absent_numbers(journal, it)
+  absent = if it.is_by_date { empty_years(journal, it) } else { absent_numbers(journal, it) }
   if absent.is_empty() and it.has_dates() and dating.covers_nothing(journal, it) {
     return ["issue in {it.text}"]
   }
 
   absent
+}
+
+fn empty_years(journal: Journal, it: Entry) -> List<Text> {
+  wanted = it.years() else return []
+  published = journal.issues
+    .filter(issue => issue.kind == :regular and issue.years.overlaps(wanted))
+    .map(issue => issue.years)
+    .sorted_by(years => years.first)
+  holes(wanted, published).map(hole => "issue in {range_label(hole)}")
 }
 
 // A whole volume claims only what was published in it, so

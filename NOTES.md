@@ -48,7 +48,7 @@ Statements
 - A blank line inside a statement is unreadable, unless it follows a comma, semicolon, colon or period.
 - A line that ends in `inc.` is unreadable if another follows, though it ends in a period.
 - A bare number that looks like a year is a date, unless the statement already has a number of 1000 or
-  more. After a date alone, that has to be a volume's number, or the year has to follow an issue.
+  more. After a date alone, it's a date unless it follows an issue, or volumes are numbered like years.
 - A remark after a list covers its last entry, and those joined to that by "and" or a shared caption,
   as in `v.3, 7 and v.9 incomplete`. Standing alone, as in `v.1-5, v.9; incomplete`, it covers all.
 - A remark that stands alone at the start of a parenthesis covers what it would if that closed after
@@ -149,6 +149,7 @@ Dates beside numbers
   `v.5 lacks Apr. 1954`, only says where the gap is, as in `v.5 lacks no.2`.
 - A closing word for "missing" is unreadable if it would reach back from a date to a longer entry by
   number, or the reverse, as in `v.1-12 and 1955 missing`. `v.3 and 1955 missing` lacks both.
+- So is `v.12 missing 1962-1965`, where the gap is longer than the entry that it would be in.
 - An exception is unreadable after a gap or a doubt that's given the other way. So is a gap that's
   attached to such a gap, as in `lacking v.9 (lacks Apr. 1958)`.
 - A remark that opens a parenthesis covers all, if that goes on to give an entry the other way.

@@ -114,8 +114,63 @@ pub fn Entry.is_one_month(self) -> Bool { @names_months() and @from.dates?.from 
 
 pub fn Entry.is_in_one_volume(self) -> Bool { not @is_open and @from.volume == @to.volume }
 
+pub fn Entry.is_in_one_year(self) -> Bool {
+  @is_by_date and not @is_open and @from.dates?.from.years == @to.dates?.to.years
+}
+
+// A year counts as a volume here.
 pub fn Entry.claims_one_volume(self) -> Bool {
-  @stance.is_claim and @is_in_one_volume() and @from.is_whole_volume() and @to.is_whole_volume()
+  @stance.is_claim
+    and (@is_in_one_volume() or @is_in_one_year())
+    and @from.is_whole_volume()
+    and @to.is_whole_volume()
+}
+
+// How much an entry is about, from least to most, if a month is like an issue and a year like a
+// volume. That's all that can be compared between a date and a number, without the history.
+pub type Breadth = issue | issues | volume | volumes
+
+pub fn Entry.breadth(self) -> Breadth {
+  if @is_one_issue() or @is_one_month() { return :issue }
+  is_within_a_year = not @is_open
+    and @from.narrowing()?.from.months is some(first)
+    and @to.narrowing()?.to.months is some(last)
+    and last.last - first.first < 12
+  if @names_issues() or @names_months() or is_within_a_year { return :issues }
+  if @is_in_one_volume() or @is_in_one_year() { :volume } else { :volumes }
+}
+
+pub fn Entry.is_broader_than(self, other: Entry) -> Bool { Int(@breadth()) > Int(other.breadth()) }
+
+// Whether only the history could say if `other` is part of this entry.
+pub fn Entry.needs_history_for(self, other: Entry) -> Bool {
+  if @is_by_date != other.is_by_date { return true }
+  is_narrowed = @from.narrowing() is not none or @to.narrowing() is not none
+  is_narrowed
+    and not other.has_dates()
+    and @from.volume.first <= other.from.volume.last
+    and other.from.volume.first <= @range().to.volume
+}
+
+// Whether it could, and this is large enough to be the run that `other` is in.
+pub fn Entry.may_be_run_of(self, other: Entry) -> Bool {
+  is_large_enough =
+    @is_broader_than(other) or @breadth() == other.breadth() and @breadth() is :issues | :volumes
+  @from.kind == :regular and @needs_history_for(other) and is_large_enough
+}
+
+// Whether this is one volume or year, `part` could be some of it, and either is given by date.
+pub fn Entry.is_subject_of(self, part: Entry) -> Bool {
+  (@is_by_date or part.is_by_date)
+    and @breadth() == :volume
+    and @from.is_whole_volume()
+    and @is_broader_than(part)
+    and (@is_by_date != part.is_by_date or @takes_in(part))
+}
+
+// Whether the entry is by date, and has some of each of these years.
+pub fn Entry.has_years(self, years: Span) -> Bool {
+  @years() is some(own) and own.first <= years.first and (@is_open or years.last <= own.last)
 }
 
 // Whether the entry goes from one of a combined volume's numbers to the next, as if they were two.

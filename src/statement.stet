@@ -71,6 +71,7 @@ fn Parser.read_list(edit self, is_in_parentheses: Bool, skips_first_remark: Bool
       @read_entry(stance, @context_after(previous, joint), is_in_parentheses)
       if previous is some(before) { @check_gap_is_not_after_a_pair(before, joint, first_token) }
       @check_gap_has_one_reading(first_token)
+      if is_led and is_attached and previous is some(before) { @weigh_subject_of_date(before) }
       previous = at
       if is_unseparated and stance == :missing { @check_gap_is_in_previous(start) }
       if is_exception { @check_exception_is_a_gap(start) }
@@ -86,7 +87,11 @@ fn Parser.read_list(edit self, is_in_parentheses: Bool, skips_first_remark: Bool
     @clause += 1
 
     // "v.1-10, lacking v.3; v.12-20" goes back to holdings, but "lacking v.3; v.7" never had any.
-    if not is_in_parentheses and (@has_listed_holdings() or @leaves_vague_holdings()) {
+    if is_in_parentheses { continue }
+    if @has_listed_holdings() {
+      stance = :held
+    } else if @leaves_vague_holdings() {
+      if stance != :held { @check_number_is_outside_dates() }
       stance = :held
     }
   }
@@ -98,10 +103,19 @@ fn Parser.has_listed_holdings(self) -> Bool {
 
 // After "v.1-5 incomplete, lacking v.3;", v.4 would be another gap, but v.7 is a new holding.
 fn Parser.leaves_vague_holdings(self) -> Bool {
-  if @tokens[0].word is not :volume | :number(_) or @entries[0].stance == :missing { return false }
+  if @tokens[0].word is not :volume | :number(_) | :month(_) or @entries[0].stance == :missing {
+    return false
+  }
+
+  if @peek_period() is some(dates) {
+    return not @entries.any(it => it.stance != :missing and it.has_years(dates.from.years))
+  }
+
   :number(next) = @peek(if @peek() == :volume { 1 } else { 0 }) else return false
   not @entries.any(it => {
-    it.stance != :missing and it.from.volume.first <= next <= it.range().to.volume
+    it.stance != :missing
+      and not it.is_by_date
+      and it.from.volume.first <= next <= it.range().to.volume
   })
 }
 
@@ -115,16 +129,25 @@ fn Parser.is_volume_with_own_gap(edit self) -> Bool {
 }
 
 fn Parser.eat_volume_with_own_gap(edit self) -> Bool {
-  if @peek() is not :volume | :number(_) or @is_date_at(0, none) { return false }
-  subject = @read_citation(none)
-  if not subject.is_whole_volume() or not @is_leading_remark() or not @eat(:remark(:missing)) {
+  if @peek() is not :volume | :number(_) { return false }
+  subject = @read_place(none)
+  if subject.names_months() { return false }
+  if not subject.from.is_whole_volume() or not @is_leading_remark() or not @eat(:remark(:missing)) {
     return false
   }
 
   _ = @eat(:colon)
-  if @is_date_at(0, subject) { return false }
-  gap = @read_citation(subject)
-  gap.volume.overlaps(subject.volume) and not gap.is_whole_volume()
+  gap = @read_place(subject.to)
+  if subject.is_by_date or gap.is_by_date { return subject.is_subject_of(gap) }
+  gap.from.volume.overlaps(subject.from.volume)
+    and (not gap.from.is_whole_volume() or subject.takes_in_more_than(gap))
+}
+
+// Reads one citation or some dates, as an entry that's only for looking ahead.
+fn Parser.read_place(edit self, context: Citation?) -> Entry {
+  if @is_date_at(0, context) { return Entry.by_date(:held, "", @read_period()) }
+  cited = @read_citation(context)
+  Entry { stance: :held, text: "", from: cited, to: cited }
 }
 
 // How an entry is joined to the one before it.
@@ -140,8 +163,15 @@ fn Parser.read_joint(edit self) -> Joint {
 fn Parser.joins_group(self, previous: Size?, joint: Joint) -> Bool {
   if joint != :comma { return joint == :also }
   last = @entries[previous else return false]
+  if @peek_period(last.to) is some(dates) {
+    is_step_back = last.breadth() == :volume
+      and last.years() is some(years)
+      and dates.from.years.last <= years.last
+    return last.is_in_one_year() and not is_step_back
+  }
+
   steps_back = last.to.number is none and @peek() is :number(next) and next <= last.to.volume.last
-  @peek() != :volume and last.is_in_one_volume() and not steps_back and not @is_date_at(0, last.to)
+  @peek() != :volume and last.is_in_one_volume() and not steps_back
 }
 
 fn Parser.is_leading_remark(self, ahead: Size = 0) -> Bool {
@@ -155,7 +185,13 @@ fn Parser.may_lead_unseparated(self) -> Bool { @peek() is :remark(:missing) | :e
 // In "v.12 missing v.13-20" the gap can't be in v.12, so v.12 may be the one that's missing.
 fn Parser.check_gap_is_in_previous(self, at: Size) {
   [.., previous, gap] = @entries else panic("an entry comes before an unseparated remark")
-  if not previous.is_open and gap.from.volume.first > previous.to.volume.last {
+  is_outside = if previous.is_by_date or gap.is_by_date {
+    gap.is_broader_than(previous) or starts_after_dates(gap, previous)
+  } else {
+    gap.from.volume.first > previous.to.volume.last
+  }
+
+  if not previous.is_open and is_outside {
     fail Unreadable { at, message: "write a comma before or after this word" }
   }
 }
@@ -163,17 +199,26 @@ fn Parser.check_gap_is_in_previous(self, at: Size) {
 // In "lacking v.5 except no.1" and "v.3-5 incomplete except v.4", the library probably has it.
 fn Parser.check_exception_is_a_gap(self, at: Size) {
   [.., previous, exception] = @entries else return
-  lacks_volume =
-    previous.stance == :missing and previous.from.kind == :regular and not previous.names_issues()
-  if lacks_volume and not exception.from.is_whole_volume() {
+  lacks_volume = previous.stance == :missing
+    and previous.from.kind == :regular
+    and not previous.names_issues()
+    and not previous.names_months()
+  if lacks_volume and (not exception.from.is_whole_volume() or exception.names_months()) {
     fail Unreadable {
       at,
       message: "this follows a lacking volume, so list just the issues that are lacking",
     }
   }
 
-  start = Entry { stance: :missing, text: "", from: exception.from, to: exception.from }
-  if @entries[..@entries.size - 1].any(it => not it.stance.is_claim and it.takes_in(start)) {
+  start = if exception.is_by_date and exception.from.dates is some(dates) {
+    Entry.by_date(:missing, "", dates)
+  } else {
+    Entry { stance: :missing, text: "", from: exception.from, to: exception.from }
+  }
+
+  if @entries[..@entries.size - 1].any(
+    it => not it.stance.is_claim and (it.takes_in(start) or it.needs_history_for(start))
+  ) {
     fail Unreadable { at, message: "this is an exception to a gap or a doubt, so list each apart" }
   }
 }
@@ -181,7 +226,8 @@ fn Parser.check_exception_is_a_gap(self, at: Size) {
 // In "lacking v.3, v.9 (lacks no.3)", the library probably has the rest of v.9.
 fn Parser.check_gap_is_not_in_a_gap(self, position: Size, at: Size) {
   [.., subject, gap] = @entries[..position + 1] else return
-  if subject.stance == :missing and gap.stance == :missing and subject.takes_in_more_than(gap) {
+  if subject.stance != :missing or gap.stance != :missing { return }
+  if subject.takes_in_more_than(gap) or subject.needs_history_for(gap) {
     fail Unreadable {
       at,
       message: "this is inside the gap before it, so list just the issues that are lacking",
@@ -203,7 +249,9 @@ fn Parser.read_leading_remark(edit self) -> Stance? {
 
   @at += 1
   _ = @eat(:colon)
-  if previous is some(last) and last.is_in_one_volume() and @is_bare_number() {
+  if previous is some(last)
+      and (last.is_in_one_volume() or last.is_in_one_year())
+      and @is_bare_number() {
     fail @problem("write v. or no. before this number, since it could be either")
   }
 
@@ -261,7 +309,9 @@ fn Parser.read_trailing_remarks(edit self, group: [Size], is_in_parentheses: Boo
     opening = if is_in_parentheses { none } else { @peek_opening_remark(group) }
     if (opening else closing) is some(remark) {
       @entries[last].has_closing_remark = true
-      for at in @covered_by_remark(group) { @entries[at].stance = remark }
+      covered = @covered_by_remark(group)
+      if remark == :missing { @check_no_run_may_be_among(covered) }
+      for at in covered { @entries[at].stance = remark }
     }
 
     if not is_in_parentheses and @eat(:open) {
@@ -290,8 +340,15 @@ fn Parser.peek_opening_remark(self, group: [Size]) -> Stance? {
   }
 
   ahead.read_list(is_in_parentheses: true)
-  covered = @covered_by_remark(group).map(at => @entries[at].range())
+  subjects = @covered_by_remark(group).map(at => @entries[at])
+  covered = subjects.filter(it => not it.is_by_date).map(it => it.range())
   is_within = ahead.entries[1..].all(it => {
+    if it.years() is some(years) {
+      return every year in years.first..=years.last {
+        subjects.any(subject => subject.has_years(Span.single(year)))
+      }
+    }
+
     every volume in it.from.volume.first..=it.to.volume.last {
       covered.any(range => range.from.volume <= volume <= range.to.volume)
     }

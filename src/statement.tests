@@ -305,3 +305,60 @@ test months_in {
   "1950, lacking v.1 no.1599-1600, 1602" => "1950.1-1950.12 | v.1:no.1599 | v.1:no.1602"
   "1950, lacking v.1 no.1200; 1955"      => "1950.1-1950.12 | v.1:no.1200 | 1955.1-1955.12"
 }
+
+// For a remark, a year is like a bare volume number, and a month is like an issue.
+test stances {
+  "1950-1961, 1952, 1955 missing"                => "held missing missing"
+  "1955, 1952 missing"                           => "held missing"
+  "1950/51, 1951/52 incomplete"                  => "incomplete incomplete"
+  "July 1955, Apr. 1955 missing"                 => "missing missing"
+  "Jan.-June 1955, Apr. 1955 missing"            => "held missing"
+  "1950-1961 and 1955 missing"                   => "held missing"
+  "v.3, 1955 missing"                            => "held missing"
+  "v.3 and 1955 missing"                         => "missing missing"
+  "v.1-3 and 1955 incomplete"                    => "incomplete incomplete"
+  "v.1-12 (1952, 1955 missing)"                  => "held missing missing"
+  "1950-1961 except 1955"                        => "held missing"
+  "1950-1961, v.5 lacks Apr. 1954"               => "held confirmed missing"
+  "v.1-12, 1954 (lacks v.5 no.2)"                => "held confirmed missing"
+  "lacking v.3, v.9 lacks Apr. 1958"             => "missing confirmed missing"
+  "lacking v.3, v.9 lacks v.9 (Apr. 1958)"       => "missing held missing"
+  "lacking 1952, 1958 lacks Apr. 1958"           => "missing confirmed missing"
+  "lacking 1952, 1958 lacks Apr. 1957"           => "missing missing missing"
+  "v.1 lacks Oct. 1950-Jan. 1951"                => "confirmed missing"
+  "v.12 (partial: Jan.-Apr. 1961)"               => "incomplete incomplete"
+  "1950-59, 1961 (incomplete, has Apr. 1961)"    => "held incomplete confirmed"
+  "1950-59, 1961 (incomplete, lacking 1952)"     => "incomplete incomplete missing"
+  "1950-59, 1961 (incomplete, lacking v.3)"      => "incomplete incomplete missing"
+  "1950-54 incomplete, lacking 1952; 1953; 1956" => "incomplete missing missing held"
+  "1950-54 incomplete, lacking 1952; has v.7"    => "incomplete missing held"
+  "1950-54 incomplete; v.7"                      => "incomplete held"
+  "v.1-5 incomplete, lacking v.3; 1956"          => "incomplete missing held"
+  "lacking 1952; 1956"                           => "missing missing"
+}
+
+test "a remark is refused if it's unclear which dates or numbers it's about" {
+  (text, advice) = each(
+    ("v.1-12 and 1955 missing", "write 'lacking' and then what's missing"),
+    ("1950-1961 and v.3-5 missing", "write 'lacking' and then what's missing"),
+    ("v.5 and Apr. 1954 (wanting)", "write 'lacking' and then what's missing"),
+    ("v.5 (1954:Jan.-June) and v.5 no.2 missing", "write 'lacking' and then what's missing"),
+    ("1955 missing 1957", "write a comma before or after"),
+    ("1950/51 missing 1951/52", "write a comma before or after"),
+    ("v.12 missing 1962-1965", "write a comma before or after"),
+    ("1955 lacks 3", "write v. or no."),
+    ("1955 lacks Apr.", "write this with its year"),
+    ("lacking v.5 except Apr. 1954", "list just the issues"),
+    ("lacking 1955 except v.6 no.1", "list just the issues"),
+    ("lacking 1953-55 except 1954", "list each apart"),
+    ("v.3-5 incomplete except 1953", "list each apart"),
+    ("lacking 1952, 1958 (lacks Apr. 1958)", "list just the issues"),
+    ("lacking v.9 (lacks Apr. 1958)", "list just the issues"),
+    ("1954 and v.9 lacking no.2", "this could be in either volume"),
+    ("1950-54 incomplete, lacking 1952; v.4 no.1", "write 'has' or 'lacking'"),
+    ("v.1-12 (1950-1961, lacking 1955)", "by number or by date"),
+    ("1950-1961 (1955)", "say whether the library has this"),
+    ("lacking v.3, v.5 (Apr. 1954) lacks no.3", "list just the issues"),
+  )
+  expect advice_on(text).contains(advice)
+}

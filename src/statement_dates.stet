@@ -10,8 +10,8 @@ fn Parser.is_date_at(self, ahead: Size, context: Citation?) -> Bool {
 
   // Once a date has stood alone, one large issue number doesn't turn the later years into volumes.
   could_be_number = context is some(cited)
-      and (cited.number is not none or cited.volume.last >= 1000)
-    or @entries.any(it => not it.is_by_date and it.to.volume.last >= 1000)
+      and (cited.number is not none or numbering.is_year(cited.volume.last))
+    or @entries.any(it => numbering.is_year(it.to.volume.last))
   not could_be_number and @entries.any(it => it.is_by_date)
 }
 
@@ -71,6 +71,55 @@ fn Parser.check_number_is_not_a_short_year(self) {
       fail @problem("write this year in full, or v. before it if it's a volume")
     }
   }
+}
+
+// Returns the dates that come next, if any do.
+fn Parser.peek_period(self, context: Citation? = none) -> Period? {
+  if not @is_date_at(0, context) { return none }
+  var ahead = Parser { text: @text, tokens: @tokens, at: @at }
+  ahead.read_period()
+}
+
+// "v.5 lacks Apr. 1954" and "1954 (partial: Jan.-Apr. 1954)" say as much of their subject as
+// `weigh_subject` describes. The last entry is the one that the remark leads.
+fn Parser.weigh_subject_of_date(edit self, position: Size) {
+  part = @entries[@entries.size - 1]
+  if not @entries[position].is_subject_of(part) { return }
+  edit subject = @entries[position]
+  if part.stance == :missing and subject.stance == :held { subject.stance = :confirmed }
+  if part.stance == :incomplete and part.from.kind == :regular and subject.stance.is_claim {
+    subject.stance = :incomplete
+  }
+}
+
+fn starts_after_dates(gap: Entry, previous: Entry) -> Bool {
+  if not gap.is_by_date or not previous.is_by_date { return false }
+  (some(start), some(end)) = (gap.from.dates?.from, previous.to.dates?.to) else return false
+  start.first_month() > end.last_month()
+    or end.years.is_combined() and start.years.last > end.years.last
+}
+
+// The remark of "v.1-12 and 1955 missing" isn't about v.1-12 if that's the run that the gap is in.
+fn Parser.check_no_run_may_be_among(self, covered: [Size]) {
+  if not covered.any(at => @entries[at].has_dates()) { return }
+  for place, at in covered {
+    if covered[place + 1..].any(later => @entries[at].may_be_run_of(@entries[later])) {
+      fail Unreadable {
+        at: @tokens[@at - 1].start,
+        message: "this may be about just the last entry, so write 'lacking' and then what's missing",
+      }
+    }
+  }
+}
+
+// After "1950-1954 incomplete, lacking 1952;", nothing says whether v.4 no.1 is another gap.
+fn Parser.check_number_is_outside_dates(edit self) {
+  if @is_date_at(0, none) or not @entries.any(it => it.is_by_date and it.stance != :missing) {
+    return
+  }
+
+  problem = @problem("write 'has' or 'lacking' before this, since it may be within those dates")
+  @unclear.push(UnclearStance { entry: @entries.size, stance: :held, problem })
 }
 
 // What a parenthesis after a volume or an issue says. `dates` is none if that's only years.

@@ -8,16 +8,22 @@ import ./window { Edge, Window }
 
 // Returns the issues that the entry covers, apart from any supplements that come with them.
 pub fn covered(journal: Journal, it: Entry) -> Range {
-  Range { ..it.range(), window: window_of(journal, it, is_loose: false) }
+  Range { ..it.range(), window: window_of(journal, it) }
 }
 
 // Returns those, and the issues that it only may cover.
-pub fn possible(journal: Journal, it: Entry) -> Range {
-  Range { ..it.range(), window: window_of(journal, it, is_loose: true) }
+pub fn possible(journal: Journal, it: Entry) -> Range { covered(journal, it).loosened() }
+
+// Returns the issues that show where the entry is in the journal: those that it covers, or if there
+// are none, those that it may.
+pub fn located(journal: Journal, it: Entry) -> Range {
+  sure = covered(journal, it)
+  if not it.has_dates() or journal.issues.any(issue => sure.covers(issue)) { return sure }
+  possible(journal, it)
 }
 
 // An issue's date is only checked, and so is a volume's year. A volume's months narrow it.
-fn window_of(journal: Journal, it: Entry, is_loose: Bool) -> Window? {
+fn window_of(journal: Journal, it: Entry) -> Window? {
   if not it.has_dates() { return none }
   first = if it.from.is_whole_volume() { dates_of_first_end(journal, it) } else { none }
   last = if it.to.is_whole_volume() and not it.is_open { it.to.dates } else { none }
@@ -32,7 +38,7 @@ fn window_of(journal: Journal, it: Entry, is_loose: Bool) -> Window? {
     } else {
       none
     },
-    is_loose,
+    is_loose: false,
   }
 }
 

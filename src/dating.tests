@@ -193,3 +193,23 @@ test in_soil {
   "1954/55-"  => "v.5/6; uncertain: v.7:no.1 [open range]"
   "1957-"     => "v.8 [open range] [other title]"
 }
+
+// A date that repeats a longer run may be meant as a gap.
+test with_months {
+  "q", "1950-53, lacking 1951; 1952"         => "v.1, v.4; uncertain: v.3; lacking: v.2 [ambiguous]"
+  "q", "1950-51, lacking 1950; Oct. 1951"    => "v.2:no.1-no.3; uncertain: v.2:no.4; lacking: v.1 [ambiguous]"
+  "q", "v.1-2, lacking v.1; v.2 (Oct. 1951)" => "v.2:no.1-no.3; uncertain: v.2:no.4; lacking: v.1 [ambiguous]"
+  "q", "1950-51, lacking 1951; 1953"         => "v.1, v.4; lacking: v.2"
+  "q", "1950-51, lacking 1951, 1953"         => "v.1; lacking: v.2, v.4 [ambiguous]"
+  "q", "v.1-4 | 1951, v.4 missing"           => "v.1, v.3; uncertain: v.2; lacking: v.4 [contradicted] [ambiguous]"
+  "q", "1950- | v.12, v.1 missing"           => "uncertain: v.2-v.12; lacking: v.1 [open range] [contradicted] [ambiguous]"
+  "q", "v.1-4 | 1950-52, v.2 missing"        => "v.1, v.3-v.4; lacking: v.2 [contradicted]"
+}
+
+// What a run only may cover isn't repeated.
+test without_months {
+  "q", "Jan.-June 1950, July 1950-1952, lacking 1952" => "v.2; uncertain: v.1; lacking: v.3 [vague date] [vague date]"
+  "q", "July 1950-1952, lacking 1952, Oct. 1950"      => "v.2; uncertain: v.1; lacking: v.3 [vague date] [vague date]"
+  "q", "1950-52, lacking 1952; Apr. 1951"             => "v.1; uncertain: v.2; lacking: v.3 [vague date] [ambiguous]"
+  "t", "1950-52, lacking 1950/51 | 1950-53"           => "v.2-v.3; lacking: v.1 [vague date] [contradicted]"
+}

@@ -54,26 +54,28 @@ fn doubt_about(it: Entry, concern: Concern, detail: Str, take marks: List<Mark>)
   Doubt { finding: Finding { concern, words: it.text, detail }, marks }
 }
 
-// Returns marks on all that the entry is about.
-fn doubting(it: Entry) -> List<Mark> {
-  ranges: List<Range> = if it.has_supplements {
-    [it.range(), it.range().supplements()]
-  } else {
-    [it.range()]
-  }
+// Returns marks on all that the entry's numbers are about, whatever its dates.
+fn doubting(it: Entry) -> List<Mark> { doubting_range(it, it.range()) }
 
+// Returns marks on just what its dates may cover.
+fn doubting_repeat(journal: Journal, it: Entry) -> List<Mark> {
+  doubting_range(it, dating.possible(journal, it))
+}
+
+fn doubting_range(it: Entry, own: Range) -> List<Mark> {
+  ranges: List<Range> = if it.has_supplements { [own, own.supplements()] } else { [own] }
   ranges.map(range => Mark { evidence: :doubted, range })
 }
 
-pub fn Doubt.calls_ambiguous(self, it: Entry) -> Bool {
+pub fn Doubt.calls_ambiguous(self, journal: Journal, it: Entry) -> Bool {
   @finding.concern == :ambiguous
     and @finding.words == it.text
-    and doubting(it).all(mark => @marks.has(mark))
+    and doubting_repeat(journal, it).all(mark => @marks.has(mark))
 }
 
-pub fn repeat_of_other_row(it: Entry) -> Doubt {
+pub fn repeat_of_other_row(journal: Journal, it: Entry) -> Doubt {
   detail = "This repeats another row's holding, so the remark after it may be meant for it too. Give it its own remark, or write a semicolon after it."
-  doubt_about(it, :ambiguous, detail, doubting(it))
+  doubt_about(it, :ambiguous, detail, doubting_repeat(journal, it))
 }
 
 // Either the volume or the year is wrong. For a gap, the issues of that year may be the ones meant.
@@ -354,8 +356,8 @@ fn misplaced_entries(journal: Journal, entries: [Entry]) -> List<Doubt> {
   }
 
   if entries.all(it => it.stance.is_claim) { return [] }
-  extents = entries.map(it => extent_of(journal, it.range()))
-  claims = claimed_ranges(entries, extents)
+  extents = entries.map(it => extent_of(journal, dating.located(journal, it)))
+  claims = claimed_ranges(journal, entries, extents)
   var found = List<Doubt>(), has_listed_real_gap = false
   for at, it in entries {
     extent = extents[at] else continue
@@ -363,31 +365,19 @@ fn misplaced_entries(journal: Journal, entries: [Entry]) -> List<Doubt> {
     last = journal.issues[extent.last]
     if it.stance == :held {
       // The v.7 of "v.1-40, lacking v.3; v.7" adds nothing as a holding, so it may be a gap.
-      if claims.any(
-        ((range, other)) => other != extent and range.covers(first) and range.covers(last)
-      ) {
-        prove any position, other in entries {
-          terms.is_claim(other)
-            and extents[position] != extent
-            and terms.mentions(other, first)
-            and terms.mentions(other, last)
-        }
-
-        prove every other in entries {
-          if terms.mentions(other, first) and terms.mentions(other, last) {
-            terms.is_part_of(journal, it, other)
-          }
-        } by {
-          ends_decide(journal, it, extent, other)
-        }
-
+      own = dating.located(journal, it)
+      issues = journal.issues[extent.first..=extent.last]
+      if claims.any(((range, other)) => {
+        other != extent and issues.all(issue => range.covers(issue) or not own.covers(issue))
+      }) {
         detail = "This repeats a holding, so it may be meant as a gap. Write 'lacking' before it, or leave it out."
-        found.push(doubt_about(it, :ambiguous, detail, doubting(it)))
+        found.push(doubt_about(it, :ambiguous, detail, doubting_repeat(journal, it)))
       }
     } else if it.stance == :missing {
       // The v.12-20 of "v.1-10, lacking v.3, v.12-20" stays missing, but was probably meant as
       // held.
-      is_among_holdings = claims.any(((range, _)) => range.covers(first) or range.covers(last))
+      is_among_holdings =
+        claims.any(((range, _)) => range.loosened().covers(first) or range.loosened().covers(last))
       if has_listed_real_gap and not is_among_holdings {
         detail = "This gap is outside the holdings. If it's held, write a semicolon before it."
         found.push(doubt_about(it, :ambiguous, detail, []))
@@ -401,35 +391,25 @@ fn misplaced_entries(journal: Journal, entries: [Entry]) -> List<Doubt> {
 }
 
 // `extents` has one for each entry.
-fn claimed_ranges(entries: [Entry], extents: [Extent?]) -> List<(Range, Extent)> {
+fn claimed_ranges(journal: Journal, entries: [Entry], extents: [Extent?]) -> List<(Range, Extent)> {
   require extents.size == entries.size
   claim every claimed in result {
     any at, it in entries {
       terms.is_claim(it)
         and extents[at] == claimed.1
-        and (claimed.0 == it.range()
-          or it.has_supplements and claimed.0 == it.range().supplements())
+        and (claimed.0 == dating.covered(journal, it)
+          or it.has_supplements and claimed.0 == dating.covered(journal, it).supplements())
     }
   }
 
   var claims = List<(Range, Extent)>()
   for at, it in entries {
     if it.stance.is_claim and extents[at] is some(extent) {
-      claims.push((it.range(), extent))
-      if it.has_supplements { claims.push((it.range().supplements(), extent)) }
+      range = dating.covered(journal, it)
+      claims.push((range, extent))
+      if it.has_supplements { claims.push((range.supplements(), extent)) }
     }
   }
 
   claims
-}
-
-// An entry that has the first and the last of another's issues has all of them.
-proof fn ends_decide(journal: Journal, it: Entry, extent: Extent, other: Entry) {
-  require extent_of(journal, it.range()) == extent
-  require terms.mentions(other, journal.issues[extent.first]),
-    terms.mentions(other, journal.issues[extent.last])
-
-  claim terms.is_part_of(journal, it, other)
-
-  history.all_are_in_order(journal)
 }

@@ -25,6 +25,11 @@ pub fn Range.supplements(self) -> Range {
   }
 }
 
+// Takes in the issues that the dates only may cover too.
+pub fn Range.loosened(self) -> Range {
+  Range { ..self, window: @window.map(dates => Window { ..dates, is_loose: true }) }
+}
+
 pub fn Range.of_issues(first: Issue, last: Issue) -> Range {
   Range {
     kind: first.kind,

@@ -1,5 +1,6 @@
 // Finds entries that may be gaps in another row's run. Beside the row "v.1-12", the v.3 of
 // "v.3, v.7 missing" adds nothing as a holding, so the remark may be meant for it too.
+import ./dating
 import ./doubts { Doubt, Extent }
 import ./entry { Entry }
 import ./expansion
@@ -24,10 +25,10 @@ pub fn find(journal: Journal, statements: [Statement]) -> List<Repeat> {
     if entries.is_empty() { continue }
     reported = doubts.find(journal, statements[row].entries())
     for it in entries {
-      own = coverage(journal, it.range(), it.has_supplements)
+      own = coverage_of(journal, it)
       is_repeat = runs.any(run => run.row != row and run.issues.takes_in(own) and run.issues != own)
-      if is_repeat and not reported.any(doubt => doubt.calls_ambiguous(it)) {
-        found.push(Repeat { row, doubt: doubts.repeat_of_other_row(it) })
+      if is_repeat and not reported.any(doubt => doubt.calls_ambiguous(journal, it)) {
+        found.push(Repeat { row, doubt: doubts.repeat_of_other_row(journal, it) })
       }
     }
   }
@@ -55,9 +56,7 @@ fn entries_before_remarks(journal: Journal, entries: [Entry]) -> List<Entry> {
 
 // Only the history can show that "v.3 no.1-4" takes in v.3.
 fn takes_in(journal: Journal, it: Entry, other: Entry) -> Bool {
-  it.takes_in(other)
-    or coverage(journal, it.range(), it.has_supplements)
-      .takes_in(coverage(journal, other.range(), other.has_supplements))
+  it.takes_in(other) or coverage_of(journal, it).takes_in(coverage_of(journal, other))
 }
 
 data Run { row: Size, issues: Coverage }
@@ -67,7 +66,8 @@ fn claimed_runs(journal: Journal, statements: [Statement]) -> List<Run> {
   for row, statement in statements {
     for it in statement.entries() {
       if not it.stance.is_claim { continue }
-      range = expansion.reach(journal, statement.title, it)
+      reach = expansion.reach(journal, statement.title, it)
+      range = Range { ..reach, window: dating.covered(journal, it).window }
       runs.push(Run { row, issues: coverage(journal, range, it.has_supplements) })
     }
   }
@@ -77,6 +77,10 @@ fn claimed_runs(journal: Journal, statements: [Statement]) -> List<Run> {
 
 // The published issues that an entry is about, with an extent for each kind that it has any of.
 data Coverage { extents: List<(Kind, Extent)> }
+
+fn coverage_of(journal: Journal, it: Entry) -> Coverage {
+  coverage(journal, dating.located(journal, it), it.has_supplements)
+}
 
 fn coverage(journal: Journal, range: Range, has_supplements: Bool) -> Coverage {
   ranges: List<Range> = if has_supplements { [range, range.supplements()] } else { [range] }

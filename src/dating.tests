@@ -213,3 +213,8 @@ test without_months {
   "q", "1950-52, lacking 1952; Apr. 1951"             => "v.1; uncertain: v.2; lacking: v.3 [vague date] [ambiguous]"
   "t", "1950-52, lacking 1950/51 | 1950-53"           => "v.2-v.3; lacking: v.1 [vague date] [contradicted]"
 }
+
+test "a combined issue isn't covered by a month that only may be" {
+  file = "journal,title,continues,volume,year,issues,months\nA,Soil,,1,1952/53,1,Dec/Jan\n"
+  expect outcome(file, "A", "1953-1953/54") == "uncertain: v.1 [never published] [vague date]"
+}

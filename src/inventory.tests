@@ -4,15 +4,52 @@ import ./history
 import ./samples { soil_history }
 
 const vocabulary: List<Text> = [
-  "v.1", "v.2", "v.5/6", "7", "2", "3", "-", "-8", "no.2", "no.2/3", ":1", "suppl.", "suppl.1", ",",
-  ",", ";", "and", "(", ")", "(1951)", "lacking", "missing", "incomplete", "has", "?",
-  "with supplements", "0", "999999", "é",
+  "v.1",
+  "v.2",
+  "v.5/6",
+  "7",
+  "2",
+  "3",
+  "-",
+  "-8",
+  "no.2",
+  "no.2/3",
+  ":1",
+  "suppl.",
+  "suppl.1",
+  ",",
+  ",",
+  ";",
+  "and",
+  "(",
+  ")",
+  "(1951)",
+  "lacking",
+  "missing",
+  "incomplete",
+  "has",
+  "?",
+  "with supplements",
+  "0",
+  "999999",
+  "é",
+  "1951",
+  "1954/55",
+  "-56",
+  "Apr.",
+  "Oct. 1951",
+  ":July",
+  "/",
+  "spring",
+  "(1951:Apr.)",
+  "(Jan. 1950-July 1952)",
+  "except",
 ]
 
 // Taking the inventory also checks that its normalized statements read back.
 test "no string of words makes the program panic, or records an issue twice" (seed: u32) {
   known = history.read_history(soil_history)
-  var generator = random.new(seed), text = "v.1-8"
+  var generator = random.new(seed), text = each("v.1-8", "1950-57")
   for _ in 0..12 {
     // A word is kept only if the statement still parses, so that long statements are reached.
     var tried = text

@@ -29,6 +29,11 @@ fn label(numbers: (Int, Int)) -> Text {
 
 fn Published.years(self) -> Text { label((1950 + @volume.0, 1950 + @volume.1)) }
 
+fn Published.months(self) -> Str {
+  if @is_supplement { return "" }
+  if @volume.0 != @volume.1 { "Dec/Jan" } else if @number.0 < 3 { "Apr" } else { "Sep/Oct" }
+}
+
 fn Published.is_dated(self, year: Int) -> Bool { @volume.0 <= year - 1950 <= @volume.1 }
 
 fn Published.title(self) -> Str {
@@ -36,9 +41,15 @@ fn Published.title(self) -> Str {
 }
 
 // If `writes_combined`, the library writes v.3/4 as that, and not as v.3 or v.4.
-data World { published: List<Published>, writes_combined: Bool }
+// The statements here give no months, so `has_months` should change nothing.
+data World { published: List<Published>, writes_combined: Bool, has_months: Bool }
 
-data WorldPlan { later: [Layout; 4], renamed_after: Volume, writes_combined: Bool }
+data WorldPlan {
+  later: [Layout; 4],
+  renamed_after: Volume,
+  writes_combined: Bool,
+  has_months: Bool,
+}
 
 fn WorldPlan.build(self) -> World {
   var published = List<Published>(), first = 1
@@ -60,16 +71,18 @@ fn WorldPlan.build(self) -> World {
     first = volume.1 + 1
   }
 
-  World { published, writes_combined: @writes_combined }
+  World { published, writes_combined: @writes_combined, has_months: @has_months }
 }
 
 fn World.history_file(self) -> Text {
   rows = @published.map(it => {
     issue = "{if it.is_supplement { "suppl." } else { "" }}{label(it.number)}"
-    "{it.title()},{if it.is_renamed { "A" } else { "" }},{label(it.volume)},{it.years()},{issue}\n"
+    months = if @has_months { ",{it.months()}" } else { "" }
+    "{it.title()},{if it.is_renamed { "A" } else { "" }},{label(it.volume)},{it.years()},{issue}{months}\n"
   })
 
-  "journal,title,continues,volume,year,issues\n" + rows.join("")
+  "journal,title,continues,volume,year,issues{if @has_months { ",months" } else { "" }}\n"
+    + rows.join("")
 }
 
 // Returns the first and the last number of the volume that bears this one.

@@ -12,30 +12,54 @@ pub data Window { start: Edge?, end: Edge?, is_loose: Bool }
 
 pub fn Window.admits(self, issue: Issue) -> Bool {
   if @start is some(:rows(years)) and @end == @start { return issue.years == years }
-  (if @start is some(start) { is_from(issue, start, @is_loose) } else { true })
-    and if @end is some(end) { is_up_to(issue, end, @is_loose) } else { true }
-}
+  var first = @first_month(), last = @last_month()
 
-// An issue with months is in a window if any of them is, and one without if all of its years are.
-fn is_from(issue: Issue, start: Edge, is_loose: Bool) -> Bool {
-  own = if is_loose or issue.months is not none { issue.last_month() } else { issue.first_month() }
-  match start {
-    :month(month) => own >= month
-    :rows(years) if are_in_step(years, issue.years) => true
-    :rows(years) if are_in_step(issue.years, years) => false
-    :rows(years) | :within(years) => own
-      >= if is_loose { years.first * 12 } else { years.last * 12 + 12 }
+  // Another row is before or after those at an edge by its years, where they can tell.
+  if @start is some(:rows(years)) {
+    if are_in_step(years, issue.years) {
+      first = issue.first_month()
+    } else if are_in_step(issue.years, years) {
+      return false
+    }
+  }
+
+  if @end is some(:rows(years)) {
+    if are_in_step(issue.years, years) {
+      last = issue.last_month()
+    } else if are_in_step(years, issue.years) {
+      return false
+    }
+  }
+
+  // An issue with months is in a window if any of them is, and one without if all of its years are.
+  if @is_loose or issue.months is not none {
+    max(first, issue.first_month()) <= min(last, issue.last_month())
+  } else {
+    first <= issue.first_month() and issue.last_month() <= last
   }
 }
 
-fn is_up_to(issue: Issue, end: Edge, is_loose: Bool) -> Bool {
-  own = if is_loose or issue.months is not none { issue.first_month() } else { issue.last_month() }
-  match end {
-    :month(month) => own <= month
-    :rows(years) if are_in_step(issue.years, years) => true
-    :rows(years) if are_in_step(years, issue.years) => false
-    :rows(years) | :within(years) => own
-      < if is_loose { years.last * 12 + 12 } else { years.first * 12 }
+fn Window.first_month(self) -> Int {
+  match @start {
+    some(:month(month)) => month
+    some(:rows(years) | :within(years)) => if @is_loose {
+      years.first * 12
+    } else {
+      years.last * 12 + 12
+    }
+    none => Int.min_value()
+  }
+}
+
+fn Window.last_month(self) -> Int {
+  match @end {
+    some(:month(month)) => month
+    some(:rows(years) | :within(years)) => if @is_loose {
+      years.last * 12 + 11
+    } else {
+      years.first * 12 - 1
+    }
+    none => Int.max_value()
   }
 }
 

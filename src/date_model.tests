@@ -152,6 +152,7 @@ data Entry {
   reach: Reach,
   start: Reach,
   years: (Int, Int),
+  last_named_year: Int,  // that's 1951 for "1950/51-Feb. 1950", which ends in 1950
   is_in_one_year: Bool,  // by months or by number
   is_one_issue: Bool,    // or one month
 }
@@ -184,6 +185,7 @@ fn World.entry(self, drawn: Claim) -> Entry {
         reach,
         start: reach,
         years: chosen.years,
+        last_named_year: chosen.years.1,
         is_in_one_year: true,
         is_one_issue: true,
       }
@@ -202,6 +204,7 @@ fn World.dated_entry(self, drawn: Claim, first: Date, last: Date) -> Entry {
     reach: @reach(first, if is_open { none } else { last }),
     start: @reach(first, last),
     years,
+    last_named_year: max(years.1, first.months().1 / 12),
     is_in_one_year: by_months and years.0 == years.1,
     is_one_issue: by_months and first == last,
   }
@@ -227,7 +230,7 @@ fn Entry.covers_nothing(self) -> Bool { @reach.possible.all(it => it.number is n
 // Whether the entry keeps the issue from being held, however else it's claimed.
 fn Entry.doubts(self, issue: Published) -> Bool {
   is_doubt = @drawn.says is :lacks | :unsure or @drawn.says == :incomplete and @is_one_issue
-  is_in_years = issue.time.any(month => @years.0 <= month / 12 <= @years.1)
+  is_in_years = issue.time.any(month => @years.0 <= month / 12 <= @last_named_year)
   is_doubt and @has(@reach.possible, issue)
     or @drawn.says == :lacks and @covers_nothing() and is_in_years
 }

@@ -218,3 +218,8 @@ test "a combined issue isn't covered by a month that only may be" {
   file = "journal,title,continues,volume,year,issues,months\nA,Soil,,1,1952/53,1,Dec/Jan\n"
   expect outcome(file, "A", "1953-1953/54") == "uncertain: v.1 [never published] [vague date]"
 }
+
+test "an issue may share its month with a combined issue" {
+  file = "journal,title,continues,volume,year,issues,months\nA,Soil,,1,1952,1-2,\"Jan/Feb, Feb\"\n"
+  expect outcome(file, "A", "v.1, lacking no.2 (Feb. 1952)") == "v.1:no.1; lacking: v.1:no.2"
+}

@@ -193,10 +193,14 @@ fn misdated_issue(journal: Journal, it: Entry, end: Citation, given: Period?) ->
   range = it.range()
   ends = journal.issues.filter(own => it.from.range().covers(own) or it.to.range().covers(own))
   has_stray = journal.issues.any(other => {
-    other.months is some(months)
-      and may_have(dates, other)
-      and not range.covers(other)
-      and not ends.any(own => own.months is some(its) and its.takes_in(months))
+    months = other.months else return false
+    not range.covers(other)
+      and any month in max(months.first, dates.from.first_month())..=min(
+        months.last,
+        dates.to.last_month(),
+      ) {
+        not ends.any(own => own.months is some(its) and its.has(month))
+      }
   })
 
   if has_stray { issue } else { none }

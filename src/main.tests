@@ -3,7 +3,7 @@ import csv
 import server/scenarios {
   CommandResult, check_all_or_nothing, check_concurrent, read_file, run_command, write_file,
 }
-import ./samples { quarterly_history, soil_history }
+import ./samples { dated_history, quarterly_history, soil_history }
 
 const command = "history.csv statements.csv out"
 
@@ -361,6 +361,147 @@ test "so may one issue of a volume that really was combined" with scenarios {
   with_statements("Ash,A,\"v.5/6, lacking v.5/6 no.2\"\n", () => {
     expect run_command(command).stdout
       == "Issues: 1 held, 0 uncertain, 1 missing. Lines in the report: 0.\n"
+  })
+}
+
+// Runs a test's commands on statements about the journals of `dated_history`. Each is a library's.
+fn with_dates(has_months: Bool, statements: [(Str, Str)], scene: fn()) {
+  var rows = ""
+  for at, (journal, text) in statements { rows += "L{at},{journal},\"{text}\"\n" }
+  with_statements(rows, () => {
+    write_file("history.csv", dated_history(has_months))
+    scene()
+  })
+}
+
+fn concerns() -> List<Text> { rows_of("report.csv").map(row => csv.rows(row, ',')[0][4]) }
+
+test "years stand wherever volumes do" with scenarios {
+  statements: List<(Str, Str)> = [
+    ("q", "1950-1961, lacking 1955"),
+    ("q", "1950-55, v.3 lacks no.2"),
+    ("q", "v.1-12, 1952 incomplete"),
+    ("q", "1959 with supplements"),
+    ("q", "1960-"),
+  ]
+  with_dates(has_months: each(false, true), statements, () => {
+    expect run_command(command) == CommandResult {
+      exit_code: 0,
+      stdout: "Issues: 120 held, 8 uncertain, 5 missing. Lines in the report: 2.\n",
+    }
+
+    expect concerns() == ["incomplete", "open range"]
+  })
+}
+
+test "months pick out issues, if the history has them" with scenarios {
+  statements: List<(Str, Str)> = [
+    ("q", "v.1:no.1(1950:Jan.)-v.12:no.4(1961:Oct.), lacking Apr. 1955"),
+    ("q", "v.5(1954:July)-v.7(1956:Apr.)"),
+    ("q", "v.1-12, lacking v.5 (Apr. 1954)"),
+    ("q", "v.2:no.1(1951:spring)"),
+    ("t", "1951"),
+  ]
+  with_dates(has_months: true, statements, () => {
+    expect run_command(command) == CommandResult {
+      exit_code: 0,
+      stdout: "Issues: 107 held, 0 uncertain, 2 missing. Lines in the report: 0.\n",
+    }
+  })
+}
+
+test "if it doesn't, they're vague" with scenarios {
+  statements: List<(Str, Str)> = [
+    ("q", "1950-1961, lacking Apr. 1955"),
+    ("t", "1951-1952"),
+    ("q", "v.5(1954:July)-v.7(1956)"),
+    ("q", "v.1:no.1(1950:Jan.)-v.2:no.4(1951:Oct.)"),
+    ("t", "v.1-3, lacking 1951"),
+  ]
+  with_dates(has_months: false, statements, () => {
+    expect run_command(command) == CommandResult {
+      exit_code: 0,
+      stdout: "Issues: 68 held, 24 uncertain, 0 missing. Lines in the report: 4.\n",
+    }
+
+    expect concerns() == ["vague date", "vague date", "vague date", "vague date"]
+  })
+}
+
+test "dates that don't fit the history are reported" with scenarios {
+  statements: List<(Str, Str)> = [
+    ("m", "1955-1956, lacking Aug. 1955"),
+    ("q", "1948-1951"),
+    ("q", "1954-1955, lacking Feb. 1955"),
+    ("q", "v.1-2, lacking v.2:no.2(1951:July)"),
+  ]
+  with_dates(has_months: true, statements, () => {
+    expect run_command(command) == CommandResult {
+      exit_code: 0,
+      stdout: "Issues: 40 held, 5 uncertain, 2 missing. Lines in the report: 4.\n",
+    }
+
+    expect rows_of("report.csv") == [
+      "L0,m,statements,2,part of a combined issue,Aug. 1955,This was taken to cover the whole of v.1:no.7/8.",
+      "L1,q,statements,3,never published,1948-1951,The history has no issue in 1948-1949.",
+      "L2,q,statements,4,never published,Feb. 1955,The history has no issue in Feb. 1955.",
+      `L3,q,statements,5,wrong year,v.2:no.2(1951:July),"In the history, v.2:no.2 has another date."`,
+    ]
+  })
+}
+
+test "some dates are still unreadable" with scenarios {
+  statements: List<(Str, Str)> = [
+    ("q", "v.1-5, 7-12, 1950-1961"),
+    ("q", "v.1-12, lacking v.3 no.2, 1952"),
+    ("q", "1950-1961, lacking spring 1955"),
+    ("q", "1950-1961, lacking 1955 no.3"),
+    ("q", "v.1-1955"),
+    ("q", "v.1-12, lacking Apr. 15, 1955"),
+  ]
+  with_dates(has_months: true, statements, () => {
+    expect run_command(command) == CommandResult {
+      exit_code: 1,
+      stdout: "Issues: 0 held, 0 uncertain, 0 missing. Lines in the report: 6.\n",
+      stderr: "holdings: 6 rows couldn't be used: see report.csv\n",
+    }
+  })
+}
+
+test "bindings may be given by date, and the normalized statement is by number" with scenarios {
+  with_dates(has_months: true, [("q", "1950-1951")], () => {
+    write_file(
+      "bindings.csv",
+      """
+        library,journal,binding,contents
+        L0,q,b1,Jan.-June 1950
+        L0,q,b2,v.1(1950:July-Dec.)
+        L0,q,b3,"1951, lacking Oct. 1951"
+        """,
+    )
+    expect run_command("{command} --bindings bindings.csv").stdout
+      == "Issues: 7 held, 0 uncertain, 1 missing. Lines in the report: 1.\n"
+    expect rows_of("volumes.csv")
+      == ["L0,q,b1,v.1:no.1-no.2,2,0", "L0,q,b2,v.1:no.3-no.4,2,0", "L0,q,b3,v.2:no.1-no.3,3,0"]
+    expect rows_of("statements.csv") == [`L0,q,"v.1, v.2:no.1-no.3; lacking: v.2:no.4"`]
+    expect run_command("history.csv out/statements.csv again").stdout
+      == "Issues: 7 held, 0 uncertain, 1 missing. Lines in the report: 0.\n"
+  })
+}
+
+test "a history with too few months is a bad file" with scenarios {
+  with_statements("Ash,q,v.1\n", () => {
+    write_file(
+      "history.csv",
+      """
+        journal,title,continues,volume,year,issues,months
+        q,Quarterly,,1,1950,1-4,"Jan, Apr, Jul"
+        """,
+    )
+    expect run_command(command) == CommandResult {
+      exit_code: 2,
+      stderr: "holdings: history.csv, line 2: the months date 3 issues, but the row has 4\n",
+    }
   })
 }
 

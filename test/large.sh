@@ -37,3 +37,15 @@ test "$(wc -l < first/volumes.csv)" -eq $((1 + runs * 50 + 600))
 "$PROGRAM" history.csv first/statements.csv second --bindings bindings.csv > summary
 cmp first/register.csv second/register.csv
 cmp first/statements.csv second/statements.csv
+
+# The same holdings and bindings by date give the same register. The weekly stays by number.
+awk -F, 'NR == 1 { print $0 ",months"; next } { print $0 "," ($1 == "W" ? "" : "\"Jan, Apr, Jul, Oct\"") }' \
+  history.csv > months.csv
+sed 's/v.1-50, lacking v.12 no.3; v.20 incomplete/1950-1999, lacking July 1961; 1969 incomplete/' \
+  statements.csv > dated.csv
+awk -F, -v OFS=, '$2 ~ /^J/ { $4 = "Jan.-Dec. " 1949 + substr($4, 3) } { print }' bindings.csv > spines.csv
+"$PROGRAM" months.csv dated.csv third --bindings spines.csv > summary
+grep -q 'July 1961' dated.csv
+cmp first/register.csv third/register.csv
+cmp first/statements.csv third/statements.csv
+cmp first/volumes.csv third/volumes.csv

@@ -4,19 +4,44 @@ import ./entry { Entry }
 import ./history { Journal }
 import ./numbering { Issue, Kind }
 import ./range { Range }
+import ./terms
 import ./window { Edge, Window }
 
 // Returns the issues that the entry covers, apart from any supplements that come with them.
 pub fn covered(journal: Journal, it: Entry) -> Range {
+  claim every issue: Issue {
+    result.covers(issue) == (terms.spans(it, issue) and terms.dates_cover(journal, it, issue))
+  }
+
+  claim every issue: Issue {
+    result.supplements().covers(issue)
+      == (terms.touches_supplement(it, issue) and terms.dates_cover(journal, it, issue))
+  }
+
   Range { ..it.range(), window: window_of(journal, it) }
 }
 
 // Returns those, and the issues that it only may cover.
-pub fn possible(journal: Journal, it: Entry) -> Range { covered(journal, it).loosened() }
+pub fn possible(journal: Journal, it: Entry) -> Range {
+  claim every issue: Issue {
+    result.covers(issue) == (terms.spans(it, issue) and terms.dates_may_cover(journal, it, issue))
+  }
+
+  claim every issue: Issue {
+    result.supplements().covers(issue)
+      == (terms.touches_supplement(it, issue) and terms.dates_may_cover(journal, it, issue))
+  }
+
+  covered(journal, it).loosened()
+}
 
 // Returns the issues that show where the entry is in the journal: those that it covers, or if there
 // are none, those that it may.
 pub fn located(journal: Journal, it: Entry) -> Range {
+  claim every issue in journal.issues {
+    if terms.spans(it, issue) and terms.dates_cover(journal, it, issue) { result.covers(issue) }
+  }
+
   sure = covered(journal, it)
   if not it.has_dates() or journal.issues.any(issue => sure.covers(issue)) { return sure }
   possible(journal, it)
@@ -58,6 +83,8 @@ pub fn covers_nothing(journal: Journal, it: Entry) -> Bool {
 
 // Whether the entry only may cover some issue, or the start of a claimed open range only may.
 pub fn is_vague(journal: Journal, it: Entry) -> Bool {
+  claim if terms.is_vague(journal, it) { result }
+
   if not it.has_dates() { return false }
   if it.is_open and it.stance.is_claim and is_vague(journal, it.closed()) { return true }
   (sure, loose) = (covered(journal, it), possible(journal, it))
@@ -93,12 +120,14 @@ pub fn years_of_empty_gap(journal: Journal, it: Entry) -> List<Range> {
 // In "v.5-7 (1954:July-1956:Apr.)" the dates are those of the whole range, but in
 // "v.5-7 (1956:Jan.-Apr.)" they're the last volume's alone.
 pub fn dates_of_whole_range(journal: Journal, it: Entry) -> Period? {
+  claim result == if terms.share_dates(journal, it.from, it.to) { it.to.dates } else { none }
+
   dates = try it.to.dates
   if it.from.years is not none or it.from.dates is not none or dates.from == dates.to {
     return none
   }
 
-  (range, end) = (it.range(), it.to.range())
+  (range, end) = (it.closed().range(), it.to.range())
   starts_in_last_volume = journal.issues.any(issue => {
     issue.volume.overlaps(it.to.volume) and issue.years.has(dates.from.years.first)
   })

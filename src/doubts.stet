@@ -18,13 +18,13 @@ pub spec fn casts_doubt(found: [Doubt], issue: Issue) -> Bool {
   any doubt in found { says(doubt.marks, :doubted, issue) }
 }
 
-spec fn is_left_out_of_gap(it: Entry, issue: Issue) -> Bool {
-  terms.is_written_in_gap(it, issue) and not terms.spans(it, issue)
+pub spec fn is_left_out_of_gap(journal: Journal, it: Entry, issue: Issue) -> Bool {
+  terms.is_written_in_gap(journal, it, issue) and not terms.spans(it, issue)
 }
 
 pub fn find(journal: Journal, entries: [Entry]) -> List<Doubt> {
   claim every issue in journal.issues {
-    if any it in entries { is_left_out_of_gap(it, issue) } { casts_doubt(result, issue) }
+    if any it in entries { is_left_out_of_gap(journal, it, issue) } { casts_doubt(result, issue) }
   }
 
   claim if terms.is_plain_row(journal, entries) {
@@ -36,7 +36,7 @@ pub fn find(journal: Journal, entries: [Entry]) -> List<Doubt> {
 
 fn find_in_entry(journal: Journal, it: Entry) -> List<Doubt> {
   claim every issue in journal.issues {
-    if is_left_out_of_gap(it, issue) { casts_doubt(result, issue) }
+    if is_left_out_of_gap(journal, it, issue) { casts_doubt(result, issue) }
   }
 
   claim if terms.is_plain_entry(journal, it) { result.is_empty() }
@@ -80,7 +80,9 @@ pub fn repeat_of_other_row(journal: Journal, it: Entry) -> Doubt {
 
 // Either the volume or the year is wrong. For a gap, the issues of that year may be the ones meant.
 fn wrong_year(journal: Journal, it: Entry) -> Doubt? {
-  claim if terms.fits_history(journal, it.from) and terms.fits_history(journal, it.to) {
+  claim if terms.fits_history(journal, it.from)
+      and terms.fits_history(journal, it.to)
+      and not terms.share_dates(journal, it.from, it.to) {
     result is none
   }
 
@@ -283,7 +285,7 @@ fn overlong_gap(journal: Journal, it: Entry) -> Doubt? {
 // neither. The parser can't see that, since it doesn't know the history.
 fn crossed_ends(journal: Journal, it: Entry) -> Doubt? {
   claim every issue in journal.issues {
-    if is_left_out_of_gap(it, issue) {
+    if is_left_out_of_gap(journal, it, issue) {
       if result is some(doubt) {
         says(doubt.marks, :doubted, issue)
       } else {
@@ -312,7 +314,7 @@ fn crossed_ends(journal: Journal, it: Entry) -> Doubt? {
 // two volumes lacks all of v.6.
 fn split_volume(journal: Journal, it: Entry) -> Doubt? {
   claim every issue in journal.issues {
-    if is_left_out_of_gap(it, issue) and it.runs_across(issue.volume) {
+    if is_left_out_of_gap(journal, it, issue) and it.runs_across(issue.volume) {
       result is some(doubt) and says(doubt.marks, :doubted, issue)
     }
   }
@@ -369,11 +371,15 @@ fn misplaced_entries(journal: Journal, entries: [Entry]) -> List<Doubt> {
     last = journal.issues[extent.last]
     if it.stance == :held {
       // The v.7 of "v.1-40, lacking v.3; v.7" adds nothing as a holding, so it may be a gap.
-      own = dating.located(journal, it)
-      issues = journal.issues[extent.first..=extent.last]
-      if claims.any(((range, other)) => {
-        other != extent and issues.all(issue => range.covers(issue) or not own.covers(issue))
-      }) {
+      if claims.any(
+        ((range, other)) => other != extent and has_all_of(journal, range, it, extent)
+      ) {
+        prove any position, other in entries {
+          terms.is_claim(other)
+            and extents[position] != extent
+            and terms.is_part_of(journal, it, other)
+        }
+
         detail = "This repeats a holding, so it may be meant as a gap. Write 'lacking' before it, or leave it out."
         found.push(doubt_about(it, :ambiguous, detail, doubting_repeat(journal, it)))
       }
@@ -416,4 +422,25 @@ fn claimed_ranges(journal: Journal, entries: [Entry], extents: [Extent?]) -> Lis
   }
 
   claims
+}
+
+// Whether the range has all of the entry's issues. `extent` is theirs.
+fn has_all_of(journal: Journal, range: Range, it: Entry, extent: Extent) -> Bool {
+  proved require extent_of(journal, dating.located(journal, it)) == extent
+  claim if result {
+    every issue in journal.issues {
+      if terms.spans(it, issue) and terms.dates_cover(journal, it, issue) { range.covers(issue) }
+    }
+  }
+
+  own = dating.located(journal, it)
+  prove every at, issue in journal.issues {
+    if terms.spans(it, issue) and terms.dates_cover(journal, it, issue) {
+      own.covers(issue) and extent.first <= at <= extent.last
+    }
+  }
+
+  every at in extent.first..=extent.last {
+    range.covers(journal.issues[at]) or not own.covers(journal.issues[at])
+  }
 }

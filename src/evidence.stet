@@ -16,7 +16,14 @@ pub table Evidence | is_claim: Bool {
 pub data Mark { evidence: Evidence, range: Range }
 
 pub spec fn says(marks: [Mark], evidence: Evidence, issue: Issue) -> Bool {
-  any mark in marks { mark.evidence == evidence and mark.range.covers(issue) }
+  any mark in marks { mark.evidence == evidence and is_about(mark.range, issue) }
+}
+
+// Most proofs only move marks from one list to another, and needn't look into their dates.
+spec fn is_about(range: Range, issue: Issue) -> Bool {
+  opaque
+
+  range.covers(issue)
 }
 
 pub fn has_evidence(marks: [Mark], evidence: Evidence, issue: Issue) -> Bool {

@@ -36,30 +36,44 @@ pub fn expand(journal: Journal, title: Size, entries: [Entry]) -> List<Mark> {
   }
 
   claim every issue: Issue {
-    if any it in entries { calls_incomplete(it, issue) } { leaves_in_doubt(result, issue) }
+    if any it in entries { calls_incomplete(journal, it, issue) } { leaves_in_doubt(result, issue) }
   }
 
   claim every issue: Issue {
-    vouches_for(result, issue) == any it in entries { claims(it, issue) }
+    vouches_for(result, issue) == any it in entries { claims(journal, it, issue) }
   }
 
   claim every issue: Issue {
-    if any it in entries { admits_gaps(it, issue) } { holds_back(result, issue) }
+    if any it in entries { admits_gaps(journal, it, issue) } { holds_back(result, issue) }
   }
 
   claim every issue: Issue {
     if any it in entries { questions(journal, it, issue) } { says(result, :doubted, issue) }
   }
 
+  claim every issue: Issue {
+    if any it in entries { terms.is_dated_in_gap(journal, it, issue) } {
+      says(result, :missing, issue) or says(result, :doubted, issue)
+    }
+  }
+
   claim every issue in journal.issues {
-    if any it in entries { is_written_in_gap(it, issue) } {
+    if any it in entries { is_written_in_gap(journal, it, issue) } {
       says(result, :missing, issue) or says(result, :doubted, issue)
     }
   }
 
   claim every issue: Issue {
     if terms.is_plain_row(journal, entries) and holds_back(result, issue) {
-      any it in entries { limits(it, issue) }
+      any it in entries { limits(journal, it, issue) }
+    }
+  }
+
+  prove every it in entries {
+    every issue in journal.issues {
+      if is_written_in_gap(journal, it, issue) {
+        terms.is_dated_in_gap(journal, it, issue) or doubts.is_left_out_of_gap(journal, it, issue)
+      }
     }
   }
 
@@ -75,7 +89,7 @@ fn limiting_marks(journal: Journal, it: Entry) -> List<Mark> {
 
   claim every mark in result { not mark.evidence.is_claim }
   claim every issue: Issue {
-    if admits_gaps(it, issue) { holds_back(result, issue) }
+    if admits_gaps(journal, it, issue) { holds_back(result, issue) }
   }
 
   claim every issue: Issue {
@@ -83,7 +97,17 @@ fn limiting_marks(journal: Journal, it: Entry) -> List<Mark> {
   }
 
   claim every issue: Issue {
-    if holds_back(result, issue) { limits(it, issue) or terms.may_mean(journal, it, issue) }
+    if terms.is_dated_in_gap(journal, it, issue) {
+      says(result, :missing, issue) or says(result, :doubted, issue)
+    }
+  }
+
+  claim every issue: Issue {
+    if holds_back(result, issue) {
+      limits(journal, it, issue)
+        or terms.may_mean(journal, it, issue)
+        or it.stance == :missing and terms.can_cover_nothing(journal, it)
+    }
   }
 
   miscombined = miscombined_volume(journal, it)
@@ -140,13 +164,13 @@ fn miscombined_volume(journal: Journal, it: Entry) -> Range? {
 // Returns the evidence that the entry's issues are held, or may be.
 fn claiming_marks(journal: Journal, title: Size, it: Entry) -> List<Mark> {
   claim every mark in result { mark.evidence.is_claim }
-  claim every issue: Issue { vouches_for(result, issue) == claims(it, issue) }
+  claim every issue: Issue { vouches_for(result, issue) == claims(journal, it, issue) }
   claim every issue: Issue {
     if says(result, :named, issue) { claims_by_number(it, issue) }
   }
 
   claim every issue: Issue {
-    if calls_incomplete(it, issue) { says(result, :possible, issue) }
+    if calls_incomplete(journal, it, issue) { says(result, :possible, issue) }
   }
 
   if it.stance == :missing { return [] }

@@ -44,30 +44,37 @@ pub fn settle(
   }
 
   // However a gap's range is read, an issue that its numbers name or count through is never held.
+  // Nor is one that its dates may cover.
   claim every at, issue in journal.issues {
-    if is_written_as_missing(statements, issue) or is_written_as_missing(contents, issue) {
+    if is_written_as_missing(journal, statements, issue)
+        or is_written_as_missing(journal, contents, issue) {
       result[at] != :held
     }
   }
 
   // The issues of an incomplete volume are uncertain, unless they're claimed by number or missing.
   claim every at, issue in journal.issues {
-    if is_called_incomplete(statements, issue) and not is_claimed_by_number(statements, issue) {
+    if is_called_incomplete(journal, statements, issue)
+        and not is_claimed_by_number(statements, issue) {
       result[at] == :uncertain or result[at] == :missing
     }
   }
 
   // An issue is held only if a statement claims it, and no claim is left out.
   claim every at, issue in journal.issues {
-    if is_claimed(statements, issue) { result[at] is not none } else { result[at] != :held }
+    if is_claimed(journal, statements, issue) {
+      result[at] is not none
+    } else {
+      result[at] != :held
+    }
   }
 
   // If the rows are plain, a claim that no gap or doubt bears on is believed.
   claim if terms.are_plain(journal, statements) and terms.are_plain(journal, contents) {
     every at, issue in journal.issues {
-      if is_claimed(statements, issue)
-          and not is_limited(statements, issue)
-          and not is_limited(contents, issue) {
+      if is_claimed(journal, statements, issue)
+          and not is_limited(journal, statements, issue)
+          and not is_limited(journal, contents, issue) {
         result[at] == :held
       }
     }
@@ -82,7 +89,8 @@ pub fn settle(
   }
 
   claim every at, issue in journal.issues {
-    if result[at] == :held and (may_be_a_gap(statements, issue) or may_be_a_gap(contents, issue)) {
+    if result[at] == :held
+        and (may_be_a_gap(journal, statements, issue) or may_be_a_gap(journal, contents, issue)) {
       is_claimed_by_number(statements, issue)
     }
   }
@@ -102,6 +110,15 @@ pub fn settle(
   marks.append(marks_of_all(journal, contents).filter(mark => not mark.evidence.is_claim))
   marks.append(marks_of_repeats(journal, statements))
   spec before = marks
+  prove every issue in journal.issues {
+    if says(before, :missing, issue) {
+      is_limited(journal, statements, issue) or is_limited(journal, contents, issue)
+    }
+  } by {
+    terms.gaps_are_limits(journal, statements, issue)
+    terms.gaps_are_limits(journal, contents, issue)
+  }
+
   marks.append(unexplained_gaps(journal, marks))
   prove every issue in journal.issues {
     if evidence.status_of(issue, marks) == :held {
@@ -111,7 +128,7 @@ pub fn settle(
 
   prove every issue in journal.issues {
     if evidence.status_of(issue, marks) == :held
-        and (may_be_a_gap(statements, issue) or may_be_a_gap(contents, issue)) {
+        and (may_be_a_gap(journal, statements, issue) or may_be_a_gap(journal, contents, issue)) {
       says(before, :incomplete, issue)
     }
   }
@@ -129,15 +146,15 @@ fn marks_of_all(journal: Journal, statements: [Statement]) -> List<Mark> {
   }
 
   claim every issue: Issue {
-    if is_called_incomplete(statements, issue) { expansion.leaves_in_doubt(result, issue) }
+    if is_called_incomplete(journal, statements, issue) { expansion.leaves_in_doubt(result, issue) }
   }
 
   claim every issue: Issue {
-    expansion.vouches_for(result, issue) == is_claimed(statements, issue)
+    expansion.vouches_for(result, issue) == is_claimed(journal, statements, issue)
   }
 
   claim every issue: Issue {
-    if may_be_a_gap(statements, issue) { expansion.holds_back(result, issue) }
+    if may_be_a_gap(journal, statements, issue) { expansion.holds_back(result, issue) }
   }
 
   claim every issue: Issue {
@@ -145,14 +162,14 @@ fn marks_of_all(journal: Journal, statements: [Statement]) -> List<Mark> {
   }
 
   claim every issue in journal.issues {
-    if is_written_as_missing(statements, issue) {
+    if is_written_as_missing(journal, statements, issue) {
       says(result, :missing, issue) or says(result, :doubted, issue)
     }
   }
 
   claim every issue: Issue {
     if terms.are_plain(journal, statements) and expansion.holds_back(result, issue) {
-      is_limited(statements, issue)
+      is_limited(journal, statements, issue)
     }
   }
 
@@ -253,4 +270,59 @@ pub proof fn one_gap_lacks_one_issue(journal: Journal, row: Statement, one: Size
   claim settle(journal, [row])[one] != :missing or settle(journal, [row])[other] != :missing
 
   history.all_are_in_order(journal)
+}
+
+// Dates hold no issue that could have come out at another time.
+pub proof fn dates_hold_only_their_own(
+  journal: Journal,
+  row: Statement,
+  first: Int,
+  last: Int,
+  at: Size,
+) {
+  require terms.entries_of(row) is [it] and terms.runs_through(it, first, last)
+  require at < journal.issues.size
+
+  spec issue = journal.issues[at]
+  claim if settle(journal, [row])[at] == :held {
+    if issue.months is some(months) {
+      first <= months.last and months.first <= last
+    } else {
+      first <= issue.years.first * 12 and issue.years.last * 12 + 11 <= last
+    }
+  }
+}
+
+// Whatever else is said, no issue is held that could have come out in a month that's lacking.
+pub proof fn no_lacking_month_is_held(
+  journal: Journal,
+  statements: [Statement],
+  contents: [Statement],
+  month: Int,
+  first: Int,
+  last: Int,
+  at: Size,
+) {
+  require first <= month <= last and at < journal.issues.size
+  require any row in statements + contents {
+    any it in terms.entries_of(row) {
+      it.stance == :missing and terms.runs_through(it, first, last)
+    }
+  }
+
+  spec issue = journal.issues[at]
+  claim if issue.kind == :regular and terms.time_starts(issue) <= month <= terms.time_ends(issue) {
+    settle(journal, statements, contents)[at] != :held
+  }
+
+  if issue.kind == :regular and terms.time_starts(issue) <= month <= terms.time_ends(issue) {
+    prove every it: Entry {
+      if it.stance == :missing and terms.runs_through(it, first, last) {
+        terms.is_dated_in_gap(journal, it, issue)
+      }
+    }
+
+    prove is_written_as_missing(journal, statements, issue)
+      or is_written_as_missing(journal, contents, issue)
+  }
 }

@@ -145,6 +145,7 @@ table Everyday | text: Str {
   dated        | "v.1(1950)-v.8(1957) with supplements"
   with_gaps    | "v.1-8, v.2 lacks no.2/3, v.3 lacks no.1"
   vague        | "v.1:no.1-2; v.3 incomplete; v.5/6-"
+  by_date      | "1950-52, lacking Apr. 1951; 1954/55-"
   remarked     | "v.1, v.3 missing"
 }
 
@@ -159,3 +160,12 @@ test "everyday statements are plain" {
   (journal, statements) = read_plainly(each(Everyday.all))
   expect settle(journal, statements).has(:held)
 }
+
+// Nor would the proofs about a range of dates, if the parser gave no such entry.
+fn read_first_half_of_1955() -> Entry {
+  tested claim succeeds and terms.runs_through(result, 1955 * 12, 1955 * 12 + 5)
+
+  notation.parse("Jan.-June 1955")[0]
+}
+
+expect read_first_half_of_1955().is_by_date

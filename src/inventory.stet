@@ -78,7 +78,7 @@ pub fn take_inventory(journal: Journal, held: Holding) -> Inventory {
   // an incomplete volume's gaps, it has to be claimed by number.
   claim every at, issue in journal.issues {
     if is_recorded(result, at, :held) {
-      is_claimed(stated, issue)
+      is_claimed(journal, stated, issue)
         and terms.allow_holding(journal, stated, stated, issue)
         and terms.allow_holding(journal, contents, stated, issue)
     }
@@ -86,7 +86,7 @@ pub fn take_inventory(journal: Journal, held: Holding) -> Inventory {
 
   // The rest of an incomplete volume is uncertain or missing, and the volume is never all held.
   claim every at, issue in journal.issues {
-    if is_called_incomplete(stated, issue) and not is_claimed_by_number(stated, issue) {
+    if is_called_incomplete(journal, stated, issue) and not is_claimed_by_number(stated, issue) {
       is_recorded(result, at, :uncertain) or is_recorded(result, at, :missing)
     }
   }
@@ -104,16 +104,16 @@ pub fn take_inventory(journal: Journal, held: Holding) -> Inventory {
   // Every claimed issue has a record. It's held if the rows are plain, and no gap or doubt bears on
   // it.
   claim every at, issue in journal.issues {
-    if is_claimed(stated, issue) {
+    if is_claimed(journal, stated, issue) {
       any record in result.records { record.issue == at }
     }
   }
 
   claim if are_plain(journal, stated) and are_plain(journal, contents) {
     every at, issue in journal.issues {
-      if is_claimed(stated, issue)
-          and not is_limited(stated, issue)
-          and not is_limited(contents, issue) {
+      if is_claimed(journal, stated, issue)
+          and not is_limited(journal, stated, issue)
+          and not is_limited(journal, contents, issue) {
         is_recorded(result, at, :held)
       }
     }

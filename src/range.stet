@@ -68,22 +68,24 @@ pub fn Range.covers(self, issue: Issue) -> Bool {
   claim result
     == (issue.kind == @kind
       and is_from(issue, @from.volume, @from.number)
-      and is_up_to(issue, @to.volume, @to.number))
+      and is_up_to(issue, @to.volume, @to.number)
+      and @admits(issue))
 
   // The other claims say what that comes to, by the order of a dictionary.
-  claim if not issue.volume.is_combined() and not issue.number.is_combined() {
+  claim if @window is none and not issue.volume.is_combined() and not issue.number.is_combined() {
     result == (issue.kind == @kind and includes(self, issue.volume.first, issue.number.first))
   }
 
   claim every number in issue.number.first..=issue.number.last {
-    if issue.kind == @kind
+    if @window is none
+        and issue.kind == @kind
         and not issue.volume.is_combined()
         and includes(self, issue.volume.first, number) {
       result
     }
   }
 
-  claim if issue.kind == @kind and @from.number is none and @to.number is none {
+  claim if @window is none and issue.kind == @kind and @from.number is none and @to.number is none {
     every volume in issue.volume.first..=issue.volume.last {
       if @from.volume <= volume <= @to.volume { result }
     }

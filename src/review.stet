@@ -16,6 +16,7 @@ import ./words { Unreadable }
 pub spec fn calls_for(journal: Journal, it: Entry, concern: Concern) -> Bool {
   match concern {
     :never_published => terms.cites_unpublished(journal, it)
+    :vague_date => terms.is_vague(journal, it)
     :incomplete => it.stance == :incomplete
     :uncertain => it.stance == :uncertain
     :open_range => terms.is_claim(it) and it.is_open

@@ -1,5 +1,7 @@
 // What a library's rows say about an issue, in the words that the claims use. These go by the
-// numbers as they're written and call none of the program's code, so a slip there can't move them.
+// numbers and dates as they're written and call none of the program's code, so a slip there can't
+// move them.
+import ./calendar { Date }
 import ./entry { Citation, Entry }
 import ./history { Journal }
 import ./holding { Statement }
@@ -35,6 +37,167 @@ pub spec fn touches_supplement(it: Entry, issue: Issue) -> Bool {
 
 pub spec fn mentions(it: Entry, issue: Issue) -> Bool {
   spans(it, issue) or it.has_supplements and touches_supplement(it, issue)
+}
+
+// An issue's time is its months, or else all of its row's years.
+pub spec fn time_starts(issue: Issue) -> Int {
+  if issue.months is some(months) { months.first } else { issue.years.first * 12 }
+}
+
+pub spec fn time_ends(issue: Issue) -> Int {
+  if issue.months is some(months) { months.last } else { issue.years.last * 12 + 11 }
+}
+
+// Whether the date is like 1955/56, and some rows have just those years.
+spec fn means_rows(journal: Journal, date: Date) -> Bool {
+  date.months is none
+    and date.years.first < date.years.last
+    and any issue in journal.issues { issue.kind == :regular and issue.years == date.years }
+}
+
+spec fn is_no_later(one: Span, other: Span) -> Bool {
+  one.first <= other.first and one.last <= other.last
+}
+
+// The first month that counts for this issue, in a range that starts with this date. Two years with
+// a slash only count if `is_loose`, unless they mean rows.
+spec fn counts_from(journal: Journal, first: Date?, issue: Issue, is_loose: Bool) -> Int {
+  date = first else return time_starts(issue)
+  if date.months is some(months) { return months.first }
+  if means_rows(journal, date) and is_no_later(date.years, issue.years) {
+    return time_starts(issue)
+  }
+
+  if means_rows(journal, date) and is_no_later(issue.years, date.years) {
+    return time_ends(issue) + 1
+  }
+
+  if is_loose or date.years.first == date.years.last {
+    date.years.first * 12
+  } else {
+    date.years.last * 12 + 12
+  }
+}
+
+spec fn counts_to(journal: Journal, last: Date?, issue: Issue, is_loose: Bool) -> Int {
+  date = last else return time_ends(issue)
+  if date.months is some(months) { return months.last }
+  if means_rows(journal, date) and is_no_later(issue.years, date.years) { return time_ends(issue) }
+  if means_rows(journal, date) and is_no_later(date.years, issue.years) {
+    return time_starts(issue) - 1
+  }
+
+  if is_loose or date.years.first == date.years.last {
+    date.years.last * 12 + 11
+  } else {
+    date.years.first * 12 - 1
+  }
+}
+
+// Whether a range of dates covers the issue, or if `is_loose`, whether it may.
+pub spec fn is_dated_between(
+  journal: Journal,
+  first: Date?,
+  last: Date?,
+  issue: Issue,
+  is_loose: Bool,
+) -> Bool {
+  opaque
+
+  if first is some(one)
+      and last is some(other)
+      and means_rows(journal, one)
+      and means_rows(journal, other)
+      and one.years == other.years {
+    return issue.years == one.years
+  }
+
+  (from, to) =
+    (counts_from(journal, first, issue, is_loose), counts_to(journal, last, issue, is_loose))
+  if is_loose or issue.months is not none {
+    from <= to and from <= time_ends(issue) and time_starts(issue) <= to
+  } else {
+    from <= time_starts(issue) and time_ends(issue) <= to
+  }
+}
+
+// Whether a range of dates after the second citation starts with the first citation's date.
+pub spec fn share_dates(journal: Journal, from: Citation, to: Citation) -> Bool {
+  dates = to.dates else return false
+  start = if dates.from.months is some(months) { months.first } else { dates.from.years.first * 12 }
+  starts_in_last_volume = any issue in journal.issues {
+    overlap(issue.volume, to.volume)
+      and issue.years.first <= dates.from.years.first <= issue.years.last
+  }
+
+  from.years is none
+    and from.dates is none
+    and dates.from != dates.to
+    and (not starts_in_last_volume or any issue in journal.issues {
+      is_between(issue, from, to) and not is_between(issue, to, to) and start <= time_ends(issue)
+    })
+}
+
+// A date narrows an entry if it stands alone, or has months and follows a volume with no issue.
+spec fn narrows(it: Entry, end: Citation, date: Date) -> Bool {
+  end.kind == :regular and end.number is none and (it.is_by_date or date.months is not none)
+}
+
+pub spec fn first_date(journal: Journal, it: Entry) -> Date? {
+  opaque
+
+  given = if share_dates(journal, it.from, it.to) { it.to.dates } else { it.from.dates }
+  if given is some(dates) and narrows(it, it.from, dates.from) { dates.from } else { none }
+}
+
+// For an open range, this is where its start ends.
+pub spec fn last_date(it: Entry) -> Date? {
+  if it.to.dates is some(dates) and narrows(it, it.to, dates.to) { dates.to } else { none }
+}
+
+// Whether the entry's dates cover the issue. That's so of every issue if no date narrows it.
+pub spec fn dates_cover(journal: Journal, it: Entry, issue: Issue) -> Bool {
+  opaque
+
+  is_dated_between(
+    journal,
+    first_date(journal, it),
+    if it.is_open { none } else { last_date(it) },
+    issue,
+    false,
+  )
+}
+
+pub spec fn dates_may_cover(journal: Journal, it: Entry, issue: Issue) -> Bool {
+  opaque
+
+  is_dated_between(
+    journal,
+    first_date(journal, it),
+    if it.is_open { none } else { last_date(it) },
+    issue,
+    true,
+  )
+}
+
+pub spec fn has_dates(it: Entry) -> Bool { it.from.dates is not none or it.to.dates is not none }
+
+// Whether the entry has dates, and no issue could be the one that it's about.
+pub spec fn can_cover_nothing(journal: Journal, it: Entry) -> Bool {
+  opaque
+
+  has_dates(it) and every issue in journal.issues {
+    not (spans(it, issue) and dates_may_cover(journal, it, issue))
+  }
+}
+
+// Whether the entry has an issue that it only may cover.
+pub spec fn is_vague(journal: Journal, it: Entry) -> Bool {
+  any issue in journal.issues {
+    mentions(it, issue)
+      and dates_may_cover(journal, it, issue)
+      and not dates_cover(journal, it, issue)
+  }
 }
 
 pub spec fn is_claim(it: Entry) -> Bool { it.stance == :held or it.stance == :confirmed }
@@ -82,27 +245,40 @@ spec fn is_miscombined_gap(journal: Journal, it: Entry) -> Bool {
 pub spec fn may_mean(journal: Journal, it: Entry, issue: Issue) -> Bool {
   is_in_its_volume = overlap(issue.volume, it.from.volume) or overlap(issue.volume, it.to.volume)
   is_miscombined_gap(journal, it)
-    and (mentions(it, issue) or issue.kind == it.from.kind and is_in_its_volume)
+    and (mentions(it, issue) and dates_may_cover(journal, it, issue)
+      or issue.kind == it.from.kind and is_in_its_volume)
 }
 
 pub spec fn lists_as_missing(journal: Journal, it: Entry, issue: Issue) -> Bool {
-  it.stance == :missing and mentions(it, issue) and not is_miscombined_gap(journal, it)
+  opaque
+
+  it.stance == :missing
+    and mentions(it, issue)
+    and dates_cover(journal, it, issue)
+    and not is_miscombined_gap(journal, it)
 }
 
 // An open range claims only its start, where `to` is the same as `from`.
-pub spec fn claims(it: Entry, issue: Issue) -> Bool {
+pub spec fn claims(journal: Journal, it: Entry, issue: Issue) -> Bool {
+  opaque
+
   is_claim(it)
     and (is_between(issue, it.from, it.to)
       or it.has_supplements
         and touches_supplement(it, issue)
         and issue.volume.first <= it.to.volume.last)
+    and is_dated_between(journal, first_date(journal, it), last_date(it), issue, false)
 }
 
 // An issue that's itself called incomplete may lack pages, so that's a doubt too.
 pub spec fn questions(journal: Journal, it: Entry, issue: Issue) -> Bool {
+  opaque
+
   is_about_pages =
     it.from.kind == :supplement or is_by_number(it) and it.from.number == it.to.number
-  (it.stance == :uncertain or it.stance == :incomplete and is_about_pages) and mentions(it, issue)
+  (it.stance == :uncertain or it.stance == :incomplete and is_about_pages)
+      and mentions(it, issue)
+      and dates_may_cover(journal, it, issue)
     or may_mean(journal, it, issue)
 }
 
@@ -110,13 +286,20 @@ pub spec fn claims_by_number(it: Entry, issue: Issue) -> Bool {
   is_claim(it) and is_by_number(it) and mentions(it, issue)
 }
 
-pub spec fn calls_incomplete(it: Entry, issue: Issue) -> Bool {
-  it.stance == :incomplete and not it.is_open and spans(it, issue)
+pub spec fn calls_incomplete(journal: Journal, it: Entry, issue: Issue) -> Bool {
+  opaque
+
+  it.stance == :incomplete
+    and not it.is_open
+    and spans(it, issue)
+    and dates_may_cover(journal, it, issue)
 }
 
 // Unlike `calls_incomplete`, this takes in open ranges and "with supplements".
-pub spec fn admits_gaps(it: Entry, issue: Issue) -> Bool {
-  it.stance == :incomplete and mentions(it, issue)
+pub spec fn admits_gaps(journal: Journal, it: Entry, issue: Issue) -> Bool {
+  opaque
+
+  it.stance == :incomplete and mentions(it, issue) and dates_may_cover(journal, it, issue)
 }
 
 // Whether the citation is just a volume and a number, and the issue bears both.
@@ -145,12 +328,22 @@ pub spec fn counts_through(it: Entry, issue: Issue) -> Bool {
     }
 }
 
-// This doesn't depend on what a range is taken to cover.
-pub spec fn is_written_in_gap(it: Entry, issue: Issue) -> Bool {
+// This doesn't depend on what a range of numbers is taken to cover.
+pub spec fn is_written_in_gap(journal: Journal, it: Entry, issue: Issue) -> Bool {
+  opaque
+
   it.stance == :missing
     and (names(it.from, issue)
       or not it.is_open and names(it.to, issue)
       or counts_through(it, issue))
+    and dates_may_cover(journal, it, issue)
+}
+
+// Whether the entry is a gap with dates that may cover the issue.
+pub spec fn is_dated_in_gap(journal: Journal, it: Entry, issue: Issue) -> Bool {
+  opaque
+
+  it.stance == :missing and mentions(it, issue) and dates_may_cover(journal, it, issue)
 }
 
 pub spec fn entries_of(statement: Statement) -> [Entry] {
@@ -163,21 +356,23 @@ pub spec fn is_listed_as_missing(journal: Journal, statements: [Statement], issu
   }
 }
 
-pub spec fn is_written_as_missing(statements: [Statement], issue: Issue) -> Bool {
+pub spec fn is_written_as_missing(journal: Journal, statements: [Statement], issue: Issue) -> Bool {
   any statement in statements {
-    any it in entries_of(statement) { is_written_in_gap(it, issue) }
+    any it in entries_of(statement) {
+      is_written_in_gap(journal, it, issue) or is_dated_in_gap(journal, it, issue)
+    }
   }
 }
 
-pub spec fn is_called_incomplete(statements: [Statement], issue: Issue) -> Bool {
+pub spec fn is_called_incomplete(journal: Journal, statements: [Statement], issue: Issue) -> Bool {
   any statement in statements {
-    any it in entries_of(statement) { calls_incomplete(it, issue) }
+    any it in entries_of(statement) { calls_incomplete(journal, it, issue) }
   }
 }
 
-pub spec fn may_be_a_gap(statements: [Statement], issue: Issue) -> Bool {
+pub spec fn may_be_a_gap(journal: Journal, statements: [Statement], issue: Issue) -> Bool {
   any statement in statements {
-    any it in entries_of(statement) { admits_gaps(it, issue) }
+    any it in entries_of(statement) { admits_gaps(journal, it, issue) }
   }
 }
 
@@ -189,9 +384,9 @@ pub spec fn is_questioned(journal: Journal, statements: [Statement], issue: Issu
   }
 }
 
-pub spec fn is_claimed(statements: [Statement], issue: Issue) -> Bool {
+pub spec fn is_claimed(journal: Journal, statements: [Statement], issue: Issue) -> Bool {
   any statement in statements {
-    any it in entries_of(statement) { claims(it, issue) }
+    any it in entries_of(statement) { claims(journal, it, issue) }
   }
 }
 
@@ -209,9 +404,9 @@ pub spec fn allow_holding(
   issue: Issue,
 ) -> Bool {
   not is_listed_as_missing(journal, rows, issue)
-    and not is_written_as_missing(rows, issue)
+    and not is_written_as_missing(journal, rows, issue)
     and not is_questioned(journal, rows, issue)
-    and (not may_be_a_gap(rows, issue) or is_claimed_by_number(statements, issue))
+    and (not may_be_a_gap(journal, rows, issue) or is_claimed_by_number(statements, issue))
 }
 
 pub spec fn is_in_volume(issue: Issue, volume: Span) -> Bool {
@@ -221,21 +416,24 @@ pub spec fn is_in_volume(issue: Issue, volume: Span) -> Bool {
 // Whether the rows say of each of the volume's issues that it may be a gap.
 pub spec fn is_volume_incomplete(journal: Journal, statements: [Statement], volume: Span) -> Bool {
   every issue in journal.issues {
-    if is_in_volume(issue, volume) { may_be_a_gap(statements, issue) }
+    if is_in_volume(issue, volume) { may_be_a_gap(journal, statements, issue) }
   }
 }
 
 // Whether a gap, a doubt or an incomplete volume bears on the issue. One that's about whole volumes
 // bears on their supplements too.
-pub spec fn limits(it: Entry, issue: Issue) -> Bool {
+pub spec fn limits(journal: Journal, it: Entry, issue: Issue) -> Bool {
+  opaque
+
   not is_claim(it)
     and (mentions(it, issue)
       or it.from.kind == :regular and not is_by_number(it) and touches_supplement(it, issue))
+    and dates_may_cover(journal, it, issue)
 }
 
-pub spec fn is_limited(statements: [Statement], issue: Issue) -> Bool {
+pub spec fn is_limited(journal: Journal, statements: [Statement], issue: Issue) -> Bool {
   any statement in statements {
-    any it in entries_of(statement) { limits(it, issue) }
+    any it in entries_of(statement) { limits(journal, it, issue) }
   }
 }
 
@@ -264,8 +462,11 @@ pub spec fn takes_one_volume_for_two(journal: Journal, it: Entry) -> Bool {
   }
 }
 
-// Whether the entry fits the history, and has no number that could be a volume or an issue.
+// Whether the entry fits the history, has no number that could be a volume or an issue, and has no
+// month or season in parentheses.
 pub spec fn is_plain_entry(journal: Journal, it: Entry) -> Bool {
+  opaque
+
   has_clear_end = is_claim(it)
     or not it.to.is_number_bare
     or any issue in journal.issues { is_between(issue, it.to, it.to) }
@@ -280,11 +481,15 @@ pub spec fn is_plain_entry(journal: Journal, it: Entry) -> Bool {
     and not splits_a_volume
     and not takes_one_volume_for_two(journal, it)
     and not is_miscombined_gap(journal, it)
+    and (it.is_by_date and it.from.dates is not none or not has_dates(it))
+    and not (it.stance == :missing and can_cover_nothing(journal, it))
 }
 
 pub spec fn is_part_of(journal: Journal, it: Entry, other: Entry) -> Bool {
   every issue in journal.issues {
-    if spans(it, issue) { mentions(other, issue) }
+    if spans(it, issue) and dates_cover(journal, it, issue) {
+      mentions(other, issue) and dates_cover(journal, other, issue)
+    }
   }
 }
 
@@ -311,6 +516,8 @@ pub spec fn is_plain_row(journal: Journal, entries: [Entry]) -> Bool {
 
 // Whether each row can be read, and in just one way, as "volumes 1 to 40, lacking 12 number 3" can.
 pub spec fn are_plain(journal: Journal, statements: [Statement]) -> Bool {
+  opaque
+
   every statement in statements {
     statement.reading is :entries(entries)
       and is_plain_row(journal, entries)
@@ -344,9 +551,25 @@ pub spec fn is_unpublished(journal: Journal, cited: Citation) -> Bool {
   }
 }
 
+// Whether the entry is given by date, and takes in a year that has no issue.
+pub spec fn has_empty_year(journal: Journal, it: Entry) -> Bool {
+  it.from.dates is some(first)
+    and it.to.dates is some(last)
+    and any year in first.from.years.first..=last.to.years.last {
+      not any issue in journal.issues {
+        issue.kind == :regular and issue.years.first <= year <= issue.years.last
+      }
+    }
+}
+
+pub spec fn cites_unpublished(journal: Journal, it: Entry) -> Bool {
+  can_cover_nothing(journal, it)
+    or if it.is_by_date { has_empty_year(journal, it) } else { has_unpublished_number(journal, it) }
+}
+
 // Whether the history lacks either end of the entry, or a volume or an issue that it counts
 // through.
-pub spec fn cites_unpublished(journal: Journal, it: Entry) -> Bool {
+pub spec fn has_unpublished_number(journal: Journal, it: Entry) -> Bool {
   is_unpublished(journal, it.from)
     or is_unpublished(journal, it.to)
     or (any volume in it.from.volume.first..=it.to.volume.last {
@@ -374,4 +597,37 @@ pub proof fn one_gap_is_one_issue(
     == (issue.kind == it.from.kind
       and issue.volume.first <= volume <= issue.volume.last
       and issue.number.first <= number <= issue.number.last)
+}
+
+// What a gap lists as missing is among what it bears on.
+pub proof fn gaps_are_limits(journal: Journal, statements: [Statement], issue: Issue) {
+  claim if is_listed_as_missing(journal, statements, issue) {
+    is_limited(journal, statements, issue)
+  }
+
+  prove every it: Entry {
+    if dates_cover(journal, it, issue) { dates_may_cover(journal, it, issue) }
+  }
+
+  prove every it: Entry {
+    if lists_as_missing(journal, it, issue) { limits(journal, it, issue) }
+  }
+}
+
+// Whether the entry is a closed range of dates alone, from one month through another, and neither
+// end has two years with a slash. "1955" and "Jan.-Dec. 1955" have the same two months.
+pub spec fn runs_through(it: Entry, first: Int, last: Int) -> Bool {
+  (some(from), some(to)) = (it.from.dates, it.to.dates) else return false
+  (start, end) = (from.from, to.to)
+  it.is_by_date
+    and not it.is_open
+    and it.from.kind == :regular
+    and it.from.number is none
+    and it.to.number is none
+    and it.from.volume.first == 0
+    and it.to.volume.last == max_number
+    and start.years.first == start.years.last
+    and end.years.first == end.years.last
+    and first == (start.months?.first else start.years.first * 12)
+    and last == (end.months?.last else end.years.last * 12 + 11)
 }

@@ -18,6 +18,8 @@ pub fn never_published(journal: Journal, it: Entry) -> List<Text> {
 }
 
 fn empty_years(journal: Journal, it: Entry) -> List<Text> {
+  claim if it.is_by_date and terms.has_empty_year(journal, it) { not result.is_empty() }
+
   wanted = it.years() else return []
   published = journal.issues
     .filter(issue => issue.kind == :regular and issue.years.overlaps(wanted))
@@ -29,7 +31,7 @@ fn empty_years(journal: Journal, it: Entry) -> List<Text> {
 // A whole volume claims only what was published in it, so
 // a number that the publisher skipped is listed only if the entry counts through it.
 fn absent_numbers(journal: Journal, it: Entry) -> List<Text> {
-  claim if terms.cites_unpublished(journal, it) { not result.is_empty() }
+  claim if terms.has_unpublished_number(journal, it) { not result.is_empty() }
 
   volumes = journal.issues
     .filter(issue => issue.kind == :regular or it.from.kind == :supplement)
@@ -52,7 +54,7 @@ fn absent_numbers(journal: Journal, it: Entry) -> List<Text> {
     }
   }
 
-  prove if absent_volumes.is_empty() and terms.cites_unpublished(journal, it) {
+  prove if absent_volumes.is_empty() and terms.has_unpublished_number(journal, it) {
     any cited in checked { terms.is_unpublished(journal, cited) }
   }
 

@@ -321,8 +321,5 @@ pub proof fn no_lacking_month_is_held(
         terms.is_dated_in_gap(journal, it, issue)
       }
     }
-
-    prove is_written_as_missing(journal, statements, issue)
-      or is_written_as_missing(journal, contents, issue)
   }
 }

@@ -604,14 +604,6 @@ pub proof fn gaps_are_limits(journal: Journal, statements: [Statement], issue: I
   claim if is_listed_as_missing(journal, statements, issue) {
     is_limited(journal, statements, issue)
   }
-
-  prove every it: Entry {
-    if dates_cover(journal, it, issue) { dates_may_cover(journal, it, issue) }
-  }
-
-  prove every it: Entry {
-    if lists_as_missing(journal, it, issue) { limits(journal, it, issue) }
-  }
 }
 
 // Whether the entry is a closed range of dates alone, from one month through another, and neither

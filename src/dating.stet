@@ -51,7 +51,7 @@ pub fn located(journal: Journal, it: Entry) -> Range {
 fn window_of(journal: Journal, it: Entry) -> Window? {
   if not it.has_dates() { return none }
   first = if it.from.is_whole_volume() { dates_of_first_end(journal, it) } else { none }
-  last = if it.to.is_whole_volume() and not it.is_open { it.to.dates } else { none }
+  last = if it.is_open { none } else { it.to.narrowing() }
   Window {
     start: if first is some(dates) {
       edge(journal, it, dates.from, dates.from.first_month())

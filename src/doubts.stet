@@ -157,7 +157,7 @@ fn dated_volumes(journal: Journal, it: Entry) -> List<DatedVolume> {
 // meant.
 fn wrong_month(journal: Journal, it: Entry) -> Doubt? {
   if it.is_by_date or not it.has_dates() { return none }
-  (first, last) = (dating.dates_of_first_end(journal, it), it.to.dates)
+  (first, last) = (dating.dates_of_first_end(journal, it), it.to.dates?.value)
   issue =
     try (misdated_issue(journal, it, it.from, first) else misdated_issue(journal, it, it.to, last))
   var marks = doubting(it)

@@ -11,9 +11,11 @@ pub data Citation {
   kind: Kind = :regular,
   number: Span? = none,
   years: Span? = none,
-  dates: Period? = none,         // given with the years, if they have a month or a season
   is_volume_bare: Bool = false,  // written without "v."
   is_number_bare: Bool = false,  // written with neither "no." nor a volume of its own
+
+  // Dates that stand alone or have a month or a season. The pointer keeps other citations small.
+  dates: Frozen<Period>? = none,
 }
 
 // What a statement says about an entry.
@@ -43,10 +45,10 @@ pub fn Entry.by_date(stance: Stance, text: Str, dates: Period) -> Entry {
   Entry {
     stance,
     text,
-    from: Citation { volume: Span.single(0), dates: Period { from: first, to: first } },
+    from: Citation { volume: Span.single(0), dates: Frozen.of(Period { from: first, to: first }) },
     to: Citation {
       volume: Span.single(numbering.max_number),
-      dates: Period { from: last, to: last },
+      dates: Frozen.of(Period { from: last, to: last }),
     },
     is_by_date: true,
   }
@@ -69,7 +71,7 @@ pub fn Citation.is_whole_volume(self) -> Bool { @kind == :regular and @number is
 
 // Returns the dates that narrow a volume. Those of an issue only describe it.
 pub fn Citation.narrowing(self) -> Period? {
-  if @is_whole_volume() { @dates } else { none }
+  if @is_whole_volume() { @dates?.value } else { none }
 }
 
 pub fn span_of(from: Citation, to: Citation) -> Range {

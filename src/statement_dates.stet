@@ -123,7 +123,7 @@ fn Parser.check_number_is_outside_dates(edit self) {
 }
 
 // What a parenthesis after a volume or an issue says. `dates` is none if that's only years.
-data Dating { years: Span, dates: Period? = none }
+data Dating { years: Span, dates: Frozen<Period>? = none }
 
 // Reads "(1950)", "(1950-1989)", "(1950:Jan.)" or "(spring 1950)", if that comes next.
 fn Parser.read_dating(edit self) -> Dating? {
@@ -149,7 +149,7 @@ fn Parser.read_dating(edit self) -> Dating? {
   if not @eat(:close) { fail problem }
   years = Span { first: period.from.years.first, last: period.to.years.last }
   is_by_year = [period.from, period.to].all(date => date.months is none and not date.is_season)
-  Dating { years, dates: if is_by_year { none } else { period } }
+  Dating { years, dates: if is_by_year { none } else { Frozen.of(period) } }
 }
 
 // One end of a range of dates, which may leave its year to the other end. `at` is its offset.

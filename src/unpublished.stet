@@ -33,9 +33,10 @@ fn empty_years(journal: Journal, it: Entry) -> List<Text> {
 fn absent_numbers(journal: Journal, it: Entry) -> List<Text> {
   claim if terms.has_unpublished_number(journal, it) { not result.is_empty() }
 
-  volumes = journal.issues
-    .filter(issue => issue.kind == :regular or it.from.kind == :supplement)
-    .map(issue => issue.volume)
+  volumes = journal.issues.filter_map(issue => {
+    if issue.kind == :regular or it.from.kind == :supplement { issue.volume } else { none }
+  })
+
   wanted = Span {
     first: min(it.from.volume.first, it.to.volume.first),
     last: max(it.from.volume.last, it.to.volume.last),

@@ -116,18 +116,15 @@ Statements
   incomplete or uncertain.
 
 Dates
-- An issue with months is covered if any of them is, and one without if all of its row's years are. If
-  only part of that time is, it may be covered: a claim leaves it uncertain unless something else holds
-  it, and a gap or a doubt keeps it from being held.
-- `1955/56` means the issues of rows with just those years, or else only may cover both years. At a
-  range's end, other rows are before or after it by their years. One that starts earlier and ends
-  later, or the reverse, only may be covered within those years.
-- Each month needs its year, unless it shares the other end's. A range or a combined month that steps
-  back, as in `Nov.-Feb. 1955` or `Dec./Jan. 1955`, is unreadable. A shortened year has two digits.
+- Where `1955/56` at a range's end means rows, other rows are before or after those by their years. One
+  that starts earlier and ends later, or the reverse, only may be covered within those years.
+- A range of months that steps back, as in `Nov.-Feb. 1955`, is unreadable. A shortened year has two
+  digits.
 - Only regular issues count for whether a date can cover an issue, or a year has any. If a gap can
   cover none, all that its years may cover is kept from being held, supplements too. A doubt that can
   cover none is only reported.
-- The start of an open range is its first date, so `v.5(1954:July)-` holds only July.
+- The start of an open range is its first date, so `v.5(1954:July)-` holds only July. If a claimed
+  start only may cover an issue, that's a vague date.
 - For remarks, a year is like a bare volume number and a month like an issue. So both are lacking in
   `1952, 1955 missing`, and `Apr. 1955 incomplete` is uncertain even if it's claimed by number.
 - A gap or a doubt leaves uncertain the supplements that it may cover, if only `with supplements`
@@ -142,6 +139,8 @@ Dates in parentheses
 - A range of months after a range, as in `v.5-7 (1954:July-1956:Apr.)`, is the whole range's. It's the
   last end's alone if the first has its own date, or if it starts in the last volume's years and after
   all of the earlier issues.
+- Months narrow a volume even if their year is wrong, so `v.5 (Apr. 1990)` has no record. As a gap, it
+  leaves v.5 and 1990 uncertain.
 - A gap or a doubt whose months leave out an issue between its two volumes has a wrong year.
 
 Dates beside numbers

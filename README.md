@@ -21,12 +21,16 @@ read or named an unknown journal. With 2 (a bad file or option) and 3 (couldn't 
 written. If the summary can't be printed, the code is 101 or 141, and the files are still there.
 
 ## Input
-The files are UTF-8 CSV, with exactly these columns in any order. See example/.
+The files are UTF-8 CSV, with just these columns in any order. See example/.
 
 - **History:** `journal,title,continues,volume,year,issues`, with a row for each volume. `journal` is
   any id for one title, such as its ISSN, and `continues` is the id of its former title. Both `title`
   and `continues` may be blank after a title's first row. In `1, 2/3, 4-6, suppl.1`, the `2/3` is one
   combined issue. A volume may be combined too, and may take several rows.
+  There may also be a `months` column, which is blank where they're unknown. It dates the row's issues
+  in order, but not its supplements: `Jan-Jun, Jul/Aug, Sep-Dec` dates eleven. Months start in the
+  row's first year, and a step back (`Oct, Jan` or `Dec/Jan`) starts the next. The file is bad if they
+  don't end in its last year, or their count is wrong.
 - **Statements:** `library,journal,statement`. A library's rows about one journal are read together.
 - **Bindings:** `library,journal,binding,contents`. `binding` is an id such as a barcode, and
   `contents` is written like a statement.
@@ -39,6 +43,9 @@ The files are UTF-8 CSV, with exactly these columns in any order. See example/.
 | combined issues and volumes | `v.2:no.2/3`, `v.3/4` |
 | supplements, which a volume doesn't include | `v.2 suppl.1`, `v.1-40 with supplements` |
 | years, which are checked against the history | `v.1(1941)-v.6(1947)`, `v.1-6 (1941-1947)` |
+| dates alone, wherever volumes can stand | `1950-68, lacking Apr. 1955`, `1955/56`, `Jan.-June 1955`, `1960-` |
+| part of a volume, by its months | `v.5(1954:July)-v.7(1956:Apr.)`, `lacking v.5 (Apr. 1954)` |
+| an issue's month or season | `v.1:no.1(1950:Jan.)`, `v.2:no.1(1951:spring)` |
 | gaps | `v.1-40, lacking v.3, v.12 no.3; v.45`, `v.1-40 (v.12 no.3 missing)`, `v.1-40, v.5 lacks no.2, v.9 lacks no.3` |
 | unknown gaps | `v.12 incomplete`, `v.1-40 with gaps`, `v.12 incomplete (has no.1)` |
 | doubt | `v.12?`, `uncertain: v.12` |
@@ -48,8 +55,7 @@ A list of gaps runs to the next semicolon or closing parenthesis. src/words.stet
 A statement with any other word is reported as unreadable. So are some that have two readings, such as
 `lacking v.10, suppl.1`, `v.5 and v.9 lacking no.2`, `v.5 lacks no.3-` and `v.1-12 with supplements
 missing`, and the report says what to write instead. NOTES.md has the rules for unclear cases.
-There's no notation for holdings by date alone, issues with no volume, parts, indexes, or an issue
-that two volumes share.
+There's no notation for issues with no volume, parts, indexes, or an issue that two volumes share.
 
 A line break with more text after it is read by how the text before it ends, ignoring spaces:
 - After a comma, semicolon, colon or period, it's only a space.
@@ -58,7 +64,45 @@ A line break with more text after it is read by how the text before it ends, ign
   lines, or end the first with a semicolon.
 - Any other break is a semicolon.
 
+## Dates
+A date is `1955`, `1955/56`, `Apr. 1955`, `1955:Apr.` or `July/Aug. 1955`. Months are English: in full,
+three letters or `Sept`, in any case, with or without a period. A range runs from its first date's start
+to its last's end, and may be shortened, as in `1950-68`, `Jan.-June 1955` and `1955:Jan.-June`.
+Normalized statements are always by number.
+
+- An issue with months is covered if any of them is. Covering only some is reported.
+- An issue without months is covered if all of its row's years are. If only part of that time is, it
+  *may* be covered, and the entry is reported as a `vague date`. A claim then leaves it uncertain, unless
+  something else holds it. A gap or a doubt keeps it from being held, but doesn't make it missing.
+- `1955/56`, alone or at a range's end, means the issues of rows with just those years. If there are
+  none, it only may cover both years.
+- Supplements come only by `with supplements`, as issues without months.
+- An entry is reported as `never published` if it can cover no issue, or if it's dates alone and takes
+  in a year that has none. A gap that can cover no issue leaves its years' claimed issues uncertain.
+- Dates never claim an issue by number, so they don't overrule an incomplete volume.
+- In parentheses after an issue, a month is checked if the history has one. A mismatch is a
+  `wrong year`: the entry isn't held, and for a gap, nor are the issues of that month. Of a season
+  (spring, summer, fall, autumn or winter), just the year is checked.
+- In parentheses after a volume, the year is checked, and months narrow the entry.
+
+These are unreadable, and the report says what to write:
+- Holdings both by number and by date alone in one statement, as in `v.1-5, 7-12, 1950-1961`. Gaps and
+  remarks may go either way, as in `1950-1961, v.5 lacks no.2`, unless only the history could say what a
+  remark is about, as in `v.1-12 and 1955 missing`.
+- A bare year after an issue and a comma, as in `lacking v.3 no.2, 1952`.
+- Days, a season anywhere else, `1955 no.3`, and a range from a number to a date.
+- A month with no year of its own, unless it shares a range's, as in `1955 lacks Apr.` or
+  `Apr., July 1955`. For `Dec./Jan. 1955`, write `Dec. 1955-Jan. 1956`.
+
 ## Limits
+**`1955-04` is the years 1955 to 2004,** and not April 1955.
+
+**Among numbers of 1000 or more, a bare year is a number.** In `v.1950-1960, lacking 1955`, it's a
+volume, and so it is in `v.5 no.1200; 1955`. Write `Jan.-Dec. 1955` for the date.
+
+**A binding gets the issues that its dates only may cover,** if no other binding may have them. Where
+the history has no months, a lone `Jan.-June 1950` gets all of 1950, and is reported as a vague date.
+
 **`v.3, v.7 missing` holds v.3,** and isn't reported. Only if the library also claims a longer run
 with v.3 in it, in that row or another, is v.3 uncertain and reported as ambiguous. To lack both,
 write `lacking v.3, v.7` or `v.3 and v.7 missing`.
@@ -83,17 +127,22 @@ history as it's been read. src/terms.stet defines their words, and most of the c
 - **Gaps.** An issue is missing exactly when a statement or a binding's contents lists it as missing,
   so it's never held. A gap of one volume number and one issue number lists just the issue that bears
   them. An issue that such numbers name at either end of a longer gap is never held. Unless an end is
-  written with a combined volume, nor is one that any of its numbers puts between them.
+  written with a combined volume, nor is one that any of its numbers puts between them. Both are only
+  tested of issues that a volume's months leave out.
 - **Gaps in a volume that was never combined.** If v.7 and v.8 came out separately, a gap such as
   `lacking v.7/8 no.2` lists nothing as missing, and none of their issues is held, or none of their
   supplements if it names those. So a gap of one issue number lacks one issue at most, however its
   volume is written.
+- **Dates.** A date claims an issue, or lists it as missing, only if it covers it. So it never holds one
+  that it only may cover. An issue that a gap's dates may cover is never held. That's for dates alone
+  and for the months of a volume, and the next points go by what those cover or may cover too.
 - **Holdings.** An issue is held only if a statement claims it, no row questions it, and every row
   can be read. An open range claims only its start. Every published issue that's claimed has a record.
 - **Plain claims.** A claimed issue is held if no gap, doubt or incomplete volume bears on it, and all
   of the rows are plain. `are_plain` has the exact meaning. Roughly, each year is just its volume's,
   combined numbers are as published, no gap takes a combined volume for two, no bare number could be
-  a volume, and no holding could be meant as a gap.
+  a volume, no holding could be meant as a gap, no parenthesis has a month or a season, and each gap by
+  date can cover some issue.
 - **Incomplete volumes.** If a statement calls a volume or a closed range incomplete, its issues are
   uncertain, apart from those that are listed as missing or claimed by number. If an open range or a
   binding is incomplete, its issues aren't held unless they're claimed by number. An incomplete
@@ -105,7 +154,9 @@ history as it's been read. src/terms.stet defines their words, and most of the c
   only one whose contents, expanded like a statement, leave it held or uncertain.
 - **The report.** There's a finding, with its input line, for each row that can't be read, and each
   incomplete entry, uncertain entry and claimed open range. So there is if the history lacks one of an
-  entry's ends, a volume between them, or a number in a run within one volume.
+  entry's ends, a volume between them, or a number in a run within one volume. So there is for an entry
+  that only may cover some issue, for dates that can cover none, and for dates alone that take in a year
+  with none.
 
 Two things are proved of the output. The register's rows for a library and journal, read as CSV, say
 just what its records do. And a run writes only one folder, and never asks to replace one.
@@ -120,7 +171,9 @@ Only tested:
   one missing issue takes no others with it.
 - Gathering a library's rows across title changes, and apart from other libraries and journals.
 - Whether a claim is held or uncertain where a row isn't plain, or where it names an issue of an
-  incomplete volume. That includes checking years and finding ambiguous entries.
+  incomplete volume. That includes checking years, checking an issue's month, finding ambiguous
+  entries, and doubting the years of a gap that can cover no issue.
+- That a history's months change nothing for a statement with no month, season or date alone.
 - Which issues are uncertain after the start of an open range, and that an issue which no row could
   mean has no record.
 - The report's other concerns, its wording, and that it has no needless lines.
@@ -131,8 +184,8 @@ All four files, apart from the report's details, are also compared with a plain 
 histories with combined issues and volumes, supplements and a title change, and statements and
 bindings with years, open ranges and gaps in volumes that were never combined. Bare issue numbers, a
 range's own years, combined issue numbers in a statement, parenthesized lists and line breaks are left
-to other tests.
+to other tests. A second model checks the records and concerns of dates, with one entry in each row.
 
-Four million records and a million bindings take about 8 seconds and 700 MB. The time for one
-library's journal grows with its issues times its entries: a daily of 45,000 issues in 1,800 bindings
-takes about 2 seconds.
+Four million records and a million bindings take about 9 seconds and 700 MB, or 12 seconds and 900 MB
+if they're given by date. The time for one library's journal grows with its issues times its entries: a
+daily of 45,000 issues in 1,800 bindings takes about 3 seconds, or 4 by date.

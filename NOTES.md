@@ -5,11 +5,11 @@ The spec is a brief, so the file formats and the statement notation are this pro
 statement can be read two ways, the program avoids recording an issue as held, since a library may
 discard its copy on the strength of that record.
 
-- **Is `1955-04` a range?** It's read as 1955 to 2004, as `1999-02` has to be and as it always was in
-  parentheses, though it could be meant as April 1955.
-- **Which gaps belong to a remark in `v.1-12 and Apr. 1955 missing`?** Only the history could say
-  whether the date is inside the volumes, and remarks go by what's written. Such a statement is
-  unreadable. The rules under "Dates beside numbers" list each case.
+- **Should a binding confirm an issue that it only may have?** Where the history has no months, a
+  lone binding `Jan.-June 1960` is assigned all of 1960. Holding those issues would break rule 9, so
+  they stay uncertain. So does 1958 under the range `July 1958-`, even if it's bound. An issue that's
+  assigned only by the second reading of an ambiguous entry, as v.11 is by `v.10 no.1, 11`, is treated
+  the same way, though a closed range would hold it.
 
 ## Rules that must always hold
 1. An issue listed as missing is never recorded as held.
@@ -24,6 +24,9 @@ discard its copy on the strength of that record.
    never held.
 10. A statement with no month, season or date alone has the same answer whether or not the history
     has months.
+11. A binding never adds a held record for an issue that no statement takes in.
+12. Where a library's journal has no bindings, or no claimed open range, nothing is confirmed, and
+    every record is what the other rules make it.
 
 ## Other rules
 Histories
@@ -37,8 +40,9 @@ Histories
 Statements
 - A library's rows about a journal describe one copy, so a gap in one row overrules a claim in another,
   and that's reported. To keep copies apart, give each its own library name.
-- Only the start of an open range, such as `v.30-`, is held. The rest is uncertain, to the end of the
-  title.
+- The start of an open range, such as `v.30-`, is held. The rest is uncertain, to the end of the
+  title, unless a binding confirms it. If the title ends within a volume, `with supplements` takes in
+  all of that volume's supplements.
 - A named gap doesn't complete an incomplete volume. In `v.12 incomplete, lacking no.3`, the other
   issues are uncertain unless they're claimed by number.
 - Any number of a combined issue or volume stands for all of it, whether claimed or lacked. Naming
@@ -158,8 +162,12 @@ Dates beside numbers
   `lacking 1955, 57`.
 
 Bindings
-- A binding's contents can make an issue missing or uncertain, but never held. Contents that no
-  statement claims are reported.
+- A binding's contents can make an issue missing or uncertain. They make it held only by confirming a
+  claimed open range. Contents that no statement claims are reported.
+- A confirmed issue counts as part of a closed range, and not as claimed by number, even if the binding
+  gives its number. So it doesn't overrule an incomplete volume.
+- Confirming adds no line to the report and removes none. An open range isn't `contradicted` when
+  another row holds back a bound issue after its start.
 - An issue that two bindings list is assigned to neither, and reported. An issue with no binding isn't
   reported, since it may be loose.
 - Rows with the same library, journal and binding describe one binding.

@@ -1,5 +1,5 @@
 // Assigns a library's issues to its physical bindings.
-import ./evidence { Status }
+import ./evidence { Status, has_evidence }
 import ./history { Journal }
 import ./holding { Statement }
 import ./normal
@@ -76,6 +76,22 @@ pub fn assign(journal: Journal, statuses: [Status?], bindings: [Binding]) -> She
     binding_of: List.filled_by(statuses.size, at => choose(statuses[at], candidates[at])),
     notes,
   }
+}
+
+// Returns the positions of the issues that their bindings surely have. A binding is also assigned
+// those that it only may have, by a vague date, an ambiguous entry or an open range of its own.
+pub fn Shelf.surely_bound(self, journal: Journal, bindings: [Binding]) -> Set<Size> {
+  marks = bindings.map(it => holding.marks_of_all(journal, it.contents))
+  var bound = Set<Size>()
+  for at, issue in journal.issues {
+    position = @binding_of[at] else continue
+    if has_evidence(marks[position], :named, issue)
+        or has_evidence(marks[position], :covered, issue) {
+      bound.add(at)
+    }
+  }
+
+  bound
 }
 
 spec fn is_rising(numbers: [Size]) -> Bool {

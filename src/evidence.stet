@@ -7,6 +7,7 @@ pub type Status = held | uncertain | missing
 pub table Evidence | is_claim: Bool {
   named            | true  // claimed by its own number
   covered          | true  // claimed as part of a volume or a longer run
+  subscribed       | true  // in a claimed open range, which counts as covering it if it's bound
   possible         | true  // may have been claimed
   incomplete       | false  // in a volume with unknown gaps, so only a claim by number shows that it's held
   doubted          | false  // may be missing, however it was claimed
@@ -33,7 +34,7 @@ pub fn has_evidence(marks: [Mark], evidence: Evidence, issue: Issue) -> Bool {
 }
 
 // Returns none for an issue that the library has neither claimed nor listed as missing.
-pub fn status_of(issue: Issue, marks: [Mark]) -> Status? {
+pub fn status_of(issue: Issue, marks: [Mark], is_bound: Bool = false) -> Status? {
   // Whatever else is said, and in whatever order, an issue that's listed as missing is missing.
   claim (result == :missing) == says(marks, :missing, issue)
 
@@ -60,7 +61,7 @@ pub fn status_of(issue: Issue, marks: [Mark]) -> Status? {
     return if has_evidence(marks, :doubted, issue) { :uncertain } else { :held }
   }
 
-  if has_evidence(marks, :covered, issue) {
+  if has_evidence(marks, :covered, issue) or is_bound and has_evidence(marks, :subscribed, issue) {
     is_in_doubt = has_evidence(marks, :doubted, issue) or has_evidence(marks, :incomplete, issue)
     return if is_in_doubt { :uncertain } else { :held }
   }

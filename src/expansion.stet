@@ -179,6 +179,9 @@ fn claiming_marks(journal: Journal, title: Size, it: Entry) -> List<Mark> {
     // Nothing says when an open range's subscription stopped, so only its start is firm.
     firm = dating.covered(journal, it.closed())
     marks.push(Mark { evidence: if it.names_issues() { :named } else { :covered }, range: firm })
+    if it.is_open {
+      marks.push(Mark { evidence: :subscribed, range: sure_reach(journal, title, it) })
+    }
   }
 
   if not it.has_supplements { return marks }
@@ -194,4 +197,9 @@ pub fn reach(journal: Journal, title: Size, it: Entry) -> Range {
     issue => stated.covers(issue) and issue.title <= max(title, first.title)
   ) else panic("the first issue passes this test")
   Range { ..stated, to: Bound { volume: last.volume.last, number: last.number.last } }
+}
+
+// Leaves out of the entry's reach what its dates only may cover.
+pub fn sure_reach(journal: Journal, title: Size, it: Entry) -> Range {
+  Range { ..reach(journal, title, it), window: dating.covered(journal, it).window }
 }

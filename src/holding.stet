@@ -27,12 +27,18 @@ pub fn Statement.entries(self) -> [Entry] {
   if @reading is :entries(entries) { entries } else { [] }
 }
 
+pub fn Statement.claims_open_range(self) -> Bool {
+  @entries().any(it => it.is_open and it.stance.is_claim)
+}
+
 // Returns a status for each of the journal's issues. The contents of a binding can show that an
-// issue is missing or in doubt, but only a statement can claim it.
+// issue is missing or in doubt, but only a statement can claim it. After its start, an open range
+// holds just the issues whose positions are in `bound`.
 pub fn settle(
   journal: Journal,
   statements: [Statement],
   contents: [Statement] = [],
+  bound: Set<Size> = Set(),
 ) -> List<Status?> {
   claim result.size == journal.issues.size
 
@@ -133,10 +139,13 @@ pub fn settle(
     }
   }
 
-  journal.issues.map(issue => evidence.status_of(issue, marks))
+  List.filled_by(
+    journal.issues.size,
+    at => evidence.status_of(journal.issues[at], marks, bound.has(at)),
+  )
 }
 
-fn marks_of_all(journal: Journal, statements: [Statement]) -> List<Mark> {
+pub fn marks_of_all(journal: Journal, statements: [Statement]) -> List<Mark> {
   claim every issue: Issue {
     says(result, :missing, issue) == is_listed_as_missing(journal, statements, issue)
   }

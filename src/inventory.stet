@@ -144,7 +144,8 @@ pub fn take_inventory(journal: Journal, held: Holding) -> Inventory {
   claim every row in held.shelved { is_reported(journal, row.filed, result.notes) }
 
   statements = held.stated()
-  statuses = holding.settle(journal, statements, held.shelved.map(row => row.filed.statement))
+  shelved = held.shelved.map(row => row.filed.statement)
+  var statuses = holding.settle(journal, statements, shelved)
   bindings = held.bindings()
   shelf = binding.assign(journal, statuses, bindings)
   var notes = review_rows(journal, held.statements + held.shelved.map(row => row.filed))
@@ -152,6 +153,11 @@ pub fn take_inventory(journal: Journal, held: Holding) -> Inventory {
   // A statement on its own has nothing to be contradicted by.
   if statements.size + bindings.size > 1 {
     notes.append(compare_rows(journal, held.statements, statuses))
+  }
+
+  // Confirming an open range only turns uncertain issues into held ones, so the shelf still stands.
+  if not bindings.is_empty() and statements.any(it => it.claims_open_range()) {
+    statuses = holding.settle(journal, statements, shelved, shelf.surely_bound(journal, bindings))
   }
 
   proof history.all_are_in_order(journal)

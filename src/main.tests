@@ -83,7 +83,8 @@ test "bound volumes are listed, and each issue names its binding" with scenarios
   })
 }
 
-test "a binding can take a holding away, but never add one" with scenarios {
+test "a binding can take a holding away, but never add one that no statement takes in"
+    with scenarios {
   with_statements("Ash,A,v.1-3\n", () => {
     expect run_with_bindings("Ash,A,1,v.1 lacking no.2\nAsh,A,2,v.2 incomplete\nAsh,B,3,v.8\n") == 0
     expect rows_of("statements.csv")
@@ -127,6 +128,21 @@ fn with_quarterly(statements: [Str], scene: fn()) {
   with_statements(statements.map(it => "Ash,q,\"{it}\"\n").join(""), () => {
     write_file("history.csv", quarterly_history() + "q,,,10,1959,suppl.1\n")
     scene()
+  })
+}
+
+test "a bound volume of an open range is held in every file" with scenarios {
+  with_quarterly(["v.9-"], () => {
+    write_file("bindings.csv", "library,journal,binding,contents\nAsh,q,a1,v.11\n")
+    summary = "Issues: 8 held, 8 uncertain, 0 missing. Lines in the report: 1.\n"
+    expect run_command("{command} --bindings bindings.csv").stdout == summary
+    expect rows_of("register.csv")[7..9] == [
+      "Ash,q,Quarterly,10,issue,4,1959,uncertain,",
+      "Ash,q,Quarterly,11,issue,1,1960,held,a1",
+    ]
+    expect rows_of("volumes.csv") == ["Ash,q,a1,v.11,4,0"]
+    expect rows_of("statements.csv") == [`Ash,q,"v.9, v.11; uncertain: v.10, v.12"`]
+    expect concerns() == ["open range"]
   })
 }
 

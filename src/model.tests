@@ -268,6 +268,10 @@ fn Entry.claims(self, issue: Published) -> Bool {
   @drawn.says == :has and @touches(issue) and (not @is_open() or issue.volume.0 <= @from.0)
 }
 
+fn Entry.subscribes_to(self, issue: Published) -> Bool {
+  @drawn.says == :has and @is_open() and @reaches(issue)
+}
+
 fn Entry.is_by_number(self) -> Bool { @is_miscombined or @from.1 != 0 and @from.0 == @to.0 }
 
 // Whether a range in a combined volume may have been meant to take in the issue.
@@ -364,14 +368,20 @@ fn Row.is_ambiguous(self, rows: [Row]) -> Bool {
 
 type Verdict = held | uncertain | missing
 
-// Gives each issue in the register its status, in the history's order.
-fn World.verdicts(self, rows: [Row], shelved: [Row] = []) -> Map<Published, Verdict> {
+// Gives each issue in the register its status, in the history's order. An open range claims the
+// `bound` issues that it reaches.
+fn World.verdicts(
+  self,
+  rows: [Row],
+  shelved: [Row] = [],
+  bound: [Published] = [],
+) -> Map<Published, Verdict> {
   stated = rows.flat_map(row => row.entries)
   said = stated + shelved.flat_map(row => row.entries)
   ambiguous = rows.filter(row => row.is_ambiguous(rows)).map(row => row.entries[0])
   var verdicts = Map<Published, Verdict>()
   for issue in @published {
-    claims = stated.filter(it => it.claims(issue))
+    claims = stated.filter(it => it.claims(issue) or bound.has(issue) and it.subscribes_to(issue))
     is_in_doubt = said.any(it => it.doubts(issue))
       or ambiguous.any(it => it.touches(issue))
       or said.any(it => it.suspects(issue)) and not claims.any(it => it.is_by_number())
@@ -420,7 +430,12 @@ fn Model.new(world: World, claims: [Claim], contents: [Claim]) -> Model {
     }
   })
 
-  Model { world, rows, shelved, verdicts: world.verdicts(rows, shelved), bindings }
+  bound = world.published.filter(issue => {
+    bindings.filter(it => it.issues.has(issue)) is [only]
+      and shelved.any(row => row.binding == only.id and row.entries.any(it => it.claims(issue)))
+  })
+
+  Model { world, rows, shelved, verdicts: world.verdicts(rows, shelved, bound), bindings }
 }
 
 fn Model.binding_of(self, issue: Published) -> BindingId? {

@@ -66,8 +66,7 @@ fn claimed_runs(journal: Journal, statements: [Statement]) -> List<Run> {
   for row, statement in statements {
     for it in statement.entries() {
       if not it.stance.is_claim { continue }
-      reach = expansion.reach(journal, statement.title, it)
-      range = Range { ..reach, window: dating.covered(journal, it).window }
+      range = expansion.sure_reach(journal, statement.title, it)
       runs.push(Run { row, issues: coverage(journal, range, it.has_supplements) })
     }
   }

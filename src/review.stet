@@ -79,7 +79,12 @@ fn review_entry(journal: Journal, title: Size, it: Entry) -> List<Finding> {
     )
     :uncertain => found.push((:uncertain, "The library isn't sure of these issues."))
     :held | :confirmed => if it.is_open {
-      found.push((:open_range, "The range has no end, so what follows its start is uncertain."))
+      found.push(
+        (
+          :open_range,
+          "The range has no end, so what follows its start is uncertain unless a binding confirms it.",
+        )
+      )
     }
     :missing => {}
   }

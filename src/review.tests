@@ -12,8 +12,9 @@ test "vague claims are reported" {
     "incomplete | v.1 | The gaps aren't given, so issues that aren't listed by number are uncertain.",
     "uncertain | v.2 | The library isn't sure of these issues.",
   ]
-  expect findings("v.7:no.1-")
-    == ["open range | v.7:no.1- | The range has no end, so what follows its start is uncertain."]
+  expect findings("v.7:no.1-") == [
+    "open range | v.7:no.1- | The range has no end, so what follows its start is uncertain unless a binding confirms it.",
+  ]
 }
 
 test "issues that were never published are reported, whether claimed or lacked" {

@@ -139,3 +139,31 @@ test "an incomplete binding is weighed afresh against the normalized statements"
   expect read_together([normalized])[0] == normalized
   expect read_together([normalized], [contents])[0] == "uncertain: v.1"
 }
+
+fn with_binding(row: Str, contents: Str) -> Text { read_together([row], [contents]).join(" | ") }
+
+test with_binding {
+  // A combined issue is confirmed by any of its numbers.
+  "v.1-", "v.2 no.3"                     => "v.1, v.2:no.2/3; uncertain: v.2:no.1, v.2:no.4, v.3, v.5/6, v.7:no.1"
+
+  // A date holds nothing that it only may cover, in the binding or in the range.
+  "v.2-", "Jan.-June 1952"               => "v.2; uncertain: v.3, v.5/6, v.7:no.1"
+  "July 1951-", "v.2-3"                  => "v.3; uncertain: v.2, v.5/6, v.7:no.1"
+
+  // Nor does a number that only may be a volume.
+  "v.5/6-", "v.5/6 no.1, 7"              => "v.5/6; uncertain: v.7:no.1 | ambiguous 7"
+
+  // A binding's numbers don't overrule an incomplete volume or an ambiguous entry.
+  "v.3-; v.5/6 incomplete", "v.5/6 no.1" => "v.3; uncertain: v.5/6, v.7:no.1"
+  "v.3-", "v.5/6 incomplete (has no.1)"  => "v.3; uncertain: v.5/6, v.7:no.1"
+  "v.2-, lacking v.3; v.5/6", "v.5-7"    => "v.2, v.7:no.1; uncertain: v.5/6; lacking: v.3 | ambiguous v.5/6"
+
+  // Only a claimed range is confirmed.
+  "v.3- (incomplete)", "v.5/6"           => "uncertain: v.3, v.5/6, v.7:no.1"
+  "uncertain: v.3-", "v.5/6"             => "uncertain: v.3, v.5/6, v.7:no.1"
+  "v.3 (1990)-", "v.5/6"                 => "uncertain: v.3, v.5/6, v.7:no.1"
+
+  // It stops with its title, or with the later one that it starts in.
+  "v.5/6-", "v.7-8"                      => "v.5/6, v.7:no.1"
+  "v.7:no.2-", "v.7-8"                   => "v.7:no.2, v.8"
+}

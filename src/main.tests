@@ -505,6 +505,124 @@ test "bindings may be given by date, and the normalized statement is by number" 
   })
 }
 
+// Runs the command on these rows, and expects these normalized statements and concerns. Expanding
+// those statements alone has to give them again.
+fn expect_confirmed(
+  history_file: Str,
+  statements: Str,
+  bindings: Str,
+  normalized: [Text],
+  reported: [Text],
+  exit_code: Int = 0,
+) {
+  with_statements(statements, () => {
+    write_file("history.csv", history_file)
+    expect run_with_bindings(bindings) == exit_code
+    expect rows_of("statements.csv") == normalized
+    expect concerns() == reported
+    expect run_command("history.csv out/statements.csv again").exit_code == 0
+    expect read_file("again/statements.csv") == read_file("out/statements.csv")
+  })
+}
+
+test "bindings confirm only their own library's open range" with scenarios {
+  expect_confirmed(
+    dated_history(has_months: false),
+    "Ash,q,v.9-\nBirch,q,v.9-\nCedar,q,v.9-\n",
+    "Ash,q,a1,v.11\nBirch,q,b1,v.9-10\nBirch,q,b2,v.11-12\n",
+    [
+      `Ash,q,"v.9, v.11; uncertain: v.10, v.12"`,
+      "Birch,q,v.9-v.12",
+      "Cedar,q,v.9; uncertain: v.10-v.12",
+    ],
+    ["open range", "open range", "open range"],
+  )
+}
+
+test "the range and the binding may each be by date" with scenarios {
+  expect_confirmed(
+    dated_history(has_months: true),
+    "Ash,q,1958-\nBirch,q,v.11:no.3-\n",
+    "Ash,q,a1,v.10\nAsh,q,a2,Jan.-June 1960\nBirch,q,b1,Oct. 1960-Jan. 1961\n",
+    [
+      `Ash,q,"v.9-v.10, v.11:no.1-no.2; uncertain: v.11:no.3-no.4, v.12"`,
+      `Birch,q,"v.11:no.3-no.4, v.12:no.1; uncertain: v.12:no.2-no.4"`,
+    ],
+    ["open range", "open range"],
+  )
+}
+
+test "two bindings don't confirm an issue, and open contents confirm only their start"
+    with scenarios {
+  expect_confirmed(
+    dated_history(has_months: false),
+    "Ash,q,v.9-\nBirch,q,v.9-\nCedar,q,v.9-\n",
+    "Ash,q,a1,v.10\nAsh,q,a2,v.10-11\nBirch,q,b1,v.10-\nCedar,q,c1,v.10\nCedar,q,c1,v.10-11\n",
+    [
+      `Ash,q,"v.9, v.11; uncertain: v.10, v.12"`,
+      "Birch,q,v.9-v.10; uncertain: v.11-v.12",
+      "Cedar,q,v.9-v.11; uncertain: v.12",
+    ],
+    [
+      "open range",
+      "open range",
+      "open range",
+      "overlapping bindings",
+      "overlapping bindings",
+      "open range",
+    ],
+  )
+}
+
+test "a supplement needs both the range and the binding" with scenarios {
+  expect_confirmed(
+    dated_history(has_months: false),
+    "Ash,q,v.9- with supplements\nBirch,q,v.9- with supplements\nCedar,q,v.9-\n",
+    "Ash,q,a1,v.10 with supplements\nBirch,q,b1,v.10\nCedar,q,c1,v.10 with supplements\n",
+    [
+      `Ash,q,"v.9-v.10, v.10:suppl.1; uncertain: v.11-v.12"`,
+      `Birch,q,"v.9-v.10; uncertain: v.11-v.12, v.10:suppl.1"`,
+      "Cedar,q,v.9-v.10; uncertain: v.11-v.12",
+    ],
+    ["open range", "open range", "open range", "unclaimed binding"],
+  )
+}
+
+test "a binding doesn't carry an open range past its title" with scenarios {
+  expect_confirmed(
+    quarterly_history()
+      + "q,,,10,1959,suppl.1\nr,Review,q,13,1962,1-4\nr,,,14,1963,\"1, 2/3, 4\"\n",
+    "Ash,q,v.11-\nBirch,r,v.13-\n",
+    "Ash,q,a1,v.12\nAsh,r,a2,v.13\nBirch,r,b1,v.14\n",
+    ["Ash,q,v.11-v.12", "Birch,r,v.13-v.14"],
+    ["open range", "open range", "unclaimed binding"],
+  )
+}
+
+test "a gap, a doubt or a wrong year holds a bound issue back" with scenarios {
+  expect_confirmed(
+    dated_history(has_months: false),
+    "Ash,q,\"v.9-, lacking v.10 no.2\"\nBirch,q,v.9-\n",
+    "Ash,q,a1,v.10-11\nBirch,q,b1,v.10?\nBirch,q,b2,v.11 (1950)\nBirch,q,b3,v.12\n",
+    [
+      `Ash,q,"v.9, v.10:no.1, v.10:no.3-no.4, v.11; uncertain: v.12; lacking: v.10:no.2"`,
+      `Birch,q,"v.9, v.12; uncertain: v.10-v.11"`,
+    ],
+    ["open range", "open range", "uncertain", "wrong year"],
+  )
+}
+
+test "so does a row that can't be read" with scenarios {
+  expect_confirmed(
+    dated_history(has_months: false),
+    "Ash,q,v.9-\nBirch,q,v.11-\n",
+    "Ash,q,a1,v.10\nAsh,q,a2,see shelf\nBirch,q,b1,1961\n",
+    ["Ash,q,uncertain: v.9-v.12", "Birch,q,v.11-v.12"],
+    ["open range", "contradicted", "open range", "unreadable"],
+    exit_code: 1,
+  )
+}
+
 test "a history with too few months is a bad file" with scenarios {
   with_statements("Ash,q,v.1\n", () => {
     write_file(

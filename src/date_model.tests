@@ -210,7 +210,7 @@ fn World.dated_entry(self, drawn: Claim, first: Date, last: Date) -> Entry {
   }
 }
 
-fn Entry.row(self) -> Text {
+fn Entry.cell(self) -> Text {
   lead = match @drawn.says {
     :has => ""
     :lacks => "lacking "
@@ -218,7 +218,7 @@ fn Entry.row(self) -> Text {
     :unsure => "uncertain: "
   }
 
-  "Ash,A,\"{lead}{@words}{if @drawn.has_supplements { " with supplements" } else { "" }}\"\n"
+  "\"{lead}{@words}{if @drawn.has_supplements { " with supplements" } else { "" }}\""
 }
 
 fn Entry.has(self, issues: [Published], issue: Published) -> Bool {
@@ -245,16 +245,29 @@ fn Entry.suspects(self, issue: Published) -> Bool {
   @drawn.says != :has and issues.has(issue)
 }
 
-fn World.verdicts(self, entries: [Entry]) -> List<Text> {
+fn Entry.may_have(self, issue: Published) -> Bool {
+  @drawn.says != :lacks and @has(@reach.possible, issue)
+}
+
+// Each of the `contents` is a binding of its own.
+fn World.verdicts(self, stated: [Entry], contents: [Entry]) -> List<Text> {
+  entries = stated + contents
   var verdicts: List<Text> = @published.map(issue => {
-    claims = entries.filter(it => it.drawn.says == :has and it.has(it.start.covered, issue))
+    is_bound = contents.filter(it => it.may_have(issue)) is [only]
+      and only.drawn.says == :has
+      and only.has(only.start.covered, issue)
+    claims = stated.filter(it => {
+      it.drawn.says == :has
+        and (it.has(it.start.covered, issue) or is_bound and it.has(it.reach.covered, issue))
+    })
+
     is_in_doubt = entries.any(it => it.doubts(issue))
       or entries.any(it => it.suspects(issue)) and not claims.any(it => it.drawn.place is :issue(_))
     if entries.any(it => it.drawn.says == :lacks and it.has(it.reach.covered, issue)) {
       "missing"
     } else if not claims.is_empty() and not is_in_doubt {
       "held"
-    } else if entries.any(it => it.drawn.says != :lacks and it.has(it.reach.possible, issue)) {
+    } else if stated.any(it => it.may_have(issue)) {
       "uncertain"
     } else {
       "no record"
@@ -299,19 +312,23 @@ fn World.concerns(self, it: Entry) -> List<Text> {
   candidates.filter(((_, applies)) => applies).map(((concern, _)) => concern)
 }
 
-fn World.expect_same(self, claims: [Claim]) {
-  entries = claims.map(it => @entry(it))
+fn World.expect_same(self, claims: [Claim], shelved: [Claim] = []) {
+  (entries, contents) = (claims.map(it => @entry(it)), shelved.map(it => @entry(it)))
   known = history.read_history(@file)
-  rows = entries.map(it => it.row()).join("")
-  members = consortium.read_statements(known, "library,journal,statement\n{rows}")
+  rows = entries.map(it => "Ash,A,{it.cell()}\n").join("")
+  bindings = List.filled_by(contents.size, at => "Ash,A,{at},{contents[at].cell()}\n").join("")
+  var members = consortium.read_statements(known, "library,journal,statement\n{rows}")
+  members.read_bindings(known, "library,journal,binding,contents\n{bindings}")
   found = inventory.take_inventory(known.journals[0], members.holdings.values()[0])
   var statuses: List<Text> = List.filled(@published.size, "no record")
   for record in found.records { statuses[record.issue] = record.status.name }
-  expect (rows, statuses) == (rows, @verdicts(entries))
+  expect (rows, bindings, statuses) == (rows, bindings, @verdicts(entries, contents))
   for at, it in entries {
     // A range may split a combined issue at each end.
     var concerns = List<Text>()
-    for note in found.notes.filter(note => note.origin.line == at + 2) {
+    for note in found.notes.filter(
+      note => note.origin.file == :statements and note.origin.line == at + 2
+    ) {
       match note.finding.concern {
         :contradicted => {}
         :part_of_combined => concerns.push_unique(note.finding.concern.label)
@@ -341,4 +358,18 @@ test "dates give the records and the concerns that the model does" (
   }
 
   for few in claims.chunks(4) { world.expect_same(few) }
+}
+
+test "so they do where an open range is bound" (
+  layouts: [Layout; 4],
+  start: Date,
+  drawn: [Claim; 4],
+) {
+  world = World(layouts)
+  range = Claim { ..drawn[0], says: :has, place: :onward(start) }
+  (bound, remark) = (drawn[1..3].map(it => Claim { ..it, says: :has }), drawn[3])
+  for it in bound { world.expect_same([range], [it]) }
+  world.expect_same([range], bound)
+  world.expect_same([range, remark], bound)
+  world.expect_same([range], bound + [remark])
 }

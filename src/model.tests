@@ -654,3 +654,27 @@ test "the files match the model, and so does the register of the normalized stat
     if shelves.get(at) is some(shelf) { Model(world, few, shelf).expect_same_files() }
   }
 }
+
+// Few lists of claims have an open range and bindings that agree with it, so this starts from
+// those.
+test "they match where an open range is bound" (
+  plan: WorldPlan,
+  drawn: [Claim; 5],
+  start: Volume,
+  bound: Volume,
+) {
+  [range, whole, part, remark, shelf_remark] = drawn
+  claims = [Claim { ..range, says: :has, place: :onward(min(start, bound)), delay: none }, remark]
+  contents = [
+    Claim { ..whole, says: :has, place: :volumes(start, bound), delay: none },
+    Claim { ..part, says: :has },
+    shelf_remark,
+  ]
+
+  world = plan.build()
+  for claim_count in 1..=2 {
+    for content_count in 1..=3 {
+      Model(world, claims[..claim_count], contents[..content_count]).expect_same_files()
+    }
+  }
+}

@@ -49,3 +49,11 @@ grep -q 'July 1961' dated.csv
 cmp first/register.csv third/register.csv
 cmp first/statements.csv third/statements.csv
 cmp first/volumes.csv third/volumes.csv
+
+# So do open ranges, since every volume is bound.
+sed 's/v.1-50,/v.1-,/; s/v.1-600,/v.1-,/' statements.csv > open.csv
+"$PROGRAM" history.csv open.csv fourth --bindings bindings.csv > summary
+test "$(grep -c 'open range' fourth/report.csv)" -eq $((runs + 1))
+cmp first/register.csv fourth/register.csv
+cmp first/statements.csv fourth/statements.csv
+cmp first/volumes.csv fourth/volumes.csv

@@ -4,6 +4,7 @@ import ./history { Journal }
 import ./holding { Statement }
 import ./normal
 import ./report { Finding, Note, Origin }
+import ./terms
 
 // A binding may be described by several rows. `origin` is the first of them.
 pub data Binding { id: Text, origin: Origin, contents: List<Statement> }
@@ -81,6 +82,14 @@ pub fn assign(journal: Journal, statuses: [Status?], bindings: [Binding]) -> She
 // Returns the positions of the issues that their bindings surely have. A binding is also assigned
 // those that it only may have, by a vague date, an ambiguous entry or an open range of its own.
 pub fn Shelf.surely_bound(self, journal: Journal, bindings: [Binding]) -> Set<Size> {
+  require @binding_of.size == journal.issues.size
+  claim every at, issue in journal.issues {
+    result.has(at)
+      == (@binding_of[at] is some(position)
+        and bindings.get(position) is some(it)
+        and terms.is_claimed(journal, it.contents, issue))
+  }
+
   marks = bindings.map(it => holding.marks_of_all(journal, it.contents))
   var bound = Set<Size>()
   for at, issue in journal.issues {

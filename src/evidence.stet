@@ -35,23 +35,24 @@ pub fn has_evidence(marks: [Mark], evidence: Evidence, issue: Issue) -> Bool {
 
 // Returns none for an issue that the library has neither claimed nor listed as missing.
 pub fn status_of(issue: Issue, marks: [Mark], is_bound: Bool = false) -> Status? {
+  spec is_covered = says(marks, :covered, issue) or is_bound and says(marks, :subscribed, issue)
+
   // Whatever else is said, and in whatever order, an issue that's listed as missing is missing.
   claim (result == :missing) == says(marks, :missing, issue)
 
   // Nothing is held without a firm claim, or while it's in doubt.
-  claim if result == :held { says(marks, :named, issue) or says(marks, :covered, issue) }
+  claim if result == :held { says(marks, :named, issue) or is_covered }
   claim if says(marks, :doubted, issue) { result != :held }
   claim if says(marks, :incomplete, issue) and not says(marks, :named, issue) { result != :held }
 
   // No claim is dropped, and one that nothing contradicts is believed.
   claim (result is none)
     == not (says(marks, :named, issue)
-      or says(marks, :covered, issue)
+      or is_covered
       or says(marks, :possible, issue)
       or says(marks, :missing, issue))
   claim if not says(marks, :missing, issue) and not says(marks, :doubted, issue) {
-    if says(marks, :named, issue)
-        or says(marks, :covered, issue) and not says(marks, :incomplete, issue) {
+    if says(marks, :named, issue) or is_covered and not says(marks, :incomplete, issue) {
       result == :held
     }
   }

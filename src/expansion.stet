@@ -8,7 +8,7 @@ import ./numbering { Issue }
 import ./range { Bound, Range }
 import ./terms {
   admits_gaps, calls_incomplete, claims, claims_by_number, is_written_in_gap, limits,
-  lists_as_missing, questions,
+  lists_as_missing, questions, runs_on_to,
 }
 
 pub spec fn vouches_for(marks: [Mark], issue: Issue) -> Bool {
@@ -41,6 +41,16 @@ pub fn expand(journal: Journal, title: Size, entries: [Entry]) -> List<Mark> {
 
   claim every issue: Issue {
     vouches_for(result, issue) == any it in entries { claims(journal, it, issue) }
+  }
+
+  claim every issue: Issue {
+    says(result, :subscribed, issue) == any it in entries { runs_on_to(journal, title, it, issue) }
+  }
+
+  claim every issue: Issue {
+    if any it in entries { runs_on_to(journal, title, it, issue) } {
+      says(result, :possible, issue)
+    }
   }
 
   claim every issue: Issue {
@@ -78,7 +88,20 @@ pub fn expand(journal: Journal, title: Size, entries: [Entry]) -> List<Mark> {
   }
 
   entries.flat_map(it => limiting_marks(journal, it) + claiming_marks(journal, title, it))
-    + doubts.find(journal, entries).flat_map(doubt => doubt.marks)
+    + doubting_marks(journal, entries)
+}
+
+// Returns the evidence from entries that may not mean what they seem to.
+fn doubting_marks(journal: Journal, entries: [Entry]) -> List<Mark> {
+  claim every mark in result { mark.evidence is :doubted | :possible }
+  claim if terms.is_plain_row(journal, entries) { result.is_empty() }
+  claim every it in entries {
+    every issue in journal.issues {
+      if doubts.is_left_out_of_gap(journal, it, issue) { says(result, :doubted, issue) }
+    }
+  }
+
+  doubts.find(journal, entries).flat_map(doubt => doubt.marks)
 }
 
 // Returns the evidence that the entry's issues may not be held.
@@ -107,6 +130,12 @@ fn limiting_marks(journal: Journal, it: Entry) -> List<Mark> {
       limits(journal, it, issue)
         or terms.may_mean(journal, it, issue)
         or it.stance == :missing and terms.can_cover_nothing(journal, it)
+    }
+  }
+
+  claim every issue: Issue {
+    if terms.is_plain_entry(journal, it) and holds_back(result, issue) {
+      limits(journal, it, issue)
     }
   }
 
@@ -173,6 +202,14 @@ fn claiming_marks(journal: Journal, title: Size, it: Entry) -> List<Mark> {
     if calls_incomplete(journal, it, issue) { says(result, :possible, issue) }
   }
 
+  claim every issue: Issue {
+    says(result, :subscribed, issue) == runs_on_to(journal, title, it, issue)
+  }
+
+  claim every issue: Issue {
+    if runs_on_to(journal, title, it, issue) { says(result, :possible, issue) }
+  }
+
   if it.stance == :missing { return [] }
   var marks: List<Mark> = [Mark { evidence: :possible, range: reach(journal, title, it) }]
   if it.stance.is_claim {
@@ -190,6 +227,14 @@ fn claiming_marks(journal: Journal, title: Size, it: Entry) -> List<Mark> {
 
 // An open range ends with the statement's title, or with the one that it starts in if that's later.
 pub fn reach(journal: Journal, title: Size, it: Entry) -> Range {
+  spec possible = dating.possible(journal, it)
+  claim result
+    == if it.is_open and terms.last_in_title(journal, title, it) is some(last) {
+      Range { ..possible, to: Bound { volume: last.volume.last, number: last.number.last } }
+    } else {
+      possible
+    }
+
   stated = dating.possible(journal, it)
   if not it.is_open { return stated }
   first = journal.issues.first_where(issue => stated.covers(issue)) else return stated
@@ -201,5 +246,12 @@ pub fn reach(journal: Journal, title: Size, it: Entry) -> Range {
 
 // Leaves out of the entry's reach what its dates only may cover.
 pub fn sure_reach(journal: Journal, title: Size, it: Entry) -> Range {
+  claim if terms.is_claim(it) and it.is_open {
+    every issue: Issue {
+      runs_on_to(journal, title, it, issue)
+        == (result.covers(issue) or it.has_supplements and result.supplements().covers(issue))
+    }
+  }
+
   Range { ..reach(journal, title, it), window: dating.covered(journal, it).window }
 }

@@ -8,8 +8,8 @@ import ./range { Range }
 import ./repeats
 import ./statement as notation
 import ./terms {
-  is_called_incomplete, is_claimed, is_claimed_by_number, is_limited, is_listed_as_missing,
-  is_written_as_missing, is_questioned, may_be_a_gap,
+  is_called_incomplete, is_claimed, is_claimed_by_number, is_in_open_range, is_limited,
+  is_listed_as_missing, is_written_as_missing, is_questioned, may_be_a_gap,
 }
 import ./words { Unreadable }
 
@@ -66,19 +66,26 @@ pub fn settle(
     }
   }
 
-  // An issue is held only if a statement claims it, and no claim is left out.
+  // An issue is held only if a statement claims it, or it's bound and in an open range. No such
+  // issue is left out.
   claim every at, issue in journal.issues {
-    if is_claimed(journal, statements, issue) {
+    if is_claimed(journal, statements, issue)
+        or bound.has(at) and is_in_open_range(journal, statements, issue) {
       result[at] is not none
     } else {
       result[at] != :held
     }
   }
 
+  claim every at, issue in journal.issues {
+    if is_in_open_range(journal, statements, issue) { result[at] is not none }
+  }
+
   // If the rows are plain, a claim that no gap or doubt bears on is believed.
   claim if terms.are_plain(journal, statements) and terms.are_plain(journal, contents) {
     every at, issue in journal.issues {
-      if is_claimed(journal, statements, issue)
+      if (is_claimed(journal, statements, issue)
+            or bound.has(at) and is_in_open_range(journal, statements, issue))
           and not is_limited(journal, statements, issue)
           and not is_limited(journal, contents, issue) {
         result[at] == :held
@@ -126,14 +133,15 @@ pub fn settle(
   }
 
   marks.append(unexplained_gaps(journal, marks))
-  prove every issue in journal.issues {
-    if evidence.status_of(issue, marks) == :held {
-      evidence.status_of(issue, before) == :held and not has_no_room_for_gap(journal, before, issue)
+  prove every at, issue in journal.issues {
+    if evidence.status_of(issue, marks, bound.has(at)) == :held {
+      evidence.status_of(issue, before, bound.has(at)) == :held
+        and not has_no_room_for_gap(journal, before, issue)
     }
   }
 
-  prove every issue in journal.issues {
-    if evidence.status_of(issue, marks) == :held
+  prove every at, issue in journal.issues {
+    if evidence.status_of(issue, marks, bound.has(at)) == :held
         and (may_be_a_gap(journal, statements, issue) or may_be_a_gap(journal, contents, issue)) {
       says(before, :incomplete, issue)
     }
@@ -160,6 +168,14 @@ pub fn marks_of_all(journal: Journal, statements: [Statement]) -> List<Mark> {
 
   claim every issue: Issue {
     expansion.vouches_for(result, issue) == is_claimed(journal, statements, issue)
+  }
+
+  claim every issue: Issue {
+    says(result, :subscribed, issue) == is_in_open_range(journal, statements, issue)
+  }
+
+  claim every issue: Issue {
+    if is_in_open_range(journal, statements, issue) { says(result, :possible, issue) }
   }
 
   claim every issue: Issue {
@@ -269,6 +285,25 @@ fn by_volume(issues: [Issue]) -> List<[Issue]> {
   }
 
   issues.chunks_by(issue => issue.volume)
+}
+
+// Being bound changes nothing, except that an uncertain issue of an open range may become held.
+pub proof fn binding_only_confirms(
+  journal: Journal,
+  statements: [Statement],
+  contents: [Statement],
+  bound: Set<Size>,
+) {
+  spec before = settle(journal, statements, contents)
+  spec after = settle(journal, statements, contents, bound)
+  claim every at, issue in journal.issues {
+    if after[at] != before[at] {
+      before[at] == :uncertain
+        and after[at] == :held
+        and bound.has(at)
+        and is_in_open_range(journal, statements, issue)
+    }
+  }
 }
 
 // Saying that one issue is missing makes no other issue missing, however its volume is written.

@@ -1,5 +1,5 @@
 // Works out everything that's written about one library's run of one journal.
-import ./binding { Binding }
+import ./binding { Binding, Shelf }
 import ./consortium { Filed, Holding }
 import ./evidence { Status }
 import ./history { Journal }
@@ -34,6 +34,24 @@ pub spec fn contents_of(held: Holding) -> [Statement] {
 
 pub spec fn is_recorded(found: Inventory, issue: Int, status: Status) -> Bool {
   any record in found.records { record.issue == issue and record.status == status }
+}
+
+// Whether a claimed open range takes in the issue, and the only binding to contain it claims it
+// too.
+pub spec fn is_confirmed(
+  journal: Journal,
+  stated: [Statement],
+  bindings: [Binding],
+  at: Size,
+) -> Bool {
+  opaque
+
+  journal.issues.get(at) is some(issue)
+    and terms.is_in_open_range(journal, stated, issue)
+    and any position, it in bindings {
+      binding.is_only_in(journal, bindings, position, at)
+        and is_claimed(journal, it.contents, issue)
+    }
 }
 
 spec fn has_note(notes: [Note], filed: Filed, concern: Concern, words: Str) -> Bool {
@@ -74,11 +92,11 @@ pub fn take_inventory(journal: Journal, held: Holding) -> Inventory {
         or is_listed_as_missing(journal, contents, issue))
   }
 
-  // An issue is held only if a statement claims it and no row says otherwise. If it may be one of
-  // an incomplete volume's gaps, it has to be claimed by number.
+  // An issue is held only if it's claimed or confirmed, and no row says otherwise. If it may be one
+  // of an incomplete volume's gaps, it has to be claimed by number.
   claim every at, issue in journal.issues {
     if is_recorded(result, at, :held) {
-      is_claimed(journal, stated, issue)
+      (is_claimed(journal, stated, issue) or is_confirmed(journal, stated, result.bindings, at))
         and terms.allow_holding(journal, stated, stated, issue)
         and terms.allow_holding(journal, contents, stated, issue)
     }
@@ -101,8 +119,8 @@ pub fn take_inventory(journal: Journal, held: Holding) -> Inventory {
     }
   }
 
-  // Every claimed issue has a record. It's held if the rows are plain, and no gap or doubt bears on
-  // it.
+  // Every claimed issue has a record. One that's claimed or confirmed is held if the rows are
+  // plain, and no gap or doubt bears on it.
   claim every at, issue in journal.issues {
     if is_claimed(journal, stated, issue) {
       any record in result.records { record.issue == at }
@@ -111,12 +129,24 @@ pub fn take_inventory(journal: Journal, held: Holding) -> Inventory {
 
   claim if are_plain(journal, stated) and are_plain(journal, contents) {
     every at, issue in journal.issues {
-      if is_claimed(journal, stated, issue)
+      if (is_claimed(journal, stated, issue) or is_confirmed(journal, stated, result.bindings, at))
           and not is_limited(journal, stated, issue)
           and not is_limited(journal, contents, issue) {
         is_recorded(result, at, :held)
       }
     }
+  }
+
+  // Any issue that isn't confirmed has the record that it would if nothing were.
+  claim every at, settled in holding.settle(journal, stated, contents) {
+    if not is_confirmed(journal, stated, result.bindings, at) {
+      every status: Status { (settled == status) == is_recorded(result, at, status) }
+    }
+  }
+
+  // That's every issue, if there are no bindings or no claimed open range.
+  claim if held.shelved.is_empty() or not terms.has_open_range(stated) {
+    every at in 0..journal.issues.size { not is_confirmed(journal, stated, result.bindings, at) }
   }
 
   // A missing issue is in no binding.
@@ -145,21 +175,17 @@ pub fn take_inventory(journal: Journal, held: Holding) -> Inventory {
 
   statements = held.stated()
   shelved = held.shelved.map(row => row.filed.statement)
-  var statuses = holding.settle(journal, statements, shelved)
+  unconfirmed = holding.settle(journal, statements, shelved)
   bindings = held.bindings()
-  shelf = binding.assign(journal, statuses, bindings)
+  shelf = binding.assign(journal, unconfirmed, bindings)
   var notes = review_rows(journal, held.statements + held.shelved.map(row => row.filed))
 
   // A statement on its own has nothing to be contradicted by.
   if statements.size + bindings.size > 1 {
-    notes.append(compare_rows(journal, held.statements, statuses))
+    notes.append(compare_rows(journal, held.statements, unconfirmed))
   }
 
-  // Confirming an open range only turns uncertain issues into held ones, so the shelf still stands.
-  if not bindings.is_empty() and statements.any(it => it.claims_open_range()) {
-    statuses = holding.settle(journal, statements, shelved, shelf.surely_bound(journal, bindings))
-  }
-
+  statuses = confirm(journal, statements, shelved, bindings, shelf, unconfirmed)
   proof history.all_are_in_order(journal)
   Inventory {
     records: make_records(statuses, shelf.binding_of),
@@ -167,6 +193,102 @@ pub fn take_inventory(journal: Journal, held: Holding) -> Inventory {
     normalized: normal.normalize(journal, statuses),
     notes: notes + shelf.notes,
   }
+}
+
+// Lets the bindings confirm open ranges. That only turns uncertain issues into held ones, so the
+// shelf and the report still stand.
+fn confirm(
+  journal: Journal,
+  statements: [Statement],
+  contents: [Statement],
+  bindings: [Binding],
+  shelf: Shelf,
+  take unconfirmed: List<Status?>,
+) -> List<Status?> {
+  proved require unconfirmed == holding.settle(journal, statements, contents)
+  proved require shelf.binding_of.size == unconfirmed.size == journal.issues.size
+  proved require every at, status in unconfirmed {
+    every position: Size {
+      (shelf.binding_of[at] == position)
+        == (binding.is_present(status) and binding.is_only_in(journal, bindings, position, at))
+    }
+  }
+
+  claim result.size == journal.issues.size
+  claim every at, before in old unconfirmed {
+    result[at] == before
+      or before == :uncertain
+        and result[at] == :held
+        and is_confirmed(journal, statements, bindings, at)
+  }
+
+  claim if are_plain(journal, statements) and are_plain(journal, contents) {
+    every at, issue in journal.issues {
+      if is_confirmed(journal, statements, bindings, at)
+          and not is_limited(journal, statements, issue)
+          and not is_limited(journal, contents, issue) {
+        result[at] == :held
+      }
+    }
+  }
+
+  claim every issue in journal.issues {
+    if issue.kind == :regular
+        and (is_volume_incomplete(journal, statements, issue.volume)
+          or is_volume_incomplete(journal, contents, issue.volume)) {
+      any at, other in journal.issues {
+        terms.is_in_volume(other, issue.volume) and result[at] != :held
+      }
+    }
+  }
+
+  if bindings.is_empty() or not statements.any(it => it.claims_open_range()) { return unconfirmed }
+  bound = shelf.surely_bound(journal, bindings)
+  proof holding.binding_only_confirms(journal, statements, contents, bound)
+  prove every at, issue in journal.issues {
+    if terms.is_in_open_range(journal, statements, issue) { unconfirmed[at] is not none }
+  }
+
+  prove every at, issue in journal.issues {
+    if terms.is_in_open_range(journal, statements, issue) and binding.is_present(unconfirmed[at]) {
+      bound.has(at) == is_confirmed(journal, statements, bindings, at)
+    }
+  } by {
+    if binding.is_present(unconfirmed[at]) {
+      its_binding_confirms(journal, statements, bindings, at, shelf.binding_of[at])
+    }
+  }
+
+  prove every at, issue in journal.issues {
+    if unconfirmed[at] == :missing {
+      is_limited(journal, statements, issue) or is_limited(journal, contents, issue)
+    }
+  } by {
+    terms.gaps_are_limits(journal, statements, issue)
+    terms.gaps_are_limits(journal, contents, issue)
+  }
+
+  holding.settle(journal, statements, contents, bound)
+}
+
+proof fn its_binding_confirms(
+  journal: Journal,
+  statements: [Statement],
+  bindings: [Binding],
+  at: Size,
+  assigned: Size?,
+) {
+  require at < journal.issues.size
+  require every position: Size {
+    (assigned == position) == binding.is_only_in(journal, bindings, position, at)
+  }
+
+  spec issue = journal.issues[at]
+  claim is_confirmed(journal, statements, bindings, at)
+    == (terms.is_in_open_range(journal, statements, issue)
+      and assigned is some(position)
+      and bindings.get(position) is some(it)
+      and is_claimed(journal, it.contents, issue))
 }
 
 fn review_rows(journal: Journal, rows: [Filed]) -> List<Note> {

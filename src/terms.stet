@@ -270,6 +270,38 @@ pub spec fn claims(journal: Journal, it: Entry, issue: Issue) -> Bool {
     and is_dated_between(journal, first_date(journal, it), last_date(it), issue, false)
 }
 
+// The last issue that an open range may take in. That's under the statement's title, or the one
+// that the range starts in if that's later.
+pub spec fn last_in_title(journal: Journal, title: Size, it: Entry) -> Issue? {
+  opaque
+
+  first = try journal.issues.first_where(
+    issue => spans(it, issue) and dates_may_cover(journal, it, issue)
+  )
+  journal.issues.last_where(issue => {
+    spans(it, issue)
+      and dates_may_cover(journal, it, issue)
+      and issue.title <= max(title, first.title)
+  })
+}
+
+// Whether the entry is a claimed open range that covers the issue, before its title ends. The
+// supplements that come with it are those of its volumes.
+pub spec fn runs_on_to(journal: Journal, title: Size, it: Entry, issue: Issue) -> Bool {
+  opaque
+
+  is_past_title = last_in_title(journal, title, it) is some(last)
+    and not is_up_to(issue, last.volume.last, last.number.last)
+    and not (it.has_supplements
+      and issue.kind == :supplement
+      and issue.volume.first <= last.volume.last)
+  is_claim(it)
+    and it.is_open
+    and mentions(it, issue)
+    and dates_cover(journal, it, issue)
+    and not is_past_title
+}
+
 // An issue that's itself called incomplete may lack pages, so that's a doubt too.
 pub spec fn questions(journal: Journal, it: Entry, issue: Issue) -> Bool {
   opaque
@@ -387,6 +419,18 @@ pub spec fn is_questioned(journal: Journal, statements: [Statement], issue: Issu
 pub spec fn is_claimed(journal: Journal, statements: [Statement], issue: Issue) -> Bool {
   any statement in statements {
     any it in entries_of(statement) { claims(journal, it, issue) }
+  }
+}
+
+pub spec fn is_in_open_range(journal: Journal, statements: [Statement], issue: Issue) -> Bool {
+  any statement in statements {
+    any it in entries_of(statement) { runs_on_to(journal, statement.title, it, issue) }
+  }
+}
+
+pub spec fn has_open_range(statements: [Statement]) -> Bool {
+  any statement in statements {
+    any it in entries_of(statement) { is_claim(it) and it.is_open }
   }
 }
 

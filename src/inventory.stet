@@ -245,9 +245,6 @@ fn confirm(
   if bindings.is_empty() or not statements.any(it => it.claims_open_range()) { return unconfirmed }
   bound = shelf.surely_bound(journal, bindings)
   proof holding.binding_only_confirms(journal, statements, contents, bound)
-  prove every at, issue in journal.issues {
-    if terms.is_in_open_range(journal, statements, issue) { unconfirmed[at] is not none }
-  }
 
   prove every at, issue in journal.issues {
     if terms.is_in_open_range(journal, statements, issue) and binding.is_present(unconfirmed[at]) {
@@ -265,7 +262,7 @@ fn confirm(
     }
   } by {
     terms.gaps_are_limits(journal, statements, issue)
-    terms.gaps_are_limits(journal, contents, issue)
+    terms.gaps_are_limits(journal, contents, issue)  // The gap may be in either file.
   }
 
   holding.settle(journal, statements, contents, bound)

@@ -49,7 +49,7 @@ The files are UTF-8 CSV, with just these columns in any order. See example/.
 | gaps | `v.1-40, lacking v.3, v.12 no.3; v.45`, `v.1-40 (v.12 no.3 missing)`, `v.1-40, v.5 lacks no.2, v.9 lacks no.3` |
 | unknown gaps | `v.12 incomplete`, `v.1-40 with gaps`, `v.12 incomplete (has no.1)` |
 | doubt | `v.12?`, `uncertain: v.12` |
-| no end | `v.30-` |
+| no end, which bindings can confirm | `v.30-` |
 
 A list of gaps runs to the next semicolon or closing parenthesis. src/words.stet lists the synonyms.
 A statement with any other word is reported as unreadable. So are some that have two readings, such as
@@ -63,6 +63,18 @@ A line break with more text after it is read by how the text before it ends, ign
   is unreadable, since the line may have been wrapped. That includes `inc.`, but not `?`. Join the two
   lines, or end the first with a semicolon.
 - Any other break is a semicolon.
+
+## Open ranges
+`v.9-` holds v.9, and takes in the rest of its title. Each later issue is held if it's assigned to one
+of that library's bindings, and is otherwise uncertain. So if the title ends at v.12 and v.11 is bound,
+that's `v.9, v.11; uncertain: v.10, v.12`. The range and the binding may each be by number or by date.
+
+- An issue that two bindings list is assigned to neither, and stays uncertain.
+- A supplement is confirmed only if both the range and the binding take it in.
+- Contents that are themselves an open range confirm only their start.
+- Gaps, remarks, wrong years, ambiguous entries and unreadable rows, in either file, hold a bound issue
+  back as they would in a closed range.
+- The report has an `open range` line even if the whole range is bound.
 
 ## Dates
 A date is `1955`, `1955/56`, `Apr. 1955`, `1955:Apr.` or `July/Aug. 1955`. Months are English: in full,
@@ -97,11 +109,18 @@ These are unreadable, and the report says what to write:
 ## Limits
 **`1955-04` is the years 1955 to 2004,** and not April 1955.
 
+**`v.1-12 and Apr. 1955 missing` is unreadable.** Remarks go by what's written, and only the history
+could say whether that date is inside those volumes. Write `v.1-12, lacking Apr. 1955`.
+
 **Among numbers of 1000 or more, a bare year is a number.** In `v.1950-1960, lacking 1955`, it's a
 volume, and so it is in `v.5 no.1200; 1955`. Write `Jan.-Dec. 1955` for the date.
 
 **A binding gets the issues that its dates only may cover,** if no other binding may have them. Where
 the history has no months, a lone `Jan.-June 1950` gets all of 1950, and is reported as a vague date.
+
+**A binding doesn't confirm an issue that it only may have,** though it's assigned the issue. That goes
+for such a date, and for a bare number that could be a volume, like the 11 of `v.10 no.1, 11`. Nor does
+it confirm one that the range only may cover, as `July 1958-` may cover 1958's if they have no months.
 
 **`v.3, v.7 missing` holds v.3,** and isn't reported. Only if the library also claims a longer run
 with v.3 in it, in that row or another, is v.3 uncertain and reported as ambiguous. To lack both,
@@ -136,13 +155,18 @@ history as it's been read. src/terms.stet defines their words, and most of the c
 - **Dates.** A date claims an issue, or lists it as missing, only if it covers it. So it never holds one
   that it only may cover. An issue that a gap's dates may cover is never held. That's for dates alone
   and for the months of a volume, and the next points go by what those cover or may cover too.
-- **Holdings.** An issue is held only if a statement claims it, no row questions it, and every row
-  can be read. An open range claims only its start. Every published issue that's claimed has a record.
-- **Plain claims.** A claimed issue is held if no gap, doubt or incomplete volume bears on it, and all
-  of the rows are plain. `are_plain` has the exact meaning. Roughly, each year is just its volume's,
-  combined numbers are as published, no gap takes a combined volume for two, no bare number could be
-  a volume, no holding could be meant as a gap, no parenthesis has a month or a season, and each gap by
-  date can cover some issue.
+- **Holdings.** An issue is held only if a statement claims it or a binding confirms it, no row
+  questions it, and every row can be read. An open range claims only its start. Every published issue
+  that's claimed has a record.
+- **Open ranges.** An issue is confirmed when a statement's claimed open range covers it before its
+  title ends, and the only binding to contain it claims it too. So a binding never adds a held record
+  for an issue that no statement takes in. Every other issue has the status that it would if nothing
+  were confirmed, and that's all of them if there are no bindings or no claimed open range.
+- **Plain claims.** A claimed or confirmed issue is held if no gap, doubt or incomplete volume bears on
+  it, and all of the rows are plain. `are_plain` has the exact meaning. Roughly, each year is just its
+  volume's, combined numbers are as published, no gap takes a combined volume for two, no bare number
+  could be a volume, no holding could be meant as a gap, no parenthesis has a month or a season, and
+  each gap by date can cover some issue.
 - **Incomplete volumes.** If a statement calls a volume or a closed range incomplete, its issues are
   uncertain, apart from those that are listed as missing or claimed by number. If an open range or a
   binding is incomplete, its issues aren't held unless they're claimed by number. An incomplete
@@ -170,9 +194,9 @@ Only tested:
 - Parsing statements and histories. Parsing decides which entries are gaps, so it's only tested that
   one missing issue takes no others with it.
 - Gathering a library's rows across title changes, and apart from other libraries and journals.
-- Whether a claim is held or uncertain where a row isn't plain, or where it names an issue of an
-  incomplete volume. That includes checking years, checking an issue's month, finding ambiguous
-  entries, and doubting the years of a gap that can cover no issue.
+- Whether a claimed or confirmed issue is held or uncertain where a row isn't plain, or where it's
+  named in an incomplete volume. That includes checking years, checking an issue's month, finding
+  ambiguous entries, and doubting the years of a gap that can cover no issue.
 - That a history's months change nothing for a statement with no month, season or date alone.
 - Which issues are uncertain after the start of an open range, and that an issue which no row could
   mean has no record.
@@ -184,8 +208,10 @@ All four files, apart from the report's details, are also compared with a plain 
 histories with combined issues and volumes, supplements and a title change, and statements and
 bindings with years, open ranges and gaps in volumes that were never combined. Bare issue numbers, a
 range's own years, combined issue numbers in a statement, parenthesized lists and line breaks are left
-to other tests. A second model checks the records and concerns of dates, with one entry in each row.
+to other tests. A second model checks the records and concerns of dates, with one entry in each row,
+and what bindings confirm by date.
 
 Four million records and a million bindings take about 9 seconds and 700 MB, or 12 seconds and 900 MB
 if they're given by date. The time for one library's journal grows with its issues times its entries: a
-daily of 45,000 issues in 1,800 bindings takes about 3 seconds, or 4 by date.
+daily of 45,000 issues in 1,800 bindings takes about 3 seconds, or 4 by date. Confirming an open range
+can add up to half as much again.

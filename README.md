@@ -140,33 +140,41 @@ them, a held issue becomes uncertain where a binding is incomplete and no other 
 its gap.
 
 ## What's proved and what's tested
-The proofs start from one library's rows about one journal, as they've been parsed, and from the
-history as it's been read. src/terms.stet defines their words, and most of the claims are on
-`take_inventory` in src/inventory.stet. These are proved of the records:
-- **Gaps.** An issue is missing exactly when a statement or a binding's contents lists it as missing,
-  so it's never held. A gap of one volume number and one issue number lists just the issue that bears
-  them. An issue that such numbers name at either end of a longer gap is never held. Unless an end is
-  written with a combined volume, nor is one that any of its numbers puts between them. Both are only
-  tested of issues that a volume's months leave out.
-- **Gaps in a volume that was never combined.** If v.7 and v.8 came out separately, a gap such as
-  `lacking v.7/8 no.2` lists nothing as missing, and none of their issues is held, or none of their
-  supplements if it names those. So a gap of one issue number lacks one issue at most, however its
-  volume is written.
-- **Dates.** A date claims an issue, or lists it as missing, only if it covers it. So it never holds one
-  that it only may cover. An issue that a gap's dates may cover is never held. That's for dates alone
-  and for the months of a volume, and the next points go by what those cover or may cover too.
-- **Holdings.** An issue is held only if a statement claims it or a binding confirms it, no row
-  questions it, and every row can be read. An open range claims only its start. Every published issue
-  that's claimed has a record.
-- **Open ranges.** An issue is confirmed when a statement's claimed open range covers it before its
-  title ends, and the only binding to contain it claims it too. So a binding never adds a held record
-  for an issue that no statement takes in. Every other issue has the status that it would if nothing
-  were confirmed, and that's all of them if there are no bindings or no claimed open range.
+**Reading the files is only tested.** The proofs start from one library's rows about one journal, after
+they've been parsed into entries, such as `v.1-40` or `lacking v.12 no.3`. If a gap or an incomplete
+volume is misread as a holding, no proof keeps its issues from being held. REVIEWS.md has such cases.
+A title that restarts its numbering, or comes from a split, is another journal.
+
+These are proved. Most of the claims are on `take_inventory` in src/inventory.stet, and src/terms.stet
+defines their words.
+- **Gaps.** An issue is missing exactly when a statement or a binding lists it as missing, and then it's
+  never held. `lacking v.12 no.3` lists just that issue. A longer gap keeps the issues at its ends and
+  between them from being held, unless its months leave them out. If an end is written with a combined
+  volume, as in `v.5/6 no.3-v.7`, that's proved just of the issues that the gap makes missing.
+- **Gaps in a volume that was never combined.** If v.7 and v.8 came out separately,
+  `lacking v.7/8 no.2` makes nothing missing, and none of their issues is held. The same goes for their
+  supplements, if the gap names those. So a gap of one issue number lacks one issue at most.
+- **Dates.** A date holds an issue, or makes it missing, only if it surely covers it. An issue that a
+  gap's date may cover is never held. Months after a volume count only within the entry's volumes, so
+  `lacking v.5 (May-Aug. 1954)` says nothing of a May issue in v.4.
+- **Holdings.** An issue is held only if a statement claims it or a binding confirms it. It's never held
+  if a row calls it uncertain, calls that one issue incomplete by its number, or can't be read. Every
+  published issue that's claimed has a record.
+- **Open ranges.** An open range claims only its start. A later issue is confirmed if a statement's
+  claimed range surely covers it, it's in just one binding, and that binding surely has it. So a binding
+  never adds a held record for an issue that no statement takes in. Confirming stops at the end of the
+  title, apart from the supplements of a volume that two titles share. It changes no other issue's
+  status, and changes nothing if there are no bindings or no claimed open range.
 - **Plain claims.** A claimed or confirmed issue is held if no gap, doubt or incomplete volume bears on
-  it, and all of the rows are plain. `are_plain` has the exact meaning. Roughly, each year is just its
-  volume's, combined numbers are as published, no gap takes a combined volume for two, no bare number
-  could be a volume, no holding could be meant as a gap, no parenthesis has a month or a season, and
-  each gap by date can cover some issue.
+  it, and all of the library's rows about the journal, in both files, are plain.
+  `v.1-40, lacking v.12 no.3` is plain. `are_plain` has the exact meaning, but roughly, these aren't:
+  - a year in parentheses that isn't just its volume's, as in `v.1-6 (1941-1947)`, or a month or a
+    season there
+  - a bare issue number in a list, as in `v.12 no.1-2, 4`
+  - numbers that are combined or split otherwise than they were published
+  - a holding that could be meant as a gap, or a gap by date that can cover no issue
+  - a holding with a closing remark in its clause, as in `v.1-40 (v.12 no.3 missing)`, if that file has
+    another row about the library's journal
 - **Incomplete volumes.** If a statement calls a volume or a closed range incomplete, its issues are
   uncertain, apart from those that are listed as missing or claimed by number. If an open range or a
   binding is incomplete, its issues aren't held unless they're claimed by number. An incomplete
@@ -174,13 +182,16 @@ history as it's been read. src/terms.stet defines their words, and most of the c
 - **One record each.** Every record is of an issue in the history, and no two share a number, so a
   combined issue counts once. A range takes in a combined issue or volume by any of its numbers, and
   otherwise leaves it out. Within a combined volume, just the issue numbers are compared.
-- **Bindings.** A missing issue is in no binding. Any other is in a binding exactly when that's the
-  only one whose contents, expanded like a statement, leave it held or uncertain.
-- **The report.** There's a finding, with its input line, for each row that can't be read, and each
-  incomplete entry, uncertain entry and claimed open range. So there is if the history lacks one of an
-  entry's ends, a volume between them, or a number in a run within one volume. So there is for an entry
-  that only may cover some issue, for dates that can cover none, and for dates alone that take in a year
-  with none.
+- **Bindings.** A missing issue is in no binding. A held or uncertain one is assigned to a binding exactly
+  when that binding contains it and no other does. A binding contains the issues that its contents, read
+  as a statement, leave held or uncertain. That those include no stray issue is only tested.
+- **The report** has a finding for each of these:
+  - a row that can't be read
+  - an incomplete entry, an uncertain entry or a claimed open range
+  - an entry with an end that was never published, or that counts through such a volume, or through
+    such an issue number within one volume
+  - an entry that only may cover some issue
+  - dates that can cover no issue, and dates alone that take in a year with none
 
 Two things are proved of the output. The register's rows for a library and journal, read as CSV, say
 just what its records do. And a run writes only one folder, and never asks to replace one.
@@ -191,16 +202,16 @@ those statements, under the same libraries and titles. A history in which two is
 is refused.
 
 Only tested:
-- Parsing statements and histories. Parsing decides which entries are gaps, so it's only tested that
-  one missing issue takes no others with it.
+- Parsing statements, bindings and histories. That decides which entries a word such as "missing" or
+  "incomplete" is about, so it's only tested that one missing issue takes no others with it.
 - Gathering a library's rows across title changes, and apart from other libraries and journals.
-- Whether a claimed or confirmed issue is held or uncertain where a row isn't plain, or where it's
-  named in an incomplete volume. That includes checking years, checking an issue's month, finding
-  ambiguous entries, and doubting the years of a gap that can cover no issue.
+- That a wrong year, an issue's wrong month or an ambiguous entry keeps issues from being held, bound
+  or not, and that a gap which can cover no issue puts its years in doubt.
+- That a claimed or confirmed issue is held where a row isn't plain, or where it's claimed by number
+  in an incomplete volume.
 - That a history's months change nothing for a statement with no month, season or date alone.
-- Which issues are uncertain after the start of an open range, and that an issue which no row could
-  mean has no record.
-- The report's other concerns, its wording, and that it has no needless lines.
+- That an issue which no row could mean has no record, such as one past the end of an open range's title.
+- The report's other concerns, its wording, its line numbers, and that it has no needless lines.
 - Putting the register's rows together into one file, and writing volumes.csv and report.csv.
 - That the folder appears whole or not at all after a crash.
 

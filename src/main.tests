@@ -623,6 +623,32 @@ test "so does a row that can't be read" with scenarios {
   )
 }
 
+// Expects one library's rows about the quarterly with months to give this normalized statement and
+// these concerns.
+fn expect_rows(rows: [Str], normalized: Str, reported: [Text]) {
+  cell: Text = if normalized.has(',') { "\"{normalized}\"" } else { normalized }
+  statements = rows.map(it => "Ash,q,\"{it}\"\n").join("")
+  expect_confirmed(dated_history(has_months: true), statements, "", ["Ash,q,{cell}"], reported)
+}
+
+test "a partial run doesn't hold the issues that its list leaves out" with scenarios {
+  (text, normalized, lines) = each(
+    ("v.12 (partial: v.12 no.1-2)", "uncertain: v.12", 2),
+    ("v.10-12 (scattered issues: v.10 no.1, v.11 no.3)", "uncertain: v.10-v.12", 3),
+    ("v.10-12 (scattered issues: Jan. 1959, Apr. 1960)", "uncertain: v.10-v.12", 3),
+    (
+      "v.12 (incomplete: v.12 no.3 missing)",
+      "uncertain: v.12:no.1-no.2, v.12:no.4; lacking: v.12:no.3",
+      1,
+    ),
+    ("v.1-9, v.12 (partial: v.12 no.1-2)", "v.1-v.9; uncertain: v.12", 2),
+    ("v.10-12; scattered issues: v.10 no.1", "uncertain: v.10-v.12", 2),
+    ("v.1-9, scattered issues: v.10 no.1", "v.1-v.9; uncertain: v.10:no.1", 1),
+    ("v.1-12 (incomplete: v.3, v.7)", "v.1-v.2, v.4-v.6, v.8-v.12; uncertain: v.3, v.7", 2),
+  )
+  expect_rows([text], normalized, List.filled(lines, "incomplete"))
+}
+
 test "a history with too few months is a bad file" with scenarios {
   with_statements("Ash,q,v.1\n", () => {
     write_file(

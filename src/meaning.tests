@@ -17,16 +17,27 @@ fn part_words(part: Part) -> Text {
   if part == supplement { "suppl.1" } else { "no.{part}" }
 }
 
+// The months of no.1-4.
+const months: List<Text> = ["Jan", "Apr", "Jul", "Oct"]
+
 // `meant` takes a volume and a part.
 fn expect_reading(text: Str, concerns: [Concern], meant: fn(Int, Int) -> Status?) {
-  known = history.read_history(quarterly_history("1-4, suppl.1"))
-  members = consortium.read_statements(known, "library,journal,statement\nAsh,q,\"{text}\"\n")
+  expect_rows([text], [], concerns, meant)
+}
+
+// The same, for a library's statements and the contents of its one binding.
+fn expect_rows(rows: [Str], contents: [Str], concerns: [Concern], meant: fn(Int, Int) -> Status?) {
+  known = history.read_history(quarterly_history("1-4, suppl.1", months.join(", ")))
+  statements = rows.map(row => "Ash,q,\"{row}\"\n").join("")
+  bindings = contents.map(row => "Ash,q,1,\"{row}\"\n").join("")
+  var members = consortium.read_statements(known, "library,journal,statement\n{statements}")
+  members.read_bindings(known, "library,journal,binding,contents\n{bindings}")
   found = inventory.take_inventory(known.journals[0], members.holdings.values()[0])
   statuses = Map.of(found.records, record => (record.issue, record.status))
   var misread = List<Text>()
   for at, issue in known.journals[0].issues {
     if statuses.get(at) != meant(at / supplement + 1, at % supplement + 1) {
-      misread.push("{issue.label()} in '{text}'")
+      misread.push("{issue.label()} in {statements}{bindings}")
     }
   }
 
@@ -228,12 +239,81 @@ test "a word for a gap beside one for 'incomplete' names no gap" {
   })
 }
 
+// Where a remark stands after a list, and whether it would cover all of that if it stood alone.
+table Setting | before: Str | after: Str | covers_all: Bool {
+  enclosed    | " ("        | ")"        | false
+  comma       | ", "        | ""         | true
+  semicolon   | "; "        | ""         | true
+}
+
 test "a word for 'incomplete' between a volume and its issues leaves all of it uncertain" {
   remark = "{each(words_for_incomplete)}{each(":", "")} {each("no.3", "nos. 1-2")}"
-  text = "v.1-4, v.5{each(" ({remark})", ", {remark}", "; {remark}")}"
-  expect_reading(text, [:incomplete, :incomplete], (number, part) => {
+  setting = each(Setting.all)
+  concerns = List.filled(if setting.covers_all { 3 } else { 2 }, Concern.incomplete)
+  expect_reading("v.1-4, v.5{setting.before}{remark}{setting.after}", concerns, (number, part) => {
     if part == supplement or number > 5 { return none }
-    if number == 5 { :uncertain } else { :held }
+    if number == 5 or setting.covers_all { :uncertain } else { :held }
+  })
+}
+
+type IssueNumber = Int where 1 <= it <= 4
+type Naming = by_number | by_month | by_volume_and_month
+
+fn Naming.words(self, volume: Int, number: IssueNumber) -> Text {
+  date = "{months[number - 1]}. {1949 + volume}"
+  match self {
+    :by_number => "v.{volume} no.{number}"
+    :by_month => date
+    :by_volume_and_month => "v.{volume} ({date})"
+  }
+}
+
+data Listed { volume: Volume, number: IssueNumber, naming: Naming }
+
+fn Listed.words(self) -> Text { @naming.words(@volume, @number) }
+
+fn Listed.is_at(self, volume: Int, part: Int) -> Bool { @volume == volume and @number == part }
+
+test "listing some issues of an incomplete run never holds the others" (
+  inside: Listed,
+  others: List<Listed>,
+  setting: Setting,
+  wording: u8,
+) {
+  // The run is v.1-12, in two entries unless that issue is in v.1.
+  earlier: Text = if inside.volume == 1 { "" } else { "v.1-{inside.volume - 1}, " }
+  listed = others.first_items(1) + [inside] + others.last_items(others.size / 2)
+  list = listed.map(it => it.words()).join(", ")
+  word = words_for_incomplete[Int(wording) % words_for_incomplete.size]
+  text = "{earlier}v.{inside.volume}-12{setting.before}{word}: {list}{setting.after}"
+  covered = if setting.covers_all and inside.volume > 1 { 2 } else { 1 }
+  concerns = List.filled(covered + listed.size, Concern.incomplete)
+  for is_bound in [false, true] {
+    (row, contents): (Str, List<Str>) = if is_bound { ("v.1-12", [text]) } else { (text, []) }
+    overruled: List<Concern> = if is_bound { [:contradicted] } else { [] }
+    expect_rows([row], contents, concerns + overruled, (volume, part) => {
+      if part == supplement { return none }
+      is_covered = setting.covers_all or volume >= inside.volume
+      if is_covered or listed.any(it => it.is_at(volume, part)) { :uncertain } else { :held }
+    })
+  }
+}
+
+test "a list that's written outside the run, or has no issue, leaves the run held" {
+  (run, list, first, last) = each(
+    ("v.1-v.9 no.2", "v.9 no.3-4", (9, 3), (9, 4)),
+    ("v.1-v.9 no.2", "v.10 (Jan. 1959)", (10, 1), (10, 1)),
+    ("v.1-v.9 (Apr. 1958)", "v.9 (July 1958)", (9, 3), (9, 3)),
+    ("1950-June 1958", "July 1958", (9, 3), (9, 3)),
+    ("v.1-v.9 no.2", "v.3", (3, 1), (3, 4)),
+    ("v.1-v.9 no.2", "1952", (3, 1), (3, 4)),
+    ("v.1-v.9 no.2", "v.3 suppl.1", (3, supplement), (3, supplement)),
+  )
+  setting = each(Setting.all)
+  text = "{run}{setting.before}partial: {list}{setting.after}"
+  expect_reading(text, [:incomplete], (volume, part) => {
+    if first <= (volume, part) and (volume, part) <= last { return :uncertain }
+    if part != supplement and (volume, part) <= (9, 2) { :held } else { none }
   })
 }
 

@@ -318,7 +318,56 @@ fn Entry.takes_in(self, other: Entry) -> Bool {
   @drawn.has_supplements() and @from.0 <= other.from.0 <= @to.0
 }
 
-data Row { is_filed_as_renamed: Bool, binding: BindingId, entries: List<Entry> = [] }
+// The `entries` say what the `words` come to, so a later remark may have changed the first.
+data Row {
+  is_filed_as_renamed: Bool,
+  binding: BindingId,
+  words: Text = "",
+  entries: List<Entry> = [],
+  list_start: Size? = none,  // the entry whose leading word is still in force
+}
+
+fn Row.add(edit self, take it: Entry) {
+  if not @entries.is_empty() {
+    @words += if it.drawn.follows_comma() { ", " } else { "; " }
+  }
+
+  @words += it.words()
+  if it.drawn.is_wordy and it.drawn.says != :has {
+    @list_start = @entries.size
+  } else if not it.drawn.follows_comma() {
+    @list_start = none
+  }
+
+  @entries.push(it)
+  if @entries[0].drawn.says == :has and @lists_issues_of_holdings() {
+    @entries[0].drawn.says = :incomplete
+  }
+}
+
+// Whether "incomplete:" heads a list that has an issue, and isn't wholly outside what's before it.
+fn Row.lists_issues_of_holdings(self) -> Bool {
+  start = @list_start else return false
+  (earlier, list) = (@entries[..start], @entries[start..])
+  list[0].drawn.says == :incomplete
+    and list.any(it => it.drawn.place is :issue(_, _) | :run(_, _, _, _))
+    and earlier.any(run => run.drawn.says != :lacks and list.any(it => run.meets(it)))
+}
+
+// Whether two entries have anything in common, by their numbers.
+fn Entry.meets(self, other: Entry) -> Bool {
+  if @drawn.is_supplement() == other.drawn.is_supplement()
+      and @from <= other.to
+      and other.from <= @to {
+    return true
+  }
+
+  both = [@drawn, other.drawn]
+  both.any(it => it.has_supplements())
+    and both.all(it => it.has_supplements() or it.is_supplement())
+    and @from.0 <= other.to.0
+    and other.from.0 <= @to.0
+}
 
 fn World.rows(self, claims: [Claim]) -> List<Row> {
   var rows = List<Row>()
@@ -331,7 +380,7 @@ fn World.rows(self, claims: [Claim]) -> List<Row> {
     }
 
     edit row = rows[rows.size - 1]
-    row.entries.push(@entry(it, row.is_filed_as_renamed))
+    row.add(@entry(it, row.is_filed_as_renamed))
   }
 
   rows
@@ -339,15 +388,6 @@ fn World.rows(self, claims: [Claim]) -> List<Row> {
 
 fn Row.journal(self) -> Str {
   if @is_filed_as_renamed { "B" } else { "A" }
-}
-
-fn Row.words(self) -> Text {
-  var words = @entries[0].words()
-  for it in @entries[1..] {
-    words += "{if it.drawn.follows_comma() { "," } else { ";" }} {it.words()}"
-  }
-
-  words
 }
 
 // Whether the row's claim to hold something may be meant as a gap in another row's run.
@@ -444,13 +484,12 @@ fn Model.binding_of(self, issue: Published) -> BindingId? {
 }
 
 fn Model.statements_file(self) -> Text {
-  "library,journal,statement\n"
-    + @rows.map(row => "Ash,{row.journal()},\"{row.words()}\"\n").join("")
+  "library,journal,statement\n" + @rows.map(row => "Ash,{row.journal()},\"{row.words}\"\n").join("")
 }
 
 fn Model.bindings_file(self) -> Text {
   "library,journal,binding,contents\n"
-    + @shelved.map(row => "Ash,{row.journal()},{row.binding},\"{row.words()}\"\n").join("")
+    + @shelved.map(row => "Ash,{row.journal()},{row.binding},\"{row.words}\"\n").join("")
 }
 
 // Returns the register of these issues, each in the binding that `binding_of` gives.
@@ -552,7 +591,7 @@ fn Model.report(self) -> Set<Text> {
       lines.push(row.report_line("statements", at, "ambiguous", first.place_words))
     } else if @world.verdicts([row])
         .any((issue, alone) => alone == :held and @verdicts[issue] != :held) {
-      lines.push(row.report_line("statements", at, "contradicted", row.words()))
+      lines.push(row.report_line("statements", at, "contradicted", row.words))
     }
   }
 

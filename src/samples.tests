@@ -20,11 +20,17 @@ pub fn soil() -> Journal { history.read_history(soil_history).journals[0] }
 // Returns a statement that's filed under the journal's first title.
 pub fn stated(text: Str) -> Statement { Statement(0, text) }
 
-// The journal q, from v.1 (1950) to v.12 (1961). Every volume has these issues.
-pub fn quarterly_history(issues: Str = "1-4") -> Text {
-  var text = "journal,title,continues,volume,year,issues\n"
+// The journal q, from v.1 (1950) to v.12 (1961). Every volume has these issues and months.
+pub fn quarterly_history(issues: Str = "1-4", months: Str = "") -> Text {
+  (column, cell): (Str, Text) = if months.is_empty() {
+    ("", "")
+  } else {
+    (",months", ",\"{months}\"")
+  }
+
+  var text = "journal,title,continues,volume,year,issues{column}\n"
   for volume in 1..=12 {
-    text += "q,Quarterly,,{volume},{1949 + volume},\"{issues}\"\n"
+    text += "q,Quarterly,,{volume},{1949 + volume},\"{issues}\"{cell}\n"
   }
 
   text

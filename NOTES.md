@@ -114,6 +114,11 @@ Statements
   ambiguous. `lacking v.5/6 no.3-v.7` doesn't.
 - A word for "incomplete" between a volume and its issues, as in `v.12 (partial: no.1-2)`, leaves the
   whole volume uncertain.
+- A word for "incomplete" that heads a list with an issue or a month in it also covers what it would if
+  the list were left out. So `v.1-9, v.12 (partial: v.12 no.1)` holds v.1-9, and
+  `v.1-9, v.12, partial: no.1` holds nothing. Each entry that it covers gets one `incomplete` line.
+- It doesn't if the list, as written, is wholly outside the earlier holdings, firm or vague, as in
+  `v.1-9, scattered issues: v.10 no.1`. Dates alone never count as outside numbers, nor the reverse.
 - An issue that's itself called incomplete is uncertain. So is all of an incomplete volume if every
   one of its issues is claimed by number.
 - A supplement that's claimed only by `with supplements` is uncertain if its volume is lacking,

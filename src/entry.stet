@@ -69,6 +69,11 @@ pub fn Citation.range(self) -> Range { span_of(self, self) }
 
 pub fn Citation.is_whole_volume(self) -> Bool { @kind == :regular and @number is none }
 
+pub fn Citation.is_issue_or_month(self) -> Bool {
+  has_month = @dates?.from.months is not none or @dates?.to.months is not none
+  @kind == :regular and (@number is not none or has_month)
+}
+
 // Returns the dates that narrow a volume. Those of an issue only describe it.
 pub fn Citation.narrowing(self) -> Period? {
   if @is_whole_volume() { @dates?.value } else { none }
@@ -219,6 +224,32 @@ fn Citation.lasts_through(self, other: Citation) -> Bool {
 
   own = @number else return true
   other.number is some(its) and own.last >= its.first
+}
+
+// Whether the two could have an issue in common, going by the numbers and dates as they're written.
+pub fn Entry.may_overlap(self, other: Entry) -> Bool {
+  share_volume =
+    not @ends_before(other, by_volume: true) and not other.ends_before(self, by_volume: true)
+
+  // Supplements come with every volume that the entry touches.
+  if @from.kind != other.from.kind {
+    return (@has_supplements or other.has_supplements) and share_volume
+  }
+
+  if @has_supplements and other.has_supplements { return share_volume }
+  not @ends_before(other) and not other.ends_before(self)
+}
+
+fn Entry.ends_before(self, other: Entry, by_volume: Bool = false) -> Bool {
+  if @is_open or @is_by_date != other.is_by_date { return false }
+  (end, start) = (@to, other.from)
+  if not @is_by_date and (by_volume or not end.volume.overlaps(start.volume)) {
+    return end.volume.last < start.volume.first
+  }
+
+  if end.number is some(last) and start.number is some(first) { return last.last < first.first }
+  (some(last), some(first)) = (end.dates?.to, start.dates?.from) else return false
+  last.last_month() < first.first_month()
 }
 
 pub fn Entry.citations(self) -> List<Citation> {

@@ -327,7 +327,8 @@ data Row {
   list_start: Size? = none,  // the entry whose leading word is still in force
 }
 
-fn Row.add(edit self, take it: Entry) {
+fn Row.add(edit self, world: World, drawn: Claim) {
+  it = world.entry(drawn, @is_filed_as_renamed)
   if not @entries.is_empty() {
     @words += if it.drawn.follows_comma() { ", " } else { "; " }
   }
@@ -341,7 +342,8 @@ fn Row.add(edit self, take it: Entry) {
 
   @entries.push(it)
   if @entries[0].drawn.says == :has and @lists_issues_of_holdings() {
-    @entries[0].drawn.says = :incomplete
+    @entries[0] =
+      world.entry(Claim { ..@entries[0].drawn, says: :incomplete }, @is_filed_as_renamed)
   }
 }
 
@@ -380,7 +382,7 @@ fn World.rows(self, claims: [Claim]) -> List<Row> {
     }
 
     edit row = rows[rows.size - 1]
-    row.add(@entry(it, row.is_filed_as_renamed))
+    row.add(self, it)
   }
 
   rows

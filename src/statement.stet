@@ -18,6 +18,7 @@ type Parser {
   clause: Size = 0,
   largest_number: Int = 0,
   unclear: List<UnclearStance> = [],
+  led_entries: List<Size> = [],            // those that directly follow a leading remark
   subjects_among_gaps: Set<Size> = Set(),  // entries like v.9 in "lacking v.3, v.9 lacks no.3"
 
   // For the v.9 of "v.5 and v.9", and each entry that takes its volume, the position of v.5.
@@ -44,22 +45,29 @@ fn Parser.read_list(edit self, is_in_parentheses: Bool, skips_first_remark: Bool
   // The list goes on from the entry at `previous`, and a closing remark may cover those in `group`.
   // Neither is changed by a list in parentheses.
   var previous = Size.of(@entries.size - 1), group = List<Size>()
+  var partial: PartialList? = none
   loop {
     start = @tokens[@at].start
     is_exception = @peek() == :except
     is_led = @is_leading_remark()
     is_attached = is_unseparated or is_in_parentheses and group.is_empty()
+    is_applied = skips_first_remark and @tokens[@at - 1].word == :open
     if @read_leading_remark() is some(led) {
       if previous is some(subject) { @weigh_subject(subject, led) }
       stance = led
       joint = :apart
+      partial = if led == :incomplete and not is_applied {
+        PartialList { start: @entries.size }
+      } else {
+        none
+      }
     } else if stance == :missing and @is_volume_with_own_gap() {
       @subjects_among_gaps.add(@entries.size)
       stance = :held
       joint = :apart
     }
 
-    if skips_first_remark and @tokens[@at - 1].word == :open {
+    if is_applied and not is_led {
       @at += 1
     } else if @peek().stance() is some(remark) {
       @read_general_remark(remark)
@@ -78,6 +86,10 @@ fn Parser.read_list(edit self, is_in_parentheses: Bool, skips_first_remark: Bool
       @read_trailing_remarks(group, is_in_parentheses)
       has_own_remark = is_led or @entries[at].has_closing_remark
       if has_own_remark and (is_attached or shares_volume) { @check_gap_is_not_in_a_gap(at, start) }
+      if edit partial is some(list) {
+        list.add(@entries[at], @entries)
+        if list.is_about_holdings() { @cover_claims_before(list.start, :incomplete) }
+      }
     }
 
     joint = @read_joint()
@@ -88,9 +100,10 @@ fn Parser.read_list(edit self, is_in_parentheses: Bool, skips_first_remark: Bool
 
     // "v.1-10, lacking v.3; v.12-20" goes back to holdings, but "lacking v.3; v.7" never had any.
     if is_in_parentheses { continue }
+    follows_holdings = partial.take()?.is_about_holdings() == true or @starts_with_holdings()
     if @has_listed_holdings() {
       stance = :held
-    } else if @leaves_vague_holdings() {
+    } else if follows_holdings and @leaves_vague_holdings() {
       if stance != :held { @check_number_is_outside_dates() }
       stance = :held
     }
@@ -101,12 +114,12 @@ fn Parser.has_listed_holdings(self) -> Bool {
   any at, it in @entries { it.stance.is_claim and not @subjects_among_gaps.has(at) }
 }
 
+fn Parser.starts_with_holdings(self) -> Bool {
+  @tokens[0].word is :volume | :number(_) | :month(_) and @entries[0].stance != :missing
+}
+
 // After "v.1-5 incomplete, lacking v.3;", v.4 would be another gap, but v.7 is a new holding.
 fn Parser.leaves_vague_holdings(self) -> Bool {
-  if @tokens[0].word is not :volume | :number(_) | :month(_) or @entries[0].stance == :missing {
-    return false
-  }
-
   if @peek_period() is some(dates) {
     return not @entries.any(it => it.stance != :missing and it.has_years(dates.from.years))
   }
@@ -255,6 +268,7 @@ fn Parser.read_leading_remark(edit self) -> Stance? {
     fail @problem("write v. or no. before this number, since it could be either")
   }
 
+  @led_entries.push(@entries.size)
   stance
 }
 
@@ -283,12 +297,29 @@ fn Parser.read_general_remark(edit self, remark: Stance) {
     fail @problem("say which volumes this is about")
   }
 
-  @check_holdings_are_given_one_way()
+  @cover_claims_before(@entries.size, remark)
   @at += 1
-  for edit it in @entries {
+}
+
+fn Parser.cover_claims_before(edit self, end: Size, remark: Stance) {
+  @check_holdings_are_given_one_way()
+  for edit it in @entries[..end] {
     if it.stance.is_claim { it.stance = remark }
   }
 }
+
+// What's been read of a list that a word for "incomplete" heads. `start` is its first entry.
+data PartialList { start: Size, has_issue: Bool = false, meets_holdings: Bool = false }
+
+fn PartialList.add(edit self, listed: Entry, entries: [Entry]) {
+  @has_issue = @has_issue or listed.citations().any(cited => cited.is_issue_or_month())
+  @meets_holdings =
+    @meets_holdings or entries[..@start].any(it => it.stance != :missing and it.may_overlap(listed))
+}
+
+// The list of "v.10-12, scattered issues: v.10 no.1" may be all that the library has of that run,
+// so its word also covers what it would if it stood alone.
+fn PartialList.is_about_holdings(self) -> Bool { @has_issue and @meets_holdings }
 
 fn Parser.read_trailing_remarks(edit self, group: [Size], is_in_parentheses: Bool) {
   last = @entries.size - 1
@@ -324,11 +355,12 @@ fn Parser.read_trailing_remarks(edit self, group: [Size], is_in_parentheses: Boo
 }
 
 // Looks ahead for a remark that opens a parenthesis and is about just the group before it. It is in
-// "v.1-10, v.12 (incomplete, has no.1)", but not if the parenthesis names another volume.
+// "v.1-10, v.12 (incomplete, has no.1)", but not if the parenthesis names another volume,
+// apart from those in the remark's own list.
 fn Parser.peek_opening_remark(self, group: [Size]) -> Stance? {
-  if @peek() != :open or @is_leading_remark(1) { return none }
-  remark = try @peek(1).stance()
-  if remark == :missing { return none }
+  if @peek() != :open { return none }
+  (remark, heads_list) = (try @peek(1).stance(), @is_leading_remark(1))
+  if remark == :missing or heads_list and remark != :incomplete { return none }
 
   // Only parsing the parenthesis can show which of its numbers are volumes.
   var ahead = Parser {
@@ -340,9 +372,14 @@ fn Parser.peek_opening_remark(self, group: [Size]) -> Stance? {
   }
 
   ahead.read_list(is_in_parentheses: true)
+  list_end = if heads_list { ahead.led_entries.get(1) else ahead.entries.size } else { 1 }
+  var list = PartialList { start: @entries.size }
+  for it in ahead.entries[1..list_end] { list.add(it, @entries) }
+  if heads_list and not list.is_about_holdings() { return none }
+
   subjects = @covered_by_remark(group).map(at => @entries[at])
   covered = subjects.filter(it => not it.is_by_date).map(it => it.range())
-  is_within = ahead.entries[1..].all(it => {
+  is_within = ahead.entries[list_end..].all(it => {
     if it.years() is some(years) {
       return every year in years.first..=years.last {
         subjects.any(subject => subject.has_years(Span.single(year)))

@@ -99,7 +99,12 @@ test "a parenthesis doesn't change how the list around it is read" {
 
 test "a remark after a parenthesis is about the volume before it" {
   rest = each(", lacking no.2", "; except suppl.1", ", partial: no.1-2")
-  expect parse("v.5 (v.7){rest}") fails Unreadable { at: 5, .. }
+  if rest.contains("partial") {
+    expect parse("v.5 (v.7){rest}")[..2] == parse("v.5 (v.7), partial")
+  } else {
+    expect parse("v.5 (v.7){rest}") fails Unreadable { at: 5, .. }
+  }
+
   entries = parse("v.5 (no.4 missing){rest}")
   expect [entries[0], entries[2]][..] == parse("v.5{rest}")
 }
@@ -197,6 +202,33 @@ test stances {
   "v.1, v.7 and v.9 (incomplete, lacking v.7 no.4-v.9 no.1)" => "incomplete incomplete incomplete missing"
   "v.1, v.7- (incomplete, lacking v.9)"                      => "held incomplete missing"
   "v.1, v.9 (lacking no.1, incomplete)"                      => "incomplete incomplete missing"
+}
+
+test "a word for 'incomplete' covers as much before a list of issues as it does alone" {
+  (list, remark) = (list_up_to_nine(), each("partial", "with gaps"))
+  (before, after) = each(
+    (" (", ")"),
+    (" (", "; lacking v.9 no.3)"),
+    (" (", ", lacking v.11)"),
+    (" (lacking v.2 no.3, ", ")"),
+    (", ", ", lacking v.9 no.3"),
+    (" and ", ""),
+    ("; ", "; v.20"),
+  )
+  start = "{each("", "has ")}{list}{before}{remark}"
+  entries = parse("{start}: v.3 no.2, v.15{after}")
+  expect entries.filter(it => it.text is not "v.3 no.2" | "v.15") == parse(start + after)
+}
+
+// Its list ends at the next remark that leads one, and leaves out what's in parentheses.
+test stances {
+  "v.1-12, incomplete: v.3 lacks no.2"          => "held incomplete missing"
+  "v.1-12, incomplete: v.3 (no.2 missing), v.7" => "held incomplete missing incomplete"
+  "v.1-9; incomplete: v.3; v.12 no.1"           => "held incomplete held"
+  "v.1-9 (incomplete: v.3; v.12 no.1)"          => "incomplete incomplete incomplete"
+  "v.1-9, scattered issues: Jan. 1959"          => "incomplete incomplete"
+  "v.1-9, lacking v.10, partial: v.10 no.1"     => "held missing incomplete"
+  "v.1-12 (uncertain: v.3 no.1)"                => "held uncertain"
 }
 
 test "a remark whose subject is unclear is refused" {

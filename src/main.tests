@@ -649,6 +649,31 @@ test "a partial run doesn't hold the issues that its list leaves out" with scena
   expect_rows([text], normalized, List.filled(lines, "incomplete"))
 }
 
+test "the listed gaps of an incomplete run aren't held" with scenarios {
+  (rows, count): (List<Str>, Int) = each(
+    (["v.1-12 with gaps; v.3 no.1, v.5 no.4, v.7 no.2 missing"], 2),
+    (["v.1-12 with gaps, v.3 no.1, v.7 no.2 missing"], 1),
+    (["v.1-12 with gaps", "v.3 no.1, v.5 no.4, v.7 no.2 missing"], 2),
+  )
+  reported: List<Text> = ["incomplete", "ambiguous", "ambiguous"]
+  normalized = "uncertain: v.1-v.6, v.7:no.1, v.7:no.3-no.4, v.8-v.12; lacking: v.7:no.2"
+  expect_rows(rows, normalized, reported[..=count])
+}
+
+test "what follows 'has' is still held, and so is the run that a gap is in" with scenarios {
+  (text, normalized) = each(
+    (
+      "has v.3 no.1, v.5 no.4; v.7 no.2 missing",
+      "v.3:no.1, v.5:no.4; uncertain: v.1-v.2, v.3:no.2-no.4, v.4, v.5:no.1-no.3, v.6, v.7:no.1, v.7:no.3-no.4, v.8-v.12; lacking: v.7:no.2",
+    ),
+    (
+      "v.3 no.1-4, no.2 missing",
+      "v.3:no.1, v.3:no.3-no.4; uncertain: v.1-v.2, v.4-v.12; lacking: v.3:no.2",
+    ),
+  )
+  expect_rows(["v.1-12 with gaps; {text}"], normalized, ["incomplete"])
+}
+
 test "a history with too few months is a bad file" with scenarios {
   with_statements("Ash,q,v.1\n", () => {
     write_file(

@@ -118,12 +118,40 @@ test is_ambiguous {
   "v.1-3", "v.1-4, v.7 missing"                        => false
   "v.1-3", "v.3-6, v.7 missing"                        => false
   "v.1-7", "v.4, v.7 missing"                          => false
-  "v.1-3 incomplete", "v.1 no.1, v.3 missing"          => false
+  "v.1-3 incomplete", "v.1 no.1, v.3 missing"          => true
   "v.1-3", "v.1 suppl.1, v.3 missing"                  => false
   "v.1-3", "v.1 with supplements, v.3 missing"         => false
   "v.1-3 with supplements", "v.1 suppl.1, v.3 missing" => true
   "v.1-", "v.2, v.3 missing"                           => true
   "v.1-", "v.8, v.3 missing"                           => false
+}
+
+test "beside an incomplete run, just what may be one of its gaps is ambiguous, and only once" {
+  (list, count) = each(
+    ("v.1, v.3 missing", 1),
+    ("v.1 no.1, v.3 (no.1 missing)", 1),
+    ("v.1 no.1, v.3 missing?", 1),
+    ("1 no.1, 3, v.3 missing", 2),
+    ("v.1-2; v.1 no.1, v.3 missing", 1),
+    ("has v.2 no.1; v.1 no.1, v.3 missing", 1),
+    ("has v.1 no.1, v.3 missing", 0),
+    ("v.2 no.1 missing, has v.1 no.1, v.1 no.2, v.3 missing", 0),
+    ("v.1 no.1; v.3 missing", 0),
+    ("v.1 no.1, lacking v.3", 0),
+    ("v.1 no.1, v.3 incomplete", 0),
+    ("v.1 no.1, v.3?", 0),
+    ("v.1 no.1-3, no.2 missing", 0),
+    ("v.1 suppl.1, v.7 no.1, v.3 missing", 0),
+    ("v.1-3, v.7 missing", 0),
+  )
+  run = each("v.1-3 with gaps", "v.1-4 (inc.)")
+  lines = each(
+    read_together([run, list]),
+    read_together(["{run}; {list}"]),
+    read_together([run, "{run}; {list}"]),
+    read_together(["v.1-3"], ["{run}; {list}"]),
+  )
+  expect lines.count(line => line.starts_with("ambiguous")) == count
 }
 
 test "a binding's contents are neither such a run nor such an entry" {

@@ -317,6 +317,38 @@ test "a list that's written outside the run, or has no issue, leaves the run hel
   })
 }
 
+test "no issue before a closing word for a gap is held, whether its run is firm or incomplete" (
+  first: Listed,
+  others: List<Listed>,
+  synonym: Synonym,
+  is_run_first: Bool,
+) {
+  // Each has a volume of its own, and none is the gap at v.7 no.2.
+  listed = (others + [first])
+    .map(it => Listed { ..it, naming: :by_number })
+    .filter(it => not it.is_at(7, 2))
+  list = "{listed.map(it => "{it.words()}, ").join("")}v.7 no.2 {synonym.name}"
+  (remark, separator) = (each("", " with gaps", " (incomplete)"), each("; ", ", ", "|"))
+  parts: List<Text> = if is_run_first { ["v.1-12{remark}", list] } else { [list, "v.1-12{remark}"] }
+  text = parts.join(separator)
+  var concerns = List.filled(listed.size, Concern.ambiguous)
+  if not remark.is_empty() {
+    concerns.insert(0, :incomplete)
+  } else if separator == "|" {
+    concerns.insert(if is_run_first { 0 } else { listed.size }, :contradicted)
+  }
+
+  expect_rows(text.split('|').list(), [], concerns, (volume, part) => {
+    if part == supplement { return none }
+    if (volume, part) == (7, 2) { return :missing }
+    if remark.is_empty() and not listed.any(it => it.is_at(volume, part)) {
+      :held
+    } else {
+      :uncertain
+    }
+  })
+}
+
 test "after an issue, or before a supplement, it's about just that" {
   part = each(3, supplement)
   remark = if part == supplement { "incomplete: suppl.1" } else { "no.3 incomplete" }

@@ -392,20 +392,39 @@ fn Row.journal(self) -> Str {
   if @is_filed_as_renamed { "B" } else { "A" }
 }
 
-// Whether the row's claim to hold something may be meant as a gap in another row's run.
-fn Row.is_ambiguous(self, rows: [Row]) -> Bool {
-  first = @entries[0]
-  later = @entries[1..]
+// Returns the closing remarks that may be meant for the row's claim to hold something.
+fn Row.nearby_remarks(self) -> List<Says> {
+  (first, later) = (@entries[0], @entries[1..])
+  if first.drawn.says != :has { return [] }
   clause = later[..later.find_where(next => not next.drawn.follows_comma()) else later.size]
-  own = first.issues()
-  first.drawn.says == :has
-    and not own.is_empty()
-    and clause.any(next => not next.drawn.is_wordy and not first.takes_in(next))
-    and rows.any(row => {
-      run = row.entries[0]
+  clause
+    .filter(next => not next.drawn.is_wordy and not first.takes_in(next))
+    .map(it => it.drawn.says)
+}
+
+// Whether that claim may be meant as a gap in an incomplete run of its own row.
+fn Row.is_ambiguous_alone(self) -> Bool {
+  own = @entries[0].spanned
+  @nearby_remarks().has(:lacks) and not own.is_empty() and @entries.any(run => {
+    run.drawn.says == :incomplete
+      and not run.spanned.is_empty()
+      and run.issues().has_all(own)
+      and run.spanned != own
+  })
+}
+
+// Whether it may be that, or a gap in a run of another of the `rows`, where this one is at
+// `position`.
+fn Row.is_ambiguous(self, rows: [Row], position: Size) -> Bool {
+  (own, remarks) = (@entries[0].issues(), @nearby_remarks())
+  if own.is_empty() or remarks.is_empty() { return false }
+  @is_ambiguous_alone() or any at, row in rows {
+    at != position and row.entries.any(run => {
       reached = Set.of(run.issues().keys().filter(it => run.reaches(it)))
-      run.drawn.says == :has and reached.has_all(own) and reached != own
+      counts = run.drawn.says == :has or run.drawn.says == :incomplete and remarks.has(:lacks)
+      counts and reached.has_all(own) and reached != own
     })
+  }
 }
 
 type Verdict = held | uncertain | missing
@@ -420,7 +439,11 @@ fn World.verdicts(
 ) -> Map<Published, Verdict> {
   stated = rows.flat_map(row => row.entries)
   said = stated + shelved.flat_map(row => row.entries)
-  ambiguous = rows.filter(row => row.is_ambiguous(rows)).map(row => row.entries[0])
+  var ambiguous = shelved.filter(row => row.is_ambiguous_alone()).map(row => row.entries[0])
+  for at, row in rows {
+    if row.is_ambiguous(rows, at) { ambiguous.push(row.entries[0]) }
+  }
+
   var verdicts = Map<Published, Verdict>()
   for issue in @published {
     claims = stated.filter(it => it.claims(issue) or bound.has(issue) and it.subscribes_to(issue))
@@ -588,7 +611,7 @@ fn Model.report(self) -> Set<Text> {
 
   for at, row in @rows {
     first = row.entries[0]
-    if row.is_ambiguous(@rows) {
+    if row.is_ambiguous(@rows, at) {
       // That takes in all that the row holds, so nothing is left to be contradicted.
       lines.push(row.report_line("statements", at, "ambiguous", first.place_words))
     } else if @world.verdicts([row])

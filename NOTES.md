@@ -94,6 +94,9 @@ Statements
   entry that bears the remark, and is part of a longer run that another statement row claims. It gets
   one `ambiguous` line, and the other row is `contradicted`. An open range counts as a run to the end
   of its title. An entry that's plainly held, like the v.5 of `v.5 lacks no.2`, is left alone.
+- Before a closing word for "missing", even in `missing?`, an incomplete run counts as a longer run in
+  both of those rules. The entry gets one `ambiguous` line, and the run none. An entry that takes in
+  the gap is left alone, and so is the list after `has`, up to the next semicolon or leading remark.
 - An entry whose year disagrees with the history is not held. For a gap, nor are the issues from its
   first year to its last. An end with no year takes the history's, and an open gap has no last year.
 - Where a volume and its issue both have years, only the issue's are checked.

@@ -2,11 +2,12 @@
 // issues that depend on how it's read are left uncertain.
 import ./calendar { Period }
 import ./dating
-import ./entry { Citation, Entry }
+import ./entry { Citation, Entry, Stance }
 import ./evidence { Evidence, Mark, says }
 import ./history { Journal }
 import ./numbering { Issue, Span }
 import ./range { Bound, Range }
+import ./repeats
 import ./report { Concern, Finding }
 import ./terms
 import ./unpublished
@@ -31,7 +32,8 @@ pub fn find(journal: Journal, entries: [Entry]) -> List<Doubt> {
     every doubt in result { doubt.marks.is_empty() }
   }
 
-  entries.flat_map(it => find_in_entry(journal, it)) + misplaced_entries(journal, entries)
+  found = entries.flat_map(it => find_in_entry(journal, it)) + misplaced_entries(journal, entries)
+  found + gaps_of_incomplete_runs(journal, entries, found)
 }
 
 fn find_in_entry(journal: Journal, it: Entry) -> List<Doubt> {
@@ -75,6 +77,11 @@ pub fn Doubt.calls_ambiguous(self, journal: Journal, it: Entry) -> Bool {
 
 pub fn repeat_of_other_row(journal: Journal, it: Entry) -> Doubt {
   detail = "This repeats another row's holding, so the remark after it may be meant for it too. Give it its own remark, or write a semicolon after it."
+  doubt_about(it, :ambiguous, detail, doubting_repeat(journal, it))
+}
+
+pub fn gap_of_incomplete_run(journal: Journal, it: Entry) -> Doubt {
+  detail = "This is in an incomplete run, so the word for 'missing' after it may be meant for it too. Write 'lacking' before it, or a semicolon after it."
   doubt_about(it, :ambiguous, detail, doubting_repeat(journal, it))
 }
 
@@ -363,7 +370,7 @@ fn misplaced_entries(journal: Journal, entries: [Entry]) -> List<Doubt> {
 
   if entries.all(it => it.stance.is_claim) { return [] }
   extents = entries.map(it => extent_of(journal, dating.located(journal, it)))
-  claims = claimed_ranges(journal, entries, extents)
+  claims = ranges_of(journal, entries, extents, [:held, :confirmed])
   var found = List<Doubt>(), has_listed_real_gap = false
   for at, it in entries {
     extent = extents[at] else continue
@@ -400,28 +407,55 @@ fn misplaced_entries(journal: Journal, entries: [Entry]) -> List<Doubt> {
   found
 }
 
-// `extents` has one for each entry.
-fn claimed_ranges(journal: Journal, entries: [Entry], extents: [Extent?]) -> List<(Range, Extent)> {
-  require extents.size == entries.size
-  claim every claimed in result {
-    any at, it in entries {
-      terms.is_claim(it)
-        and extents[at] == claimed.1
-        and (claimed.0 == dating.covered(journal, it)
-          or it.has_supplements and claimed.0 == dating.covered(journal, it).supplements())
-    }
-  }
+// The v.3 no.1 of "v.1-12 with gaps; v.3 no.1, v.7 no.2 missing" may be one of those gaps. This
+// leaves out an entry that's already `reported` as ambiguous.
+fn gaps_of_incomplete_runs(journal: Journal, entries: [Entry], reported: [Doubt]) -> List<Doubt> {
+  claim if not terms.may_list_gap_of_incomplete_run(journal, entries) { result.is_empty() }
 
-  var claims = List<(Range, Extent)>()
+  if entries.all(it => it.stance != :incomplete) { return [] }
+  if entries.all(it => not it.is_closed_by_missing) { return [] }
+  extents = entries.map(it => extent_of(journal, dating.located(journal, it)))
+  runs = ranges_of(journal, entries, extents, [:incomplete])
+  var found = List<Doubt>()
   for at, it in entries {
-    if it.stance.is_claim and extents[at] is some(extent) {
-      range = dating.covered(journal, it)
-      claims.push((range, extent))
-      if it.has_supplements { claims.push((range.supplements(), extent)) }
+    extent = extents[at] else continue
+    may_be_gap = repeats.is_before_missing(journal, entries, at)
+      and runs.any(((range, other)) => other != extent and has_all_of(journal, range, it, extent))
+    if may_be_gap and not reported.any(doubt => doubt.calls_ambiguous(journal, it)) {
+      found.push(gap_of_incomplete_run(journal, it))
     }
   }
 
-  claims
+  found
+}
+
+// Returns what the entries with these stances cover. `extents` has one for each entry.
+fn ranges_of(
+  journal: Journal,
+  entries: [Entry],
+  extents: [Extent?],
+  stances: [Stance],
+) -> List<(Range, Extent)> {
+  require extents.size == entries.size
+  claim every run in result {
+    any at, it in entries {
+      stances.has(it.stance)
+        and extents[at] == run.1
+        and (run.0 == dating.covered(journal, it)
+          or it.has_supplements and run.0 == dating.covered(journal, it).supplements())
+    }
+  }
+
+  var runs = List<(Range, Extent)>()
+  for at, it in entries {
+    if stances.has(it.stance) and extents[at] is some(extent) {
+      range = dating.covered(journal, it)
+      runs.push((range, extent))
+      if it.has_supplements { runs.push((range.supplements(), extent)) }
+    }
+  }
+
+  runs
 }
 
 // Whether the range has all of the entry's issues. `extent` is theirs.

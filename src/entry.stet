@@ -35,8 +35,10 @@ pub data Entry {
   is_open: Bool = false,
   is_by_date: Bool = false,  // given by date alone, as `Entry.by_date` describes
   has_supplements: Bool = false,
-  has_closing_remark: Bool = false,  // followed by a remark, as v.7 is in "v.3, v.7 missing"
-  clause: Size = 0,                  // the number of semicolons before it
+  has_closing_remark: Bool = false,    // followed by a remark, as v.7 is in "v.3, v.7 missing"
+  is_closed_by_missing: Bool = false,  // that remark has a word for "missing", even as "missing?"
+  follows_has: Bool = false,           // in the list that a word such as "has" leads
+  clause: Size = 0,                    // the number of semicolons before it
 } where from.kind == to.kind and not is_backward(from, to)
 
 // Dates alone are about every volume that there could be, narrowed to those dates.

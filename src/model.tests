@@ -620,6 +620,12 @@ fn Model.report(self) -> Set<Text> {
     }
   }
 
+  for at, row in @shelved {
+    if row.is_ambiguous_alone() {
+      lines.push(row.report_line("bindings", at, "ambiguous", row.entries[0].place_words))
+    }
+  }
+
   for it in @bindings {
     lines += @concerns(it).map(
       concern => @shelved[it.first_row].report_line("bindings", it.first_row, concern, "{it.id}")

@@ -45,13 +45,14 @@ fn Parser.read_list(edit self, is_in_parentheses: Bool, skips_first_remark: Bool
   // The list goes on from the entry at `previous`, and a closing remark may cover those in `group`.
   // Neither is changed by a list in parentheses.
   var previous = Size.of(@entries.size - 1), group = List<Size>()
-  var partial: PartialList? = none
+  var partial: PartialList? = none, follows_has = false
   loop {
     start = @tokens[@at].start
     is_exception = @peek() == :except
     is_led = @is_leading_remark()
     is_attached = is_unseparated or is_in_parentheses and group.is_empty()
     is_applied = skips_first_remark and @tokens[@at - 1].word == :open
+    if is_led { follows_has = @peek() == :has }
     if @read_leading_remark() is some(led) {
       if previous is some(subject) { @weigh_subject(subject, led) }
       stance = led
@@ -77,6 +78,7 @@ fn Parser.read_list(edit self, is_in_parentheses: Bool, skips_first_remark: Bool
       group.push(at)
       if joint == :comma and previous is some(before) { @check_year_is_not_after_an_issue(before) }
       @read_entry(stance, @context_after(previous, joint), is_in_parentheses)
+      @entries[at].follows_has = follows_has
       if previous is some(before) { @check_gap_is_not_after_a_pair(before, joint, first_token) }
       @check_gap_has_one_reading(first_token)
       if is_led and is_attached and previous is some(before) { @weigh_subject_of_date(before) }
@@ -100,6 +102,7 @@ fn Parser.read_list(edit self, is_in_parentheses: Bool, skips_first_remark: Bool
 
     // "v.1-10, lacking v.3; v.12-20" goes back to holdings, but "lacking v.3; v.7" never had any.
     if is_in_parentheses { continue }
+    follows_has = false
     follows_holdings = partial.take()?.is_about_holdings() == true or @starts_with_holdings()
     if @has_listed_holdings() {
       stance = :held
@@ -336,7 +339,11 @@ fn Parser.read_trailing_remarks(edit self, group: [Size], is_in_parentheses: Boo
       continue
     }
 
-    closing = @read_joined_remarks()
+    (first_token, closing) = (@at, @read_joined_remarks())
+    if @tokens[first_token..@at].any(token => token.word.stance() == :missing) {
+      @entries[last].is_closed_by_missing = true
+    }
+
     opening = if is_in_parentheses { none } else { @peek_opening_remark(group) }
     if (opening else closing) is some(remark) {
       @entries[last].has_closing_remark = true

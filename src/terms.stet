@@ -554,8 +554,27 @@ pub spec fn has_holding_beside_remark(entries: [Entry]) -> Bool {
   }
 }
 
+// Whether the entry is such a holding, with no "has" before it, and the remark has a word for
+// "missing".
+pub spec fn is_beside_missing(entries: [Entry], it: Entry) -> Bool {
+  it.stance == :held
+    and not it.follows_has
+    and any other in entries { other.is_closed_by_missing and other.clause == it.clause }
+}
+
+// Whether one of those is part of an incomplete run, as in "v.1-9 with gaps; v.3 no.1, v.7
+// missing".
+pub spec fn may_list_gap_of_incomplete_run(journal: Journal, entries: [Entry]) -> Bool {
+  any it in entries {
+    is_beside_missing(entries, it)
+      and any run in entries { run.stance == :incomplete and is_part_of(journal, it, run) }
+  }
+}
+
 pub spec fn is_plain_row(journal: Journal, entries: [Entry]) -> Bool {
-  (every it in entries { is_plain_entry(journal, it) }) and not repeats_a_holding(journal, entries)
+  (every it in entries { is_plain_entry(journal, it) })
+    and not repeats_a_holding(journal, entries)
+    and not may_list_gap_of_incomplete_run(journal, entries)
 }
 
 // Whether each row can be read, and in just one way, as "volumes 1 to 40, lacking 12 number 3" can.

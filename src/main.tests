@@ -674,6 +674,44 @@ test "what follows 'has' is still held, and so is the run that a gap is in" with
   expect_rows(["v.1-12 with gaps; {text}"], normalized, ["incomplete"])
 }
 
+test "a lacking issue after a semicolon isn't held as a volume" with scenarios {
+  expect_unreadable(
+    each(
+      "v.5 lacks no.1; 3",
+      "v.1-12, lacking v.2 no.1; 3-4",
+      "v.5 lacks no.1\n3",
+      "v.5 (lacks no.1; 3)",
+    )
+  )
+}
+
+test "a later volume is, and so is one with its own remark" with scenarios {
+  (text, normalized) = each(
+    (
+      "v.1-5, lacking v.3 no.2; 7-12",
+      "v.1-v.2, v.3:no.1, v.3:no.3-no.4, v.4-v.5, v.7-v.12; lacking: v.3:no.2",
+    ),
+    (
+      "1-12, 5 lacks no.1; 9 lacks no.2",
+      "v.1-v.4, v.5:no.2-no.4, v.6-v.8, v.9:no.1, v.9:no.3-no.4, v.10-v.12; lacking: v.5:no.1, v.9:no.2",
+    ),
+    ("v.2 lacks no.1; 3", "v.2:no.2-no.4, v.3; lacking: v.2:no.1"),
+  )
+  expect_rows([text], normalized, [])
+}
+
+test "a binding's partial volume and its number after a semicolon aren't held either"
+    with scenarios {
+  expect_confirmed(
+    dated_history(has_months: true),
+    "Ash,q,v.1-12\nBirch,q,v.1-12\n",
+    "Ash,q,a1,v.12 (partial: v.12 no.1-2)\nBirch,q,b1,v.5 lacks no.1; 3\n",
+    ["Ash,q,v.1-v.11; uncertain: v.12", "Birch,q,uncertain: v.1-v.12"],
+    ["contradicted", "contradicted", "incomplete", "incomplete", "unreadable"],
+    exit_code: 1,
+  )
+}
+
 test "a history with too few months is a bad file" with scenarios {
   with_statements("Ash,q,v.1\n", () => {
     write_file(

@@ -6,6 +6,7 @@ import ./history
 import ./inventory
 import ./report { Concern }
 import ./samples { quarterly_history }
+import ./statement
 
 type Volume = Int where 1 <= it <= 12
 
@@ -548,4 +549,49 @@ test "any other line break ends a list, and one at the end changes nothing" {
     if part == supplement { return none }
     if volume == 3 { status } else if volume == 9 { :missing } else { :held }
   })
+}
+
+// Tries each way of ending on a gap in v.5, and then writing this after a semicolon.
+fn after_lacking_issue(next: Str) -> Text {
+  gap = each(
+    "no.1",
+    "no.1-2 (1954)",
+    "no.1, 2",
+    "suppl.1",
+    "suppl. (1954)",
+    "no.1 with supplements",
+  )
+  rest = "{gap}{each("; ", ". ", "\n")}{next}"
+  each(
+    "v.5 lacks {rest}",
+    "v.5 (lacks {rest})",
+    "v.5 incomplete, lacking {rest}",
+    "lacking v.5 {rest}",
+  )
+}
+
+test "a bare number that may be one more lacking issue is never taken for a volume" {
+  next = each("3", "5", "3-7", "3/4", "3-", "3 (1954)", "3, 4", "3, lacking v.7", "3; incomplete")
+  expect_refusal(after_lacking_issue(next), "write v. before this number if it's a volume")
+}
+
+test "any other is read as if it had a caption" {
+  next = each(
+    "6",
+    "6-9",
+    "3 no.2",
+    "3:2",
+    "3-4 no.2",
+    "3 suppl.1",
+    "3 missing",
+    "3?",
+    "3 (incomplete)",
+    "3 lacks no.2",
+  )
+  text = after_lacking_issue("@{next}")
+  [bare, captioned] = ["", "v."].map(caption => {
+    statement.parse(text.replace("@", caption)).map(it => (it.stance, it.range()))
+  }) else panic("there are two readings")
+
+  expect bare == captioned
 }

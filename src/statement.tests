@@ -231,6 +231,20 @@ test stances {
   "v.1-12 (uncertain: v.3 no.1)"                => "held uncertain"
 }
 
+// After a semicolon, a bare number is a volume unless it could go on from a lacking issue.
+test stances {
+  "v.5 lacks no.1; 3, lacking no.2"  => "confirmed missing confirmed missing"
+  "v.5 lacks no.1; 3 (no.2 missing)" => "confirmed missing held missing"
+  "v.5 lacks no.1; 3 and 4 missing"  => "confirmed missing missing missing"
+  "v.5 (lacks no.1); 3"              => "confirmed missing held"
+  "v.5 no.1 missing; 3"              => "missing held"
+  "v.5 no.1; 3"                      => "held held"
+  "v.5-9, lacking v.6; 3"            => "held missing held"
+  "v.5 lacks Apr. 1954; 3"           => "confirmed missing held"
+  "lacking 1950, v.5 no.1; 6"        => "missing missing missing"
+  "lacking v.5 no.1; 1952"           => "missing missing"
+}
+
 test "a remark whose subject is unclear is refused" {
   text = each(
     "incomplete",

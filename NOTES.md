@@ -88,6 +88,10 @@ Statements
   `v.1-5 (lacking v.3 no.2), 7` is a volume.
 - A bare number after an issue is another issue of that volume. If it could well be a volume, as in
   `lacking 12 number 3, 15`, that volume is uncertain.
+- Where a semicolon, or a period or line break that counts as one, directly follows a lacking issue or
+  supplement, a bare number or range that comes next is unreadable, even in a parenthesis. It's a volume
+  if it starts above every volume named so far, or has an issue, a supplement or a remark of its own.
+  The remark of `3 and 4 missing` is the 3's own too, but one that stands alone isn't.
 - In a statement with gaps, an entry that's part of a longer run that it claims, as in
   `v.1-40, lacking v.3; v.7`, is uncertain.
 - So is an entry that stands before any closing remark with no semicolon between, doesn't take in the

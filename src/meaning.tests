@@ -572,7 +572,14 @@ fn after_lacking_issue(next: Str) -> Text {
 
 test "a bare number that may be one more lacking issue is never taken for a volume" {
   next = each("3", "5", "3-7", "3/4", "3-", "3 (1954)", "3, 4", "3, lacking v.7", "3; incomplete")
-  expect_refusal(after_lacking_issue(next), "write v. before this number if it's a volume")
+  text = after_lacking_issue(next)
+
+  // A remark that has no holdings to be about is refused first.
+  if text.starts_with("lacking") and text.ends_with("incomplete") {
+    return expect_refusal(text, "say which volumes this is about")
+  }
+
+  expect_refusal(text, "write v. before this number if it's a volume")
 }
 
 test "any other is read as if it had a caption" {

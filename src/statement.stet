@@ -23,6 +23,11 @@ type Parser {
 
   // For the v.9 of "v.5 and v.9", and each entry that takes its volume, the position of v.5.
   paired_with: Map<Size, Size> = Map(),
+
+  // The token after the latest semicolon to follow a lacking issue, and the bare numbers in such
+  // places.
+  after_lacking_issue: Size? = none,
+  stray_numbers: List<UnclearStance> = [],
 }
 
 pub fn parse(text: Str) -> List<Entry> {
@@ -31,11 +36,15 @@ pub fn parse(text: Str) -> List<Entry> {
   parser.read_list(is_in_parentheses: false)
   if parser.peek() != :end { fail parser.problem("expected a comma or a semicolon") }
   parser.check_holdings_are_given_one_way()
-  for it in parser.unclear {
-    if parser.entries[it.entry].stance == it.stance { fail it.problem }
-  }
-
+  parser.check_stances(parser.unclear)
+  parser.check_stances(parser.stray_numbers)
   parser.entries
+}
+
+fn Parser.check_stances(self, unclear: [UnclearStance]) {
+  for it in unclear {
+    if @entries[it.entry].stance == it.stance { fail it.problem }
+  }
 }
 
 // If `skips_first_remark`, the list starts with a remark that's already been applied.
@@ -81,6 +90,8 @@ fn Parser.read_list(edit self, is_in_parentheses: Bool, skips_first_remark: Bool
       @entries[at].follows_has = follows_has
       if previous is some(before) { @check_gap_is_not_after_a_pair(before, joint, first_token) }
       @check_gap_has_one_reading(first_token)
+      if @after_lacking_issue == first_token { @check_number_is_a_volume(first_token) }
+      if stance == :missing { @look_after_gap() }
       if is_led and is_attached and previous is some(before) { @weigh_subject_of_date(before) }
       previous = at
       if is_unseparated and stance == :missing { @check_gap_is_in_previous(start) }
@@ -306,6 +317,7 @@ fn Parser.read_general_remark(edit self, remark: Stance) {
 
 fn Parser.cover_claims_before(edit self, end: Size, remark: Stance) {
   @check_holdings_are_given_one_way()
+  @check_stances(@stray_numbers)  // This remark isn't their own.
   for edit it in @entries[..end] {
     if it.stance.is_claim { it.stance = remark }
   }
@@ -540,6 +552,40 @@ fn Parser.check_gap_has_one_reading(edit self, first_token: Size) {
       "write 'and' in place of the comma if the volume is lacking too, or else leave the comma out",
     )
   }
+}
+
+// Looks at what directly follows the last entry, which is in a list of gaps.
+fn Parser.look_after_gap(edit self) {
+  gap = @entries[@entries.size - 1]
+  if gap.is_open or gap.to.is_whole_volume() { return }
+  ahead = @rest_of_entry()
+  if @peek(ahead) == :semicolon { @after_lacking_issue = @at + ahead + 1 }
+}
+
+// Returns how many of the next tokens are still part of the last entry.
+fn Parser.rest_of_entry(self) -> Size {
+  if @peek() == :with_supplements { 1 } else { 0 }
+}
+
+// The 3 of "v.5 lacks no.1; 3", which is the last entry, may be v.5's no.3. It isn't if a remark
+// turns out to be about it.
+fn Parser.check_number_is_a_volume(edit self, first_token: Size) {
+  last = @entries.size - 1
+  it = @entries[last]
+  is_bare = it.from.is_volume_bare and it.from.is_whole_volume() and it.to.is_whole_volume()
+  if not is_bare or @peek(@rest_of_entry()) is :remark(_) | :except | :open { return }
+  if @entries[..last].all(named => {
+    named.is_by_date or max(named.from.volume.last, named.to.volume.last) < it.from.volume.first
+  }) {
+    return
+  }
+
+  problem = Unreadable {
+    at: @tokens[first_token].start,
+    message: "write v. before this number if it's a volume, or join it to the lacking issues with a comma",
+  }
+
+  @stray_numbers.push(UnclearStance { entry: last, stance: it.stance, problem })
 }
 
 // Refuses the last entry if it's a gap, or if a later remark makes it one.

@@ -712,6 +712,27 @@ test "a binding's partial volume and its number after a semicolon aren't held ei
   )
 }
 
+test "a volume isn't held when 'incomplete' directly follows its gap" with scenarios {
+  expect_unreadable(
+    each(
+      "v.12 lacking no.3 (incomplete)",
+      "v.1-12 except v.3 no.2 with gaps",
+      "v.1-12, lacking v.3 no.2 (some issues missing)",
+      "1950-1961, lacking Apr. 1955 (incomplete)",
+    )
+  )
+}
+
+test "the word is read after punctuation, or after a whole volume" with scenarios {
+  one_gap = "uncertain: v.12:no.1-no.2, v.12:no.4; lacking: v.12:no.3"
+  (text, normalized) = each(
+    ("v.12 lacking no.3, incomplete", one_gap),
+    ("v.12 (lacking no.3) (incomplete)", one_gap),
+    ("v.1-12, lacking v.3, v.5 incomplete", "v.1-v.2, v.4, v.6-v.12; uncertain: v.5; lacking: v.3"),
+  )
+  expect_rows([text], normalized, ["incomplete"])
+}
+
 test "a history with too few months is a bad file" with scenarios {
   with_statements("Ash,q,v.1\n", () => {
     write_file(

@@ -602,3 +602,43 @@ test "any other is read as if it had a caption" {
 
   expect bare == captioned
 }
+
+test "a word for 'incomplete' never takes the place of a gap that's less than a volume" (
+  gap: Listed,
+  wording: u8,
+) {
+  word = words_for_incomplete[Int(wording) % words_for_incomplete.size]
+  gaps: List<Text> = [
+    gap.words(),
+    "{gap.naming.words(1, 1)}-{gap.words()}",
+    "v.1 and {gap.words()} with supplements",
+    "v.{gap.volume} suppl.1",
+    "v.{gap.volume} supplements",
+  ]
+  remarks: List<Text> = [word, "({word})", "({word}, has v.1 no.1)", "({word}: v.1 no.1)"]
+  for place in gaps {
+    for remark in remarks {
+      for text in [
+        "v.1-12 except {place} {remark}",
+        "v.1-12 (lacks {place} {remark})",
+        "lacking v.1; {place} {remark}",
+      ] {
+        expect_refusal(text, "write ', incomplete' if all of the holdings are")
+      }
+    }
+  }
+}
+
+test "it's still about a whole volume or year, or an issue after the list of gaps" {
+  (list, is_whole) = each(
+    ("v.3 no.2, v.5 incomplete", true),
+    ("v.3 no.2, v.5 (1954) (incomplete)", true),
+    ("Apr. 1952, 1954 with gaps", true),
+    ("v.3 no.2; v.5 no.1 incomplete", false),
+  )
+  expect_reading("v.1-12, lacking {list}", [:incomplete], (volume, part) => {
+    if part == supplement { return none }
+    if (volume, part) == (3, 2) { return :missing }
+    if volume == 5 and (is_whole or part == 1) { :uncertain } else { :held }
+  })
+}

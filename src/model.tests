@@ -4,6 +4,7 @@ import csv
 import ./consortium
 import ./history
 import ./register
+import ./statement
 
 type Volume = Int where 1 <= it <= 5
 type IssueNumber = Int where 1 <= it <= 5
@@ -325,15 +326,36 @@ data Row {
   words: Text = "",
   entries: List<Entry> = [],
   list_start: Size? = none,  // the entry whose leading word is still in force
+  lists_gaps: Bool = false,  // whether the last entry is in a list that "lacking" leads
+}
+
+fn Row.words_with(self, it: Entry) -> Text {
+  if @entries.is_empty() { return it.words() }
+  "{@words}{if it.drawn.follows_comma() { "," } else { ";" }} {it.words()}"
+}
+
+// Whether this entry would be in such a list, if it came next.
+fn Row.lists_as_gap(self, world: World, it: Entry) -> Bool {
+  if it.drawn.is_wordy { return it.drawn.says == :lacks }
+  if not @lists_gaps or it.drawn.follows_comma() { return @lists_gaps }
+  first = @entries[0].drawn.says
+  if first == :has { return false }
+  first == :lacks
+    or ["incomplete", "uncertain"].any(word => @words.starts_with(word))
+    or @entries.any(run => {
+      run.drawn.says != :lacks and run.from.0 <= it.from.0 <= world.as_written(run.to.0).1
+    })
+}
+
+// "Incomplete" can't directly follow an issue or a supplement in a list of gaps.
+fn Row.refuses(self, world: World, it: Entry) -> Bool {
+  it.drawn.says == :incomplete and it.to.1 != 99 and @lists_as_gap(world, it)
 }
 
 fn Row.add(edit self, world: World, drawn: Claim) {
   it = world.entry(drawn, @is_filed_as_renamed)
-  if not @entries.is_empty() {
-    @words += if it.drawn.follows_comma() { ", " } else { "; " }
-  }
-
-  @words += it.words()
+  @lists_gaps = @lists_as_gap(world, it)
+  @words = @words_with(it)
   if it.drawn.is_wordy and it.drawn.says != :has {
     @list_start = @entries.size
   } else if not it.drawn.follows_comma() {
@@ -371,10 +393,20 @@ fn Entry.meets(self, other: Entry) -> Bool {
     and other.from.0 <= @to.0
 }
 
+// Checks that the program refuses just what the model does. The library then starts a new row, as
+// the report advises, since an unreadable one would hide the other rules.
+fn World.is_refused(self, row: Row, drawn: Claim) -> Bool {
+  it = @entry(drawn, row.is_filed_as_renamed)
+  words = row.words_with(it)
+  is_unreadable = statement.parse(words).is_empty() catch _ { true }
+  expect (words, is_unreadable) == (words, row.refuses(self, it))
+  is_unreadable
+}
+
 fn World.rows(self, claims: [Claim]) -> List<Row> {
   var rows = List<Row>()
   for it in claims {
-    if rows.is_empty() or it.is_first_in_row() {
+    if rows.is_empty() or it.is_first_in_row() or @is_refused(rows[rows.size - 1], it) {
       rows.push(Row {
         is_filed_as_renamed: it.is_filed_as_renamed and @published.any(issue => issue.is_renamed),
         binding: it.binding,

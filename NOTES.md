@@ -73,6 +73,9 @@ Statements
   `lacking v.3, v.9 (lacks no.3)` and `lacking v.8-9 lacks v.9 no.3`.
 - Where "except" and an issue or supplement follow a lacking volume, the statement is unreadable. So
   it is if the exception starts inside an earlier entry that's lacking, incomplete or uncertain.
+- In a list of gaps, a word for "incomplete" directly after an issue, a supplement or a month is
+  unreadable, even if it opens a parenthesis. After a whole volume or year, it's about that. So
+  `v.12 lacking no.3 (incomplete)` is unreadable, and `v.12 lacking no.3, incomplete` isn't.
 - `v.1-12, no.3` ends at v.12 no.3, but `v.1-12, no.3 missing` is unreadable.
 - A gap with only a comma between its volume and its supplement, as in `lacking v.10, suppl.1`, is
   unreadable. `lacking v.10, no.1` is one issue.

@@ -557,9 +557,17 @@ fn Parser.check_gap_has_one_reading(edit self, first_token: Size) {
 // Looks at what directly follows the last entry, which is in a list of gaps.
 fn Parser.look_after_gap(edit self) {
   gap = @entries[@entries.size - 1]
-  if gap.is_open or gap.to.is_whole_volume() { return }
-  ahead = @rest_of_entry()
-  if @peek(ahead) == :semicolon { @after_lacking_issue = @at + ahead + 1 }
+  (ahead, is_by_number) = (@rest_of_entry(), not gap.to.is_whole_volume())
+  if gap.is_open or not is_by_number and not gap.to.is_issue_or_month() { return }
+  if is_by_number and @peek(ahead) == :semicolon { @after_lacking_issue = @at + ahead + 1 }
+
+  // The word in "v.1-12 except v.3 no.2 with gaps" could be about no.2, v.3 or v.1-12.
+  if @peek(if @peek(ahead) == :open { ahead + 1 } else { ahead }) == :remark(:incomplete) {
+    fail Unreadable {
+      at: @tokens[@at + ahead].start,
+      message: "this follows a gap, so write ', incomplete' if all of the holdings are, or else give what's incomplete a row of its own",
+    }
+  }
 }
 
 // Returns how many of the next tokens are still part of the last entry.

@@ -185,16 +185,28 @@ fn list_up_to_nine() -> Text {
     + each("v.9", "v.7-9", "v.7, 9", "v.9 no.1-3", "v.7 and v.9?", "v.9 (1958) with supplements")
 }
 
+// One of those lists ends in lacking issues, which a word for "incomplete" can't directly follow.
+// Checks that just such a text is refused, and says whether this is one.
+fn is_refused_after_gap(text: Str) -> Bool {
+  is_refused = ["incomplete", "partial", "with gaps"].any(
+    word => text.contains("lacking v.3 and v.9 no.1-3 ({word}")
+  )
+  expect advice_on(text).starts_with(if is_refused { "this follows a gap" } else { "read" })
+  is_refused
+}
+
 test "a remark that opens a parenthesis covers what it would if that closed after it" {
   (list, remark) = (list_up_to_nine(), each("incomplete", "with gaps", "unverified", "?"))
   rest = each(", lacking v.9 no.1", "; 9:1 missing", " lacks v.9 suppl.1")
-  expect parse("{list} ({remark}{rest})") == parse("{list} ({remark}){rest}")
+  text = "{list} ({remark}{rest})"
+  expect is_refused_after_gap(text) or parse(text) == parse("{list} ({remark}){rest}")
 }
 
 test "it covers every claim if the parenthesis names any other volume" {
   (list, remark) = (list_up_to_nine(), each("incomplete", "?"))
   rest = each("lacking v.3", "v.9 no.1?, lacking 11:1", "v.3 suppl.1 missing", "lacking v.9-11")
-  expect parse("{list} ({remark}, {rest})") == parse("{list}, {remark}, {rest}")
+  text = "{list} ({remark}, {rest})"
+  expect is_refused_after_gap(text) or parse(text) == parse("{list}, {remark}, {rest}")
 }
 
 test stances {
@@ -216,8 +228,9 @@ test "a word for 'incomplete' covers as much before a list of issues as it does 
     ("; ", "; v.20"),
   )
   start = "{each("", "has ")}{list}{before}{remark}"
-  entries = parse("{start}: v.3 no.2, v.15{after}")
-  expect entries.filter(it => it.text is not "v.3 no.2" | "v.15") == parse(start + after)
+  text = "{start}: v.3 no.2, v.15{after}"
+  if is_refused_after_gap(text) { return }
+  expect parse(text).filter(it => it.text is not "v.3 no.2" | "v.15") == parse(start + after)
 }
 
 // Its list ends at the next remark that leads one, and leaves out what's in parentheses.

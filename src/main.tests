@@ -733,6 +733,33 @@ test "the word is read after punctuation, or after a whole volume" with scenario
   expect_rows([text], normalized, ["incomplete"])
 }
 
+test "a month in figures doesn't lose the rest of the journal" with scenarios {
+  gap = each("4/1955", "4/55", "v.3/1952", "v.6 no.2/1955", "4/16")
+  expect_unreadable("v.1-12, lacking {gap}")
+}
+
+test "nor does a year after a slash claim it" with scenarios {
+  expect_unreadable("v.1/1950-v.6/1955")
+}
+
+test "that month is read by its name" with scenarios {
+  expect_rows(
+    ["v.1-12, lacking Apr. 1955"],
+    "v.1-v.5, v.6:no.1, v.6:no.3-no.4, v.7-v.12; lacking: v.6:no.2",
+    [],
+  )
+}
+
+test "a wide combination is read if the history has it" with scenarios {
+  expect_confirmed(
+    "journal,title,continues,volume,year,issues\nq,Fortnightly,,1,1944,1-24\nq,,,2,1945,\"1-4, 5/20, 21-24\"\n",
+    "Ash,q,\"v.1-2, lacking v.2 no.5/20\"\nBirch,q,v.2 no.5/20\n",
+    "",
+    [`Ash,q,"v.1, v.2:no.1-no.4, v.2:no.21-no.24; lacking: v.2:no.5/20"`, "Birch,q,v.2:no.5/20"],
+    [],
+  )
+}
+
 test "a history with too few months is a bad file" with scenarios {
   with_statements("Ash,q,v.1\n", () => {
     write_file(

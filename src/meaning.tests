@@ -642,3 +642,55 @@ test "it's still about a whole volume or year, or an issue after the list of gap
     if volume == 5 and (is_whole or part == 1) { :uncertain } else { :held }
   })
 }
+
+type Step = Int where 1 <= it <= 2000
+
+// Whether the text is refused both as a statement and as a binding, in a history with this last
+// row.
+fn is_refused_beside(row: Str, text: Str) -> Bool {
+  known = history.read_history("{quarterly_history()}q,,,{row}\n")
+  var members = consortium.read_statements(known, "library,journal,statement\nAsh,q,\"{text}\"\n")
+  members.read_bindings(known, "library,journal,binding,contents\nAsh,q,1,\"{text}\"\n")
+  notes = inventory.take_inventory(known.journals[0], members.holdings.values()[0]).notes
+  refusals = notes.filter(note => note.finding.concern == :unreadable)
+  expect refusals.size is 0 | 2
+  expect refusals.all(note => note.finding.detail.contains("write a date as Apr. 1955"))
+  not refusals.is_empty()
+}
+
+test "a slash never takes in more than twelve numbers, unless the history combines just those" (
+  drawn: Step,
+) {
+  last = 20 + each(11, 12, Int(drawn))
+
+  // Each place has a row that would publish it, and one with its numbers somewhere else.
+  (place, row, elsewhere) = each(
+    ("v.20/{last}", "@,1962,1", "20,1962,@"),
+    ("v.20 no.20/{last}", "20,1962,@", "21,1962,@"),
+    ("v.20 suppl.20/{last}", "20,1962,suppl.@", "20,1962,@"),
+  )
+  start = place.replace("20/{last}", "1")
+  for text in [
+    place,
+    "v.1-12, lacking {place}",
+    "{start}-{place}",
+    "{place}-",
+    "{place} incomplete",
+  ] {
+    expect not is_refused_beside(row.replace("@", "20/{last}"), text)
+    for other in [
+      elsewhere.replace("@", "20/{last}"),
+      row.replace("@", "20/{last + 1}"),
+      row.replace("@", "20"),
+    ] {
+      expect is_refused_beside(other, text) == (last >= 32)
+    }
+  }
+}
+
+test "two years with a slash are still dates, however far apart" {
+  expect not is_refused_beside(
+    "13,1962,1",
+    each("1950/62", "v.1-12, lacking 1950/1962", "v.1-13 (1950/62)"),
+  )
+}

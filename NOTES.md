@@ -111,7 +111,10 @@ Statements
   fit its first volume, and the last its last. They're the last volume's alone if the first volume has
   its own, or if the history gives the last just those years. So are one or two years. A volume's own
   years only have to overlap the history's.
-- A combined issue that the history has as separate issues leaves those uncertain.
+- A combined volume, issue or supplement whose last number is 12 or more above its first, as in `4/55`,
+  is unreadable, whatever is said of it. It's read if the history has just that combination, which for
+  an issue or a supplement has to be in that volume. Dates such as `1955/56` aren't combinations.
+- Any other combined issue that the history has as separate issues leaves those uncertain.
 - A gap that names issues inside a combined volume that the history has as separate volumes, as in
   `lacking v.7/8 no.2`, makes none missing. What's claimed of those volumes' issues is uncertain, or of
   their supplements if it names supplements, even with no number. So it is if the history has v.7 and

@@ -7,6 +7,11 @@ import ./sheet { BadInput }
 
 pub data Filed { origin: Origin, statement: Statement }
 
+fn Filed.new(known: History, position: TitlePosition, take origin: Origin, words: Str) -> Filed {
+  published = known.journals[position.journal].issues
+  Filed { origin, statement: Statement(published, position.title, words) }
+}
+
 // A row of the bindings file.
 pub data Shelved { id: Text, filed: Filed }
 
@@ -26,7 +31,7 @@ pub fn read_statements(known: History, text: Str) -> Consortium {
     origin = Origin { library, journal, file: :statements, line: row.line }
     position = members.locate(known, origin, words) else continue
     edit gathered = members.holdings.get_or_insert((library, position.journal), Holding {})
-    gathered.statements.push(Filed { origin, statement: Statement(position.title, words) })
+    gathered.statements.push(Filed(known, position, origin, words))
   }
 
   members
@@ -42,10 +47,7 @@ pub fn Consortium.read_bindings(edit self, known: History, text: Str) {
     origin = Origin { library, journal, file: :bindings, line: row.line }
     position = @locate(known, origin, words) else continue
     edit gathered = @holdings.get_or_insert((library, position.journal), Holding {})
-    gathered.shelved.push(Shelved {
-      id,
-      filed: Filed { origin, statement: Statement(position.title, words) },
-    })
+    gathered.shelved.push(Shelved { id, filed: Filed(known, position, origin, words) })
   }
 }
 

@@ -1,5 +1,5 @@
 // Settles what one library holds of one journal, from all of its statements about it.
-import ./entry { Entry }
+import ./entry { Citation, Entry }
 import ./evidence { Mark, Status, says }
 import ./expansion
 import ./history { Journal }
@@ -18,9 +18,45 @@ pub type Reading = entries(List<Entry>) | unreadable(Unreadable)
 // `title` is the title that the library filed the statement under.
 pub data Statement { title: Size, text: Text, reading: Reading }
 
-pub fn Statement.new(title: Size, text: Str) -> Statement {
-  reading = Reading.entries(notation.parse(text)) catch problem { Reading.unreadable(problem) }
+// `published` has the journal's issues.
+pub fn Statement.new(published: [Issue], title: Size, text: Str) -> Statement {
+  reading = Reading.entries(read_entries(published, text)) catch problem {
+    Reading.unreadable(problem)
+  }
+
   Statement { title, text, reading }
+}
+
+fn read_entries(published: [Issue], text: Str) -> List<Entry> {
+  entries = notation.parse(text)
+  for it in entries {
+    numbers = (unlikely_combination(published, it.from) else unlikely_combination(published, it.to))
+      else continue
+    fail Unreadable {
+      at: text.find_bytes(it.text) else panic("an entry is part of its statement"),
+      message: "the history has no combined {numbers}, so write a date as Apr. 1955 or v.6 (1955), and a range with a dash",
+    }
+  }
+
+  entries
+}
+
+// Numbers as far apart as those of 4/55 or v.3/1952 are probably a date. Returns them, unless
+// they were published together.
+fn unlikely_combination(published: [Issue], cited: Citation) -> Text? {
+  volume = cited.volume
+  if volume.is_wide() and not published.any(issue => issue.volume == volume) {
+    return "v.{volume.label()}"
+  }
+
+  number = try cited.number
+  if not number.is_wide() or published.any(issue => {
+    issue.volume.overlaps(volume) and issue.kind == cited.kind and issue.number == number
+  }) {
+    return none
+  }
+
+  "v.{volume.label()}:{cited.kind.caption}{number.label()}"
 }
 
 pub fn Statement.entries(self) -> [Entry] {

@@ -54,7 +54,7 @@ test "no string of words makes the program panic, or records an issue twice" (se
     // A word is kept only if the statement still parses, so that long statements are reached.
     var tried = text
     for _ in 0..=generator.below(3) { tried += " {vocabulary[generator.below(vocabulary.size)]}" }
-    if Statement(0, tried).reading is :entries(_) { text = tried }
+    if Statement(known.journals[0].issues, 0, tried).reading is :entries(_) { text = tried }
     var members =
       consortium.read_statements(known, "library,journal,statement\nAsh,A,\"{tried}\"\n")
     members.read_bindings(known, "library,journal,binding,contents\nAsh,B,1,\"{text}\"\n")

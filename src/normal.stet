@@ -16,7 +16,7 @@ pub fn normalize(journal: Journal, statuses: [Status?]) -> List<Statement> {
   for title in 0..journal.titles.size {
     text =
       describe(journal, at => if journal.issues[at].title == title { statuses[at] } else { none })
-    if not text.is_empty() { statements.push(Statement(title, text)) }
+    if not text.is_empty() { statements.push(Statement(journal.issues, title, text)) }
   }
 
   if holding.settle(journal, statements) != statuses {

@@ -38,7 +38,8 @@ test "any holdings read back exactly, and raise no new concern" {
   }
 
   statements = normalize(journal, statuses)
-  expect holding.settle(journal, statements.map(it => Statement(it.title, it.text))) == statuses
+  expect holding.settle(journal, statements.map(it => Statement(journal.issues, it.title, it.text)))
+    == statuses
   for it in statements {
     expect review.findings_in(journal, it).all(finding => finding.concern == :uncertain)
   }

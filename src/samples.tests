@@ -17,8 +17,8 @@ pub const soil_history = """
 
 pub fn soil() -> Journal { history.read_history(soil_history).journals[0] }
 
-// Returns a statement that's filed under the journal's first title.
-pub fn stated(text: Str) -> Statement { Statement(0, text) }
+// Returns a statement that's filed under the first title of a journal with no wide combinations.
+pub fn stated(text: Str) -> Statement { Statement([], 0, text) }
 
 // The journal q, from v.1 (1950) to v.12 (1961). Every volume has these issues and months.
 pub fn quarterly_history(issues: Str = "1-4", months: Str = "") -> Text {

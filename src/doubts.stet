@@ -422,6 +422,11 @@ fn gaps_of_incomplete_runs(journal: Journal, entries: [Entry], reported: [Doubt]
     may_be_gap = repeats.is_before_missing(journal, entries, at)
       and runs.any(((range, other)) => other != extent and has_all_of(journal, range, it, extent))
     if may_be_gap and not reported.any(doubt => doubt.calls_ambiguous(journal, it)) {
+      prove any run in entries {
+        run.stance == :incomplete and terms.is_part_of(journal, it, run)
+      }
+
+      prove terms.may_list_gap_of_incomplete_run(journal, entries)
       found.push(gap_of_incomplete_run(journal, it))
     }
   }

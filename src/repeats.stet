@@ -45,6 +45,7 @@ pub fn find(journal: Journal, statements: [Statement]) -> List<Repeat> {
 // Returns the positions of the holdings that a later entry's remark could be meant for.
 fn entries_before_remarks(journal: Journal, entries: [Entry]) -> List<Size> {
   claim if not terms.has_holding_beside_remark(entries) { result.is_empty() }
+  claim every at in result { at < entries.size }
 
   var found = List<Size>()
   for at, it in entries {

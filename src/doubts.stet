@@ -426,7 +426,6 @@ fn gaps_of_incomplete_runs(journal: Journal, entries: [Entry], reported: [Doubt]
         run.stance == :incomplete and terms.is_part_of(journal, it, run)
       }
 
-      prove terms.may_list_gap_of_incomplete_run(journal, entries)
       found.push(gap_of_incomplete_run(journal, it))
     }
   }

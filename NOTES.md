@@ -132,6 +132,8 @@ Statements
   `v.1-9, v.12, partial: no.1` holds nothing. Each entry that it covers gets one `incomplete` line.
 - It doesn't if the list, as written, is wholly outside the earlier holdings, firm or vague, as in
   `v.1-9, scattered issues: v.10 no.1`. Dates alone never count as outside numbers, nor the reverse.
+- Where it does, its list goes on past a semicolon within the holdings that it covered. So
+  `v.1-5; some issues missing: v.2 no.1; v.3 no.4; v.7` holds just v.7.
 - An issue that's itself called incomplete is uncertain. So is all of an incomplete volume if every
   one of its issues is claimed by number.
 - A supplement that's claimed only by `with supplements` is uncertain if its volume is lacking,

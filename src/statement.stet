@@ -99,10 +99,7 @@ fn Parser.read_list(edit self, is_in_parentheses: Bool, skips_first_remark: Bool
       @read_trailing_remarks(group, is_in_parentheses)
       has_own_remark = is_led or @entries[at].has_closing_remark
       if has_own_remark and (is_attached or shares_volume) { @check_gap_is_not_in_a_gap(at, start) }
-      if edit partial is some(list) {
-        list.add(@entries[at], @entries)
-        if list.is_about_holdings() { @cover_claims_before(list.start, :incomplete) }
-      }
+      if edit partial is some(list) { @add_to_partial_list(edit list, at) }
     }
 
     joint = @read_joint()
@@ -113,14 +110,15 @@ fn Parser.read_list(edit self, is_in_parentheses: Bool, skips_first_remark: Bool
 
     // "v.1-10, lacking v.3; v.12-20" goes back to holdings, but "lacking v.3; v.7" never had any.
     if is_in_parentheses { continue }
-    follows_has = false
-    follows_holdings = partial.take()?.is_about_holdings() == true or @starts_with_holdings()
     if @has_listed_holdings() {
       stance = :held
-    } else if follows_holdings and @leaves_vague_holdings() {
-      if stance != :held { @check_number_is_outside_dates() }
+    } else if @end_of_vague_holdings(partial) is some(end) and @leaves_vague_holdings(end) {
+      if stance != :held { @check_number_is_outside_dates(end) }
       stance = :held
     }
+
+    partial = none
+    follows_has = false
   }
 }
 
@@ -128,18 +126,25 @@ fn Parser.has_listed_holdings(self) -> Bool {
   any at, it in @entries { it.stance.is_claim and not @subjects_among_gaps.has(at) }
 }
 
-fn Parser.starts_with_holdings(self) -> Bool {
-  @tokens[0].word is :volume | :number(_) | :month(_) and @entries[0].stance != :missing
+// Returns how many entries the vague holdings are among, or none if the statement only lists gaps
+// or doubts.
+fn Parser.end_of_vague_holdings(self, partial: PartialList?) -> Size? {
+  if partial is some(list) and list.has_covered_claims { return list.start }
+  if @tokens[0].word is not :volume | :number(_) | :month(_) or @entries[0].stance == :missing {
+    return none
+  }
+
+  @entries.size
 }
 
 // After "v.1-5 incomplete, lacking v.3;", v.4 would be another gap, but v.7 is a new holding.
-fn Parser.leaves_vague_holdings(self) -> Bool {
+fn Parser.leaves_vague_holdings(self, end: Size) -> Bool {
   if @peek_period() is some(dates) {
-    return not @entries.any(it => it.stance != :missing and it.has_years(dates.from.years))
+    return not @entries[..end].any(it => it.stance != :missing and it.has_years(dates.from.years))
   }
 
   :number(next) = @peek(if @peek() == :volume { 1 } else { 0 }) else return false
-  not @entries.any(it => {
+  not @entries[..end].any(it => {
     it.stance != :missing
       and not it.is_by_date
       and it.from.volume.first <= next <= it.range().to.volume
@@ -324,7 +329,12 @@ fn Parser.cover_claims_before(edit self, end: Size, remark: Stance) {
 }
 
 // What's been read of a list that a word for "incomplete" heads. `start` is its first entry.
-data PartialList { start: Size, has_issue: Bool = false, meets_holdings: Bool = false }
+data PartialList {
+  start: Size,
+  has_issue: Bool = false,
+  meets_holdings: Bool = false,
+  has_covered_claims: Bool = false,
+}
 
 fn PartialList.add(edit self, listed: Entry, entries: [Entry]) {
   @has_issue = @has_issue or listed.citations().any(cited => cited.is_issue_or_month())
@@ -335,6 +345,14 @@ fn PartialList.add(edit self, listed: Entry, entries: [Entry]) {
 // The list of "v.10-12, scattered issues: v.10 no.1" may be all that the library has of that run,
 // so its word also covers what it would if it stood alone.
 fn PartialList.is_about_holdings(self) -> Bool { @has_issue and @meets_holdings }
+
+fn Parser.add_to_partial_list(edit self, edit list: PartialList, position: Size) {
+  list.add(@entries[position], @entries)
+  if list.is_about_holdings() and @entries[..list.start].any(it => it.stance.is_claim) {
+    @cover_claims_before(list.start, :incomplete)
+    list.has_covered_claims = true
+  }
+}
 
 fn Parser.read_trailing_remarks(edit self, group: [Size], is_in_parentheses: Bool) {
   last = @entries.size - 1
@@ -356,7 +374,7 @@ fn Parser.read_trailing_remarks(edit self, group: [Size], is_in_parentheses: Boo
       @entries[last].is_closed_by_missing = true
     }
 
-    opening = if is_in_parentheses { none } else { @peek_opening_remark(group) }
+    opening = if is_in_parentheses { none } else { @peek_opening_remark(group, closing) }
     if (opening else closing) is some(remark) {
       @entries[last].has_closing_remark = true
       covered = @covered_by_remark(group)
@@ -375,8 +393,9 @@ fn Parser.read_trailing_remarks(edit self, group: [Size], is_in_parentheses: Boo
 
 // Looks ahead for a remark that opens a parenthesis and is about just the group before it. It is in
 // "v.1-10, v.12 (incomplete, has no.1)", but not if the parenthesis names another volume,
-// apart from those in the remark's own list.
-fn Parser.peek_opening_remark(self, group: [Size]) -> Stance? {
+// apart from those in the remark's own list. `closing` is any remark between the group and the
+// parenthesis.
+fn Parser.peek_opening_remark(self, group: [Size], closing: Stance?) -> Stance? {
   if @peek() != :open { return none }
   (remark, heads_list) = (try @peek(1).stance(), @is_leading_remark(1))
   if remark == :missing or heads_list and remark != :incomplete { return none }
@@ -393,6 +412,9 @@ fn Parser.peek_opening_remark(self, group: [Size]) -> Stance? {
   ahead.read_list(is_in_parentheses: true)
   list_end = if heads_list { ahead.led_entries.get(1) else ahead.entries.size } else { 1 }
   var list = PartialList { start: @entries.size }
+
+  // The v.9 of "v.9 missing (partial: no.3)" is no holding.
+  if closing == :missing { list.start = @covered_by_remark(group)[0] }
   for it in ahead.entries[1..list_end] { list.add(it, @entries) }
   if heads_list and not list.is_about_holdings() { return none }
 

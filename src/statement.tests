@@ -244,6 +244,15 @@ test stances {
   "v.1-12 (uncertain: v.3 no.1)"                => "held uncertain"
 }
 
+// Past a semicolon, it goes on only within the holdings that it has made vague. A gap is no
+// holding.
+test stances {
+  "v.1-5; scattered issues: Apr. 1954; v.7-12"     => "incomplete incomplete held"
+  "v.1-5; some issues missing: v.2 no.1; v.3 no.4" => "incomplete incomplete incomplete"
+  "partial: v.7 and partial: no.3; v.1-12"         => "incomplete incomplete incomplete"
+  "v.1-5, v.9 missing (partial: no.3)"             => "held missing incomplete"
+}
+
 // After a semicolon, a bare number is a volume unless it could go on from a lacking issue.
 test stances {
   "v.5 lacks no.1; 3, lacking no.2"  => "confirmed missing confirmed missing"

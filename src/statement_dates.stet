@@ -112,9 +112,11 @@ fn Parser.check_no_run_may_be_among(self, covered: [Size]) {
   }
 }
 
-// After "1950-1954 incomplete, lacking 1952;", nothing says whether v.4 no.1 is another gap.
-fn Parser.check_number_is_outside_dates(edit self) {
-  if @is_date_at(0, none) or not @entries.any(it => it.is_by_date and it.stance != :missing) {
+// After "1950-1954 incomplete, lacking 1952;", nothing says whether v.4 no.1 is another gap. The
+// holdings are the entries before `end`.
+fn Parser.check_number_is_outside_dates(edit self, end: Size) {
+  if @is_date_at(0, none)
+      or not @entries[..end].any(it => it.is_by_date and it.stance != :missing) {
     return
   }
 

@@ -5,11 +5,11 @@ The spec is a brief, so the file formats and the statement notation are this pro
 statement can be read two ways, the program avoids recording an issue as held, since a library may
 discard its copy on the strength of that record.
 
-- **Should a binding confirm an issue that it only may have?** Where the history has no months, a
-  lone binding `Jan.-June 1960` is assigned all of 1960. Holding those issues would break rule 9, so
-  they stay uncertain. So does 1958 under the range `July 1958-`, even if it's bound. An issue that's
-  assigned only by the second reading of an ambiguous entry, as v.11 is by `v.10 no.1, 11`, is treated
-  the same way, though a closed range would hold it.
+- **Should a partial list cover an earlier run that it names?** In
+  `v.1-5, v.7-12 (scattered issues: v.3 no.1, v.8 no.2)` the word covers just v.7-12, as it would with no
+  list. So v.1-5 is held, apart from v.3 no.1.
+- **Should "incomplete" be refused after a closing "missing" too?** The two are one remark, and the
+  vague one counts. So `v.12 no.1-4, no.3 missing (incomplete)` holds three issues, and no.3 is uncertain.
 
 ## Rules that must always hold
 1. An issue listed as missing is never recorded as held.
@@ -184,6 +184,7 @@ Dates beside numbers
 Bindings
 - A binding's contents can make an issue missing or uncertain. They make it held only by confirming a
   claimed open range. Contents that no statement claims are reported.
+- A binding doesn't confirm an issue that it only may have, even where a closed range would hold it.
 - A confirmed issue counts as part of a closed range, and not as claimed by number, even if the binding
   gives its number. So it doesn't overrule an incomplete volume.
 - Confirming adds no line to the report and removes none. An open range isn't `contradicted` when

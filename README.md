@@ -47,14 +47,15 @@ The files are UTF-8 CSV, with just these columns in any order. See example/.
 | part of a volume, by its months | `v.5(1954:July)-v.7(1956:Apr.)`, `lacking v.5 (Apr. 1954)` |
 | an issue's month or season | `v.1:no.1(1950:Jan.)`, `v.2:no.1(1951:spring)` |
 | gaps | `v.1-40, lacking v.3, v.12 no.3; v.45`, `v.1-40 (v.12 no.3 missing)`, `v.1-40, v.5 lacks no.2, v.9 lacks no.3` |
-| unknown gaps | `v.12 incomplete`, `v.1-40 with gaps`, `v.12 incomplete (has no.1)` |
+| unknown gaps | `v.12 incomplete`, `v.1-40 with gaps`, `v.12 incomplete (has no.1)`, `v.1-12 (incomplete: v.3, v.7)` |
 | doubt | `v.12?`, `uncertain: v.12` |
 | no end, which bindings can confirm | `v.30-` |
 
 A list of gaps runs to the next semicolon or closing parenthesis. src/words.stet lists the synonyms.
 A statement with any other word is reported as unreadable. So are some that have two readings, such as
-`lacking v.10, suppl.1`, `v.5 and v.9 lacking no.2`, `v.5 lacks no.3-` and `v.1-12 with supplements
-missing`, and the report says what to write instead. NOTES.md has the rules for unclear cases.
+`lacking v.10, suppl.1`, `v.5 and v.9 lacking no.2`, `v.5 lacks no.3-`, `v.5 lacks no.1; 3`,
+`v.12 lacking no.3 (incomplete)`, `lacking 4/1955` and `v.1-12 with supplements missing`, and the
+report says what to write instead. NOTES.md has the rules for unclear cases.
 There's no notation for issues with no volume, parts, indexes, or an issue that two volumes share.
 
 A line break with more text after it is read by how the text before it ends, ignoring spaces:
@@ -122,9 +123,22 @@ the history has no months, a lone `Jan.-June 1950` gets all of 1950, and is repo
 for such a date, and for a bare number that could be a volume, like the 11 of `v.10 no.1, 11`. Nor does
 it confirm one that the range only may cover, as `July 1958-` may cover 1958's if they have no months.
 
-**`v.3, v.7 missing` holds v.3,** and isn't reported. Only if the library also claims a longer run
-with v.3 in it, in that row or another, is v.3 uncertain and reported as ambiguous. To lack both,
-write `lacking v.3, v.7` or `v.3 and v.7 missing`.
+**`v.3, v.7 missing` holds v.3,** and isn't reported. Only if the library also has a longer run with
+v.3 in it, firm or incomplete, is v.3 uncertain and reported as ambiguous. The run may be in that row
+or another statement, but for a binding's contents it has to be in the same row. To lack both, write
+`lacking v.3, v.7` or `v.3 and v.7 missing`.
+
+**The 3 of `v.2 lacks no.1; 3` is a volume,** since it's above every volume named so far. So v.3 is
+held, and so is v.2 no.3. For the issue, write `v.2 lacks no.1, 3`.
+
+**`v.1-12 except v.3 with gaps` doubts only v.3,** and holds the rest. If the whole run has gaps, write
+`v.1-12 with gaps, lacking v.3`.
+
+**`4/12` is volumes,** and not April 1912, so `lacking 4/12` lacks v.4-12. Only numbers that are 12 or
+more apart are refused, unless the history combines just those.
+
+**`v.10-12 (scattered issues: v.10 no.1)` holds nothing,** since the list may be what the library has
+or what it lacks. Write `v.10-12 incomplete, has v.10 no.1`.
 
 **A repeat after a list of gaps and a semicolon may be held.** In one row, `v.1-12; v.5 lacks no.2;
 v.7 no.1` leaves v.7 no.1 uncertain. If `v.1-12` is a row of its own, it's held, and isn't reported.
@@ -173,6 +187,7 @@ defines their words.
   - a bare issue number in a list, as in `v.12 no.1-2, 4`
   - numbers that are combined or split otherwise than they were published
   - a holding that could be meant as a gap, or a gap by date that can cover no issue
+  - a holding inside one of its row's incomplete runs, with a closing "missing" in its clause
   - a holding with a closing remark in its clause, as in `v.1-40 (v.12 no.3 missing)`, if that file has
     another row about the library's journal
 - **Incomplete volumes.** If a statement calls a volume or a closed range incomplete, its issues are
@@ -204,6 +219,7 @@ is refused.
 Only tested:
 - Parsing statements, bindings and histories. That decides which entries a word such as "missing" or
   "incomplete" is about, so it's only tested that one missing issue takes no others with it.
+- That a combination such as `4/55` is refused unless the history has it.
 - Gathering a library's rows across title changes, and apart from other libraries and journals.
 - That a wrong year, an issue's wrong month or an ambiguous entry keeps issues from being held, bound
   or not, and that a gap which can cover no issue puts its years in doubt.

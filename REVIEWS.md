@@ -1,4 +1,6 @@
 # Reviews
+Bugs 1, 2, 7, 12 and 14 below have since been fixed, and the open question on bindings is settled
+as built. The other bugs still stand.
 
 ## 2027-01-08, at 66c4368
 I tried about 400 handwritten cases on the built program: gaps, remarks, dates, open ranges, bindings

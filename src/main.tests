@@ -750,6 +750,15 @@ test "that month is read by its name" with scenarios {
   )
 }
 
+test "a lacking volume 'with gaps' is only doubted, and a narrow combination is volumes"
+    with scenarios {
+  (text, normalized, concern) = each(
+    ("v.1-12 except v.3 with gaps", "v.1-v.2, v.4-v.12; uncertain: v.3", "incomplete"),
+    ("v.1-12, lacking 4/12", "v.1-v.3; lacking: v.4-v.12", "never published"),
+  )
+  expect_rows([text], normalized, [concern])
+}
+
 test "a wide combination is read if the history has it" with scenarios {
   expect_confirmed(
     "journal,title,continues,volume,year,issues\nq,Fortnightly,,1,1944,1-24\nq,,,2,1945,\"1-4, 5/20, 21-24\"\n",

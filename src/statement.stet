@@ -392,9 +392,8 @@ fn Parser.read_trailing_remarks(edit self, group: [Size], is_in_parentheses: Boo
 }
 
 // Looks ahead for a remark that opens a parenthesis and is about just the group before it. It is in
-// "v.1-10, v.12 (incomplete, has no.1)", but not if the parenthesis names another volume,
-// apart from those in the remark's own list. `closing` is any remark between the group and the
-// parenthesis.
+// "v.1-10, v.12 (incomplete, has no.1)", but not if the parenthesis names another volume outside
+// the remark's own list. `closing` is any remark between the group and the parenthesis.
 fn Parser.peek_opening_remark(self, group: [Size], closing: Stance?) -> Stance? {
   if @peek() != :open { return none }
   (remark, heads_list) = (try @peek(1).stance(), @is_leading_remark(1))

@@ -836,3 +836,150 @@ test "of two runs into one folder, only one writes it" with scenarios {
     check_concurrent(command, "history.csv other.csv out", busy: ["busy"])
   })
 }
+
+test "the README's example gives the files that it shows, and can't be run twice" with scenarios {
+  statements =
+    "Ashford,soil,\"volumes 1 to 5, lacking 2 number 3\"\nElmwood,land,v.5 incomplete; v.6 no.1-5\n"
+  with_statements(statements, () => {
+    write_file(
+      "history.csv",
+      """
+        journal,title,continues,volume,year,issues
+        soil,Soil Notes,,1,1941,1-4
+        soil,,,2,1942,"1, 2/3, 4, suppl.1"
+        soil,,,3/4,1943/44,1-2
+        land,Land Research,soil,5,1946,1-4
+        land,,,6,1947,1-4
+        """,
+    )
+    write_file(
+      "bindings.csv",
+      "library,journal,binding,contents\nAshford,soil,31001,v.1-2\nAshford,soil,31002,v.3/4\n",
+    )
+    expect run_command("{command} --bindings bindings.csv") == CommandResult {
+      exit_code: 0,
+      stdout: "Issues: 16 held, 4 uncertain, 1 missing. Lines in the report: 4.\n",
+    }
+
+    records = rows_of("register.csv")
+    expect [4, 5, 9, 13].map(at => records[at]) == [
+      "Ashford,soil,Soil Notes,2,issue,1,1942,held,31001",
+      "Ashford,soil,Soil Notes,2,issue,2/3,1942,missing,",
+      "Ashford,land,Land Research,5,issue,1,1946,held,",
+      "Elmwood,land,Land Research,5,issue,1,1946,uncertain,",
+    ]
+    expect rows_of("statements.csv") == [
+      `Ashford,soil,"v.1, v.2:no.1, v.2:no.4, v.3/4; lacking: v.2:no.2/3"`,
+      "Ashford,land,v.5",
+      "Elmwood,land,v.6; uncertain: v.5",
+    ]
+    expect rows_of("report.csv") == [
+      "Ashford,soil,statements,2,other title,volumes 1 to 5,Some or all of this is recorded under land (Land Research).",
+      "Ashford,soil,statements,2,part of a combined issue,2 number 3,This was taken to cover the whole of v.2:no.2/3.",
+      `Elmwood,land,statements,3,incomplete,v.5,"The gaps aren't given, so issues that aren't listed by number are uncertain."`,
+      "Elmwood,land,statements,3,never published,v.6 no.1-5,The history has no v.6:no.5.",
+    ]
+    expect run_command(command) == CommandResult {
+      exit_code: 3,
+      stderr: "holdings: couldn't create out: it already exists\n",
+    }
+  })
+}
+
+test "a gap under an unknown journal is left out, and the exit code is 1" with scenarios {
+  with_statements("Ash,q,v.1-2\nAsh,z,lacking v.1\n", () => {
+    write_file("history.csv", quarterly_history())
+    expect run_command(command) == CommandResult {
+      exit_code: 1,
+      stdout: "Issues: 8 held, 0 uncertain, 0 missing. Lines in the report: 1.\n",
+      stderr: "holdings: 1 row couldn't be used: see report.csv\n",
+    }
+  })
+}
+
+test "a statement follows a title change in either direction, unless the numbering restarts"
+    with scenarios {
+  with_statements("Ash,a,v.1-4\nBirch,b,\"v.1-4, lacking v.1 no.2\"\nCedar,c,v.1-4\n", () => {
+    write_file(
+      "history.csv",
+      """
+        journal,title,continues,volume,year,issues
+        a,Soil,,1,1950,1-4
+        a,,,2,1951,1-4
+        b,Land,a,3,1952,1-4
+        b,,,4,1953,1-4
+        c,Earth,b,1,1954,1-4
+        c,,,2,1955,1-4
+        """,
+    )
+    expect run_command(command) == CommandResult {
+      exit_code: 0,
+      stdout: "Issues: 39 held, 0 uncertain, 1 missing. Lines in the report: 4.\n",
+    }
+
+    expect concerns() == ["other title", "other title", "other title", "never published"]
+  })
+}
+
+test "a doubt, a repeat, a bare number and a gap outside the holdings are each reported"
+    with scenarios {
+  (text, normalized, reported): (Str, Str, List<Text>) = each(
+    ("v.1-3, v.4?", "v.1-v.3; uncertain: v.4", ["uncertain"]),
+    (
+      "v.1-12, lacking v.3; v.7",
+      "v.1-v.2, v.4-v.6, v.8-v.12; uncertain: v.7; lacking: v.3",
+      ["ambiguous"],
+    ),
+    (
+      "v.1-12, lacking 3 number 2, 9",
+      "v.1-v.2, v.3:no.1, v.3:no.3-no.4, v.4-v.8, v.10-v.12; uncertain: v.9; lacking: v.3:no.2",
+      ["never published", "ambiguous"],
+    ),
+    ("v.1-5, lacking v.3, v.7", "v.1-v.2, v.4-v.5; lacking: v.3, v.7", ["ambiguous"]),
+  )
+  expect_normalized(text, normalized, reported)
+}
+
+test "an incomplete volume isn't held, even if every issue is listed" with scenarios {
+  expect_normalized("v.5 incomplete, has no.1-4", "uncertain: v.5", ["incomplete"])
+}
+
+test "a partial list in parentheses doesn't cover an earlier run that it names" with scenarios {
+  expect_normalized(
+    "v.1-5, v.7-12 (scattered issues: v.3 no.1, v.8 no.2)",
+    "v.1-v.2, v.3:no.2-no.4, v.4-v.5; uncertain: v.3:no.1, v.7-v.12",
+    ["incomplete", "incomplete", "incomplete"],
+  )
+}
+
+test "'incomplete' after a closing 'missing' is about just that issue" with scenarios {
+  expect_normalized(
+    "v.12 no.1-4, no.3 missing (incomplete)",
+    "v.12:no.1-no.2, v.12:no.4; uncertain: v.12:no.3",
+    ["incomplete"],
+  )
+}
+
+test "a file with an extra column or overlapping issues is bad, and nothing is written"
+    with scenarios {
+  (name, text, message) = each(
+    (
+      "statements.csv",
+      "library,journal,statement,gaps\nAsh,q,v.1-12,v.3\n",
+      "line 1: the columns must be library, journal, statement",
+    ),
+    (
+      "history.csv",
+      "journal,title,continues,volume,year,issues\nq,Quarterly,,1,1950,\"1-4, 2/3\"\n",
+      "line 2: v.1:no.2/3 overlaps v.1:no.2 on line 2",
+    ),
+  )
+  with_quarterly(["v.1"], () => {
+    write_file(name, text)
+    expect run_command(command)
+      == CommandResult { exit_code: 2, stderr: "holdings: {name}, {message}\n" }
+    for output in ["register", "volumes", "statements", "report"] {
+      expect read_file("out/{output}.csv") is none
+    }
+  })
+}

@@ -1,14 +1,10 @@
 // Reads a holdings statement. README.md describes the notation.
-part statement_dates
+part statement_dates, statement_refusals
 
 import ./calendar { Date, Period }
 import ./entry { Citation, Entry, Stance }
 import ./numbering { Kind, Number, Span }
 import ./words { Token, Unreadable, Word }
-
-// An entry that's unreadable if it ends up with this stance, as the last in "v.12; no.3" is if it's
-// held. Its remark may come several entries later, so this is settled at the end.
-data UnclearStance { entry: Size, stance: Stance, problem: Unreadable }
 
 type Parser {
   text: Str,
@@ -39,12 +35,6 @@ pub fn parse(text: Str) -> List<Entry> {
   parser.check_stances(parser.unclear)
   parser.check_stances(parser.stray_numbers)
   parser.entries
-}
-
-fn Parser.check_stances(self, unclear: [UnclearStance]) {
-  for it in unclear {
-    if @entries[it.entry].stance == it.stance { fail it.problem }
-  }
 }
 
 // If `skips_first_remark`, the list starts with a remark that's already been applied.
@@ -213,59 +203,6 @@ fn Parser.is_leading_remark(self, ahead: Size = 0) -> Bool {
 
 // "v.1-40 lacking v.12" is clear, but "v.12 incomplete v.13" could be about either volume.
 fn Parser.may_lead_unseparated(self) -> Bool { @peek() is :remark(:missing) | :except | :has }
-
-// In "v.12 missing v.13-20" the gap can't be in v.12, so v.12 may be the one that's missing.
-fn Parser.check_gap_is_in_previous(self, at: Size) {
-  [.., previous, gap] = @entries else panic("an entry comes before an unseparated remark")
-  is_outside = if previous.is_by_date or gap.is_by_date {
-    gap.is_broader_than(previous) or starts_after_dates(gap, previous)
-  } else {
-    gap.from.volume.first > previous.to.volume.last
-  }
-
-  if not previous.is_open and is_outside {
-    fail Unreadable { at, message: "write a comma before or after this word" }
-  }
-}
-
-// In "lacking v.5 except no.1" and "v.3-5 incomplete except v.4", the library probably has it.
-fn Parser.check_exception_is_a_gap(self, at: Size) {
-  [.., previous, exception] = @entries else return
-  lacks_volume = previous.stance == :missing
-    and previous.from.kind == :regular
-    and not previous.names_issues()
-    and not previous.names_months()
-  if lacks_volume and (not exception.from.is_whole_volume() or exception.names_months()) {
-    fail Unreadable {
-      at,
-      message: "this follows a lacking volume, so list just the issues that are lacking",
-    }
-  }
-
-  start = if exception.is_by_date and exception.from.dates is some(dates) {
-    Entry.by_date(:missing, "", dates)
-  } else {
-    Entry { stance: :missing, text: "", from: exception.from, to: exception.from }
-  }
-
-  if @entries[..@entries.size - 1].any(
-    it => not it.stance.is_claim and (it.takes_in(start) or it.needs_history_for(start))
-  ) {
-    fail Unreadable { at, message: "this is an exception to a gap or a doubt, so list each apart" }
-  }
-}
-
-// In "lacking v.3, v.9 (lacks no.3)", the library probably has the rest of v.9.
-fn Parser.check_gap_is_not_in_a_gap(self, position: Size, at: Size) {
-  [.., subject, gap] = @entries[..position + 1] else return
-  if subject.stance != :missing or gap.stance != :missing { return }
-  if subject.takes_in_more_than(gap) or subject.needs_history_for(gap) {
-    fail Unreadable {
-      at,
-      message: "this is inside the gap before it, so list just the issues that are lacking",
-    }
-  }
-}
 
 // Reads a word such as "lacking" that sets the stance of the entries after it.
 fn Parser.read_leading_remark(edit self) -> Stance? {
@@ -522,134 +459,9 @@ fn has_backward_months(from: Citation, to: Citation) -> Bool {
   from.volume == to.volume and last.to.last_month() < first.from.first_month()
 }
 
-// In "v.5 and v.9 lacking no.2", v.5 may lack its no.2 as well.
-fn Parser.check_gap_is_not_after_a_pair(
-  edit self,
-  previous: Size,
-  joint: Joint,
-  first_token: Size,
-) {
-  last = @entries.size - 1
-  is_joined = joint == :also and previous == last - 1 and @entries[previous].claims_one_volume()
-  advice =
-    "this could be in either volume, so write 'lacking' and then each missing issue with its volume"
-  if @gives_no_volume(first_token) {
-    first = @paired_with.get(previous) else return
-
-    // "v.9 and v.10 and suppl.1 missing" is a list of three.
-    is_third = is_joined and not @entries[previous].takes_in(@entries[last])
-    if is_third or not @entries[first].stance.is_claim { return }
-    @paired_with[last] = first
-    @refuse_as_gap(@tokens[first_token].start, advice)
-  } else if is_joined and @entries[last].claims_one_volume() {
-    @paired_with[last] = previous
-  } else if is_joined and @entries[last].is_in_one_volume() {
-    // "v.9, no.2" is read as one entry, but in "v.5 and v.9, no.2 missing" it may be two.
-    if @comma_since(first_token) is some(comma) { @refuse_as_gap(comma, advice) }
-  }
-}
-
-// Whether the last entry, which starts at `first_token`, took its volume from the one before.
-fn Parser.gives_no_volume(self, first_token: Size) -> Bool {
-  @tokens[first_token].word is :caption(_) or @entries[@entries.size - 1].from.is_number_bare
-}
-
-// Checks the last entry, which starts at `first_token`.
-fn Parser.check_gap_has_one_reading(edit self, first_token: Size) {
-  it = @entries[@entries.size - 1]
-
-  // "v.5 lacks no.3-" may run to the end of v.5, or of the journal.
-  if it.is_open and @gives_no_volume(first_token) {
-    return @refuse_as_gap(
-      @tokens[first_token].start,
-      "write the number that this ends at, or its volume before it if all later volumes are lacking too",
-    )
-  }
-
-  // "Lacking v.10, suppl.1" may be one gap or two.
-  if it.from.kind == :supplement and @comma_since(first_token) is some(comma) {
-    @refuse_as_gap(
-      comma,
-      "write 'and' in place of the comma if the volume is lacking too, or else leave the comma out",
-    )
-  }
-}
-
-// Looks at what directly follows the last entry, which is in a list of gaps.
-fn Parser.look_after_gap(edit self) {
-  gap = @entries[@entries.size - 1]
-  (ahead, is_by_number) = (@rest_of_entry(), not gap.to.is_whole_volume())
-  if gap.is_open or not is_by_number and not gap.to.is_issue_or_month() { return }
-  if is_by_number and @peek(ahead) == :semicolon { @after_lacking_issue = @at + ahead + 1 }
-
-  // The word in "v.1-12 except v.3 no.2 with gaps" could be about no.2, v.3 or v.1-12.
-  if @peek(if @peek(ahead) == :open { ahead + 1 } else { ahead }) == :remark(:incomplete) {
-    fail Unreadable {
-      at: @tokens[@at + ahead].start,
-      message: "this follows a gap, so write ', incomplete' if all of the holdings are, or else give what's incomplete a row of its own",
-    }
-  }
-}
-
-// Returns how many of the next tokens are still part of the last entry.
-fn Parser.rest_of_entry(self) -> Size {
-  if @peek() == :with_supplements { 1 } else { 0 }
-}
-
-// The 3 of "v.5 lacks no.1; 3", which is the last entry, may be v.5's no.3. It isn't if a remark
-// turns out to be about it.
-fn Parser.check_number_is_a_volume(edit self, first_token: Size) {
-  last = @entries.size - 1
-  it = @entries[last]
-  is_bare = it.from.is_volume_bare and it.from.is_whole_volume() and it.to.is_whole_volume()
-  if not is_bare or @peek(@rest_of_entry()) is :remark(_) | :except | :open { return }
-  if @entries[..last].all(named => {
-    named.is_by_date or max(named.from.volume.last, named.to.volume.last) < it.from.volume.first
-  }) {
-    return
-  }
-
-  problem = Unreadable {
-    at: @tokens[first_token].start,
-    message: "write v. before this number if it's a volume, or join it to the lacking issues with a comma",
-  }
-
-  @stray_numbers.push(UnclearStance { entry: last, stance: it.stance, problem })
-}
-
-// Refuses the last entry if it's a gap, or if a later remark makes it one.
-fn Parser.refuse_as_gap(edit self, at: Size, message: Str) {
-  (last, problem) = (@entries.size - 1, Unreadable { at, message })
-  if @entries[last].stance == :missing { fail problem }
-  @unclear.push(UnclearStance { entry: last, stance: :missing, problem })
-}
-
 // Returns the offset of the first comma that's been read from this token on.
 fn Parser.comma_since(self, first_token: Size) -> Size? {
   @tokens[first_token..@at].first_where(token => token.word == :comma)?.start
-}
-
-// "v.1-12, no.3" is a range that ends at an issue, but in "v.1-12, no.3 missing" that may be a gap.
-fn Parser.check_end_is_not_a_gap(self, first_token: Size) {
-  comma = @comma_since(first_token) else return
-  var ahead = 0
-  while @peek(ahead) is :number(_)
-        | :caption(_)
-        | :dash
-        | :slash
-        | :comma
-        | :also
-        | :open
-        | :close
-        | :month(_)
-        | :season
-      or @peek(ahead) == :colon and @peek(ahead + 1) is :month(_) | :season {
-    ahead += 1
-  }
-
-  if @peek(ahead) == :remark(:missing) and not @is_leading_remark(ahead) {
-    fail Unreadable { at: comma, message: "say which volume this is in" }
-  }
 }
 
 // Returns the citation that the next one takes its volume from, if it gives none.

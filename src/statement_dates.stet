@@ -39,40 +39,6 @@ fn Parser.read_entry_by_date(edit self, stance: Stance) {
   @entries.push(Entry { ..Entry.by_date(stance, text, dates), is_open, clause: @clause })
 }
 
-// In "v.1-5, 7-12, 1950-1961", the dates may only describe the volumes.
-fn Parser.check_holdings_are_given_one_way(self) {
-  if not @entries.any(it => it.stance == :held and it.is_by_date) { return }
-  if @entries.any(it => it.stance == :held and not it.is_by_date) {
-    fail Unreadable {
-      at: 0,
-      message: "list the holdings by number or by date, and put dates that describe volumes in parentheses",
-    }
-  }
-}
-
-// In "lacking v.3 no.2, 1952", the year may be that issue's, or another gap.
-fn Parser.check_year_is_not_after_an_issue(self, previous: Size) {
-  end = @entries[previous].to
-  is_year = @peek() is :number(_) and @is_date_at(0, end) and not @is_year_of_month(0)
-  if is_year and not end.is_whole_volume() {
-    fail @problem(
-      "put this in parentheses if it's the issue's year, or else write 'and' in place of the comma"
-    )
-  }
-}
-
-// The 57 of "lacking 1955, 57" or "1950-1961, lacking 57" is probably no volume.
-fn Parser.check_number_is_not_a_short_year(self) {
-  :number(number) = @peek() else return
-  if not @is_two_digits() or not @is_bare_number() and not @is_year_of_month(0) { return }
-  for years in @entries.filter_map(it => it.years()) {
-    meant = numbering.years_between(years.first, number) else continue
-    if meant.last / 100 <= years.last / 100 {
-      fail @problem("write this year in full, or v. before it if it's a volume")
-    }
-  }
-}
-
 // Returns the dates that come next, if any do.
 fn Parser.peek_period(self, context: Citation? = none) -> Period? {
   if not @is_date_at(0, context) { return none }
@@ -90,38 +56,6 @@ fn Parser.weigh_subject_of_date(edit self, position: Size) {
   if part.stance == :incomplete and part.from.kind == :regular and subject.stance.is_claim {
     subject.stance = :incomplete
   }
-}
-
-fn starts_after_dates(gap: Entry, previous: Entry) -> Bool {
-  if not gap.is_by_date or not previous.is_by_date { return false }
-  (some(start), some(end)) = (gap.from.dates?.from, previous.to.dates?.to) else return false
-  start.first_month() > end.last_month()
-    or end.years.is_combined() and start.years.last > end.years.last
-}
-
-// The remark of "v.1-12 and 1955 missing" isn't about v.1-12 if that's the run that the gap is in.
-fn Parser.check_no_run_may_be_among(self, covered: [Size]) {
-  if not covered.any(at => @entries[at].has_dates()) { return }
-  for place, at in covered {
-    if covered[place + 1..].any(later => @entries[at].may_be_run_of(@entries[later])) {
-      fail Unreadable {
-        at: @tokens[@at - 1].start,
-        message: "this may be about just the last entry, so write 'lacking' and then what's missing",
-      }
-    }
-  }
-}
-
-// After "1950-1954 incomplete, lacking 1952;", nothing says whether v.4 no.1 is another gap. The
-// holdings are the entries before `end`.
-fn Parser.check_number_is_outside_dates(edit self, end: Size) {
-  if @is_date_at(0, none)
-      or not @entries[..end].any(it => it.is_by_date and it.stance != :missing) {
-    return
-  }
-
-  problem = @problem("write 'has' or 'lacking' before this, since it may be within those dates")
-  @unclear.push(UnclearStance { entry: @entries.size, stance: :held, problem })
 }
 
 // What a parenthesis after a volume or an issue says. `dates` is none if that's only years.

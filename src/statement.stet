@@ -1,5 +1,5 @@
 // Reads a holdings statement. README.md describes the notation.
-part statement_dates, statement_refusals
+part statement_dates, statement_refusals, statement_remarks
 
 import ./calendar { Date, Period }
 import ./entry { Citation, Entry, Stance }
@@ -112,59 +112,6 @@ fn Parser.read_list(edit self, is_in_parentheses: Bool, skips_first_remark: Bool
   }
 }
 
-fn Parser.has_listed_holdings(self) -> Bool {
-  any at, it in @entries { it.stance.is_claim and not @subjects_among_gaps.has(at) }
-}
-
-// Returns how many entries the vague holdings are among, or none if the statement only lists gaps
-// or doubts.
-fn Parser.end_of_vague_holdings(self, partial: PartialList?) -> Size? {
-  if partial is some(list) and list.has_covered_claims { return list.start }
-  if @tokens[0].word is not :volume | :number(_) | :month(_) or @entries[0].stance == :missing {
-    return none
-  }
-
-  @entries.size
-}
-
-// After "v.1-5 incomplete, lacking v.3;", v.4 would be another gap, but v.7 is a new holding.
-fn Parser.leaves_vague_holdings(self, end: Size) -> Bool {
-  if @peek_period() is some(dates) {
-    return not @entries[..end].any(it => it.stance != :missing and it.has_years(dates.from.years))
-  }
-
-  :number(next) = @peek(if @peek() == :volume { 1 } else { 0 }) else return false
-  not @entries[..end].any(it => {
-    it.stance != :missing
-      and not it.is_by_date
-      and it.from.volume.first <= next <= it.range().to.volume
-  })
-}
-
-// Looks ahead for words like "v.9 lacks no.3", in which v.9 isn't a gap itself.
-fn Parser.is_volume_with_own_gap(edit self) -> Bool {
-  (at, largest_number) = (@at, @largest_number)
-  is_found = @eat_volume_with_own_gap()
-  @at = at
-  @largest_number = largest_number
-  is_found
-}
-
-fn Parser.eat_volume_with_own_gap(edit self) -> Bool {
-  if @peek() is not :volume | :number(_) { return false }
-  subject = @read_place(none)
-  if subject.names_months() { return false }
-  if not subject.from.is_whole_volume() or not @is_leading_remark() or not @eat(:remark(:missing)) {
-    return false
-  }
-
-  _ = @eat(:colon)
-  gap = @read_place(subject.to)
-  if subject.is_by_date or gap.is_by_date { return subject.is_subject_of(gap) }
-  gap.from.volume.overlaps(subject.from.volume)
-    and (not gap.from.is_whole_volume() or subject.takes_in_more_than(gap))
-}
-
 // Reads one citation or some dates, as an entry that's only for looking ahead.
 fn Parser.read_place(edit self, context: Citation?) -> Entry {
   if @is_date_at(0, context) { return Entry.by_date(:held, "", @read_period()) }
@@ -178,22 +125,6 @@ type Joint = apart | comma | also
 fn Parser.read_joint(edit self) -> Joint {
   has_comma = @eat(:comma)
   if @eat(:also) { :also } else if has_comma { :comma } else { :apart }
-}
-
-// Whether a remark after the next entry would also cover the previous one. It does in
-// "v.3, 7 and v.9 incomplete", but not in "v.3, v.7 incomplete" or "v.1-40, 12 incomplete".
-fn Parser.joins_group(self, previous: Size?, joint: Joint) -> Bool {
-  if joint != :comma { return joint == :also }
-  last = @entries[previous else return false]
-  if @peek_period(last.to) is some(dates) {
-    is_step_back = last.breadth() == :volume
-      and last.years() is some(years)
-      and dates.from.years.last <= years.last
-    return last.is_in_one_year() and not is_step_back
-  }
-
-  steps_back = last.to.number is none and @peek() is :number(next) and next <= last.to.volume.last
-  @peek() != :volume and last.is_in_one_volume() and not steps_back
 }
 
 fn Parser.is_leading_remark(self, ahead: Size = 0) -> Bool {
@@ -228,21 +159,6 @@ fn Parser.read_leading_remark(edit self) -> Stance? {
   stance
 }
 
-// A remark that's followed by an issue with no volume says something of the entry before it too.
-fn Parser.weigh_subject(edit self, position: Size, remark: Stance) {
-  :caption(kind) = @peek() else return
-  edit subject = @entries[position]
-  if subject.to.number is not none { return }
-
-  // In "v.1-40 (v.12 lacks no.3)", v.12 is only there to say where the gap is.
-  if remark == :missing and subject.stance == :held { subject.stance = :confirmed }
-
-  // "v.12 (partial: no.1-2)" may mean that these are all there is of v.12.
-  if remark == :incomplete and kind == :regular and subject.to.kind == :regular {
-    if subject.stance.is_claim { subject.stance = :incomplete }
-  }
-}
-
 fn Parser.is_bare_number(self) -> Bool {
   @peek() is :number(_) and @peek(1) is not :colon | :caption(_) and not @is_date_at(0, none)
 }
@@ -255,40 +171,6 @@ fn Parser.read_general_remark(edit self, remark: Stance) {
 
   @cover_claims_before(@entries.size, remark)
   @at += 1
-}
-
-fn Parser.cover_claims_before(edit self, end: Size, remark: Stance) {
-  @check_holdings_are_given_one_way()
-  @check_stances(@stray_numbers)  // This remark isn't their own.
-  for edit it in @entries[..end] {
-    if it.stance.is_claim { it.stance = remark }
-  }
-}
-
-// What's been read of a list that a word for "incomplete" heads. `start` is its first entry.
-data PartialList {
-  start: Size,
-  has_issue: Bool = false,
-  meets_holdings: Bool = false,
-  has_covered_claims: Bool = false,
-}
-
-fn PartialList.add(edit self, listed: Entry, entries: [Entry]) {
-  @has_issue = @has_issue or listed.citations().any(cited => cited.is_issue_or_month())
-  @meets_holdings =
-    @meets_holdings or entries[..@start].any(it => it.stance != :missing and it.may_overlap(listed))
-}
-
-// The list of "v.10-12, scattered issues: v.10 no.1" may be all that the library has of that run,
-// so its word also covers what it would if it stood alone.
-fn PartialList.is_about_holdings(self) -> Bool { @has_issue and @meets_holdings }
-
-fn Parser.add_to_partial_list(edit self, edit list: PartialList, position: Size) {
-  list.add(@entries[position], @entries)
-  if list.is_about_holdings() and @entries[..list.start].any(it => it.stance.is_claim) {
-    @cover_claims_before(list.start, :incomplete)
-    list.has_covered_claims = true
-  }
 }
 
 fn Parser.read_trailing_remarks(edit self, group: [Size], is_in_parentheses: Bool) {
@@ -326,66 +208,6 @@ fn Parser.read_trailing_remarks(edit self, group: [Size], is_in_parentheses: Boo
       return
     }
   }
-}
-
-// Looks ahead for a remark that opens a parenthesis and is about just the group before it. It is in
-// "v.1-10, v.12 (incomplete, has no.1)", but not if the parenthesis names another volume outside
-// the remark's own list. `closing` is any remark between the group and the parenthesis.
-fn Parser.peek_opening_remark(self, group: [Size], closing: Stance?) -> Stance? {
-  if @peek() != :open { return none }
-  (remark, heads_list) = (try @peek(1).stance(), @is_leading_remark(1))
-  if remark == :missing or heads_list and remark != :incomplete { return none }
-
-  // Only parsing the parenthesis can show which of its numbers are volumes.
-  var ahead = Parser {
-    text: @text,
-    tokens: @tokens,
-    at: @at + 1,
-    entries: [Entry { ..@entries[@entries.size - 1], stance: :held }],
-    largest_number: @largest_number,
-  }
-
-  ahead.read_list(is_in_parentheses: true)
-  list_end = if heads_list { ahead.led_entries.get(1) else ahead.entries.size } else { 1 }
-  var list = PartialList { start: @entries.size }
-
-  // The v.9 of "v.9 missing (partial: no.3)" is no holding.
-  if closing == :missing { list.start = @covered_by_remark(group)[0] }
-  for it in ahead.entries[1..list_end] { list.add(it, @entries) }
-  if heads_list and not list.is_about_holdings() { return none }
-
-  subjects = @covered_by_remark(group).map(at => @entries[at])
-  covered = subjects.filter(it => not it.is_by_date).map(it => it.range())
-  is_within = ahead.entries[list_end..].all(it => {
-    if it.years() is some(years) {
-      return every year in years.first..=years.last {
-        subjects.any(subject => subject.has_years(Span.single(year)))
-      }
-    }
-
-    every volume in it.from.volume.first..=it.to.volume.last {
-      covered.any(range => range.from.volume <= volume <= range.to.volume)
-    }
-  })
-
-  if is_within { remark } else { none }
-}
-
-// Returns the entries of a group that a remark after it is about.
-fn Parser.covered_by_remark(self, group: [Size]) -> List<Size> {
-  group[@reach_of_remark(group)..].filter(at => at == group.last() or @entries[at].stance.is_claim)
-}
-
-// Returns how far into a group a remark after its last entry starts to apply. In
-// "v.12 no.1-4, no.3 missing", no.1-4 is the run that the gap is in, so the remark stops there.
-fn Parser.reach_of_remark(self, group: [Size]) -> Size {
-  for place, at in reverse group {
-    if group[place + 1..].any(later => @entries[at].takes_in_more_than(@entries[later])) {
-      return place + 1
-    }
-  }
-
-  0
 }
 
 // Remarks that stand together are one remark. "Scattered issues missing" and "missing?" name no

@@ -46,18 +46,6 @@ fn Parser.peek_period(self, context: Citation? = none) -> Period? {
   ahead.read_period()
 }
 
-// "v.5 lacks Apr. 1954" and "1954 (partial: Jan.-Apr. 1954)" say as much of their subject as
-// `weigh_subject` describes. The last entry is the one that the remark leads.
-fn Parser.weigh_subject_of_date(edit self, position: Size) {
-  part = @entries[@entries.size - 1]
-  if not @entries[position].is_subject_of(part) { return }
-  edit subject = @entries[position]
-  if part.stance == :missing and subject.stance == :held { subject.stance = :confirmed }
-  if part.stance == :incomplete and part.from.kind == :regular and subject.stance.is_claim {
-    subject.stance = :incomplete
-  }
-}
-
 // What a parenthesis after a volume or an issue says. `dates` is none if that's only years.
 data Dating { years: Span, dates: Frozen<Period>? = none }
 

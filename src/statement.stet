@@ -1,5 +1,5 @@
 // Reads a holdings statement. README.md describes the notation.
-part statement_dates, statement_refusals, statement_remarks
+part statement_citations, statement_dates, statement_refusals, statement_remarks
 
 import ./calendar { Date, Period }
 import ./entry { Citation, Entry, Stance }
@@ -112,13 +112,6 @@ fn Parser.read_list(edit self, is_in_parentheses: Bool, skips_first_remark: Bool
   }
 }
 
-// Reads one citation or some dates, as an entry that's only for looking ahead.
-fn Parser.read_place(edit self, context: Citation?) -> Entry {
-  if @is_date_at(0, context) { return Entry.by_date(:held, "", @read_period()) }
-  cited = @read_citation(context)
-  Entry { stance: :held, text: "", from: cited, to: cited }
-}
-
 // How an entry is joined to the one before it.
 type Joint = apart | comma | also
 
@@ -157,10 +150,6 @@ fn Parser.read_leading_remark(edit self) -> Stance? {
 
   @led_entries.push(@entries.size)
   stance
-}
-
-fn Parser.is_bare_number(self) -> Bool {
-  @peek() is :number(_) and @peek(1) is not :colon | :caption(_) and not @is_date_at(0, none)
 }
 
 // Reads a remark that stands alone, as in "v.1-10, v.15-20; incomplete", and covers every claim.
@@ -238,49 +227,6 @@ fn Parser.read_trailing_remark(edit self) -> Stance? {
   remark
 }
 
-fn Parser.read_entry(edit self, stance: Stance, context: Citation?, is_in_parentheses: Bool) {
-  (first_token, start) = (@at, @tokens[@at].start)
-  if is_in_parentheses or @peek() == :caption(:regular) and context?.number is none {
-    problem = @problem("say whether the library has this or is lacking it")
-    @unclear.push(UnclearStance { entry: @entries.size, stance: :held, problem })
-  }
-
-  if @is_date_at(0, context) { return @read_entry_by_date(stance) }
-  if context?.number is none { @check_number_is_not_a_short_year() }
-  var from = @read_citation(context)
-  var to = from, is_open = false
-  if @eat(:dash) {
-    is_open = not @is_citation_at(0)
-    if not is_open {
-      to = @read_citation(from)
-      if from.number is none and stance.is_claim { @check_end_is_not_a_gap(first_token) }
-    }
-  }
-
-  if from.kind != to.kind {
-    fail Unreadable {
-      at: start,
-      message: "a range can't have an issue at one end and a supplement at the other",
-    }
-  }
-
-  if entry.is_backward(from, to) or has_backward_months(from, to) {
-    fail Unreadable { at: start, message: "the range runs backward" }
-  }
-
-  if from.is_whole_volume() and from.years is none and to.dates is some(dates) {
-    if dates.from.is_season and dates.from != dates.to { refuse_season(start) }
-  }
-
-  text: Text = @text[start..@tokens[@at - 1].end]
-  @entries.push(Entry { stance, text, from, to, is_open, clause: @clause })
-}
-
-fn has_backward_months(from: Citation, to: Citation) -> Bool {
-  (some(first), some(last)) = (from.narrowing(), to.narrowing()) else return false
-  from.volume == to.volume and last.to.last_month() < first.from.first_month()
-}
-
 // Returns the offset of the first comma that's been read from this token on.
 fn Parser.comma_since(self, first_token: Size) -> Size? {
   @tokens[first_token..@at].first_where(token => token.word == :comma)?.start
@@ -291,85 +237,6 @@ fn Parser.context_after(self, previous: Size?, joint: Joint) -> Citation? {
   last = @entries[try previous]
   if joint != :apart and last.to.number is not none and not last.is_open { return last.to }
   if last.is_in_one_volume() { Citation { volume: last.to.volume } } else { none }
-}
-
-fn Parser.read_citation(edit self, context: Citation?) -> Citation {
-  if @peek() is :caption(_) {
-    previous = context else fail @problem("say which volume this is in")
-    return @read_issue(Citation {
-      volume: previous.volume,
-      is_volume_bare: previous.is_volume_bare,
-    })
-  }
-
-  if @is_date_at(0, context) { fail @problem(advice_on_mixed_ranges) }
-  has_caption = @eat(:volume)
-  span = @read_span()
-  (dated_at, dating) = (@tokens[@at].start, @read_dating())
-  (years, dates) = (dating?.years, dating?.dates)
-  cited = Citation { volume: span, years, dates, is_volume_bare: not has_caption }
-  has_issue = @peek() is :colon | :caption(_)
-
-  // A bare number after an issue is another issue, as in "v.12:no.1-2, 4".
-  if not has_issue
-      and not has_caption
-      and context is some(previous)
-      and previous.number is not none {
-    return Citation { ..previous, number: span, years, dates, is_number_bare: true }
-  }
-
-  if dates is some(period) and (period.from.is_season or period.to.is_season) {
-    refuse_season(dated_at)
-  }
-
-  if @eat(:colon) or has_issue { return @read_issue(cited) }
-
-  // "v.12, no.3" is one issue, and not a volume and an issue.
-  if @peek() == :comma and @peek(1) is :caption(_) {
-    @at += 1
-    return @read_issue(cited)
-  }
-
-  cited
-}
-
-fn Parser.read_issue(edit self, volume: Citation) -> Citation {
-  var kind = Kind.regular
-  if @peek() is :caption(captioned) {
-    kind = captioned
-    @at += 1
-  }
-
-  number: Span? = if kind == :regular or @peek() is :number(_) { @read_span() } else { none }
-  dating = @read_dating() else return Citation { ..volume, kind, number }
-  Citation { ..volume, kind, number, years: dating.years, dates: dating.dates }
-}
-
-fn Parser.read_span(edit self) -> Span {
-  var span = Span.single(@read_number())
-  while @eat(:slash) {
-    problem = @problem("a combined number has to count upward")
-    next = @read_number()
-    if next <= span.last { fail problem }
-    span = Span { first: span.first, last: next }
-  }
-
-  if @peek() is :month(_) | :season {
-    fail @problem("put a date in parentheses after its number, and leave out any day")
-  }
-
-  @largest_number = max(@largest_number, span.last)
-  span
-}
-
-fn Parser.read_number(edit self) -> Number {
-  :number(number) = @peek() else fail @problem("expected a number")
-  @at += 1
-  number
-}
-
-fn Parser.is_citation_at(self, ahead: Size) -> Bool {
-  @peek(ahead) is :number(_) | :volume | :caption(_) | :month(_) | :season
 }
 
 fn Parser.peek(self, ahead: Size = 0) -> Word { @tokens.get(@at + ahead)?.word else :end }

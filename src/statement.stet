@@ -1,5 +1,5 @@
 // Reads a holdings statement. README.md describes the notation.
-part statement_citations, statement_dates, statement_refusals, statement_remarks
+part statement_citations, statement_dates, statement_reader, statement_refusals, statement_remarks
 
 import ./calendar { Date, Period }
 import ./entry { Citation, Entry, Stance }
@@ -7,12 +7,9 @@ import ./numbering { Kind, Number, Span }
 import ./words { Token, Unreadable, Word }
 
 type Parser {
-  text: Str,
-  tokens: [Token],
-  at: Size = 0,
+  reader: Reader,
   entries: List<Entry> = [],
   clause: Size = 0,
-  largest_number: Int = 0,
   unclear: List<UnclearStance> = [],
   led_entries: List<Size> = [],            // those that directly follow a leading remark
   subjects_among_gaps: Set<Size> = Set(),  // entries like v.9 in "lacking v.3, v.9 lacks no.3"
@@ -28,13 +25,24 @@ type Parser {
 
 pub fn parse(text: Str) -> List<Entry> {
   tokens = words.split(text)
-  var parser = Parser { text, tokens }
+  var parser = Parser { reader: Reader { text, tokens } }
   parser.read_list(is_in_parentheses: false)
-  if parser.peek() != :end { fail parser.problem("expected a comma or a semicolon") }
+  if parser.reader.peek() != :end {
+    fail parser.reader.problem("expected a comma or a semicolon")
+  }
+
   parser.check_holdings_are_given_one_way()
   parser.check_stances(parser.unclear)
   parser.check_stances(parser.stray_numbers)
   parser.entries
+}
+
+// Returns a parser that goes on from one holding, as if nothing had come before that.
+fn Parser.after(subject: Entry, reader: Reader) -> Parser {
+  Parser {
+    reader: Reader { ..reader, precedent: Precedent {}.after(subject) },
+    entries: [Entry { ..subject, stance: :held }],
+  }
 }
 
 // If `skips_first_remark`, the list starts with a remark that's already been applied.
@@ -46,12 +54,12 @@ fn Parser.read_list(edit self, is_in_parentheses: Bool, skips_first_remark: Bool
   var previous = Size.of(@entries.size - 1), group = List<Size>()
   var partial: PartialList? = none, follows_has = false
   loop {
-    start = @tokens[@at].start
-    is_exception = @peek() == :except
-    is_led = @is_leading_remark()
+    start = @reader.offset()
+    is_exception = @reader.peek() == :except
+    is_led = @reader.is_leading_remark()
     is_attached = is_unseparated or is_in_parentheses and group.is_empty()
-    is_applied = skips_first_remark and @tokens[@at - 1].word == :open
-    if is_led { follows_has = @peek() == :has }
+    is_applied = skips_first_remark and @reader.last_token().word == :open
+    if is_led { follows_has = @reader.peek() == :has }
     if @read_leading_remark() is some(led) {
       if previous is some(subject) { @weigh_subject(subject, led) }
       stance = led
@@ -61,22 +69,22 @@ fn Parser.read_list(edit self, is_in_parentheses: Bool, skips_first_remark: Bool
       } else {
         none
       }
-    } else if stance == :missing and @is_volume_with_own_gap() {
+    } else if stance == :missing and @reader.is_volume_with_own_gap() {
       @subjects_among_gaps.add(@entries.size)
       stance = :held
       joint = :apart
     }
 
     if is_applied and not is_led {
-      @at += 1
-    } else if @peek().stance() is some(remark) {
+      @reader.skip()
+    } else if @reader.peek().stance() is some(remark) {
       @read_general_remark(remark)
     } else {
       if not @joins_group(previous, joint) { group.clear() }
-      (at, first_token, shares_volume) = (@entries.size, @at, @peek() is :caption(_))
+      (at, first_token, shares_volume) = (@entries.size, @reader.at, @reader.peek() is :caption(_))
       group.push(at)
       if joint == :comma and previous is some(before) { @check_year_is_not_after_an_issue(before) }
-      @read_entry(stance, @context_after(previous, joint), is_in_parentheses)
+      @add_entry(stance, @context_after(previous, joint), is_in_parentheses)
       @entries[at].follows_has = follows_has
       if previous is some(before) { @check_gap_is_not_after_a_pair(before, joint, first_token) }
       @check_gap_has_one_reading(first_token)
@@ -92,10 +100,11 @@ fn Parser.read_list(edit self, is_in_parentheses: Bool, skips_first_remark: Bool
       if edit partial is some(list) { @add_to_partial_list(edit list, at) }
     }
 
-    joint = @read_joint()
-    is_unseparated = joint == :apart and @is_leading_remark() and @may_lead_unseparated()
+    joint = @reader.read_joint()
+    is_unseparated =
+      joint == :apart and @reader.is_leading_remark() and @reader.may_lead_unseparated()
     if joint != :apart or is_unseparated { continue }
-    if not @eat(:semicolon) or @peek() == :end { return }
+    if not @reader.eat(:semicolon) or @reader.peek() == :end { return }
     @clause += 1
 
     // "v.1-10, lacking v.3; v.12-20" goes back to holdings, but "lacking v.3; v.7" never had any.
@@ -115,37 +124,37 @@ fn Parser.read_list(edit self, is_in_parentheses: Bool, skips_first_remark: Bool
 // How an entry is joined to the one before it.
 type Joint = apart | comma | also
 
-fn Parser.read_joint(edit self) -> Joint {
+fn Reader.read_joint(edit self) -> Joint {
   has_comma = @eat(:comma)
   if @eat(:also) { :also } else if has_comma { :comma } else { :apart }
 }
 
-fn Parser.is_leading_remark(self, ahead: Size = 0) -> Bool {
+fn Reader.is_leading_remark(self, ahead: Size = 0) -> Bool {
   (@peek(ahead).stance() is not none or @peek(ahead) == :has)
     and @is_citation_at(ahead + if @peek(ahead + 1) == :colon { 2 } else { 1 })
 }
 
 // "v.1-40 lacking v.12" is clear, but "v.12 incomplete v.13" could be about either volume.
-fn Parser.may_lead_unseparated(self) -> Bool { @peek() is :remark(:missing) | :except | :has }
+fn Reader.may_lead_unseparated(self) -> Bool { @peek() is :remark(:missing) | :except | :has }
 
 // Reads a word such as "lacking" that sets the stance of the entries after it.
 fn Parser.read_leading_remark(edit self) -> Stance? {
-  if not @is_leading_remark() { return none }
+  if not @reader.is_leading_remark() { return none }
   previous = @entries.last()
-  stance: Stance = match @peek().stance() {
+  stance: Stance = match @reader.peek().stance() {
     some(remark) => remark
     _ if previous?.stance == :incomplete => :confirmed
     _ if previous?.stance.is_claim == true =>
-      fail @problem("\"has\" has to follow a gap or an incomplete volume")
+      fail @reader.problem("\"has\" has to follow a gap or an incomplete volume")
     else => :held
   }
 
-  @at += 1
-  _ = @eat(:colon)
+  @reader.skip()
+  _ = @reader.eat(:colon)
   if previous is some(last)
       and (last.is_in_one_volume() or last.is_in_one_year())
-      and @is_bare_number() {
-    fail @problem("write v. or no. before this number, since it could be either")
+      and @reader.is_bare_number() {
+    fail @reader.problem("write v. or no. before this number, since it could be either")
   }
 
   @led_entries.push(@entries.size)
@@ -155,20 +164,23 @@ fn Parser.read_leading_remark(edit self) -> Stance? {
 // Reads a remark that stands alone, as in "v.1-10, v.15-20; incomplete", and covers every claim.
 fn Parser.read_general_remark(edit self, remark: Stance) {
   if remark == :missing or not @entries.any(it => it.stance.is_claim) {
-    fail @problem("say which volumes this is about")
+    fail @reader.problem("say which volumes this is about")
   }
 
   @cover_claims_before(@entries.size, remark)
-  @at += 1
+  @reader.skip()
 }
 
 fn Parser.read_trailing_remarks(edit self, group: [Size], is_in_parentheses: Bool) {
   last = @entries.size - 1
   loop {
-    if @eat(:with_supplements) {
-      if @entries[last].from.kind == :supplement { fail @problem("this is a supplement already") }
-      if @peek_trailing_remark() == :missing {
-        fail @problem(
+    if @reader.eat(:with_supplements) {
+      if @entries[last].from.kind == :supplement {
+        fail @reader.problem("this is a supplement already")
+      }
+
+      if @reader.peek_trailing_remark() == :missing {
+        fail @reader.problem(
           "this may be about just the supplements, so write 'lacking' and then what's missing"
         )
       }
@@ -177,8 +189,8 @@ fn Parser.read_trailing_remarks(edit self, group: [Size], is_in_parentheses: Boo
       continue
     }
 
-    (first_token, closing) = (@at, @read_joined_remarks())
-    if @tokens[first_token..@at].any(token => token.word.stance() == :missing) {
+    (first_token, closing) = (@reader.at, @reader.read_joined_remarks())
+    if @reader.tokens[first_token..@reader.at].any(token => token.word.stance() == :missing) {
       @entries[last].is_closed_by_missing = true
     }
 
@@ -190,9 +202,9 @@ fn Parser.read_trailing_remarks(edit self, group: [Size], is_in_parentheses: Boo
       for at in covered { @entries[at].stance = remark }
     }
 
-    if not is_in_parentheses and @eat(:open) {
+    if not is_in_parentheses and @reader.eat(:open) {
       @read_list(is_in_parentheses: true, skips_first_remark: opening is not none)
-      if not @eat(:close) { fail @problem("expected a closing parenthesis") }
+      if not @reader.eat(:close) { fail @reader.problem("expected a closing parenthesis") }
     } else if closing is none {
       return
     }
@@ -201,7 +213,7 @@ fn Parser.read_trailing_remarks(edit self, group: [Size], is_in_parentheses: Boo
 
 // Remarks that stand together are one remark. "Scattered issues missing" and "missing?" name no
 // gap.
-fn Parser.read_joined_remarks(edit self) -> Stance? {
+fn Reader.read_joined_remarks(edit self) -> Stance? {
   var stance = try @read_trailing_remark()
   while @read_trailing_remark() is some(next) {
     if next != :missing { stance = next }
@@ -210,26 +222,21 @@ fn Parser.read_joined_remarks(edit self) -> Stance? {
   stance
 }
 
-fn Parser.peek_trailing_remark(self) -> Stance? {
+fn Reader.peek_trailing_remark(self) -> Stance? {
   if @peek() == :open and @peek(2) == :close { return @peek(1).stance() }
   if @is_leading_remark() { none } else { @peek().stance() }
 }
 
-fn Parser.read_trailing_remark(edit self) -> Stance? {
+fn Reader.read_trailing_remark(edit self) -> Stance? {
   remark = try @peek_trailing_remark()
   if @peek() == :open {
-    @at += 3
+    @skip(3)
     return remark
   }
 
-  if @tokens[@at - 1].word == :dash { fail @problem("expected the end of the range") }
-  @at += 1
+  if @last_token().word == :dash { fail @problem("expected the end of the range") }
+  @skip()
   remark
-}
-
-// Returns the offset of the first comma that's been read from this token on.
-fn Parser.comma_since(self, first_token: Size) -> Size? {
-  @tokens[first_token..@at].first_where(token => token.word == :comma)?.start
 }
 
 // Returns the citation that the next one takes its volume from, if it gives none.
@@ -239,14 +246,13 @@ fn Parser.context_after(self, previous: Size?, joint: Joint) -> Citation? {
   if last.is_in_one_volume() { Citation { volume: last.to.volume } } else { none }
 }
 
-fn Parser.peek(self, ahead: Size = 0) -> Word { @tokens.get(@at + ahead)?.word else :end }
+fn Parser.add_entry(edit self, stance: Stance, context: Citation?, is_in_parentheses: Bool) {
+  if is_in_parentheses or @reader.peek() == :caption(:regular) and context?.number is none {
+    problem = @reader.problem("say whether the library has this or is lacking it")
+    @unclear.push(UnclearStance { entry: @entries.size, stance: :held, problem })
+  }
 
-fn Parser.eat(edit self, word: Word) -> Bool {
-  if @peek() != word { return false }
-  @at += 1
-  true
-}
-
-fn Parser.problem(self, message: Str) -> Unreadable {
-  Unreadable { at: @tokens[@at].start, message }
+  if context?.number is none { @check_number_is_not_a_short_year() }
+  it = @reader.read_entry(stance, context)
+  @entries.push(Entry { ..it, clause: @clause })
 }

@@ -1,15 +1,20 @@
 // Reads the volumes and issues that one entry cites.
 part of statement
 
-fn Parser.read_entry(edit self, stance: Stance, context: Citation?, is_in_parentheses: Bool) {
-  (first_token, start) = (@at, @tokens[@at].start)
-  if is_in_parentheses or @peek() == :caption(:regular) and context?.number is none {
-    problem = @problem("say whether the library has this or is lacking it")
-    @unclear.push(UnclearStance { entry: @entries.size, stance: :held, problem })
+// `context` is the citation that the entry takes its volume from, if it gives none.
+fn Reader.read_entry(edit self, stance: Stance, context: Citation?) -> Entry {
+  it = if @is_date_at(0, context) {
+    @read_entry_by_date(stance)
+  } else {
+    @read_entry_by_number(stance, context)
   }
 
-  if @is_date_at(0, context) { return @read_entry_by_date(stance) }
-  if context?.number is none { @check_number_is_not_a_short_year() }
+  @precedent = @precedent.after(it)
+  it
+}
+
+fn Reader.read_entry_by_number(edit self, stance: Stance, context: Citation?) -> Entry {
+  (first_token, start) = (@at, @offset())
   var from = @read_citation(context)
   var to = from, is_open = false
   if @eat(:dash) {
@@ -35,8 +40,7 @@ fn Parser.read_entry(edit self, stance: Stance, context: Citation?, is_in_parent
     if dates.from.is_season and dates.from != dates.to { refuse_season(start) }
   }
 
-  text: Text = @text[start..@tokens[@at - 1].end]
-  @entries.push(Entry { stance, text, from, to, is_open, clause: @clause })
+  Entry { stance, text: @text_since(start), from, to, is_open }
 }
 
 fn has_backward_months(from: Citation, to: Citation) -> Bool {
@@ -45,13 +49,13 @@ fn has_backward_months(from: Citation, to: Citation) -> Bool {
 }
 
 // Reads one citation or some dates, as an entry that's only for looking ahead.
-fn Parser.read_place(edit self, context: Citation?) -> Entry {
+fn Reader.read_place(edit self, context: Citation?) -> Entry {
   if @is_date_at(0, context) { return Entry.by_date(:held, "", @read_period()) }
   cited = @read_citation(context)
   Entry { stance: :held, text: "", from: cited, to: cited }
 }
 
-fn Parser.read_citation(edit self, context: Citation?) -> Citation {
+fn Reader.read_citation(edit self, context: Citation?) -> Citation {
   if @peek() is :caption(_) {
     previous = context else fail @problem("say which volume this is in")
     return @read_issue(Citation {
@@ -63,7 +67,7 @@ fn Parser.read_citation(edit self, context: Citation?) -> Citation {
   if @is_date_at(0, context) { fail @problem(advice_on_mixed_ranges) }
   has_caption = @eat(:volume)
   span = @read_span()
-  (dated_at, dating) = (@tokens[@at].start, @read_dating())
+  (dated_at, dating) = (@offset(), @read_dating())
   (years, dates) = (dating?.years, dating?.dates)
   cited = Citation { volume: span, years, dates, is_volume_bare: not has_caption }
   has_issue = @peek() is :colon | :caption(_)
@@ -84,18 +88,18 @@ fn Parser.read_citation(edit self, context: Citation?) -> Citation {
 
   // "v.12, no.3" is one issue, and not a volume and an issue.
   if @peek() == :comma and @peek(1) is :caption(_) {
-    @at += 1
+    @skip()
     return @read_issue(cited)
   }
 
   cited
 }
 
-fn Parser.read_issue(edit self, volume: Citation) -> Citation {
+fn Reader.read_issue(edit self, volume: Citation) -> Citation {
   var kind = Kind.regular
   if @peek() is :caption(captioned) {
     kind = captioned
-    @at += 1
+    @skip()
   }
 
   number: Span? = if kind == :regular or @peek() is :number(_) { @read_span() } else { none }
@@ -103,7 +107,7 @@ fn Parser.read_issue(edit self, volume: Citation) -> Citation {
   Citation { ..volume, kind, number, years: dating.years, dates: dating.dates }
 }
 
-fn Parser.read_span(edit self) -> Span {
+fn Reader.read_span(edit self) -> Span {
   var span = Span.single(@read_number())
   while @eat(:slash) {
     problem = @problem("a combined number has to count upward")
@@ -120,16 +124,16 @@ fn Parser.read_span(edit self) -> Span {
   span
 }
 
-fn Parser.read_number(edit self) -> Number {
+fn Reader.read_number(edit self) -> Number {
   :number(number) = @peek() else fail @problem("expected a number")
-  @at += 1
+  @skip()
   number
 }
 
-fn Parser.is_citation_at(self, ahead: Size) -> Bool {
+fn Reader.is_citation_at(self, ahead: Size) -> Bool {
   @peek(ahead) is :number(_) | :volume | :caption(_) | :month(_) | :season
 }
 
-fn Parser.is_bare_number(self) -> Bool {
+fn Reader.is_bare_number(self) -> Bool {
   @peek() is :number(_) and @peek(1) is not :colon | :caption(_) and not @is_date_at(0, none)
 }

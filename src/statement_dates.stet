@@ -1,9 +1,19 @@
 // Reads the dates in a holdings statement.
 part of statement
 
+// What the earlier entries suggest about a number that looks like a year.
+data Precedent { has_date_alone: Bool = false, has_year_as_volume: Bool = false }
+
+fn Precedent.after(self, it: Entry) -> Precedent {
+  Precedent {
+    has_date_alone: @has_date_alone or it.is_by_date,
+    has_year_as_volume: @has_year_as_volume or numbering.is_year(it.to.volume.last),
+  }
+}
+
 // Whether a date starts here. A year could be a number instead, in a statement with numbers as
 // large.
-fn Parser.is_date_at(self, ahead: Size, context: Citation?) -> Bool {
+fn Reader.is_date_at(self, ahead: Size, context: Citation?) -> Bool {
   :number(number) = @peek(ahead) else return @peek(ahead) is :month(_) | :season
   if not numbering.is_year(number) { return false }
   if @largest_number < 1000 or @is_year_of_month(ahead) { return true }
@@ -11,20 +21,20 @@ fn Parser.is_date_at(self, ahead: Size, context: Citation?) -> Bool {
   // Once a date has stood alone, one large issue number doesn't turn the later years into volumes.
   could_be_number = context is some(cited)
       and (cited.number is not none or numbering.is_year(cited.volume.last))
-    or @entries.any(it => numbering.is_year(it.to.volume.last))
-  not could_be_number and @entries.any(it => it.is_by_date)
+    or @precedent.has_year_as_volume
+  not could_be_number and @precedent.has_date_alone
 }
 
 // Whether this is the 1955 of "1955:Apr.".
-fn Parser.is_year_of_month(self, ahead: Size) -> Bool {
+fn Reader.is_year_of_month(self, ahead: Size) -> Bool {
   @peek(ahead + 1) == :colon and @peek(ahead + 2) is :month(_) | :season
 }
 
 const advice_on_mixed_ranges =
   "write both ends of a range by number or both by date, or a date in parentheses after its number"
 
-fn Parser.read_entry_by_date(edit self, stance: Stance) {
-  start = @tokens[@at].start
+fn Reader.read_entry_by_date(edit self, stance: Stance) -> Entry {
+  start = @offset()
   dates = @read_period()
   if dates.from.is_season or dates.to.is_season { refuse_season(start) }
   if @peek() is :colon | :caption(_) {
@@ -35,14 +45,13 @@ fn Parser.read_entry_by_date(edit self, stance: Stance) {
 
   is_open = dates.from == dates.to and @eat(:dash)
   if is_open and @is_citation_at(0) { fail @problem(advice_on_mixed_ranges) }
-  text = @text[start..@tokens[@at - 1].end]
-  @entries.push(Entry { ..Entry.by_date(stance, text, dates), is_open, clause: @clause })
+  Entry { ..Entry.by_date(stance, @text_since(start), dates), is_open }
 }
 
 // Returns the dates that come next, if any do.
-fn Parser.peek_period(self, context: Citation? = none) -> Period? {
+fn Reader.peek_period(self, context: Citation? = none) -> Period? {
   if not @is_date_at(0, context) { return none }
-  var ahead = Parser { text: @text, tokens: @tokens, at: @at }
+  var ahead = @look_ahead()
   ahead.read_period()
 }
 
@@ -50,7 +59,7 @@ fn Parser.peek_period(self, context: Citation? = none) -> Period? {
 data Dating { years: Span, dates: Frozen<Period>? = none }
 
 // Reads "(1950)", "(1950-1989)", "(1950:Jan.)" or "(spring 1950)", if that comes next.
-fn Parser.read_dating(edit self) -> Dating? {
+fn Reader.read_dating(edit self) -> Dating? {
   if @peek() != :open or @peek(1) is not :number(_) | :month(_) | :season { return none }
   var end = 1
   while @peek(end) is :number(_) | :month(_) | :season | :dash | :slash | :colon | :comma {
@@ -60,12 +69,12 @@ fn Parser.read_dating(edit self) -> Dating? {
   // The parenthesis of "v.1-12 (1955 missing)" has a list of its own.
   if @peek(end) != :close and @is_date_at(1, none) { return none }
   problem = @problem("expected a date, such as (1950), (1950-1989) or (1950:Apr.)")
-  @at += 1
+  @skip()
   is_pair = @peek(1) is :dash | :slash and @peek(2) is :number(_) and @peek(3) == :close
   if @peek() is :number(_) and (@peek(1) == :close or is_pair) {
     first = @read_number()
     last = if @eat(:dash) or @eat(:slash) { @read_number() } else { first }
-    @at += 1
+    @skip()
     return Dating { years: numbering.years_between(first, last) else fail problem }
   }
 
@@ -80,13 +89,13 @@ fn Parser.read_dating(edit self) -> Dating? {
 data WrittenDate { at: Size, years: Span?, months: Span?, is_season: Bool }
 
 // Reads a date, or a closed range of them.
-fn Parser.read_period(edit self) -> Period {
+fn Reader.read_period(edit self) -> Period {
   from = @read_written_date(none)
   var to = from
   if @peek() == :dash and @peek(1) is :number(_) | :month(_) | :season {
     // The 15 of "1955:Apr.-15" is no year.
-    may_shorten = @tokens[@at - 1].word is :number(_)
-    @at += 1
+    may_shorten = @last_token().word is :number(_)
+    @skip()
     if @peek() is :number(end) and not numbering.is_year(end) and not @is_two_digits() {
       fail @problem(advice_on_mixed_ranges)
     }
@@ -117,15 +126,15 @@ fn WrittenDate.complete(self, other_end: WrittenDate) -> Date {
 }
 
 // The year may be shortened if it follows `earlier`.
-fn Parser.read_written_date(edit self, earlier: Span?) -> WrittenDate {
-  at = @tokens[@at].start
+fn Reader.read_written_date(edit self, earlier: Span?) -> WrittenDate {
+  at = @offset()
   var years = @read_date_years(earlier)
   if years is not none {
     if @peek() != :colon or @peek(1) is not :month(_) | :season {
       return WrittenDate { at, years, months: none, is_season: false }
     }
 
-    @at += 1
+    @skip()
   }
 
   months = @read_months()
@@ -137,17 +146,17 @@ fn Parser.read_written_date(edit self, earlier: Span?) -> WrittenDate {
 const advice_on_days = "write a date as 1955, 1955/56, Apr. 1955 or 1955:Apr., with no day"
 
 // Reads "1955" or "1955/56", if a number comes next.
-fn Parser.read_date_years(edit self, earlier: Span?) -> Span? {
+fn Reader.read_date_years(edit self, earlier: Span?) -> Span? {
   if @peek() is not :number(_) { return none }
   first = @read_year(earlier?.first)
   if @peek() != :slash { return Span.single(first) }
   problem = @problem("write two years as 1955/56, and two months as Dec. 1955-Jan. 1956")
-  @at += 1
+  @skip()
   if @peek() is not :number(_) { fail problem }
   Span.between(first, @read_year(first)) else fail problem
 }
 
-fn Parser.read_year(edit self, earlier: Number?) -> Number {
+fn Reader.read_year(edit self, earlier: Number?) -> Number {
   (problem, is_short) = (@problem(advice_on_days), @is_two_digits())
   number = @read_number()
   if numbering.is_year(number) { return number }
@@ -155,26 +164,26 @@ fn Parser.read_year(edit self, earlier: Number?) -> Number {
   numbering.years_between(earlier else fail problem, number)?.last else fail problem
 }
 
-fn Parser.is_two_digits(self) -> Bool {
-  @peek() is :number(_) and @tokens[@at].end - @tokens[@at].start == 2
+fn Reader.is_two_digits(self) -> Bool {
+  @peek() is :number(_) and @tokens[@at].end - @offset() == 2
 }
 
 // Reads "Apr." or "July/Aug." as months of the year, or else reads a season and returns none.
-fn Parser.read_months(edit self) -> Span? {
+fn Reader.read_months(edit self) -> Span? {
   if @eat(:season) {
-    while @peek() == :slash and @peek(1) == :season { @at += 2 }
+    while @peek() == :slash and @peek(1) == :season { @skip(2) }
     return none
   }
 
   :month(first) = @peek() else panic("a date starts with a year, a month or a season")
   var months = Span.single(first)
-  @at += 1
+  @skip()
   while @eat(:slash) {
     problem = @problem("write each month with its year, as in Dec. 1955-Jan. 1956")
     :month(next) = @peek() else fail problem
     if next <= months.last { fail problem }
     months = Span { first: months.first, last: next }
-    @at += 1
+    @skip()
   }
 
   months

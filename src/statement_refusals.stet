@@ -32,21 +32,23 @@ fn Parser.check_holdings_are_given_one_way(self) {
 // After "1950-1954 incomplete, lacking 1952;", nothing says whether v.4 no.1 is another gap. The
 // holdings are the entries before `end`.
 fn Parser.check_number_is_outside_dates(edit self, end: Size) {
-  if @is_date_at(0, none)
+  if @reader.is_date_at(0, none)
       or not @entries[..end].any(it => it.is_by_date and it.stance != :missing) {
     return
   }
 
-  problem = @problem("write 'has' or 'lacking' before this, since it may be within those dates")
+  problem =
+    @reader.problem("write 'has' or 'lacking' before this, since it may be within those dates")
   @unclear.push(UnclearStance { entry: @entries.size, stance: :held, problem })
 }
 
 // In "lacking v.3 no.2, 1952", the year may be that issue's, or another gap.
 fn Parser.check_year_is_not_after_an_issue(self, previous: Size) {
   end = @entries[previous].to
-  is_year = @peek() is :number(_) and @is_date_at(0, end) and not @is_year_of_month(0)
+  is_year =
+    @reader.peek() is :number(_) and @reader.is_date_at(0, end) and not @reader.is_year_of_month(0)
   if is_year and not end.is_whole_volume() {
-    fail @problem(
+    fail @reader.problem(
       "put this in parentheses if it's the issue's year, or else write 'and' in place of the comma"
     )
   }
@@ -54,18 +56,22 @@ fn Parser.check_year_is_not_after_an_issue(self, previous: Size) {
 
 // The 57 of "lacking 1955, 57" or "1950-1961, lacking 57" is probably no volume.
 fn Parser.check_number_is_not_a_short_year(self) {
-  :number(number) = @peek() else return
-  if not @is_two_digits() or not @is_bare_number() and not @is_year_of_month(0) { return }
+  :number(number) = @reader.peek() else return
+  if not @reader.is_two_digits()
+      or not @reader.is_bare_number() and not @reader.is_year_of_month(0) {
+    return
+  }
+
   for years in @entries.filter_map(it => it.years()) {
     meant = numbering.years_between(years.first, number) else continue
     if meant.last / 100 <= years.last / 100 {
-      fail @problem("write this year in full, or v. before it if it's a volume")
+      fail @reader.problem("write this year in full, or v. before it if it's a volume")
     }
   }
 }
 
 // "v.1-12, no.3" is a range that ends at an issue, but in "v.1-12, no.3 missing" that may be a gap.
-fn Parser.check_end_is_not_a_gap(self, first_token: Size) {
+fn Reader.check_end_is_not_a_gap(self, first_token: Size) {
   comma = @comma_since(first_token) else return
   var ahead = 0
   while @peek(ahead) is :number(_)
@@ -105,18 +111,18 @@ fn Parser.check_gap_is_not_after_a_pair(
     is_third = is_joined and not @entries[previous].takes_in(@entries[last])
     if is_third or not @entries[first].stance.is_claim { return }
     @paired_with[last] = first
-    @refuse_as_gap(@tokens[first_token].start, advice)
+    @refuse_as_gap(@reader.tokens[first_token].start, advice)
   } else if is_joined and @entries[last].claims_one_volume() {
     @paired_with[last] = previous
   } else if is_joined and @entries[last].is_in_one_volume() {
     // "v.9, no.2" is read as one entry, but in "v.5 and v.9, no.2 missing" it may be two.
-    if @comma_since(first_token) is some(comma) { @refuse_as_gap(comma, advice) }
+    if @reader.comma_since(first_token) is some(comma) { @refuse_as_gap(comma, advice) }
   }
 }
 
 // Whether the last entry, which starts at `first_token`, took its volume from the one before.
 fn Parser.gives_no_volume(self, first_token: Size) -> Bool {
-  @tokens[first_token].word is :caption(_) or @entries[@entries.size - 1].from.is_number_bare
+  @reader.tokens[first_token].word is :caption(_) or @entries[@entries.size - 1].from.is_number_bare
 }
 
 // Checks the last entry, which starts at `first_token`.
@@ -126,13 +132,13 @@ fn Parser.check_gap_has_one_reading(edit self, first_token: Size) {
   // "v.5 lacks no.3-" may run to the end of v.5, or of the journal.
   if it.is_open and @gives_no_volume(first_token) {
     return @refuse_as_gap(
-      @tokens[first_token].start,
+      @reader.tokens[first_token].start,
       "write the number that this ends at, or its volume before it if all later volumes are lacking too",
     )
   }
 
   // "Lacking v.10, suppl.1" may be one gap or two.
-  if it.from.kind == :supplement and @comma_since(first_token) is some(comma) {
+  if it.from.kind == :supplement and @reader.comma_since(first_token) is some(comma) {
     @refuse_as_gap(
       comma,
       "write 'and' in place of the comma if the volume is lacking too, or else leave the comma out",
@@ -146,7 +152,7 @@ fn Parser.check_number_is_a_volume(edit self, first_token: Size) {
   last = @entries.size - 1
   it = @entries[last]
   is_bare = it.from.is_volume_bare and it.from.is_whole_volume() and it.to.is_whole_volume()
-  if not is_bare or @peek(@rest_of_entry()) is :remark(_) | :except | :open { return }
+  if not is_bare or @reader.peek(@reader.rest_of_entry()) is :remark(_) | :except | :open { return }
   if @entries[..last].all(named => {
     named.is_by_date or max(named.from.volume.last, named.to.volume.last) < it.from.volume.first
   }) {
@@ -154,7 +160,7 @@ fn Parser.check_number_is_a_volume(edit self, first_token: Size) {
   }
 
   problem = Unreadable {
-    at: @tokens[first_token].start,
+    at: @reader.tokens[first_token].start,
     message: "write v. before this number if it's a volume, or join it to the lacking issues with a comma",
   }
 
@@ -164,21 +170,24 @@ fn Parser.check_number_is_a_volume(edit self, first_token: Size) {
 // Looks at what directly follows the last entry, which is in a list of gaps.
 fn Parser.look_after_gap(edit self) {
   gap = @entries[@entries.size - 1]
-  (ahead, is_by_number) = (@rest_of_entry(), not gap.to.is_whole_volume())
+  (ahead, is_by_number) = (@reader.rest_of_entry(), not gap.to.is_whole_volume())
   if gap.is_open or not is_by_number and not gap.to.is_issue_or_month() { return }
-  if is_by_number and @peek(ahead) == :semicolon { @after_lacking_issue = @at + ahead + 1 }
+  if is_by_number and @reader.peek(ahead) == :semicolon {
+    @after_lacking_issue = @reader.at + ahead + 1
+  }
 
   // The word in "v.1-12 except v.3 no.2 with gaps" could be about no.2, v.3 or v.1-12.
-  if @peek(if @peek(ahead) == :open { ahead + 1 } else { ahead }) == :remark(:incomplete) {
+  if @reader.peek(if @reader.peek(ahead) == :open { ahead + 1 } else { ahead })
+      == :remark(:incomplete) {
     fail Unreadable {
-      at: @tokens[@at + ahead].start,
+      at: @reader.tokens[@reader.at + ahead].start,
       message: "this follows a gap, so write ', incomplete' if all of the holdings are, or else give what's incomplete a row of its own",
     }
   }
 }
 
 // Returns how many of the next tokens are still part of the last entry.
-fn Parser.rest_of_entry(self) -> Size {
+fn Reader.rest_of_entry(self) -> Size {
   if @peek() == :with_supplements { 1 } else { 0 }
 }
 
@@ -248,7 +257,7 @@ fn Parser.check_no_run_may_be_among(self, covered: [Size]) {
   for place, at in covered {
     if covered[place + 1..].any(later => @entries[at].may_be_run_of(@entries[later])) {
       fail Unreadable {
-        at: @tokens[@at - 1].start,
+        at: @reader.last_token().start,
         message: "this may be about just the last entry, so write 'lacking' and then what's missing",
       }
     }

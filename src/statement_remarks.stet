@@ -3,7 +3,7 @@ part of statement
 
 // A remark that's followed by an issue with no volume says something of the entry before it too.
 fn Parser.weigh_subject(edit self, position: Size, remark: Stance) {
-  :caption(kind) = @peek() else return
+  :caption(kind) = @reader.peek() else return
   edit subject = @entries[position]
   if subject.to.number is not none { return }
 
@@ -28,25 +28,15 @@ fn Parser.weigh_subject_of_date(edit self, position: Size) {
   }
 }
 
-// Looks ahead for words like "v.9 lacks no.3", in which v.9 isn't a gap itself.
-fn Parser.is_volume_with_own_gap(edit self) -> Bool {
-  (at, largest_number) = (@at, @largest_number)
-  is_found = @eat_volume_with_own_gap()
-  @at = at
-  @largest_number = largest_number
-  is_found
-}
-
-fn Parser.eat_volume_with_own_gap(edit self) -> Bool {
+// Whether words like "v.9 lacks no.3" come next, in which v.9 isn't a gap itself.
+fn Reader.is_volume_with_own_gap(self) -> Bool {
   if @peek() is not :volume | :number(_) { return false }
-  subject = @read_place(none)
-  if subject.names_months() { return false }
-  if not subject.from.is_whole_volume() or not @is_leading_remark() or not @eat(:remark(:missing)) {
-    return false
-  }
-
-  _ = @eat(:colon)
-  gap = @read_place(subject.to)
+  var ahead = @look_ahead()
+  subject = ahead.read_place(none)
+  if subject.names_months() or not subject.from.is_whole_volume() { return false }
+  if not ahead.is_leading_remark() or not ahead.eat(:remark(:missing)) { return false }
+  _ = ahead.eat(:colon)
+  gap = ahead.read_place(subject.to)
   if subject.is_by_date or gap.is_by_date { return subject.is_subject_of(gap) }
   gap.from.volume.overlaps(subject.from.volume)
     and (not gap.from.is_whole_volume() or subject.takes_in_more_than(gap))
@@ -60,7 +50,8 @@ fn Parser.has_listed_holdings(self) -> Bool {
 // or doubts.
 fn Parser.end_of_vague_holdings(self, partial: PartialList?) -> Size? {
   if partial is some(list) and list.has_covered_claims { return list.start }
-  if @tokens[0].word is not :volume | :number(_) | :month(_) or @entries[0].stance == :missing {
+  if @reader.tokens[0].word is not :volume | :number(_) | :month(_)
+      or @entries[0].stance == :missing {
     return none
   }
 
@@ -69,11 +60,11 @@ fn Parser.end_of_vague_holdings(self, partial: PartialList?) -> Size? {
 
 // After "v.1-5 incomplete, lacking v.3;", v.4 would be another gap, but v.7 is a new holding.
 fn Parser.leaves_vague_holdings(self, end: Size) -> Bool {
-  if @peek_period() is some(dates) {
+  if @reader.peek_period() is some(dates) {
     return not @entries[..end].any(it => it.stance != :missing and it.has_years(dates.from.years))
   }
 
-  :number(next) = @peek(if @peek() == :volume { 1 } else { 0 }) else return false
+  :number(next) = @reader.peek(if @reader.peek() == :volume { 1 } else { 0 }) else return false
   not @entries[..end].any(it => {
     it.stance != :missing
       and not it.is_by_date
@@ -86,15 +77,16 @@ fn Parser.leaves_vague_holdings(self, end: Size) -> Bool {
 fn Parser.joins_group(self, previous: Size?, joint: Joint) -> Bool {
   if joint != :comma { return joint == :also }
   last = @entries[previous else return false]
-  if @peek_period(last.to) is some(dates) {
+  if @reader.peek_period(last.to) is some(dates) {
     is_step_back = last.breadth() == :volume
       and last.years() is some(years)
       and dates.from.years.last <= years.last
     return last.is_in_one_year() and not is_step_back
   }
 
-  steps_back = last.to.number is none and @peek() is :number(next) and next <= last.to.volume.last
-  @peek() != :volume and last.is_in_one_volume() and not steps_back
+  steps_back =
+    last.to.number is none and @reader.peek() is :number(next) and next <= last.to.volume.last
+  @reader.peek() != :volume and last.is_in_one_volume() and not steps_back
 }
 
 // Returns the entries of a group that a remark after it is about.
@@ -152,19 +144,12 @@ fn Parser.add_to_partial_list(edit self, edit list: PartialList, position: Size)
 // "v.1-10, v.12 (incomplete, has no.1)", but not if the parenthesis names another volume outside
 // the remark's own list. `closing` is any remark between the group and the parenthesis.
 fn Parser.peek_opening_remark(self, group: [Size], closing: Stance?) -> Stance? {
-  if @peek() != :open { return none }
-  (remark, heads_list) = (try @peek(1).stance(), @is_leading_remark(1))
+  if @reader.peek() != :open { return none }
+  (remark, heads_list) = (try @reader.peek(1).stance(), @reader.is_leading_remark(1))
   if remark == :missing or heads_list and remark != :incomplete { return none }
 
   // Only parsing the parenthesis can show which of its numbers are volumes.
-  var ahead = Parser {
-    text: @text,
-    tokens: @tokens,
-    at: @at + 1,
-    entries: [Entry { ..@entries[@entries.size - 1], stance: :held }],
-    largest_number: @largest_number,
-  }
-
+  var ahead = Parser.after(@entries[@entries.size - 1], @reader.look_ahead(1))
   ahead.read_list(is_in_parentheses: true)
   list_end = if heads_list { ahead.led_entries.get(1) else ahead.entries.size } else { 1 }
   var list = PartialList { start: @entries.size }

@@ -10,17 +10,15 @@ type Parser {
   reader: Reader,
   entries: List<Entry> = [],
   clause: Size = 0,
-  unclear: List<UnclearStance> = [],
+  delayed: List<DelayedRefusal> = [],
   led_entries: List<Size> = [],            // those that directly follow a leading remark
   subjects_among_gaps: Set<Size> = Set(),  // entries like v.9 in "lacking v.3, v.9 lacks no.3"
 
   // For the v.9 of "v.5 and v.9", and each entry that takes its volume, the position of v.5.
   paired_with: Map<Size, Size> = Map(),
 
-  // The token after the latest semicolon to follow a lacking issue, and the bare numbers in such
-  // places.
+  // The token after the latest semicolon to follow a lacking issue.
   after_lacking_issue: Size? = none,
-  stray_numbers: List<UnclearStance> = [],
 }
 
 pub fn parse(text: Str) -> List<Entry> {
@@ -31,9 +29,7 @@ pub fn parse(text: Str) -> List<Entry> {
     fail parser.reader.problem("expected a comma or a semicolon")
   }
 
-  parser.check_holdings_are_given_one_way()
-  parser.check_stances(parser.unclear)
-  parser.check_stances(parser.stray_numbers)
+  parser.check_statement()
   parser.entries
 }
 
@@ -248,8 +244,7 @@ fn Parser.context_after(self, previous: Size?, joint: Joint) -> Citation? {
 
 fn Parser.add_entry(edit self, stance: Stance, context: Citation?, is_in_parentheses: Bool) {
   if is_in_parentheses or @reader.peek() == :caption(:regular) and context?.number is none {
-    problem = @reader.problem("say whether the library has this or is lacking it")
-    @unclear.push(UnclearStance { entry: @entries.size, stance: :held, problem })
+    @refuse_as_holding("say whether the library has this or is lacking it")
   }
 
   if context?.number is none { @check_number_is_not_a_short_year() }

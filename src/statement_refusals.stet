@@ -3,19 +3,43 @@ part of statement
 
 // An entry that's unreadable if it ends up with this stance, as the last in "v.12; no.3" is if it's
 // held. Its remark may come several entries later, so this is settled at the end.
-data UnclearStance { entry: Size, stance: Stance, problem: Unreadable }
+data DelayedRefusal {
+  entry: Size,
+  stance: Stance,
+  problem: Unreadable,
+  needs_own_remark: Bool = false,  // if so, a remark that covers every claim doesn't lift it
+}
 
-fn Parser.check_stances(self, unclear: [UnclearStance]) {
-  for it in unclear {
-    if @entries[it.entry].stance == it.stance { fail it.problem }
+fn DelayedRefusal.stands(self, entries: [Entry]) -> Bool { entries[@entry].stance == @stance }
+
+fn Parser.check_statement(self) {
+  @check_holdings_are_given_one_way()
+
+  // Only one refusal is reported, and those that need their own remark come last.
+  standing = @delayed.filter(it => it.stands(@entries))
+  if standing.first_where(it => not it.needs_own_remark) is some(it) { fail it.problem }
+  if standing.first() is some(it) { fail it.problem }
+}
+
+// Finds the faults that a remark would hide by covering every claim.
+fn Parser.check_before_covering_claims(self) {
+  @check_holdings_are_given_one_way()
+  for it in @delayed {
+    if it.needs_own_remark and it.stands(@entries) { fail it.problem }
   }
+}
+
+// Refuses the next entry, unless a remark turns out to be about it.
+fn Parser.refuse_as_holding(edit self, message: Str) {
+  problem = @reader.problem(message)
+  @delayed.push(DelayedRefusal { entry: @entries.size, stance: :held, problem })
 }
 
 // Refuses the last entry if it's a gap, or if a later remark makes it one.
 fn Parser.refuse_as_gap(edit self, at: Size, message: Str) {
   (last, problem) = (@entries.size - 1, Unreadable { at, message })
   if @entries[last].stance == :missing { fail problem }
-  @unclear.push(UnclearStance { entry: last, stance: :missing, problem })
+  @delayed.push(DelayedRefusal { entry: last, stance: :missing, problem })
 }
 
 // In "v.1-5, 7-12, 1950-1961", the dates may only describe the volumes.
@@ -37,9 +61,7 @@ fn Parser.check_number_is_outside_dates(edit self, end: Size) {
     return
   }
 
-  problem =
-    @reader.problem("write 'has' or 'lacking' before this, since it may be within those dates")
-  @unclear.push(UnclearStance { entry: @entries.size, stance: :held, problem })
+  @refuse_as_holding("write 'has' or 'lacking' before this, since it may be within those dates")
 }
 
 // In "lacking v.3 no.2, 1952", the year may be that issue's, or another gap.
@@ -164,7 +186,7 @@ fn Parser.check_number_is_a_volume(edit self, first_token: Size) {
     message: "write v. before this number if it's a volume, or join it to the lacking issues with a comma",
   }
 
-  @stray_numbers.push(UnclearStance { entry: last, stance: it.stance, problem })
+  @delayed.push(DelayedRefusal { entry: last, stance: it.stance, problem, needs_own_remark: true })
 }
 
 // Looks at what directly follows the last entry, which is in a list of gaps.

@@ -107,8 +107,7 @@ fn Parser.reach_of_remark(self, group: [Size]) -> Size {
 }
 
 fn Parser.cover_claims_before(edit self, end: Size, remark: Stance) {
-  @check_holdings_are_given_one_way()
-  @check_stances(@stray_numbers)  // This remark isn't their own.
+  @check_before_covering_claims()
   for edit it in @entries[..end] {
     if it.stance.is_claim { it.stance = remark }
   }

@@ -9,16 +9,31 @@ import ./words { Token, Unreadable, Word }
 type Parser {
   reader: Reader,
   entries: List<Entry> = [],
+  items: List<Item> = [],  // one for each entry
   clause: Size = 0,
   delayed: List<DelayedRefusal> = [],
-  led_entries: List<Size> = [],            // those that directly follow a leading remark
-  subjects_among_gaps: Set<Size> = Set(),  // entries like v.9 in "lacking v.3, v.9 lacks no.3"
+}
 
-  // For the v.9 of "v.5 and v.9", and each entry that takes its volume, the position of v.5.
-  paired_with: Map<Size, Size> = Map(),
+// What comes before an item. For the gap of "v.1-40 lacking v.12", that's only a space.
+type Separator = start_of_list | comma | also | semicolon | space
 
-  // The token after the latest semicolon to follow a lacking issue.
-  after_lacking_issue: Size? = none,
+// How one entry is written in its list. The first three fields are positions in the entries.
+data Item {
+  entry: Size,
+  previous: Size? = none,     // the entry that it goes on from
+  paired_with: Size? = none,  // as `Parser.first_of_pair` finds it
+  separator: Separator = :start_of_list,
+  lead: Token? = none,                  // a leading remark directly before it
+  is_attached: Bool = false,            // first in a parenthesis, or after only a space
+  is_subject_among_gaps: Bool = false,  // like v.9 in "lacking v.3, v.9 lacks no.3"
+  first_token: Size = 0,
+  next_token: Size = 0,  // the first after the entry and any "with supplements"
+}
+
+// Returns the comma or "and" before the entry, if it carries on a list with the same stance.
+fn Item.joint(self) -> Separator? {
+  starts_anew = @lead is not none or @is_subject_among_gaps
+  if @separator is :comma | :also and not starts_anew { @separator } else { none }
 }
 
 pub fn parse(text: Str) -> List<Entry> {
@@ -38,69 +53,54 @@ fn Parser.after(subject: Entry, reader: Reader) -> Parser {
   Parser {
     reader: Reader { ..reader, precedent: Precedent {}.after(subject) },
     entries: [Entry { ..subject, stance: :held }],
+    items: [Item { entry: 0 }],
   }
 }
 
 // If `skips_first_remark`, the list starts with a remark that's already been applied.
 fn Parser.read_list(edit self, is_in_parentheses: Bool, skips_first_remark: Bool = false) {
-  var stance = Stance.held, joint = Joint.apart, is_unseparated = false
+  var stance = Stance.held, separator = Separator.start_of_list
 
   // The list goes on from the entry at `previous`, and a closing remark may cover those in `group`.
   // Neither is changed by a list in parentheses.
   var previous = Size.of(@entries.size - 1), group = List<Size>()
   var partial: PartialList? = none, follows_has = false
   loop {
-    start = @reader.offset()
-    is_exception = @reader.peek() == :except
-    is_led = @reader.is_leading_remark()
-    is_attached = is_unseparated or is_in_parentheses and group.is_empty()
-    is_applied = skips_first_remark and @reader.last_token().word == :open
-    if is_led { follows_has = @reader.peek() == :has }
-    if @read_leading_remark() is some(led) {
-      if previous is some(subject) { @weigh_subject(subject, led) }
-      stance = led
-      joint = :apart
-      partial = if led == :incomplete and not is_applied {
+    is_attached = separator == :space or is_in_parentheses and group.is_empty()
+    var item = Item { entry: @entries.size, previous, separator, is_attached }
+    is_applied = skips_first_remark and separator == :start_of_list
+    if @reader.is_leading_remark() {
+      item.lead = @reader.next_token()
+      follows_has = @reader.peek() == :has
+      stance = @read_leading_remark()
+      partial = if stance == :incomplete and not is_applied {
         PartialList { start: @entries.size }
       } else {
         none
       }
     } else if stance == :missing and @reader.is_volume_with_own_gap() {
-      @subjects_among_gaps.add(@entries.size)
+      item.is_subject_among_gaps = true
       stance = :held
-      joint = :apart
     }
 
-    if is_applied and not is_led {
+    if is_applied and item.lead is none {
       @reader.skip()
     } else if @reader.peek().stance() is some(remark) {
       @read_general_remark(remark)
     } else {
-      if not @joins_group(previous, joint) { group.clear() }
-      (at, first_token, shares_volume) = (@entries.size, @reader.at, @reader.peek() is :caption(_))
-      group.push(at)
-      if joint == :comma and previous is some(before) { @check_year_is_not_after_an_issue(before) }
-      @add_entry(stance, @context_after(previous, joint), is_in_parentheses)
-      @entries[at].follows_has = follows_has
-      if previous is some(before) { @check_gap_is_not_after_a_pair(before, joint, first_token) }
-      @check_gap_has_one_reading(first_token)
-      if @after_lacking_issue == first_token { @check_number_is_a_volume(first_token) }
-      if stance == :missing { @look_after_gap() }
-      if is_led and is_attached and previous is some(before) { @weigh_subject_of_date(before) }
-      previous = at
-      if is_unseparated and stance == :missing { @check_gap_is_in_previous(start) }
-      if is_exception { @check_exception_is_a_gap(start) }
+      if not @joins_group(item) { group.clear() }
+      group.push(item.entry)
+      previous = item.entry
+      @read_entry(edit item, stance, is_in_parentheses)
+      @entries[item.entry].follows_has = follows_has
+      @weigh_subject(item)
       @read_trailing_remarks(group, is_in_parentheses)
-      has_own_remark = is_led or @entries[at].has_closing_remark
-      if has_own_remark and (is_attached or shares_volume) { @check_gap_is_not_in_a_gap(at, start) }
-      if edit partial is some(list) { @add_to_partial_list(edit list, at) }
+      @check_gap_is_not_in_a_gap(item)
+      if edit partial is some(list) { @add_to_partial_list(edit list, item.entry) }
     }
 
-    joint = @reader.read_joint()
-    is_unseparated =
-      joint == :apart and @reader.is_leading_remark() and @reader.may_lead_unseparated()
-    if joint != :apart or is_unseparated { continue }
-    if not @reader.eat(:semicolon) or @reader.peek() == :end { return }
+    separator = @reader.read_separator() else return
+    if separator != :semicolon { continue }
     @clause += 1
 
     // "v.1-10, lacking v.3; v.12-20" goes back to holdings, but "lacking v.3; v.7" never had any.
@@ -117,12 +117,15 @@ fn Parser.read_list(edit self, is_in_parentheses: Bool, skips_first_remark: Bool
   }
 }
 
-// How an entry is joined to the one before it.
-type Joint = apart | comma | also
-
-fn Reader.read_joint(edit self) -> Joint {
+// Returns none at the end of a list.
+fn Reader.read_separator(edit self) -> Separator? {
   has_comma = @eat(:comma)
-  if @eat(:also) { :also } else if has_comma { :comma } else { :apart }
+  if @eat(:also) { return :also }
+  if has_comma { return :comma }
+
+  // "v.1-40 lacking v.12" is clear, but "v.12 incomplete v.13" could be about either volume.
+  if @is_leading_remark() and @peek() is :remark(:missing) | :except | :has { return :space }
+  if @eat(:semicolon) and @peek() != :end { :semicolon } else { none }
 }
 
 fn Reader.is_leading_remark(self, ahead: Size = 0) -> Bool {
@@ -130,12 +133,8 @@ fn Reader.is_leading_remark(self, ahead: Size = 0) -> Bool {
     and @is_citation_at(ahead + if @peek(ahead + 1) == :colon { 2 } else { 1 })
 }
 
-// "v.1-40 lacking v.12" is clear, but "v.12 incomplete v.13" could be about either volume.
-fn Reader.may_lead_unseparated(self) -> Bool { @peek() is :remark(:missing) | :except | :has }
-
 // Reads a word such as "lacking" that sets the stance of the entries after it.
-fn Parser.read_leading_remark(edit self) -> Stance? {
-  if not @reader.is_leading_remark() { return none }
+fn Parser.read_leading_remark(edit self) -> Stance {
   previous = @entries.last()
   stance: Stance = match @reader.peek().stance() {
     some(remark) => remark
@@ -153,7 +152,6 @@ fn Parser.read_leading_remark(edit self) -> Stance? {
     fail @reader.problem("write v. or no. before this number, since it could be either")
   }
 
-  @led_entries.push(@entries.size)
   stance
 }
 
@@ -235,19 +233,27 @@ fn Reader.read_trailing_remark(edit self) -> Stance? {
   remark
 }
 
-// Returns the citation that the next one takes its volume from, if it gives none.
-fn Parser.context_after(self, previous: Size?, joint: Joint) -> Citation? {
-  last = @entries[try previous]
-  if joint != :apart and last.to.number is not none and not last.is_open { return last.to }
+// Returns the citation that an entry takes its volume from, if it gives none.
+fn Parser.context_of(self, item: Item) -> Citation? {
+  last = @entries[try item.previous]
+  if item.joint() is not none and last.to.number is not none and not last.is_open { return last.to }
   if last.is_in_one_volume() { Citation { volume: last.to.volume } } else { none }
 }
 
-fn Parser.add_entry(edit self, stance: Stance, context: Citation?, is_in_parentheses: Bool) {
-  if is_in_parentheses or @reader.peek() == :caption(:regular) and context?.number is none {
-    @refuse_as_holding("say whether the library has this or is lacking it")
-  }
-
-  if context?.number is none { @check_number_is_not_a_short_year() }
+fn Parser.read_entry(edit self, edit item: Item, stance: Stance, is_in_parentheses: Bool) {
+  context = @context_of(item)
+  @check_before_entry(item, context, is_in_parentheses)
+  item.first_token = @reader.at
   it = @reader.read_entry(stance, context)
   @entries.push(Entry { ..it, clause: @clause })
+  item.next_token = @reader.look_past_supplements().at
+  item.paired_with = @first_of_pair(item)
+  @items.push(item)
+  @check_after_entry(item)
+}
+
+fn Parser.offset_of(self, item: Item) -> Size { @reader.tokens[item.first_token].start }
+
+fn Parser.starts_with_caption(self, item: Item) -> Bool {
+  @reader.tokens[item.first_token].word is :caption(_)
 }

@@ -16,6 +16,11 @@ type Reader {
 // comes next, that makes the statement unreadable too.
 fn Reader.look_ahead(self, skipped: Size = 0) -> Reader { Reader { ..self, at: @at + skipped } }
 
+// "With supplements" is still part of the entry that's just been read.
+fn Reader.look_past_supplements(self) -> Reader {
+  @look_ahead(if @peek() == :with_supplements { 1 } else { 0 })
+}
+
 fn Reader.peek(self, ahead: Size = 0) -> Word { @tokens.get(@at + ahead)?.word else :end }
 
 fn Reader.skip(edit self, count: Size = 1) { @at += count }
@@ -28,6 +33,8 @@ fn Reader.eat(edit self, word: Word) -> Bool {
 
 // Returns the byte offset of the next word.
 fn Reader.offset(self) -> Size { @tokens[@at].start }
+
+fn Reader.next_token(self) -> Token { @tokens[@at] }
 
 fn Reader.last_token(self) -> Token { @tokens[@at - 1] }
 

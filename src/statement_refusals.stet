@@ -42,6 +42,30 @@ fn Parser.refuse_as_gap(edit self, at: Size, message: Str) {
   @delayed.push(DelayedRefusal { entry: last, stance: :missing, problem })
 }
 
+// Only the first fault is reported, so the order of these checks decides a statement's message.
+fn Parser.check_before_entry(edit self, item: Item, context: Citation?, is_in_parentheses: Bool) {
+  @check_year_is_not_after_an_issue(item)
+  follows_issue = context?.number is not none
+  if not follows_issue { @check_number_is_not_a_short_year() }
+
+  // The library may have the issue of "v.12 (no.3)" or "v.12; no.3", or lack it.
+  if is_in_parentheses or @reader.peek() == :caption(:regular) and not follows_issue {
+    @refuse_as_holding("say whether the library has this or is lacking it")
+  }
+}
+
+// The item's entry is the last, and no remark after it has been read yet.
+fn Parser.check_after_entry(edit self, item: Item) {
+  @check_gap_is_not_after_a_pair(item)
+  @check_gap_has_one_reading(item)
+  if @follows_lacking_issue(item) { @check_number_is_a_volume(item) }
+  if @entries[item.entry].stance != :missing { return }
+  @check_gap_is_not_called_incomplete(item)
+  lead = item.lead else return
+  if item.separator == :space { @check_gap_is_in_previous(lead.start) }
+  if lead.word == :except { @check_exception_is_a_gap(lead.start) }
+}
+
 // In "v.1-5, 7-12, 1950-1961", the dates may only describe the volumes.
 fn Parser.check_holdings_are_given_one_way(self) {
   if not @entries.any(it => it.stance == :held and it.is_by_date) { return }
@@ -65,8 +89,9 @@ fn Parser.check_number_is_outside_dates(edit self, end: Size) {
 }
 
 // In "lacking v.3 no.2, 1952", the year may be that issue's, or another gap.
-fn Parser.check_year_is_not_after_an_issue(self, previous: Size) {
-  end = @entries[previous].to
+fn Parser.check_year_is_not_after_an_issue(self, item: Item) {
+  if item.joint() != :comma { return }
+  end = @entries[item.previous else return].to
   is_year =
     @reader.peek() is :number(_) and @reader.is_date_at(0, end) and not @reader.is_year_of_month(0)
   if is_year and not end.is_whole_volume() {
@@ -116,51 +141,57 @@ fn Reader.check_end_is_not_a_gap(self, first_token: Size) {
 }
 
 // In "v.5 and v.9 lacking no.2", v.5 may lack its no.2 as well.
-fn Parser.check_gap_is_not_after_a_pair(
-  edit self,
-  previous: Size,
-  joint: Joint,
-  first_token: Size,
-) {
-  last = @entries.size - 1
-  is_joined = joint == :also and previous == last - 1 and @entries[previous].claims_one_volume()
+fn Parser.check_gap_is_not_after_a_pair(edit self, item: Item) {
   advice =
     "this could be in either volume, so write 'lacking' and then each missing issue with its volume"
-  if @gives_no_volume(first_token) {
-    first = @paired_with.get(previous) else return
-
-    // "v.9 and v.10 and suppl.1 missing" is a list of three.
-    is_third = is_joined and not @entries[previous].takes_in(@entries[last])
-    if is_third or not @entries[first].stance.is_claim { return }
-    @paired_with[last] = first
-    @refuse_as_gap(@reader.tokens[first_token].start, advice)
-  } else if is_joined and @entries[last].claims_one_volume() {
-    @paired_with[last] = previous
-  } else if is_joined and @entries[last].is_in_one_volume() {
+  if @gives_no_volume(item) {
+    if item.paired_with is not none { @refuse_as_gap(@offset_of(item), advice) }
+  } else if @is_joined_to_volume(item) and @entries[item.entry].is_in_one_volume() {
     // "v.9, no.2" is read as one entry, but in "v.5 and v.9, no.2 missing" it may be two.
-    if @reader.comma_since(first_token) is some(comma) { @refuse_as_gap(comma, advice) }
+    if @reader.comma_since(item.first_token) is some(comma) { @refuse_as_gap(comma, advice) }
   }
 }
 
-// Whether the last entry, which starts at `first_token`, took its volume from the one before.
-fn Parser.gives_no_volume(self, first_token: Size) -> Bool {
-  @reader.tokens[first_token].word is :caption(_) or @entries[@entries.size - 1].from.is_number_bare
+// For the v.9 of "v.5 and v.9", and each entry that takes its volume, returns the position of v.5.
+fn Parser.first_of_pair(self, item: Item) -> Size? {
+  (previous, is_joined) = (try item.previous, @is_joined_to_volume(item))
+  it = @entries[item.entry]
+  if not @gives_no_volume(item) {
+    return if is_joined and it.claims_one_volume() { previous } else { none }
+  }
+
+  // "v.9 and v.10 and suppl.1 missing" is a list of three.
+  first = try @items[previous].paired_with
+  is_third = is_joined and not @entries[previous].takes_in(it)
+  if is_third or not @entries[first].stance.is_claim { none } else { first }
 }
 
-// Checks the last entry, which starts at `first_token`.
-fn Parser.check_gap_has_one_reading(edit self, first_token: Size) {
-  it = @entries[@entries.size - 1]
+// Whether "and" joins the entry to one whole, claimed volume that has no list in parentheses.
+fn Parser.is_joined_to_volume(self, item: Item) -> Bool {
+  item.joint() == :also
+    and item.previous is some(previous)
+    and previous == item.entry - 1
+    and @entries[previous].claims_one_volume()
+}
+
+// Whether the entry took its volume from the one before.
+fn Parser.gives_no_volume(self, item: Item) -> Bool {
+  @starts_with_caption(item) or @entries[item.entry].from.is_number_bare
+}
+
+fn Parser.check_gap_has_one_reading(edit self, item: Item) {
+  it = @entries[item.entry]
 
   // "v.5 lacks no.3-" may run to the end of v.5, or of the journal.
-  if it.is_open and @gives_no_volume(first_token) {
+  if it.is_open and @gives_no_volume(item) {
     return @refuse_as_gap(
-      @reader.tokens[first_token].start,
+      @offset_of(item),
       "write the number that this ends at, or its volume before it if all later volumes are lacking too",
     )
   }
 
   // "Lacking v.10, suppl.1" may be one gap or two.
-  if it.from.kind == :supplement and @reader.comma_since(first_token) is some(comma) {
+  if it.from.kind == :supplement and @reader.comma_since(item.first_token) is some(comma) {
     @refuse_as_gap(
       comma,
       "write 'and' in place of the comma if the volume is lacking too, or else leave the comma out",
@@ -168,49 +199,51 @@ fn Parser.check_gap_has_one_reading(edit self, first_token: Size) {
   }
 }
 
-// The 3 of "v.5 lacks no.1; 3", which is the last entry, may be v.5's no.3. It isn't if a remark
-// turns out to be about it.
-fn Parser.check_number_is_a_volume(edit self, first_token: Size) {
-  last = @entries.size - 1
-  it = @entries[last]
-  is_bare = it.from.is_volume_bare and it.from.is_whole_volume() and it.to.is_whole_volume()
-  if not is_bare or @reader.peek(@reader.rest_of_entry()) is :remark(_) | :except | :open { return }
-  if @entries[..last].all(named => {
-    named.is_by_date or max(named.from.volume.last, named.to.volume.last) < it.from.volume.first
-  }) {
-    return
-  }
+// Whether there's just a semicolon between the entry and a lacking issue or supplement.
+fn Parser.follows_lacking_issue(self, item: Item) -> Bool {
+  if item.separator != :semicolon { return false }
+  before = @items[item.entry - 1]
+  gap = @entries[before.entry]
+  before.next_token + 1 == item.first_token
+    and gap.stance == :missing
+    and not gap.is_open
+    and not gap.to.is_whole_volume()
+}
 
+// The 3 of "v.5 lacks no.1; 3" may be v.5's no.3. It isn't if a remark turns out to be about it.
+fn Parser.check_number_is_a_volume(edit self, item: Item) {
+  it = @entries[item.entry]
+  is_bare = it.from.is_volume_bare and it.from.is_whole_volume() and it.to.is_whole_volume()
+  has_remark = @reader.look_past_supplements().peek() is :remark(_) | :except | :open
+  if not is_bare or has_remark { return }
+  is_later_volume = @entries[..item.entry].all(named => {
+    named.is_by_date or max(named.from.volume.last, named.to.volume.last) < it.from.volume.first
+  })
+
+  if is_later_volume { return }
   problem = Unreadable {
-    at: @reader.tokens[first_token].start,
+    at: @offset_of(item),
     message: "write v. before this number if it's a volume, or join it to the lacking issues with a comma",
   }
 
-  @delayed.push(DelayedRefusal { entry: last, stance: it.stance, problem, needs_own_remark: true })
+  @delayed.push(DelayedRefusal {
+    entry: item.entry,
+    stance: it.stance,
+    problem,
+    needs_own_remark: true,
+  })
 }
 
-// Looks at what directly follows the last entry, which is in a list of gaps.
-fn Parser.look_after_gap(edit self) {
-  gap = @entries[@entries.size - 1]
-  (ahead, is_by_number) = (@reader.rest_of_entry(), not gap.to.is_whole_volume())
-  if gap.is_open or not is_by_number and not gap.to.is_issue_or_month() { return }
-  if is_by_number and @reader.peek(ahead) == :semicolon {
-    @after_lacking_issue = @reader.at + ahead + 1
+// The last words of "v.1-12 except v.3 no.2 with gaps" could be about no.2, v.3 or v.1-12.
+fn Parser.check_gap_is_not_called_incomplete(self, item: Item) {
+  gap = @entries[item.entry]
+  if gap.is_open or gap.to.is_whole_volume() and not gap.to.is_issue_or_month() { return }
+  ahead = @reader.look_past_supplements()
+  if ahead.peek(if ahead.peek() == :open { 1 } else { 0 }) == :remark(:incomplete) {
+    fail ahead.problem(
+      "this follows a gap, so write ', incomplete' if all of the holdings are, or else give what's incomplete a row of its own"
+    )
   }
-
-  // The word in "v.1-12 except v.3 no.2 with gaps" could be about no.2, v.3 or v.1-12.
-  if @reader.peek(if @reader.peek(ahead) == :open { ahead + 1 } else { ahead })
-      == :remark(:incomplete) {
-    fail Unreadable {
-      at: @reader.tokens[@reader.at + ahead].start,
-      message: "this follows a gap, so write ', incomplete' if all of the holdings are, or else give what's incomplete a row of its own",
-    }
-  }
-}
-
-// Returns how many of the next tokens are still part of the last entry.
-fn Reader.rest_of_entry(self) -> Size {
-  if @peek() == :with_supplements { 1 } else { 0 }
 }
 
 // In "v.12 missing v.13-20" the gap can't be in v.12, so v.12 may be the one that's missing.
@@ -262,12 +295,14 @@ fn Parser.check_exception_is_a_gap(self, at: Size) {
 }
 
 // In "lacking v.3, v.9 (lacks no.3)", the library probably has the rest of v.9.
-fn Parser.check_gap_is_not_in_a_gap(self, position: Size, at: Size) {
-  [.., subject, gap] = @entries[..position + 1] else return
+fn Parser.check_gap_is_not_in_a_gap(self, item: Item) {
+  [.., subject, gap] = @entries[..=item.entry] else return
   if subject.stance != :missing or gap.stance != :missing { return }
+  has_own_remark = item.lead is not none or gap.has_closing_remark
+  if not has_own_remark or not item.is_attached and not @starts_with_caption(item) { return }
   if subject.takes_in_more_than(gap) or subject.needs_history_for(gap) {
     fail Unreadable {
-      at,
+      at: item.lead?.start else @offset_of(item),
       message: "this is inside the gap before it, so list just the issues that are lacking",
     }
   }

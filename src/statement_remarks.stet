@@ -1,30 +1,24 @@
 // Decides which entries a remark such as "lacking" or "incomplete" covers.
 part of statement
 
-// A remark that's followed by an issue with no volume says something of the entry before it too.
-fn Parser.weigh_subject(edit self, position: Size, remark: Stance) {
-  :caption(kind) = @reader.peek() else return
-  edit subject = @entries[position]
-  if subject.to.number is not none { return }
-
-  // In "v.1-40 (v.12 lacks no.3)", v.12 is only there to say where the gap is.
-  if remark == :missing and subject.stance == :held { subject.stance = :confirmed }
-
-  // "v.12 (partial: no.1-2)" may mean that these are all there is of v.12.
-  if remark == :incomplete and kind == :regular and subject.to.kind == :regular {
-    if subject.stance.is_claim { subject.stance = :incomplete }
-  }
-}
-
-// "v.5 lacks Apr. 1954" and "1954 (partial: Jan.-Apr. 1954)" say as much of their subject as
-// `weigh_subject` describes. The last entry is the one that the remark leads.
-fn Parser.weigh_subject_of_date(edit self, position: Size) {
-  part = @entries[@entries.size - 1]
-  if not @entries[position].is_subject_of(part) { return }
-  edit subject = @entries[position]
-  if part.stance == :missing and subject.stance == :held { subject.stance = :confirmed }
-  if part.stance == :incomplete and part.from.kind == :regular and subject.stance.is_claim {
-    subject.stance = :incomplete
+// A remark that leads a part of the entry before it says something of that entry too. The part is
+// an issue with no volume, as in "v.5 lacks no.2", or one of the two is a date, as in
+// "v.5 lacks Apr. 1954".
+fn Parser.weigh_subject(edit self, item: Item) {
+  if item.lead is none { return }
+  position = item.previous else return
+  subject = @entries[position]
+  part = @entries[item.entry]
+  is_subject = @starts_with_caption(item) and subject.to.number is none
+    or item.is_attached and subject.is_subject_of(part)
+  if not is_subject or not subject.stance.is_claim { return }
+  match part.stance {
+    // In "v.1-40 (v.12 lacks no.3)", v.12 is only there to say where the gap is.
+    :missing => @entries[position].stance = :confirmed
+    // "v.12 (partial: no.1-2)" may mean that these are all there is of v.12.
+    :incomplete if part.from.kind == :regular and subject.from.kind == :regular =>
+      @entries[position].stance = :incomplete
+    else => {}
   }
 }
 
@@ -43,7 +37,7 @@ fn Reader.is_volume_with_own_gap(self) -> Bool {
 }
 
 fn Parser.has_listed_holdings(self) -> Bool {
-  any at, it in @entries { it.stance.is_claim and not @subjects_among_gaps.has(at) }
+  @items.any(item => @entries[item.entry].stance.is_claim and not item.is_subject_among_gaps)
 }
 
 // Returns how many entries the vague holdings are among, or none if the statement only lists gaps
@@ -74,9 +68,9 @@ fn Parser.leaves_vague_holdings(self, end: Size) -> Bool {
 
 // Whether a remark after the next entry would also cover the previous one. It does in
 // "v.3, 7 and v.9 incomplete", but not in "v.3, v.7 incomplete" or "v.1-40, 12 incomplete".
-fn Parser.joins_group(self, previous: Size?, joint: Joint) -> Bool {
-  if joint != :comma { return joint == :also }
-  last = @entries[previous else return false]
+fn Parser.joins_group(self, item: Item) -> Bool {
+  if item.joint() != :comma { return item.joint() == :also }
+  last = @entries[item.previous else return false]
   if @reader.peek_period(last.to) is some(dates) {
     is_step_back = last.breadth() == :volume
       and last.years() is some(years)
@@ -150,7 +144,10 @@ fn Parser.peek_opening_remark(self, group: [Size], closing: Stance?) -> Stance? 
   // Only parsing the parenthesis can show which of its numbers are volumes.
   var ahead = Parser.after(@entries[@entries.size - 1], @reader.look_ahead(1))
   ahead.read_list(is_in_parentheses: true)
-  list_end = if heads_list { ahead.led_entries.get(1) else ahead.entries.size } else { 1 }
+
+  // The remark's own list starts at entry 1, and ends where another remark leads one.
+  next_list = ahead.items.find_where(item => item.entry > 1 and item.lead is not none)
+  list_end = if heads_list { next_list else ahead.entries.size } else { 1 }
   var list = PartialList { start: @entries.size }
 
   // The v.9 of "v.9 missing (partial: no.3)" is no holding.

@@ -182,6 +182,11 @@ pub fn Entry.has_years(self, years: Span) -> Bool {
   @years() is some(own) and own.first <= years.first and (@is_open or years.last <= own.last)
 }
 
+// Whether the entry is by number, and has some of this volume.
+pub fn Entry.has_volume(self, volume: Int) -> Bool {
+  not @is_by_date and @from.volume.first <= volume and (@is_open or volume <= @to.volume.last)
+}
+
 // Whether the entry goes from one of a combined volume's numbers to the next, as if they were two.
 pub fn Entry.runs_across(self, volume: Span) -> Bool {
   end = if @is_open { volume.last } else { min(volume.last, @to.volume.first) }

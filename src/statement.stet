@@ -1,4 +1,13 @@
-// Reads a holdings statement. README.md describes the notation.
+// Reads a holdings statement. README.md describes the notation, and this is its grammar:
+//
+//   list      = item { separator item }
+//   separator = "," | "and" | ", and" | ";" | just a space before a word such as "lacking"
+//   item      = remark | [ remark | "has" ] entry { trailer }
+//   trailer   = "with supplements" | remark | "(" remark ")" | "(" list ")"
+//   entry     = citation [ "-" [ citation ] ] | date [ "-" [ date ] ]
+//
+// A list in parentheses can't have another. This file reads lists and items. Its parts read
+// citations and dates, decide what a remark covers, and refuse what has two readings.
 part statement_citations, statement_dates, statement_reader, statement_refusals, statement_remarks
 
 import ./calendar { Date, Period }
@@ -14,6 +23,17 @@ type Parser {
   delayed: List<DelayedRefusal> = [],
 }
 
+// A list that's being read. One in parentheses has its own, and leaves the outer one as it was.
+data ListState {
+  is_in_parentheses: Bool = false,
+  has_applied_remark: Bool = false,  // it opens with a remark that's covered the group before it
+  stance: Stance = :held,            // what its next entry gets
+  follows_has: Bool = false,
+  partial: PartialList? = none,
+  previous: Size? = none,  // the entry that it goes on from
+  group: List<Size> = [],  // the entries that a closing remark may cover
+}
+
 // What comes before an item. For the gap of "v.1-40 lacking v.12", that's only a space.
 type Separator = start_of_list | comma | also | semicolon | space
 
@@ -27,7 +47,7 @@ data Item {
   is_attached: Bool = false,            // first in a parenthesis, or after only a space
   is_subject_among_gaps: Bool = false,  // like v.9 in "lacking v.3, v.9 lacks no.3"
   first_token: Size = 0,
-  next_token: Size = 0,  // the first after the entry and any "with supplements"
+  end_token: Size = 0,  // the first after the entry and any "with supplements"
 }
 
 // Returns the comma or "and" before the entry, if it carries on a list with the same stance.
@@ -39,7 +59,7 @@ fn Item.joint(self) -> Separator? {
 pub fn parse(text: Str) -> List<Entry> {
   tokens = words.split(text)
   var parser = Parser { reader: Reader { text, tokens } }
-  parser.read_list(is_in_parentheses: false)
+  parser.read_list(ListState {})
   if parser.reader.peek() != :end {
     fail parser.reader.problem("expected a comma or a semicolon")
   }
@@ -48,89 +68,61 @@ pub fn parse(text: Str) -> List<Entry> {
   parser.entries
 }
 
-// Returns a parser that goes on from one holding, as if nothing had come before that.
-fn Parser.after(subject: Entry, reader: Reader) -> Parser {
-  Parser {
-    reader: Reader { ..reader, precedent: Precedent {}.after(subject) },
-    entries: [Entry { ..subject, stance: :held }],
-    items: [Item { entry: 0 }],
+fn Parser.read_list(edit self, take list: ListState) {
+  @read_item(edit list, :start_of_list)
+  while @reader.read_separator() is some(separator) {
+    if separator == :semicolon { @start_clause(edit list) }
+    @read_item(edit list, separator)
   }
 }
 
-// If `skips_first_remark`, the list starts with a remark that's already been applied.
-fn Parser.read_list(edit self, is_in_parentheses: Bool, skips_first_remark: Bool = false) {
-  var stance = Stance.held, separator = Separator.start_of_list
+fn Parser.read_list_in_parentheses(edit self, has_applied_remark: Bool) {
+  previous = @entries.size - 1
+  @read_list(ListState { is_in_parentheses: true, has_applied_remark, previous })
+}
 
-  // The list goes on from the entry at `previous`, and a closing remark may cover those in `group`.
-  // Neither is changed by a list in parentheses.
-  var previous = Size.of(@entries.size - 1), group = List<Size>()
-  var partial: PartialList? = none, follows_has = false
-  loop {
-    is_attached = separator == :space or is_in_parentheses and group.is_empty()
-    var item = Item { entry: @entries.size, previous, separator, is_attached }
-    is_applied = skips_first_remark and separator == :start_of_list
-    if @reader.is_leading_remark() {
-      item.lead = @reader.next_token()
-      follows_has = @reader.peek() == :has
-      stance = @read_leading_remark()
-      partial = if stance == :incomplete and not is_applied {
-        PartialList { start: @entries.size }
-      } else {
-        none
-      }
-    } else if stance == :missing and @reader.is_volume_with_own_gap() {
-      item.is_subject_among_gaps = true
-      stance = :held
-    }
+fn Parser.start_clause(edit self, edit list: ListState) {
+  @clause += 1
+  if list.is_in_parentheses { return }
+  list.stance = @stance_after_semicolon(list)
+  list.follows_has = false
+  list.partial = none
+}
 
-    if is_applied and item.lead is none {
-      @reader.skip()
-    } else if @reader.peek().stance() is some(remark) {
-      @read_general_remark(remark)
-    } else {
-      if not @joins_group(item) { group.clear() }
-      group.push(item.entry)
-      previous = item.entry
-      @read_entry(edit item, stance, is_in_parentheses)
-      @entries[item.entry].follows_has = follows_has
-      @weigh_subject(item)
-      @read_trailing_remarks(group, is_in_parentheses)
-      @check_gap_is_not_in_a_gap(item)
-      if edit partial is some(list) { @add_to_partial_list(edit list, item.entry) }
-    }
-
-    separator = @reader.read_separator() else return
-    if separator != :semicolon { continue }
-    @clause += 1
-
-    // "v.1-10, lacking v.3; v.12-20" goes back to holdings, but "lacking v.3; v.7" never had any.
-    if is_in_parentheses { continue }
-    if @has_listed_holdings() {
-      stance = :held
-    } else if @end_of_vague_holdings(partial) is some(end) and @leaves_vague_holdings(end) {
-      if stance != :held { @check_number_is_outside_dates(end) }
-      stance = :held
-    }
-
-    partial = none
-    follows_has = false
+fn Parser.read_item(edit self, edit list: ListState, separator: Separator) {
+  is_remark_applied = list.has_applied_remark and separator == :start_of_list
+  if @reader.peek().stance() is some(remark) and not @reader.is_leading_remark() {
+    if not is_remark_applied { @apply_lone_remark(remark) }
+    return @reader.skip()
   }
+
+  var item = Item {
+    entry: @entries.size,
+    previous: list.previous,
+    separator,
+    is_attached: separator == :space or list.is_in_parentheses and list.group.is_empty(),
+  }
+
+  @read_lead(edit list, edit item, is_remark_applied)
+  @read_entry(edit list, edit item)
+  @weigh_subject(item)
+  @read_trailers(list, item)
+  @check_gap_is_not_in_a_gap(item)
+  if edit list.partial is some(partial) { @add_to_partial_list(edit partial, item.entry) }
 }
 
-// Returns none at the end of a list.
-fn Reader.read_separator(edit self) -> Separator? {
-  has_comma = @eat(:comma)
-  if @eat(:also) { return :also }
-  if has_comma { return :comma }
-
-  // "v.1-40 lacking v.12" is clear, but "v.12 incomplete v.13" could be about either volume.
-  if @is_leading_remark() and @peek() is :remark(:missing) | :except | :has { return :space }
-  if @eat(:semicolon) and @peek() != :end { :semicolon } else { none }
-}
-
-fn Reader.is_leading_remark(self, ahead: Size = 0) -> Bool {
-  (@peek(ahead).stance() is not none or @peek(ahead) == :has)
-    and @is_citation_at(ahead + if @peek(ahead + 1) == :colon { 2 } else { 1 })
+// Sets the stance of the item's entry, and of those that carry on from it.
+fn Parser.read_lead(edit self, edit list: ListState, edit item: Item, is_remark_applied: Bool) {
+  if @reader.is_leading_remark() {
+    item.lead = @reader.next_token()
+    list.follows_has = @reader.peek() == :has
+    list.stance = @read_leading_remark()
+    is_partial = list.stance == :incomplete and not is_remark_applied
+    list.partial = if is_partial { PartialList { start: item.entry } } else { none }
+  } else if list.stance == :missing and @reader.is_volume_with_own_gap() {
+    item.is_subject_among_gaps = true
+    list.stance = :held
+  }
 }
 
 // Reads a word such as "lacking" that sets the stance of the entries after it.
@@ -155,49 +147,44 @@ fn Parser.read_leading_remark(edit self) -> Stance {
   stance
 }
 
-// Reads a remark that stands alone, as in "v.1-10, v.15-20; incomplete", and covers every claim.
-fn Parser.read_general_remark(edit self, remark: Stance) {
-  if remark == :missing or not @entries.any(it => it.stance.is_claim) {
-    fail @reader.problem("say which volumes this is about")
-  }
+fn Parser.read_entry(edit self, edit list: ListState, edit item: Item) {
+  if not @joins_group(item) { list.group.clear() }
+  list.group.push(item.entry)
+  list.previous = item.entry
 
-  @cover_claims_before(@entries.size, remark)
-  @reader.skip()
+  context = @context_of(item)
+  @check_before_entry(item, context, list.is_in_parentheses)
+  item.first_token = @reader.at
+  it = @reader.read_entry(list.stance, context)
+  @entries.push(Entry { ..it, follows_has: list.follows_has, clause: @clause })
+  item.end_token = @reader.look_past_supplements().at
+  item.paired_with = @first_of_pair(item)
+  @items.push(item)
+  @check_after_entry(item)
 }
 
-fn Parser.read_trailing_remarks(edit self, group: [Size], is_in_parentheses: Bool) {
-  last = @entries.size - 1
+// Returns the citation that an entry takes its volume from, if it gives none.
+fn Parser.context_of(self, item: Item) -> Citation? {
+  last = @entries[try item.previous]
+  if item.joint() is not none and last.to.number is not none and not last.is_open { return last.to }
+  if last.is_in_one_volume() { Citation { volume: last.to.volume } } else { none }
+}
+
+fn Parser.read_trailers(edit self, list: ListState, item: Item) {
   loop {
-    if @reader.eat(:with_supplements) {
-      if @entries[last].from.kind == :supplement {
-        fail @reader.problem("this is a supplement already")
-      }
-
-      if @reader.peek_trailing_remark() == :missing {
-        fail @reader.problem(
-          "this may be about just the supplements, so write 'lacking' and then what's missing"
-        )
-      }
-
-      @entries[last].has_supplements = true
-      continue
+    while @reader.eat(:with_supplements) {
+      @check_with_supplements(item)
+      @entries[item.entry].has_supplements = true
     }
 
-    (first_token, closing) = (@reader.at, @reader.read_joined_remarks())
-    if @reader.tokens[first_token..@reader.at].any(token => token.word.stance() == :missing) {
-      @entries[last].is_closed_by_missing = true
-    }
-
-    opening = if is_in_parentheses { none } else { @peek_opening_remark(group, closing) }
-    if (opening else closing) is some(remark) {
-      @entries[last].has_closing_remark = true
-      covered = @covered_by_remark(group)
-      if remark == :missing { @check_no_run_may_be_among(covered) }
-      for at in covered { @entries[at].stance = remark }
-    }
-
-    if not is_in_parentheses and @reader.eat(:open) {
-      @read_list(is_in_parentheses: true, skips_first_remark: opening is not none)
+    closing = @reader.read_closing_remark()
+    if closing?.has_word_for_missing == true { @entries[item.entry].is_closed_by_missing = true }
+    has_list = not list.is_in_parentheses and @reader.peek() == :open
+    opening = if has_list { @peek_opening_remark(list.group, closing?.stance) } else { none }
+    if (opening else closing?.stance) is some(remark) { @apply_closing_remark(list.group, remark) }
+    if has_list {
+      @reader.skip()
+      @read_list_in_parentheses(has_applied_remark: opening is not none)
       if not @reader.eat(:close) { fail @reader.problem("expected a closing parenthesis") }
     } else if closing is none {
       return
@@ -205,15 +192,34 @@ fn Parser.read_trailing_remarks(edit self, group: [Size], is_in_parentheses: Boo
   }
 }
 
+// Returns none at the end of a list.
+fn Reader.read_separator(edit self) -> Separator? {
+  has_comma = @eat(:comma)
+  if @eat(:also) { return :also }
+  if has_comma { return :comma }
+
+  // "v.1-40 lacking v.12" is clear, but "v.12 incomplete v.13" could be about either volume.
+  if @is_leading_remark() and @peek() is :remark(:missing) | :except | :has { return :space }
+  if @eat(:semicolon) and @peek() != :end { :semicolon } else { none }
+}
+
+fn Reader.is_leading_remark(self, ahead: Size = 0) -> Bool {
+  (@peek(ahead).stance() is not none or @peek(ahead) == :has)
+    and @is_citation_at(ahead + if @peek(ahead + 1) == :colon { 2 } else { 1 })
+}
+
+data ClosingRemark { stance: Stance, has_word_for_missing: Bool }
+
 // Remarks that stand together are one remark. "Scattered issues missing" and "missing?" name no
 // gap.
-fn Reader.read_joined_remarks(edit self) -> Stance? {
-  var stance = try @read_trailing_remark()
+fn Reader.read_closing_remark(edit self) -> ClosingRemark? {
+  stance = try @read_trailing_remark()
+  var remark = ClosingRemark { stance, has_word_for_missing: stance == :missing }
   while @read_trailing_remark() is some(next) {
-    if next != :missing { stance = next }
+    if next == :missing { remark.has_word_for_missing = true } else { remark.stance = next }
   }
 
-  stance
+  remark
 }
 
 fn Reader.peek_trailing_remark(self) -> Stance? {
@@ -231,25 +237,6 @@ fn Reader.read_trailing_remark(edit self) -> Stance? {
   if @last_token().word == :dash { fail @problem("expected the end of the range") }
   @skip()
   remark
-}
-
-// Returns the citation that an entry takes its volume from, if it gives none.
-fn Parser.context_of(self, item: Item) -> Citation? {
-  last = @entries[try item.previous]
-  if item.joint() is not none and last.to.number is not none and not last.is_open { return last.to }
-  if last.is_in_one_volume() { Citation { volume: last.to.volume } } else { none }
-}
-
-fn Parser.read_entry(edit self, edit item: Item, stance: Stance, is_in_parentheses: Bool) {
-  context = @context_of(item)
-  @check_before_entry(item, context, is_in_parentheses)
-  item.first_token = @reader.at
-  it = @reader.read_entry(stance, context)
-  @entries.push(Entry { ..it, clause: @clause })
-  item.next_token = @reader.look_past_supplements().at
-  item.paired_with = @first_of_pair(item)
-  @items.push(item)
-  @check_after_entry(item)
 }
 
 fn Parser.offset_of(self, item: Item) -> Size { @reader.tokens[item.first_token].start }

@@ -204,7 +204,7 @@ fn Parser.follows_lacking_issue(self, item: Item) -> Bool {
   if item.separator != :semicolon { return false }
   before = @items[item.entry - 1]
   gap = @entries[before.entry]
-  before.next_token + 1 == item.first_token
+  before.end_token + 1 == item.first_token
     and gap.stance == :missing
     and not gap.is_open
     and not gap.to.is_whole_volume()
@@ -291,6 +291,19 @@ fn Parser.check_exception_is_a_gap(self, at: Size) {
     it => not it.stance.is_claim and (it.takes_in(start) or it.needs_history_for(start))
   ) {
     fail Unreadable { at, message: "this is an exception to a gap or a doubt, so list each apart" }
+  }
+}
+
+// The words "with supplements" have just been read after the item's entry.
+fn Parser.check_with_supplements(self, item: Item) {
+  if @entries[item.entry].from.kind == :supplement {
+    fail @reader.problem("this is a supplement already")
+  }
+
+  if @reader.peek_trailing_remark() == :missing {
+    fail @reader.problem(
+      "this may be about just the supplements, so write 'lacking' and then what's missing"
+    )
   }
 }
 

@@ -36,6 +36,15 @@ fn Reader.is_volume_with_own_gap(self) -> Bool {
     and (not gap.from.is_whole_volume() or subject.takes_in_more_than(gap))
 }
 
+// "v.1-10, lacking v.3; v.12-20" goes back to holdings, but "lacking v.3; v.7" never had any.
+fn Parser.stance_after_semicolon(edit self, list: ListState) -> Stance {
+  if @has_listed_holdings() { return :held }
+  end = @end_of_vague_holdings(list.partial) else return list.stance
+  if not @leaves_vague_holdings(end) { return list.stance }
+  if list.stance != :held { @check_number_is_outside_dates(end) }
+  :held
+}
+
 fn Parser.has_listed_holdings(self) -> Bool {
   @items.any(item => @entries[item.entry].stance.is_claim and not item.is_subject_among_gaps)
 }
@@ -59,11 +68,7 @@ fn Parser.leaves_vague_holdings(self, end: Size) -> Bool {
   }
 
   :number(next) = @reader.peek(if @reader.peek() == :volume { 1 } else { 0 }) else return false
-  not @entries[..end].any(it => {
-    it.stance != :missing
-      and not it.is_by_date
-      and it.from.volume.first <= next <= it.range().to.volume
-  })
+  not @entries[..end].any(it => it.stance != :missing and it.has_volume(next))
 }
 
 // Whether a remark after the next entry would also cover the previous one. It does in
@@ -83,6 +88,14 @@ fn Parser.joins_group(self, item: Item) -> Bool {
   @reader.peek() != :volume and last.is_in_one_volume() and not steps_back
 }
 
+// The remark follows the group's last entry.
+fn Parser.apply_closing_remark(edit self, group: [Size], remark: Stance) {
+  @entries[group[group.size - 1]].has_closing_remark = true
+  covered = @covered_by_remark(group)
+  if remark == :missing { @check_no_run_may_be_among(covered) }
+  for at in covered { @entries[at].stance = remark }
+}
+
 // Returns the entries of a group that a remark after it is about.
 fn Parser.covered_by_remark(self, group: [Size]) -> List<Size> {
   group[@reach_of_remark(group)..].filter(at => at == group.last() or @entries[at].stance.is_claim)
@@ -98,6 +111,15 @@ fn Parser.reach_of_remark(self, group: [Size]) -> Size {
   }
 
   0
+}
+
+// A remark that stands alone, as in "v.1-10, v.15-20; incomplete", covers every claim.
+fn Parser.apply_lone_remark(edit self, remark: Stance) {
+  if remark == :missing or not @entries.any(it => it.stance.is_claim) {
+    fail @reader.problem("say which volumes this is about")
+  }
+
+  @cover_claims_before(@entries.size, remark)
 }
 
 fn Parser.cover_claims_before(edit self, end: Size, remark: Stance) {
@@ -133,17 +155,16 @@ fn Parser.add_to_partial_list(edit self, edit list: PartialList, position: Size)
   }
 }
 
-// Looks ahead for a remark that opens a parenthesis and is about just the group before it. It is in
+// Returns the remark that opens the next parenthesis, if it's about just the group before. It is in
 // "v.1-10, v.12 (incomplete, has no.1)", but not if the parenthesis names another volume outside
 // the remark's own list. `closing` is any remark between the group and the parenthesis.
 fn Parser.peek_opening_remark(self, group: [Size], closing: Stance?) -> Stance? {
-  if @reader.peek() != :open { return none }
   (remark, heads_list) = (try @reader.peek(1).stance(), @reader.is_leading_remark(1))
   if remark == :missing or heads_list and remark != :incomplete { return none }
 
   // Only parsing the parenthesis can show which of its numbers are volumes.
   var ahead = Parser.after(@entries[@entries.size - 1], @reader.look_ahead(1))
-  ahead.read_list(is_in_parentheses: true)
+  ahead.read_list_in_parentheses(has_applied_remark: false)
 
   // The remark's own list starts at entry 1, and ends where another remark leads one.
   next_list = ahead.items.find_where(item => item.entry > 1 and item.lead is not none)
@@ -156,18 +177,27 @@ fn Parser.peek_opening_remark(self, group: [Size], closing: Stance?) -> Stance? 
   if heads_list and not list.is_about_holdings() { return none }
 
   subjects = @covered_by_remark(group).map(at => @entries[at])
-  covered = subjects.filter(it => not it.is_by_date).map(it => it.range())
-  is_within = ahead.entries[list_end..].all(it => {
-    if it.years() is some(years) {
-      return every year in years.first..=years.last {
-        subjects.any(subject => subject.has_years(Span.single(year)))
-      }
-    }
+  if ahead.entries[list_end..].all(it => is_among(it, subjects)) { remark } else { none }
+}
 
-    every volume in it.from.volume.first..=it.to.volume.last {
-      covered.any(range => range.from.volume <= volume <= range.to.volume)
-    }
-  })
+// Returns a parser that goes on from one holding, as if nothing had come before that.
+fn Parser.after(subject: Entry, reader: Reader) -> Parser {
+  Parser {
+    reader: Reader { ..reader, precedent: Precedent {}.after(subject) },
+    entries: [Entry { ..subject, stance: :held }],
+    items: [Item { entry: 0 }],
+  }
+}
 
-  if is_within { remark } else { none }
+// Whether each volume or year that the entry names or counts through is in one of the subjects.
+fn is_among(it: Entry, subjects: [Entry]) -> Bool {
+  if it.years() is some(years) {
+    return every year in years.first..=years.last {
+      subjects.any(subject => subject.has_years(Span.single(year)))
+    }
+  }
+
+  every volume in it.from.volume.first..=it.to.volume.last {
+    subjects.any(subject => subject.has_volume(volume))
+  }
 }

@@ -2,9 +2,11 @@
 // "v.3, v.7 missing" adds nothing as a holding, so the remark may be meant for it too. Before a
 // word for "missing", that goes for the row "v.1-12 with gaps" as well.
 import ./dating
-import ./doubts { Doubt, Extent }
+import ./doubt { Doubt }
+import ./doubts
 import ./entry { Entry }
 import ./expansion
+import ./extent { Extent, extent_of }
 import ./history { Journal }
 import ./holding { Statement }
 import ./numbering { Kind }
@@ -106,7 +108,7 @@ fn coverage_of(journal: Journal, it: Entry) -> Coverage {
 
 fn coverage(journal: Journal, range: Range, has_supplements: Bool) -> Coverage {
   ranges: List<Range> = if has_supplements { [range, range.supplements()] } else { [range] }
-  Coverage { extents: ranges.filter_map(it => (it.kind, try doubts.extent_of(journal, it))) }
+  Coverage { extents: ranges.filter_map(it => (it.kind, try extent_of(journal, it))) }
 }
 
 // What was never published is part of no run.

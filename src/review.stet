@@ -1,6 +1,7 @@
 // Finds what's vague or doubtful in a library's statements about a journal.
 import ./dating
-import ./doubts { Doubt }
+import ./doubt { Doubt }
+import ./doubts
 import ./entry { Citation, Entry }
 import ./evidence { Status }
 import ./history { Journal }

@@ -1,8 +1,9 @@
 // Assigns a library's issues to its physical bindings.
 import ./evidence { Status, has_evidence }
 import ./history { Journal }
-import ./holding { Statement }
+import ./holding
 import ./normal
+import ./reading { Statement }
 import ./report { Finding, Note, Origin }
 import ./terms
 

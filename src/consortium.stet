@@ -1,7 +1,7 @@
 // Gathers the libraries' rows by library and journal.
 import ./binding { Binding }
 import ./history { History, TitlePosition }
-import ./holding { Statement }
+import ./reading { Statement }
 import ./report { Finding, Note, Origin }
 import ./sheet { BadInput }
 

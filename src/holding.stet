@@ -1,70 +1,15 @@
 // Settles what one library holds of one journal, from all of its statements about it.
-import ./entry { Citation, Entry }
+import ./entry { Entry }
 import ./evidence { Mark, Status, says }
 import ./expansion
 import ./history { Journal }
 import ./numbering { Issue, Kind }
 import ./range { Range }
+import ./reading { Statement }
 import ./repeats
-import ./statement as notation
 import ./terms {
   is_called_incomplete, is_claimed, is_claimed_by_number, is_in_open_range, is_limited,
   is_listed_as_missing, is_written_as_missing, is_questioned, may_be_a_gap,
-}
-import ./words { Unreadable }
-
-pub type Reading = entries(List<Entry>) | unreadable(Unreadable)
-
-// `title` is the title that the library filed the statement under.
-pub data Statement { title: Size, text: Text, reading: Reading }
-
-// `published` has the journal's issues.
-pub fn Statement.new(published: [Issue], title: Size, text: Str) -> Statement {
-  reading = Reading.entries(read_entries(published, text)) catch problem {
-    Reading.unreadable(problem)
-  }
-
-  Statement { title, text, reading }
-}
-
-fn read_entries(published: [Issue], text: Str) -> List<Entry> {
-  entries = notation.parse(text)
-  for it in entries {
-    numbers = (unlikely_combination(published, it.from) else unlikely_combination(published, it.to))
-      else continue
-    fail Unreadable {
-      at: text.find_bytes(it.text) else panic("an entry is part of its statement"),
-      message: "the history has no combined {numbers}, so write a date as Apr. 1955 or v.6 (1955), and a range with a dash",
-    }
-  }
-
-  entries
-}
-
-// Numbers as far apart as those of 4/55 or v.3/1952 are probably a date. Returns them, unless
-// they were published together.
-fn unlikely_combination(published: [Issue], cited: Citation) -> Text? {
-  volume = cited.volume
-  if volume.is_wide() and not published.any(issue => issue.volume == volume) {
-    return "v.{volume.label()}"
-  }
-
-  number = try cited.number
-  if not number.is_wide() or published.any(issue => {
-    issue.volume.overlaps(volume) and issue.kind == cited.kind and issue.number == number
-  }) {
-    return none
-  }
-
-  "v.{volume.label()}:{cited.kind.caption}{number.label()}"
-}
-
-pub fn Statement.entries(self) -> [Entry] {
-  if @reading is :entries(entries) { entries } else { [] }
-}
-
-pub fn Statement.claims_open_range(self) -> Bool {
-  @entries().any(it => it.is_open and it.stance.is_claim)
 }
 
 // Returns a status for each of the journal's issues. The contents of a binding can show that an

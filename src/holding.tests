@@ -1,4 +1,5 @@
 import ./samples { soil, stated }
+import ./statement
 
 // Lists the recorded issues, as "2:1" or "2:s1", with ? if one is uncertain and ! if it's missing.
 fn issues(texts: [Str]) -> Text {
@@ -165,7 +166,7 @@ test "everyday statements are plain" {
 fn read_first_half_of_1955() -> Entry {
   tested claim succeeds and terms.runs_through(result, 1955 * 12, 1955 * 12 + 5)
 
-  notation.parse("Jan.-June 1955")[0]
+  statement.parse("Jan.-June 1955")[0]
 }
 
 expect read_first_half_of_1955().is_by_date

@@ -3,8 +3,9 @@ import ./binding { Binding, Shelf }
 import ./consortium { Filed, Holding }
 import ./evidence { Status }
 import ./history { Journal }
-import ./holding { Statement }
+import ./holding
 import ./normal
+import ./reading { Statement }
 import ./repeats
 import ./report { Concern, Note }
 import ./review

@@ -1,8 +1,9 @@
 // Writes a library's holdings back as statements, in one fixed form.
 import ./evidence { Status }
 import ./history { Journal }
-import ./holding { Statement }
+import ./holding
 import ./numbering { Issue, Kind }
+import ./reading { Statement }
 
 // Returns a statement for each title that has any recorded issue.
 pub fn normalize(journal: Journal, statuses: [Status?]) -> List<Statement> {

@@ -16,8 +16,6 @@ pub fn Span.between(first: Number, last: Number) -> Span? {
 
 pub fn Span.is_combined(self) -> Bool { @first < @last }
 
-pub fn Span.is_wide(self) -> Bool { @last - @first >= 12 }
-
 pub fn Span.has(self, number: Int) -> Bool { @first <= number <= @last }
 
 pub fn Span.overlaps(self, other: Span) -> Bool { @first <= other.last and other.first <= @last }

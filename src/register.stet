@@ -3,10 +3,10 @@ import csv
 import ./consortium { Consortium }
 import ./evidence { Status }
 import ./history { History, Journal }
-import ./holding { Statement }
 import ./inventory { Inventory, Record }
 import ./normal
 import ./numbering { Span }
+import ./reading { Statement }
 import ./report { Note }
 
 // The smaller files, which are collected while the register is written.

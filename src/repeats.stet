@@ -8,9 +8,9 @@ import ./entry { Entry }
 import ./expansion
 import ./extent { Extent, extent_of }
 import ./history { Journal }
-import ./holding { Statement }
 import ./numbering { Kind }
 import ./range { Range }
+import ./reading { Statement }
 import ./terms
 
 // `row` is a position in the statements.

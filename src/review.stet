@@ -5,9 +5,10 @@ import ./doubts
 import ./entry { Citation, Entry }
 import ./evidence { Status }
 import ./history { Journal }
-import ./holding { Statement }
+import ./holding
 import ./normal
 import ./numbering { Issue }
+import ./reading { Statement }
 import ./report { Concern, Finding }
 import ./terms
 import ./unpublished

@@ -1,6 +1,6 @@
 // A small journal with a bit of everything, for other modules' tests.
 import ./history { Journal }
-import ./holding { Statement }
+import ./reading { Statement }
 
 // v.2 has a combined issue and two supplements, v.3 skips no.2, v.4 never appeared, v.5/6 is a
 // combined volume, and the title changes in the middle of v.7.

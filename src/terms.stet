@@ -4,9 +4,9 @@
 import ./calendar { Date }
 import ./entry { Citation, Entry }
 import ./history { Journal }
-import ./holding { Statement }
 import ./numbering { Issue, Kind, Span, max_number }
 import ./range { is_from, is_up_to }
+import ./reading { Statement }
 
 pub spec fn overlap(one: Span, other: Span) -> Bool {
   one.first <= other.last and other.first <= one.last

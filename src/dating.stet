@@ -1,9 +1,9 @@
-// Compares an entry's dates with those of a journal's issues.
+// Finds the issues that an entry covers, where that depends on the history's dates or titles.
 import ./calendar { Date, Period }
 import ./entry { Entry }
 import ./history { Journal }
 import ./numbering { Issue, Kind }
-import ./range { Range }
+import ./range { Bound, Range }
 import ./terms
 import ./window { Edge, Window }
 
@@ -45,6 +45,37 @@ pub fn located(journal: Journal, it: Entry) -> Range {
   sure = covered(journal, it)
   if not it.has_dates() or journal.issues.any(issue => sure.covers(issue)) { return sure }
   possible(journal, it)
+}
+
+// An open range ends with the statement's title, or with the one that it starts in if that's later.
+pub fn reach(journal: Journal, title: Size, it: Entry) -> Range {
+  spec possible = possible(journal, it)
+  claim result
+    == if it.is_open and terms.last_in_title(journal, title, it) is some(last) {
+      Range { ..possible, to: Bound { volume: last.volume.last, number: last.number.last } }
+    } else {
+      possible
+    }
+
+  stated = possible(journal, it)
+  if not it.is_open { return stated }
+  first = journal.issues.first_where(issue => stated.covers(issue)) else return stated
+  last = journal.issues.last_where(
+    issue => stated.covers(issue) and issue.title <= max(title, first.title)
+  ) else panic("the first issue passes this test")
+  Range { ..stated, to: Bound { volume: last.volume.last, number: last.number.last } }
+}
+
+// Leaves out of the entry's reach what its dates only may cover.
+pub fn sure_reach(journal: Journal, title: Size, it: Entry) -> Range {
+  claim if terms.is_claim(it) and it.is_open {
+    every issue: Issue {
+      terms.runs_on_to(journal, title, it, issue)
+        == (result.covers(issue) or it.has_supplements and result.supplements().covers(issue))
+    }
+  }
+
+  Range { ..reach(journal, title, it), window: covered(journal, it).window }
 }
 
 // An issue's date is only checked, and so is a volume's year. A volume's months narrow it.

@@ -5,7 +5,7 @@ import ./entry { Citation, Entry }
 import ./evidence { Evidence, Mark, says }
 import ./history { Journal }
 import ./numbering { Issue }
-import ./range { Bound, Range }
+import ./range { Range }
 import ./terms {
   admits_gaps, calls_incomplete, claims, claims_by_number, is_written_in_gap, limits,
   lists_as_missing, questions, runs_on_to,
@@ -211,47 +211,16 @@ fn claiming_marks(journal: Journal, title: Size, it: Entry) -> List<Mark> {
   }
 
   if it.stance == :missing { return [] }
-  var marks: List<Mark> = [Mark { evidence: :possible, range: reach(journal, title, it) }]
+  var marks: List<Mark> = [Mark { evidence: :possible, range: dating.reach(journal, title, it) }]
   if it.stance.is_claim {
     // Nothing says when an open range's subscription stopped, so only its start is firm.
     firm = dating.covered(journal, it.closed())
     marks.push(Mark { evidence: if it.names_issues() { :named } else { :covered }, range: firm })
     if it.is_open {
-      marks.push(Mark { evidence: :subscribed, range: sure_reach(journal, title, it) })
+      marks.push(Mark { evidence: :subscribed, range: dating.sure_reach(journal, title, it) })
     }
   }
 
   if not it.has_supplements { return marks }
   marks + marks.map(mark => Mark { ..mark, range: mark.range.supplements() })
-}
-
-// An open range ends with the statement's title, or with the one that it starts in if that's later.
-pub fn reach(journal: Journal, title: Size, it: Entry) -> Range {
-  spec possible = dating.possible(journal, it)
-  claim result
-    == if it.is_open and terms.last_in_title(journal, title, it) is some(last) {
-      Range { ..possible, to: Bound { volume: last.volume.last, number: last.number.last } }
-    } else {
-      possible
-    }
-
-  stated = dating.possible(journal, it)
-  if not it.is_open { return stated }
-  first = journal.issues.first_where(issue => stated.covers(issue)) else return stated
-  last = journal.issues.last_where(
-    issue => stated.covers(issue) and issue.title <= max(title, first.title)
-  ) else panic("the first issue passes this test")
-  Range { ..stated, to: Bound { volume: last.volume.last, number: last.number.last } }
-}
-
-// Leaves out of the entry's reach what its dates only may cover.
-pub fn sure_reach(journal: Journal, title: Size, it: Entry) -> Range {
-  claim if terms.is_claim(it) and it.is_open {
-    every issue: Issue {
-      runs_on_to(journal, title, it, issue)
-        == (result.covers(issue) or it.has_supplements and result.supplements().covers(issue))
-    }
-  }
-
-  Range { ..reach(journal, title, it), window: dating.covered(journal, it).window }
 }

@@ -5,7 +5,6 @@ import ./dating
 import ./doubt { Doubt }
 import ./doubts
 import ./entry { Entry }
-import ./expansion
 import ./extent { Extent, extent_of }
 import ./history { Journal }
 import ./numbering { Kind }
@@ -90,7 +89,7 @@ fn stated_runs(journal: Journal, statements: [Statement]) -> List<Run> {
   for row, statement in statements {
     for it in statement.entries() {
       if it.stance is :uncertain | :missing { continue }
-      range = expansion.sure_reach(journal, statement.title, it)
+      range = dating.sure_reach(journal, statement.title, it)
       issues = coverage(journal, range, it.has_supplements)
       runs.push(Run { row, issues, is_firm: it.stance.is_claim })
     }

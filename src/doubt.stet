@@ -26,8 +26,11 @@ fn doubting_range(it: Entry, own: Range) -> List<Mark> {
   ranges.map(range => Mark { evidence: :doubted, range })
 }
 
-pub fn Doubt.calls_ambiguous(self, journal: Journal, it: Entry) -> Bool {
-  @finding.concern == :ambiguous
-    and @finding.words == it.text
-    and doubting_repeat(journal, it).all(mark => @marks.has(mark))
+// Whether one of the others has the same concern about the same words, and doubts as much.
+pub fn Doubt.is_among(self, others: [Doubt]) -> Bool {
+  others.any(other => {
+    other.finding.concern == @finding.concern
+      and other.finding.words == @finding.words
+      and @marks.all(mark => other.marks.has(mark))
+  })
 }

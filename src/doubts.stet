@@ -1,15 +1,15 @@
 // Finds entries that parse, but may not mean what they seem to. Each of them is reported, and the
 // issues that depend on how it's read are left uncertain.
-import ./dating
-import ./doubt { Doubt, doubt_about, doubting, doubting_repeat }
-import ./entry { Citation, Entry, Stance }
+import ./doubt { Doubt, doubt_about, doubting }
+import ./entry { Citation, Entry }
 import ./evidence { Evidence, Mark, says }
-import ./extent { Extent, extent_of }
 import ./history { Journal }
 import ./misdated
-import ./numbering { Issue, Span }
+import ./numbering { Issue }
 import ./range { Bound, Range }
-import ./repeats
+import ./reading { Statement }
+import ./repeats { Repeat }
+import ./run { Run }
 import ./terms
 import ./unpublished
 
@@ -30,8 +30,84 @@ pub fn find(journal: Journal, entries: [Entry]) -> List<Doubt> {
     every doubt in result { doubt.marks.is_empty() }
   }
 
-  found = entries.flat_map(it => find_in_entry(journal, it)) + misplaced_entries(journal, entries)
-  found + gaps_of_incomplete_runs(journal, entries, found)
+  found = entries.flat_map(it => find_in_entry(journal, it))
+  found + compare_entries(journal, entries, found)
+}
+
+// Finds the holdings that repeat another row's run, unless their own row already makes them
+// ambiguous.
+pub fn find_across_rows(journal: Journal, statements: [Statement]) -> List<Repeat> {
+  claim if terms.are_plain(journal, statements) { result.is_empty() }
+
+  repeated = repeats.in_other_rows(journal, statements)
+  if repeated.is_empty() { return [] }
+  var found = List<Repeat>()
+  for row, statement in statements {
+    of_row = repeated.filter(repeat => repeat.row == row)
+    if of_row.is_empty() { continue }
+    reported = find(journal, statement.entries())
+    found.append(of_row.filter(repeat => not repeat.doubt.is_among(reported)))
+  }
+
+  found
+}
+
+// Finds entries that punctuation seems to have put on the wrong side of a list of gaps. `reported`
+// has the doubts about each entry on its own.
+fn compare_entries(journal: Journal, entries: [Entry], reported: [Doubt]) -> List<Doubt> {
+  claim if not terms.repeats_a_holding(journal, entries)
+      and not terms.may_list_gap_of_incomplete_run(journal, entries) {
+    every doubt in result { doubt.marks.is_empty() }
+  }
+
+  if entries.all(it => it.stance.is_claim) { return [] }
+  runs = entries.map(it => Run(journal, it))
+  outside = gaps_outside_holdings(journal, runs)
+  var found = List<Doubt>(), in_incomplete_runs = List<Doubt>()
+  for at, it in entries {
+    invariant if not terms.repeats_a_holding(journal, entries) {
+      every doubt in found { doubt.marks.is_empty() }
+    }
+
+    invariant terms.may_list_gap_of_incomplete_run(journal, entries)
+      or in_incomplete_runs.is_empty()
+
+    if outside[at] {
+      found.push(doubt_about(it, :ambiguous, advice_on_outside_gap, []))
+    }
+
+    repeat = repeats.in_own_row(journal, entries, runs, at) else continue
+    if repeat.is_in_firm_run {
+      found.push(repeat.doubt)
+    } else {
+      in_incomplete_runs.push(repeat.doubt)
+    }
+  }
+
+  // These come last in the report, and only for entries that aren't ambiguous already.
+  found + in_incomplete_runs.filter(it => not it.is_among(reported) and not it.is_among(found))
+}
+
+const advice_on_outside_gap =
+  "This gap is outside the holdings. If it's held, write a semicolon before it."
+
+// The v.12-20 of "v.1-10, lacking v.3, v.12-20" stays missing, but was probably meant as held.
+// Says of each entry whether it's such a gap.
+fn gaps_outside_holdings(journal: Journal, runs: [Run]) -> List<Bool> {
+  holdings = runs.filter(run => run.stance.is_claim and run.extent is not none)
+  var outside = List.filled(runs.size, false), has_listed_real_gap = false
+  for at, gap in runs {
+    if gap.stance != :missing { continue }
+    extent = gap.extent else continue
+    (first, last) = (journal.issues[extent.first], journal.issues[extent.last])
+    if holdings.any(run => run.may_have(first) or run.may_have(last)) {
+      has_listed_real_gap = true
+    } else if has_listed_real_gap {
+      outside[at] = true
+    }
+  }
+
+  outside
 }
 
 fn find_in_entry(journal: Journal, it: Entry) -> List<Doubt> {
@@ -47,16 +123,6 @@ fn find_in_entry(journal: Journal, it: Entry) -> List<Doubt> {
   if overlong_gap(journal, it) is some(doubt) { found.push(doubt) }
   if (crossed_ends(journal, it) else split_volume(journal, it)) is some(doubt) { found.push(doubt) }
   found + it.citations().filter_map(cited => never_combined(journal, it, cited))
-}
-
-pub fn repeat_of_other_row(journal: Journal, it: Entry) -> Doubt {
-  detail = "This repeats another row's holding, so the remark after it may be meant for it too. Give it its own remark, or write a semicolon after it."
-  doubt_about(it, :ambiguous, detail, doubting_repeat(journal, it))
-}
-
-pub fn gap_of_incomplete_run(journal: Journal, it: Entry) -> Doubt {
-  detail = "This is in an incomplete run, so the word for 'missing' after it may be meant for it too. Write 'lacking' before it, or a semicolon after it."
-  doubt_about(it, :ambiguous, detail, doubting_repeat(journal, it))
 }
 
 // The library's "no.2/3" isn't the history's no.2 and no.3, so one of them has the wrong issues.
@@ -172,125 +238,4 @@ fn split_volume(journal: Journal, it: Entry) -> Doubt? {
 
   detail = "This may take in more of v.{volume}, which is one volume. Write all of its numbers."
   doubt_about(it, :ambiguous, detail, marks)
-}
-
-// Finds entries that punctuation seems to have put on the wrong side of a list of gaps.
-fn misplaced_entries(journal: Journal, entries: [Entry]) -> List<Doubt> {
-  claim if not terms.repeats_a_holding(journal, entries) {
-    every doubt in result { doubt.marks.is_empty() }
-  }
-
-  if entries.all(it => it.stance.is_claim) { return [] }
-  extents = entries.map(it => extent_of(journal, dating.located(journal, it)))
-  claims = ranges_of(journal, entries, extents, [:held, :confirmed])
-  var found = List<Doubt>(), has_listed_real_gap = false
-  for at, it in entries {
-    extent = extents[at] else continue
-    first = journal.issues[extent.first]
-    last = journal.issues[extent.last]
-    if it.stance == :held {
-      // The v.7 of "v.1-40, lacking v.3; v.7" adds nothing as a holding, so it may be a gap.
-      if claims.any(
-        ((range, other)) => other != extent and has_all_of(journal, range, it, extent)
-      ) {
-        prove any position, other in entries {
-          terms.is_claim(other)
-            and extents[position] != extent
-            and terms.is_part_of(journal, it, other)
-        }
-
-        detail = "This repeats a holding, so it may be meant as a gap. Write 'lacking' before it, or leave it out."
-        found.push(doubt_about(it, :ambiguous, detail, doubting_repeat(journal, it)))
-      }
-    } else if it.stance == :missing {
-      // The v.12-20 of "v.1-10, lacking v.3, v.12-20" stays missing, but was probably meant as
-      // held.
-      is_among_holdings =
-        claims.any(((range, _)) => range.loosened().covers(first) or range.loosened().covers(last))
-      if has_listed_real_gap and not is_among_holdings {
-        detail = "This gap is outside the holdings. If it's held, write a semicolon before it."
-        found.push(doubt_about(it, :ambiguous, detail, []))
-      }
-
-      if is_among_holdings { has_listed_real_gap = true }
-    }
-  }
-
-  found
-}
-
-// The v.3 no.1 of "v.1-12 with gaps; v.3 no.1, v.7 no.2 missing" may be one of those gaps. This
-// leaves out an entry that's already `reported` as ambiguous.
-fn gaps_of_incomplete_runs(journal: Journal, entries: [Entry], reported: [Doubt]) -> List<Doubt> {
-  claim if not terms.may_list_gap_of_incomplete_run(journal, entries) { result.is_empty() }
-
-  if entries.all(it => it.stance != :incomplete) { return [] }
-  if entries.all(it => not it.is_closed_by_missing) { return [] }
-  extents = entries.map(it => extent_of(journal, dating.located(journal, it)))
-  runs = ranges_of(journal, entries, extents, [:incomplete])
-  var found = List<Doubt>()
-  for at, it in entries {
-    extent = extents[at] else continue
-    may_be_gap = repeats.is_before_missing(journal, entries, at)
-      and runs.any(((range, other)) => other != extent and has_all_of(journal, range, it, extent))
-    if may_be_gap and not reported.any(doubt => doubt.calls_ambiguous(journal, it)) {
-      prove any run in entries {
-        run.stance == :incomplete and terms.is_part_of(journal, it, run)
-      }
-
-      found.push(gap_of_incomplete_run(journal, it))
-    }
-  }
-
-  found
-}
-
-// Returns what the entries with these stances cover. `extents` has one for each entry.
-fn ranges_of(
-  journal: Journal,
-  entries: [Entry],
-  extents: [Extent?],
-  stances: [Stance],
-) -> List<(Range, Extent)> {
-  require extents.size == entries.size
-  claim every run in result {
-    any at, it in entries {
-      stances.has(it.stance)
-        and extents[at] == run.1
-        and (run.0 == dating.covered(journal, it)
-          or it.has_supplements and run.0 == dating.covered(journal, it).supplements())
-    }
-  }
-
-  var runs = List<(Range, Extent)>()
-  for at, it in entries {
-    if stances.has(it.stance) and extents[at] is some(extent) {
-      range = dating.covered(journal, it)
-      runs.push((range, extent))
-      if it.has_supplements { runs.push((range.supplements(), extent)) }
-    }
-  }
-
-  runs
-}
-
-// Whether the range has all of the entry's issues. `extent` is theirs.
-fn has_all_of(journal: Journal, range: Range, it: Entry, extent: Extent) -> Bool {
-  proved require extent_of(journal, dating.located(journal, it)) == extent
-  claim if result {
-    every issue in journal.issues {
-      if terms.spans(it, issue) and terms.dates_cover(journal, it, issue) { range.covers(issue) }
-    }
-  }
-
-  own = dating.located(journal, it)
-  prove every at, issue in journal.issues {
-    if terms.spans(it, issue) and terms.dates_cover(journal, it, issue) {
-      own.covers(issue) and extent.first <= at <= extent.last
-    }
-  }
-
-  every at in extent.first..=extent.last {
-    range.covers(journal.issues[at]) or not own.covers(journal.issues[at])
-  }
 }

@@ -1,4 +1,5 @@
 // Settles what one library holds of one journal, from all of its statements about it.
+import ./doubts
 import ./entry { Entry }
 import ./evidence { Mark, Status, says }
 import ./expansion
@@ -6,7 +7,6 @@ import ./history { Journal }
 import ./numbering { Issue, Kind }
 import ./range { Range }
 import ./reading { Statement }
-import ./repeats
 import ./terms {
   is_called_incomplete, is_claimed, is_claimed_by_number, is_in_open_range, is_limited,
   is_listed_as_missing, is_written_as_missing, is_questioned, may_be_a_gap,
@@ -195,7 +195,7 @@ fn marks_of_repeats(journal: Journal, statements: [Statement]) -> List<Mark> {
   claim every mark in result { mark.evidence is :doubted | :possible }
   claim if terms.are_plain(journal, statements) { result.is_empty() }
 
-  repeats.find(journal, statements).flat_map(it => it.doubt.marks)
+  doubts.find_across_rows(journal, statements).flat_map(it => it.doubt.marks)
 }
 
 spec fn has_no_room_for_gap(journal: Journal, marks: [Mark], issue: Issue) -> Bool {

@@ -1,12 +1,12 @@
 // Works out everything that's written about one library's run of one journal.
 import ./binding { Binding, Shelf }
 import ./consortium { Filed, Holding }
+import ./doubts
 import ./evidence { Status }
 import ./history { Journal }
 import ./holding
 import ./normal
 import ./reading { Statement }
-import ./repeats
 import ./report { Concern, Note }
 import ./review
 import ./terms {
@@ -299,7 +299,7 @@ fn review_rows(journal: Journal, rows: [Filed]) -> List<Note> {
 // Finds the statements that repeat another row, or that other rows overrule.
 fn compare_rows(journal: Journal, rows: [Filed], statuses: [Status?]) -> List<Note> {
   var notes = List<Note>()
-  found = repeats.find(journal, rows.map(filed => filed.statement))
+  found = doubts.find_across_rows(journal, rows.map(filed => filed.statement))
   for row, filed in rows {
     repeated = found.filter(it => it.row == row).map(it => it.doubt)
     for doubt in repeated {

@@ -1,21 +1,90 @@
-// Finds entries that may be gaps in another row's run. Beside the row "v.1-12", the v.3 of
-// "v.3, v.7 missing" adds nothing as a holding, so the remark may be meant for it too. Before a
-// word for "missing", that goes for the row "v.1-12 with gaps" as well.
-import ./dating
-import ./doubt { Doubt }
-import ./doubts
+// Finds holdings that are inside a longer run. The v.7 of "v.1-40, lacking v.3; v.7" adds nothing
+// as a holding, so it may be meant as a gap. The less the run has to do with the holding, the more
+// the holding's own words have to suggest a gap:
+// - In a firm run of its own row, it's enough that the row has a gap or a doubt.
+// - In a firm run of another row, it has to stand before a closing remark, as the v.3 of
+//   "v.3, v.7 missing" does.
+// - In an incomplete run of any row, a holding does add something. So that remark has to have a
+//   word for "missing", and the holding can't follow "has".
+import ./doubt { Doubt, doubt_about, doubting_repeat }
 import ./entry { Entry }
-import ./extent { Extent, extent_of }
 import ./history { Journal }
-import ./numbering { Kind }
-import ./range { Range }
 import ./reading { Statement }
+import ./run { Run }
 import ./terms
 
-// `row` is a position in the statements.
-pub data Repeat { row: Size, doubt: Doubt }
+// `row` is that of the holding.
+pub data Repeat { row: Size, is_in_firm_run: Bool, doubt: Doubt }
 
-pub fn find(journal: Journal, statements: [Statement]) -> List<Repeat> {
+// Where the longer run is looked for, and what the report says if that's firm.
+table Scope  | advice: Str {
+  own_row    | "This repeats a holding, so it may be meant as a gap. Write 'lacking' before it, or leave it out."
+  other_rows | "This repeats another row's holding, so the remark after it may be meant for it too. Give it its own remark, or write a semicolon after it."
+}
+
+const advice_on_incomplete_run = "This is in an incomplete run, so the word for 'missing' after it may be meant for it too. Write 'lacking' before it, or a semicolon after it."
+
+// `holding` is the run of the entry at `at`, whose words are enough for a firm run in this scope.
+fn Scope.find_repeat(
+  self,
+  journal: Journal,
+  entries: [Entry],
+  at: Size,
+  holding: Run,
+  runs: [Run],
+) -> Repeat? {
+  require at < entries.size
+  claim if result is some(repeat) {
+    any run in runs {
+      @is_longer(journal, run, holding)
+        and if repeat.is_in_firm_run {
+          run.stance.is_claim
+        } else {
+          run.stance == :incomplete and terms.is_beside_missing(entries, entries[at])
+        }
+    }
+  }
+
+  is_in_firm_run = runs.any(run => run.stance.is_claim and @is_longer(journal, run, holding))
+  may_be_gap = is_in_firm_run
+    or runs.any(run => run.stance == :incomplete and @is_longer(journal, run, holding))
+      and is_before_missing(journal, entries, at)
+  if not may_be_gap { return none }
+  it = entries[at]
+  advice = if is_in_firm_run { @advice } else { advice_on_incomplete_run }
+  doubt = doubt_about(it, :ambiguous, advice, doubting_repeat(journal, it))
+  Repeat { row: holding.row, is_in_firm_run, doubt }
+}
+
+// The scopes also differ in what's longer. No rule calls for this, but answers depend on it:
+// - The supplements that come with a holding count only against other rows.
+// - Another row's run is taken to have all between its ends, even what its dates leave out.
+// - An open range goes on past its title in its own row, and not in another.
+fn Scope.is_longer(self, journal: Journal, run: Run, holding: Run) -> Bool {
+  match self {
+    :own_row => run.has_more_issues_than(journal, holding)
+    :other_rows =>
+      run.row != holding.row and run.reaches_around(holding) and not holding.reaches_around(run)
+  }
+}
+
+// `runs` has one for each of the row's entries.
+pub fn in_own_row(journal: Journal, entries: [Entry], runs: [Run], at: Size) -> Repeat? {
+  require at < entries.size == runs.size
+  proved require every position, it in entries { runs[position] == Run(journal, it) }
+  claim if result is some(repeat) {
+    if repeat.is_in_firm_run {
+      terms.repeats_a_holding(journal, entries)
+    } else {
+      terms.may_list_gap_of_incomplete_run(journal, entries)
+    }
+  }
+
+  if entries[at].stance != :held or entries.all(it => it.stance.is_claim) { return none }
+  Scope.own_row.find_repeat(journal, entries, at, runs[at], runs)
+}
+
+pub fn in_other_rows(journal: Journal, statements: [Statement]) -> List<Repeat> {
   claim if terms.are_plain(journal, statements) { result.is_empty() }
 
   if statements.size < 2 { return [] }
@@ -24,23 +93,26 @@ pub fn find(journal: Journal, statements: [Statement]) -> List<Repeat> {
   runs = stated_runs(journal, statements)
   var found = List<Repeat>()
   for row, positions in suspects {
-    if positions.is_empty() { continue }
     entries = statements[row].entries()
-    reported = doubts.find(journal, entries)
     for at in positions {
-      it = entries[at]
-      if reported.any(doubt => doubt.calls_ambiguous(journal, it)) { continue }
-      own = coverage_of(journal, it)
-      longer = runs.filter(run => run.row != row and run.issues.takes_in(own) and run.issues != own)
-      if longer.any(run => run.is_firm) {
-        found.push(Repeat { row, doubt: doubts.repeat_of_other_row(journal, it) })
-      } else if not longer.is_empty() and is_before_missing(journal, entries, at) {
-        found.push(Repeat { row, doubt: doubts.gap_of_incomplete_run(journal, it) })
-      }
+      holding = Run(journal, entries[at], row)
+      found.push(Scope.other_rows.find_repeat(journal, entries, at, holding, runs) else continue)
     }
   }
 
   found
+}
+
+fn stated_runs(journal: Journal, statements: [Statement]) -> List<Run> {
+  var runs = List<Run>()
+  for row, statement in statements {
+    for it in statement.entries() {
+      if it.stance is :uncertain | :missing { continue }
+      runs.push(Run.within_title(journal, statement.title, it, row))
+    }
+  }
+
+  runs
 }
 
 // Returns the positions of the holdings that a later entry's remark could be meant for.
@@ -59,7 +131,7 @@ fn entries_before_remarks(journal: Journal, entries: [Entry]) -> List<Size> {
 
 // Whether the entry is such a holding, the remark has a word for "missing", and the library doesn't
 // say that it has the entry.
-pub fn is_before_missing(journal: Journal, entries: [Entry], at: Size) -> Bool {
+fn is_before_missing(journal: Journal, entries: [Entry], at: Size) -> Bool {
   require at < entries.size
   claim if result { terms.is_beside_missing(entries, entries[at]) }
 
@@ -78,43 +150,5 @@ fn may_share_remark(journal: Journal, it: Entry, later: Entry) -> Bool {
 
 // Only the history can show that "v.3 no.1-4" takes in v.3.
 fn takes_in(journal: Journal, it: Entry, other: Entry) -> Bool {
-  it.takes_in(other) or coverage_of(journal, it).takes_in(coverage_of(journal, other))
-}
-
-// A run that isn't firm is incomplete.
-data Run { row: Size, issues: Coverage, is_firm: Bool }
-
-fn stated_runs(journal: Journal, statements: [Statement]) -> List<Run> {
-  var runs = List<Run>()
-  for row, statement in statements {
-    for it in statement.entries() {
-      if it.stance is :uncertain | :missing { continue }
-      range = dating.sure_reach(journal, statement.title, it)
-      issues = coverage(journal, range, it.has_supplements)
-      runs.push(Run { row, issues, is_firm: it.stance.is_claim })
-    }
-  }
-
-  runs
-}
-
-// The published issues that an entry is about, with an extent for each kind that it has any of.
-data Coverage { extents: List<(Kind, Extent)> }
-
-fn coverage_of(journal: Journal, it: Entry) -> Coverage {
-  coverage(journal, dating.located(journal, it), it.has_supplements)
-}
-
-fn coverage(journal: Journal, range: Range, has_supplements: Bool) -> Coverage {
-  ranges: List<Range> = if has_supplements { [range, range.supplements()] } else { [range] }
-  Coverage { extents: ranges.filter_map(it => (it.kind, try extent_of(journal, it))) }
-}
-
-// What was never published is part of no run.
-fn Coverage.takes_in(self, other: Coverage) -> Bool {
-  not other.extents.is_empty() and other.extents.all(((kind, inner)) => {
-    @extents.any(((own_kind, outer)) => {
-      own_kind == kind and outer.first <= inner.first and inner.last <= outer.last
-    })
-  })
+  it.takes_in(other) or Run(journal, it).reaches_around(Run(journal, other))
 }

@@ -230,7 +230,7 @@ fn split_volume(journal: Journal, it: Entry) -> Doubt? {
   })
 
   volume = (try left_out.first()).volume.label()
-  ranges = left_out.map(issue => Range.of_issues(issue, issue))
+  ranges = left_out.map(issue => Range.of_issue(issue))
   var marks = ranges.map(own => Mark { evidence: :doubted, range: own })
   if it.stance != :missing {
     marks += ranges.map(own => Mark { evidence: :possible, range: own })

@@ -21,7 +21,7 @@ pub data Citation {
 // What a statement says about an entry.
 pub table Stance | is_claim: Bool {
   held           | true
-  confirmed      | true  // plainly not a gap: what follows "incomplete, has", or precedes "lacks no.3"
+  clearly_held   | true  // can't be meant as a gap: what follows "incomplete, has", or precedes "lacks no.3"
   incomplete     | false
   uncertain      | false
   missing        | false

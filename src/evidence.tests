@@ -1,5 +1,5 @@
 fn status_given(issue: Issue, evidence: [Evidence], is_bound: Bool = false) -> Status? {
-  marks = evidence.map(it => Mark { evidence: it, range: Range.of_issues(issue, issue) })
+  marks = evidence.map(it => Mark { evidence: it, range: Range.of_issue(issue) })
   status_of(issue, marks, is_bound)
 }
 

@@ -62,7 +62,7 @@ pub fn expand(journal: Journal, title: Size, entries: [Entry]) -> List<Mark> {
   }
 
   claim every issue: Issue {
-    if any it in entries { terms.is_dated_in_gap(journal, it, issue) } {
+    if any it in entries { terms.gap_may_cover(journal, it, issue) } {
       says(result, :missing, issue) or says(result, :doubted, issue)
     }
   }
@@ -82,7 +82,7 @@ pub fn expand(journal: Journal, title: Size, entries: [Entry]) -> List<Mark> {
   prove every it in entries {
     every issue in journal.issues {
       if is_written_in_gap(journal, it, issue) {
-        terms.is_dated_in_gap(journal, it, issue) or doubts.is_left_out_of_gap(journal, it, issue)
+        terms.gap_may_cover(journal, it, issue) or doubts.is_left_out_of_gap(journal, it, issue)
       }
     }
   }
@@ -120,7 +120,7 @@ fn limiting_marks(journal: Journal, it: Entry) -> List<Mark> {
   }
 
   claim every issue: Issue {
-    if terms.is_dated_in_gap(journal, it, issue) {
+    if terms.gap_may_cover(journal, it, issue) {
       says(result, :missing, issue) or says(result, :doubted, issue)
     }
   }
@@ -141,7 +141,7 @@ fn limiting_marks(journal: Journal, it: Entry) -> List<Mark> {
 
   miscombined = miscombined_volume(journal, it)
   limit: Evidence = match it.stance {
-    :held | :confirmed => return []
+    :held | :clearly_held => return []
     // Naming an issue shows that it isn't a volume's gap, but not that it has all of its own pages.
     :incomplete => if it.from.kind == :supplement or it.is_one_issue() or it.is_one_month() {
       :doubted

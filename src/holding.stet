@@ -216,7 +216,7 @@ fn unexplained_gaps(journal: Journal, marks: [Mark]) -> List<Mark> {
   }
 
   issues = fully_named_issues(journal, marks)
-  found = issues.map(issue => Mark { evidence: :doubted, range: Range.of_issues(issue, issue) })
+  found = issues.map(issue => Mark { evidence: :doubted, range: Range.of_issue(issue) })
   prove every issue in journal.issues {
     if says(found, :doubted, issue) { issues.has(issue) }
   } by {
@@ -343,7 +343,7 @@ pub proof fn no_lacking_month_is_held(
   if issue.kind == :regular and terms.time_starts(issue) <= month <= terms.time_ends(issue) {
     prove every it: Entry {
       if it.stance == :missing and terms.runs_through(it, first, last) {
-        terms.is_dated_in_gap(journal, it, issue)
+        terms.gap_may_cover(journal, it, issue)
       }
     }
   }

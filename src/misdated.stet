@@ -43,7 +43,7 @@ fn wrong_year(journal: Journal, it: Entry) -> Doubt? {
     meant = dated.map(date => date.stated)
       + if years_run_through(journal, it) is some(span) { [span] } else { [] }
     for issue in journal.issues.filter(issue => meant.any(span => issue.years.overlaps(span))) {
-      marks.push(Mark { evidence: :doubted, range: Range.of_issues(issue, issue) })
+      marks.push(Mark { evidence: :doubted, range: Range.of_issue(issue) })
     }
   }
 
@@ -107,7 +107,7 @@ fn wrong_month(journal: Journal, it: Entry) -> Doubt? {
     for other in journal.issues.filter(other => other.kind == :regular) {
       is_between = start <= other.last_month() and (it.is_open or other.first_month() <= end)
       if is_between or [first, last].any(dates => dates is some(given) and may_have(given, other)) {
-        marks.push(Mark { evidence: :doubted, range: Range.of_issues(other, other) })
+        marks.push(Mark { evidence: :doubted, range: Range.of_issue(other) })
       }
     }
   }

@@ -30,11 +30,11 @@ pub fn Range.loosened(self) -> Range {
   Range { ..self, window: @window.map(dates => Window { ..dates, is_loose: true }) }
 }
 
-pub fn Range.of_issues(first: Issue, last: Issue) -> Range {
+pub fn Range.of_issue(issue: Issue) -> Range {
   Range {
-    kind: first.kind,
-    from: Bound { volume: first.volume.first, number: first.number.first },
-    to: Bound { volume: last.volume.last, number: last.number.last },
+    kind: issue.kind,
+    from: Bound { volume: issue.volume.first, number: issue.number.first },
+    to: Bound { volume: issue.volume.last, number: issue.number.last },
   }
 }
 

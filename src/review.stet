@@ -80,7 +80,7 @@ fn review_entry(journal: Journal, title: Size, it: Entry) -> List<Finding> {
       (:incomplete, "The gaps aren't given, so issues that aren't listed by number are uncertain.")
     )
     :uncertain => found.push((:uncertain, "The library isn't sure of these issues."))
-    :held | :confirmed => if it.is_open {
+    :held | :clearly_held => if it.is_open {
       found.push(
         (
           :open_range,

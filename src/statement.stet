@@ -130,7 +130,7 @@ fn Parser.read_leading_remark(edit self) -> Stance {
   previous = @entries.last()
   stance: Stance = match @reader.peek().stance() {
     some(remark) => remark
-    _ if previous?.stance == :incomplete => :confirmed
+    _ if previous?.stance == :incomplete => :clearly_held
     _ if previous?.stance.is_claim == true =>
       fail @reader.problem("\"has\" has to follow a gap or an incomplete volume")
     else => :held

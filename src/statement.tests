@@ -110,8 +110,9 @@ test "a remark after a parenthesis is about the volume before it" {
 }
 
 test "an issue takes its volume from the entry before it" {
-  expect reading("v.12 lacking no.3, 4") == "confirmed v.12 | missing v.12:no.3 | missing v.12:no.4"
-  expect reading("v.12 incomplete (has no.1)") == "incomplete v.12 | confirmed v.12:no.1"
+  expect reading("v.12 lacking no.3, 4")
+    == "clearly_held v.12 | missing v.12:no.3 | missing v.12:no.4"
+  expect reading("v.12 incomplete (has no.1)") == "incomplete v.12 | clearly_held v.12:no.1"
   expect reading("v.12 incomplete, no.2, 3 missing")
     == "incomplete v.12 | missing v.12:no.2 | missing v.12:no.3"
 }
@@ -123,7 +124,7 @@ test "among gaps, a volume that lacks its own issues is read as at the start of 
 
 test "the gaps around such a volume are still gaps" {
   expect reading("lacking v.3; v.9 lacks no.3; v.11")
-    == "missing v.3 | confirmed v.9 | missing v.9:no.3 | missing v.11"
+    == "missing v.3 | clearly_held v.9 | missing v.9:no.3 | missing v.11"
   text = each("v.9 missing", "v.9 lacks v.8 no.3", "v.9 lacks v.9", "v.9 no.1 lacks no.3")
   expect parse("lacking v.3, {text}").all(it => it.stance == :missing)
 }
@@ -135,7 +136,7 @@ test "any other gap with a gap of its own is refused" {
 
 test "an exception to a volume that's held is a gap" {
   expect reading("v.1-4, lacking v.3; v.5 except no.1")
-    == "v.1 to v.4 | missing v.3 | confirmed v.5 | missing v.5:no.1"
+    == "v.1 to v.4 | missing v.3 | clearly_held v.5 | missing v.5:no.1"
 }
 
 test "a remark after an entry covers its group" {
@@ -168,8 +169,9 @@ test stances {
 }
 
 test "two volumes that are joined by 'and' may have remarks of their own" {
-  expect stances("lacking v.3 and v.9 lacks no.3") == "missing confirmed missing"
-  expect stances("v.5 (lacks no.1) and v.9 (lacks no.2)") == "confirmed missing confirmed missing"
+  expect stances("lacking v.3 and v.9 lacks no.3") == "missing clearly_held missing"
+  expect stances("v.5 (lacks no.1) and v.9 (lacks no.2)")
+    == "clearly_held missing clearly_held missing"
   expect stances("v.5 and v.9 incomplete, lacking no.2") == "incomplete incomplete missing"
   expect stances("v.9 and v.10 and suppl.1 missing") == "missing missing missing"
 }
@@ -210,7 +212,7 @@ test "it covers every claim if the parenthesis names any other volume" {
 }
 
 test stances {
-  "v.1, v.8 and v.9 (incomplete, has v.8 no.4-v.9 no.1)"     => "held incomplete incomplete confirmed"
+  "v.1, v.8 and v.9 (incomplete, has v.8 no.4-v.9 no.1)"     => "held incomplete incomplete clearly_held"
   "v.1, v.7 and v.9 (incomplete, lacking v.7 no.4-v.9 no.1)" => "incomplete incomplete incomplete missing"
   "v.1, v.7- (incomplete, lacking v.9)"                      => "held incomplete missing"
   "v.1, v.9 (lacking no.1, incomplete)"                      => "incomplete incomplete missing"
@@ -255,14 +257,14 @@ test stances {
 
 // After a semicolon, a bare number is a volume unless it could go on from a lacking issue.
 test stances {
-  "v.5 lacks no.1; 3, lacking no.2"  => "confirmed missing confirmed missing"
-  "v.5 lacks no.1; 3 (no.2 missing)" => "confirmed missing held missing"
-  "v.5 lacks no.1; 3 and 4 missing"  => "confirmed missing missing missing"
-  "v.5 (lacks no.1); 3"              => "confirmed missing held"
+  "v.5 lacks no.1; 3, lacking no.2"  => "clearly_held missing clearly_held missing"
+  "v.5 lacks no.1; 3 (no.2 missing)" => "clearly_held missing held missing"
+  "v.5 lacks no.1; 3 and 4 missing"  => "clearly_held missing missing missing"
+  "v.5 (lacks no.1); 3"              => "clearly_held missing held"
   "v.5 no.1 missing; 3"              => "missing held"
   "v.5 no.1; 3"                      => "held held"
   "v.5-9, lacking v.6; 3"            => "held missing held"
-  "v.5 lacks Apr. 1954; 3"           => "confirmed missing held"
+  "v.5 lacks Apr. 1954; 3"           => "clearly_held missing held"
   "lacking 1950, v.5 no.1; 6"        => "missing missing missing"
   "lacking v.5 no.1; 1952"           => "missing missing"
 }
@@ -387,15 +389,15 @@ test stances {
   "v.1-3 and 1955 incomplete"                    => "incomplete incomplete"
   "v.1-12 (1952, 1955 missing)"                  => "held missing missing"
   "1950-1961 except 1955"                        => "held missing"
-  "1950-1961, v.5 lacks Apr. 1954"               => "held confirmed missing"
-  "v.1-12, 1954 (lacks v.5 no.2)"                => "held confirmed missing"
-  "lacking v.3, v.9 lacks Apr. 1958"             => "missing confirmed missing"
+  "1950-1961, v.5 lacks Apr. 1954"               => "held clearly_held missing"
+  "v.1-12, 1954 (lacks v.5 no.2)"                => "held clearly_held missing"
+  "lacking v.3, v.9 lacks Apr. 1958"             => "missing clearly_held missing"
   "lacking v.3, v.9 lacks v.9 (Apr. 1958)"       => "missing held missing"
-  "lacking 1952, 1958 lacks Apr. 1958"           => "missing confirmed missing"
+  "lacking 1952, 1958 lacks Apr. 1958"           => "missing clearly_held missing"
   "lacking 1952, 1958 lacks Apr. 1957"           => "missing missing missing"
-  "v.1 lacks Oct. 1950-Jan. 1951"                => "confirmed missing"
+  "v.1 lacks Oct. 1950-Jan. 1951"                => "clearly_held missing"
   "v.12 (partial: Jan.-Apr. 1961)"               => "incomplete incomplete"
-  "1950-59, 1961 (incomplete, has Apr. 1961)"    => "held incomplete confirmed"
+  "1950-59, 1961 (incomplete, has Apr. 1961)"    => "held incomplete clearly_held"
   "1950-59, 1961 (incomplete, lacking 1952)"     => "incomplete incomplete missing"
   "1950-59, 1961 (incomplete, lacking v.3)"      => "incomplete incomplete missing"
   "1950-54 incomplete, lacking 1952; 1953; 1956" => "incomplete missing missing held"

@@ -14,7 +14,7 @@ fn Parser.weigh_subject(edit self, item: Item) {
   if not is_subject or not subject.stance.is_claim { return }
   match part.stance {
     // In "v.1-40 (v.12 lacks no.3)", v.12 is only there to say where the gap is.
-    :missing => @entries[position].stance = :confirmed
+    :missing => @entries[position].stance = :clearly_held
     // "v.12 (partial: no.1-2)" may mean that these are all there is of v.12.
     :incomplete if part.from.kind == :regular and subject.from.kind == :regular =>
       @entries[position].stance = :incomplete

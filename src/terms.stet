@@ -200,7 +200,7 @@ pub spec fn is_vague(journal: Journal, it: Entry) -> Bool {
   }
 }
 
-pub spec fn is_claim(it: Entry) -> Bool { it.stance == :held or it.stance == :confirmed }
+pub spec fn is_claim(it: Entry) -> Bool { it.stance == :held or it.stance == :clearly_held }
 
 // Whether the entry gives issues of one volume, as "v.12:no.1-2" does.
 pub spec fn is_by_number(it: Entry) -> Bool {
@@ -371,8 +371,8 @@ pub spec fn is_written_in_gap(journal: Journal, it: Entry, issue: Issue) -> Bool
     and dates_may_cover(journal, it, issue)
 }
 
-// Whether the entry is a gap with dates that may cover the issue.
-pub spec fn is_dated_in_gap(journal: Journal, it: Entry, issue: Issue) -> Bool {
+// Whether the entry is a gap whose numbers take in the issue, and whose dates, if it has any, may.
+pub spec fn gap_may_cover(journal: Journal, it: Entry, issue: Issue) -> Bool {
   opaque
 
   it.stance == :missing and mentions(it, issue) and dates_may_cover(journal, it, issue)
@@ -391,7 +391,7 @@ pub spec fn is_listed_as_missing(journal: Journal, statements: [Statement], issu
 pub spec fn is_written_as_missing(journal: Journal, statements: [Statement], issue: Issue) -> Bool {
   any statement in statements {
     any it in entries_of(statement) {
-      is_written_in_gap(journal, it, issue) or is_dated_in_gap(journal, it, issue)
+      is_written_in_gap(journal, it, issue) or gap_may_cover(journal, it, issue)
     }
   }
 }

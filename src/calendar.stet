@@ -1,13 +1,14 @@
-// Dates. Months are counted from January of the year 0, so that a Span can hold a run of them.
-import ./numbering { Number, Span }
+import ./numbering { Number, Span, december_of, january_of }
+
+// Dates, and the names of months. Months are counted as `january_of` does.
 
 // "1955", "1955/56", "Apr. 1955", "July/Aug. 1955" or "spring 1955", of which only the year is
 // kept.
 pub data Date { years: Span, months: Span? = none, is_season: Bool = false }
 
-pub fn Date.first_month(self) -> Int { @months?.first else @years.first * 12 }
+pub fn Date.first_month(self) -> Int { @months?.first else january_of(@years.first) }
 
-pub fn Date.last_month(self) -> Int { @months?.last else @years.last * 12 + 11 }
+pub fn Date.last_month(self) -> Int { @months?.last else december_of(@years.last) }
 
 // A range of dates, or one date twice.
 pub data Period { from: Date, to: Date }
@@ -30,7 +31,7 @@ pub fn month_named(spelling: Str) -> MonthOfYear? {
 
 // Reads a history's "Oct-Dec, Jan/Feb", and returns the months of each issue. They start in `year`.
 pub fn read_months(text: Str, year: Number) -> List<Span>? {
-  var issues = List<Span>(), latest = year * 12
+  var issues = List<Span>(), latest = january_of(year)
   for item in text.split(',') {
     (head, tail) = item.cut(if item.has('-') { '-' } else { '/' })
     first = try next_month(latest, head)

@@ -2,7 +2,7 @@
 import ./calendar { Date, Period }
 import ./entry { Entry }
 import ./history { Journal }
-import ./numbering { Issue, Kind }
+import ./numbering { Issue, Kind, december_of, january_of }
 import ./range { Bound, Range }
 import ./terms
 import ./window { Edge, Window }
@@ -140,8 +140,8 @@ pub fn years_of_empty_gap(journal: Journal, it: Entry) -> List<Range> {
   last = it.to.dates else first
   if not covers_nothing(journal, it) { return [] }
   years = Window {
-    start: :month(min(first.from.years.first, last.from.years.first) * 12),
-    end: :month(max(first.to.years.last, last.to.years.last) * 12 + 11),
+    start: :month(january_of(min(first.from.years.first, last.from.years.first))),
+    end: :month(december_of(max(first.to.years.last, last.to.years.last))),
     is_loose: true,
   }
 

@@ -173,7 +173,7 @@ fn add_months(edit listed: List<ListedIssue>, cell: Str, line: Int) {
     }
   }
 
-  last_year = months[count - 1].last / 12
+  last_year = numbering.year_of(months[count - 1].last)
   if last_year != years.last {
     fail BadInput {
       line,

@@ -38,13 +38,13 @@ pub data Issue {
   kind: Kind,
   number: Span,
   years: Span,           // those of its row in the history
-  months: Span? = none,  // counted as in calendar.stet
+  months: Span? = none,  // counted as `january_of` does
 }
 
 // An issue without months may have come out at any time in its years.
-pub fn Issue.first_month(self) -> Int { @months?.first else @years.first * 12 }
+pub fn Issue.first_month(self) -> Int { @months?.first else january_of(@years.first) }
 
-pub fn Issue.last_month(self) -> Int { @months?.last else @years.last * 12 + 11 }
+pub fn Issue.last_month(self) -> Int { @months?.last else december_of(@years.last) }
 
 pub fn Issue.label(self) -> Text { "v.{@volume.label()}:{@kind.caption}{@number.label()}" }
 
@@ -73,6 +73,13 @@ pub fn read_span(text: Str) -> Span? {
 
 pub fn is_year(number: Int) -> Bool { 1500 <= number <= 2999 }
 
+// Months are counted from January of the year 0, so that a Span can hold a run of them.
+pub fn january_of(year: Number) -> Int { year * 12 }
+
+pub fn december_of(year: Number) -> Int { january_of(year) + 11 }
+
+pub fn year_of(month: Number) -> Int { month / 12 }
+
 // Returns the years from `first` to `last`, which may be cut to two digits, as in 1999/00.
 pub fn years_between(first: Number, last: Number) -> Span? {
   if not is_year(first) { return none }
@@ -87,6 +94,8 @@ pub fn read_years(text: Str) -> Span? {
   years_between(try read_number(first), try read_number(last else first))
 }
 
+expect year_of(each(january_of(1955), december_of(1955))) == 1955
+expect december_of(1955) + 1 == january_of(1956)
 expect read_span("4") == Span.single(4)
 expect read_span("2/3/4") == Span { first: 2, last: 4 }
 expect read_span(each("", "3/2", "2/2", "2/", "-1", "1000000", "4a")) is none

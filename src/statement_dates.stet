@@ -121,7 +121,7 @@ fn WrittenDate.complete(self, other_end: WrittenDate) -> Date {
     fail Unreadable { at: @at, message: "write each month with just its own year, as in Apr. 1955" }
   }
 
-  january = years.first * 12
+  january = numbering.january_of(years.first)
   Date { years, months: Span { first: january + months.first, last: january + months.last } }
 }
 

@@ -1,5 +1,6 @@
+import ./numbering { Issue, Span, december_of, january_of }
+
 // A stretch of time, and the issues that fall in it.
-import ./numbering { Issue, Span }
 
 // Where a window starts or ends.
 pub type Edge =
@@ -39,25 +40,28 @@ pub fn Window.admits(self, issue: Issue) -> Bool {
   }
 }
 
+// A window that starts in 1955/56 may start in any month of those years. So it may have all of
+// them, but the first month that it surely has is January 1957.
 fn Window.first_month(self) -> Int {
   match @start {
     some(:month(month)) => month
     some(:rows(years) | :within(years)) => if @is_loose {
-      years.first * 12
+      january_of(years.first)
     } else {
-      years.last * 12 + 12
+      december_of(years.last) + 1
     }
     none => Int.min_value()
   }
 }
 
+// Likewise, one that ends in 1955/56 may run through 1956, but surely only through December 1954.
 fn Window.last_month(self) -> Int {
   match @end {
     some(:month(month)) => month
     some(:rows(years) | :within(years)) => if @is_loose {
-      years.last * 12 + 11
+      december_of(years.last)
     } else {
-      years.first * 12 - 1
+      january_of(years.first) - 1
     }
     none => Int.max_value()
   }

@@ -1,16 +1,9 @@
 // What statements with dates come to, in the journals of `dated_history`.
-import ./consortium
-import ./history
-import ./inventory
-import ./samples { dated_history, soil_history }
+import ./samples { dated_history, inventory_of, soil_history }
 
 // Returns the normalized statements, and then the report's concerns. " | " starts another row.
 fn outcome(file: Str, id: Str, text: Str) -> Text {
-  known = history.read_history(file)
-  rows = text.split_text(" | ").map(row => "Ash,{id},\"{row}\"\n").join("")
-  members = consortium.read_statements(known, "library,journal,statement\n{rows}")
-  position = known.find(id) else panic("the history has this journal")
-  found = inventory.take_inventory(known.journals[position.journal], members.holdings.values()[0])
+  found = inventory_of(file, id, text.split_text(" | ").list())
   (
     found.normalized.map(it => it.text) + found.notes.map(it => "[{it.finding.concern.label}]")
   ).join(" ")

@@ -1,7 +1,7 @@
 import random
 import ./consortium
 import ./history
-import ./samples { soil_history }
+import ./samples { inventory_of, soil_history }
 
 const vocabulary: List<Text> = [
   "v.1",
@@ -67,12 +67,7 @@ test "no string of words makes the program panic, or records an issue twice" (se
 
 // Returns Ash's normalized statements, and then its ambiguous and contradicted lines.
 fn read_together(rows: [Str], contents: [Str] = []) -> List<Text> {
-  known = history.read_history(soil_history)
-  statements = rows.map(row => "Ash,A,\"{row}\"\n").join("")
-  bindings = contents.map(row => "Ash,A,1,\"{row}\"\n").join("")
-  var members = consortium.read_statements(known, "library,journal,statement\n{statements}")
-  members.read_bindings(known, "library,journal,binding,contents\n{bindings}")
-  found = take_inventory(known.journals[0], members.holdings.values()[0])
+  found = inventory_of(soil_history, "A", rows, contents)
   found.normalized.map(it => it.text)
     + found.notes
       .filter(note => note.finding.concern is :ambiguous | :contradicted)

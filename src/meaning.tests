@@ -1,11 +1,8 @@
 // Draws what a library means, writes that as a library would, and expects the register and the
 // report to say just that. The proofs start from parsed entries, so they can't see a misreading.
-import ./consortium
 import ./evidence { Status }
-import ./history
-import ./inventory
 import ./report { Concern }
-import ./samples { quarterly_history }
+import ./samples { inventory_of, quarterly_history }
 import ./statement
 
 type Volume = Int where 1 <= it <= 12
@@ -28,17 +25,13 @@ fn expect_reading(text: Str, concerns: [Concern], meant: fn(Int, Int) -> Status?
 
 // The same, for a library's statements and the contents of its one binding.
 fn expect_rows(rows: [Str], contents: [Str], concerns: [Concern], meant: fn(Int, Int) -> Status?) {
-  known = history.read_history(quarterly_history("1-4, suppl.1", months.join(", ")))
-  statements = rows.map(row => "Ash,q,\"{row}\"\n").join("")
-  bindings = contents.map(row => "Ash,q,1,\"{row}\"\n").join("")
-  var members = consortium.read_statements(known, "library,journal,statement\n{statements}")
-  members.read_bindings(known, "library,journal,binding,contents\n{bindings}")
-  found = inventory.take_inventory(known.journals[0], members.holdings.values()[0])
+  found = inventory_of(quarterly_history("1-4, suppl.1", months.join(", ")), "q", rows, contents)
   statuses = Map.of(found.records, record => (record.issue, record.status))
   var misread = List<Text>()
-  for at, issue in known.journals[0].issues {
-    if statuses.get(at) != meant(at / supplement + 1, at % supplement + 1) {
-      misread.push("{issue.label()} in {statements}{bindings}")
+  for at in 0..12 * supplement {
+    (volume, part) = (at / supplement + 1, at % supplement + 1)
+    if statuses.get(at) != meant(volume, part) {
+      misread.push("v.{volume} {part_words(part)} in {rows}, bound as {contents}")
     }
   }
 
@@ -423,13 +416,10 @@ test "nothing is held that a gap takes in, whether by its volumes or by its year
 
 // Expects the text to be refused with this advice, both as a statement and as a binding's contents.
 fn expect_refusal(text: Str, advice: Str) {
-  known = history.read_history(quarterly_history("1-4, suppl.1"))
-  var members =
-    consortium.read_statements(known, "library,journal,statement\nAsh,q,\"{text}\"\nElm,q,v.1-12\n")
-  members.read_bindings(known, "library,journal,binding,contents\nElm,q,1,\"{text}\"\n")
-  for _, held in members.holdings {
-    found = inventory.take_inventory(known.journals[0], held)
-    overruled: List<Concern> = if held.shelved.is_empty() { [] } else { [:contradicted] }
+  for is_bound in [false, true] {
+    (row, contents): (Str, List<Str>) = if is_bound { ("v.1-12", [text]) } else { (text, []) }
+    found = inventory_of(quarterly_history("1-4, suppl.1"), "q", [row], contents)
+    overruled: List<Concern> = if is_bound { [:contradicted] } else { [] }
     expect found.notes.map(note => note.finding.concern) == [Concern.unreadable] + overruled
     expect found.notes[0].finding.detail.contains(advice)
     expect found.records.all(record => record.status == :uncertain)
@@ -648,10 +638,7 @@ type Step = Int where 1 <= it <= 2000
 // Whether the text is refused both as a statement and as a binding, in a history with this last
 // row.
 fn is_refused_beside(row: Str, text: Str) -> Bool {
-  known = history.read_history("{quarterly_history()}q,,,{row}\n")
-  var members = consortium.read_statements(known, "library,journal,statement\nAsh,q,\"{text}\"\n")
-  members.read_bindings(known, "library,journal,binding,contents\nAsh,q,1,\"{text}\"\n")
-  notes = inventory.take_inventory(known.journals[0], members.holdings.values()[0]).notes
+  notes = inventory_of("{quarterly_history()}q,,,{row}\n", "q", [text], [text]).notes
   refusals = notes.filter(note => note.finding.concern == :unreadable)
   expect refusals.size is 0 | 2
   expect refusals.all(note => note.finding.detail.contains("write a date as Apr. 1955"))

@@ -1,5 +1,7 @@
-// A small journal with a bit of everything, for other modules' tests.
+// Sample histories, and a way to take a library's inventory of them, for other modules' tests.
+import ./consortium
 import ./history { Journal }
+import ./inventory { Inventory }
 import ./reading { Statement }
 
 // v.2 has a combined issue and two supplements, v.3 skips no.2, v.4 never appeared, v.5/6 is a
@@ -64,4 +66,16 @@ pub fn dated_history(has_months: Bool) -> Text {
 
   "journal,title,continues,volume,year,issues,months\n"
     + rows.map(row => "{row.0},\"{row.1}\"\n").join("")
+}
+
+// Takes one library's inventory of the journal `id`. `rows` are its statements, and `contents` are
+// the rows of its one binding.
+pub fn inventory_of(history_file: Str, id: Str, rows: [Str], contents: [Str] = []) -> Inventory {
+  known = history.read_history(history_file)
+  statements = rows.map(row => "Ash,{id},\"{row}\"\n").join("")
+  bindings = contents.map(row => "Ash,{id},1,\"{row}\"\n").join("")
+  var members = consortium.read_statements(known, "library,journal,statement\n{statements}")
+  members.read_bindings(known, "library,journal,binding,contents\n{bindings}")
+  position = known.find(id) else panic("the history has this journal")
+  inventory.take_inventory(known.journals[position.journal], members.holdings.values()[0])
 }

@@ -125,11 +125,13 @@ test "one library's rows are checked against each other, and not against another
 // Runs a test's commands on one library's statements about the quarterly, whose v.10 has a
 // supplement.
 fn with_quarterly(statements: [Str], scene: fn()) {
-  with_statements(statements.map(it => "Ash,q,\"{it}\"\n").join(""), () => {
+  with_statements(quarterly_rows(statements), () => {
     write_file("history.csv", quarterly_history() + "q,,,10,1959,suppl.1\n")
     scene()
   })
 }
+
+fn quarterly_rows(statements: [Str]) -> Text { statements.map(it => "Ash,q,\"{it}\"\n").join("") }
 
 test "a bound volume of an open range is held in every file" with scenarios {
   with_quarterly(["v.9-"], () => {
@@ -227,25 +229,16 @@ test "a range may have its own years, or its last volume's" with scenarios {
   })
 }
 
-// Expects this normalized statement for the quarterly, and a line in the report for each concern.
-fn expect_normalized(text: Str, expected: Str, concerns: [Text] = []) {
-  with_quarterly([text], () => {
-    expect run_command(command).exit_code == 0
-    expect csv.rows(rows_of("statements.csv")[0], ',')[0][2] == expected
-    expect rows_of("report.csv").map(row => csv.rows(row, ',')[0][4]) == concerns
-  })
-}
-
 test "a volume after 'inc.' is incomplete" with scenarios {
-  expect_normalized("v.1-10, inc. v.12", "v.1-v.10; uncertain: v.12", ["incomplete"])
+  expect_normalized(["v.1-10, inc. v.12"], "v.1-v.10; uncertain: v.12", ["incomplete"])
 }
 
 test "a run with scattered issues missing is incomplete, and not missing" with scenarios {
-  expect_normalized("v.1-12 scattered issues missing", "uncertain: v.1-v.12", ["incomplete"])
+  expect_normalized(["v.1-12 scattered issues missing"], "uncertain: v.1-v.12", ["incomplete"])
 }
 
 test "the rest of a partial volume isn't held" with scenarios {
-  expect_normalized("v.12 (partial: no.1-2)", "uncertain: v.12", ["incomplete", "incomplete"])
+  expect_normalized(["v.12 (partial: no.1-2)"], "uncertain: v.12", ["incomplete", "incomplete"])
 }
 
 test "a list goes on from the entry before a parenthesis" with scenarios {
@@ -253,7 +246,7 @@ test "a list goes on from the entry before a parenthesis" with scenarios {
     ("v.1-10 (lacking v.3), 12 missing", "v.1-v.2, v.4-v.10; lacking: v.3, v.12"),
     ("v.1-2 (lacking v.1 no.1), 3-4", "v.1:no.2-no.4, v.2-v.4; lacking: v.1:no.1"),
   )
-  expect_normalized(text, expected, if text.ends_with("missing") { ["ambiguous"] } else { [] })
+  expect_normalized([text], expected, if text.ends_with("missing") { ["ambiguous"] } else { [] })
 }
 
 fn expect_unreadable(text: Str) {
@@ -273,7 +266,7 @@ test "a volume that's said to lack one issue isn't recorded as lacking all" with
 
 test "two missing issues don't take the first one's run with them" with scenarios {
   expect_normalized(
-    "v.11 no.1-4, no.3 and v.12 no.2 missing",
+    ["v.11 no.1-4, no.3 and v.12 no.2 missing"],
     "v.11:no.1-no.2, v.11:no.4; lacking: v.11:no.3, v.12:no.2",
     ["ambiguous"],
   )
@@ -285,7 +278,7 @@ test "one missing issue after a range doesn't take the range with it" with scena
 
 test "a list of gaps after an incomplete volume ends at the semicolon" with scenarios {
   expect_normalized(
-    "v.5 incomplete, lacking no.3; v.6-10",
+    ["v.5 incomplete, lacking no.3; v.6-10"],
     "v.6-v.10; uncertain: v.5:no.1-no.2, v.5:no.4; lacking: v.5:no.3",
     ["incomplete"],
   )
@@ -293,7 +286,7 @@ test "a list of gaps after an incomplete volume ends at the semicolon" with scen
 
 test "the years between a gap's wrong years aren't held" with scenarios {
   expect_normalized(
-    "v.1-12, lacking v.3(1955)-v.5(1957)",
+    ["v.1-12, lacking v.3(1955)-v.5(1957)"],
     "v.1-v.2, v.9-v.12; uncertain: v.6-v.8; lacking: v.3-v.5",
     ["wrong year"],
   )
@@ -342,7 +335,7 @@ test "other lines are read by how they end" with scenarios {
     ("v.1-12;\nlacking v.3, \nv.7", "v.1-v.2, v.4-v.6, v.8-v.12; lacking: v.3, v.7"),
     ("v.1-12\nv.3 missing\n", "v.1-v.2, v.4-v.12; lacking: v.3"),
   )
-  expect_normalized(text, expected)
+  expect_normalized([text], expected)
 }
 
 test "one incomplete volume doesn't put the run before it in doubt" with scenarios {
@@ -350,25 +343,25 @@ test "one incomplete volume doesn't put the run before it in doubt" with scenari
     ("has no.1", "v.1-v.10, v.12:no.1; uncertain: v.12:no.2-no.4"),
     ("lacking no.1", "v.1-v.10; uncertain: v.12:no.2-no.4; lacking: v.12:no.1"),
   )
-  expect_normalized("v.1-10, v.12 (incomplete, {rest})", expected, ["incomplete"])
+  expect_normalized(["v.1-10, v.12 (incomplete, {rest})"], expected, ["incomplete"])
 }
 
 test "it does if its parenthesis names a volume of that run" with scenarios {
   expect_normalized(
-    "v.1-10, v.12 (incomplete, lacking v.3)",
+    ["v.1-10, v.12 (incomplete, lacking v.3)"],
     "uncertain: v.1-v.2, v.4-v.10, v.12; lacking: v.3",
     ["incomplete", "incomplete"],
   )
 }
 
 test "one missing issue of two separate volumes doesn't become five" with scenarios {
-  expect_normalized("v.1-12, lacking v.7/8 no.2", "v.1-v.6, v.9-v.12; uncertain: v.7-v.8", [
+  expect_normalized(["v.1-12, lacking v.7/8 no.2"], "v.1-v.6, v.9-v.12; uncertain: v.7-v.8", [
     "never published",
   ])
 }
 
 test "both of those volumes may still be lacking" with scenarios {
-  expect_normalized("v.1-12, lacking v.7/8", "v.1-v.6, v.9-v.12; lacking: v.7-v.8", [
+  expect_normalized(["v.1-12, lacking v.7/8"], "v.1-v.6, v.9-v.12; lacking: v.7-v.8", [
     "never published",
   ])
 }
@@ -507,7 +500,7 @@ test "bindings may be given by date, and the normalized statement is by number" 
 
 // Runs the command on these rows, and expects these normalized statements and concerns. Expanding
 // those statements alone has to give them again.
-fn expect_confirmed(
+fn expect_outcome(
   history_file: Str,
   statements: Str,
   bindings: Str,
@@ -526,7 +519,7 @@ fn expect_confirmed(
 }
 
 test "bindings confirm only their own library's open range" with scenarios {
-  expect_confirmed(
+  expect_outcome(
     dated_history(has_months: false),
     "Ash,q,v.9-\nBirch,q,v.9-\nCedar,q,v.9-\n",
     "Ash,q,a1,v.11\nBirch,q,b1,v.9-10\nBirch,q,b2,v.11-12\n",
@@ -540,7 +533,7 @@ test "bindings confirm only their own library's open range" with scenarios {
 }
 
 test "the range and the binding may each be by date" with scenarios {
-  expect_confirmed(
+  expect_outcome(
     dated_history(has_months: true),
     "Ash,q,1958-\nBirch,q,v.11:no.3-\n",
     "Ash,q,a1,v.10\nAsh,q,a2,Jan.-June 1960\nBirch,q,b1,Oct. 1960-Jan. 1961\n",
@@ -554,7 +547,7 @@ test "the range and the binding may each be by date" with scenarios {
 
 test "two bindings don't confirm an issue, and open contents confirm only their start"
     with scenarios {
-  expect_confirmed(
+  expect_outcome(
     dated_history(has_months: false),
     "Ash,q,v.9-\nBirch,q,v.9-\nCedar,q,v.9-\n",
     "Ash,q,a1,v.10\nAsh,q,a2,v.10-11\nBirch,q,b1,v.10-\nCedar,q,c1,v.10\nCedar,q,c1,v.10-11\n",
@@ -575,7 +568,7 @@ test "two bindings don't confirm an issue, and open contents confirm only their 
 }
 
 test "a supplement needs both the range and the binding" with scenarios {
-  expect_confirmed(
+  expect_outcome(
     dated_history(has_months: false),
     "Ash,q,v.9- with supplements\nBirch,q,v.9- with supplements\nCedar,q,v.9-\n",
     "Ash,q,a1,v.10 with supplements\nBirch,q,b1,v.10\nCedar,q,c1,v.10 with supplements\n",
@@ -589,7 +582,7 @@ test "a supplement needs both the range and the binding" with scenarios {
 }
 
 test "a binding doesn't carry an open range past its title" with scenarios {
-  expect_confirmed(
+  expect_outcome(
     quarterly_history()
       + "q,,,10,1959,suppl.1\nr,Review,q,13,1962,1-4\nr,,,14,1963,\"1, 2/3, 4\"\n",
     "Ash,q,v.11-\nBirch,r,v.13-\n",
@@ -600,7 +593,7 @@ test "a binding doesn't carry an open range past its title" with scenarios {
 }
 
 test "a gap, a doubt or a wrong year holds a bound issue back" with scenarios {
-  expect_confirmed(
+  expect_outcome(
     dated_history(has_months: false),
     "Ash,q,\"v.9-, lacking v.10 no.2\"\nBirch,q,v.9-\n",
     "Ash,q,a1,v.10-11\nBirch,q,b1,v.10?\nBirch,q,b2,v.11 (1950)\nBirch,q,b3,v.12\n",
@@ -613,7 +606,7 @@ test "a gap, a doubt or a wrong year holds a bound issue back" with scenarios {
 }
 
 test "so does a row that can't be read" with scenarios {
-  expect_confirmed(
+  expect_outcome(
     dated_history(has_months: false),
     "Ash,q,v.9-\nBirch,q,v.11-\n",
     "Ash,q,a1,v.10\nAsh,q,a2,see shelf\nBirch,q,b1,1961\n",
@@ -623,12 +616,17 @@ test "so does a row that can't be read" with scenarios {
   )
 }
 
-// Expects one library's rows about the quarterly with months to give this normalized statement and
-// these concerns.
-fn expect_rows(rows: [Str], normalized: Str, reported: [Text]) {
+// Expects one library's rows about the quarterly to give this normalized statement and these
+// concerns. That's whether or not the history has months, unless the rows need them.
+fn expect_normalized(
+  rows: [Str],
+  normalized: Str,
+  reported: [Text] = [],
+  needs_months: Bool = false,
+) {
+  history_file = dated_history(has_months: needs_months or each(false, true))
   cell: Text = if normalized.has(',') { "\"{normalized}\"" } else { normalized }
-  statements = rows.map(it => "Ash,q,\"{it}\"\n").join("")
-  expect_confirmed(dated_history(has_months: true), statements, "", ["Ash,q,{cell}"], reported)
+  expect_outcome(history_file, quarterly_rows(rows), "", ["Ash,q,{cell}"], reported)
 }
 
 test "a partial run doesn't hold the issues that its list leaves out" with scenarios {
@@ -646,7 +644,7 @@ test "a partial run doesn't hold the issues that its list leaves out" with scena
     ("v.1-9, scattered issues: v.10 no.1", "v.1-v.9; uncertain: v.10:no.1", 1),
     ("v.1-12 (incomplete: v.3, v.7)", "v.1-v.2, v.4-v.6, v.8-v.12; uncertain: v.3, v.7", 2),
   )
-  expect_rows([text], normalized, List.filled(lines, "incomplete"))
+  expect_normalized([text], normalized, List.filled(lines, "incomplete"), needs_months: true)
 }
 
 test "the listed gaps of an incomplete run aren't held" with scenarios {
@@ -657,7 +655,7 @@ test "the listed gaps of an incomplete run aren't held" with scenarios {
   )
   reported: List<Text> = ["incomplete", "ambiguous", "ambiguous"]
   normalized = "uncertain: v.1-v.6, v.7:no.1, v.7:no.3-no.4, v.8-v.12; lacking: v.7:no.2"
-  expect_rows(rows, normalized, reported[..=count])
+  expect_normalized(rows, normalized, reported[..=count])
 }
 
 test "what follows 'has' is still held, and so is the run that a gap is in" with scenarios {
@@ -671,7 +669,7 @@ test "what follows 'has' is still held, and so is the run that a gap is in" with
       "v.3:no.1, v.3:no.3-no.4; uncertain: v.1-v.2, v.4-v.12; lacking: v.3:no.2",
     ),
   )
-  expect_rows(["v.1-12 with gaps; {text}"], normalized, ["incomplete"])
+  expect_normalized(["v.1-12 with gaps; {text}"], normalized, ["incomplete"])
 }
 
 test "a lacking issue after a semicolon isn't held as a volume" with scenarios {
@@ -697,12 +695,12 @@ test "a later volume is, and so is one with its own remark" with scenarios {
     ),
     ("v.2 lacks no.1; 3", "v.2:no.2-no.4, v.3; lacking: v.2:no.1"),
   )
-  expect_rows([text], normalized, [])
+  expect_normalized([text], normalized)
 }
 
 test "a binding's partial volume and its number after a semicolon aren't held either"
     with scenarios {
-  expect_confirmed(
+  expect_outcome(
     dated_history(has_months: true),
     "Ash,q,v.1-12\nBirch,q,v.1-12\n",
     "Ash,q,a1,v.12 (partial: v.12 no.1-2)\nBirch,q,b1,v.5 lacks no.1; 3\n",
@@ -730,7 +728,7 @@ test "the word is read after punctuation, or after a whole volume" with scenario
     ("v.12 (lacking no.3) (incomplete)", one_gap),
     ("v.1-12, lacking v.3, v.5 incomplete", "v.1-v.2, v.4, v.6-v.12; uncertain: v.5; lacking: v.3"),
   )
-  expect_rows([text], normalized, ["incomplete"])
+  expect_normalized([text], normalized, ["incomplete"])
 }
 
 test "a month in figures doesn't lose the rest of the journal" with scenarios {
@@ -743,10 +741,10 @@ test "nor does a year after a slash claim it" with scenarios {
 }
 
 test "that month is read by its name" with scenarios {
-  expect_rows(
+  expect_normalized(
     ["v.1-12, lacking Apr. 1955"],
     "v.1-v.5, v.6:no.1, v.6:no.3-no.4, v.7-v.12; lacking: v.6:no.2",
-    [],
+    needs_months: true,
   )
 }
 
@@ -756,11 +754,11 @@ test "a lacking volume 'with gaps' is only doubted, and a narrow combination is 
     ("v.1-12 except v.3 with gaps", "v.1-v.2, v.4-v.12; uncertain: v.3", "incomplete"),
     ("v.1-12, lacking 4/12", "v.1-v.3; lacking: v.4-v.12", "never published"),
   )
-  expect_rows([text], normalized, [concern])
+  expect_normalized([text], normalized, [concern])
 }
 
 test "a wide combination is read if the history has it" with scenarios {
-  expect_confirmed(
+  expect_outcome(
     "journal,title,continues,volume,year,issues\nq,Fortnightly,,1,1944,1-24\nq,,,2,1945,\"1-4, 5/20, 21-24\"\n",
     "Ash,q,\"v.1-2, lacking v.2 no.5/20\"\nBirch,q,v.2 no.5/20\n",
     "",
@@ -937,16 +935,16 @@ test "a doubt, a repeat, a bare number and a gap outside the holdings are each r
     ),
     ("v.1-5, lacking v.3, v.7", "v.1-v.2, v.4-v.5; lacking: v.3, v.7", ["ambiguous"]),
   )
-  expect_normalized(text, normalized, reported)
+  expect_normalized([text], normalized, reported)
 }
 
 test "an incomplete volume isn't held, even if every issue is listed" with scenarios {
-  expect_normalized("v.5 incomplete, has no.1-4", "uncertain: v.5", ["incomplete"])
+  expect_normalized(["v.5 incomplete, has no.1-4"], "uncertain: v.5", ["incomplete"])
 }
 
 test "a partial list in parentheses doesn't cover an earlier run that it names" with scenarios {
   expect_normalized(
-    "v.1-5, v.7-12 (scattered issues: v.3 no.1, v.8 no.2)",
+    ["v.1-5, v.7-12 (scattered issues: v.3 no.1, v.8 no.2)"],
     "v.1-v.2, v.3:no.2-no.4, v.4-v.5; uncertain: v.3:no.1, v.7-v.12",
     ["incomplete", "incomplete", "incomplete"],
   )
@@ -954,7 +952,7 @@ test "a partial list in parentheses doesn't cover an earlier run that it names" 
 
 test "'incomplete' after a closing 'missing' is about just that issue" with scenarios {
   expect_normalized(
-    "v.12 no.1-4, no.3 missing (incomplete)",
+    ["v.12 no.1-4, no.3 missing (incomplete)"],
     "v.12:no.1-no.2, v.12:no.4; uncertain: v.12:no.3",
     ["incomplete"],
   )

@@ -360,7 +360,7 @@ test "dates give the records and the concerns that the model does" (
   for few in claims.chunks(4) { world.expect_same(few) }
 }
 
-test "so they do where an open range is bound" (
+test "a bound open range of dates gives the records and the concerns that the model does" (
   layouts: [Layout; 4],
   start: Date,
   drawn: [Claim; 4],

@@ -104,7 +104,7 @@ test "months that don't fit their row are refused" {
   expect months_of(years, issues, months) fails BadInput { line: 2, message }
 }
 
-test "so is anything but months" {
+test "a history's months are refused unless they're names of months" {
   months = each("spring", "1", "Ja", "Janu", "Jan,", "Jan-", "Jan/Jan", "Jan-Feb/Mar", "Jan 1955")
   expect months_of("1955", "1", months) fails BadInput {
     line: 2,

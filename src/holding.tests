@@ -95,13 +95,13 @@ test "a gap inside a volume that was never combined lacks nothing, and leaves it
     == "1:1 1:2 1:3 1:s1? 2:1 2:2/3 2:4 2:s1? 2:s2? 3:1 3:3"
 }
 
-test "that's so however the history divides it, and only for what's claimed" {
+test "a gap in a volume that was never combined doubts just what's claimed, however it was divided" {
   expect issues(["v.7:no.1", "lacking v.7/8 no.2"]) == "7:1?"
   expect issues(["v.5-8, lacking v.6/7 no.2"]) == "5/6:1? 5/6:2? 7:1? 7:2? 8:1 8:2"
   expect issues(["v.7-8, lacking v.8/9 no.1"]) == "7:1 7:2 8:1? 8:2?"
 }
 
-test "a range is such a gap unless it runs beyond that volume" {
+test "a range in a volume that was never combined lacks nothing, unless it runs beyond it" {
   inside = each("v.7/8 no.1-v.8 no.1", "v.7 no.2-v.7/8 no.2", "v.7/8-v.7/8 no.1")
   expect issues(["v.7-8, lacking {inside}"]) == "7:1? 7:2? 8:1? 8:2?"
   expect issues(["v.7-8, lacking v.7/8 no.2-{each("v.9", "")}"]) == "7:1 7:2! 8:1! 8:2!"
@@ -115,7 +115,7 @@ test "a range that runs backward in a combined volume leaves that volume uncerta
   expect issues(["v.5/6, lacking v.5:no.2-v.6:no.2"]) == "5/6:1? 5/6:2!"
 }
 
-test "so does a gap that takes a combined volume for two, apart from what's missing either way" {
+test "a gap that takes a combined volume for two leaves the rest of that volume uncertain" {
   expect issues(["v.5-7, lacking v.5:no.2-v.7"]) == "5/6:1? 5/6:2! 7:1! 7:2!"
   expect issues(["v.3-6, lacking v.3-v.6:no.1"]) == "3:1! 3:3! 5/6:1! 5/6:2?"
   expect issues(["v.5-7, lacking v.5/6:no.2-v.7"]) == "5/6:1 5/6:2! 7:1! 7:2!"

@@ -89,7 +89,7 @@ test "an entry that may be a gap in another row's run is uncertain, and is repor
   expect lines.count(line => line.starts_with("ambiguous")) == 1
 }
 
-test "that's once too if its own row also has such a run" {
+test "an entry that repeats both its own row and another is reported once" {
   expect read_together(["v.1-3", "v.1-2; v.1 no.1, v.2 missing"]) == [
     "v.1:no.2-no.3, v.3; uncertain: v.1:no.1; lacking: v.2",
     "ambiguous v.1 no.1",
@@ -149,7 +149,7 @@ test "beside an incomplete run, just what may be one of its gaps is ambiguous, a
   expect lines.count(line => line.starts_with("ambiguous")) == count
 }
 
-test "a binding's contents are neither such a run nor such an entry" {
+test "a binding's rows are never compared with other rows for repeats" {
   (run, gaps) = ("v.1-3", "v.1, v.3 missing")
   expect read_together([run], [gaps, run]) == ["v.1-v.2; lacking: v.3", "contradicted v.1-3"]
   expect read_together([gaps], [run]) == ["v.1; lacking: v.3"]

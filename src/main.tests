@@ -156,7 +156,7 @@ test "a second volume that lacks an issue keeps its other issues" with scenarios
   })
 }
 
-test "so does one that follows a lacking volume" with scenarios {
+test "a volume that lacks an issue keeps its other issues after a lacking volume" with scenarios {
   with_quarterly(["v.1-12, lacking v.3, v.9 lacks no.3"], () => {
     expect run_command(command).stdout
       == "Issues: 43 held, 0 uncertain, 5 missing. Lines in the report: 0.\n"
@@ -308,7 +308,7 @@ test "missing supplements don't take their volumes with them" with scenarios {
   expect_unreadable("v.1-12 with supplements missing")
 }
 
-test "the clear forms of those gaps are read" with scenarios {
+test "clearly written gaps of supplements, paired volumes and open ranges are read" with scenarios {
   (text, held, missing) = each(
     ("v.1-12 with supplements, lacking v.10 suppl.1", 48, 1),
     ("v.1-12, lacking v.10, no.1", 47, 1),
@@ -329,7 +329,7 @@ test "a line that may have been wrapped after a remark or a dash is unreadable" 
   )
 }
 
-test "other lines are read by how they end" with scenarios {
+test "a line break is a semicolon after an entry, and a space after punctuation" with scenarios {
   (text, expected) = each(
     ("v.1-5\nv.7-12", "v.1-v.5, v.7-v.12"),
     ("v.1-12;\nlacking v.3, \nv.7", "v.1-v.2, v.4-v.6, v.8-v.12; lacking: v.3, v.7"),
@@ -346,7 +346,8 @@ test "one incomplete volume doesn't put the run before it in doubt" with scenari
   expect_normalized(["v.1-10, v.12 (incomplete, {rest})"], expected, ["incomplete"])
 }
 
-test "it does if its parenthesis names a volume of that run" with scenarios {
+test "an incomplete volume puts the run before it in doubt if its parenthesis names part of that"
+    with scenarios {
   expect_normalized(
     ["v.1-10, v.12 (incomplete, lacking v.3)"],
     "uncertain: v.1-v.2, v.4-v.10, v.12; lacking: v.3",
@@ -360,13 +361,13 @@ test "one missing issue of two separate volumes doesn't become five" with scenar
   ])
 }
 
-test "both of those volumes may still be lacking" with scenarios {
+test "two separate volumes are both lacking if a gap combines them" with scenarios {
   expect_normalized(["v.1-12, lacking v.7/8"], "v.1-v.6, v.9-v.12; lacking: v.7-v.8", [
     "never published",
   ])
 }
 
-test "so may one issue of a volume that really was combined" with scenarios {
+test "one issue of a volume that really was combined may be lacking" with scenarios {
   with_statements("Ash,A,\"v.5/6, lacking v.5/6 no.2\"\n", () => {
     expect run_command(command).stdout
       == "Issues: 1 held, 0 uncertain, 1 missing. Lines in the report: 0.\n"
@@ -419,7 +420,7 @@ test "months pick out issues, if the history has them" with scenarios {
   })
 }
 
-test "if it doesn't, they're vague" with scenarios {
+test "months are vague if the history doesn't have them" with scenarios {
   statements: List<(Str, Str)> = [
     ("q", "1950-1961, lacking Apr. 1955"),
     ("t", "1951-1952"),
@@ -459,7 +460,7 @@ test "dates that don't fit the history are reported" with scenarios {
   })
 }
 
-test "some dates are still unreadable" with scenarios {
+test "days, seasons, and dates that are mixed with numbers are unreadable" with scenarios {
   statements: List<(Str, Str)> = [
     ("q", "v.1-5, 7-12, 1950-1961"),
     ("q", "v.1-12, lacking v.3 no.2, 1952"),
@@ -532,7 +533,7 @@ test "bindings confirm only their own library's open range" with scenarios {
   )
 }
 
-test "the range and the binding may each be by date" with scenarios {
+test "an open range and the binding that confirms it may each be by date" with scenarios {
   expect_outcome(
     dated_history(has_months: true),
     "Ash,q,1958-\nBirch,q,v.11:no.3-\n",
@@ -567,7 +568,8 @@ test "two bindings don't confirm an issue, and open contents confirm only their 
   )
 }
 
-test "a supplement needs both the range and the binding" with scenarios {
+test "a supplement is confirmed only if both the open range and the binding have it"
+    with scenarios {
   expect_outcome(
     dated_history(has_months: false),
     "Ash,q,v.9- with supplements\nBirch,q,v.9- with supplements\nCedar,q,v.9-\n",
@@ -605,7 +607,7 @@ test "a gap, a doubt or a wrong year holds a bound issue back" with scenarios {
   )
 }
 
-test "so does a row that can't be read" with scenarios {
+test "a row that can't be read holds a bound issue back" with scenarios {
   expect_outcome(
     dated_history(has_months: false),
     "Ash,q,v.9-\nBirch,q,v.11-\n",
@@ -658,7 +660,8 @@ test "the listed gaps of an incomplete run aren't held" with scenarios {
   expect_normalized(rows, normalized, reported[..=count])
 }
 
-test "what follows 'has' is still held, and so is the run that a gap is in" with scenarios {
+test "beside an incomplete run, what follows 'has' is held, and so is the run that a gap is in"
+    with scenarios {
   (text, normalized) = each(
     (
       "has v.3 no.1, v.5 no.4; v.7 no.2 missing",
@@ -683,7 +686,8 @@ test "a lacking issue after a semicolon isn't held as a volume" with scenarios {
   )
 }
 
-test "a later volume is, and so is one with its own remark" with scenarios {
+test "after a lacking issue and a semicolon, a later volume or one with its own remark is read"
+    with scenarios {
   (text, normalized) = each(
     (
       "v.1-5, lacking v.3 no.2; 7-12",
@@ -698,7 +702,7 @@ test "a later volume is, and so is one with its own remark" with scenarios {
   expect_normalized([text], normalized)
 }
 
-test "a binding's partial volume and its number after a semicolon aren't held either"
+test "a binding's partial volume, or its bare number after a semicolon, holds issues back"
     with scenarios {
   expect_outcome(
     dated_history(has_months: true),
@@ -721,7 +725,8 @@ test "a volume isn't held when 'incomplete' directly follows its gap" with scena
   )
 }
 
-test "the word is read after punctuation, or after a whole volume" with scenarios {
+test "'incomplete' after a gap is read if punctuation or a whole volume comes before it"
+    with scenarios {
   one_gap = "uncertain: v.12:no.1-no.2, v.12:no.4; lacking: v.12:no.3"
   (text, normalized) = each(
     ("v.12 lacking no.3, incomplete", one_gap),
@@ -736,11 +741,11 @@ test "a month in figures doesn't lose the rest of the journal" with scenarios {
   expect_unreadable("v.1-12, lacking {gap}")
 }
 
-test "nor does a year after a slash claim it" with scenarios {
+test "a volume's year after a slash doesn't claim the rest of the journal" with scenarios {
   expect_unreadable("v.1/1950-v.6/1955")
 }
 
-test "that month is read by its name" with scenarios {
+test "a lacking month is read by its name" with scenarios {
   expect_normalized(
     ["v.1-12, lacking Apr. 1955"],
     "v.1-v.5, v.6:no.1, v.6:no.3-no.4, v.7-v.12; lacking: v.6:no.2",

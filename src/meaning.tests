@@ -104,7 +104,7 @@ test "an exception to a lacking volume is never taken for another gap" {
   expect_reading("v.1-12, {gap}{exception}", [:unreadable], (_, _) => none)
 }
 
-test "nor is an exception to anything else that isn't held" {
+test "an exception to a run that's lacking, incomplete or uncertain is refused" {
   run = each(Run.all).words
   subject = each("lacking {run}", "lacking {run}, v.9", "{run}{each(Remark.all).words}")
   exception = each(" except v.5 no.3", ", except 5:3-v.8", " (except v.5 no.3)", "; except 5:3")
@@ -176,7 +176,7 @@ test "a remark about one issue of a run is about no other issue" {
   })
 }
 
-test "that's so however many entries come between the issue and the remark" {
+test "a remark about one issue of a run spares the run, however many entries come between" {
   (run, remark, count) = (each(Run.all), each(Remark.all), each(1..=2))
   later = each(" and v.9 no.1", " and 9:1") + if count == 2 { ", 2" } else { "" }
   text = "v.9; {run.words} and v.5 no.3{later}{remark.words}"
@@ -343,7 +343,7 @@ test "no issue before a closing word for a gap is held, whether its run is firm 
   })
 }
 
-test "after an issue, or before a supplement, it's about just that" {
+test "'incomplete' after an issue, or before a supplement, is about just that" {
   part = each(3, supplement)
   remark = if part == supplement { "incomplete: suppl.1" } else { "no.3 incomplete" }
   expect_reading("v.5 ({remark})", [:incomplete], (number, other) => {
@@ -368,7 +368,7 @@ test "a semicolon ends a list of gaps, however vague the holdings before it are"
   })
 }
 
-test "but it goes on while it's within those vague holdings" {
+test "a list of gaps goes on past a semicolon while it's within incomplete holdings" {
   gaps = each("v.4 no.1; v.5 no.3; no.4", "v.5 no.3; 5:4; v.4 no.1")
   expect_reading("v.4-5 incomplete, lacking {gaps}; v.7", [:incomplete], (volume, part) => {
     if part == supplement or volume is not 4..=5 | 7 { return none }
@@ -437,7 +437,7 @@ test "a gap with only a comma between its volume and its supplement is refused" 
   expect_refusal("v.1-12; {gap}", "write 'and' in place of the comma if the volume is lacking too")
 }
 
-test "'and' or no comma says which is meant, and a comma before an issue is clear" {
+test "a lacking supplement is read after 'and' or no comma, and a lacking issue after a comma" {
   (joint, lacked) = each((" and", supplement), ("", supplement), (",", 1))
   gap = as_gap("v.10{joint} {part_words(lacked)}")
   expect_reading("v.1-12 with supplements; {gap}", [], (volume, part) => {
@@ -458,7 +458,7 @@ test "a gap with no volume is refused after two volumes that are joined by 'and'
   expect_refusal(pair + rest, "write 'lacking' and then each missing issue with its volume")
 }
 
-test "it's read if it gives its volume, or only one volume could be meant" {
+test "a gap after 'and' is read if it gives its volume, or only one volume could be meant" {
   (text, first) = each(
     ("v.5 and v.9, lacking v.9 no.2", 5),
     ("v.5, v.9 lacking no.2", 5),
@@ -485,7 +485,7 @@ test "an open gap that gives no volume is refused" {
   expect_refusal(text, "write the number that this ends at")
 }
 
-test "with an end it stays in its volume, and with a volume it goes on" {
+test "a closed gap of issues stays in its volume, and an open one that gives its volume goes on" {
   (gap, last) = each(("v.5 lacks no.3-4", 5), ("lacking v.5 no.3-", 12), ("lacking v.5, no.3-", 12))
   expect_reading("v.1-12, {gap}", [], (volume, part) => {
     if part == supplement { return none }
@@ -527,7 +527,7 @@ test "a line that ends in a dash or a remark is refused, if another follows" {
   expect_refusal(text, "join the two lines, or end this one with a semicolon")
 }
 
-test "any other line break ends a list, and one at the end changes nothing" {
+test "a line break after an entry ends a list, and one at the end changes nothing" {
   (line, status, concerns): (Str, Status, List<Concern>) = each(
     ("lacking v.3", :missing, []),
     ("v.3 (missing)", :missing, []),
@@ -572,7 +572,7 @@ test "a bare number that may be one more lacking issue is never taken for a volu
   expect_refusal(text, "write v. before this number if it's a volume")
 }
 
-test "any other is read as if it had a caption" {
+test "a bare number that can't be one more lacking issue is read as a volume" {
   next = each(
     "6",
     "6-9",
@@ -619,7 +619,7 @@ test "a word for 'incomplete' never takes the place of a gap that's less than a 
   }
 }
 
-test "it's still about a whole volume or year, or an issue after the list of gaps" {
+test "'incomplete' is read after a whole volume or year among gaps, or an issue after them" {
   (list, is_whole) = each(
     ("v.3 no.2, v.5 incomplete", true),
     ("v.3 no.2, v.5 (1954) (incomplete)", true),

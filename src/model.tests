@@ -759,7 +759,7 @@ test "the files match the model, and so does the register of the normalized stat
 
 // Few lists of claims have an open range and bindings that agree with it, so this starts from
 // those.
-test "they match where an open range is bound" (
+test "the files match the model where an open range is bound" (
   plan: WorldPlan,
   drawn: [Claim; 5],
   start: Volume,

@@ -23,12 +23,12 @@ test "a range of volumes can be written in many ways" {
   expect reading("v.30-") == "v.30 on"
 }
 
-test "so can an issue" {
+test "an issue can be written in many ways" {
   expect reading(each("12 number 3", "v.12:no.3", "12:3", "vol. 12, no. 3", "v12 #3", "v.12 n.3"))
     == "v.12:no.3"
 }
 
-test "combined numbers and supplements" {
+test "combined numbers and supplements are read" {
   expect reading("v.5/6:no.1/2/3") == "v.5/6:no.1/3"
   expect reading("v.12 and suppl.1-2") == "v.12 | v.12:suppl.1 to v.12:suppl.2"
   expect reading("v.12 supplement") == "v.12:suppl."
@@ -122,14 +122,14 @@ test "among gaps, a volume that lacks its own issues is read as at the start of 
   expect reading("lacking v.3 no.1, {text}") == "missing v.3:no.1 | {reading(text)}"
 }
 
-test "the gaps around such a volume are still gaps" {
+test "the gaps around a volume that lacks its own issues are still gaps" {
   expect reading("lacking v.3; v.9 lacks no.3; v.11")
     == "missing v.3 | clearly_held v.9 | missing v.9:no.3 | missing v.11"
   text = each("v.9 missing", "v.9 lacks v.8 no.3", "v.9 lacks v.9", "v.9 no.1 lacks no.3")
   expect parse("lacking v.3, {text}").all(it => it.stance == :missing)
 }
 
-test "any other gap with a gap of its own is refused" {
+test "a gap with a gap of its own is refused, unless it's a later volume directly before 'lacks'" {
   text = each("v.9 lacks no.3", "v.3, v.9, lacking no.3", "v.3, v.8-9 lacks v.9 no.3")
   expect parse("lacking {text}") fails Unreadable { .. }
 }
@@ -204,7 +204,7 @@ test "a remark that opens a parenthesis covers what it would if that closed afte
   expect is_refused_after_gap(text) or parse(text) == parse("{list} ({remark}){rest}")
 }
 
-test "it covers every claim if the parenthesis names any other volume" {
+test "a remark that opens a parenthesis covers every claim if that names any other volume" {
   (list, remark) = (list_up_to_nine(), each("incomplete", "?"))
   rest = each("lacking v.3", "v.9 no.1?, lacking 11:1", "v.3 suppl.1 missing", "lacking v.9-11")
   text = "{list} ({remark}, {rest})"

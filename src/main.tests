@@ -1,28 +1,12 @@
 // These tests run the real main on a simulated machine.
-import csv
 import server/scenarios {
   CommandResult, check_all_or_nothing, check_concurrent, read_file, run_command, write_file,
 }
-import ./samples { dated_history, quarterly_history, soil_history }
-
-const command = "history.csv statements.csv out"
-
-// Runs a test's commands on a machine that has the sample history and these statements.
-fn with_statements(rows: Str, scene: fn()) {
-  statements = "library,journal,statement\n{rows}"
-  scenarios.run(
-    main,
-    autostart: false,
-    files: [("history.csv", soil_history), ("statements.csv", statements)],
-    scene,
-  )
+import ./machine {
+  command, concerns, expect_normalized, expect_outcome, expect_unreadable, rows_of,
+  run_with_bindings, with_dates, with_quarterly, with_statements,
 }
-
-// Returns the lines of an output file, without its header.
-fn rows_of(name: Str) -> List<Text> {
-  text = read_file("out/{name}") else panic("{name} wasn't written")
-  text.lines()[1..].map(line => copy line)
-}
+import ./samples { dated_history, quarterly_history }
 
 test "the register has each library's issues, under the titles they were published with"
     with scenarios {
@@ -56,12 +40,6 @@ test "expanding the normalized statements gives the same register" with scenario
       expect read_file("again/statements.csv") == read_file("out/statements.csv")
     },
   )
-}
-
-// Runs the command with these rows in a bindings file, and returns its exit code.
-fn run_with_bindings(rows: Str) -> Int? {
-  write_file("bindings.csv", "library,journal,binding,contents\n{rows}")
-  run_command("{command} --bindings bindings.csv").exit_code
 }
 
 test "bound volumes are listed, and each issue names its binding" with scenarios {
@@ -121,17 +99,6 @@ test "one library's rows are checked against each other, and not against another
       == [`Ash,A,statements,2,contradicted,v.1,Other rows overrule this one (lacking: v.1:no.2).`]
   })
 }
-
-// Runs a test's commands on one library's statements about the quarterly, whose v.10 has a
-// supplement.
-fn with_quarterly(statements: [Str], scene: fn()) {
-  with_statements(quarterly_rows(statements), () => {
-    write_file("history.csv", quarterly_history() + "q,,,10,1959,suppl.1\n")
-    scene()
-  })
-}
-
-fn quarterly_rows(statements: [Str]) -> Text { statements.map(it => "Ash,q,\"{it}\"\n").join("") }
 
 test "a bound volume of an open range is held in every file" with scenarios {
   with_quarterly(["v.9-"], () => {
@@ -247,13 +214,6 @@ test "a list goes on from the entry before a parenthesis" with scenarios {
     ("v.1-2 (lacking v.1 no.1), 3-4", "v.1:no.2-no.4, v.2-v.4; lacking: v.1:no.1"),
   )
   expect_normalized([text], expected, if text.ends_with("missing") { ["ambiguous"] } else { [] })
-}
-
-fn expect_unreadable(text: Str) {
-  with_quarterly([text], () => {
-    expect run_command(command).exit_code == 1
-    expect rows_of("register.csv") == []
-  })
 }
 
 test "an exception to a gap isn't recorded as missing" with scenarios {
@@ -374,18 +334,6 @@ test "one issue of a volume that really was combined may be lacking" with scenar
   })
 }
 
-// Runs a test's commands on statements about the journals of `dated_history`. Each is a library's.
-fn with_dates(has_months: Bool, statements: [(Str, Str)], scene: fn()) {
-  var rows = ""
-  for at, (journal, text) in statements { rows += "L{at},{journal},\"{text}\"\n" }
-  with_statements(rows, () => {
-    write_file("history.csv", dated_history(has_months))
-    scene()
-  })
-}
-
-fn concerns() -> List<Text> { rows_of("report.csv").map(row => csv.rows(row, ',')[0][4]) }
-
 test "years stand wherever volumes do" with scenarios {
   statements: List<(Str, Str)> = [
     ("q", "1950-1961, lacking 1955"),
@@ -499,26 +447,6 @@ test "bindings may be given by date, and the normalized statement is by number" 
   })
 }
 
-// Runs the command on these rows, and expects these normalized statements and concerns. Expanding
-// those statements alone has to give them again.
-fn expect_outcome(
-  history_file: Str,
-  statements: Str,
-  bindings: Str,
-  normalized: [Text],
-  reported: [Text],
-  exit_code: Int = 0,
-) {
-  with_statements(statements, () => {
-    write_file("history.csv", history_file)
-    expect run_with_bindings(bindings) == exit_code
-    expect rows_of("statements.csv") == normalized
-    expect concerns() == reported
-    expect run_command("history.csv out/statements.csv again").exit_code == 0
-    expect read_file("again/statements.csv") == read_file("out/statements.csv")
-  })
-}
-
 test "bindings confirm only their own library's open range" with scenarios {
   expect_outcome(
     dated_history(has_months: false),
@@ -616,19 +544,6 @@ test "a row that can't be read holds a bound issue back" with scenarios {
     ["open range", "contradicted", "open range", "unreadable"],
     exit_code: 1,
   )
-}
-
-// Expects one library's rows about the quarterly to give this normalized statement and these
-// concerns. That's whether or not the history has months, unless the rows need them.
-fn expect_normalized(
-  rows: [Str],
-  normalized: Str,
-  reported: [Text] = [],
-  needs_months: Bool = false,
-) {
-  history_file = dated_history(has_months: needs_months or each(false, true))
-  cell: Text = if normalized.has(',') { "\"{normalized}\"" } else { normalized }
-  expect_outcome(history_file, quarterly_rows(rows), "", ["Ash,q,{cell}"], reported)
 }
 
 test "a partial run doesn't hold the issues that its list leaves out" with scenarios {

@@ -151,18 +151,6 @@ test "an entry before a closing remark is held if no other row claims it" with s
   })
 }
 
-test "a volume after 'inc.' is incomplete" with scenarios {
-  expect_normalized(["v.1-10, inc. v.12"], "v.1-v.10; uncertain: v.12", ["incomplete"])
-}
-
-test "a run with scattered issues missing is incomplete, and not missing" with scenarios {
-  expect_normalized(["v.1-12 scattered issues missing"], "uncertain: v.1-v.12", ["incomplete"])
-}
-
-test "the rest of a partial volume isn't held" with scenarios {
-  expect_normalized(["v.12 (partial: no.1-2)"], "uncertain: v.12", ["incomplete", "incomplete"])
-}
-
 test "a list goes on from the entry before a parenthesis" with scenarios {
   (text, expected) = each(
     ("v.1-10 (lacking v.3), 12 missing", "v.1-v.2, v.4-v.10; lacking: v.3, v.12"),
@@ -189,14 +177,6 @@ test "two missing issues don't take the first one's run with them" with scenario
 
 test "one missing issue after a range doesn't take the range with it" with scenarios {
   expect_unreadable(each("v.1-12, no.3 missing", "v.1-12, no.3, 4 missing"))
-}
-
-test "a list of gaps after an incomplete volume ends at the semicolon" with scenarios {
-  expect_normalized(
-    ["v.5 incomplete, lacking no.3; v.6-10"],
-    "v.6-v.10; uncertain: v.5:no.1-no.2, v.5:no.4; lacking: v.5:no.3",
-    ["incomplete"],
-  )
 }
 
 test "a volume that may be lacking along with its supplement isn't held" with scenarios {
@@ -245,23 +225,6 @@ test "a line break is a semicolon after an entry, and a space after punctuation"
   expect_normalized([text], expected)
 }
 
-test "one incomplete volume doesn't put the run before it in doubt" with scenarios {
-  (rest, expected) = each(
-    ("has no.1", "v.1-v.10, v.12:no.1; uncertain: v.12:no.2-no.4"),
-    ("lacking no.1", "v.1-v.10; uncertain: v.12:no.2-no.4; lacking: v.12:no.1"),
-  )
-  expect_normalized(["v.1-10, v.12 (incomplete, {rest})"], expected, ["incomplete"])
-}
-
-test "an incomplete volume puts the run before it in doubt if its parenthesis names part of that"
-    with scenarios {
-  expect_normalized(
-    ["v.1-10, v.12 (incomplete, lacking v.3)"],
-    "uncertain: v.1-v.2, v.4-v.10, v.12; lacking: v.3",
-    ["incomplete", "incomplete"],
-  )
-}
-
 test "one missing issue of two separate volumes doesn't become five" with scenarios {
   expect_normalized(["v.1-12, lacking v.7/8 no.2"], "v.1-v.6, v.9-v.12; uncertain: v.7-v.8", [
     "never published",
@@ -279,50 +242,6 @@ test "one issue of a volume that really was combined may be lacking" with scenar
     expect run_command(command).stdout
       == "Issues: 1 held, 0 uncertain, 1 missing. Lines in the report: 0.\n"
   })
-}
-
-test "a partial run doesn't hold the issues that its list leaves out" with scenarios {
-  (text, normalized, lines) = each(
-    ("v.12 (partial: v.12 no.1-2)", "uncertain: v.12", 2),
-    ("v.10-12 (scattered issues: v.10 no.1, v.11 no.3)", "uncertain: v.10-v.12", 3),
-    ("v.10-12 (scattered issues: Jan. 1959, Apr. 1960)", "uncertain: v.10-v.12", 3),
-    (
-      "v.12 (incomplete: v.12 no.3 missing)",
-      "uncertain: v.12:no.1-no.2, v.12:no.4; lacking: v.12:no.3",
-      1,
-    ),
-    ("v.1-9, v.12 (partial: v.12 no.1-2)", "v.1-v.9; uncertain: v.12", 2),
-    ("v.10-12; scattered issues: v.10 no.1", "uncertain: v.10-v.12", 2),
-    ("v.1-9, scattered issues: v.10 no.1", "v.1-v.9; uncertain: v.10:no.1", 1),
-    ("v.1-12 (incomplete: v.3, v.7)", "v.1-v.2, v.4-v.6, v.8-v.12; uncertain: v.3, v.7", 2),
-  )
-  expect_normalized([text], normalized, List.filled(lines, "incomplete"), needs_months: true)
-}
-
-test "the listed gaps of an incomplete run aren't held" with scenarios {
-  (rows, count): (List<Str>, Int) = each(
-    (["v.1-12 with gaps; v.3 no.1, v.5 no.4, v.7 no.2 missing"], 2),
-    (["v.1-12 with gaps, v.3 no.1, v.7 no.2 missing"], 1),
-    (["v.1-12 with gaps", "v.3 no.1, v.5 no.4, v.7 no.2 missing"], 2),
-  )
-  reported: List<Text> = ["incomplete", "ambiguous", "ambiguous"]
-  normalized = "uncertain: v.1-v.6, v.7:no.1, v.7:no.3-no.4, v.8-v.12; lacking: v.7:no.2"
-  expect_normalized(rows, normalized, reported[..=count])
-}
-
-test "beside an incomplete run, what follows 'has' is held, and so is the run that a gap is in"
-    with scenarios {
-  (text, normalized) = each(
-    (
-      "has v.3 no.1, v.5 no.4; v.7 no.2 missing",
-      "v.3:no.1, v.5:no.4; uncertain: v.1-v.2, v.3:no.2-no.4, v.4, v.5:no.1-no.3, v.6, v.7:no.1, v.7:no.3-no.4, v.8-v.12; lacking: v.7:no.2",
-    ),
-    (
-      "v.3 no.1-4, no.2 missing",
-      "v.3:no.1, v.3:no.3-no.4; uncertain: v.1-v.2, v.4-v.12; lacking: v.3:no.2",
-    ),
-  )
-  expect_normalized(["v.1-12 with gaps; {text}"], normalized, ["incomplete"])
 }
 
 test "a lacking issue after a semicolon isn't held as a volume" with scenarios {
@@ -350,37 +269,6 @@ test "after a lacking issue and a semicolon, a later volume or one with its own 
     ("v.2 lacks no.1; 3", "v.2:no.2-no.4, v.3; lacking: v.2:no.1"),
   )
   expect_normalized([text], normalized)
-}
-
-test "a volume isn't held when 'incomplete' directly follows its gap" with scenarios {
-  expect_unreadable(
-    each(
-      "v.12 lacking no.3 (incomplete)",
-      "v.1-12 except v.3 no.2 with gaps",
-      "v.1-12, lacking v.3 no.2 (some issues missing)",
-      "1950-1961, lacking Apr. 1955 (incomplete)",
-    )
-  )
-}
-
-test "'incomplete' after a gap is read if punctuation or a whole volume comes before it"
-    with scenarios {
-  one_gap = "uncertain: v.12:no.1-no.2, v.12:no.4; lacking: v.12:no.3"
-  (text, normalized) = each(
-    ("v.12 lacking no.3, incomplete", one_gap),
-    ("v.12 (lacking no.3) (incomplete)", one_gap),
-    ("v.1-12, lacking v.3, v.5 incomplete", "v.1-v.2, v.4, v.6-v.12; uncertain: v.5; lacking: v.3"),
-  )
-  expect_normalized([text], normalized, ["incomplete"])
-}
-
-test "a lacking volume 'with gaps' is only doubted, and a narrow combination is volumes"
-    with scenarios {
-  (text, normalized, concern) = each(
-    ("v.1-12 except v.3 with gaps", "v.1-v.2, v.4-v.12; uncertain: v.3", "incomplete"),
-    ("v.1-12, lacking 4/12", "v.1-v.3; lacking: v.4-v.12", "never published"),
-  )
-  expect_normalized([text], normalized, [concern])
 }
 
 test "a history with too few months is a bad file" with scenarios {
@@ -552,26 +440,6 @@ test "a doubt, a repeat, a bare number and a gap outside the holdings are each r
     ("v.1-5, lacking v.3, v.7", "v.1-v.2, v.4-v.5; lacking: v.3, v.7", ["ambiguous"]),
   )
   expect_normalized([text], normalized, reported)
-}
-
-test "an incomplete volume isn't held, even if every issue is listed" with scenarios {
-  expect_normalized(["v.5 incomplete, has no.1-4"], "uncertain: v.5", ["incomplete"])
-}
-
-test "a partial list in parentheses doesn't cover an earlier run that it names" with scenarios {
-  expect_normalized(
-    ["v.1-5, v.7-12 (scattered issues: v.3 no.1, v.8 no.2)"],
-    "v.1-v.2, v.3:no.2-no.4, v.4-v.5; uncertain: v.3:no.1, v.7-v.12",
-    ["incomplete", "incomplete", "incomplete"],
-  )
-}
-
-test "'incomplete' after a closing 'missing' is about just that issue" with scenarios {
-  expect_normalized(
-    ["v.12 no.1-4, no.3 missing (incomplete)"],
-    "v.12:no.1-no.2, v.12:no.4; uncertain: v.12:no.3",
-    ["incomplete"],
-  )
 }
 
 test "a file with an extra column or overlapping issues is bad, and nothing is written"

@@ -97,6 +97,25 @@ test "an entry that repeats both its own row and another is reported once" {
   ]
 }
 
+test "what counts as a longer run differs between a holding's own row and another" {
+  out_of_order = """
+    journal,title,continues,volume,year,issues
+    A,Soil,,1,1951/52,1
+    A,,,2,1950,1
+    A,,,3,1951/52,1
+    """
+  (file, run, list, is_in_own_row) = each(
+    (soil_history, "v.1-3", "v.1 with supplements, v.3 missing", true),
+    (soil_history, "v.1 with supplements", "v.1, v.3 missing", false),
+    (out_of_order, "1951/52 with gaps", "v.2, v.3 missing", false),
+    (soil_history, "v.1-", "v.8, v.3 missing", true),
+  )
+  is_one_row = each(true, false)
+  rows: List<Str> = if is_one_row { ["{run}; {list}"] } else { [run, list] }
+  notes = inventory_of(file, "A", rows).notes
+  expect notes.any(note => note.finding.concern == :ambiguous) == (is_one_row == is_in_own_row)
+}
+
 fn is_ambiguous(run: Str, row: Str) -> Bool {
   read_together([run, row]).any(line => line.starts_with("ambiguous"))
 }

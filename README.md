@@ -208,5 +208,5 @@ In these examples, v.1 is 1950 and each volume is a year.
 - A statement row for each issue, such as `v.1 no.1`, is slow for a long daily: 45,000 take minutes, since
   the time grows with a journal's issues times the library's entries. Write runs, such as `v.1-150`.
 
-Four million records and a million bindings take about 9 seconds and 700 MB, or 12 seconds and 900 MB
-if they're given by date.
+Four million records and a million bindings take 10 to 20 seconds, depending on the machine, and
+700 MB. If they're given by date, they take up to half as long again, and 900 MB.
